@@ -1,0 +1,20 @@
+# Notes
+
+## Open questions
+- **What is an "exclusion"?** It could be goods that a voucher leaves out, or vouchers that it can't
+  be used with. Both are supported.
+- **Does "up to fourteen" limit the vouchers too?** It's read as limiting only the cart's lines, so
+  any number of vouchers may be offered.
+- **May a line of several units be split between vouchers?** No. "No line receives two vouchers" is
+  taken to cover the whole line, whatever its quantity.
+- **Which way does a percentage round?** Down, once, on the sum of the voucher's lines, so a voucher
+  never gives more than its printed rate.
+
+## Rules that must always hold
+1. No line of my cart receives two vouchers.
+2. Every voucher that I use meets its minimum from its own lines, which are all eligible for it, and
+   stays within its cap.
+3. I never use two vouchers that exclude each other.
+4. The lines' shares add up to my saving in whole rupiah, and no line costs less than nothing.
+5. No other division of my cart saves more, so offering another voucher never makes my total higher.
+6. The reason that I'm given for an unused voucher is true.

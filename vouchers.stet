@@ -1,0 +1,3 @@
+// Divides a cart among competing vouchers, for the greatest saving.
+
+pub module
