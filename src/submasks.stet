@@ -1,0 +1,112 @@
+// Tables that hold a score for each group of a cart's lines, and the walk over submasks that finds
+// the best way to split every group between two tables.
+//
+// A cart of 14 lines has 3^14, or 4.8 million, pairs of groups that share no line. To get through
+// them quickly, a table is stored in rows of eight groups that differ only in the first three
+// lines. The walk is over the other lines' bits, and each of its steps handles a row as a vector.
+import ./terms { max_lines }
+
+// A group of lines, in which line i is bit i.
+pub type Mask = Int where 0 <= it < 1 << max_lines
+
+pub type LineCount = Int where 0 <= it <= max_lines
+
+// A combined table's entry is the sum of at most one of these for each line, so it fits in an Int.
+pub type Score = Int where 0 <= it <= 1 << 56
+
+const lanes = 8
+type Row = [Int; lanes]
+
+// In every table the empty group scores 0, and no group scores less than a part of it does.
+pub type Table { rows: List<Row> }
+
+pub fn all_lines(line_count: LineCount) -> Mask { (1 << line_count) - 1 }
+
+pub inline fn Table.of(line_count: LineCount, score: fn(Mask) -> Score) -> Table {
+  // A cart of under three lines still needs a whole row, which repeats its groups.
+  cart = all_lines(line_count)
+  var rows = List.filled(cart / lanes + 1, [0; lanes])
+  for row in 0..rows.size {
+    for lane in 0..lanes { rows[row][lane] = score((row * lanes + lane) & cart) }
+  }
+
+  Table { rows }
+}
+
+pub inline fn Table.get(self, group: Mask) -> Int { @rows[group / lanes][group % lanes] }
+
+// Returns a table with each group's best score when some of its lines go to `gains`, and the rest
+// stay with this table.
+pub simd fn Table.combine(self, gains: Table) -> Table {
+  require gains.rows.size == @rows.size
+
+  var best = copy @rows
+  for given in 0..best.size {
+    if has_idle_line(gains.rows, given) { continue }
+    gain_by_kept_lane = spread(gains.rows[given])
+    others = (best.size - 1) ^ given
+    var kept = others
+    loop {
+      improve(edit best[kept | given], @rows[kept], gain_by_kept_lane)
+      if kept == 0 { break }
+      kept = (kept - 1) & others
+    }
+  }
+
+  Table { rows: best }
+}
+
+// Says whether one of the row's lines adds nothing to any of its groups. The row without that line
+// then does at least as well, so this one can be skipped. That's most rows for most vouchers, since
+// it covers lines that aren't eligible and lines beyond a cap.
+inline fn has_idle_line(rows: [Row], row: Size) -> Bool {
+  var untried = row
+  while untried != 0 {
+    decreases untried
+
+    rest = untried & (untried - 1)
+    line = untried - rest
+    if rows[row] == rows[row - line] { return true }
+    untried = rest
+  }
+
+  false
+}
+
+// Lays out a row of gains so that result[kept][lane] is the gain from the lines of `lane` that
+// aren't in `kept`. If `lane` doesn't have all of `kept`, it's so low that it's never chosen.
+inline fn spread(gains: Row) -> [[Int; lanes]; lanes] {
+  var spread_out = [[Int.min_value(); lanes]; lanes]
+  for kept in 0..lanes {
+    for lane in 0..lanes {
+      if lane & kept == kept { spread_out[kept][lane] = gains[lane ^ kept] }
+    }
+  }
+
+  spread_out
+}
+
+inline fn improve(edit best: Row, kept_scores: Row, gain_by_kept_lane: [[Int; lanes]; lanes]) {
+  var scores = best
+  for kept in 0..lanes {
+    for lane in 0..lanes {
+      // Score's range keeps this from wrapping, and a test here would take half as long again.
+      scores[lane] = max(scores[lane], kept_scores[kept] +% gain_by_kept_lane[kept][lane])
+    }
+  }
+
+  best = scores
+}
+
+// Returns the part of `group` that goes to `gains` in the best split that `combine` finds. Of parts
+// that tie, it's the lowest mask, so it has no line that it could do without.
+pub fn Table.best_part(self, gains: Table, group: Mask) -> Mask {
+  var best = group, best_score = gains.get(group), part = group
+  while part != 0 {
+    part = (part - 1) & group
+    score = @get(group ^ part) + gains.get(part)
+    if score >= best_score { (best, best_score) = (part, score) }
+  }
+
+  best
+}
