@@ -2,16 +2,37 @@
 
 pub module
 
+import ./src/receipt
+import ./src/search
 import ./src/terms
-
-pub type Spend = terms.Spend
 
 // What a caller passes in. src/terms.stet describes each field.
 pub type Rupiah = terms.Rupiah
+pub type Spend = terms.Spend
 pub type Percent = terms.Percent
 pub type Line = terms.Line
 pub type Discount = terms.Discount
 pub type Goods = terms.Goods
 pub type Voucher = terms.Voucher
 
+// What it gets back. src/receipt.stet describes each field.
+pub type Division = receipt.Division
+pub type Share = receipt.Share
+pub type Outcome = receipt.Outcome
+
 pub const max_lines = terms.max_lines
+
+pub data TooManyLines { count: Size }
+
+TooManyLines is Shown {
+  fn text(self) -> Text {
+    "the cart has {@count} lines, and the most allowed is {max_lines}"
+  }
+}
+
+// Gives each line at most one voucher, so that the cart costs as little as the vouchers allow. Of
+// the divisions that do that, it returns one with the fewest vouchers.
+pub fn divide(lines: [Line], vouchers: [Voucher]) -> Division fails TooManyLines {
+  if lines.size > max_lines { fail TooManyLines { count: lines.size } }
+  receipt.settle(lines, vouchers, search.assign_lines(lines, vouchers))
+}

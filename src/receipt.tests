@@ -1,0 +1,35 @@
+fn lines_of(prices: [Int]) -> List<Line> { prices.map(price => Line { price }) }
+
+fn savings(division: Division) -> List<Int> { division.shares.map(share => share.saving) }
+
+test "a voucher's saving is shared among its own lines by price" {
+  vouchers = [
+    Voucher { code: "A", discount: :amount(10_000) },
+    Voucher { code: "B", discount: :percent(1) },
+    Voucher { code: "C", discount: :percent(10) },
+  ]
+
+  division = settle(lines_of([30_000, 45_000, 10_000, 7_000]), vouchers, [0, 2, 0, none])
+  expect savings(division) == [7_500, 4_500, 2_500, 0]
+  expect division.shares.map(share => share.voucher) == [0, 2, 0, none]
+  expect division.outcomes == [:used(10_000), :unused, :used(4_500)]
+  expect division.saving == 14_500 and division.total == 77_500
+}
+
+test "an odd rupiah goes to the line that rounding cost most, or else the earliest" {
+  vouchers = [Voucher { code: "A", discount: :amount(100) }]
+  expect savings(settle(lines_of([500, 500, 500]), vouchers, [0, 0, 0])) == [34, 33, 33]
+  expect savings(settle(lines_of([100, 200]), vouchers, [0, 0])) == [33, 67]
+}
+
+test "the check refuses a missed minimum, a line that isn't eligible and an unknown voucher" {
+  lines = [Line { price: 60_000 }, Line { price: 40_000 }, Line { price: 90_000, tags: ["gold"] }]
+  vouchers = [
+    Voucher { code: "A", discount: :amount(5_000), minimum: 100_000, excluded_tags: ["gold"] },
+  ]
+
+  expect is_allowed(lines, vouchers, [0, 0, none])
+  expect not is_allowed(lines, vouchers, [0, none, none])
+  expect not is_allowed(lines, vouchers, [0, 0, 0])
+  expect not is_allowed(lines, vouchers, [0, 0, 1])
+}

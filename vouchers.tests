@@ -1,0 +1,46 @@
+test "a cart is divided between a capped rate and a fixed amount" {
+  lines = [
+    Line { price: 250_000, tags: ["fashion"] },
+    Line { price: 90_000, tags: ["fashion"] },
+    Line { price: 30_000, tags: ["grocery"] },
+  ]
+
+  vouchers = [
+    Voucher { code: "GAYA", discount: :percent(20), cap: 50_000, goods: :tagged(["fashion"]) },
+    Voucher { code: "HEMAT", discount: :amount(20_000), minimum: 120_000 },
+  ]
+
+  expect divide(lines, vouchers) == Division {
+    saving: 70_000,
+    total: 300_000,
+    shares: [
+      Share { voucher: 0, saving: 50_000 },
+      Share { voucher: 1, saving: 15_000 },
+      Share { voucher: 1, saving: 5_000 },
+    ],
+    outcomes: [:used(50_000), :used(20_000)],
+  }
+}
+
+test "an empty cart costs nothing" {
+  expect divide([], []) == Division { saving: 0, total: 0, shares: [], outcomes: [] }
+}
+
+test "a fifteenth line is refused" {
+  expect divide(List.filled(14, Line { price: 1_000 }), []).total == 14_000
+  expect divide(List.filled(15, Line { price: 1_000 }), []) fails TooManyLines { count: 15 }
+  expect "{TooManyLines { count: 15 }}" == "the cart has 15 lines, and the most allowed is 14"
+}
+
+test "the largest amounts are exact to the rupiah" {
+  dearest = 10_000_000_000_000
+  vouchers = [
+    Voucher { code: "A", discount: :percent(99.99) },
+    Voucher { code: "B", discount: :amount(dearest), minimum: dearest, cap: dearest },
+  ]
+
+  division = divide(List.filled(14, Line { price: dearest }), vouchers)
+  expect division.outcomes == [:used(129_987_000_000_000), :used(dearest)]
+  expect division.total == 13_000_000_000
+  expect Rupiah.of(dearest + 1) is none and Rupiah.of(-1) is none
+}
