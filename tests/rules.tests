@@ -1,0 +1,84 @@
+// Tests the rules in NOTES.md on random carts, as a user of the package sees them.
+import random
+import vouchers { Division, Line, Voucher, divide }
+import ./plain
+import ./samples
+
+fn used_count(division: Division) -> Int { division.outcomes.count(outcome => outcome is :used(_)) }
+
+// Checks all that can be checked without knowing the best saving.
+fn expect_sound(lines: [Line], offered: [Voucher], division: Division) {
+  owners = division.shares.map(share => share.voucher)
+  expect owners.size == lines.size and division.outcomes.size == offered.size
+  expect plain.judge(lines, offered, owners)
+    == plain.Best { saving: division.saving, vouchers_used: used_count(division) }
+
+  expect division.shares.sum(share => share.saving) == division.saving
+  expect division.total == lines.sum(line => line.price) - division.saving
+  for i, share in division.shares {
+    expect 0 <= share.saving <= lines[i].price
+    expect share.voucher is not none or share.saving == 0
+  }
+
+  for position, outcome in division.outcomes {
+    own = List.filled_by(lines.size, i => i).filter(i => owners[i] == position)
+    match outcome {
+      :used(saving) => {
+        spend = own.sum(i => lines[i].price)
+        expect saving > 0 and saving == plain.discount_on(offered[position], spend)
+        expect saving == own.sum(i => division.shares[i].saving)
+
+        // Each share is under a rupiah away from its exact proportion.
+        for i in own {
+          error = i128(division.shares[i].saving) * spend - i128(saving) * lines[i].price
+          expect error.abs() < spend
+        }
+      }
+      :unused => expect own.is_empty()
+    }
+  }
+}
+
+test "no other division saves more, or as much with fewer vouchers" (seed: u32) {
+  var rng = random.new(seed)
+  for (line_count, voucher_count) in [(1, 6), (2, 8), (3, 7), (4, 5), (5, 4), (7, 2)] {
+    lines = samples.lines(edit rng, line_count)
+    offered = samples.offers(edit rng, voucher_count)
+    division = divide(lines, offered)
+    expect_sound(lines, offered, division)
+    expect plain.best(lines, offered)
+      == plain.Best { saving: division.saving, vouchers_used: used_count(division) }
+  }
+}
+
+test "offering another voucher never makes the total higher" (seed: u32) {
+  var rng = random.new(seed)
+  lines = samples.lines(edit rng, rng.below(9))
+  var offered = List<Voucher>(), total = lines.sum(line => line.price)
+  for voucher in samples.offers(edit rng, 10) {
+    offered.insert(rng.below(offered.size + 1), voucher)
+    division = divide(lines, offered)
+    expect_sound(lines, offered, division)
+    expect division.total <= total
+    total = division.total
+  }
+}
+
+test "the order of the lines and the vouchers doesn't change the saving" (seed: u32) {
+  var rng = random.new(seed)
+  var lines = samples.lines(edit rng, 9), offered = samples.offers(edit rng, 10)
+  saving = divide(lines, offered).saving
+  rng.shuffle(edit lines)
+  rng.shuffle(edit offered)
+  expect divide(lines, offered).saving == saving
+}
+
+// These values are generated from the types, so they reach the ends of each range.
+test "extreme prices and terms are divided as the plain version would" (
+  lines: [Line; 4],
+  offered: [Voucher; 3],
+) {
+  division = divide(lines, offered)
+  expect_sound(lines, offered, division)
+  expect division.saving == plain.best(lines, offered).saving
+}
