@@ -2,6 +2,7 @@
 
 pub module
 
+import ./src/reasons
 import ./src/receipt
 import ./src/search
 import ./src/terms
@@ -15,10 +16,11 @@ pub type Discount = terms.Discount
 pub type Goods = terms.Goods
 pub type Voucher = terms.Voucher
 
-// What it gets back. src/receipt.stet describes each field.
+// What it gets back. src/receipt.stet and src/reasons.stet describe each field and case.
 pub type Division = receipt.Division
 pub type Share = receipt.Share
 pub type Outcome = receipt.Outcome
+pub type Reason = reasons.Reason
 
 pub const max_lines = terms.max_lines
 

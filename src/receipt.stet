@@ -1,6 +1,7 @@
 // Turns the choice of each line's voucher into money. Every amount is worked out afresh from the
 // vouchers' terms, so a slip in the search can't give a discount that they don't allow.
 import decimal
+import ./reasons { Reason }
 import ./terms { Line, Voucher, max_lines }
 
 pub data Division {
@@ -18,7 +19,7 @@ pub data Division {
 pub data Share { voucher: Size?, saving: Int }
 
 // A voucher that's used comes with what it saved.
-pub type Outcome = used(Int) | unused
+pub type Outcome = used(Int) | unused(Reason)
 
 // owners[i] is the position of line i's voucher. It panics if they break a voucher's terms.
 pub fn settle(lines: [Line], vouchers: [Voucher], owners: [Size?]) -> Division {
@@ -29,7 +30,7 @@ pub fn settle(lines: [Line], vouchers: [Voucher], owners: [Size?]) -> Division {
   var outcomes = List<Outcome>(), saving = 0
   for position, voucher in vouchers {
     if not owners.has(position) {
-      outcomes.push(:unused)
+      outcomes.push(:unused(reasons.why_unused(lines, voucher)))
       continue
     }
 

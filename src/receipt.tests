@@ -12,7 +12,7 @@ test "a voucher's saving is shared among its own lines by price" {
   division = settle(lines_of([30_000, 45_000, 10_000, 7_000]), vouchers, [0, 2, 0, none])
   expect savings(division) == [7_500, 4_500, 2_500, 0]
   expect division.shares.map(share => share.voucher) == [0, 2, 0, none]
-  expect division.outcomes == [:used(10_000), :unused, :used(4_500)]
+  expect division.outcomes == [:used(10_000), :unused(:outbid), :used(4_500)]
   expect division.saving == 14_500 and division.total == 77_500
 }
 

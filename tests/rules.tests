@@ -1,6 +1,6 @@
 // Tests the rules in NOTES.md on random carts, as a user of the package sees them.
 import random
-import vouchers { Division, Line, Voucher, divide }
+import vouchers { Division, Line, Reason, Voucher, divide }
 import ./plain
 import ./samples
 
@@ -34,7 +34,31 @@ fn expect_sound(lines: [Line], offered: [Voucher], division: Division) {
           expect error.abs() < spend
         }
       }
-      :unused => expect own.is_empty()
+      :unused(reason) => {
+        expect own.is_empty()
+        expect_true_reason(lines, offered[position], division, reason)
+      }
+    }
+  }
+}
+
+fn expect_true_reason(lines: [Line], voucher: Voucher, division: Division, reason: Reason) {
+  var eligible_count = 0, spend = 0, unclaimed_spend = 0
+  for i, line in lines {
+    if not plain.is_eligible(voucher, line) { continue }
+    eligible_count += 1
+    spend += line.price
+    if division.shares[i].voucher is none { unclaimed_spend += line.price }
+  }
+
+  expect (reason is :no_eligible_lines) == (eligible_count == 0)
+  match reason {
+    :no_eligible_lines => {}
+    :below_minimum(shortfall) => expect shortfall > 0 and spend + shortfall == voucher.minimum
+    :saves_nothing => expect spend >= voucher.minimum and plain.discount_on(voucher, spend) == 0
+    :outbid => {
+      expect spend >= voucher.minimum and plain.discount_on(voucher, spend) > 0
+      expect unclaimed_spend < voucher.minimum or plain.discount_on(voucher, unclaimed_spend) == 0
     }
   }
 }
