@@ -5,6 +5,8 @@
   be used with. Both are supported.
 - **Does "up to fourteen" limit the vouchers too?** It's read as limiting only the cart's lines, so
   any number of vouchers may be offered.
+- **What if the same code is offered twice?** It's redeemed at most once, and the other copy is
+  reported as excluded. Two copies that may both be used need different codes.
 - **May a line of several units be split between vouchers?** No. "No line receives two vouchers" is
   taken to cover the whole line, whatever its quantity.
 - **Which way does a percentage round?** Down, once, on the sum of the voucher's lines, so a voucher

@@ -26,3 +26,8 @@ test "a voucher saves nothing on a free gift, or with a cap of 0" {
 test "a voucher that would have worked alone was outbid" {
   expect why_unused(cart, Voucher { ..ten_percent, minimum: 85_000 }) == :outbid
 }
+
+test "a rival is blamed only if the voucher would have worked alone" {
+  expect why_unused(cart, ten_percent, 3) == :excluded_by(3)
+  expect why_unused(cart, Voucher { ..ten_percent, minimum: 85_001 }, 3) == :below_minimum(1)
+}

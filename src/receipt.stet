@@ -30,7 +30,8 @@ pub fn settle(lines: [Line], vouchers: [Voucher], owners: [Size?]) -> Division {
   var outcomes = List<Outcome>(), saving = 0
   for position, voucher in vouchers {
     if not owners.has(position) {
-      outcomes.push(:unused(reasons.why_unused(lines, voucher)))
+      rival = first_rival(vouchers, owners, position)
+      outcomes.push(:unused(reasons.why_unused(lines, voucher, rival)))
       continue
     }
 
@@ -53,9 +54,23 @@ fn is_allowed(lines: [Line], vouchers: [Voucher], owners: [Size?]) -> Bool {
     voucher = vouchers.get(position) else return false
     if not voucher.covers(lines[i]) { return false }
     if voucher.saving_on(own_prices(lines, owners, position).sum()) == 0 { return false }
+    if first_rival(vouchers, owners, position) is not none { return false }
   }
 
   true
+}
+
+// Returns the first voucher in use that clashes with the one at `position`.
+fn first_rival(vouchers: [Voucher], owners: [Size?], position: Size) -> Size? {
+  require position < vouchers.size
+
+  for other, voucher in vouchers {
+    if other != position and owners.has(other) and voucher.clashes_with(vouchers[position]) {
+      return other
+    }
+  }
+
+  none
 }
 
 // Returns each line's price if it has this voucher, and 0 if it doesn't.

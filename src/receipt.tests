@@ -33,3 +33,13 @@ test "the check refuses a missed minimum, a line that isn't eligible and an unkn
   expect not is_allowed(lines, vouchers, [0, 0, 0])
   expect not is_allowed(lines, vouchers, [0, 0, 1])
 }
+
+test "the check refuses two vouchers that clash" {
+  vouchers = [
+    Voucher { code: "A", discount: :amount(5_000), excluded_codes: ["B"] },
+    Voucher { code: "B", discount: :amount(5_000) },
+  ]
+
+  expect is_allowed(lines_of([9_000, 9_000]), vouchers, [0, 0])
+  expect not is_allowed(lines_of([9_000, 9_000]), vouchers, [0, 1])
+}

@@ -3,14 +3,19 @@
 // The vouchers are taken one at a time. After each, a table holds the best score that the vouchers
 // so far can make from every group of lines. The choices are then read back from the last table to
 // the first.
-import ./submasks { LineCount, Mask, Score, Table, all_lines }
-import ./terms { Line, Spend, Voucher, max_lines }
+//
+// The tables know nothing of exclusions, so their best score is only an upper bound. If its
+// vouchers clash, the search tries again without one side of the clash, and then without the other.
+// It gives up on any try whose bound is no better than an answer that it already has.
+import bitset { BitSet }
+import ./offers { Cart, Offer, useful_offers }
+import ./submasks { Mask, Table, all_lines }
+import ./terms { Line, Voucher, max_lines }
 
-// A cart in the form that the search needs: spends[group] is what that group of lines costs.
-type Cart { line_count: LineCount, spends: List<Spend> }
+// An offer, by its index, and the lines that it gets.
+type Pick { offer: Size, group: Mask }
 
-// A voucher, with its position among those that the caller gave and the lines that it covers.
-type Offer { position: Size, voucher: Voucher, eligible: Mask }
+type Plan { score: Int, picks: List<Pick> }
 
 // Returns the position of each line's voucher, or none for a line that gets no voucher.
 pub fn assign_lines(lines: [Line], vouchers: [Voucher]) -> List<Size?> {
@@ -18,59 +23,69 @@ pub fn assign_lines(lines: [Line], vouchers: [Voucher]) -> List<Size?> {
 
   cart = Cart.new(lines)
   offers = useful_offers(cart, lines, vouchers)
-  var tables: List<Table> = [Table.of(cart.line_count, _ => 0)]
-  for i, offer in offers { tables.push(tables[i].combine(cart.scores(offer))) }
-
-  var owners = List<Size?>.filled(lines.size, none), left = all_lines(cart.line_count)
-  for i, offer in reverse offers {
-    if tables[i].get(left) == tables[i + 1].get(left) { continue }
-    group = tables[i].best_part(cart.scores(offer), left)
+  var owners = List<Size?>.filled(lines.size, none)
+  for pick in best_plan(cart, offers).picks {
     for line in 0..lines.size {
-      if (group >> line) & 1 == 1 { owners[line] = offer.position }
+      if (pick.group >> line) & 1 == 1 { owners[line] = offers[pick.offer].position }
     }
-
-    left ^= group
   }
 
   owners
 }
 
-fn Cart.new(lines: [Line]) -> Cart {
-  require lines.size <= max_lines
-
-  var spends: List<Spend> = [0]
-  for line in lines {
-    for group in 0..spends.size { spends.push(spends[group] + line.price) }
-  }
-
-  Cart { line_count: lines.size, spends }
-}
-
-// Leaves out the vouchers that would save nothing even with the cart to themselves.
-fn useful_offers(cart: Cart, lines: [Line], vouchers: [Voucher]) -> List<Offer> {
-  require lines.size <= max_lines
-
-  var offers = List<Offer>()
-  for position, voucher in vouchers {
-    var eligible: Mask = 0
-    for i, line in lines {
-      if voucher.covers(line) { eligible |= 1 << i }
+fn best_plan(cart: Cart, offers: [Offer]) -> Plan {
+  rivals = find_rivals(offers)
+  var best = Plan { score: 0, picks: [] }
+  var pools: List<BitSet> = [BitSet.new().complement(offers.size)]
+  while pools.pop() is some(pool) {
+    plan = plan_ignoring_clashes(cart, offers, pool.list())
+    if plan.score <= best.score { continue }
+    used = BitSet.of(plan.picks.map(pick => pick.offer))
+    disputed = used.iter().first_where(offer => rivals[offer].has_any(used)) else {
+      best = plan
+      continue
     }
 
-    offer = Offer { position, voucher, eligible }
-    if cart.score(offer, eligible) > 0 { offers.push(offer) }
+    pools.push(without(pool, BitSet.of([disputed])))
+    pools.push(without(pool, rivals[disputed]))
   }
 
-  offers
+  best
 }
 
-// A score is a saving less a small charge for using a voucher, so that of two divisions that save
-// the same, the one with fewer vouchers wins. All the charges together are under one rupiah.
-const points_per_rupiah = 16
+// Returns, for each offer, the others that it clashes with.
+fn find_rivals(offers: [Offer]) -> List<BitSet> {
+  var rivals = List.filled(offers.size, BitSet.new())
+  for a, offer in offers {
+    for b in 0..a {
+      if offer.voucher.clashes_with(offers[b].voucher) {
+        rivals[a].add(b)
+        rivals[b].add(a)
+      }
+    }
+  }
 
-inline fn Cart.score(self, offer: Offer, group: Mask) -> Score {
-  saving = offer.voucher.saving_on(@spends[group & offer.eligible])
-  if saving == 0 { 0 } else { saving * points_per_rupiah - 1 }
+  rivals
 }
 
-fn Cart.scores(self, offer: Offer) -> Table { Table.of(@line_count, group => @score(offer, group)) }
+fn without(pool: BitSet, dropped: BitSet) -> BitSet {
+  var rest = copy pool
+  rest.remove_all(dropped)
+  rest
+}
+
+fn plan_ignoring_clashes(cart: Cart, offers: [Offer], pool: [Size]) -> Plan {
+  var tables: List<Table> = [Table.of(cart.line_count, _ => 0)]
+  for i, offer in pool { tables.push(tables[i].combine(cart.scores(offers[offer]))) }
+
+  var picks = List<Pick>(), left = all_lines(cart.line_count)
+  score = tables[pool.size].get(left)
+  for i, offer in reverse pool {
+    if tables[i].get(left) == tables[i + 1].get(left) { continue }
+    group = tables[i].best_part(cart.scores(offers[offer]), left)
+    picks.push(Pick { offer, group })
+    left ^= group
+  }
+
+  Plan { score, picks }
+}

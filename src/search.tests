@@ -52,3 +52,31 @@ test "there may be no lines, or no vouchers" {
   expect assign_lines([], [fixed("A", 10_000, 0)]).is_empty()
   expect assign_lines(lines_of([5_000]), []) == [none]
 }
+
+test "a voucher is dropped if the two that it excludes save more" {
+  lines = lines_of([50_000; 3])
+  big = Voucher { ..fixed("BIG", 15_000, 0), excluded_codes: ["A", "B"] }
+  expect assign_lines(lines, [big, fixed("A", 9_000, 0)]) == [0, none, none]
+  owners = assign_lines(lines, [big, fixed("A", 9_000, 0), fixed("B", 8_000, 0)])
+  expect not owners.has(0) and owners.has(1) and owners.has(2)
+}
+
+test "a voucher that must be alone is used only if it beats all the others together" {
+  lines = lines_of([50_000; 3])
+  others = [fixed("A", 9_000, 0), fixed("B", 8_000, 0)]
+  weak = Voucher { ..fixed("ALONE", 16_999, 0), must_be_alone: true }
+  strong = Voucher { ..weak, discount: :amount(17_001) }
+  expect not assign_lines(lines, [others[0], weak, others[1]]).has(1)
+  expect assign_lines(lines, [others[0], strong, others[1]]) == [1, none, none]
+}
+
+test "a code that's offered twice is redeemed once" {
+  twice = [fixed("A", 9_000, 0), fixed("A", 9_000, 0)]
+  expect assign_lines(lines_of([50_000; 2]), twice).count(owner => owner is not none) == 1
+}
+
+test "a voucher's own code, or one that isn't offered, excludes nothing" {
+  voucher = Voucher { ..fixed("A", 9_000, 0), excluded_codes: ["A", "GONE"] }
+  owners = assign_lines(lines_of([50_000; 2]), [voucher, fixed("B", 8_000, 0)])
+  expect owners.has(0) and owners.has(1)
+}

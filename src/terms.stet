@@ -24,6 +24,7 @@ pub type Discount = percent(Percent) | amount(Rupiah)
 pub type Goods = everything | tagged(List<Text>)
 
 pub data Voucher {
+  // Of several vouchers with the same code, at most one is used.
   code: Text,
   discount: Discount,
   // The least that the voucher's own lines have to cost, before any discount.
@@ -33,6 +34,11 @@ pub data Voucher {
   goods: Goods = :everything,
   // A line with any of these tags isn't eligible, even if it's among the goods.
   excluded_tags: List<Text> = [],
+  // It isn't used together with a voucher that has one of these codes. Only one of the two has to
+  // name the other.
+  excluded_codes: List<Text> = [],
+  // It isn't used together with any other voucher.
+  must_be_alone: Bool = false,
 }
 
 pub fn Voucher.covers(self, line: Line) -> Bool {
@@ -42,6 +48,15 @@ pub fn Voucher.covers(self, line: Line) -> Bool {
   }
 
   is_among_goods and not @excluded_tags.any(tag => line.tags.has(tag))
+}
+
+// Says whether two vouchers can't be used in the same cart.
+pub fn Voucher.clashes_with(self, other: Voucher) -> Bool {
+  @code == other.code
+    or @must_be_alone
+    or other.must_be_alone
+    or @excluded_codes.has(other.code)
+    or other.excluded_codes.has(@code)
 }
 
 // Returns what the voucher takes off eligible lines that cost `spend` in all.

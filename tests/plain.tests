@@ -27,6 +27,10 @@ pub fn judge(lines: [Line], offered: [Voucher], owners: [Size?]) -> Best? {
   var saving = 0, vouchers_used = 0
   for position, voucher in offered {
     if not owners.has(position) { continue }
+    for other in 0..position {
+      if owners.has(other) and not can_combine(voucher, offered[other]) { return none }
+    }
+
     var spend = 0
     for i, line in lines {
       if owners[i] != position { continue }
@@ -40,6 +44,13 @@ pub fn judge(lines: [Line], offered: [Voucher], owners: [Size?]) -> Best? {
   }
 
   Best { saving, vouchers_used }
+}
+
+pub fn can_combine(a: Voucher, b: Voucher) -> Bool { tolerates(a, b) and tolerates(b, a) }
+
+fn tolerates(voucher: Voucher, other: Voucher) -> Bool {
+  not voucher.must_be_alone
+    and (voucher.excluded_codes + [voucher.code]).all(code => code != other.code)
 }
 
 pub fn is_eligible(voucher: Voucher, line: Line) -> Bool {

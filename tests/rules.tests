@@ -36,13 +36,23 @@ fn expect_sound(lines: [Line], offered: [Voucher], division: Division) {
       }
       :unused(reason) => {
         expect own.is_empty()
-        expect_true_reason(lines, offered[position], division, reason)
+        expect_true_reason(lines, offered, division, position, reason)
       }
     }
   }
 }
 
-fn expect_true_reason(lines: [Line], voucher: Voucher, division: Division, reason: Reason) {
+fn expect_true_reason(
+  lines: [Line],
+  offered: [Voucher],
+  division: Division,
+  position: Int,
+  reason: Reason,
+) {
+  voucher = offered[position]
+  rivals = division.shares
+    .filter_map(share => share.voucher)
+    .filter(used => not plain.can_combine(voucher, offered[used]))
   var eligible_count = 0, spend = 0, unclaimed_spend = 0
   for i, line in lines {
     if not plain.is_eligible(voucher, line) { continue }
@@ -56,7 +66,12 @@ fn expect_true_reason(lines: [Line], voucher: Voucher, division: Division, reaso
     :no_eligible_lines => {}
     :below_minimum(shortfall) => expect shortfall > 0 and spend + shortfall == voucher.minimum
     :saves_nothing => expect spend >= voucher.minimum and plain.discount_on(voucher, spend) == 0
+    :excluded_by(rival) => {
+      expect spend >= voucher.minimum and plain.discount_on(voucher, spend) > 0
+      expect rivals.min() == rival
+    }
     :outbid => {
+      expect rivals.is_empty()
       expect spend >= voucher.minimum and plain.discount_on(voucher, spend) > 0
       expect unclaimed_spend < voucher.minimum or plain.discount_on(voucher, unclaimed_spend) == 0
     }

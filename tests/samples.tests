@@ -6,17 +6,21 @@ import vouchers { Line, Percent, Voucher }
 const tags: List<Text> = ["fashion", "grocery", "gold"]
 
 pub fn lines(edit rng: Rng, count: Size) -> List<Line> {
-  List.filled_by(count, _ => Line { price: money(edit rng, 8), tags: some_tags(edit rng, 0.4) })
+  List.filled_by(count, _ => Line { price: money(edit rng, 8), tags: some_of(edit rng, tags, 0.4) })
 }
 
 pub fn offers(edit rng: Rng, count: Size) -> List<Voucher> {
+  codes = List.filled_by(count, i => "V{i}")
+  exclusion_chance = 0.15 * F64(rng.below(4))
   List.filled_by(count, i => Voucher {
-    code: "V{i}",
+    code: codes[if rng.chance(0.05) { 0 } else { i }],
     discount: if rng.chance(0.5) { :amount(money(edit rng, 4)) } else { :percent(rate(edit rng)) },
     minimum: if rng.chance(0.7) { money(edit rng, 14) } else { 0 },
     cap: if rng.chance(0.4) { money(edit rng, 4) } else { none },
-    goods: if rng.chance(0.4) { :tagged(some_tags(edit rng, 0.6)) } else { :everything },
-    excluded_tags: some_tags(edit rng, 0.1),
+    goods: if rng.chance(0.4) { :tagged(some_of(edit rng, tags, 0.6)) } else { :everything },
+    excluded_tags: some_of(edit rng, tags, 0.1),
+    excluded_codes: some_of(edit rng, codes, exclusion_chance),
+    must_be_alone: rng.chance(0.08),
   })
 }
 
@@ -29,10 +33,10 @@ fn rate(edit rng: Rng) -> Percent {
   Percent.units(if rng.chance(0.7) { 2_500 * rng.below(5) } else { rng.below(10_001) })
 }
 
-fn some_tags(edit rng: Rng, chance: F64) -> List<Text> {
+fn some_of(edit rng: Rng, names: [Text], chance: F64) -> List<Text> {
   var chosen = List<Text>()
-  for tag in tags {
-    if rng.chance(chance) { chosen.push(tag) }
+  for name in names {
+    if rng.chance(chance) { chosen.push(name) }
   }
 
   chosen
