@@ -1,5 +1,5 @@
 // A cart and its vouchers in the form that the search needs, with groups of lines as masks.
-import ./submasks { LineCount, Mask, Score, Table }
+import ./submasks { LineCount, Mask, Score }
 import ./terms { Line, Spend, Voucher, max_lines }
 
 // spends[group] is what that group of lines costs.
@@ -19,7 +19,8 @@ pub fn Cart.new(lines: [Line]) -> Cart {
   Cart { line_count: lines.size, spends }
 }
 
-// Leaves out the vouchers that would save nothing even with the cart to themselves.
+// Leaves out the vouchers that would save nothing even with the cart to themselves. The strongest
+// come first, so that they share slots with each other, where their clashes matter most.
 pub fn useful_offers(cart: Cart, lines: [Line], vouchers: [Voucher]) -> List<Offer> {
   require lines.size <= max_lines
 
@@ -34,6 +35,7 @@ pub fn useful_offers(cart: Cart, lines: [Line], vouchers: [Voucher]) -> List<Off
     if cart.score(offer, eligible) > 0 { offers.push(offer) }
   }
 
+  offers.sort_by(offer => -cart.score(offer, offer.eligible))
   offers
 }
 
@@ -41,11 +43,7 @@ pub fn useful_offers(cart: Cart, lines: [Line], vouchers: [Voucher]) -> List<Off
 // the same, the one with fewer vouchers wins. All the charges together are under one rupiah.
 const points_per_rupiah = 16
 
-inline fn Cart.score(self, offer: Offer, group: Mask) -> Score {
+pub inline fn Cart.score(self, offer: Offer, group: Mask) -> Score {
   saving = offer.voucher.saving_on(@spends[group & offer.eligible])
   if saving == 0 { 0 } else { saving * points_per_rupiah - 1 }
-}
-
-pub fn Cart.scores(self, offer: Offer) -> Table {
-  Table.of(@line_count, group => @score(offer, group))
 }

@@ -1,21 +1,18 @@
-// Decides which voucher gets each line.
+// Decides which voucher gets each line, by branch and bound over the vouchers' exclusions.
 //
-// The vouchers are taken one at a time. After each, a table holds the best score that the vouchers
-// so far can make from every group of lines. The choices are then read back from the last table to
-// the first.
-//
-// The tables know nothing of exclusions, so their best score is only an upper bound. If its
-// vouchers clash, the search tries again without one side of the clash, and then without the other.
-// It gives up on any try whose bound is no better than an answer that it already has.
+// A pool of offers is sorted into slots, and the submask walk finds the best division that takes at
+// most one offer from each slot. With no exclusions, or only ones such as "one per shop", that's
+// the answer. Otherwise two offers from different slots may clash, and the score is only an upper
+// bound. The pool is then split in two, one for each side of the clash, and both are searched,
+// unless their bound is no better than a division that's already been found.
 import bitset { BitSet }
+import ./layers { Layers, Pick }
 import ./offers { Cart, Offer, useful_offers }
-import ./submasks { Mask, Table, all_lines }
+import ./rivals { Rivals }
 import ./terms { Line, Voucher, max_lines }
 
-// An offer, by its index, and the lines that it gets.
-type Pick { offer: Size, group: Mask }
-
-type Plan { score: Int, picks: List<Pick> }
+// A pool that's still to be searched, on top of the first `depth` layers. It can't beat `bound`.
+type Branch { pool: BitSet, depth: Size, bound: Int }
 
 // Returns the position of each line's voucher, or none for a line that gets no voucher.
 pub fn assign_lines(lines: [Line], vouchers: [Voucher]) -> List<Size?> {
@@ -24,7 +21,7 @@ pub fn assign_lines(lines: [Line], vouchers: [Voucher]) -> List<Size?> {
   cart = Cart.new(lines)
   offers = useful_offers(cart, lines, vouchers)
   var owners = List<Size?>.filled(lines.size, none)
-  for pick in best_plan(cart, offers).picks {
+  for pick in best_picks(cart, offers) {
     for line in 0..lines.size {
       if (pick.group >> line) & 1 == 1 { owners[line] = offers[pick.offer].position }
     }
@@ -33,59 +30,62 @@ pub fn assign_lines(lines: [Line], vouchers: [Voucher]) -> List<Size?> {
   owners
 }
 
-fn best_plan(cart: Cart, offers: [Offer]) -> Plan {
-  rivals = find_rivals(offers)
-  var best = Plan { score: 0, picks: [] }
-  var pools: List<BitSet> = [BitSet.new().complement(offers.size)]
-  while pools.pop() is some(pool) {
-    plan = plan_ignoring_clashes(cart, offers, pool.list())
-    if plan.score <= best.score { continue }
-    used = BitSet.of(plan.picks.map(pick => pick.offer))
-    disputed = used.iter().first_where(offer => rivals[offer].has_any(used)) else {
-      best = plan
-      continue
-    }
+fn best_picks(cart: Cart, offers: [Offer]) -> List<Pick> {
+  rivals = Rivals.new(offers)
+  var layers = Layers.new(cart, offers), best = List<Pick>(), best_score = 0
 
-    pools.push(without(pool, BitSet.of([disputed])))
-    pools.push(without(pool, rivals[disputed]))
+  // The newest branch is always taken first, so the layers that a branch builds on are still there.
+  var branches = first_branches(offers)
+  while branches.pop() is some(branch) {
+    if branch.bound <= best_score { continue }
+    layers.truncate(branch.depth)
+    (open_pool, depth) = stack_pool(edit layers, rivals, branch.pool)
+    score = layers.best_score()
+    if score <= best_score { continue }
+
+    picks = layers.best_picks()
+    match rivals.find_disputed(BitSet.of(picks.map(pick => pick.offer))) {
+      none => (best, best_score) = (picks, score)
+      some(disputed) => {
+        (without_opponents, with_opponents) = rivals.split(open_pool, disputed)
+        branches.push(Branch { pool: with_opponents, depth, bound: score })
+        branches.push(Branch { pool: without_opponents, depth, bound: score })
+      }
+    }
   }
 
   best
 }
 
-// Returns, for each offer, the others that it clashes with.
-fn find_rivals(offers: [Offer]) -> List<BitSet> {
-  var rivals = List.filled(offers.size, BitSet.new())
-  for a, offer in offers {
-    for b in 0..a {
-      if offer.voucher.clashes_with(offers[b].voucher) {
-        rivals[a].add(b)
-        rivals[b].add(a)
-      }
+// The offers that must be alone are searched apart from the rest, where they make a single slot.
+fn first_branches(offers: [Offer]) -> List<Branch> {
+  var loners = BitSet.new()
+  for i, offer in offers {
+    if offer.voucher.must_be_alone { loners.add(i) }
+  }
+
+  [loners.complement(offers.size), loners].map(pool => Branch {
+    pool,
+    depth: 0,
+    bound: Int.max_value(),
+  })
+}
+
+// Adds a layer for each of the pool's slots. Those that clash with no other slot go first, since
+// they're the same however the pool is split, and needn't be worked out again. Returns the offers
+// of the other slots, and the depth at which those begin.
+fn stack_pool(edit layers: Layers, rivals: Rivals, pool: BitSet) -> (BitSet, Size) {
+  var open_slots = List<BitSet>(), open_pool = BitSet.new()
+  for slot in rivals.slots(pool) {
+    if rivals.is_self_contained(slot, pool) {
+      layers.push(slot)
+    } else {
+      open_pool.add_all(slot)
+      open_slots.push(slot)
     }
   }
 
-  rivals
-}
-
-fn without(pool: BitSet, dropped: BitSet) -> BitSet {
-  var rest = copy pool
-  rest.remove_all(dropped)
-  rest
-}
-
-fn plan_ignoring_clashes(cart: Cart, offers: [Offer], pool: [Size]) -> Plan {
-  var tables: List<Table> = [Table.of(cart.line_count, _ => 0)]
-  for i, offer in pool { tables.push(tables[i].combine(cart.scores(offers[offer]))) }
-
-  var picks = List<Pick>(), left = all_lines(cart.line_count)
-  score = tables[pool.size].get(left)
-  for i, offer in reverse pool {
-    if tables[i].get(left) == tables[i + 1].get(left) { continue }
-    group = tables[i].best_part(cart.scores(offers[offer]), left)
-    picks.push(Pick { offer, group })
-    left ^= group
-  }
-
-  Plan { score, picks }
+  depth = layers.depth()
+  for slot in take open_slots { layers.push(slot) }
+  (open_pool, depth)
 }

@@ -18,19 +18,22 @@ const lanes = 8
 type Row = [Int; lanes]
 
 // In every table the empty group scores 0, and no group scores less than a part of it does.
-pub type Table { rows: List<Row> }
+pub type Table { rows: List<Row>, line_count: LineCount }
 
 pub fn all_lines(line_count: LineCount) -> Mask { (1 << line_count) - 1 }
 
-pub inline fn Table.of(line_count: LineCount, score: fn(Mask) -> Score) -> Table {
-  // A cart of under three lines still needs a whole row, which repeats its groups.
-  cart = all_lines(line_count)
-  var rows = List.filled(cart / lanes + 1, [0; lanes])
-  for row in 0..rows.size {
-    for lane in 0..lanes { rows[row][lane] = score((row * lanes + lane) & cart) }
-  }
+pub fn Table.zeros(line_count: LineCount) -> Table {
+  Table { rows: List.filled(all_lines(line_count) / lanes + 1, [0; lanes]), line_count }
+}
 
-  Table { rows }
+// Raises each group's score to `score(group)`, if that's higher.
+pub inline fn Table.raise(edit self, score: fn(Mask) -> Score) {
+  // A cart of under three lines still has a whole row, which repeats its groups.
+  cart = all_lines(@line_count)
+  for i in 0..@rows.size {
+    edit row = @rows[i]
+    for lane in 0..lanes { row[lane] = max(row[lane], score((i * lanes + lane) & cart)) }
+  }
 }
 
 pub inline fn Table.get(self, group: Mask) -> Int { @rows[group / lanes][group % lanes] }
@@ -53,7 +56,7 @@ pub simd fn Table.combine(self, gains: Table) -> Table {
     }
   }
 
-  Table { rows: best }
+  Table { rows: best, line_count: @line_count }
 }
 
 // Says whether one of the row's lines adds nothing to any of its groups. The row without that line

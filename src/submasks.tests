@@ -1,5 +1,11 @@
 import random
 
+fn Table.of(line_count: LineCount, score: fn(Mask) -> Score) -> Table {
+  var scores = Table.zeros(line_count)
+  scores.raise(score)
+  scores
+}
+
 // The steps are often 0, so that there are ties, and rows that `combine` skips.
 fn random_table(edit rng: random.Rng, line_count: LineCount) -> Table {
   flat_chance = rng.float()
