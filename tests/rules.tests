@@ -87,7 +87,18 @@ test "no other division saves more, or as much with fewer vouchers" (seed: u32) 
     expect_sound(lines, offered, division)
     expect plain.best(lines, offered)
       == plain.Best { saving: division.saving, vouchers_used: used_count(division) }
+
+    expect plain.best_saving_by_groups(lines, offered) == division.saving
   }
+}
+
+test "a wallet with many exclusions saves as much as the best vouchers that combine" (seed: u32) {
+  var rng = random.new(seed)
+  lines = samples.lines(edit rng, 5)
+  offered = samples.offers(edit rng, 16)
+  division = divide(lines, offered)
+  expect_sound(lines, offered, division)
+  expect division.saving == plain.best_saving_by_groups(lines, offered)
 }
 
 test "offering another voucher never makes the total higher" (seed: u32) {

@@ -22,6 +22,46 @@ pub fn best(lines: [Line], offered: [Voucher]) -> Best {
   found
 }
 
+// Returns the same saving as `best`, and is quick enough for a full cart. It goes through the sets
+// of vouchers that can be combined, and walks every submask for each voucher in them.
+pub fn best_saving_by_groups(lines: [Line], offered: [Voucher]) -> Int {
+  best_with_more(lines, List.filled(1 << lines.size, 0), offered)
+}
+
+// savings[group] is the most that the vouchers chosen so far save on that group of lines.
+fn best_with_more(lines: [Line], savings: [Int], offered: [Voucher]) -> Int {
+  voucher = offered.first() else return savings[savings.size - 1]
+  others = offered[1..]
+  compatible = others.filter(other => can_combine(voucher, other))
+  with_it = best_with_more(lines, add_voucher(lines, savings, voucher), compatible)
+  if compatible.size == others.size { return with_it }
+  max(with_it, best_with_more(lines, savings, others))
+}
+
+fn add_voucher(lines: [Line], savings: [Int], voucher: Voucher) -> List<Int> {
+  gains = List.filled_by(savings.size, group => saving_on_group(lines, voucher, group))
+  List.filled_by(savings.size, group => {
+    var most = savings[group], part = group
+    while part > 0 {
+      most = max(most, savings[group - part] + gains[part])
+      part = (part - 1) & group
+    }
+
+    most
+  })
+}
+
+fn saving_on_group(lines: [Line], voucher: Voucher, group: Int) -> Int {
+  var spend = 0
+  for i, line in lines {
+    if (group >> i) & 1 == 0 { continue }
+    if not is_eligible(voucher, line) { return 0 }
+    spend += line.price
+  }
+
+  if spend < voucher.minimum { 0 } else { discount_on(voucher, spend) }
+}
+
 // Returns what a division saves, or none if it breaks a voucher's terms.
 pub fn judge(lines: [Line], offered: [Voucher], owners: [Size?]) -> Best? {
   var saving = 0, vouchers_used = 0
