@@ -35,6 +35,14 @@ TooManyLines is Shown {
 // Gives each line at most one voucher, so that the cart costs as little as the vouchers allow. Of
 // the divisions that do that, it returns one with the fewest vouchers.
 pub fn divide(lines: [Line], vouchers: [Voucher]) -> Division fails TooManyLines {
+  claim fails == (lines.size > 14)
+  claim if succeeds {
+    owners = result.shares.map(share => share.voucher)
+    receipt.keeps_terms(lines, vouchers, owners)
+      and receipt.reports_each_voucher(lines, vouchers, owners, result.outcomes)
+      and receipt.adds_up(lines, result)
+  }
+
   if lines.size > max_lines { fail TooManyLines { count: lines.size } }
   receipt.settle(lines, vouchers, search.assign_lines(lines, vouchers))
 }

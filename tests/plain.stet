@@ -29,7 +29,10 @@ pub fn best_saving_by_groups(lines: [Line], offered: [Voucher]) -> Int {
 }
 
 // savings[group] is the most that the vouchers chosen so far save on that group of lines.
+// allow(deep-input): it goes one level deeper for each voucher, and only tests call it.
 fn best_with_more(lines: [Line], savings: [Int], offered: [Voucher]) -> Int {
+  decreases offered.size
+
   voucher = offered.first() else return savings[savings.size - 1]
   others = offered[1..]
   compatible = others.filter(other => can_combine(voucher, other))
