@@ -70,16 +70,7 @@ fn add_by_price(edit shares: [Share], amount: Int, prices: [Int]) {
 
   parts = decimal.split_by_weights(amount, prices) else panic("a used voucher has a paid line")
   prove every i, part in parts { 0 <= part <= prices[i] }
-  for i, part in parts {
-    invariant shares.sum(share => share.saving)
-      == (old shares).sum(share => share.saving) + parts[..i].sum()
-    invariant every k, share in shares {
-      share.voucher == (old shares)[k].voucher
-        and share.saving == (old shares)[k].saving + if k < i { parts[k] } else { 0 }
-    }
-
-    shares[i].saving += part
-  }
+  for i, part in parts { shares[i].saving += part }
 }
 
 fn is_allowed(lines: [Line], vouchers: [Voucher], owners: [Size?]) -> Bool {
@@ -164,13 +155,13 @@ pub spec fn adds_up(lines: [Line], division: Division) -> Bool {
     }
 }
 
+// What the lines that have this voucher cost.
 spec fn own_spend(lines: [Line], owners: [Size?], position: Int) -> Int {
-  range_list(0, lines.size)
-    .sum(i => if 0 <= i < min(lines.size, owners.size) and owners[i] == position {
-      lines[i].price
-    } else {
-      0
-    })
+  range_list(0, lines.size).sum(i => own_price(lines, owners, position, i))
+}
+
+spec fn own_price(lines: [Line], owners: [Size?], position: Int, i: Int) -> Int {
+  if 0 <= i < min(lines.size, owners.size) and owners[i] == position { lines[i].price } else { 0 }
 }
 
 spec fn has_no_rival(vouchers: [Voucher], owners: [Size?], position: Size) -> Bool {
