@@ -1,0 +1,22 @@
+import system { FakeLog, FakeStdout }
+
+test "the page shows each line's share, and why the other vouchers went unused" {
+  var stdout = FakeStdout.new()
+  code = with Console = edit stdout, Log = FakeLog.new() { main() }
+  expect code == 0
+  expect stdout.out.utf8_lossy() == """
+    Batik shirt   Rp250.000  GAYA20 takes off Rp50.000
+    Sandals        Rp90.000  HEMAT30 takes off Rp17.419
+    Rice, 5 kg     Rp78.000  DAPUR15 takes off Rp11.700
+    Gayo coffee    Rp65.000  HEMAT30 takes off Rp12.581
+    Phone credit  Rp100.000
+    You save       Rp91.700
+    To pay        Rp491.300
+
+    HARBOLNAS: it can't be combined with GAYA20
+    MODIS10: its goods save as much or more with your other vouchers
+    SULTAN: spend Rp167.000 more to reach its minimum
+    BACA: nothing in your cart is eligible
+
+    """
+}
