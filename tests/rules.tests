@@ -1,8 +1,10 @@
 // Tests the rules in NOTES.md on random carts, as a user of the package sees them.
 import random
 import vouchers { Division, Line, Reason, Voucher, divide }
+import ../bench/sale
 import ./plain
 import ./samples
+import ./ties
 
 fn used_count(division: Division) -> Int { division.outcomes.count(outcome => outcome is :used(_)) }
 
@@ -123,6 +125,23 @@ test "the order of the lines and the vouchers doesn't change the saving" (seed: 
   expect divide(lines, offered).saving == saving
 }
 
+fn expect_plain_owners(lines: [Line], offered: [Voucher]) {
+  division = divide(lines, offered)
+  expect_sound(lines, offered, division)
+  expect division.shares.map(share => share.voucher) == ties.owners(lines, offered)
+}
+
+test "a tie goes to the same lines and vouchers as in the plain search" (seed: u32) {
+  var rng = random.new(seed)
+  expect_plain_owners(samples.lines(edit rng, rng.below(9)), samples.offers(edit rng, 12))
+}
+
+test "a sale's checkout is divided as the plain search would" (seed: u32) {
+  var rng = random.new(seed)
+  checkout = sale.checkout_of(edit rng, rng.between(5, 8), rng.between(15, 40))
+  expect_plain_owners(checkout.lines, checkout.wallet)
+}
+
 // These values are generated from the types, so they reach the ends of each range.
 test "extreme prices and terms are divided as the plain version would" (
   lines: [Line; 4],
@@ -131,4 +150,5 @@ test "extreme prices and terms are divided as the plain version would" (
   division = divide(lines, offered)
   expect_sound(lines, offered, division)
   expect division.saving == plain.best(lines, offered).saving
+  expect_plain_owners(lines, offered)
 }
