@@ -1,22 +1,38 @@
 // A cart and its vouchers in the form that the search needs, with groups of lines as masks.
-import ./submasks { LineCount, Mask, Score }
-import ./terms { Line, Spend, Voucher, max_lines }
+import ./submasks { LineCount, Mask, Score, Sums, lanes_for_lines }
+import ./terms { Line, Rupiah, Spend, Voucher, max_lines }
 
-// spends[group] is what that group of lines costs.
-pub type Cart { pub readonly line_count: LineCount, spends: List<Spend> }
-
-// A voucher, with its position among those that the caller gave and the lines that it covers.
-pub data Offer { position: Size, voucher: Voucher, eligible: Mask }
+pub type Cart {
+  pub readonly line_count: LineCount,
+  // The lanes past the last line hold 0.
+  pub readonly prices: [Int; lanes_for_lines],
+  pub readonly spends: Sums,
+}
 
 pub fn Cart.new(lines: [Line]) -> Cart {
   require lines.size <= max_lines
 
-  var spends: List<Spend> = [0]
-  for line in lines {
-    for group in 0..spends.size { spends.push(spends[group] + line.price) }
-  }
+  var prices = [0; lanes_for_lines]
+  for i, line in lines { prices[i] = line.price }
+  Cart { line_count: lines.size, prices, spends: Sums.of(prices) }
+}
 
-  Cart { line_count: lines.size, spends }
+// Rates are in hundredths of a percent.
+pub const whole_rate = 10_000
+pub type Rate = Int where 0 < it <= whole_rate
+
+// A voucher that would save something if it had the cart to itself. A fixed amount is treated as a
+// rate of 100% that's capped at the amount.
+pub data Offer {
+  // Its position among the vouchers that the caller gave.
+  position: Size,
+  eligible: Mask,
+  minimum: Rupiah,
+  rate: Rate,
+  // The most that it can save in this cart.
+  cap: Spend,
+  // The least spend that saves that much.
+  enough: Spend,
 }
 
 // Leaves out the vouchers that would save nothing even with the cart to themselves. The strongest
@@ -31,19 +47,26 @@ pub fn useful_offers(cart: Cart, lines: [Line], vouchers: [Voucher]) -> List<Off
       if voucher.covers(line) { eligible |= 1 << i }
     }
 
-    offer = Offer { position, voucher, eligible }
-    if cart.score(offer, eligible) > 0 { offers.push(offer) }
+    cap = voucher.saving_on(cart.spends.of_group(eligible))
+    if cap == 0 { continue }
+    rate = if voucher.discount is :percent(percent) { percent.units } else { whole_rate }
+    enough = max(voucher.minimum, (cap * whole_rate).ceil_div(rate))
+    offers.push(Offer { position, eligible, minimum: voucher.minimum, rate, cap, enough })
   }
 
-  offers.sort_by(offer => -cart.score(offer, offer.eligible))
+  offers.sort_by(offer => -offer.cap)
   offers
 }
 
 // A score is a saving less a small charge for using a voucher, so that of two divisions that save
 // the same, the one with fewer vouchers wins. All the charges together are under one rupiah.
-const points_per_rupiah = 16
+pub const points_per_rupiah = 16
+
+pub inline fn Offer.score_on(self, spend: Spend) -> Score {
+  saving = min(spend * @rate / whole_rate, @cap)
+  if spend < @minimum { 0 } else { max(saving * points_per_rupiah - 1, 0) }
+}
 
 pub inline fn Cart.score(self, offer: Offer, group: Mask) -> Score {
-  saving = offer.voucher.saving_on(@spends[group & offer.eligible])
-  if saving == 0 { 0 } else { saving * points_per_rupiah - 1 }
+  offer.score_on(@spends.of_group(group & offer.eligible))
 }

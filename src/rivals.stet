@@ -1,15 +1,16 @@
 // Which offers clash with which. An offer is known here by its index, and a pool is a set of them.
 import bitset { BitSet }
 import ./offers { Offer }
+import ./terms { Voucher }
 
 // by_offer[a] has b exactly when by_offer[b] has a, and no offer is its own rival.
 pub type Rivals { by_offer: List<BitSet> }
 
-pub fn Rivals.new(offers: [Offer]) -> Rivals {
+pub fn Rivals.new(offers: [Offer], vouchers: [Voucher]) -> Rivals {
   var by_offer = List.filled(offers.size, BitSet.new())
   for a, offer in offers {
     for b in 0..a {
-      if offer.voucher.clashes_with(offers[b].voucher) {
+      if vouchers[offer.position].clashes_with(vouchers[offers[b].position]) {
         by_offer[a].add(b)
         by_offer[b].add(a)
       }

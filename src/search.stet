@@ -21,7 +21,7 @@ pub fn assign_lines(lines: [Line], vouchers: [Voucher]) -> List<Size?> {
   cart = Cart.new(lines)
   offers = useful_offers(cart, lines, vouchers)
   var owners = List<Size?>.filled(lines.size, none)
-  for pick in best_picks(cart, offers) {
+  for pick in best_picks(cart, offers, vouchers) {
     for line in 0..lines.size {
       if (pick.group >> line) & 1 == 1 { owners[line] = offers[pick.offer].position }
     }
@@ -30,12 +30,12 @@ pub fn assign_lines(lines: [Line], vouchers: [Voucher]) -> List<Size?> {
   owners
 }
 
-fn best_picks(cart: Cart, offers: [Offer]) -> List<Pick> {
-  rivals = Rivals.new(offers)
+fn best_picks(cart: Cart, offers: [Offer], vouchers: [Voucher]) -> List<Pick> {
+  rivals = Rivals.new(offers, vouchers)
   var layers = Layers.new(cart, offers), best = List<Pick>(), best_score = 0
 
   // The newest branch is always taken first, so the layers that a branch builds on are still there.
-  var branches = first_branches(offers)
+  var branches = first_branches(offers, vouchers)
   while branches.pop() is some(branch) {
     if branch.bound <= best_score { continue }
     layers.truncate(branch.depth)
@@ -58,10 +58,10 @@ fn best_picks(cart: Cart, offers: [Offer]) -> List<Pick> {
 }
 
 // The offers that must be alone are searched apart from the rest, where they make a single slot.
-fn first_branches(offers: [Offer]) -> List<Branch> {
+fn first_branches(offers: [Offer], vouchers: [Voucher]) -> List<Branch> {
   var loners = BitSet.new()
   for i, offer in offers {
-    if offer.voucher.must_be_alone { loners.add(i) }
+    if vouchers[offer.position].must_be_alone { loners.add(i) }
   }
 
   [loners.complement(offers.size), loners].map(pool => Branch {

@@ -14,6 +14,31 @@ pub type LineCount = Int where 0 <= it <= max_lines
 // A combined table's entry is the sum of at most one of these for each line, so it fits in an Int.
 pub type Score = Int where 0 <= it <= 1 << 56
 
+// A vector has room for a number for each line, and two to spare.
+pub const lanes_for_lines = 16
+
+const half = max_lines / 2
+
+// The sum of a number for each line, over any group. It's kept as a table for each half of the
+// cart, which takes 2 KB where one for every group would take 128.
+pub type Sums { low: [Int; 1 << half], high: [Int; 1 << half] }
+
+pub fn Sums.of(numbers: [Int; lanes_for_lines]) -> Sums {
+  var sums = Sums { low: [0; 1 << half], high: [0; 1 << half] }
+  for line in 0..half {
+    for group in 0..1 << line {
+      sums.low[(1 << line) + group] = sums.low[group] + numbers[line]
+      sums.high[(1 << line) + group] = sums.high[group] + numbers[half + line]
+    }
+  }
+
+  sums
+}
+
+pub inline fn Sums.of_group(self, group: Mask) -> Int {
+  @low[group % (1 << half)] + @high[group >> half]
+}
+
 const lanes = 8
 type Row = [Int; lanes]
 
@@ -32,7 +57,14 @@ pub inline fn Table.raise(edit self, score: fn(Mask) -> Score) {
   cart = all_lines(@line_count)
   for i in 0..@rows.size {
     edit row = @rows[i]
-    for lane in 0..lanes { row[lane] = max(row[lane], score((i * lanes + lane) & cart)) }
+
+    // Most rows are below a minimum or beyond a cap, and then their two ends settle the rest.
+    lowest = score(i * lanes)
+    if lowest == score((i * lanes + lanes - 1) & cart) {
+      for lane in 0..lanes { row[lane] = max(row[lane], lowest) }
+    } else {
+      for lane in 0..lanes { row[lane] = max(row[lane], score((i * lanes + lane) & cart)) }
+    }
   }
 }
 

@@ -1,3 +1,4 @@
+import arrays
 import random
 
 fn Table.of(line_count: LineCount, score: fn(Mask) -> Score) -> Table {
@@ -55,4 +56,9 @@ test "in a full cart, each line goes to the table that values it more" {
   cart = all_lines(max_lines)
   expect kept.combine(gains).get(cart) == 7 * 2 + 7 * 3
   expect kept.best_part(gains, cart) == even_lines
+}
+
+test "a group's sum is that of its lines" (numbers: [u32; lanes_for_lines], group: Mask) {
+  expected = List.filled_by(max_lines, line => ((group >> line) & 1) * Int(numbers[line])).sum()
+  expect Sums.of(arrays.map(numbers, number => Int(number))).of_group(group) == expected
 }
