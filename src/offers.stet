@@ -1,5 +1,5 @@
 // A cart and its vouchers in the form that the search needs, with groups of lines as masks.
-import ./submasks { LineCount, Mask, Score, Sums, lanes_for_lines }
+import ./submasks { LineCount, LineIndex, Mask, Score, Sums, lanes_for_lines }
 import ./terms { Line, Rupiah, Spend, Voucher, max_lines }
 
 pub type Cart {
@@ -7,6 +7,9 @@ pub type Cart {
   // The lanes past the last line hold 0.
   pub readonly prices: [Int; lanes_for_lines],
   pub readonly spends: Sums,
+  pub readonly cheapest_first: [LineIndex; lanes_for_lines],
+  // Each line's bit, when the lines are numbered from the cheapest.
+  ranks: Sums,
 }
 
 pub fn Cart.new(lines: [Line]) -> Cart {
@@ -14,8 +17,26 @@ pub fn Cart.new(lines: [Line]) -> Cart {
 
   var prices = [0; lanes_for_lines]
   for i, line in lines { prices[i] = line.price }
-  Cart { line_count: lines.size, prices, spends: Sums.of(prices) }
+  var cheapest_first: [LineIndex; lanes_for_lines] = [0; lanes_for_lines]
+  var ranks = [0; lanes_for_lines]
+  for i, line in lines {
+    var rank = 0
+    for j, other in lines { rank += Int(other.price < line.price + Int(j < i)) }
+    cheapest_first[rank] = i
+    ranks[i] = 1 << rank
+  }
+
+  Cart {
+    line_count: lines.size,
+    prices,
+    spends: Sums.of(prices),
+    cheapest_first,
+    ranks: Sums.of(ranks),
+  }
 }
+
+// Returns the same lines as a mask in which bit i stands for cheapest_first[i].
+pub inline fn Cart.by_price(self, group: Mask) -> Mask { @ranks.of_group(group) }
 
 // Rates are in hundredths of a percent.
 pub const whole_rate = 10_000

@@ -10,6 +10,7 @@ import ./terms { max_lines }
 pub type Mask = Int where 0 <= it < 1 << max_lines
 
 pub type LineCount = Int where 0 <= it <= max_lines
+pub type LineIndex = Int where 0 <= it < max_lines
 
 // A combined table's entry is the sum of at most one of these for each line, so it fits in an Int.
 pub type Score = Int where 0 <= it <= 1 << 56
