@@ -1,0 +1,49 @@
+// Slots of offers, from each of which a division may use at most one.
+import bitset { BitSet }
+import ./offers { Cart, Offer }
+import ./submasks { Mask }
+
+pub data Contender { slot: Size, offer: Offer }
+
+// The contenders are in the order of their slots, and slot i's begin at starts[i]. An offer is left
+// out if another in its slot does at least as well on every group.
+pub type Lineup { pub readonly contenders: List<Contender>, starts: List<Size> }
+
+pub fn Lineup.new(offers: [Offer], slots: [BitSet]) -> Lineup {
+  var contenders = List<Contender>(), starts = List<Size>()
+  contenders.reserve(offers.size)
+  starts.reserve(slots.size + 1)
+  for slot, members in slots {
+    start = contenders.size
+    starts.push(start)
+    for member in members.iter() {
+      offer = offers[member]
+      if not contenders[start..].any(other => outdoes(other.offer, offer)) {
+        contenders.push(Contender { slot, offer })
+      }
+    }
+  }
+
+  starts.push(contenders.size)
+  Lineup { contenders, starts }
+}
+
+inline fn outdoes(a: Offer, b: Offer) -> Bool {
+  (b.eligible & ~a.eligible == 0)
+    & (a.minimum <= b.minimum)
+    & (a.cap >= b.cap)
+    & ((a.rate >= b.rate) | (b.minimum * a.rate >= b.cap * offers.whole_rate))
+}
+
+pub inline fn Lineup.slot_count(self) -> Size { @starts.size - 1 }
+
+pub inline fn Lineup.members(self, slot: Size) -> [Contender] {
+  @contenders[@starts[slot]..@starts[slot + 1]]
+}
+
+// Returns the most that any one of the slot's offers scores on the group.
+pub inline fn Lineup.score(self, cart: Cart, slot: Size, group: Mask) -> Int {
+  var best = 0
+  for member in @members(slot) { best = max(best, cart.score(member.offer, group)) }
+  best
+}
