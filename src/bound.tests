@@ -13,8 +13,7 @@ fn bound_and_best(lines: [Line], vouchers: [Voucher]) -> (Int, Int) {
   offers = useful_offers(cart, lines, vouchers)
   slots = Rivals.new(offers, vouchers).slots(BitSet.new().complement(offers.size))
   var layers = Layers.new(cart, offers)
-  for slot in slots { layers.push(slot) }
-  (Bound.new(cart, Lineup.new(offers, slots), 0).score, layers.best_score())
+  (Bound.new(cart, Lineup.new(offers, slots), 0).score, layers.best_packing(slots).score)
 }
 
 test "no division scores more than the bound" (seed: u32) {

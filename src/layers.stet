@@ -1,48 +1,45 @@
-// A stack of tables, each of which adds one slot of offers to the table below it. A table holds the
-// best score that its slot and those below can make from every group of lines, with at most one
-// offer from each slot.
+// Finds the best division for some slots by filling in a table for each, which takes about as long
+// whatever the offers are. A table holds the best score that its slot and those below can make from
+// every group of lines, with at most one offer from each slot.
 import bitset { BitSet }
 import ./offers { Cart, Offer }
+import ./packing { Packing }
 import ./submasks { Mask, Table, all_lines }
 
-// An offer, by its index, and the lines that it gets.
-pub data Pick { offer: Size, group: Mask }
-
-// tables[i] is the result of the first i slots, so tables[0] is all zeros.
+// tables[i] is the result of the first i slots, so tables[0] is all zeros. There are no tables
+// until they're first needed.
 pub type Layers { cart: read Cart, offers: [Offer], slots: List<BitSet>, tables: List<Table> }
 
 pub fn Layers.new(cart: Cart, offers: [Offer]) -> Layers {
-  Layers { cart, offers, slots: [], tables: [Table.zeros(cart.line_count)] }
+  Layers { cart, offers, slots: [], tables: [] }
 }
 
-pub fn Layers.depth(self) -> Size { @slots.size }
+pub fn Layers.best_packing(edit self, slots: [BitSet]) -> Packing {
+  @stack(slots)
 
-pub fn Layers.push(edit self, take slot: BitSet) {
-  @tables.push(@tables[@depth()].combine(@scores(slot)))
-  @slots.push(slot)
-}
-
-pub fn Layers.truncate(edit self, depth: Size) {
-  @slots.truncate(depth)
-  @tables.truncate(depth + 1)
-}
-
-pub fn Layers.best_score(self) -> Int { @tables[@depth()].get(all_lines(@cart.line_count)) }
-
-// Reads back the choices that make the best score, from the top table down.
-pub fn Layers.best_picks(self) -> List<Pick> {
-  var picks = List<Pick>(), left = all_lines(@cart.line_count)
-  for i, slot in reverse @slots {
+  // The choices are read back from the top table down.
+  var groups = List<Mask>.filled(slots.size, 0), left = all_lines(@cart.line_count)
+  score = @tables[slots.size].get(left)
+  for i, slot in reverse slots {
     if @tables[i].get(left) == @tables[i + 1].get(left) { continue }
-    group = @tables[i].best_part(@scores(slot), left)
-    offer = slot.list().max_by(member => @cart.score(@offers[member], group))
-      else panic("a slot is never empty")
-
-    picks.push(Pick { offer, group })
-    left ^= group
+    groups[i] = @tables[i].best_part(@scores(slot), left)
+    left ^= groups[i]
   }
 
-  picks
+  Packing { score, groups }
+}
+
+// Keeps the tables of the lowest slots, as far as those are the same as last time.
+fn Layers.stack(edit self, slots: [BitSet]) {
+  if @tables.is_empty() { @tables.push(Table.zeros(@cart.line_count)) }
+  var kept = 0
+  while kept < min(slots.size, @slots.size) and slots[kept] == @slots[kept] { kept += 1 }
+  @slots.truncate(kept)
+  @tables.truncate(kept + 1)
+  for slot in slots[kept..] {
+    @tables.push(@tables[@slots.size].combine(@scores(slot)))
+    @slots.push(slot)
+  }
 }
 
 // Returns the most that any one of the slot's offers scores on each group.

@@ -37,6 +37,8 @@ inline fn outdoes(a: Offer, b: Offer) -> Bool {
 
 pub inline fn Lineup.slot_count(self) -> Size { @starts.size - 1 }
 
+pub inline fn Lineup.first_member(self, slot: Size) -> Size { @starts[slot] }
+
 pub inline fn Lineup.members(self, slot: Size) -> [Contender] {
   @contenders[@starts[slot]..@starts[slot + 1]]
 }
@@ -46,4 +48,25 @@ pub inline fn Lineup.score(self, cart: Cart, slot: Size, group: Mask) -> Int {
   var best = 0
   for member in @members(slot) { best = max(best, cart.score(member.offer, group)) }
   best
+}
+
+// Returns the lowest submask of the group on which the slot scores as much as on all of it.
+pub fn Lineup.lowest_part(self, cart: Cart, slot: Size, group: Mask) -> Mask {
+  best = @score(cart, slot, group)
+  if best == 0 { return 0 }
+  var lowest = group
+  for member in @members(slot) {
+    if cart.score(member.offer, group) < best { continue }
+    var part = group & member.offer.eligible, spend = cart.spends.of_group(part)
+    needed = member.offer.least_spend_for(member.offer.saving_on(spend))
+    for line in reverse 0..cart.line_count {
+      spare = (part >> line) & Int(spend - cart.prices[line] >= needed)
+      part ^= spare << line
+      spend -= spare * cart.prices[line]
+    }
+
+    lowest = min(lowest, part)
+  }
+
+  lowest
 }

@@ -71,12 +71,22 @@ pub fn useful_offers(cart: Cart, lines: [Line], vouchers: [Voucher]) -> List<Off
     cap = voucher.saving_on(cart.spends.of_group(eligible))
     if cap == 0 { continue }
     rate = if voucher.discount is :percent(percent) { percent.units } else { whole_rate }
-    enough = max(voucher.minimum, (cap * whole_rate).ceil_div(rate))
-    offers.push(Offer { position, eligible, minimum: voucher.minimum, rate, cap, enough })
+    var offer = Offer { position, eligible, minimum: voucher.minimum, rate, cap, enough: 0 }
+    offer.enough = offer.least_spend_for(cap)
+    offers.push(offer)
   }
 
   offers.sort_by(offer => -offer.cap)
   offers
+}
+
+pub inline fn Offer.saving_on(self, spend: Spend) -> Spend {
+  saving = min(spend * @rate / whole_rate, @cap)
+  if spend < @minimum { 0 } else { saving }
+}
+
+pub inline fn Offer.least_spend_for(self, saving: Spend) -> Spend {
+  max(@minimum, (saving * whole_rate).ceil_div(@rate))
 }
 
 // A score is a saving less a small charge for using a voucher, so that of two divisions that save
@@ -84,8 +94,7 @@ pub fn useful_offers(cart: Cart, lines: [Line], vouchers: [Voucher]) -> List<Off
 pub const points_per_rupiah = 16
 
 pub inline fn Offer.score_on(self, spend: Spend) -> Score {
-  saving = min(spend * @rate / whole_rate, @cap)
-  if spend < @minimum { 0 } else { max(saving * points_per_rupiah - 1, 0) }
+  max(@saving_on(spend) * points_per_rupiah - 1, 0)
 }
 
 pub inline fn Cart.score(self, offer: Offer, group: Mask) -> Score {

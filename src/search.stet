@@ -6,12 +6,18 @@
 // bound. The pool is then split in two, one for each side of the clash, and both are searched,
 // unless their bound is no better than a division that's already been found.
 import bitset { BitSet }
-import ./layers { Layers, Pick }
+import ./layers { Layers }
+import ./lineup { Lineup }
 import ./offers { Cart, Offer, useful_offers }
+import ./packing { Packing }
 import ./rivals { Rivals }
+import ./submasks { Mask }
 import ./terms { Line, Voucher, max_lines }
 
-// A pool that's still to be searched, on top of the first `depth` layers. It can't beat `bound`.
+// An offer, by its index, and the lines that it gets.
+data Pick { offer: Size, group: Mask }
+
+// A pool that's still to be searched, on top of the first `depth` slots. It can't beat `bound`.
 type Branch { pool: BitSet, depth: Size, bound: Int }
 
 // Returns the position of each line's voucher, or none for a line that gets no voucher.
@@ -32,18 +38,18 @@ pub fn assign_lines(lines: [Line], vouchers: [Voucher]) -> List<Size?> {
 
 fn best_picks(cart: Cart, offers: [Offer], vouchers: [Voucher]) -> List<Pick> {
   rivals = Rivals.new(offers, vouchers)
-  var layers = Layers.new(cart, offers), best = List<Pick>(), best_score = 0
+  var layers = Layers.new(cart, offers), slots = List<BitSet>()
+  var best = List<Pick>(), best_score = 0
 
-  // The newest branch is always taken first, so the layers that a branch builds on are still there.
+  // The newest branch is always taken first, so the slots that a branch builds on are still there.
   var branches = first_branches(offers, vouchers)
   while branches.pop() is some(branch) {
     if branch.bound <= best_score { continue }
-    layers.truncate(branch.depth)
-    (open_pool, depth) = stack_pool(edit layers, rivals, branch.pool)
-    score = layers.best_score()
-    if score <= best_score { continue }
-
-    picks = layers.best_picks()
+    slots.truncate(branch.depth)
+    (open_pool, depth) = stack_pool(edit slots, rivals, branch.pool)
+    best_packing = pack(cart, offers, slots, best_score, edit layers) else continue
+    score = best_packing.score
+    picks = picks_of(best_packing, cart, offers, slots)
     match rivals.find_disputed(BitSet.of(picks.map(pick => pick.offer))) {
       none => (best, best_score) = (picks, score)
       some(disputed) => {
@@ -55,6 +61,44 @@ fn best_picks(cart: Cart, offers: [Offer], vouchers: [Voucher]) -> List<Pick> {
   }
 
   best
+}
+
+// Returns the best division that takes at most one offer from each slot, if that beats `to_beat`.
+fn pack(
+  cart: Cart,
+  offers: [Offer],
+  slots: [BitSet],
+  to_beat: Int,
+  edit layers: Layers,
+) -> Packing? {
+  // The bound nearly always leaves little to try. If not, it gets about as long as tables would
+  // take.
+  budget = slots.size << (cart.line_count + 4)
+  match packing.best_packing(cart, Lineup.new(offers, slots), to_beat, budget) {
+    :found(best) => best
+    :nothing_better => none
+    :gave_up => {
+      best = layers.best_packing(slots)
+      if best.score > to_beat { best } else { none }
+    }
+  }
+}
+
+// Each group goes to the first offer in its slot that scores the most on it.
+fn picks_of(chosen: Packing, cart: Cart, offers: [Offer], slots: [BitSet]) -> List<Pick> {
+  var picks = List<Pick>()
+  for slot, group in chosen.groups {
+    if group == 0 { continue }
+    var winner = 0, most = 0
+    for member in slots[slot].iter() {
+      score = cart.score(offers[member], group)
+      if score > most { (winner, most) = (member, score) }
+    }
+
+    picks.push(Pick { offer: winner, group })
+  }
+
+  picks
 }
 
 // The offers that must be alone are searched apart from the rest, where they make a single slot.
@@ -71,21 +115,21 @@ fn first_branches(offers: [Offer], vouchers: [Voucher]) -> List<Branch> {
   })
 }
 
-// Adds a layer for each of the pool's slots. Those that clash with no other slot go first, since
-// they're the same however the pool is split, and needn't be worked out again. Returns the offers
-// of the other slots, and the depth at which those begin.
-fn stack_pool(edit layers: Layers, rivals: Rivals, pool: BitSet) -> (BitSet, Size) {
+// Adds the pool's slots to the stack. Those that clash with no other slot go first, since they're
+// the same however the pool is split. Returns the offers of the other slots, and the depth at which
+// those begin. The slots' order decides ties.
+fn stack_pool(edit slots: List<BitSet>, rivals: Rivals, pool: BitSet) -> (BitSet, Size) {
   var open_slots = List<BitSet>(), open_pool = BitSet.new()
   for slot in rivals.slots(pool) {
     if rivals.is_self_contained(slot, pool) {
-      layers.push(slot)
+      slots.push(slot)
     } else {
       open_pool.add_all(slot)
       open_slots.push(slot)
     }
   }
 
-  depth = layers.depth()
-  for slot in take open_slots { layers.push(slot) }
+  depth = slots.size
+  slots.append(open_slots)
   (open_pool, depth)
 }

@@ -1,0 +1,220 @@
+// Finds a lineup's best division by trying shortlisted submasks of the lines that are left, one
+// slot after another. The shortlist starts very short, and is widened until it holds a division.
+import ./bound { Bound }
+import ./lineup { Lineup }
+import ./offers { Cart }
+import ./shortlist { Option, Shortlist, group_of, option, regret_of }
+import ./submasks { Mask, all_lines }
+import ./terms { max_lines }
+
+// groups[i] is what slot i takes. Of the best divisions, it's the one in which the last slot has
+// the lowest mask, then the slot before it, and so on.
+pub data Packing { score: Int, groups: List<Mask> }
+
+pub type Verdict = found(Packing) | nothing_better | gave_up
+
+// Looks for a score above `to_beat`, and gives up after about `budget` steps.
+pub fn best_packing(cart: Cart, lineup: Lineup, to_beat: Int, budget: Int) -> Verdict {
+  bound = Bound.new(cart, lineup, to_beat)
+  widest_gap = bound.score - to_beat - 1
+  if widest_gap < 0 { return :nothing_better }
+
+  // More than half of all lineups meet their bound, but for rounding.
+  var gap = min(bound.score / 4_096, widest_gap), steps_left = budget
+  loop {
+    shortlist = Shortlist.within(gap, cart, lineup, bound) else return :gave_up
+    var packer = Packer.new(cart, lineup, bound, shortlist, steps_left)
+    regret = packer.search(gap, none)
+    if regret is some(least) { packer.break_ties(least) }
+    steps_left = packer.steps_left
+    if steps_left < 0 { return :gave_up }
+    if regret is some(least) {
+      return :found(Packing { score: bound.score - least, groups: take packer.best })
+    }
+
+    if gap == widest_gap { return :nothing_better }
+    gap = min(max(2 * gap + 1, bound.score / 256), widest_gap)
+  }
+}
+
+// Asks for a division in which this slot's mask is below `group`.
+data Challenge { slot: Size, group: Mask }
+
+// Where the search stands at one level.
+data Frame {
+  start: Size,
+  end: Size,
+  // Its group has to be below this.
+  limit: Int,
+  // The lines that later levels or the last slot could use.
+  wanted_later: Mask,
+  next: Size = 0,
+  left: Mask = 0,
+  regret: Int = 0,
+}
+
+const no_limit = 1 << max_lines
+
+type Packer {
+  cart: read Cart,
+  lineup: read Lineup,
+  bound: read Bound,
+  // As ties are broken, slots are taken off this, and their lines off `unsettled`.
+  shortlist: Shortlist,
+  unsettled: Mask,
+  // One for each of the shortlist's levels.
+  frames: List<Frame>,
+  best: List<Mask>,
+  steps_left: Int,
+}
+
+fn Packer.new(
+  cart: Cart,
+  lineup: Lineup,
+  bound: Bound,
+  take shortlist: Shortlist,
+  budget: Int,
+) -> Packer {
+  Packer {
+    cart,
+    lineup,
+    bound,
+    shortlist,
+    unsettled: all_lines(cart.line_count),
+    frames: [],
+    best: List.filled(lineup.slot_count(), 0),
+    steps_left: budget,
+  }
+}
+
+// Lowers each slot's mask as far as it goes without more regret, and then settles it.
+fn Packer.break_ties(edit self, regret: Int) {
+  for slot in reverse 0..@best.size {
+    level = @shortlist.levels.find_where(level => level.slot == slot)
+    is_last = slot == @shortlist.last?.slot
+    if level is none and not is_last { continue }
+    while @best[slot] != 0 and (is_last or @has_lower_option(level else 0, regret)) {
+      if @search(regret, Challenge { slot, group: @best[slot] }) is none { break }
+    }
+
+    group = @best[slot]
+    @unsettled ^= group
+    @shortlist.fixed_regret += @regret_on(slot, group)
+    if level is some(i) { _ = @shortlist.levels.remove(i) } else { @shortlist.last = none }
+  }
+}
+
+fn Packer.has_lower_option(self, index: Size, allowance: Int) -> Bool {
+  level = @shortlist.levels[index]
+  group = @best[level.slot]
+  for candidate in @shortlist.options[level.start..level.end] {
+    if regret_of(candidate) > allowance - @shortlist.fixed_regret { break }
+    if (group_of(candidate) < group) & (group_of(candidate) & ~@unsettled == 0) { return true }
+  }
+
+  false
+}
+
+inline fn Packer.regret_on(self, slot: Size, group: Mask) -> Int {
+  @bound.surpluses[slot] + @bound.tolls.of_group(group) - @lineup.score(@cart, slot, group)
+}
+
+// Looks for a division whose regret is at most `allowance`, puts it in `best` and returns its
+// regret. With a challenge it stops at the first, and without one it finds the least.
+fn Packer.search(edit self, allowance: Int, challenge: Challenge?) -> Int? {
+  wanted = @lay_out_frames(allowance, challenge)
+  var most = allowance, found: Int? = none, depth = 0, left = @unsettled & wanted
+  var regret = @shortlist.fixed_regret + @bound.tolls.of_group(@unsettled ^ left)
+  if regret > most { return none }
+  loop {
+    if depth < @frames.size {
+      edit frame = @frames[depth]
+      (frame.next, frame.left, frame.regret) = (frame.start, left, regret)
+      depth += 1
+    } else if @finish(left, regret, most, challenge) is some(total) {
+      if challenge is not none { return total }
+      (found, most) = (total, total - 1)
+    }
+
+    // Moves on to the next option that fits, at the deepest level that has one.
+    loop {
+      if depth == 0 or @steps_left < 0 { return found }
+      if @advance(depth - 1, most) is some(state) {
+        (left, regret) = state
+        break
+      }
+
+      depth -= 1
+    }
+  }
+}
+
+// Returns the lines that anything could use.
+fn Packer.lay_out_frames(edit self, allowance: Int, challenge: Challenge?) -> Mask {
+  var wanted: Mask = @shortlist.last?.eligible else 0
+  @frames.clear()
+  @frames.grow_to(@shortlist.levels.size, Frame { start: 0, end: 0, limit: 0, wanted_later: 0 })
+  too_much = option(0, allowance - @shortlist.fixed_regret + 1)
+  for depth, level in reverse @shortlist.levels {
+    limit = if challenge is some(asked) and asked.slot == level.slot {
+      asked.group
+    } else {
+      no_limit
+    }
+
+    @frames[depth] = Frame { start: level.start, end: level.end, limit, wanted_later: wanted }
+    for candidate in @shortlist.options[level.start..level.end] {
+      if candidate >= too_much { break }
+      group = group_of(candidate)
+      wanted |= if (group & ~@unsettled == 0) & (group < limit) { group } else { 0 }
+    }
+  }
+
+  wanted
+}
+
+// Takes a level's next option that could keep the regret within `most`. Returns the lines that are
+// then left, and the regret so far.
+inline fn Packer.advance(edit self, depth: Size, most: Int) -> (Mask, Int)? {
+  frame = @frames[depth]
+  too_much = option(0, most - frame.regret + 1)
+  for at in frame.next..frame.end {
+    candidate = @shortlist.options[at]
+    if candidate >= too_much { break }
+    @steps_left -= 1
+    group = group_of(candidate)
+    if (group & ~frame.left != 0) | (group >= frame.limit) { continue }
+    rest = frame.left ^ group
+    left = rest & frame.wanted_later
+    regret = frame.regret + regret_of(candidate) + @bound.tolls.of_group(rest ^ left)
+    if regret > most { continue }
+    @frames[depth].next = at + 1
+    return (left, regret)
+  }
+
+  none
+}
+
+// Gives what's left to the last slot. If the division is good enough, it becomes the best.
+inline fn Packer.finish(
+  edit self,
+  left: Mask,
+  regret: Int,
+  most: Int,
+  challenge: Challenge?,
+) -> Int? {
+  var total = regret
+  if @shortlist.last is some(last) {
+    total += @regret_on(last.slot, left)
+    if total > most { return none }
+    group = @lineup.lowest_part(@cart, last.slot, left)
+    if challenge is some(asked) and asked.slot == last.slot and group >= asked.group { return none }
+    @best[last.slot] = group
+  }
+
+  for depth, frame in @frames {
+    @best[@shortlist.levels[depth].slot] = group_of(@shortlist.options[frame.next - 1])
+  }
+
+  total
+}

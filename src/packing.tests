@@ -1,0 +1,54 @@
+import bitset { BitSet }
+import random
+import ./layers { Layers }
+import ./offers { useful_offers }
+import ./terms { Line, Voucher }
+import ../bench/sale
+import ../tests/samples
+
+const unlimited = 1 << 60
+
+// Deals the offers into slots at random, and compares the search with full tables.
+fn expect_same_as_tables(edit rng: random.Rng, lines: [Line], vouchers: [Voucher]) {
+  cart = Cart.new(lines)
+  offers = useful_offers(cart, lines, vouchers)
+  var slots = List.filled(rng.between(1, 12), BitSet.new()), layers = Layers.new(cart, offers)
+  for i in 0..offers.size { slots[rng.below(slots.size)].add(i) }
+  lineup = Lineup.new(offers, slots)
+  best = layers.best_packing(slots)
+  if best.score == 0 { return }
+
+  // Only a gap of billions of rupiah is too wide for a shortlist.
+  may_give_up = cart.spends.of_group(all_lines(lines.size)) > 1_000_000_000
+  for to_beat in [0, rng.below(best.score), best.score - 1, best.score] {
+    verdict = best_packing(cart, lineup, to_beat, unlimited)
+    if may_give_up and verdict is :gave_up { continue }
+    expect verdict == if to_beat < best.score { :found(best) } else { :nothing_better }
+  }
+
+  // Running out of steps must never pass for an answer.
+  verdict = best_packing(cart, lineup, 0, rng.below(60))
+  expect verdict is :gave_up or verdict == :found(best)
+}
+
+test "the search breaks ties as full tables do" (seed: u32) {
+  var rng = random.new(seed)
+  lines = samples.lines(edit rng, rng.below(9))
+  vouchers = samples.offers(edit rng, rng.below(25))
+  expect_same_as_tables(edit rng, lines, vouchers)
+}
+
+test "it divides a sale's checkout as they do" (seed: u32) {
+  var rng = random.new(seed)
+  checkout = sale.checkout_of(edit rng, rng.between(6, 10), rng.between(15, 60))
+  expect_same_as_tables(edit rng, checkout.lines, checkout.wallet)
+}
+
+test "it agrees with them on extreme prices and terms" (
+  seed: u32,
+  lines: [Line; 5],
+  vouchers: [Voucher; 6],
+) {
+  var rng = random.new(seed)
+  expect_same_as_tables(edit rng, lines, vouchers)
+}

@@ -1,0 +1,97 @@
+// The groups that each slot could take in a division that's within some gap of the bound.
+//
+// A group's regret is how far its surplus falls short of its slot's best. A division scores exactly
+// the bound, less its groups' regrets and the tolls of the lines that it leaves unsold.
+import ./bound { Bound }
+import ./lineup { Lineup }
+import ./offers { Cart, Offer }
+import ./submasks { Mask, all_lines }
+import ./terms { max_lines }
+
+// A group with its regret in the bits above it, so that options sort by regret.
+pub type Option = Int
+
+pub inline fn option(group: Mask, regret: Int) -> Option { (regret << max_lines) | group }
+pub inline fn group_of(option: Option) -> Mask { option & all_lines(max_lines) }
+pub inline fn regret_of(option: Option) -> Int { option >> max_lines }
+
+// Past either of these, a shortlist isn't short, and full tables do the job better.
+pub const max_gap = 1 << 36
+const max_options = 1 << 15
+
+// A slot, and where its options are.
+pub data Level { slot: Size, start: Size, end: Size }
+
+// The slot that would have the most options isn't listed. It goes last, and takes what's left.
+pub data LastSlot { slot: Size, eligible: Mask }
+
+pub data Shortlist {
+  // Each level's are in order of regret. Taking no lines is an option like any other.
+  options: List<Option>,
+  // Those with the fewest options come first.
+  levels: List<Level>,
+  last: LastSlot?,
+  // The regret of the slots that have no level, since they can only take nothing.
+  fixed_regret: Int,
+}
+
+// Returns none if it would be too long.
+pub fn Shortlist.within(gap: Int, cart: Cart, lineup: Lineup, bound: Bound) -> Shortlist? {
+  if gap > max_gap { return none }
+  last = widest_slot(gap, cart, lineup, bound)
+  var options = List<Option>(), levels = List<Level>(), fixed_regret = 0
+  options.reserve(128)
+  levels.reserve(lineup.slot_count())
+  for slot, best in bound.surpluses {
+    if slot == last?.slot { continue }
+    start = options.size
+    floor = best - gap
+    for i in lineup.first_member(slot)..lineup.first_member(slot + 1) {
+      if bound.tangents[i].ceiling < floor { continue }
+      _ = bound.tolls.walk(
+        cart,
+        lineup.contenders[i].offer,
+        bound.tangents[i],
+        floor,
+        (group, surplus) => {
+          options.push(option(group, best - surplus))
+          floor
+        },
+      )
+
+      if options.size > max_options { return none }
+    }
+
+    if options.size == start {
+      fixed_regret += best
+      continue
+    }
+
+    if best <= gap { options.push(option(0, best)) }
+    options[start..].sort()
+    levels.push(Level { slot, start, end: options.size })
+  }
+
+  levels.sort_by(level => level.end - level.start)
+  Shortlist { options, levels, last, fixed_regret }
+}
+
+fn widest_slot(gap: Int, cart: Cart, lineup: Lineup, bound: Bound) -> LastSlot? {
+  var widest: Size? = none, most = -1.0
+  for i, contender in lineup.contenders {
+    if bound.tangents[i].ceiling < bound.surpluses[contender.slot] - gap { continue }
+    width = width_of(cart, contender.offer)
+    if width > most { (widest, most) = (contender.slot, width) }
+  }
+
+  slot = try widest
+  var eligible: Mask = 0
+  for member in lineup.members(slot) { eligible |= member.offer.eligible }
+  LastSlot { slot, eligible }
+}
+
+// An offer has more groups the more lines it can choose from, and the more of them it can use.
+inline fn width_of(cart: Cart, offer: Offer) -> F64 {
+  choices = F64(offer.eligible.count_ones())
+  choices * choices * F64(offer.enough) / F64(cart.spends.of_group(offer.eligible))
+}
