@@ -3,6 +3,7 @@
 import ./bound { Bound }
 import ./lineup { Lineup }
 import ./offers { Cart }
+import ./outlook { Outlook }
 import ./shortlist { Option, Shortlist, group_of, option, regret_of }
 import ./submasks { Mask, all_lines }
 import ./terms { max_lines }
@@ -13,17 +14,24 @@ pub data Packing { score: Int, groups: List<Mask> }
 
 pub type Verdict = found(Packing) | nothing_better | gave_up
 
-// Looks for a score above `to_beat`, and gives up after about `budget` steps.
-pub fn best_packing(cart: Cart, lineup: Lineup, to_beat: Int, budget: Int) -> Verdict {
+// A step is a look at one option.
+pub data Patience {
+  steps_left: Int,
+  // A search gets an outlook after this many, which take about as long as preparing one.
+  long_search: Int = 500,
+}
+
+// Looks for a score above `to_beat`, and gives up if it runs out of steps.
+pub fn best_packing(cart: Cart, lineup: Lineup, to_beat: Int, patience: Patience) -> Verdict {
   bound = Bound.new(cart, lineup, to_beat)
   widest_gap = bound.score - to_beat - 1
   if widest_gap < 0 { return :nothing_better }
 
   // More than half of all lineups meet their bound, but for rounding.
-  var gap = min(bound.score / 4_096, widest_gap), steps_left = budget
+  var gap = min(bound.score / 4_096, widest_gap), steps_left = patience.steps_left
   loop {
     shortlist = Shortlist.within(gap, cart, lineup, bound) else return :gave_up
-    var packer = Packer.new(cart, lineup, bound, shortlist, steps_left)
+    var packer = Packer.new(cart, lineup, bound, shortlist, Patience { ..patience, steps_left })
     regret = packer.search(gap, none)
     if regret is some(least) { packer.break_ties(least) }
     steps_left = packer.steps_left
@@ -66,6 +74,10 @@ type Packer {
   frames: List<Frame>,
   best: List<Mask>,
   steps_left: Int,
+  long_search: Int,
+  outlook: Outlook = Outlook.new(),
+  // Whether the outlook has been prepared for this search.
+  has_outlook: Bool = false,
 }
 
 fn Packer.new(
@@ -73,7 +85,7 @@ fn Packer.new(
   lineup: Lineup,
   bound: Bound,
   take shortlist: Shortlist,
-  budget: Int,
+  patience: Patience,
 ) -> Packer {
   Packer {
     cart,
@@ -83,7 +95,8 @@ fn Packer.new(
     unsettled: all_lines(cart.line_count),
     frames: [],
     best: List.filled(lineup.slot_count(), 0),
-    steps_left: budget,
+    steps_left: patience.steps_left,
+    long_search: patience.long_search,
   }
 }
 
@@ -126,13 +139,20 @@ fn Packer.search(edit self, allowance: Int, challenge: Challenge?) -> Int? {
   var most = allowance, found: Int? = none, depth = 0, left = @unsettled & wanted
   var regret = @shortlist.fixed_regret + @bound.tolls.of_group(@unsettled ^ left)
   if regret > most { return none }
+  @has_outlook = false
+  steps_when_long = @steps_left - @long_search
   loop {
+    if not @has_outlook and @steps_left <= steps_when_long and @frames.size <= outlook.max_depth {
+      @outlook.prepare(@shortlist, @unsettled, most, @lineup, @bound)
+      @has_outlook = true
+    }
+
     if depth < @frames.size {
       edit frame = @frames[depth]
       (frame.next, frame.left, frame.regret) = (frame.start, left, regret)
       depth += 1
     } else if @finish(left, regret, most, challenge) is some(total) {
-      if challenge is not none { return total }
+      if challenge is not none or total == 0 { return total }
       (found, most) = (total, total - 1)
     }
 
@@ -188,6 +208,11 @@ inline fn Packer.advance(edit self, depth: Size, most: Int) -> (Mask, Int)? {
     left = rest & frame.wanted_later
     regret = frame.regret + regret_of(candidate) + @bound.tolls.of_group(rest ^ left)
     if regret > most { continue }
+    if @has_outlook {
+      if regret + @outlook.forecast(depth + 1, @bound.tolls.of_group(left)) > most { continue }
+      if not @outlook.is_news(depth + 1, left, regret) { continue }
+    }
+
     @frames[depth].next = at + 1
     return (left, regret)
   }

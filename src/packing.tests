@@ -21,13 +21,16 @@ fn expect_same_as_tables(edit rng: random.Rng, lines: [Line], vouchers: [Voucher
   // Only a gap of billions of rupiah is too wide for a shortlist.
   may_give_up = cart.spends.of_group(all_lines(lines.size)) > 1_000_000_000
   for to_beat in [0, rng.below(best.score), best.score - 1, best.score] {
-    verdict = best_packing(cart, lineup, to_beat, unlimited)
-    if may_give_up and verdict is :gave_up { continue }
-    expect verdict == if to_beat < best.score { :found(best) } else { :nothing_better }
+    // The outlook is there from the start, arrives along the way, or never does.
+    for long_search in [0, rng.below(30), unlimited] {
+      verdict = best_packing(cart, lineup, to_beat, Patience { steps_left: unlimited, long_search })
+      if may_give_up and verdict is :gave_up { continue }
+      expect verdict == if to_beat < best.score { :found(best) } else { :nothing_better }
+    }
   }
 
   // Running out of steps must never pass for an answer.
-  verdict = best_packing(cart, lineup, 0, rng.below(60))
+  verdict = best_packing(cart, lineup, 0, Patience { steps_left: rng.below(60) })
   expect verdict is :gave_up or verdict == :found(best)
 }
 

@@ -9,7 +9,7 @@ import bitset { BitSet }
 import ./layers { Layers }
 import ./lineup { Lineup }
 import ./offers { Cart, Offer, useful_offers }
-import ./packing { Packing }
+import ./packing { Packing, Patience }
 import ./rivals { Rivals }
 import ./submasks { Mask }
 import ./terms { Line, Voucher, max_lines }
@@ -73,8 +73,8 @@ fn pack(
 ) -> Packing? {
   // The bound nearly always leaves little to try. If not, it gets about as long as tables would
   // take.
-  budget = slots.size << (cart.line_count + 4)
-  match packing.best_packing(cart, Lineup.new(offers, slots), to_beat, budget) {
+  patience = Patience { steps_left: slots.size << (cart.line_count + 4) }
+  match packing.best_packing(cart, Lineup.new(offers, slots), to_beat, patience) {
     :found(best) => best
     :nothing_better => none
     :gave_up => {

@@ -88,6 +88,11 @@ pub fn Tolls.tangent(self, cart: Cart, offer: Offer) -> Tangent {
   Tangent { base, slope, ceiling }
 }
 
+// No group that meets the offer's minimum has lower tolls than this.
+pub fn Tangent.least_toll(self, offer: Offer) -> Int {
+  points_at_most(offer.minimum, @slope) - (@ceiling - @base)
+}
+
 // One of an offer's eligible lines. `margin` is the tangent's slope of its price, less its toll.
 // The last two fields are sums over this line and those after it.
 data Step { line: Mask, price: Int, toll: Int, margin: Int, price_left: Int, margin_left: Int }

@@ -48,7 +48,7 @@ fn expect_complete_walks(edit rng: random.Rng, lines: [Line], vouchers: [Voucher
     for group in 1..1 << lines.size {
       if not has_no_spare_line(cart, offer, group) { continue }
       surplus = cart.score(offer, group) - tolls.of_group(group)
-      expect surplus <= tangent.ceiling
+      expect surplus <= tangent.ceiling and tolls.of_group(group) >= tangent.least_toll(offer)
       expect visited.has(group) or surplus <= passed
     }
   }
