@@ -1,5 +1,6 @@
 // A cart and its vouchers in the form that the search needs, with groups of lines as masks.
 import ./submasks { LineCount, LineIndex, Mask, Score, Sums, lanes_for_lines }
+import ./tags { Tags }
 import ./terms { Line, Rupiah, Spend, Voucher, max_lines }
 
 pub type Cart {
@@ -61,13 +62,11 @@ pub data Offer {
 pub fn useful_offers(cart: Cart, lines: [Line], vouchers: [Voucher]) -> List<Offer> {
   require lines.size <= max_lines
 
+  tags = Tags.of(lines)
   var offers = List<Offer>()
+  offers.reserve(vouchers.size)
   for position, voucher in vouchers {
-    var eligible: Mask = 0
-    for i, line in lines {
-      if voucher.covers(line) { eligible |= 1 << i }
-    }
-
+    eligible = tags.eligible_for(voucher)
     cap = voucher.saving_on(cart.spends.of_group(eligible))
     if cap == 0 { continue }
     rate = if voucher.discount is :percent(percent) { percent.units } else { whole_rate }

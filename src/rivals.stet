@@ -1,5 +1,6 @@
 // Which offers clash with which. An offer is known here by its index, and a pool is a set of them.
 import bitset { BitSet }
+import ./names { Names }
 import ./offers { Offer }
 import ./terms { Voucher }
 
@@ -7,17 +8,41 @@ import ./terms { Voucher }
 pub type Rivals { by_offer: List<BitSet> }
 
 pub fn Rivals.new(offers: [Offer], vouchers: [Voucher]) -> Rivals {
-  var by_offer = List.filled(offers.size, BitSet.new())
+  // Offers with the same code make a chain, from the latest of them back.
+  var codes = Names.with_room_for(offers.size), latest = List<Size?>.filled(offers.size, none)
+  earlier = List.filled_by(offers.size, a => {
+    replace(edit latest[codes.add(vouchers[offers[a].position].code)], a)
+  })
+
+  var rivals = Rivals { by_offer: List.filled(offers.size, BitSet.new()) }
   for a, offer in offers {
-    for b in 0..a {
-      if vouchers[offer.position].clashes_with(vouchers[offers[b].position]) {
-        by_offer[a].add(b)
-        by_offer[b].add(a)
-      }
+    voucher = vouchers[offer.position]
+    if voucher.must_be_alone {
+      for b in 0..offers.size { rivals.add_clash(a, b) }
+      continue
+    }
+
+    rivals.add_clashes(a, earlier[a], earlier)
+    for code in voucher.excluded_codes {
+      if codes.find(code) is some(number) { rivals.add_clashes(a, latest[number], earlier) }
     }
   }
 
-  Rivals { by_offer }
+  for a in 0..offers.size { rivals.by_offer[a].remove(a) }
+  rivals
+}
+
+inline fn Rivals.add_clashes(edit self, a: Size, chain: Size?, earlier: [Size?]) {
+  var next = chain
+  while next is some(b) {
+    @add_clash(a, b)
+    next = earlier[b]
+  }
+}
+
+inline fn Rivals.add_clash(edit self, a: Size, b: Size) {
+  @by_offer[a].add(b)
+  @by_offer[b].add(a)
 }
 
 // Sorts a pool into slots, so that all the offers in a slot clash with one another. A cart can

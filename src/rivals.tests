@@ -1,4 +1,6 @@
 import random
+import ./offers { Cart, useful_offers }
+import ../tests/samples
 
 const offer_count = 7
 
@@ -48,6 +50,20 @@ test "a split shrinks the pool, and loses no offers that can be used together" (
     members = choice.list()
     if pool.has_all(choice) and members.all(a => members.all(b => not rivals.clash(a, b))) {
       expect first.has_all(choice) or second.has_all(choice)
+    }
+  }
+}
+
+test "two offers are rivals exactly when their vouchers clash" (seed: u32, count: u8) {
+  var rng = random.new(seed)
+  lines = samples.lines(edit rng, 6)
+  vouchers = samples.offers(edit rng, count % 150)
+  offers = useful_offers(Cart.new(lines), lines, vouchers)
+  rivals = Rivals.new(offers, vouchers)
+  for a, offer in offers {
+    for b, other in offers {
+      expect rivals.clash(a, b)
+        == (a != b and vouchers[offer.position].clashes_with(vouchers[other.position]))
     }
   }
 }

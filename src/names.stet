@@ -1,0 +1,82 @@
+// Numbers the different tags or codes in a call. A wallet names the same few hundreds of times, and
+// this table finds a short one in two multiplications, with no loop over its bytes.
+
+// Two names of the same size, up to `exact_size`, are equal exactly when these are.
+data Digest { front: u64, back: u64 }
+
+const exact_size = 16
+
+data Entry { name: Str, digest: Digest }
+
+// A bucket holds 1 more than a name's number, or 0. At least three in four are empty.
+pub type Names { entries: List<Entry>, buckets: List<Size>, shift: Int where 0 <= it < 64 }
+
+pub fn Names.with_room_for(count: Size) -> Names {
+  bits = count.bit_width() + 2
+  var entries = List<Entry>()
+  entries.reserve(count)
+  Names { entries, buckets: List.filled(1 << bits, 0), shift: 64 - bits }
+}
+
+// Returns the name's number. A new name gets the next one, counting from 0.
+pub inline fn Names.add(edit self, name: Str) -> Size {
+  from name
+  require @entries.size < @buckets.size / 4
+
+  digest = digest_of(name.bytes)
+  bucket = @bucket_of(name, digest)
+  if @buckets[bucket] == 0 {
+    @entries.push(Entry { name, digest })
+    @buckets[bucket] = @entries.size
+  }
+
+  @buckets[bucket] - 1
+}
+
+pub inline fn Names.find(self, name: Str) -> Size? {
+  Size.of(@buckets[@bucket_of(name, digest_of(name.bytes))] - 1)
+}
+
+// Returns the bucket that has the name, or else the empty one where it belongs.
+inline fn Names.bucket_of(self, name: Str, digest: Digest) -> Size {
+  var bucket = Int(mix(digest.front, digest.back) >> @shift)
+  while @buckets[bucket] != 0 {
+    entry = @entries[@buckets[bucket] - 1]
+    is_alike = (entry.digest.front == digest.front)
+      & (entry.digest.back == digest.back)
+      & (entry.name.size == name.size)
+
+    if is_alike and (name.size <= exact_size or entry.name == name) { break }
+    bucket = (bucket + 1) & (@buckets.size - 1)
+  }
+
+  bucket
+}
+
+inline fn mix(a: u64, b: u64) -> u64 {
+  ((a *% 0x9E37_79B9_7F4A_7C15).rotate_left(32) ^ b) *% 0xD6E8_FEB8_6659_FD93
+}
+
+inline fn digest_of(bytes: [u8]) -> Digest {
+  size = bytes.size
+  if size < 4 or size > exact_size { return unusual_digest_of(bytes) }
+
+  // Four words, which overlap as much as they have to, cover every byte.
+  inset = 4 * Int(size >= 8)
+  Digest {
+    front: (u64(bytes.load_le32(0)) << 32) | u64(bytes.load_le32(inset)),
+    back: (u64(bytes.load_le32(size - 4)) << 32) | u64(bytes.load_le32(size - 4 - inset)),
+  }
+}
+
+fn unusual_digest_of(bytes: [u8]) -> Digest {
+  size = bytes.size
+  if size == 0 { return Digest { front: 0, back: 0 } }
+  if size < 4 {
+    return Digest { front: u64(bytes[0]) * 256 + u64(bytes[size / 2]), back: u64(bytes[size - 1]) }
+  }
+
+  var front: u64 = 0
+  for at in 0..size - 8 by 8 { front = mix(front, bytes.load_le64(at)) }
+  Digest { front, back: bytes.load_le64(size - 8) }
+}
