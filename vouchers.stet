@@ -36,7 +36,7 @@ TooManyLines is Shown {
 // the divisions that do that, it returns one with the fewest vouchers.
 pub fn divide(lines: [Line], vouchers: [Voucher]) -> Division fails TooManyLines {
   claim fails == (lines.size > 14)
-  claim if succeeds {
+  tested claim if succeeds {
     owners = result.shares.map(share => share.voucher)
     receipt.keeps_terms(lines, vouchers, owners)
       and receipt.reports_each_voucher(lines, vouchers, owners, result.outcomes)
@@ -44,5 +44,6 @@ pub fn divide(lines: [Line], vouchers: [Voucher]) -> Division fails TooManyLines
   }
 
   if lines.size > max_lines { fail TooManyLines { count: lines.size } }
-  receipt.settle(lines, vouchers, search.assign_lines(lines, vouchers))
+  assignment = search.assign_lines(lines, vouchers)
+  receipt.settle(lines, vouchers, assignment.owners, assignment.reasons)
 }

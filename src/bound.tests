@@ -1,7 +1,7 @@
 import bitset { BitSet }
 import random
 import ./layers { Layers }
-import ./offers { useful_offers }
+import ./offers { appraise }
 import ./rivals { Rivals }
 import ./terms { Line, Voucher }
 import ../bench/sale
@@ -10,7 +10,7 @@ import ../tests/samples
 // Returns the bound, and the best score by full tables.
 fn bound_and_best(lines: [Line], vouchers: [Voucher]) -> (Int, Int) {
   cart = Cart.new(lines)
-  offers = useful_offers(cart, lines, vouchers)
+  offers = appraise(cart, lines, vouchers).offers
   slots = Rivals.new(offers, vouchers).slots(BitSet.new().complement(offers.size))
   var layers = Layers.new(cart, offers)
   (Bound.new(cart, Lineup.new(offers, slots), 0).score, layers.best_packing(slots).score)

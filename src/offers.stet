@@ -1,4 +1,5 @@
 // A cart and its vouchers in the form that the search needs, with groups of lines as masks.
+import ./reasons { Reason, why_unused }
 import ./submasks { LineCount, LineIndex, Mask, Score, Sums, lanes_for_lines }
 import ./tags { Tags }
 import ./terms { Line, Rupiah, Spend, Voucher, max_lines }
@@ -57,26 +58,38 @@ pub data Offer {
   enough: Spend,
 }
 
-// Leaves out the vouchers that would save nothing even with the cart to themselves. The strongest
-// come first, so that they share slots with each other, where their clashes matter most.
-pub fn useful_offers(cart: Cart, lines: [Line], vouchers: [Voucher]) -> List<Offer> {
+// The vouchers that would save something if they had the cart to themselves.
+pub data Appraisal {
+  // The strongest come first, so that they share slots with each other, where their clashes matter
+  // most.
+  offers: List<Offer>,
+  // For each voucher, why it would go unused if it had no rival in use.
+  reasons: List<Reason>,
+}
+
+pub fn appraise(cart: Cart, lines: [Line], vouchers: [Voucher]) -> Appraisal {
   require lines.size <= max_lines
 
   tags = Tags.of(lines)
-  var offers = List<Offer>()
+  var offers = List<Offer>(), reasons = List<Reason>()
   offers.reserve(vouchers.size)
+  reasons.reserve(vouchers.size)
   for position, voucher in vouchers {
     eligible = tags.eligible_for(voucher)
-    cap = voucher.saving_on(cart.spends.of_group(eligible))
-    if cap == 0 { continue }
+    spend = cart.spends.of_group(eligible)
+    reason = why_unused(voucher, if eligible == 0 { none } else { spend })
+    reasons.push(reason)
+    if reason is not :outbid { continue }
+
     rate = if voucher.discount is :percent(percent) { percent.units } else { whole_rate }
+    cap = voucher.saving_on(spend)
     var offer = Offer { position, eligible, minimum: voucher.minimum, rate, cap, enough: 0 }
     offer.enough = offer.least_spend_for(cap)
     offers.push(offer)
   }
 
   offers.sort_by(offer => -offer.cap)
-  offers
+  Appraisal { offers, reasons }
 }
 
 pub inline fn Offer.saving_on(self, spend: Spend) -> Spend {

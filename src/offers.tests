@@ -1,6 +1,6 @@
 test "an offer scores what its voucher saves on every group" (lines: [Line; 4], voucher: Voucher) {
   cart = Cart.new(lines)
-  offers = useful_offers(cart, lines, [voucher])
+  offers = appraise(cart, lines, [voucher]).offers
   for group in 0..16 {
     var spend = 0
     for i, line in lines {
@@ -14,7 +14,7 @@ test "an offer scores what its voucher saves on every group" (lines: [Line; 4], 
 
 test "an offer has enough exactly when it saves all that it can" (price: Rupiah, voucher: Voucher) {
   lines = [Line { price }]
-  for offer in useful_offers(Cart.new(lines), lines, [voucher]) {
+  for offer in appraise(Cart.new(lines), lines, [voucher]).offers {
     expect voucher.saving_on(offer.enough) == voucher.saving_on(price)
     expect voucher.saving_on(offer.enough - 1) < voucher.saving_on(price)
   }

@@ -1,7 +1,7 @@
 import bitset { BitSet }
 import random
 import ./layers { Layers }
-import ./offers { useful_offers }
+import ./offers { appraise }
 import ./terms { Line, Voucher }
 import ../bench/sale
 import ../tests/samples
@@ -11,7 +11,7 @@ const unlimited = 1 << 60
 // Deals the offers into slots at random, and compares the search with full tables.
 fn expect_same_as_tables(edit rng: random.Rng, lines: [Line], vouchers: [Voucher]) {
   cart = Cart.new(lines)
-  offers = useful_offers(cart, lines, vouchers)
+  offers = appraise(cart, lines, vouchers).offers
   var slots = List.filled(rng.between(1, 12), BitSet.new()), layers = Layers.new(cart, offers)
   for i in 0..offers.size { slots[rng.below(slots.size)].add(i) }
   lineup = Lineup.new(offers, slots)

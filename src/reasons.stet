@@ -1,5 +1,5 @@
 // Explains why a voucher went unused.
-import ./terms { Line, Voucher, max_lines }
+import ./terms { Spend, Voucher }
 
 // The first of these that applies is the one given.
 pub type Reason =
@@ -13,14 +13,10 @@ pub type Reason =
   // Other vouchers have lines that it needs, and giving it those wouldn't save any more.
   | outbid
 
-// This is for a voucher that the best division leaves out. `rival` is the position of a voucher in
-// use that clashes with it.
-pub fn why_unused(lines: [Line], voucher: Voucher, rival: Size? = none) -> Reason {
-  require lines.size <= max_lines
-
-  if not lines.any(line => voucher.covers(line)) { return :no_eligible_lines }
-  spend = lines.sum(line => if voucher.covers(line) { line.price } else { 0 })
-  if spend < voucher.minimum { return :below_minimum(voucher.minimum - spend) }
-  if voucher.saving_on(spend) == 0 { return :saves_nothing }
-  if rival is some(position) { :excluded_by(position) } else { :outbid }
+// Returns why a voucher would go unused if it had no rival in use. `spend` is what all of its
+// eligible lines cost, or none if it has none.
+pub inline fn why_unused(voucher: Voucher, spend: Spend?) -> Reason {
+  total = spend else return :no_eligible_lines
+  if total < voucher.minimum { return :below_minimum(voucher.minimum - total) }
+  if voucher.saving_on(total) == 0 { :saves_nothing } else { :outbid }
 }

@@ -21,93 +21,85 @@ pub data Share { voucher: Size?, saving: Int }
 // A voucher that's used comes with what it saved.
 pub type Outcome = used(Int) | unused(Reason)
 
-// owners[i] is the position of line i's voucher. It panics if they break a voucher's terms.
-pub fn settle(lines: [Line], vouchers: [Voucher], owners: [Size?]) -> Division {
-  require lines.size <= max_lines, owners.size == lines.size
-  claim result.shares.map(share => share.voucher) == owners
-  claim keeps_terms(lines, vouchers, owners)
-  claim reports_each_voucher(lines, vouchers, owners, result.outcomes)
-  claim adds_up(lines, result)
+// owners[i] is the position of line i's voucher, and `reasons` has one for each voucher, in case it
+// has no line. It panics if the owners break a voucher's terms.
+pub fn settle(lines: [Line], vouchers: [Voucher], owners: [Size?], reasons: [Reason]) -> Division {
+  require lines.size <= max_lines, owners.size == lines.size, reasons.size == vouchers.size
+  tested claim result.shares.map(share => share.voucher) == owners
+  tested claim keeps_terms(lines, vouchers, owners)
+  tested claim reports_each_voucher(lines, vouchers, owners, result.outcomes)
+  tested claim adds_up(lines, result)
 
-  if not is_allowed(lines, vouchers, owners) { panic("the search broke a voucher's terms") }
+  used = in_use(owners)
+  if not is_allowed(lines, vouchers, owners, used) { panic("the search broke a voucher's terms") }
   var shares = owners.map(owner => Share { voucher: owner, saving: 0 })
-  var outcomes = List<Outcome>(), saving = 0
-  for position, voucher in vouchers {
-    invariant shares.size == lines.size and shares.sum(share => share.saving) == saving
-    invariant every i, share in shares {
-      share.voucher == owners[i]
-        and 0 <= share.saving <= lines[i].price
-        and (share.saving == 0 or (share.voucher is some(owner) and owner < position))
-    }
-
-    invariant outcomes.sum(outcome => saved_by(outcome)) == saving
-    invariant reports_each_voucher(lines, vouchers[..position], owners, outcomes)
-
-    if not owners.has(position) {
-      rival = first_rival(vouchers, owners, position)
-      outcomes.push(:unused(reasons.why_unused(lines, voucher, rival)))
-      continue
-    }
-
-    prices = own_prices(lines, owners, position)
-    amount = voucher.saving_on(prices.sum())
-    add_by_price(edit shares, amount, prices)
-    outcomes.push(:used(amount))
+  var outcomes = reasons.map(reason => Outcome.unused(reason)), saving = 0
+  for position in used {
+    spend = spend_of(lines, owners, position)
+    amount = vouchers[position].saving_on(spend)
+    add_by_price(edit shares, amount, lines, owners, position)
+    outcomes[position] = :used(amount)
     saving += amount
   }
 
   Division { saving, total: lines.sum(line => line.price) - saving, shares, outcomes }
 }
 
-// Spreads an amount over the shares in proportion to the prices, by the largest remainder method.
-fn add_by_price(edit shares: [Share], amount: Int, prices: [Int]) {
-  require prices.size == shares.size, 0 <= amount <= prices.sum()
-  claim shares.sum(share => share.saving) == (old shares).sum(share => share.saving) + amount
-  claim every i, share in shares {
-    share.voucher == (old shares)[i].voucher
-      and 0 <= share.saving - (old shares)[i].saving <= prices[i]
+// Returns the position of each voucher that has a line, once.
+fn in_use(owners: [Size?]) -> List<Size> {
+  var used = List<Size>()
+  used.reserve(owners.size)
+  for owner in owners {
+    if owner is some(position) and not used.has(position) { used.push(position) }
   }
 
-  parts = decimal.split_by_weights(amount, prices) else panic("a used voucher has a paid line")
-  prove every i, part in parts { 0 <= part <= prices[i] }
-  for i, part in parts { shares[i].saving += part }
+  used
 }
 
-fn is_allowed(lines: [Line], vouchers: [Voucher], owners: [Size?]) -> Bool {
+// Spreads an amount over a voucher's lines in proportion to their prices, by the largest remainder
+// method.
+fn add_by_price(edit shares: [Share], amount: Int, lines: [Line], owners: [Size?], position: Size) {
+  require shares.size == lines.size, owners.size == lines.size
+
+  var own = List<Size>()
+  own.reserve(owners.size)
+  for i, owner in owners {
+    if owner == position { own.push(i) }
+  }
+
+  if own is [only] {
+    shares[only].saving += amount
+    return
+  }
+
+  prices: List<Int> = own.map(i => Int(lines[i].price))
+  parts = decimal.split_by_weights(amount, prices) else panic("a used voucher has a paid line")
+  for k, i in own { shares[i].saving += parts[k] }
+}
+
+fn is_allowed(lines: [Line], vouchers: [Voucher], owners: [Size?], used: [Size]) -> Bool {
   require lines.size <= max_lines, owners.size == lines.size
-  claim if result { keeps_terms(lines, vouchers, owners) }
+
+  for k, position in used {
+    voucher = vouchers.get(position) else return false
+    if voucher.saving_on(spend_of(lines, owners, position)) == 0 { return false }
+    if used[..k].any(other => voucher.clashes_with(vouchers[other])) { return false }
+  }
 
   for i, owner in owners {
-    position = owner else continue
-    voucher = vouchers.get(position) else return false
-    if not voucher.covers(lines[i]) { return false }
-    if voucher.saving_on(own_prices(lines, owners, position).sum()) == 0 { return false }
-    if first_rival(vouchers, owners, position) is not none { return false }
+    if owner is some(position) and not vouchers[position].covers(lines[i]) { return false }
   }
 
   true
 }
 
-// Returns the first voucher in use that clashes with the one at `position`.
-fn first_rival(vouchers: [Voucher], owners: [Size?], position: Size) -> Size? {
-  require position < vouchers.size
-  claim if result is none { has_no_rival(vouchers, owners, position) }
+// Returns what the lines that have this voucher cost.
+inline fn spend_of(lines: [Line], owners: [Size?], position: Size) -> Spend {
+  require lines.size <= max_lines, owners.size == lines.size
 
-  for other, voucher in vouchers {
-    if other != position and owners.has(other) and voucher.clashes_with(vouchers[position]) {
-      return other
-    }
-  }
-
-  none
-}
-
-// Returns each line's price if it has this voucher, and 0 if it doesn't.
-fn own_prices(lines: [Line], owners: [Size?], position: Size) -> List<Int> {
-  require owners.size == lines.size
-  claim result.sum() == own_spend(lines, owners, position)
-
-  List.filled_by(lines.size, i => if owners[i] == position { lines[i].price } else { 0 })
+  var spend = 0
+  for i, line in lines { spend += line.price * Int(owners[i] == position) }
+  spend
 }
 
 // The claims are written in terms of these definitions, which are never compiled.

@@ -1,5 +1,13 @@
 fn lines_of(prices: [Int]) -> List<Line> { prices.map(price => Line { price }) }
 
+fn settled(lines: [Line], vouchers: [Voucher], owners: [Size?]) -> Division {
+  settle(lines, vouchers, owners, List<Reason>.filled(vouchers.size, :outbid))
+}
+
+fn allows(lines: [Line], vouchers: [Voucher], owners: [Size?]) -> Bool {
+  is_allowed(lines, vouchers, owners, in_use(owners))
+}
+
 fn savings(division: Division) -> List<Int> { division.shares.map(share => share.saving) }
 
 test "a voucher's saving is shared among its own lines by price" {
@@ -9,7 +17,7 @@ test "a voucher's saving is shared among its own lines by price" {
     Voucher { code: "C", discount: :percent(10) },
   ]
 
-  division = settle(lines_of([30_000, 45_000, 10_000, 7_000]), vouchers, [0, 2, 0, none])
+  division = settled(lines_of([30_000, 45_000, 10_000, 7_000]), vouchers, [0, 2, 0, none])
   expect savings(division) == [7_500, 4_500, 2_500, 0]
   expect division.shares.map(share => share.voucher) == [0, 2, 0, none]
   expect division.outcomes == [:used(10_000), :unused(:outbid), :used(4_500)]
@@ -18,8 +26,8 @@ test "a voucher's saving is shared among its own lines by price" {
 
 test "an odd rupiah goes to the line that rounding cost most, or else the earliest" {
   vouchers = [Voucher { code: "A", discount: :amount(100) }]
-  expect savings(settle(lines_of([500, 500, 500]), vouchers, [0, 0, 0])) == [34, 33, 33]
-  expect savings(settle(lines_of([100, 200]), vouchers, [0, 0])) == [33, 67]
+  expect savings(settled(lines_of([500, 500, 500]), vouchers, [0, 0, 0])) == [34, 33, 33]
+  expect savings(settled(lines_of([100, 200]), vouchers, [0, 0])) == [33, 67]
 }
 
 test "the check refuses a missed minimum, a line that isn't eligible and an unknown voucher" {
@@ -28,10 +36,10 @@ test "the check refuses a missed minimum, a line that isn't eligible and an unkn
     Voucher { code: "A", discount: :amount(5_000), minimum: 100_000, excluded_tags: ["gold"] },
   ]
 
-  expect is_allowed(lines, vouchers, [0, 0, none])
-  expect not is_allowed(lines, vouchers, [0, none, none])
-  expect not is_allowed(lines, vouchers, [0, 0, 0])
-  expect not is_allowed(lines, vouchers, [0, 0, 1])
+  expect allows(lines, vouchers, [0, 0, none])
+  expect not allows(lines, vouchers, [0, none, none])
+  expect not allows(lines, vouchers, [0, 0, 0])
+  expect not allows(lines, vouchers, [0, 0, 1])
 }
 
 test "the check refuses two vouchers that clash" {
@@ -40,6 +48,6 @@ test "the check refuses two vouchers that clash" {
     Voucher { code: "B", discount: :amount(5_000) },
   ]
 
-  expect is_allowed(lines_of([9_000, 9_000]), vouchers, [0, 0])
-  expect not is_allowed(lines_of([9_000, 9_000]), vouchers, [0, 1])
+  expect allows(lines_of([9_000, 9_000]), vouchers, [0, 0])
+  expect not allows(lines_of([9_000, 9_000]), vouchers, [0, 1])
 }

@@ -45,6 +45,8 @@ inline fn Rivals.add_clash(edit self, a: Size, b: Size) {
   @by_offer[b].add(a)
 }
 
+pub fn Rivals.of_offer(self, offer: Size) -> read BitSet { @by_offer[offer] }
+
 // Sorts a pool into slots, so that all the offers in a slot clash with one another. A cart can
 // then use at most one offer from each slot.
 pub fn Rivals.slots(self, pool: BitSet) -> List<BitSet> {

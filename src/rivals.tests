@@ -1,5 +1,5 @@
 import random
-import ./offers { Cart, useful_offers }
+import ./offers { Cart, appraise }
 import ../tests/samples
 
 const offer_count = 7
@@ -58,7 +58,7 @@ test "two offers are rivals exactly when their vouchers clash" (seed: u32, count
   var rng = random.new(seed)
   lines = samples.lines(edit rng, 6)
   vouchers = samples.offers(edit rng, count % 150)
-  offers = useful_offers(Cart.new(lines), lines, vouchers)
+  offers = appraise(Cart.new(lines), lines, vouchers).offers
   rivals = Rivals.new(offers, vouchers)
   for a, offer in offers {
     for b, other in offers {

@@ -8,8 +8,9 @@
 import bitset { BitSet }
 import ./layers { Layers }
 import ./lineup { Lineup }
-import ./offers { Cart, Offer, useful_offers }
+import ./offers { Cart, Offer, appraise }
 import ./packing { Packing, Patience }
+import ./reasons { Reason }
 import ./rivals { Rivals }
 import ./submasks { Mask }
 import ./terms { Line, Voucher, max_lines }
@@ -20,24 +21,38 @@ data Pick { offer: Size, group: Mask }
 // A pool that's still to be searched, on top of the first `depth` slots. It can't beat `bound`.
 type Branch { pool: BitSet, depth: Size, bound: Int }
 
-// Returns the position of each line's voucher, or none for a line that gets no voucher.
-pub fn assign_lines(lines: [Line], vouchers: [Voucher]) -> List<Size?> {
+pub data Assignment {
+  // The position of each line's voucher, or none for a line that gets no voucher.
+  owners: List<Size?>,
+  // For each voucher, why it went unused. That of a voucher in use means nothing.
+  reasons: List<Reason>,
+}
+
+pub fn assign_lines(lines: [Line], vouchers: [Voucher]) -> Assignment {
   require lines.size <= max_lines
 
   cart = Cart.new(lines)
-  offers = useful_offers(cart, lines, vouchers)
-  var owners = List<Size?>.filled(lines.size, none)
-  for pick in best_picks(cart, offers, vouchers) {
+  var appraisal = appraise(cart, lines, vouchers)
+  offers = take appraisal.offers
+  rivals = Rivals.new(offers, vouchers)
+  var owners = List<Size?>.filled(lines.size, none), reasons = take appraisal.reasons
+  for pick in best_picks(cart, offers, vouchers, rivals) {
+    position = offers[pick.offer].position
     for line in 0..lines.size {
-      if (pick.group >> line) & 1 == 1 { owners[line] = offers[pick.offer].position }
+      if (pick.group >> line) & 1 == 1 { owners[line] = position }
+    }
+
+    for rival in rivals.of_offer(pick.offer).iter() {
+      edit reason = reasons[offers[rival].position]
+      reason =
+        :excluded_by(if reason is :excluded_by(other) { min(other, position) } else { position })
     }
   }
 
-  owners
+  Assignment { owners, reasons }
 }
 
-fn best_picks(cart: Cart, offers: [Offer], vouchers: [Voucher]) -> List<Pick> {
-  rivals = Rivals.new(offers, vouchers)
+fn best_picks(cart: Cart, offers: [Offer], vouchers: [Voucher], rivals: Rivals) -> List<Pick> {
   var layers = Layers.new(cart, offers), slots = List<BitSet>()
   var best = List<Pick>(), best_score = 0
 

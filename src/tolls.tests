@@ -1,5 +1,5 @@
 import random
-import ./offers { useful_offers }
+import ./offers { appraise }
 import ./terms { Line, Voucher }
 import ../tests/samples
 
@@ -33,7 +33,7 @@ fn has_no_spare_line(cart: Cart, offer: Offer, group: Mask) -> Bool {
 fn expect_complete_walks(edit rng: random.Rng, lines: [Line], vouchers: [Voucher]) {
   cart = Cart.new(lines)
   tolls = random_tolls(edit rng, cart)
-  for offer in useful_offers(cart, lines, vouchers) {
+  for offer in appraise(cart, lines, vouchers).offers {
     tangent = tolls.tangent(cart, offer)
     floor = tangent.ceiling - rng.below(offer.cap * points_per_rupiah)
     var visited = List<Mask>()
