@@ -1,10 +1,11 @@
 // Finds a lineup's best division by trying shortlisted submasks of the lines that are left, one
 // slot after another. The shortlist starts very short, and is widened until it holds a division.
+import masks
 import ./bound { Bound }
 import ./lineup { Lineup }
 import ./offers { Cart }
 import ./outlook { Outlook }
-import ./shortlist { Option, Shortlist, group_of, option, regret_of }
+import ./shortlist { Option, Shortlist, group_of, option, regret_of, window_size }
 import ./submasks { Mask, all_lines }
 import ./terms { max_lines }
 
@@ -14,11 +15,11 @@ pub data Packing { score: Int, groups: List<Mask> }
 
 pub type Verdict = found(Packing) | nothing_better | gave_up
 
-// A step is a look at one option.
+// A step is a try of one option that fits, or a look at a window of them.
 pub data Patience {
   steps_left: Int,
   // A search gets an outlook after this many, which take about as long as preparing one.
-  long_search: Int = 500,
+  long_search: Int = 150,
 }
 
 // Looks for a score above `to_beat`, and gives up if it runs out of steps.
@@ -53,10 +54,13 @@ data Frame {
   start: Size,
   end: Size,
   // Its group has to be below this.
-  limit: Int,
+  limit: u16,
   // The lines that later levels or the last slot could use.
   wanted_later: Mask,
-  next: Size = 0,
+  // Options are tested a window at a time. These are the ones in it that fit, and are untried.
+  window: Size = 0,
+  fits: u32 = 0,
+  group: Mask = 0,
   left: Mask = 0,
   regret: Int = 0,
 }
@@ -134,7 +138,7 @@ inline fn Packer.regret_on(self, slot: Size, group: Mask) -> Int {
 
 // Looks for a division whose regret is at most `allowance`, puts it in `best` and returns its
 // regret. With a challenge it stops at the first, and without one it finds the least.
-fn Packer.search(edit self, allowance: Int, challenge: Challenge?) -> Int? {
+simd fn Packer.search(edit self, allowance: Int, challenge: Challenge?) -> Int? {
   wanted = @lay_out_frames(allowance, challenge)
   var most = allowance, found: Int? = none, depth = 0, left = @unsettled & wanted
   var regret = @shortlist.fixed_regret + @bound.tolls.of_group(@unsettled ^ left)
@@ -149,7 +153,8 @@ fn Packer.search(edit self, allowance: Int, challenge: Challenge?) -> Int? {
 
     if depth < @frames.size {
       edit frame = @frames[depth]
-      (frame.next, frame.left, frame.regret) = (frame.start, left, regret)
+      (frame.window, frame.left, frame.regret) = (frame.start, left, regret)
+      frame.fits = frame.fitting(@shortlist.groups)
       depth += 1
     } else if @finish(left, regret, most, challenge) is some(total) {
       if challenge is not none or total == 0 { return total }
@@ -177,7 +182,7 @@ fn Packer.lay_out_frames(edit self, allowance: Int, challenge: Challenge?) -> Ma
   too_much = option(0, allowance - @shortlist.fixed_regret + 1)
   for depth, level in reverse @shortlist.levels {
     limit = if challenge is some(asked) and asked.slot == level.slot {
-      asked.group
+      u16(asked.group)
     } else {
       no_limit
     }
@@ -196,28 +201,42 @@ fn Packer.lay_out_frames(edit self, allowance: Int, challenge: Challenge?) -> Ma
 // Takes a level's next option that could keep the regret within `most`. Returns the lines that are
 // then left, and the regret so far.
 inline fn Packer.advance(edit self, depth: Size, most: Int) -> (Mask, Int)? {
-  frame = @frames[depth]
+  edit frame = @frames[depth]
   too_much = option(0, most - frame.regret + 1)
-  for at in frame.next..frame.end {
-    candidate = @shortlist.options[at]
-    if candidate >= too_much { break }
-    @steps_left -= 1
-    group = group_of(candidate)
-    if (group & ~frame.left != 0) | (group >= frame.limit) { continue }
-    rest = frame.left ^ group
-    left = rest & frame.wanted_later
-    regret = frame.regret + regret_of(candidate) + @bound.tolls.of_group(rest ^ left)
-    if regret > most { continue }
-    if @has_outlook {
-      if regret + @outlook.forecast(depth + 1, @bound.tolls.of_group(left)) > most { continue }
-      if not @outlook.is_news(depth + 1, left, regret) { continue }
+  var fits = frame.fits
+  loop {
+    while fits != 0 {
+      candidate = @shortlist.options[frame.window + fits.trailing_zeros()]
+      if candidate >= too_much { return none }
+      fits &= fits - 1
+      @steps_left -= 1
+      rest = frame.left ^ group_of(candidate)
+      left = rest & frame.wanted_later
+      purse = @bound.tolls.of_group(left)
+      regret = frame.regret + regret_of(candidate) + @bound.tolls.of_group(rest) - purse
+      if @has_outlook {
+        if regret + @outlook.forecast(depth + 1, purse) > most { continue }
+        if not @outlook.is_news(depth + 1, left, regret) { continue }
+      } else if regret > most {
+        continue
+      }
+
+      (frame.fits, frame.group) = (fits, group_of(candidate))
+      return (left, regret)
     }
 
-    @frames[depth].next = at + 1
-    return (left, regret)
+    frame.window += window_size
+    if frame.window >= frame.end or @shortlist.options[frame.window] >= too_much { return none }
+    fits = frame.fitting(@shortlist.groups)
+    @steps_left -= 1
   }
+}
 
-  none
+// Returns a bit for each option in the window that only needs lines that are left.
+inline fn Frame.fitting(self, groups: [u16]) -> u32 {
+  (window, taken) = (groups[@window..][..window_size], ~u16(@left))
+  fits = masks.bitmask_x32(k => (window[k] & taken == 0) & (window[k] < @limit))
+  fits & u32.wrap((1 << (@end - @window).clamp(0, window_size)) - 1)
 }
 
 // Gives what's left to the last slot. If the division is good enough, it becomes the best.
@@ -230,16 +249,16 @@ inline fn Packer.finish(
 ) -> Int? {
   var total = regret
   if @shortlist.last is some(last) {
-    total += @regret_on(last.slot, left)
+    var score = 0
+    for offer in last.offers { score = max(score, @cart.score(offer, left)) }
+    total += @bound.surpluses[last.slot] + @bound.tolls.of_group(left) - score
     if total > most { return none }
     group = @lineup.lowest_part(@cart, last.slot, left)
     if challenge is some(asked) and asked.slot == last.slot and group >= asked.group { return none }
     @best[last.slot] = group
   }
 
-  for depth, frame in @frames {
-    @best[@shortlist.levels[depth].slot] = group_of(@shortlist.options[frame.next - 1])
-  }
+  for depth, frame in @frames { @best[@shortlist.levels[depth].slot] = frame.group }
 
   total
 }

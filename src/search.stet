@@ -88,7 +88,7 @@ fn pack(
 ) -> Packing? {
   // The bound nearly always leaves little to try. If not, it gets about as long as tables would
   // take.
-  patience = Patience { steps_left: slots.size << (cart.line_count + 4) }
+  patience = Patience { steps_left: slots.size << (cart.line_count + 2) }
   match packing.best_packing(cart, Lineup.new(offers, slots), to_beat, patience) {
     :found(best) => best
     :nothing_better => none

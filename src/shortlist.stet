@@ -23,11 +23,17 @@ const max_options = 1 << 15
 pub data Level { slot: Size, start: Size, end: Size }
 
 // The slot that would have the most options isn't listed. It goes last, and takes what's left.
-pub data LastSlot { slot: Size, eligible: Mask }
+// Only its offers that could come within the gap are kept, along with all the lines that they
+// cover.
+pub data LastSlot { slot: Size, offers: List<Offer>, eligible: Mask }
+
+pub const window_size = 32
 
 pub data Shortlist {
   // Each level's are in order of regret. Taking no lines is an option like any other.
   options: List<Option>,
+  // The options' groups again, packed for vectors, and then a window of padding.
+  groups: List<u16>,
   // Those with the fewest options come first.
   levels: List<Level>,
   last: LastSlot?,
@@ -73,7 +79,9 @@ pub fn Shortlist.within(gap: Int, cart: Cart, lineup: Lineup, bound: Bound) -> S
   }
 
   levels.sort_by(level => level.end - level.start)
-  Shortlist { options, levels, last, fixed_regret }
+  var groups = List.filled(options.size + window_size, u16(0))
+  for i, listed in options { groups[i] = u16(group_of(listed)) }
+  Shortlist { options, groups, levels, last, fixed_regret }
 }
 
 fn widest_slot(gap: Int, cart: Cart, lineup: Lineup, bound: Bound) -> LastSlot? {
@@ -85,9 +93,14 @@ fn widest_slot(gap: Int, cart: Cart, lineup: Lineup, bound: Bound) -> LastSlot? 
   }
 
   slot = try widest
-  var eligible: Mask = 0
-  for member in lineup.members(slot) { eligible |= member.offer.eligible }
-  LastSlot { slot, eligible }
+  var last = LastSlot { slot, offers: [], eligible: 0 }
+  for i in lineup.first_member(slot)..lineup.first_member(slot + 1) {
+    if bound.tangents[i].ceiling < bound.surpluses[slot] - gap { continue }
+    last.offers.push(lineup.contenders[i].offer)
+    last.eligible |= lineup.contenders[i].offer.eligible
+  }
+
+  last
 }
 
 // An offer has more groups the more lines it can choose from, and the more of them it can use.
