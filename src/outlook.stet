@@ -132,9 +132,17 @@ pub inline fn Outlook.forecast(self, depth: Size, purse: Int) -> Int {
 
 // Records a visit. Returns false if the search has been there already, with no more regret.
 pub inline fn Outlook.is_news(edit self, depth: Size, left: Mask, regret: Int) -> Bool {
-  place = (depth << max_lines) | left
-  edit entry = @memory[Int((u32(place) *% 0x9E37_79B1) >> (32 - memory_bits))]
+  place = place_of(depth, left)
+  edit entry = @memory[bucket_of(place)]
   if entry >> regret_room == place and entry <= (place << regret_room) | regret { return false }
   entry = (place << regret_room) | regret
   true
 }
+
+pub inline fn Outlook.forget(edit self, depth: Size, left: Mask) {
+  @memory[bucket_of(place_of(depth, left))] = 0
+}
+
+inline fn place_of(depth: Size, left: Mask) -> Int { (depth << max_lines) | left }
+
+inline fn bucket_of(place: Int) -> Size { Int((u32(place) *% 0x9E37_79B1) >> (32 - memory_bits)) }

@@ -20,6 +20,8 @@ pub data Patience {
   steps_left: Int,
   // A search gets an outlook after this many, which take about as long as preparing one.
   long_search: Int = 150,
+  // It compares this many divisions of one score. If there are more, challenges settle the tie.
+  ties: Size = 8,
 }
 
 // Looks for a score above `to_beat`, and gives up if it runs out of steps.
@@ -34,8 +36,8 @@ pub fn best_packing(cart: Cart, lineup: Lineup, to_beat: Int, patience: Patience
     shortlist = Shortlist.within(gap, cart, lineup, bound) else return :gave_up
     var packer = Packer.new(cart, lineup, bound, shortlist, Patience { ..patience, steps_left })
     regret = packer.search(gap, none)
-    if regret is some(least) { packer.break_ties(least) }
-    steps_left = packer.steps_left
+    if regret is some(least) and packer.ties_left == 0 { packer.break_ties(least) }
+    steps_left = packer.patience.steps_left
     if steps_left < 0 { return :gave_up }
     if regret is some(least) {
       return :found(Packing { score: bound.score - least, groups: take packer.best })
@@ -77,8 +79,10 @@ type Packer {
   // One for each of the shortlist's levels.
   frames: List<Frame>,
   best: List<Mask>,
-  steps_left: Int,
-  long_search: Int,
+  // The division that's being compared with the best.
+  trial: List<Mask>,
+  patience: Patience,
+  ties_left: Size = 0,
   outlook: Outlook = Outlook.new(),
   // Whether the outlook has been prepared for this search.
   has_outlook: Bool = false,
@@ -99,8 +103,8 @@ fn Packer.new(
     unsettled: all_lines(cart.line_count),
     frames: [],
     best: List.filled(lineup.slot_count(), 0),
-    steps_left: patience.steps_left,
-    long_search: patience.long_search,
+    trial: List.filled(lineup.slot_count(), 0),
+    patience,
   }
 }
 
@@ -115,6 +119,7 @@ fn Packer.break_ties(edit self, regret: Int) {
     }
 
     group = @best[slot]
+    @trial[slot] = group
     @unsettled ^= group
     @shortlist.fixed_regret += @regret_on(slot, group)
     if level is some(i) { _ = @shortlist.levels.remove(i) } else { @shortlist.last = none }
@@ -144,9 +149,11 @@ simd fn Packer.search(edit self, allowance: Int, challenge: Challenge?) -> Int? 
   var regret = @shortlist.fixed_regret + @bound.tolls.of_group(@unsettled ^ left)
   if regret > most { return none }
   @has_outlook = false
-  steps_when_long = @steps_left - @long_search
+  steps_when_long = @patience.steps_left - @patience.long_search
   loop {
-    if not @has_outlook and @steps_left <= steps_when_long and @frames.size <= outlook.max_depth {
+    if not @has_outlook
+        and @patience.steps_left <= steps_when_long
+        and @frames.size <= outlook.max_depth {
       @outlook.prepare(@shortlist, @unsettled, most, @lineup, @bound)
       @has_outlook = true
     }
@@ -157,13 +164,20 @@ simd fn Packer.search(edit self, allowance: Int, challenge: Challenge?) -> Int? 
       frame.fits = frame.fitting(@shortlist.groups)
       depth += 1
     } else if @finish(left, regret, most, challenge) is some(total) {
-      if challenge is not none or total == 0 { return total }
-      (found, most) = (total, total - 1)
+      if challenge is not none {
+        @adopt_trial()
+        return total
+      }
+
+      if total != found or @is_trial_lower() { @adopt_trial() }
+      @ties_left = if total == found { @ties_left - 1 } else { @patience.ties }
+      (found, most) = (total, if @ties_left == 0 { total - 1 } else { total })
+      if most < 0 { return total }
     }
 
     // Moves on to the next option that fits, at the deepest level that has one.
     loop {
-      if depth == 0 or @steps_left < 0 { return found }
+      if depth == 0 or @patience.steps_left < 0 { return found }
       if @advance(depth - 1, most) is some(state) {
         (left, regret) = state
         break
@@ -209,7 +223,7 @@ inline fn Packer.advance(edit self, depth: Size, most: Int) -> (Mask, Int)? {
       candidate = @shortlist.options[frame.window + fits.trailing_zeros()]
       if candidate >= too_much { return none }
       fits &= fits - 1
-      @steps_left -= 1
+      @patience.steps_left -= 1
       rest = frame.left ^ group_of(candidate)
       left = rest & frame.wanted_later
       purse = @bound.tolls.of_group(left)
@@ -228,7 +242,7 @@ inline fn Packer.advance(edit self, depth: Size, most: Int) -> (Mask, Int)? {
     frame.window += window_size
     if frame.window >= frame.end or @shortlist.options[frame.window] >= too_much { return none }
     fits = frame.fitting(@shortlist.groups)
-    @steps_left -= 1
+    @patience.steps_left -= 1
   }
 }
 
@@ -239,7 +253,8 @@ inline fn Frame.fitting(self, groups: [u16]) -> u32 {
   fits & u32.wrap((1 << (@end - @window).clamp(0, window_size)) - 1)
 }
 
-// Gives what's left to the last slot. If the division is good enough, it becomes the best.
+// Gives what's left to the last slot. If the division is good enough, it's put in `trial`, and its
+// regret is returned.
 inline fn Packer.finish(
   edit self,
   left: Mask,
@@ -255,10 +270,27 @@ inline fn Packer.finish(
     if total > most { return none }
     group = @lineup.lowest_part(@cart, last.slot, left)
     if challenge is some(asked) and asked.slot == last.slot and group >= asked.group { return none }
-    @best[last.slot] = group
+    @trial[last.slot] = group
   }
 
-  for depth, frame in @frames { @best[@shortlist.levels[depth].slot] = frame.group }
+  for depth, frame in @frames {
+    @trial[@shortlist.levels[depth].slot] = frame.group
+
+    // Another way to the same place would lead to a tie, which mustn't be missed.
+    if @has_outlook {
+      @outlook.forget(depth + 1, (frame.left ^ frame.group) & frame.wanted_later)
+    }
+  }
 
   total
 }
+
+fn Packer.is_trial_lower(self) -> Bool {
+  for slot in reverse 0..@best.size {
+    if @trial[slot] != @best[slot] { return @trial[slot] < @best[slot] }
+  }
+
+  false
+}
+
+fn Packer.adopt_trial(edit self) { @best[..].copy_from(@trial) }

@@ -23,7 +23,8 @@ fn expect_same_as_tables(edit rng: random.Rng, lines: [Line], vouchers: [Voucher
   for to_beat in [0, rng.below(best.score), best.score - 1, best.score] {
     // The outlook is there from the start, arrives along the way, or never does.
     for long_search in [0, rng.below(30), unlimited] {
-      verdict = best_packing(cart, lineup, to_beat, Patience { steps_left: unlimited, long_search })
+      patience = Patience { steps_left: unlimited, long_search, ties: [0, 2, 1_000][rng.below(3)] }
+      verdict = best_packing(cart, lineup, to_beat, patience)
       if may_give_up and verdict is :gave_up { continue }
       expect verdict == if to_beat < best.score { :found(best) } else { :nothing_better }
     }
