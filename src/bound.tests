@@ -1,6 +1,6 @@
-import bitset { BitSet }
 import random
 import ./layers { Layers }
+import ./offer_set { OfferSet }
 import ./offers { appraise }
 import ./rivals { Rivals }
 import ./terms { Line, Voucher }
@@ -11,7 +11,7 @@ import ../tests/samples
 fn bound_and_best(lines: [Line], vouchers: [Voucher]) -> (Int, Int) {
   cart = Cart.new(lines)
   offers = appraise(cart, lines, vouchers).offers
-  slots = Rivals.new(offers, vouchers).slots(BitSet.new().complement(offers.size))
+  slots = Rivals.new(offers, vouchers).slots(OfferSet.below(offers.size))
   var layers = Layers.new(cart, offers)
   (Bound.new(cart, Lineup.new(offers, slots), 0).score, layers.best_packing(slots).score)
 }

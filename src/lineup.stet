@@ -1,5 +1,5 @@
 // Slots of offers, from each of which a division may use at most one.
-import bitset { BitSet }
+import ./offer_set { OfferSet }
 import ./offers { Cart, Offer }
 import ./submasks { Mask }
 
@@ -9,7 +9,7 @@ pub data Contender { slot: Size, offer: Offer }
 // out if another in its slot does at least as well on every group.
 pub type Lineup { pub readonly contenders: List<Contender>, starts: List<Size> }
 
-pub fn Lineup.new(offers: [Offer], slots: [BitSet]) -> Lineup {
+pub fn Lineup.new(offers: [Offer], slots: [OfferSet]) -> Lineup {
   var contenders = List<Contender>(), starts = List<Size>()
   contenders.reserve(offers.size)
   starts.reserve(slots.size + 1)

@@ -8,33 +8,33 @@ const exact_size = 16
 
 data Entry { name: Str, digest: Digest }
 
-// A bucket holds 1 more than a name's number, or 0. At least three in four are empty.
-pub type Names { entries: List<Entry>, buckets: List<Size>, shift: Int where 0 <= it < 64 }
+// A bucket holds 1 more than a name's number, or 0. At least seven in eight are empty.
+pub type Names { entries: List<Entry>, buckets: List<u32>, shift: Int where 0 <= it < 64 }
 
 pub fn Names.with_room_for(count: Size) -> Names {
-  bits = count.bit_width() + 2
+  bits = count.bit_width() + 3
   var entries = List<Entry>()
   entries.reserve(count)
-  Names { entries, buckets: List.filled(1 << bits, 0), shift: 64 - bits }
+  Names { entries, buckets: List.filled(1 << bits, u32(0)), shift: 64 - bits }
 }
 
 // Returns the name's number. A new name gets the next one, counting from 0.
 pub inline fn Names.add(edit self, name: Str) -> Size {
   from name
-  require @entries.size < @buckets.size / 4
+  require @entries.size < @buckets.size / 8
 
   digest = digest_of(name.bytes)
   bucket = @bucket_of(name, digest)
   if @buckets[bucket] == 0 {
     @entries.push(Entry { name, digest })
-    @buckets[bucket] = @entries.size
+    @buckets[bucket] = u32(@entries.size)
   }
 
-  @buckets[bucket] - 1
+  Int(@buckets[bucket]) - 1
 }
 
 pub inline fn Names.find(self, name: Str) -> Size? {
-  Size.of(@buckets[@bucket_of(name, digest_of(name.bytes))] - 1)
+  Size.of(Int(@buckets[@bucket_of(name, digest_of(name.bytes))]) - 1)
 }
 
 // Returns the bucket that has the name, or else the empty one where it belongs.

@@ -26,6 +26,7 @@ pub data Patience {
 
 // Looks for a score above `to_beat`, and gives up if it runs out of steps.
 pub fn best_packing(cart: Cart, lineup: Lineup, to_beat: Int, patience: Patience) -> Verdict {
+  if lineup.slot_count() == 1 { return only_slot(cart, lineup, to_beat) }
   bound = Bound.new(cart, lineup, to_beat)
   widest_gap = bound.score - to_beat - 1
   if widest_gap < 0 { return :nothing_better }
@@ -46,6 +47,14 @@ pub fn best_packing(cart: Cart, lineup: Lineup, to_beat: Int, patience: Patience
     if gap == widest_gap { return :nothing_better }
     gap = min(max(2 * gap + 1, bound.score / 256), widest_gap)
   }
+}
+
+// A slot that has the cart to itself needs no search.
+fn only_slot(cart: Cart, lineup: Lineup, to_beat: Int) -> Verdict {
+  everything = all_lines(cart.line_count)
+  score = lineup.score(cart, 0, everything)
+  if score <= to_beat { return :nothing_better }
+  :found(Packing { score, groups: [lineup.lowest_part(cart, 0, everything)] })
 }
 
 // Asks for a division in which this slot's mask is below `group`.

@@ -1,6 +1,6 @@
-import bitset { BitSet }
 import random
 import ./layers { Layers }
+import ./offer_set { OfferSet }
 import ./offers { appraise }
 import ./terms { Line, Voucher }
 import ../bench/sale
@@ -12,7 +12,7 @@ const unlimited = 1 << 60
 fn expect_same_as_tables(edit rng: random.Rng, lines: [Line], vouchers: [Voucher]) {
   cart = Cart.new(lines)
   offers = appraise(cart, lines, vouchers).offers
-  var slots = List.filled(rng.between(1, 12), BitSet.new()), layers = Layers.new(cart, offers)
+  var slots = List.filled(rng.between(1, 12), OfferSet.new()), layers = Layers.new(cart, offers)
   for i in 0..offers.size { slots[rng.below(slots.size)].add(i) }
   lineup = Lineup.new(offers, slots)
   best = layers.best_packing(slots)

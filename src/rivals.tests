@@ -6,7 +6,7 @@ const offer_count = 7
 
 fn random_rivals(edit rng: random.Rng) -> Rivals {
   clash_chance = rng.float()
-  var by_offer = List.filled(offer_count, BitSet.new())
+  var by_offer = List.filled(offer_count, OfferSet.new())
   for a in 0..offer_count {
     for b in 0..a {
       if rng.chance(clash_chance) {
@@ -19,7 +19,9 @@ fn random_rivals(edit rng: random.Rng) -> Rivals {
   Rivals { by_offer }
 }
 
-fn set_of(bits: Int) -> BitSet { BitSet.of_words([u64(bits)]) }
+fn set_of(bits: Int) -> OfferSet {
+  OfferSet.of(List<Size>.filled_by(offer_count, i => i).filter(i => (bits >> i) & 1 == 1))
+}
 
 fn Rivals.clash(self, a: Size, b: Size) -> Bool { @by_offer[a].has(b) }
 
@@ -28,10 +30,10 @@ test "each offer is in one slot, and clashes with the rest of it" (seed: u32) {
   rivals = random_rivals(edit rng)
   pool = set_of(rng.below(1 << offer_count))
   slots = rivals.slots(pool)
-  expect slots.flat_map(slot => slot.list()).sorted() == pool.list()
+  expect slots.flat_map(slot => slot.iter().list()).sorted() == pool.iter().list()
   for slot in slots {
-    members = slot.list()
-    outsiders = pool.list().filter(offer => not slot.has(offer))
+    members = slot.iter().list()
+    outsiders = pool.iter().list().filter(offer => not slot.has(offer))
     expect members.all(a => members.all(b => a == b or rivals.clash(a, b)))
     expect rivals.is_self_contained(slot, pool)
       == members.all(a => outsiders.all(b => not rivals.clash(a, b)))
@@ -47,7 +49,7 @@ test "a split shrinks the pool, and loses no offers that can be used together" (
   for smaller in [first, second] { expect pool.has_all(smaller) and not smaller.has_all(pool) }
   for bits in 0..1 << offer_count {
     choice = set_of(bits)
-    members = choice.list()
+    members = choice.iter().list()
     if pool.has_all(choice) and members.all(a => members.all(b => not rivals.clash(a, b))) {
       expect first.has_all(choice) or second.has_all(choice)
     }

@@ -5,9 +5,9 @@
 // the answer. Otherwise two offers from different slots may clash, and the score is only an upper
 // bound. The pool is then split in two, one for each side of the clash, and both are searched,
 // unless their bound is no better than a division that's already been found.
-import bitset { BitSet }
 import ./layers { Layers }
 import ./lineup { Lineup }
+import ./offer_set { OfferSet }
 import ./offers { Cart, Offer, appraise }
 import ./packing { Packing, Patience }
 import ./reasons { Reason }
@@ -19,7 +19,7 @@ import ./terms { Line, Voucher, max_lines }
 data Pick { offer: Size, group: Mask }
 
 // A pool that's still to be searched, on top of the first `depth` slots. It can't beat `bound`.
-type Branch { pool: BitSet, depth: Size, bound: Int }
+type Branch { pool: OfferSet, depth: Size, bound: Int }
 
 pub data Assignment {
   // The position of each line's voucher, or none for a line that gets no voucher.
@@ -53,7 +53,7 @@ pub fn assign_lines(lines: [Line], vouchers: [Voucher]) -> Assignment {
 }
 
 fn best_picks(cart: Cart, offers: [Offer], vouchers: [Voucher], rivals: Rivals) -> List<Pick> {
-  var layers = Layers.new(cart, offers), slots = List<BitSet>()
+  var layers = Layers.new(cart, offers), slots = List<OfferSet>()
   var best = List<Pick>(), best_score = 0
 
   // The newest branch is always taken first, so the slots that a branch builds on are still there.
@@ -65,7 +65,7 @@ fn best_picks(cart: Cart, offers: [Offer], vouchers: [Voucher], rivals: Rivals) 
     best_packing = pack(cart, offers, slots, best_score, edit layers) else continue
     score = best_packing.score
     picks = picks_of(best_packing, cart, offers, slots)
-    match rivals.find_disputed(BitSet.of(picks.map(pick => pick.offer))) {
+    match rivals.find_disputed(OfferSet.of(picks.map(pick => pick.offer))) {
       none => (best, best_score) = (picks, score)
       some(disputed) => {
         (without_opponents, with_opponents) = rivals.split(open_pool, disputed)
@@ -82,10 +82,12 @@ fn best_picks(cart: Cart, offers: [Offer], vouchers: [Voucher], rivals: Rivals) 
 fn pack(
   cart: Cart,
   offers: [Offer],
-  slots: [BitSet],
+  slots: [OfferSet],
   to_beat: Int,
   edit layers: Layers,
 ) -> Packing? {
+  if slots.is_empty() { return none }
+
   // The bound nearly always leaves little to try. If not, it gets about as long as tables would
   // take.
   patience = Patience { steps_left: slots.size << (cart.line_count + 2) }
@@ -100,8 +102,9 @@ fn pack(
 }
 
 // Each group goes to the first offer in its slot that scores the most on it.
-fn picks_of(chosen: Packing, cart: Cart, offers: [Offer], slots: [BitSet]) -> List<Pick> {
+fn picks_of(chosen: Packing, cart: Cart, offers: [Offer], slots: [OfferSet]) -> List<Pick> {
   var picks = List<Pick>()
+  picks.reserve(max_lines)
   for slot, group in chosen.groups {
     if group == 0 { continue }
     var winner = 0, most = 0
@@ -118,33 +121,27 @@ fn picks_of(chosen: Packing, cart: Cart, offers: [Offer], slots: [BitSet]) -> Li
 
 // The offers that must be alone are searched apart from the rest, where they make a single slot.
 fn first_branches(offers: [Offer], vouchers: [Voucher]) -> List<Branch> {
-  var loners = BitSet.new()
+  var loners = OfferSet.new(), others = OfferSet.new()
   for i, offer in offers {
-    if vouchers[offer.position].must_be_alone { loners.add(i) }
+    if vouchers[offer.position].must_be_alone { loners.add(i) } else { others.add(i) }
   }
 
-  [loners.complement(offers.size), loners].map(pool => Branch {
-    pool,
-    depth: 0,
-    bound: Int.max_value(),
-  })
+  [others, loners].map(pool => Branch { pool, depth: 0, bound: Int.max_value() })
 }
 
 // Adds the pool's slots to the stack. Those that clash with no other slot go first, since they're
 // the same however the pool is split. Returns the offers of the other slots, and the depth at which
 // those begin. The slots' order decides ties.
-fn stack_pool(edit slots: List<BitSet>, rivals: Rivals, pool: BitSet) -> (BitSet, Size) {
-  var open_slots = List<BitSet>(), open_pool = BitSet.new()
-  for slot in rivals.slots(pool) {
-    if rivals.is_self_contained(slot, pool) {
-      slots.push(slot)
-    } else {
-      open_pool.add_all(slot)
-      open_slots.push(slot)
-    }
-  }
+fn stack_pool(edit slots: List<OfferSet>, rivals: Rivals, pool: OfferSet) -> (OfferSet, Size) {
+  var fresh = rivals.slots(pool), open_pool = OfferSet.new()
+  slots.reserve(fresh.size)
+  fresh.retain(slot => {
+    is_open = not rivals.is_self_contained(slot, pool)
+    if is_open { open_pool.add_all(slot) } else { slots.push(slot) }
+    is_open
+  })
 
   depth = slots.size
-  slots.append(open_slots)
+  slots.append(fresh)
   (open_pool, depth)
 }

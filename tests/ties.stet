@@ -25,7 +25,7 @@ pub fn owners(lines: [Line], offered: [Voucher]) -> List<Size?> {
   best.owners
 }
 
-// allow(deep-input): the pool shrinks at each level, and only tests call it.
+// allow(may-not-terminate): the pool shrinks at each level, and only tests call it.
 fn Problem.search(self, settled: [Slot], pool: [Size], edit best: Choice) {
   var slots = List<Slot>()
   for position in pool {
