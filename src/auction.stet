@@ -7,6 +7,8 @@
 //
 // Everything here is an estimate in F32. A poor one slows the search, but can't change its answer.
 import arrays
+import hint
+import masks
 import ./lineup { Lineup }
 import ./offers { Cart, points_per_rupiah, whole_rate }
 import ./submasks { LineCount, LineIndex, Mask, lanes_for_lines }
@@ -176,7 +178,9 @@ inline fn lane_of(tag: i32) -> Int { Int(tag & (lanes - 1)) }
 
 // Each contender goes through the lines by value. It keeps those that leave it short of enough, and
 // bids for the best group that it sees on the way.
-inline fn Auction.take_bids(edit self, asking: Floats) {
+simd fn Auction.take_bids(edit self, asking: Floats) {
+  hint.no_inline()
+
   order = @best_value_first(asking)
   for edit block in @bidders {
     var held: Words = [0; lanes], spend: Floats = [0.0; lanes], paid: Floats = [0.0; lanes]
@@ -212,99 +216,127 @@ inline fn lesser(a: F32, b: F32) -> F32 {
 }
 
 // Returns false if no bid would gain anything.
-inline fn Auction.accept_best_bid(edit self) -> Bool {
+simd fn Auction.accept_best_bid(edit self) -> Bool {
+  hint.no_inline()
+
   if @pivots_left == 0 { return false }
   @pivots_left -= 1
+  (bid, key_group, gain) = @best_bid() else return false
+  @pivot(bid, key_group, gain)
+}
 
+// Returns the bid, its slot's key and its gain.
+inline fn Auction.best_bid(self) -> (Bid, i32, F32)? {
   // A line whose toll is negative is better left unsold.
-  var lowest: i32 = 0
-  for k in 0..lanes {
-    lowest = max(lowest, if @tolls[k] < -@tolerance { tagged(-@tolls[k], k) } else { 0 })
-  }
-
-  var bid = Bid { slot: no_slot, group: i32(1) << lane_of(lowest), score: 0.0 }
-  var key = Bid { slot: no_slot, group: 0, score: 0.0 }, gain = -@tolls[lane_of(lowest)]
-  if lowest == 0 {
-    var best: i32 = 0
-    for block in @bidders {
-      gains = @gains(block)
-      var tag: i32 = 0
-      for k in 0..lanes {
-        tag = max(
-          tag,
-          if gains[k] > @tolerance { tagged(gains[k] * block.priority[k], k) } else { 0 },
-        )
-      }
-
-      if tag > best {
-        k = lane_of(tag)
-        (best, gain) = (tag, gains[k])
-        bid = Bid { slot: block.slot[k], group: block.group[k], score: block.score[k] }
-        key = Bid { slot: block.slot[k], group: block.key_group[k], score: block.key_score[k] }
-      }
+  if masks.bitmask_x16(k => @tolls[k] < -@tolerance) != 0 {
+    var lowest: i32 = 0
+    for k in 0..lanes {
+      lowest = max(lowest, if @tolls[k] < 0.0 { tagged(-@tolls[k], k) } else { 0 })
     }
 
-    if best == 0 { return false }
+    line = lane_of(lowest)
+    return (Bid { slot: no_slot, group: line_bits[line], score: 0.0 }, 0, -@tolls[line])
   }
 
-  @pivot(bid, key, gain)
+  // Each lane keeps the best bid that it has seen, and the best lane is found once.
+  var priority: Floats = [0.0; lanes], gain: Floats = [0.0; lanes], source: Words = [0; lanes]
+  for i, block in @bidders {
+    (gains, index) = (@gains(block), i32(i))
+    for k in 0..lanes {
+      scaled = gains[k] * block.priority[k]
+      is_better = (gains[k] > @tolerance) & (scaled > priority[k])
+      priority[k] = if is_better { scaled } else { priority[k] }
+      gain[k] = if is_better { gains[k] } else { gain[k] }
+      source[k] = if is_better { index } else { source[k] }
+    }
+  }
+
+  var best: i32 = 0
+  for k in 0..lanes { best = max(best, tagged(priority[k], k)) }
+  if best < lanes { return none }
+  k = lane_of(best)
+  block = @bidders[Int(source[k])]
+  bid = Bid { slot: block.slot[k], group: block.group[k], score: block.score[k] }
+  (bid, block.key_group[k], gain[k])
+}
+
+const line_bits: Words = [1, 2, 4, 8, 16, 32, 64, 128, 256, 512, 1_024, 2_048, 4_096, 8_192, 0, 0]
+
+// A pivot's time goes on waiting for sums, so each is split into several that run side by side.
+type Parts = [Floats; 4]
+
+inline fn total(parts: Parts) -> Floats {
+  var sums: Floats = [0.0; lanes]
+  for k in 0..lanes {
+    sums[k] = (parts[0][k] + parts[1][k]) + (parts[2][k] + parts[3][k])
+  }
+
+  sums
 }
 
 // Returns how much more surplus each bid has than its slot's key.
 inline fn Auction.gains(self, block: Bidders) -> Floats {
-  var surplus = block.score, key_surplus = block.key_score
+  var parts: Parts = [[0.0; lanes]; 4]
+  for k in 0..lanes { parts[0][k] = block.score[k] - block.key_score[k] }
   for line in 0..max_lines {
-    (bit, toll) = (i32(1) << line, @tolls[line])
+    (bit, toll, own, key) = (line_bits[line], @tolls[line], line % 2, 2 + line % 2)
     for k in 0..lanes {
-      surplus[k] = if block.group[k] & bit != 0 { surplus[k] - toll } else { surplus[k] }
-      key_surplus[k] = if block.key_group[k] & bit != 0 {
-        key_surplus[k] - toll
+      parts[own][k] = if block.group[k] & bit != 0 { parts[own][k] - toll } else { parts[own][k] }
+      parts[key][k] = if block.key_group[k] & bit != 0 {
+        parts[key][k] + toll
       } else {
-        key_surplus[k]
+        parts[key][k]
       }
     }
   }
 
-  for k in 0..lanes { surplus[k] -= key_surplus[k] }
-  surplus
+  total(parts)
 }
 
 // Takes as much of the bid as there's room for. Returns false if rounding has spoiled the basis.
-inline fn Auction.pivot(edit self, bid: Bid, key: Bid, gain: F32) -> Bool {
+inline fn Auction.pivot(edit self, bid: Bid, key_group: i32, gain: F32) -> Bool {
   // Each unit of the bid takes `drain` from each row, and `key_drain` from the key of its slot.
-  var wanted: Floats = [0.0; lanes], drain: Floats = [0.0; lanes]
+  var wanted: Floats = [0.0; lanes], drains: Parts = [[0.0; lanes]; 4]
   for k in 0..lanes {
-    wanted[k] = F32(((bid.group >> k) & 1) - ((key.group >> k) & 1))
+    dropped: F32 = if key_group & line_bits[k] != 0 { -1.0 } else { 0.0 }
+    wanted[k] = if bid.group & line_bits[k] != 0 { dropped + 1.0 } else { dropped }
   }
 
   for line in 0..max_lines {
-    for k in 0..lanes { drain[k] = @inverse[line][k].mul_add(wanted[line], drain[k]) }
+    for k in 0..lanes {
+      drains[line % 4][k] = @inverse[line][k].mul_add(wanted[line], drains[line % 4][k])
+    }
   }
 
-  var slots: Words = [0; lanes], key_amount: Floats = [1.0; lanes], key_drain: Floats = [0.0; lanes]
+  drain = total(drains)
+  var slots: Words = [0; lanes]
+  var key_amount: Floats = [1.0; lanes]
+  var key_drains: Parts = [[0.0; lanes]; 4]
   for k in 0..lanes {
     slots[k] = if k == entering_row { bid.slot } else { @row_slot[k] }
-    key_drain[k] = if slots[k] == bid.slot { 1.0 } else { 0.0 }
+    key_drains[3][k] = if slots[k] == bid.slot { 1.0 } else { 0.0 }
   }
 
   for row in 0..max_lines {
     for k in 0..lanes {
-      is_shared = slots[k] == @row_slot[row]
+      (is_shared, part) = (slots[k] == @row_slot[row], key_drains[row % 4][k])
       key_amount[k] = if is_shared { key_amount[k] - @row_amount[row] } else { key_amount[k] }
-      key_drain[k] = if is_shared { key_drain[k] - drain[row] } else { key_drain[k] }
+      key_drains[row % 4][k] = if is_shared { part - drain[row] } else { part }
     }
   }
 
-  var row_limit = unlimited, key_limit = unlimited
+  key_drain = total(key_drains)
+  var row_limits: Words = [0; lanes], tightest = unlimited
   for k in 0..lanes {
-    row_limit = min(row_limit, limit(@row_amount[k], drain[k], true, k))
-    key_limit = min(key_limit, limit(key_amount[k], key_drain[k], slots[k] != no_slot, k))
+    row_limits[k] = limit(@row_amount[k], drain[k], true, k)
+    key_limit = limit(key_amount[k], key_drain[k], slots[k] != no_slot, k)
+    tightest = min(tightest, min(row_limits[k], key_limit))
   }
 
-  if min(row_limit, key_limit) == unlimited { return false }
-  row = lane_of(min(row_limit, key_limit))
+  if tightest == unlimited { return false }
+  row = lane_of(tightest)
   var leaving: Floats = [0.0; lanes], amount = @row_amount[row], rate = drain[row]
-  if row_limit <= key_limit {
+  if row_limits[row] == tightest {
     for line in 0..max_lines { leaving[line] = @inverse[line][row] }
   } else {
     // A key runs out first. The bid replaces it, or else one of its slot's rows does.
@@ -315,9 +347,11 @@ inline fn Auction.pivot(edit self, bid: Bid, key: Bid, gain: F32) -> Bool {
       return true
     }
 
-    for other in 0..max_lines {
-      if @row_slot[other] != slots[row] { continue }
+    var others = masks.bitmask_x16(k => @row_slot[k] == slots[row])
+    while others != 0 {
+      other = others.trailing_zeros()
       for line in 0..max_lines { leaving[line] -= @inverse[line][other] }
+      others &= others - 1
     }
 
     @set_key(Bid { slot: slots[row], group: @row_group[row], score: @row_score[row] })
@@ -325,8 +359,15 @@ inline fn Auction.pivot(edit self, bid: Bid, key: Bid, gain: F32) -> Bool {
 
   // The bid takes over the row.
   var change: Floats = [0.0; lanes]
+  scale = 1.0 / rate
   for k in 0..lanes {
-    change[k] = (if k == row { 1.0 } else { -drain[k] }) / rate
+    change[k] = (if k == row { 1.0 } else { -drain[k] }) * scale
+  }
+
+  for k in 0..lanes {
+    @tolls[k] = leaving[k].mul_add(gain * scale, @tolls[k])
+    @row_amount[k] = change[k].mul_add(amount, if k == row { 0.0 } else { @row_amount[k] })
+    @row_slot[k] = if k == row { bid.slot } else { @row_slot[k] }
   }
 
   for line in 0..max_lines {
@@ -334,12 +375,6 @@ inline fn Auction.pivot(edit self, bid: Bid, key: Bid, gain: F32) -> Bool {
       kept = if k == row { 0.0 } else { @inverse[line][k] }
       @inverse[line][k] = change[k].mul_add(leaving[line], kept)
     }
-  }
-
-  for k in 0..lanes {
-    @row_amount[k] = change[k].mul_add(amount, if k == row { 0.0 } else { @row_amount[k] })
-    @row_slot[k] = if k == row { bid.slot } else { @row_slot[k] }
-    @tolls[k] = leaving[k].mul_add(gain / rate, @tolls[k])
   }
 
   (@row_group[row], @row_score[row]) = (bid.group, bid.score)
