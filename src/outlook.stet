@@ -18,7 +18,7 @@ const regret_bits = 15
 const hopeless = (1 << regret_bits) - 1
 type Regrets = [u16; purses]
 
-const memory_bits = 11
+const memory_bits = 12
 
 pub type Outlook {
   // least_regrets[depth][purse] is for the levels from that depth on, and the last slot.

@@ -45,7 +45,7 @@ pub fn best_packing(cart: Cart, lineup: Lineup, to_beat: Int, patience: Patience
     }
 
     if gap == widest_gap { return :nothing_better }
-    gap = min(max(2 * gap + 1, bound.score / 256), widest_gap)
+    gap = min(max(3 * gap + 1, bound.score / 128), widest_gap)
   }
 }
 

@@ -78,6 +78,9 @@ fn best_picks(cart: Cart, offers: [Offer], vouchers: [Voucher], rivals: Rivals) 
   best
 }
 
+// Up to this many lines, filling in whole tables is quicker than working out a bound.
+const short_cart = 6
+
 // Returns the best division that takes at most one offer from each slot, if that beats `to_beat`.
 fn pack(
   cart: Cart,
@@ -87,18 +90,18 @@ fn pack(
   edit layers: Layers,
 ) -> Packing? {
   if slots.is_empty() { return none }
-
-  // The bound nearly always leaves little to try. If not, it gets about as long as tables would
-  // take.
-  patience = Patience { steps_left: slots.size << (cart.line_count + 2) }
-  match packing.best_packing(cart, Lineup.new(offers, slots), to_beat, patience) {
-    :found(best) => best
-    :nothing_better => none
-    :gave_up => {
-      best = layers.best_packing(slots)
-      if best.score > to_beat { best } else { none }
+  if cart.line_count > short_cart or slots.size == 1 {
+    // The bound nearly always leaves little to try. If not, it gets about as long as tables take.
+    patience = Patience { steps_left: min(slots.size, 12) << cart.line_count }
+    match packing.best_packing(cart, Lineup.new(offers, slots), to_beat, patience) {
+      :found(best) => return best
+      :nothing_better => return none
+      :gave_up => {}
     }
   }
+
+  best = layers.best_packing(slots)
+  if best.score > to_beat { best } else { none }
 }
 
 // Each group goes to the first offer in its slot that scores the most on it.
