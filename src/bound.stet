@@ -16,6 +16,9 @@ pub data Bound {
   score: Int,
 }
 
+// A gap that's wide enough to cover what rounding has added to the bound.
+pub inline fn Bound.rounding(self) -> Int { @score / 4_096 }
+
 const max_auctions = 3
 
 // Rounding a percentage down makes many groups' surpluses differ by a few rupiah. Finding the very

@@ -70,3 +70,17 @@ pub fn Lineup.lowest_part(self, cart: Cart, slot: Size, group: Mask) -> Mask {
 
   lowest
 }
+
+// Returns the same slots with only some of the contenders, which are given with their indexes.
+pub fn Lineup.keeping(self, is_kept: fn(Size, Contender) -> Bool) -> Lineup {
+  var contenders = List<Contender>(), starts: List<Size> = [0]
+  for slot in 0..@slot_count() {
+    for i in @starts[slot]..@starts[slot + 1] {
+      if is_kept(i, @contenders[i]) { contenders.push(@contenders[i]) }
+    }
+
+    starts.push(contenders.size)
+  }
+
+  Lineup { contenders, starts }
+}

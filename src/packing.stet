@@ -13,6 +13,18 @@ import ./terms { max_lines }
 // the lowest mask, then the slot before it, and so on.
 pub data Packing { score: Int, groups: List<Mask> }
 
+pub fn Packing.beats(self, other: Packing) -> Bool {
+  if @score != other.score { @score > other.score } else { has_lower_masks(@groups, other.groups) }
+}
+
+fn has_lower_masks(groups: [Mask], others: [Mask]) -> Bool {
+  for slot, group in reverse groups {
+    if group != others[slot] { return group < others[slot] }
+  }
+
+  false
+}
+
 pub type Verdict = found(Packing) | nothing_better | gave_up
 
 // A step is a try of one option that fits, or a look at a window of them.
@@ -24,22 +36,35 @@ pub data Patience {
   ties: Size = 8,
 }
 
+// Listing and sorting an option takes about this long.
+const steps_per_option = 4
+
 // Looks for a score above `to_beat`, and gives up if it runs out of steps.
-pub fn best_packing(cart: Cart, lineup: Lineup, to_beat: Int, patience: Patience) -> Verdict {
-  if lineup.slot_count() == 1 { return only_slot(cart, lineup, to_beat) }
-  bound = Bound.new(cart, lineup, to_beat)
+pub fn best_packing(
+  cart: Cart,
+  lineup: Lineup,
+  bound: Bound,
+  to_beat: Int,
+  edit patience: Patience,
+) -> Verdict {
   widest_gap = bound.score - to_beat - 1
   if widest_gap < 0 { return :nothing_better }
 
   // More than half of all lineups meet their bound, but for rounding.
-  var gap = min(bound.score / 4_096, widest_gap), steps_left = patience.steps_left
+  var gap = min(bound.rounding(), widest_gap)
   loop {
-    shortlist = Shortlist.within(gap, cart, lineup, bound) else return :gave_up
-    var packer = Packer.new(cart, lineup, bound, shortlist, Patience { ..patience, steps_left })
+    room = patience.steps_left / steps_per_option
+    shortlist = Shortlist.within(gap, room, cart, lineup, bound) else {
+      patience.steps_left = -1
+      return :gave_up
+    }
+
+    patience.steps_left -= shortlist.options.size * steps_per_option
+    var packer = Packer.new(cart, lineup, bound, shortlist, patience)
     regret = packer.search(gap, none)
     if regret is some(least) and packer.ties_left == 0 { packer.break_ties(least) }
-    steps_left = packer.patience.steps_left
-    if steps_left < 0 { return :gave_up }
+    patience = packer.patience
+    if patience.steps_left < 0 { return :gave_up }
     if regret is some(least) {
       return :found(Packing { score: bound.score - least, groups: take packer.best })
     }
@@ -47,14 +72,6 @@ pub fn best_packing(cart: Cart, lineup: Lineup, to_beat: Int, patience: Patience
     if gap == widest_gap { return :nothing_better }
     gap = min(max(3 * gap + 1, bound.score / 128), widest_gap)
   }
-}
-
-// A slot that has the cart to itself needs no search.
-fn only_slot(cart: Cart, lineup: Lineup, to_beat: Int) -> Verdict {
-  everything = all_lines(cart.line_count)
-  score = lineup.score(cart, 0, everything)
-  if score <= to_beat { return :nothing_better }
-  :found(Packing { score, groups: [lineup.lowest_part(cart, 0, everything)] })
 }
 
 // Asks for a division in which this slot's mask is below `group`.
@@ -178,7 +195,7 @@ simd fn Packer.search(edit self, allowance: Int, challenge: Challenge?) -> Int? 
         return total
       }
 
-      if total != found or @is_trial_lower() { @adopt_trial() }
+      if total != found or has_lower_masks(@trial, @best) { @adopt_trial() }
       @ties_left = if total == found { @ties_left - 1 } else { @patience.ties }
       (found, most) = (total, if @ties_left == 0 { total - 1 } else { total })
       if most < 0 { return total }
@@ -292,14 +309,6 @@ inline fn Packer.finish(
   }
 
   total
-}
-
-fn Packer.is_trial_lower(self) -> Bool {
-  for slot in reverse 0..@best.size {
-    if @trial[slot] != @best[slot] { return @trial[slot] < @best[slot] }
-  }
-
-  false
 }
 
 fn Packer.adopt_trial(edit self) { @best[..].copy_from(@trial) }

@@ -3,6 +3,7 @@ import ./layers { Layers }
 import ./offer_set { OfferSet }
 import ./offers { appraise }
 import ./terms { Line, Voucher }
+import ./uncapped
 import ../bench/sale
 import ../tests/samples
 
@@ -23,16 +24,28 @@ fn expect_same_as_tables(edit rng: random.Rng, lines: [Line], vouchers: [Voucher
   for to_beat in [0, rng.below(best.score), best.score - 1, best.score] {
     // The outlook is there from the start, arrives along the way, or never does.
     for long_search in [0, rng.below(30), unlimited] {
-      patience = Patience { steps_left: unlimited, long_search, ties: [0, 2, 1_000][rng.below(3)] }
-      verdict = best_packing(cart, lineup, to_beat, patience)
+      var patience = Patience {
+        steps_left: unlimited,
+        long_search,
+        ties: [0, 2, 1_000][rng.below(3)],
+      }
+
+      verdict = best_packing(cart, lineup, Bound.new(cart, lineup, to_beat), to_beat, edit patience)
       if may_give_up and verdict is :gave_up { continue }
       expect verdict == if to_beat < best.score { :found(best) } else { :nothing_better }
     }
   }
 
   // Running out of steps must never pass for an answer.
-  verdict = best_packing(cart, lineup, 0, Patience { steps_left: rng.below(60) })
+  var short = Patience { steps_left: rng.below(200) }
+  verdict = best_packing(cart, lineup, Bound.new(cart, lineup, 0), 0, edit short)
   expect verdict is :gave_up or verdict == :found(best)
+
+  // With no steps for a quick search, every uncapped rate that can split the lineup does.
+  for quick_steps in [0, rng.below(200)] {
+    split = uncapped.best_packing(cart, lineup, 0, Patience { steps_left: unlimited }, quick_steps)
+    expect split == :found(best) or (may_give_up and split is :gave_up)
+  }
 }
 
 test "the search breaks ties as full tables do" (seed: u32) {

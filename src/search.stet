@@ -12,8 +12,9 @@ import ./offers { Cart, Offer, appraise }
 import ./packing { Packing, Patience }
 import ./reasons { Reason }
 import ./rivals { Rivals }
-import ./submasks { Mask }
+import ./submasks { Mask, all_lines }
 import ./terms { Line, Voucher, max_lines }
+import ./uncapped
 
 // An offer, by its index, and the lines that it gets.
 data Pick { offer: Size, group: Mask }
@@ -90,10 +91,17 @@ fn pack(
   edit layers: Layers,
 ) -> Packing? {
   if slots.is_empty() { return none }
-  if cart.line_count > short_cart or slots.size == 1 {
+  if slots.size == 1 {
+    (lineup, everything) = (Lineup.new(offers, slots), all_lines(cart.line_count))
+    score = lineup.score(cart, 0, everything)
+    if score <= to_beat { return none }
+    return Packing { score, groups: [lineup.lowest_part(cart, 0, everything)] }
+  }
+
+  if cart.line_count > short_cart {
     // The bound nearly always leaves little to try. If not, it gets about as long as tables take.
-    patience = Patience { steps_left: min(slots.size, 12) << cart.line_count }
-    match packing.best_packing(cart, Lineup.new(offers, slots), to_beat, patience) {
+    patience = Patience { steps_left: min(offers.size, 16) << cart.line_count }
+    match uncapped.best_packing(cart, Lineup.new(offers, slots), to_beat, patience) {
       :found(best) => return best
       :nothing_better => return none
       :gave_up => {}

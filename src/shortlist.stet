@@ -15,9 +15,8 @@ pub inline fn option(group: Mask, regret: Int) -> Option { (regret << max_lines)
 pub inline fn group_of(option: Option) -> Mask { option & all_lines(max_lines) }
 pub inline fn regret_of(option: Option) -> Int { option >> max_lines }
 
-// Past either of these, a shortlist isn't short, and full tables do the job better.
+// A wider gap than this, which is over four billion rupiah, is left to full tables.
 pub const max_gap = 1 << 36
-const max_options = 1 << 15
 
 // A slot, and where its options are.
 pub data Level { slot: Size, start: Size, end: Size }
@@ -41,8 +40,14 @@ pub data Shortlist {
   fixed_regret: Int,
 }
 
-// Returns none if it would be too long.
-pub fn Shortlist.within(gap: Int, cart: Cart, lineup: Lineup, bound: Bound) -> Shortlist? {
+// Returns none if it would have more options than there's room for.
+pub fn Shortlist.within(
+  gap: Int,
+  room: Int,
+  cart: Cart,
+  lineup: Lineup,
+  bound: Bound,
+) -> Shortlist? {
   if gap > max_gap { return none }
   last = widest_slot(gap, cart, lineup, bound)
   var options = List<Option>(), levels = List<Level>(), fixed_regret = 0
@@ -61,11 +66,11 @@ pub fn Shortlist.within(gap: Int, cart: Cart, lineup: Lineup, bound: Bound) -> S
         floor,
         (group, surplus) => {
           options.push(option(group, best - surplus))
-          floor
+          if options.size > room { Int.max_value() } else { floor }
         },
       )
 
-      if options.size > max_options { return none }
+      if options.size > room { return none }
     }
 
     if options.size == start {
