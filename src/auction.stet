@@ -11,7 +11,7 @@ import hint
 import masks
 import ./lineup { Lineup }
 import ./offers { Cart, points_per_rupiah, whole_rate }
-import ./submasks { LineCount, LineIndex, Mask, lanes_for_lines }
+import ./submasks { Addend, LineCount, LineIndex, Mask, lanes_for_lines }
 import ./terms { max_lines }
 import ./tolls { Tolls, max_toll }
 
@@ -143,7 +143,7 @@ pub fn Auction.suggest(edit self, contender: Size, group: Mask, score: Int) {
 pub fn Auction.key(self, slot: Size) -> Mask { Int(@keys[slot].group) }
 
 pub simd fn Auction.current_tolls(self) -> Tolls {
-  by_line = arrays.map(@tolls, toll => {
+  by_line: [Addend; lanes] = arrays.map(@tolls, toll => {
     if toll > @tolerance { (toll + 0.5).to_int_clamped(0, max_toll) } else { 0 }
   })
 

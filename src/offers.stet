@@ -1,13 +1,13 @@
 // A cart and its vouchers in the form that the search needs, with groups of lines as masks.
 import ./reasons { Reason, why_unused }
-import ./submasks { LineCount, LineIndex, Mask, Score, Sums, lanes_for_lines }
+import ./submasks { Addend, LineCount, LineIndex, Mask, Score, Sums, lanes_for_lines }
 import ./tags { Tags }
 import ./terms { Line, Rupiah, Spend, Voucher, max_lines }
 
 pub type Cart {
   pub readonly line_count: LineCount,
   // The lanes past the last line hold 0.
-  pub readonly prices: [Int; lanes_for_lines],
+  pub readonly prices: [Addend; lanes_for_lines],
   pub readonly spends: Sums,
   pub readonly cheapest_first: [LineIndex; lanes_for_lines],
   // Each line's bit, when the lines are numbered from the cheapest.
@@ -17,10 +17,10 @@ pub type Cart {
 pub fn Cart.new(lines: [Line]) -> Cart {
   require lines.size <= max_lines
 
-  var prices = [0; lanes_for_lines]
+  var prices: [Addend; lanes_for_lines] = [0; lanes_for_lines]
   for i, line in lines { prices[i] = line.price }
   var cheapest_first: [LineIndex; lanes_for_lines] = [0; lanes_for_lines]
-  var ranks = [0; lanes_for_lines]
+  var ranks: [Addend; lanes_for_lines] = [0; lanes_for_lines]
   for i, line in lines {
     var rank = 0
     for j, other in lines { rank += Int(other.price < line.price + Int(j < i)) }

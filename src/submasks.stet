@@ -22,18 +22,38 @@ const half = max_lines / 2
 
 // The sum of a number for each line, over any group. It's kept as a table for each half of the
 // cart, which takes 2 KB where one for every group would take 128.
-pub type Sums { low: [Int; 1 << half], high: [Int; 1 << half] }
+pub type Sums { low: Half, high: Half }
 
-pub fn Sums.of(numbers: [Int; lanes_for_lines]) -> Sums {
-  var sums = Sums { low: [0; 1 << half], high: [0; 1 << half] }
-  for line in 0..half {
-    for group in 0..1 << line {
-      sums.low[(1 << line) + group] = sums.low[group] + numbers[line]
-      sums.high[(1 << line) + group] = sums.high[group] + numbers[half + line]
-    }
+type Half = [Sum; 1 << half]
+type Sum = Int where 0 <= it <= 1 << 56
+pub type Addend = Int where 0 <= it <= 1 << 52
+
+pub simd fn Sums.of(numbers: [Addend; lanes_for_lines]) -> Sums {
+  Sums { low: half_sums(numbers, 0), high: half_sums(numbers, half) }
+}
+
+inline fn half_sums(numbers: [Addend; lanes_for_lines], first: Int) -> Half {
+  var row: [Int; lanes] = [0; lanes], sums: Half = [0; 1 << half]
+  for lane in 0..lanes {
+    row[lane] = counted(numbers[first], lane, 0)
+      + counted(numbers[first + 1], lane, 1)
+      + counted(numbers[first + 2], lane, 2)
+  }
+
+  for i in 0..(1 << half) / lanes {
+    rest = counted(numbers[first + 3], i, 0)
+      + counted(numbers[first + 4], i, 1)
+      + counted(numbers[first + 5], i, 2)
+      + counted(numbers[first + 6], i, 3)
+
+    for lane in 0..lanes { sums[i * lanes + lane] = row[lane] + rest }
   }
 
   sums
+}
+
+inline fn counted(number: Addend, group: Int, line: Int) -> Addend {
+  if (group >> line) & 1 == 1 { number } else { 0 }
 }
 
 pub inline fn Sums.of_group(self, group: Mask) -> Int {

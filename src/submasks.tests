@@ -60,5 +60,5 @@ test "in a full cart, each line goes to the table that values it more" {
 
 test "a group's sum is that of its lines" (numbers: [u32; lanes_for_lines], group: Mask) {
   expected = List.filled_by(max_lines, line => ((group >> line) & 1) * Int(numbers[line])).sum()
-  expect Sums.of(arrays.map(numbers, number => Int(number))).of_group(group) == expected
+  expect Sums.of(arrays.map(numbers, number => Addend(Int(number)))).of_group(group) == expected
 }

@@ -5,25 +5,23 @@
 // for any tolls at all. Well chosen ones make the bound tight, and then only the few groups that
 // come near their slot's best surplus can be in the best division.
 import ./offers { Cart, Offer, points_per_rupiah, whole_rate }
-import ./submasks { LineIndex, Mask, Sums, lanes_for_lines }
-import ./terms { Spend, max_lines }
+import ./submasks { Addend, LineCount, LineIndex, Mask, Sums, lanes_for_lines }
+import ./terms { Rupiah, Spend, max_lines }
 
 // No line is worth more than the highest possible score.
 pub const max_toll = 1 << 52
 
 pub type Tolls {
-  by_line: [Int; lanes_for_lines],
+  by_line: [Addend; lanes_for_lines],
   sums: Sums,
   // The cart's lines, starting with the one whose toll is least for its price.
   best_value_first: [LineIndex; lanes_for_lines],
 }
 
 pub fn Tolls.new(
-  by_line: [Int; lanes_for_lines],
+  by_line: [Addend; lanes_for_lines],
   best_value_first: [LineIndex; lanes_for_lines],
 ) -> Tolls {
-  require by_line.all(toll => 0 <= toll <= max_toll)
-
   Tolls { by_line, sums: Sums.of(by_line), best_value_first }
 }
 
@@ -93,12 +91,22 @@ pub fn Tangent.least_toll(self, offer: Offer) -> Int {
   points_at_most(offer.minimum, @slope) - (@ceiling - @base)
 }
 
+// Any sum of a cart's tolls or scores is well inside this.
+type Points = Int where -(1 << 60) <= it <= 1 << 60
+
 // One of an offer's eligible lines. `margin` is the tangent's slope of its price, less its toll.
 // The last two fields are sums over this line and those after it.
-data Step { line: Mask, price: Int, toll: Int, margin: Int, price_left: Int, margin_left: Int }
+data Step {
+  line: Mask = 0,
+  price: Rupiah = 0,
+  toll: Points = 0,
+  margin: Points = 0,
+  price_left: Points = 0,
+  margin_left: Points = 0,
+}
 
-// A group that could grow, from step `next` on.
-data Stem { next: Int, group: Mask, spend: Int, toll: Int, reach: Int }
+// A group that could grow, from step `next` on. `reach` is the tangent's base plus its margins.
+data Stem { next: LineCount, group: Mask, spend: Spend, toll: Points, reach: Points }
 
 // Walks the submasks of an offer's eligible lines, and visits every group whose surplus is at least
 // `floor` and that has no line to spare. It may visit others that reach the floor too. Each visit
@@ -113,38 +121,45 @@ pub inline fn Tolls.walk(
   floor: Int,
   visit: fn(Mask, Int) -> Int,
 ) -> Int {
-  none_left = Step { line: 0, price: 0, toll: 0, margin: 0, price_left: 0, margin_left: 0 }
-  var steps = [none_left; lanes_for_lines], first = max_lines, lines = cart.by_price(offer.eligible)
+  var steps = [Step {}; max_lines + 1], first = max_lines, lines = cart.by_price(offer.eligible)
+  var price_left = 0, margin_left = 0
   while lines != 0 {
     line = cart.cheapest_first[lines.trailing_zeros()]
     (price, toll) = (cart.prices[line], @by_line[line])
     margin = points_at_least(price, tangent.slope) - toll
-    price_left = steps[first].price_left + price
-    margin_left = steps[first].margin_left + max(margin, 0)
+    price_left += price
+    margin_left += max(margin, 0)
     first -= 1
     steps[first] = Step { line: 1 << line, price, toll, margin, price_left, margin_left }
     lines &= lines - 1
   }
 
-  top = offer.cap * points_per_rupiah - 1
+  (top, needed) = (offer.cap * points_per_rupiah - 1, max(offer.minimum, 1))
   var stem = Stem { next: first, group: 0, spend: 0, toll: 0, reach: tangent.base }
   var stems = [stem; max_lines], depth = 0, least = floor, passed = Int.min_value()
   loop {
-    step = steps[stem.next]
-    bound = min(stem.reach + step.margin_left, top - stem.toll)
-    can_grow = step.line != 0 and stem.spend + step.price_left >= offer.minimum
-    if not can_grow or bound < least {
-      if can_grow { passed = max(passed, bound) }
-      if depth == 0 { return passed }
-      depth -= 1
-      stem = stems[depth]
-      continue
-    }
+    while stem.next < max_lines {
+      step = steps[stem.next]
+      if stem.spend + step.price_left < needed { break }
+      bound = min(stem.reach + step.margin_left, top - stem.toll)
+      if bound < least {
+        passed = max(passed, bound)
+        break
+      }
 
-    stem.next += 1
-    (group, spend, toll) = (stem.group | step.line, stem.spend + step.price, stem.toll + step.toll)
-    score = offer.score_on(spend)
-    if score > 0 {
+      stem.next += 1
+      (group, spend, toll) =
+        (stem.group | step.line, stem.spend + step.price, stem.toll + step.toll)
+      var score = top
+      if spend < offer.enough {
+        stems[depth] = stem
+        depth += 1
+        stem = Stem { next: stem.next, group, spend, toll, reach: stem.reach + step.margin }
+        if spend < needed { continue }
+        score = offer.score_on(spend)
+        if score == 0 { continue }
+      }
+
       if score - toll >= least {
         least = visit(group, score - toll)
       } else {
@@ -152,10 +167,8 @@ pub inline fn Tolls.walk(
       }
     }
 
-    if spend < offer.enough {
-      stems[depth] = stem
-      depth += 1
-      stem = Stem { next: stem.next, group, spend, toll, reach: stem.reach + step.margin }
-    }
+    if depth == 0 { return passed }
+    depth -= 1
+    stem = stems[depth]
   }
 }

@@ -7,7 +7,7 @@ import ../tests/samples
 // neither.
 fn random_tolls(edit rng: random.Rng, cart: Cart) -> Tolls {
   rate = rng.below(whole_rate / 2)
-  var by_line = [0; lanes_for_lines], order = copy cart.cheapest_first
+  var by_line: [Addend; lanes_for_lines] = [0; lanes_for_lines], order = copy cart.cheapest_first
   for line in 0..cart.line_count {
     by_line[line] = match rng.below(3) {
       0 => 0
