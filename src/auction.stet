@@ -53,7 +53,7 @@ pub type Auction {
   line_count: LineCount,
   prices: Floats,
   tolls: Floats,
-  // A gain this small may be only rounding.
+  // A gain this small isn't worth a pivot, and may be only rounding.
   tolerance: F32,
   pivots_left: Int = max_pivots,
   bidders: List<Bidders>,
@@ -85,7 +85,7 @@ pub simd fn Auction.new(cart: Cart, lineup: Lineup) -> Auction {
     line_count: cart.line_count,
     prices: arrays.map(cart.prices, price => F32(price)),
     tolls: [0.0; lanes],
-    tolerance: highest / 65_536.0,
+    tolerance: highest / 8_192.0,
     bidders,
     keys: List.filled_by(lineup.slot_count(), slot => Bid {
       slot: i32(slot),
@@ -116,8 +116,8 @@ const supplies: Floats = [
 
 // Takes bids until none gains anything at the current tolls.
 pub simd fn Auction.run(edit self) {
-  // Bids are made at tolls that lag behind the basis's, which swing too widely at first.
-  var asking = copy @tolls, is_lagging = true
+  // In the first run, bids are made at tolls that lag behind the basis's, which swing too widely.
+  var asking = copy @tolls, is_lagging = @pivots_left == max_pivots
   loop {
     var pivots = 0
     while pivots < pivots_per_round and @accept_best_bid() { pivots += 1 }
@@ -126,7 +126,7 @@ pub simd fn Auction.run(edit self) {
       is_lagging = false
     }
 
-    lag: F32 = if is_lagging { 0.5 } else { 0.0 }
+    lag: F32 = if is_lagging { 0.6 } else { 0.0 }
     for k in 0..lanes { asking[k] = lag * asking[k] + (1.0 - lag) * @tolls[k] }
     @take_bids(asking)
   }
@@ -177,7 +177,7 @@ inline fn tagged(value: F32, lane: Int) -> i32 {
 inline fn lane_of(tag: i32) -> Int { Int(tag & (lanes - 1)) }
 
 // Each contender goes through the lines by value. It keeps those that leave it short of enough, and
-// bids for the best group that it sees on the way.
+// bids for the best group that it sees on the way, which may also be one line by itself.
 simd fn Auction.take_bids(edit self, asking: Floats) {
   hint.no_inline()
 
@@ -197,6 +197,13 @@ simd fn Auction.take_bids(edit self, asking: Floats) {
         group[k] = if is_best { held[k] | bit } else { group[k] }
         score[k] = if is_best { new_score } else { score[k] }
         surplus[k] = if is_best { new_surplus } else { surplus[k] }
+
+        alone = lesser(price * block.points_per_spend[k], block.top_score[k]) - 1.0
+        is_best_alone = is_eligible & (price >= block.minimum[k]) & (alone - toll > surplus[k])
+        group[k] = if is_best_alone { bit } else { group[k] }
+        score[k] = if is_best_alone { alone } else { score[k] }
+        surplus[k] = if is_best_alone { alone - toll } else { surplus[k] }
+
         is_kept = is_eligible & (new_spend < block.enough[k])
         held[k] = if is_kept { held[k] | bit } else { held[k] }
         spend[k] = if is_kept { new_spend } else { spend[k] }
