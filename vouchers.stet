@@ -36,7 +36,7 @@ TooManyLines is Shown {
 // the divisions that do that, it returns one with the fewest vouchers.
 pub fn divide(lines: [Line], vouchers: [Voucher]) -> Division fails TooManyLines {
   claim fails == (lines.size > 14)
-  tested claim if succeeds {
+  claim if succeeds {
     owners = result.shares.map(share => share.voucher)
     receipt.keeps_terms(lines, vouchers, owners)
       and receipt.reports_each_voucher(lines, vouchers, owners, result.outcomes)

@@ -25,18 +25,35 @@ pub type Outcome = used(Int) | unused(Reason)
 // has no line. It panics if the owners break a voucher's terms.
 pub fn settle(lines: [Line], vouchers: [Voucher], owners: [Size?], reasons: [Reason]) -> Division {
   require lines.size <= max_lines, owners.size == lines.size, reasons.size == vouchers.size
-  tested claim result.shares.map(share => share.voucher) == owners
-  tested claim keeps_terms(lines, vouchers, owners)
-  tested claim reports_each_voucher(lines, vouchers, owners, result.outcomes)
-  tested claim adds_up(lines, result)
+  claim result.shares.map(share => share.voucher) == owners
+  claim keeps_terms(lines, vouchers, owners)
+  claim reports_each_voucher(lines, vouchers, owners, result.outcomes)
+  claim adds_up(lines, result)
 
   used = in_use(owners)
   if not is_allowed(lines, vouchers, owners, used) { panic("the search broke a voucher's terms") }
   var shares = owners.map(owner => Share { voucher: owner, saving: 0 })
   var outcomes = reasons.map(reason => Outcome.unused(reason)), saving = 0
-  for position in used {
-    spend = spend_of(lines, owners, position)
-    amount = vouchers[position].saving_on(spend)
+  for done, position in used {
+    invariant shares.size == lines.size and shares.sum(share => share.saving) == saving
+    invariant every i, share in shares {
+      share.voucher == owners[i]
+        and 0 <= share.saving <= lines[i].price
+        and (share.saving == 0 or (share.voucher is some(owner) and used[..done].has(owner)))
+    }
+
+    invariant outcomes.size == vouchers.size
+      and outcomes.sum(outcome => saved_by(outcome)) == saving
+    invariant every other, outcome in outcomes {
+      match outcome {
+        :used(amount) => used[..done].has(other)
+          and Spend.of(own_spend(lines, owners, other)) is some(own)
+          and amount == vouchers[other].saving_on(own)
+        :unused(_) => not used[..done].has(other)
+      }
+    }
+
+    amount = vouchers[position].saving_on(spend_of(lines, owners, position))
     add_by_price(edit shares, amount, lines, owners, position)
     outcomes[position] = :used(amount)
     saving += amount
@@ -47,6 +64,9 @@ pub fn settle(lines: [Line], vouchers: [Voucher], owners: [Size?], reasons: [Rea
 
 // Returns the position of each voucher that has a line, once.
 fn in_use(owners: [Size?]) -> List<Size> {
+  claim every position: Size { result.has(position) == owners.has(position) }
+  claim every k, position in result { not result[..k].has(position) }
+
   var used = List<Size>()
   used.reserve(owners.size)
   for owner in owners {
@@ -60,27 +80,71 @@ fn in_use(owners: [Size?]) -> List<Size> {
 // method.
 fn add_by_price(edit shares: [Share], amount: Int, lines: [Line], owners: [Size?], position: Size) {
   require shares.size == lines.size, owners.size == lines.size
-
-  var own = List<Size>()
-  own.reserve(owners.size)
-  for i, owner in owners {
-    if owner == position { own.push(i) }
+  proved require 0 <= amount <= own_spend(lines, owners, position)
+  claim shares.sum(share => share.saving) == (old shares).sum(share => share.saving) + amount
+  claim every i, share in shares {
+    share.voucher == (old shares)[i].voucher
+      and 0 <= share.saving - (old shares)[i].saving <= own_price(lines, owners, position, i)
   }
 
-  if own is [only] {
-    shares[only].saving += amount
+  var own = [0; max_lines], prices = [0; max_lines], count = 0
+  for i, owner in owners {
+    invariant 0 <= count <= i
+    invariant prices[..count].sum()
+      == range_list(0, i).sum(j => own_price(lines, owners, position, j))
+    invariant every k in 0..count {
+      0 <= own[k] < i and owners[own[k]] == position and prices[k] == lines[own[k]].price
+    }
+
+    invariant every k in 0..count {
+      every earlier in 0..k { own[earlier] < own[k] }
+    }
+
+    if owner == position {
+      (own[count], prices[count]) = (i, lines[i].price)
+      count += 1
+    }
+  }
+
+  if count == 1 {
+    shares[own[0]].saving += amount
     return
   }
 
-  prices: List<Int> = own.map(i => Int(lines[i].price))
-  parts = decimal.split_by_weights(amount, prices) else panic("a used voucher has a paid line")
-  for k, i in own { shares[i].saving += parts[k] }
+  parts =
+    decimal.split_by_weights(amount, prices[..count]) else panic("a used voucher has a paid line")
+  prove every k, part in parts { 0 <= part <= prices[k] }
+  for k, part in parts {
+    invariant shares.sum(share => share.saving)
+      == (old shares).sum(share => share.saving) + parts[..k].sum()
+    invariant every later in k..count { shares[own[later]] == (old shares)[own[later]] }
+    invariant every i, share in shares {
+      share.voucher == (old shares)[i].voucher
+        and 0 <= share.saving - (old shares)[i].saving <= own_price(lines, owners, position, i)
+    }
+
+    shares[own[k]].saving += part
+  }
 }
 
+// `used` has the position of each voucher that has a line.
 fn is_allowed(lines: [Line], vouchers: [Voucher], owners: [Size?], used: [Size]) -> Bool {
   require lines.size <= max_lines, owners.size == lines.size
+  proved require every owner in owners {
+    if owner is some(position) { used.has(position) }
+  }
+
+  claim if result { keeps_terms(lines, vouchers, owners) }
 
   for k, position in used {
+    invariant every a in used[..k] {
+      a < vouchers.size and own_spend(lines, owners, a) >= vouchers[a].minimum
+    }
+
+    invariant every a in used[..k] {
+      every b in used[..k] { a == b or not vouchers[a].clashes_with(vouchers[b]) }
+    }
+
     voucher = vouchers.get(position) else return false
     if voucher.saving_on(spend_of(lines, owners, position)) == 0 { return false }
     if used[..k].any(other => voucher.clashes_with(vouchers[other])) { return false }
@@ -96,6 +160,7 @@ fn is_allowed(lines: [Line], vouchers: [Voucher], owners: [Size?], used: [Size])
 // Returns what the lines that have this voucher cost.
 inline fn spend_of(lines: [Line], owners: [Size?], position: Size) -> Spend {
   require lines.size <= max_lines, owners.size == lines.size
+  claim result == own_spend(lines, owners, position)
 
   var spend = 0
   for i, line in lines { spend += line.price * Int(owners[i] == position) }
