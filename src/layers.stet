@@ -14,6 +14,8 @@ pub fn Layers.new(cart: Cart, offers: [Offer]) -> Layers {
   Layers { cart, offers, slots: [], tables: [] }
 }
 
+pub fn Layers.is_unused(self) -> Bool { @tables.is_empty() }
+
 pub fn Layers.best_packing(edit self, slots: [OfferSet]) -> Packing {
   @stack(slots)
 

@@ -170,6 +170,7 @@ inline fn Packer.regret_on(self, slot: Size, group: Mask) -> Int {
 // Looks for a division whose regret is at most `allowance`, puts it in `best` and returns its
 // regret. With a challenge it stops at the first, and without one it finds the least.
 simd fn Packer.search(edit self, allowance: Int, challenge: Challenge?) -> Int? {
+  if @shortlist.fixed_regret > allowance { return none }
   wanted = @lay_out_frames(allowance, challenge)
   var most = allowance, found: Int? = none, depth = 0, left = @unsettled & wanted
   var regret = @shortlist.fixed_regret + @bound.tolls.of_group(@unsettled ^ left)

@@ -1,14 +1,14 @@
 // Decides which voucher gets each line, by branch and bound over the vouchers' exclusions.
 //
-// A pool of offers is sorted into slots, and the submask walk finds the best division that takes at
-// most one offer from each slot. With no exclusions, or only ones such as "one per shop", that's
-// the answer. Otherwise two offers from different slots may clash, and the score is only an upper
-// bound. The pool is then split in two, one for each side of the clash, and both are searched,
-// unless their bound is no better than a division that's already been found.
+// A pool of offers is sorted into slots, and a walk over submasks finds the best division that
+// takes at most one offer from each slot. With no exclusions, or only ones such as "one per shop",
+// that's the answer. Otherwise two offers from different slots may clash, and the score is only an
+// upper bound. The pool is then split in two, one for each side of the clash, and both are
+// searched, unless their bound is no better than a division that's already been found.
 import ./layers { Layers }
 import ./lineup { Lineup }
 import ./offer_set { OfferSet }
-import ./offers { Cart, Offer, appraise }
+import ./offers { Cart, Offer, appraise, points_per_rupiah }
 import ./packing { Packing, Patience }
 import ./reasons { Reason }
 import ./rivals { Rivals }
@@ -98,9 +98,14 @@ fn pack(
     return Packing { score, groups: [lineup.lowest_part(cart, 0, everything)] }
   }
 
-  if cart.line_count > short_cart {
-    // The bound nearly always leaves little to try. If not, it gets about as long as tables take.
-    patience = Patience { steps_left: min(offers.size, 16) << cart.line_count }
+  // The bound adds up a score for every slot, which thousands of slots worth trillions could
+  // overflow. The first offer is the strongest.
+  bound_fits = slots.size <= (1 << 62) / (offers[0].cap * points_per_rupiah)
+  if cart.line_count > short_cart and bound_fits {
+    // The bound nearly always leaves little to try. If not, it gets about as long as a few tables
+    // take, and less once it has failed on this cart.
+    full_steps = min(offers.size, 16) << cart.line_count
+    patience = Patience { steps_left: if layers.is_unused() { full_steps } else { full_steps / 8 } }
     match uncapped.best_packing(cart, Lineup.new(offers, slots), to_beat, patience) {
       :found(best) => return best
       :nothing_better => return none

@@ -96,11 +96,15 @@ test "no other division saves more, or as much with fewer vouchers" (seed: u32) 
 
 test "a wallet with many exclusions saves as much as the best vouchers that combine" (seed: u32) {
   var rng = random.new(seed)
-  lines = samples.lines(edit rng, 5)
-  offered = samples.offers(edit rng, 16)
-  division = divide(lines, offered)
-  expect_sound(lines, offered, division)
-  expect division.saving == plain.best_saving_by_groups(lines, offered)
+
+  // A short cart is divided by whole tables, and a longer one under a bound.
+  for line_count in [5, 7] {
+    lines = samples.lines(edit rng, line_count)
+    offered = samples.offers(edit rng, 16)
+    division = divide(lines, offered)
+    expect_sound(lines, offered, division)
+    expect division.saving == plain.best_saving_by_groups(lines, offered)
+  }
 }
 
 test "offering another voucher never makes the total higher" (seed: u32) {
@@ -138,7 +142,7 @@ test "a tie goes to the same lines and vouchers as in the plain search" (seed: u
 
 test "a sale's checkout is divided as the plain search would" (seed: u32) {
   var rng = random.new(seed)
-  checkout = sale.checkout_of(edit rng, rng.between(5, 8), rng.between(15, 40))
+  checkout = sale.checkout_of(edit rng, rng.between(5, 9), rng.between(15, 40))
   expect_plain_owners(checkout.lines, checkout.wallet)
 }
 
@@ -151,4 +155,36 @@ test "extreme prices and terms are divided as the plain version would" (
   expect_sound(lines, offered, division)
   expect division.saving == plain.best(lines, offered).saving
   expect_plain_owners(lines, offered)
+}
+
+test "a longer cart with extreme prices and terms is too" (
+  lines: [Line; 7],
+  offered: [Voucher; 5],
+) {
+  expect_plain_owners(lines, offered)
+}
+
+test "identical vouchers, which defeat the bound, are divided as the plain search would" {
+  lines = List.filled_by(9, i => Line { price: 40_000 + 17_000 * i })
+  expect_plain_owners(lines, List.filled_by(20, i => {
+    Voucher {
+      code: "V{i}",
+      discount: :amount(20_000),
+      minimum: 210_000,
+      excluded_codes: ["V{i / 2}"],
+    }
+  }))
+}
+
+test "so is a wallet of more vouchers than a set keeps inline" {
+  var rng = random.new(1)
+  checkout = sale.checkout_of(edit rng, 7, 400)
+  expect_plain_owners(checkout.lines, checkout.wallet)
+}
+
+test "thousands of vouchers that are each worth the dearest cart don't overflow" {
+  lines = List.filled(7, Line { price: 10_000_000_000_000 })
+  offered = List.filled_by(4_200, i => Voucher { code: "V{i}", discount: :percent(100) })
+  division = divide(lines, offered)
+  expect division.total == 0 and division.shares.all(share => share.voucher == 0)
 }
