@@ -1,15 +1,11 @@
 // Times `divide` on 2,000 checkouts of a holiday sale, one after another. The digest covers every
 // field of every answer, so two builds that print the same one have given the same answers.
-import codec
 import random
-import sha256
 import vouchers
-import ./sale
-
-const checkout_count = 2_000
+import ./sale { checkout_count }
 
 fn main() {
-  var rng = random.new(1212), times = List<Duration>(), total = 0s, answers = ""
+  var rng = random.new(sale.seed), times = List<Duration>(), total = 0s, answers = ""
   for _ in 0..checkout_count {
     checkout = sale.checkout(edit rng)
     start = Clock.monotonic()
@@ -17,7 +13,7 @@ fn main() {
     time = Clock.monotonic() - start
     times.push(time)
     total += time
-    answers = codec.hex(sha256.sha256("{answers}{division}"))
+    answers = sale.digest_with(answers, division)
   }
 
   times.sort()

@@ -38,5 +38,5 @@ fn count_argument() -> Size? {
 }
 
 fn milliseconds(time: Duration) -> Text {
-  "{(time.float_seconds() * 1000.0).to_fixed(1)} ms".pad_start(10)
+  "{(time.float_seconds() * 1000.0).to_fixed(2)} ms".pad_start(10)
 }

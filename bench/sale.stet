@@ -1,11 +1,21 @@
 // The checkouts of a holiday sale, as a marketplace's server would pass them to `divide`.
+import codec
 import random { Rng }
-import vouchers { Goods, Line, Percent, Voucher, max_lines }
+import sha256
+import vouchers { Division, Goods, Line, Percent, Voucher, max_lines }
+
+pub const checkout_count = 2_000
+pub const seed = 1212
 
 const categories: List<Text> = ["fashion", "beauty", "grocery", "gadgets", "home"]
 const campaigns: List<Text> = ["HARBOLNAS", "GAJIAN"]
 
 pub data Checkout { lines: List<Line>, wallet: List<Voucher> }
+
+// Adds every field of an answer to a digest of those before it.
+pub fn digest_with(digest: Str, division: Division) -> Text {
+  codec.hex(sha256.sha256("{digest}{division}"))
+}
 
 // Half of the carts are full, and one in ten comes with a hundred vouchers.
 pub fn checkout(edit rng: Rng) -> Checkout {
