@@ -6,8 +6,6 @@
 // as a "key" group (generalized upper bounding), so the basis is one vector for each line.
 //
 // Everything here is an estimate in F32. A poor one slows the search, but can't change its answer.
-import arrays
-import hint
 import masks
 import ./lineup { Lineup }
 import ./offers { Cart, points_per_rupiah, whole_rate }
@@ -81,9 +79,11 @@ pub simd fn Auction.new(cart: Cart, lineup: Lineup) -> Auction {
     highest = max(highest, block.top_score[lane])
   }
 
+  var prices: Floats = [0.0; lanes]
+  for line in 0..max_lines { prices[line] = F32(cart.prices[line]) }
   var auction = Auction {
     line_count: cart.line_count,
-    prices: arrays.map(cart.prices, price => F32(price)),
+    prices,
     tolls: [0.0; lanes],
     tolerance: highest / 8_192.0,
     bidders,
@@ -143,9 +143,10 @@ pub fn Auction.suggest(edit self, contender: Size, group: Mask, score: Int) {
 pub fn Auction.key(self, slot: Size) -> Mask { Int(@keys[slot].group) }
 
 pub simd fn Auction.current_tolls(self) -> Tolls {
-  by_line: [Addend; lanes] = arrays.map(@tolls, toll => {
-    if toll > @tolerance { (toll + 0.5).to_int_clamped(0, max_toll) } else { 0 }
-  })
+  var by_line: [Addend; lanes] = [0; lanes]
+  for line, toll in @tolls[..@line_count] {
+    if toll > @tolerance { by_line[line] = (toll + 0.5).to_int_clamped(0, max_toll) }
+  }
 
   Tolls.new(by_line, @best_value_first(@tolls))
 }
@@ -179,8 +180,6 @@ inline fn lane_of(tag: i32) -> Int { Int(tag & (lanes - 1)) }
 // Each contender goes through the lines by value. It keeps those that leave it short of enough, and
 // bids for the best group that it sees on the way, which may also be one line by itself.
 simd fn Auction.take_bids(edit self, asking: Floats) {
-  hint.no_inline()
-
   order = @best_value_first(asking)
   for edit block in @bidders {
     var held: Words = [0; lanes], spend: Floats = [0.0; lanes], paid: Floats = [0.0; lanes]
@@ -224,8 +223,6 @@ inline fn lesser(a: F32, b: F32) -> F32 {
 
 // Returns false if no bid would gain anything.
 simd fn Auction.accept_best_bid(edit self) -> Bool {
-  hint.no_inline()
-
   if @pivots_left == 0 { return false }
   @pivots_left -= 1
   (bid, key_group, gain) = @best_bid() else return false

@@ -50,7 +50,7 @@ pub fn best_packing(
   widest_gap = bound.score - to_beat - 1
   if widest_gap < 0 { return :nothing_better }
 
-  // More than half of all lineups meet their bound, but for rounding.
+  // About half of all lineups meet their bound, but for rounding.
   var gap = min(bound.rounding(), widest_gap)
   loop {
     room = patience.steps_left / steps_per_option

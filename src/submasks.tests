@@ -1,4 +1,3 @@
-import arrays
 import random
 
 fn Table.of(line_count: LineCount, score: fn(Mask) -> Score) -> Table {
@@ -58,7 +57,7 @@ test "in a full cart, each line goes to the table that values it more" {
   expect kept.best_part(gains, cart) == even_lines
 }
 
-test "a group's sum is that of its lines" (numbers: [u32; lanes_for_lines], group: Mask) {
-  expected = List.filled_by(max_lines, line => ((group >> line) & 1) * Int(numbers[line])).sum()
-  expect Sums.of(arrays.map(numbers, number => Addend(Int(number)))).of_group(group) == expected
+test "a group's sum is that of its lines" (numbers: [Addend; lanes_for_lines], group: Mask) {
+  expected = List.filled_by(max_lines, line => ((group >> line) & 1) * numbers[line]).sum()
+  expect Sums.of(numbers).of_group(group) == expected
 }
