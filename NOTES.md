@@ -11,6 +11,8 @@
   taken to cover the whole line, whatever its quantity.
 - **Which way does a percentage round?** Down, once, on the sum of the voucher's lines, so a voucher
   never gives more than its printed rate.
+- **Does "walking submasks" mean all of them?** It's read as the way that groups are chosen, so the
+  walk may skip submasks that a bound rules out. The answers are those that the full walk gives.
 
 ## Rules that must always hold
 1. No line of my cart receives two vouchers.

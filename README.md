@@ -69,24 +69,39 @@ rest. A voucher gets only lines that it needs, so an eligible line may be left w
 saving is shared among its lines by price, and odd rupiah go to the lines that rounding cost most.
 
 ## How it works, and how fast
-A group of lines is a bit mask, and a table holds the best saving for every group. Adding a voucher
-walks each group's submasks, eight groups at a time in vector registers (src/submasks.stet).
-Vouchers that all exclude each other share one walk, and any other exclusions are settled by branch
-and bound (src/search.stet). The answer is always exact.
+A group of lines is a bit mask, and the search walks submasks to choose each voucher's group. Most
+of the work goes into ruling submasks out:
+1. Vouchers that all exclude each other share a slot, and any other exclusions are settled by branch
+   and bound (src/search.stet).
+2. A small linear program puts a toll on each line (src/auction.stet). The tolls give a bound on the
+   saving, which is then worked out in whole numbers (src/bound.stet).
+3. A walk over each voucher's submasks lists the few that could come near the bound
+   (src/tolls.stet, src/shortlist.stet), and a search fits those together (src/packing.stet).
+4. If that takes too long, or the cart has at most six lines, a table of every group is filled in
+   for each slot instead, eight groups at a time (src/layers.stet, src/submasks.stet).
 
-These are median times for a cart of 14 lines, on one core of a 2 GHz Xeon with AVX-512. With only
-AVX2 they're two to three times as long. `stet build bench/main.stet -o tmp/bench && tmp/bench 14`
-measures them on your machine.
+The answer is always exact, and the same whichever way it's found. The linear program uses floats,
+but they only affect the time.
+
+A holiday sale's 2,000 checkouts, with 6 to 14 lines and 15 to 100 vouchers each, take about 0.12 s
+on one core of a 2 GHz Xeon with AVX-512, and 0.14 s with only AVX2. The median is 0.05 ms, and the
+whole process stays under 1 MB. `stet build bench/holiday.stet -o tmp/holiday && tmp/holiday` times
+them on your machine.
+
+These are median times for a cart of 14 lines, from
+`stet build bench/main.stet -o tmp/bench && tmp/bench 14`.
 
 | The wallet | 14 vouchers | 30 | 100 |
 |-|-:|-:|-:|
-| A holiday sale's mix | 4 ms | 8 ms | 23 ms |
-| Every voucher wants every line | 7 ms | 22 ms | 40 ms |
-| The same, and a random tenth of all pairs exclude each other | 17 ms | 83 ms | 520 ms |
+| A holiday sale's mix | 0.09 ms | 0.13 ms | 0.17 ms |
+| Every voucher wants every line | 0.15 ms | 0.24 ms | 0.34 ms |
+| The same, and a random tenth of all pairs exclude each other | 1 ms | 2 ms | 5 ms |
+| The same, but only one from each of five kinds may be used | 2 ms | 8 ms | 10 ms |
 
-Each voucher takes up to 128 KB during the call. There's no time limit, and the last row's case is
-exponential at worst: dozens of vouchers of nearly equal worth, with exclusions that follow no
-pattern, can take seconds or more.
+Many vouchers that are the same or nearly so can defeat the bound, as in the last row. The tables
+then take 128 KB for each slot during the call, after a few milliseconds spent on the bound. There's
+no time limit, and exclusions are exponential at worst: dozens of vouchers of nearly equal worth,
+with exclusions that follow no pattern, can take seconds or more.
 
 ## What's proved
 For every call of `divide` that returns:
@@ -106,4 +121,6 @@ check. If the search ever broke one of these rules, `divide` would panic.
 **Only tested:** that no division saves more, and so that another voucher never makes the total
 higher; how ties are broken; the reasons; that shares follow prices; a discount's exact amount; and
 how tags and exclusions are matched. Random small carts are compared with a plain version that
-tries every division (tests/), and full carts with a plain submask walk (test/full_carts.stet).
+tries every division (tests/plain.stet), and with a plain search that says who wins each tie
+(tests/ties.stet). Full carts are compared with plain submask walks (test/full_carts.stet), and the
+sale's answers with those that tables alone gave (test/holiday_sale.stet).
