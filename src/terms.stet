@@ -42,6 +42,8 @@ pub data Voucher {
 }
 
 pub fn Voucher.covers(self, line: Line) -> Bool {
+  claim result == is_eligible(self, line)
+
   is_among_goods = match @goods {
     :everything => true
     :tagged(tags) => tags.any(tag => line.tags.has(tag))
@@ -52,6 +54,8 @@ pub fn Voucher.covers(self, line: Line) -> Bool {
 
 // Says whether two vouchers can't be used in the same cart.
 pub fn Voucher.clashes_with(self, other: Voucher) -> Bool {
+  claim result == not can_combine(self, other)
+
   @code == other.code
     or @must_be_alone
     or other.must_be_alone
@@ -61,6 +65,7 @@ pub fn Voucher.clashes_with(self, other: Voucher) -> Bool {
 
 // Returns what the voucher takes off eligible lines that cost `spend` in all.
 pub inline fn Voucher.saving_on(self, spend: Spend) -> Spend {
+  claim result == earned(self, spend)
   claim if spend < @minimum { result == 0 }
   claim if @cap is some(cap) { result <= cap }
 
@@ -76,9 +81,55 @@ pub inline fn Voucher.saving_on(self, spend: Spend) -> Spend {
   if @cap is some(cap) { min(uncapped, cap) } else { uncapped }
 }
 
+// The claims are written in terms of these definitions, which are never compiled.
+
+// A line is eligible if none of its tags is excluded, and the voucher is for everything or for one
+// of its tags.
+pub spec fn is_eligible(voucher: Voucher, line: Line) -> Bool {
+  (every tag in line.tags { not voucher.excluded_tags.has(tag) })
+    and (voucher.goods is not :tagged(wanted) or any tag in line.tags { wanted.has(tag) })
+}
+
+pub spec fn can_combine(a: Voucher, b: Voucher) -> Bool { tolerates(a, b) and tolerates(b, a) }
+
+spec fn tolerates(voucher: Voucher, other: Voucher) -> Bool {
+  not voucher.must_be_alone
+    and other.code != voucher.code
+    and every code in voucher.excluded_codes { other.code != code }
+}
+
+// What a voucher takes off lines that cost `spend`. Once its minimum is met, that's every whole
+// rupiah that its terms allow.
+pub spec fn earned(voucher: Voucher, spend: Int) -> Int {
+  opaque
+
+  claim result >= 0
+  claim if spend < voucher.minimum {
+    result == 0
+  } else {
+    is_within_terms(voucher, spend, result) and not is_within_terms(voucher, spend, result + 1)
+  }
+
+  if spend < voucher.minimum { return 0 }
+  face_value = match voucher.discount {
+    :percent(rate) => spend * rate.units / 10_000
+    :amount(amount) => amount
+  }
+
+  min(min(face_value, spend), voucher.cap else spend)
+}
+
+spec fn is_within_terms(voucher: Voucher, spend: Int, saving: Int) -> Bool {
+  saving <= spend and (voucher.cap is not some(cap) or saving <= cap) and match voucher.discount {
+    // A rate's units are hundredths of a percent.
+    :percent(rate) => saving * 100 * 100 <= spend * rate.units
+    :amount(amount) => saving <= amount
+  }
+}
+
 // The search relies on this, since it assumes that an extra line never hurts a voucher.
-pub proof fn spending_more_never_saves_less(voucher: Voucher, less: Spend, more: Spend) {
+pub proof fn spending_more_never_saves_less(voucher: Voucher, less: Int, more: Int) {
   require less <= more
 
-  claim voucher.saving_on(less) <= voucher.saving_on(more)
+  claim earned(voucher, less) <= earned(voucher, more)
 }
