@@ -41,6 +41,7 @@ pub fn divide(lines: [Line], vouchers: [Voucher]) -> Division fails TooManyLines
     receipt.keeps_terms(lines, vouchers, owners)
       and receipt.reports_each_voucher(lines, vouchers, owners, result.outcomes)
       and receipt.adds_up(lines, result)
+      and receipt.shares_by_price(lines, result)
   }
 
   if lines.size > max_lines { fail TooManyLines { count: lines.size } }

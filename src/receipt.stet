@@ -2,7 +2,7 @@
 // vouchers' terms, so a slip in the search can't give a discount that they don't allow.
 import decimal
 import ./reasons { Reason }
-import ./terms { Line, Spend, Voucher, max_lines }
+import ./terms { Line, Spend, Voucher, can_combine, earned, is_eligible, max_lines }
 
 pub data Division {
   // What the vouchers take off the cart, in rupiah.
@@ -29,6 +29,7 @@ pub fn settle(lines: [Line], vouchers: [Voucher], owners: [Size?], reasons: [Rea
   claim keeps_terms(lines, vouchers, owners)
   claim reports_each_voucher(lines, vouchers, owners, result.outcomes)
   claim adds_up(lines, result)
+  claim shares_by_price(lines, result)
 
   used = in_use(owners)
   if not is_allowed(lines, vouchers, owners, used) { panic("the search broke a voucher's terms") }
@@ -47,14 +48,21 @@ pub fn settle(lines: [Line], vouchers: [Voucher], owners: [Size?], reasons: [Rea
     invariant every other, outcome in outcomes {
       match outcome {
         :used(amount) => used[..done].has(other)
-          and Spend.of(own_spend(lines, owners, other)) is some(own)
-          and amount == vouchers[other].saving_on(own)
+          and amount == earned(vouchers[other], own_spend(lines, owners, other))
+          and is_shared_by_price(lines, owners, shares, other, amount)
         :unused(_) => not used[..done].has(other)
       }
     }
 
     amount = vouchers[position].saving_on(spend_of(lines, owners, position))
+    spec before = shares
     add_by_price(edit shares, amount, lines, owners, position)
+    prove every other in 0..vouchers.size {
+      if other != position {
+        own_shares(owners, shares, other) == own_shares(owners, before, other)
+      }
+    }
+
     outcomes[position] = :used(amount)
     saving += amount
   }
@@ -80,7 +88,12 @@ fn in_use(owners: [Size?]) -> List<Size> {
 // method.
 fn add_by_price(edit shares: [Share], amount: Int, lines: [Line], owners: [Size?], position: Size) {
   require shares.size == lines.size, owners.size == lines.size
-  proved require 0 <= amount <= own_spend(lines, owners, position)
+  proved require 0 < amount <= own_spend(lines, owners, position)
+  proved require every i, share in shares {
+    if owners[i] == position { share.saving == 0 }
+  }
+
+  claim is_shared_by_price(lines, owners, shares, position, amount)
   claim shares.sum(share => share.saving) == (old shares).sum(share => share.saving) + amount
   claim every i, share in shares {
     share.voucher == (old shares)[i].voucher
@@ -100,6 +113,12 @@ fn add_by_price(edit shares: [Share], amount: Int, lines: [Line], owners: [Size?
       every earlier in 0..k { own[earlier] < own[k] }
     }
 
+    invariant every j in 0..i {
+      if owners[j] == position {
+        any k in 0..count { own[k] == j }
+      }
+    }
+
     if owner == position {
       (own[count], prices[count]) = (i, lines[i].price)
       count += 1
@@ -108,6 +127,7 @@ fn add_by_price(edit shares: [Share], amount: Int, lines: [Line], owners: [Size?
 
   if count == 1 {
     shares[own[0]].saving += amount
+    proof own_shares_change(owners, old shares, shares, position)
     return
   }
 
@@ -118,6 +138,7 @@ fn add_by_price(edit shares: [Share], amount: Int, lines: [Line], owners: [Size?
     invariant shares.sum(share => share.saving)
       == (old shares).sum(share => share.saving) + parts[..k].sum()
     invariant every later in k..count { shares[own[later]] == (old shares)[own[later]] }
+    invariant every earlier in 0..k { shares[own[earlier]].saving == parts[earlier] }
     invariant every i, share in shares {
       share.voucher == (old shares)[i].voucher
         and 0 <= share.saving - (old shares)[i].saving <= own_price(lines, owners, position, i)
@@ -125,6 +146,18 @@ fn add_by_price(edit shares: [Share], amount: Int, lines: [Line], owners: [Size?
 
     shares[own[k]].saving += part
   }
+
+  proof own_shares_change(owners, old shares, shares, position)
+}
+
+proof fn own_shares_change(owners: [Size?], before: [Share], after: [Share], position: Int) {
+  require before.size == owners.size, after.size == owners.size
+  require every i, owner in owners {
+    if owner == position { before[i].saving == 0 } else { after[i].saving == before[i].saving }
+  }
+
+  claim own_shares(owners, after, position)
+    == after.sum(share => share.saving) - before.sum(share => share.saving)
 }
 
 // `used` has the position of each voucher that has a line.
@@ -135,14 +168,19 @@ fn is_allowed(lines: [Line], vouchers: [Voucher], owners: [Size?], used: [Size])
   }
 
   claim if result { keeps_terms(lines, vouchers, owners) }
+  claim if result {
+    every a in used {
+      a < vouchers.size and earned(vouchers[a], own_spend(lines, owners, a)) > 0
+    }
+  }
 
   for k, position in used {
     invariant every a in used[..k] {
-      a < vouchers.size and own_spend(lines, owners, a) >= vouchers[a].minimum
+      a < vouchers.size and earned(vouchers[a], own_spend(lines, owners, a)) > 0
     }
 
     invariant every a in used[..k] {
-      every b in used[..k] { a == b or not vouchers[a].clashes_with(vouchers[b]) }
+      every b in used[..k] { a == b or can_combine(vouchers[a], vouchers[b]) }
     }
 
     voucher = vouchers.get(position) else return false
@@ -175,7 +213,7 @@ pub spec fn keeps_terms(lines: [Line], vouchers: [Voucher], owners: [Size?]) -> 
   owners.size == lines.size and every i, owner in owners {
     if owner is some(position) {
       position < vouchers.size
-        and vouchers[position].covers(lines[i])
+        and is_eligible(vouchers[position], lines[i])
         and own_spend(lines, owners, position) >= vouchers[position].minimum
         and has_no_rival(vouchers, owners, position)
     }
@@ -192,9 +230,7 @@ pub spec fn reports_each_voucher(
   outcomes.size == vouchers.size and every position, outcome in outcomes {
     spend = own_spend(lines, owners, position)
     match outcome {
-      :used(amount) => owners.has(position)
-        and Spend.of(spend) is some(own)
-        and amount == vouchers[position].saving_on(own)
+      :used(amount) => owners.has(position) and amount == earned(vouchers[position], spend)
       :unused(_) => not owners.has(position)
     }
   }
@@ -212,6 +248,46 @@ pub spec fn adds_up(lines: [Line], division: Division) -> Bool {
     }
 }
 
+// Each voucher's saving goes to its own lines, in proportion to their prices.
+pub spec fn shares_by_price(lines: [Line], division: Division) -> Bool {
+  owners = division.shares.map(share => share.voucher)
+  every position, outcome in division.outcomes {
+    if outcome is :used(amount) {
+      is_shared_by_price(lines, owners, division.shares, position, amount)
+    }
+  }
+}
+
+// The shares of the voucher's lines add up to the amount, and each is under a rupiah away from its
+// exact proportion.
+spec fn is_shared_by_price(
+  lines: [Line],
+  owners: [Size?],
+  shares: [Share],
+  position: Int,
+  amount: Int,
+) -> Bool {
+  spend = own_spend(lines, owners, position)
+  shares.size == lines.size
+    and owners.size == lines.size
+    and own_shares(owners, shares, position) == amount
+    and every i, share in shares {
+      if owners[i] == position {
+        -spend < share.saving * spend - amount * lines[i].price < spend
+      }
+    }
+}
+
+spec fn own_shares(owners: [Size?], shares: [Share], position: Int) -> Int {
+  range_list(0, owners.size).sum(i => {
+    if 0 <= i < min(shares.size, owners.size) and owners[i] == position {
+      shares[i].saving
+    } else {
+      0
+    }
+  })
+}
+
 // What the lines that have this voucher cost.
 spec fn own_spend(lines: [Line], owners: [Size?], position: Int) -> Int {
   range_list(0, lines.size).sum(i => own_price(lines, owners, position, i))
@@ -223,7 +299,7 @@ spec fn own_price(lines: [Line], owners: [Size?], position: Int, i: Int) -> Int 
 
 spec fn has_no_rival(vouchers: [Voucher], owners: [Size?], position: Size) -> Bool {
   position < vouchers.size and every other, voucher in vouchers {
-    if other != position and owners.has(other) { not voucher.clashes_with(vouchers[position]) }
+    if other != position and owners.has(other) { can_combine(voucher, vouchers[position]) }
   }
 }
 
