@@ -4,6 +4,7 @@
 // A cart of 14 lines has 3^14, or 4.8 million, pairs of groups that share no line. To get through
 // them quickly, a table is stored in rows of eight groups that differ only in the first three
 // lines. The walk is over the other lines' bits, and each of its steps handles a row as a vector.
+import ./groups { half_sum, is_within, sum_in_full, sum_over }
 import ./terms { max_lines }
 
 // A group of lines, in which line i is bit i.
@@ -22,31 +23,53 @@ const half = max_lines / 2
 
 // The sum of a number for each line, over any group. It's kept as a table for each half of the
 // cart, which takes 2 KB where one for every group would take 128.
-pub type Sums { low: Half, high: Half }
+pub type Sums { pub readonly numbers: ProofOnly<[Addend; lanes_for_lines]>, low: Half, high: Half }
+  claim has_half_sums(@low, @numbers, 0) and has_half_sums(@high, @numbers, half)
+
+spec fn has_half_sums(sums: Half, numbers: [Addend; lanes_for_lines], first: Int) -> Bool {
+  opaque
+
+  0 <= first <= half
+    and every group in 0..1 << half { sums[group] == half_sum(numbers, first, group) }
+}
 
 type Half = [Sum; 1 << half]
 type Sum = Int where 0 <= it <= 1 << 56
 pub type Addend = Int where 0 <= it <= 1 << 52
 
 pub simd fn Sums.of(numbers: [Addend; lanes_for_lines]) -> Sums {
-  Sums { low: half_sums(numbers, 0), high: half_sums(numbers, half) }
+  claim result.numbers == numbers
+
+  Sums { numbers: proof_only(numbers), low: half_sums(numbers, 0), high: half_sums(numbers, half) }
 }
 
 inline fn half_sums(numbers: [Addend; lanes_for_lines], first: Int) -> Half {
+  require 0 <= first <= half
+  claim has_half_sums(result, numbers, first)
+
   var row: [Int; lanes] = [0; lanes], sums: Half = [0; 1 << half]
   for lane in 0..lanes {
+    invariant every k in 0..lane { row[k] == half_sum(numbers, first, k) }
+
     row[lane] = counted(numbers[first], lane, 0)
       + counted(numbers[first + 1], lane, 1)
       + counted(numbers[first + 2], lane, 2)
   }
 
   for i in 0..(1 << half) / lanes {
+    invariant every k in 0..i * lanes { sums[k] == half_sum(numbers, first, k) }
+
     rest = counted(numbers[first + 3], i, 0)
       + counted(numbers[first + 4], i, 1)
       + counted(numbers[first + 5], i, 2)
       + counted(numbers[first + 6], i, 3)
 
-    for lane in 0..lanes { sums[i * lanes + lane] = row[lane] + rest }
+    for lane in 0..lanes {
+      invariant every k in 0..i * lanes + lane { sums[k] == half_sum(numbers, first, k) }
+
+      prove half_sum(numbers, first, i * lanes + lane) == half_sum(numbers, first, lane) + rest
+      sums[i * lanes + lane] = row[lane] + rest
+    }
   }
 
   sums
@@ -57,6 +80,9 @@ inline fn counted(number: Addend, group: Int, line: Int) -> Addend {
 }
 
 pub inline fn Sums.of_group(self, group: Mask) -> Int {
+  claim result == sum_over(@numbers, group)
+
+  proof sum_in_full(@numbers, group)
   @low[group % (1 << half)] + @high[group >> half]
 }
 
