@@ -6,84 +6,171 @@ const near_count = 128
 
 pub type OfferSet { low: u64 = 0, high: u64 = 0, far: BitSet = BitSet.new() }
 
-pub inline fn OfferSet.new() -> OfferSet { OfferSet {} }
+// The claims say what a set holds in terms of this.
+pub spec fn OfferSet.holds(self, offer: Int) -> Bool {
+  opaque
+
+  claim if result { offer >= 0 }
+
+  if offer >= near_count { return @far.has(offer - near_count) }
+  if offer >= 64 { has_bit(@high, offer - 64) } else { has_bit(@low, offer) }
+}
+
+pub inline fn OfferSet.new() -> OfferSet {
+  claim every n: Size { not result.holds(n) }
+
+  OfferSet {}
+}
 
 pub fn OfferSet.of(offers: [Size]) -> OfferSet {
-  var set = OfferSet {}
-  for offer in offers { set.add(offer) }
+  claim every n: Size { result.holds(n) == offers.has(n) }
+
+  var set = OfferSet.new()
+  for k, offer in offers {
+    invariant every n: Size { set.holds(n) == offers[..k].has(n) }
+
+    set.add(offer)
+  }
+
   set
 }
 
 // Returns the offers from 0 to `count` - 1.
 pub fn OfferSet.below(count: Size) -> OfferSet {
-  var set = OfferSet {}
-  for offer in 0..count { set.add(offer) }
+  claim every n: Size { result.holds(n) == (n < count) }
+
+  var set = OfferSet.new()
+  for offer in 0..count {
+    invariant every n: Size { set.holds(n) == (n < offer) }
+
+    set.add(offer)
+  }
+
   set
 }
 
-inline fn bit_in_word(offer: Size, word: Int) -> u64 { u64(offer / 64 == word) << (offer % 64) }
+inline fn bit_in_word(offer: Size, word: Int) -> u64 {
+  claim every k in 0..64 { has_bit(result, k) == (offer == 64 * word + k) }
+
+  u64(offer / 64 == word) << (offer % 64)
+}
 
 pub inline fn OfferSet.add(edit self, offer: Size) {
+  claim every n: Size { @holds(n) == ((old self).holds(n) or n == offer) }
+
   @low |= bit_in_word(offer, 0)
   @high |= bit_in_word(offer, 1)
   if offer >= near_count { @far.add(offer - near_count) }
 }
 
 pub inline fn OfferSet.remove(edit self, offer: Size) {
+  claim every n: Size { @holds(n) == ((old self).holds(n) and n != offer) }
+
   @low &= ~bit_in_word(offer, 0)
   @high &= ~bit_in_word(offer, 1)
   if offer >= near_count { @far.remove(offer - near_count) }
 }
 
 pub inline fn OfferSet.has(self, offer: Size) -> Bool {
+  claim result == @holds(offer)
+
   if offer >= near_count { return @far.has(offer - near_count) }
   (@low & bit_in_word(offer, 0)) | (@high & bit_in_word(offer, 1)) != 0
 }
 
-inline fn OfferSet.is_near(self) -> Bool { @far.key().is_empty() }
+inline fn OfferSet.is_near(self) -> Bool {
+  claim if result {
+    every n: Int { not @far.has(n) }
+  }
+
+  @far.first_from(0) is none
+}
 
 pub inline fn OfferSet.add_all(edit self, other: OfferSet) {
+  claim every n: Size { @holds(n) == ((old self).holds(n) or other.holds(n)) }
+
   @low |= other.low
   @high |= other.high
   if not other.is_near() { @far.add_all(other.far) }
 }
 
 pub inline fn OfferSet.retain_all(edit self, other: OfferSet) {
+  claim every n: Size { @holds(n) == ((old self).holds(n) and other.holds(n)) }
+
   @low &= other.low
   @high &= other.high
   if not @is_near() { @far.retain_all(other.far) }
 }
 
 pub inline fn OfferSet.remove_all(edit self, other: OfferSet) {
+  claim every n: Size { @holds(n) == ((old self).holds(n) and not other.holds(n)) }
+
   @low &= ~other.low
   @high &= ~other.high
   if not @is_near() { @far.remove_all(other.far) }
 }
 
 pub inline fn OfferSet.has_all(self, other: OfferSet) -> Bool {
+  claim result == every n: Size {
+    if other.holds(n) { @holds(n) }
+  }
+
   (other.low & ~@low) | (other.high & ~@high) == 0 and (other.is_near() or @far.has_all(other.far))
 }
 
 pub inline fn OfferSet.has_any(self, other: OfferSet) -> Bool {
+  claim result == any n: Size { other.holds(n) and @holds(n) }
+
   (other.low & @low) | (other.high & @high) != 0 or (not @is_near() and @far.has_any(other.far))
 }
 
 pub fn OfferSet.is_empty(self) -> Bool { @low | @high == 0 and @far.is_empty() }
 
-// Goes through a set in ascending order.
-pub type Members { word: u64, first: Size, set: read OfferSet }
+pub spec fn is_in_any(sets: [OfferSet], offer: Size) -> Bool {
+  any set in sets { set.holds(offer) }
+}
 
-pub inline fn OfferSet.iter(self) -> Members { Members { word: @low, first: 0, set: self } }
+// No offer is in two of the sets.
+pub spec fn are_apart(sets: [OfferSet]) -> Bool {
+  every j, set in sets {
+    every i in 0..j {
+      every n: Size { not (sets[i].holds(n) and set.holds(n)) }
+    }
+  }
+}
+
+// Goes through a set in ascending order. `word` has a bit for each member that's still to come, out
+// of the 64 from `first` on. A far member gets a word to itself.
+pub type Members { word: u64, first: Size, set: read OfferSet }
+  claim @first == 0 or @first == 64 or (@first >= near_count and @word <= 1)
+
+// Says whether an offer is still to come.
+pub spec fn Members.holds(self, offer: Int) -> Bool {
+  opaque
+
+  end = @first + if @first < near_count { 64 } else { 1 }
+  if offer < end { has_bit(@word, offer - @first) } else { @set.holds(offer) }
+}
+
+pub inline fn OfferSet.iter(self) -> Members {
+  claim every n: Size { result.holds(n) == @holds(n) }
+
+  Members { word: @low, first: 0, set: self }
+}
 
 pub Members is Iterator {
   inline fn next(edit self) -> Size? {
-    while @word == 0 {
-      @first += 64
-      @word = if @first < near_count {
-        @set.high
-      } else {
-        try @set.far.key().get((@first - near_count) / 64)
-      }
+    claim every n: Size { (old self).holds(n) == (@holds(n) or result == n) }
+    claim if result is some(offer) {
+      not @holds(offer)
+    } else {
+      every n: Size { not @holds(n) }
+    }
+
+    if @word == 0 and @first == 0 { (@first, @word) = (64, @set.high) }
+    if @word == 0 {
+      far = try @set.far.first_from(@first + 1 - near_count)
+      (@first, @word) = (near_count + far, 1)
     }
 
     offer = @first + @word.trailing_zeros()

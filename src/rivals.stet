@@ -1,49 +1,183 @@
 // Which offers clash with which. An offer is known here by its index, and a pool is a set of them.
 import ./names { Names }
-import ./offer_set { OfferSet }
+import ./offer_set { OfferSet, are_apart, is_in_any }
 import ./offers { Offer }
-import ./terms { Voucher }
+import ./terms { Voucher, can_combine, tolerates }
 
-// by_offer[a] has b exactly when by_offer[b] has a, and no offer is its own rival.
 pub type Rivals { by_offer: List<OfferSet> }
 
+pub spec fn Rivals.count(self) -> Int { @by_offer.size }
+
+pub spec fn Rivals.has_pair(self, a: Size, b: Size) -> Bool {
+  a < @count() and @by_offer[a].holds(b)
+}
+
+// Two offers are rivals exactly when their vouchers can't be combined.
+pub spec fn Rivals.are_of(self, offers: [Offer], vouchers: [Voucher]) -> Bool {
+  @count() == offers.size
+    and (every offer in offers { offer.position < vouchers.size })
+    and every a: Size {
+      every b: Size {
+        @has_pair(a, b)
+          == (a < offers.size
+            and b < offers.size
+            and a != b
+            and not can_combine(vouchers[offers[a].position], vouchers[offers[b].position]))
+      }
+    }
+}
+
+// All the offers in the slot clash with one another.
+pub spec fn Rivals.is_slot(self, slot: OfferSet) -> Bool {
+  every a: Size {
+    every b: Size {
+      if slot.holds(a) and slot.holds(b) and a != b { @has_pair(a, b) or @has_pair(b, a) }
+    }
+  }
+}
+
 pub fn Rivals.new(offers: [Offer], vouchers: [Voucher]) -> Rivals {
+  proved require every offer in offers { offer.position < vouchers.size }
+  claim result.are_of(offers, vouchers)
+
   // Even the codes that no offer has are numbered, since a lookup is quickest if it always
   // succeeds.
-  var codes = Names.with_room_for(vouchers.size), numbers = List.filled(vouchers.size, 0)
-  for position, voucher in vouchers { numbers[position] = codes.add(voucher.code) }
-  var with_code = List.filled(vouchers.size, OfferSet.new())
-  for a, offer in offers { with_code[numbers[offer.position]].add(a) }
+  var codes = Names.with_room_for(vouchers.size), numbers = List<Size>.filled(vouchers.size, 0)
+  for position, voucher in vouchers {
+    invariant numbers.size == vouchers.size and codes.all().size <= position
+    invariant every done in 0..position {
+      numbers[done] < codes.all().size and codes.all()[numbers[done]] == vouchers[done].code
+    }
 
-  var by_offer = offers.map(offer => {
+    numbers[position] = codes.add(voucher.code)
+  }
+
+  var with_code = List.filled(vouchers.size, OfferSet.new())
+  for a, offer in offers {
+    invariant with_code.size == vouchers.size
+    invariant every number, set in with_code {
+      every b: Size {
+        set.holds(b) == (b < a and numbers[offers[b].position] == number)
+      }
+    }
+
+    with_code[numbers[offer.position]].add(a)
+  }
+
+  prove every number, code in codes.all() {
+    every b: Size {
+      with_code[number].holds(b) == (b < offers.size and vouchers[offers[b].position].code == code)
+    }
+  }
+
+  var by_offer = List<OfferSet>()
+  by_offer.reserve(offers.size)
+  for a, offer in offers {
+    invariant by_offer.size == a
+    invariant every done, set in by_offer {
+      every b: Size {
+        set.holds(b)
+          == (b < offers.size
+            and not tolerates(vouchers[offers[done].position], vouchers[offers[b].position]))
+      }
+    }
+
     voucher = vouchers[offer.position]
-    if voucher.must_be_alone { return OfferSet.below(offers.size) }
+    if voucher.must_be_alone {
+      by_offer.push(OfferSet.below(offers.size))
+      continue
+    }
+
     var named = copy with_code[numbers[offer.position]]
-    for code in voucher.excluded_codes {
+    for k, code in voucher.excluded_codes {
+      invariant every b: Size {
+        named.holds(b)
+          == (b < offers.size
+            and (vouchers[offers[b].position].code == voucher.code
+              or voucher.excluded_codes[..k].has(vouchers[offers[b].position].code)))
+      }
+
       if codes.find(code) is some(number) { named.add_all(with_code[number]) }
     }
 
-    named
-  })
-
-  // Only one of two vouchers has to name the other.
-  for a in 0..offers.size {
-    by_offer[a].remove(a)
-    named = copy by_offer[a]
-    for b in named.iter() { by_offer[b].add(a) }
+    by_offer.push(named)
   }
 
+  // Only one of two vouchers has to name the other.
+  make_mutual(edit by_offer)
   Rivals { by_offer }
 }
 
-pub inline fn Rivals.of_offer(self, offer: Size) -> read OfferSet { @by_offer[offer] }
+// Puts each offer in the sets of those that its own set has, and takes it out of its own.
+fn make_mutual(edit sets: [OfferSet]) {
+  proved require every set in sets {
+    every b: Size {
+      if set.holds(b) { b < sets.size }
+    }
+  }
+
+  claim every a, set in sets {
+    every b: Size {
+      set.holds(b)
+        == (b < sets.size and b != a and ((old sets)[a].holds(b) or (old sets)[b].holds(a)))
+    }
+  }
+
+  for a in 0..sets.size {
+    invariant every x, set in sets {
+      every y: Size {
+        set.holds(y)
+          == (y < sets.size
+            and not (x == y and x < a)
+            and ((old sets)[x].holds(y) or (y < a and (old sets)[y].holds(x))))
+      }
+    }
+
+    sets[a].remove(a)
+    named = copy sets[a]
+    spec before = sets
+    for b in named.iter() {
+      invariant every y: Size {
+        if _rest.holds(y) { named.holds(y) }
+      }
+
+      invariant every x, set in sets {
+        every y: Size {
+          set.holds(y) == (before[x].holds(y) or (y == a and named.holds(x) and not _rest.holds(x)))
+        }
+      }
+
+      sets[b].add(a)
+    }
+  }
+}
+
+pub inline fn Rivals.of_offer(self, offer: Size) -> read OfferSet {
+  claim every other: Size { result.holds(other) == @has_pair(offer, other) }
+
+  @by_offer[offer]
+}
 
 // Sorts a pool into slots, so that all the offers in a slot clash with one another. A cart can
 // then use at most one offer from each slot.
 pub fn Rivals.slots(self, pool: OfferSet) -> List<OfferSet> {
+  claim every slot in result { @is_slot(slot) }
+  claim are_apart(result)
+  claim every n: Size { is_in_any(result, n) == pool.holds(n) }
+
   var slots = List<OfferSet>()
   slots.reserve(@by_offer.size)
   for offer in pool.iter() {
+    invariant every slot in slots { @is_slot(slot) }
+    invariant are_apart(slots)
+    invariant every n: Size {
+      if _rest.holds(n) { pool.holds(n) }
+    }
+
+    invariant every n: Size {
+      is_in_any(slots, n) == (pool.holds(n) and not _rest.holds(n))
+    }
+
     index = slots.find_where(slot => @by_offer[offer].has_all(slot)) else slots.size
     if index == slots.size { slots.push(OfferSet.new()) }
     slots[index].add(offer)
@@ -61,12 +195,48 @@ pub fn Rivals.is_self_contained(self, slot: OfferSet, pool: OfferSet) -> Bool {
 
 // Returns one of these offers that clashes with another of them, if any does.
 pub fn Rivals.find_disputed(self, used: OfferSet) -> Size? {
-  used.iter().first_where(offer => @by_offer[offer].has_any(used))
+  claim if result is some(offer) {
+    used.holds(offer)
+  } else {
+    every a: Size {
+      every b: Size {
+        if used.holds(a) and used.holds(b) { not @has_pair(a, b) }
+      }
+    }
+  }
+
+  for offer in used.iter() {
+    invariant every a: Size {
+      if _rest.holds(a) { used.holds(a) }
+    }
+
+    invariant every a: Size {
+      every b: Size {
+        if used.holds(a) and not _rest.holds(a) and used.holds(b) { not @has_pair(a, b) }
+      }
+    }
+
+    if @by_offer[offer].has_any(used) { return offer }
+  }
+
+  none
 }
 
 // Returns two smaller pools, neither of which has both the disputed offer and a rival of it. Any
 // offers from the pool that can be used together are all in the first, or all in the second.
 pub fn Rivals.split(self, pool: OfferSet, disputed: Size) -> (OfferSet, OfferSet) {
+  claim every n: Size {
+    if result.0.holds(n) or result.1.holds(n) { pool.holds(n) }
+  }
+
+  claim every a: Size {
+    every b: Size {
+      if pool.holds(a) and not result.0.holds(a) and pool.holds(b) and not result.1.holds(b) {
+        @has_pair(b, a)
+      }
+    }
+  }
+
   var opponents = copy @by_offer[disputed]
   opponents.retain_all(pool)
   var without_opponents = copy pool
@@ -74,6 +244,20 @@ pub fn Rivals.split(self, pool: OfferSet, disputed: Size) -> (OfferSet, OfferSet
 
   // The second pool is only needed for choices that use some opponent. So along with the disputed
   // offer, it can drop any other that clashes with them all.
-  with_opponents = pool.iter().filter(offer => not @by_offer[offer].has_all(opponents))
-  (without_opponents, OfferSet.of(with_opponents))
+  var with_opponents = copy pool
+  for offer in pool.iter() {
+    invariant every b: Size {
+      if with_opponents.holds(b) { pool.holds(b) }
+    }
+
+    invariant every a: Size {
+      every b: Size {
+        if opponents.holds(a) and pool.holds(b) and not with_opponents.holds(b) { @has_pair(b, a) }
+      }
+    }
+
+    if @by_offer[offer].has_all(opponents) { with_opponents.remove(offer) }
+  }
+
+  (without_opponents, with_opponents)
 }

@@ -92,7 +92,7 @@ pub spec fn is_eligible(voucher: Voucher, line: Line) -> Bool {
 
 pub spec fn can_combine(a: Voucher, b: Voucher) -> Bool { tolerates(a, b) and tolerates(b, a) }
 
-spec fn tolerates(voucher: Voucher, other: Voucher) -> Bool {
+pub spec fn tolerates(voucher: Voucher, other: Voucher) -> Bool {
   not voucher.must_be_alone
     and other.code != voucher.code
     and every code in voucher.excluded_codes { other.code != code }
