@@ -57,3 +57,11 @@ pub spec fn half_sum(numbers: [Addend; lanes_for_lines], first: Int, group: Int)
     + (if group & 32 != 0 { numbers[first + 5] } else { 0 })
     + (if group & 64 != 0 { numbers[first + 6] } else { 0 })
 }
+
+pub proof fn adding_a_line(group: Mask, line: LineIndex) {
+  require not has_line(group, line)
+  claim group + (1 << line) == group | (1 << line)
+  claim every other in 0..max_lines {
+    has_line(group | (1 << line), other) == (has_line(group, other) or other == line)
+  }
+}

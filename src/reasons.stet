@@ -1,5 +1,5 @@
 // Explains why a voucher went unused.
-import ./terms { Spend, Voucher }
+import ./terms { Line, Spend, Voucher, earned, is_eligible }
 
 // The first of these that applies is the one given.
 pub type Reason =
@@ -19,4 +19,27 @@ pub inline fn why_unused(voucher: Voucher, spend: Spend?) -> Reason {
   total = spend else return :no_eligible_lines
   if total < voucher.minimum { return :below_minimum(voucher.minimum - total) }
   if voucher.saving_on(total) == 0 { :saves_nothing } else { :outbid }
+}
+
+// The claims are written in terms of these definitions, which are never compiled.
+
+// The reason is true of the voucher, if it has no rival in use.
+pub spec fn is_reason_alone(lines: [Line], voucher: Voucher, reason: Reason) -> Bool {
+  has_goods = any line in lines { is_eligible(voucher, line) }
+  spend = eligible_spend(lines, voucher)
+  match reason {
+    :no_eligible_lines => not has_goods
+    :below_minimum(shortfall) =>
+      has_goods and shortfall > 0 and spend + shortfall == voucher.minimum
+    :saves_nothing => has_goods and spend >= voucher.minimum and earned(voucher, spend) == 0
+    :excluded_by(_) => false
+    :outbid => earned(voucher, spend) > 0
+  }
+}
+
+// What all of a voucher's eligible lines cost.
+pub spec fn eligible_spend(lines: [Line], voucher: Voucher) -> Int {
+  range_list(0, lines.size).sum(i => {
+    if lines.get(i) is some(line) and is_eligible(voucher, line) { line.price } else { 0 }
+  })
 }

@@ -4,7 +4,7 @@ pub const max_lines = 14
 
 // Ten trillion is the largest power of ten at which a percentage of a full cart can be worked out
 // in 64 bits.
-const max_rupiah = 10_000_000_000_000
+pub const max_rupiah = 10_000_000_000_000
 
 pub type Rupiah = Int where 0 <= it <= max_rupiah
 

@@ -1,0 +1,143 @@
+// Why a cart's masks stand for its lines, in either order.
+part of offers
+
+type Prices = [Addend; lanes_for_lines]
+
+// How many of the first lines are cheaper than this one, or as cheap and before it.
+spec fn rank_among(prices: Prices, count: Int, line: Int) -> Int {
+  require 0 <= count <= max_lines, 0 <= line < max_lines
+  claim 0 <= result <= count - Int(line < count)
+
+  if count == 0 { return 0 }
+  other = count - 1
+  rank_among(prices, other, line) + Int(comes_before(prices, other, line))
+}
+
+spec fn comes_before(prices: Prices, a: LineIndex, b: LineIndex) -> Bool {
+  prices[a] < prices[b] or (prices[a] == prices[b] and a < b)
+}
+
+proof fn ranks_rise(prices: Prices, count: LineCount, a: LineIndex, b: LineIndex) {
+  require comes_before(prices, a, b)
+  claim rank_among(prices, count, a) + Int(a < count) <= rank_among(prices, count, b)
+
+  if count > 0 { ranks_rise(prices, count - 1, a, b) }
+}
+
+proof fn ranks_differ(prices: Prices, count: LineCount, a: LineIndex, b: LineIndex) {
+  require a < b < count
+  claim rank_among(prices, count, a) != rank_among(prices, count, b)
+
+  if comes_before(prices, a, b) {
+    ranks_rise(prices, count, a, b)
+  } else {
+    ranks_rise(prices, count, b, a)
+  }
+}
+
+// The first `done` lines each have their place in the order, and that place's bit.
+spec fn is_ranking(
+  prices: Prices,
+  count: LineCount,
+  order: [LineIndex; lanes_for_lines],
+  bits: [Addend; lanes_for_lines],
+  done: Int,
+) -> Bool {
+  opaque
+
+  every line in 0..max_lines {
+    rank = rank_among(prices, count, line)
+    if line < min(done, count) {
+      order[rank] == line and bits[line] == 1 << rank
+    } else {
+      bits[line] == 0
+    }
+  }
+}
+
+pub spec fn Cart.ranked(self, group: Mask) -> Int { sum_over(@ranks.numbers, group) }
+
+proof fn ranked_has_same_lines(cart: Cart, group: Mask) {
+  decreases group
+  claim 0 <= cart.ranked(group) < 1 << max_lines
+  claim every rank in 0..max_lines {
+    line = cart.cheapest_first[rank]
+    has_line(cart.ranked(group), rank)
+      == (has_line(group, line)
+        and line < cart.line_count
+        and rank_among(cart.prices, cart.line_count, line) == rank)
+  }
+
+  if group == 0 {
+    sum_of_none(cart.ranks.numbers)
+    return
+  }
+
+  line = group.trailing_zeros()
+  rest = group ^ (1 << line)
+  prove has_line(group, line) and rest < group
+  prove every other in 0..max_lines {
+    has_line(rest, other) == (has_line(group, other) and other != line)
+  }
+
+  ranked_has_same_lines(cart, rest)
+  sum_of_part(cart.ranks.numbers, 1 << line, group)
+  sum_of_one(cart.ranks.numbers, line)
+  if line < cart.line_count {
+    rank = rank_among(cart.prices, cart.line_count, line)
+    prove cart.cheapest_first[rank] == line and cart.ranks.numbers[line] == 1 << rank
+    groups.adding_a_line(cart.ranked(rest), rank)
+  }
+}
+
+// A walk over the bits of `by_price(group)` meets each of the group's lines once. `rest` is the
+// lines that it hasn't met.
+pub proof fn walks_by_price(cart: Cart, rest: Mask) {
+  claim 0 <= cart.ranked(rest) < 1 << max_lines
+  claim if cart.ranked(rest) == 0 {
+    rest & cart.all() == 0
+  } else {
+    bits = cart.ranked(rest)
+    line = cart.cheapest_first[bits.trailing_zeros()]
+    has_line(rest, line)
+      and line < cart.line_count
+      and cart.ranked(rest ^ (1 << line)) == bits & (bits - 1)
+  }
+
+  ranked_has_same_lines(cart, rest)
+  bits = cart.ranked(rest)
+  if bits == 0 {
+    prove every line in 0..cart.line_count { not has_line(rest, line) } by {
+      prove cart.cheapest_first[rank_among(cart.prices, cart.line_count, line)] == line
+      prove not has_line(bits, rank_among(cart.prices, cart.line_count, line))
+    }
+  } else {
+    rank = bits.trailing_zeros()
+    line = cart.cheapest_first[rank]
+    prove has_line(bits, rank) and bits & (bits - 1) == bits - (1 << rank)
+    sum_of_part(cart.ranks.numbers, 1 << line, rest)
+    sum_of_one(cart.ranks.numbers, line)
+  }
+}
+
+pub proof fn spend_is_of_lines(cart: Cart, group: Mask) {
+  claim cart.spend(group)
+    == range_list(0, cart.line_count).sum(i => if has_line(group, i) { cart.prices[i] } else { 0 })
+
+  unfold sum_over(cart.prices, group)
+  prove range_list(0, max_lines)
+    == range_list(0, cart.line_count) + range_list(cart.line_count, max_lines)
+}
+
+proof fn spend_of_eligible(cart: Cart, lines: [Line], voucher: Voucher, eligible: Mask) {
+  require cart.is_of(lines)
+  require every i in 0..max_lines {
+    has_line(eligible, i) == (i < lines.size and is_eligible(voucher, lines[i]))
+  }
+
+  claim cart.spend(eligible) == eligible_spend(lines, voucher)
+  claim (eligible != 0) == any line in lines { is_eligible(voucher, line) }
+
+  spend_is_of_lines(cart, eligible)
+  if eligible != 0 { prove has_line(eligible, eligible.trailing_zeros()) }
+}
