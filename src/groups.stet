@@ -65,3 +65,12 @@ pub proof fn adding_a_line(group: Mask, line: LineIndex) {
     has_line(group | (1 << line), other) == (has_line(group, other) or other == line)
   }
 }
+
+// The step of a walk over submasks.
+pub proof fn skips_no_submask(part: Mask, group: Mask) {
+  require part != 0, is_within(part, group)
+  claim 0 <= (part - 1) & group < part and is_within((part - 1) & group, group)
+  claim every lower: Mask {
+    if is_within(lower, group) and lower < part { lower <= (part - 1) & group }
+  }
+}

@@ -20,7 +20,7 @@ pub type Names {
 }
   claim is_table(@entries, @buckets, @shift, @places)
 
-type Shift = Int where 0 <= it < 64
+type Shift = Int where 2 <= it < 64
 
 // The names, in the order of their numbers.
 pub spec fn Names.all(self) -> [Str] {

@@ -118,6 +118,12 @@ pub inline fn OfferSet.has_all(self, other: OfferSet) -> Bool {
   (other.low & ~@low) | (other.high & ~@high) == 0 and (other.is_near() or @far.has_all(other.far))
 }
 
+pub fn OfferSet.is_same_as(self, other: OfferSet) -> Bool {
+  claim result == every n: Size { @holds(n) == other.holds(n) }
+
+  @has_all(other) and other.has_all(self)
+}
+
 pub inline fn OfferSet.has_any(self, other: OfferSet) -> Bool {
   claim result == any n: Size { other.holds(n) and @holds(n) }
 

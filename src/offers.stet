@@ -204,6 +204,7 @@ pub spec fn Offer.points(self, spend: Int) -> Int {
   opaque
 
   claim 0 <= result < @cap * points_per_rupiah
+  claim result <= max(spend, 0) * points_per_rupiah
   claim if spend < max(@minimum, 1) { result == 0 }
   claim if spend >= @enough { result == @cap * points_per_rupiah - 1 }
 

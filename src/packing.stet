@@ -4,6 +4,7 @@ import masks
 import ./bound { Bound }
 import ./lineup { Lineup }
 import ./offers { Cart }
+import ./optimum { Slot, is_division }
 import ./outlook { Outlook }
 import ./shortlist { Option, Shortlist, group_of, option, regret_of, window_size }
 import ./submasks { Mask, all_lines }
@@ -12,6 +13,13 @@ import ./terms { max_lines }
 // groups[i] is what slot i takes. Of the best divisions, it's the one in which the last slot has
 // the lowest mask, then the slot before it, and so on.
 pub data Packing { score: Int, groups: List<Mask> }
+
+// The groups are a division of the cart, on which the slots make the score.
+pub spec fn Packing.is_for(self, cart: Cart, slots: [Slot]) -> Bool {
+  @groups.size == slots.size
+    and is_division(@groups, cart.all())
+    and optimum.total(cart, slots, @groups) == @score
+}
 
 pub fn Packing.beats(self, other: Packing) -> Bool {
   if @score != other.score { @score > other.score } else { has_lower_masks(@groups, other.groups) }

@@ -4,8 +4,10 @@
 // A cart of 14 lines has 3^14, or 4.8 million, pairs of groups that share no line. To get through
 // them quickly, a table is stored in rows of eight groups that differ only in the first three
 // lines. The walk is over the other lines' bits, and each of its steps handles a row as a vector.
-import ./groups { half_sum, is_within, sum_in_full, sum_over }
+import ./groups { half_sum, is_within, skips_no_submask, sum_in_full, sum_over }
 import ./terms { max_lines }
+
+part proofs/submasks
 
 // A group of lines, in which line i is bit i.
 pub type Mask = Int where 0 <= it < 1 << max_lines
@@ -89,47 +91,155 @@ pub inline fn Sums.of_group(self, group: Mask) -> Int {
 const lanes = 8
 type Row = [Int; lanes]
 
-// In every table the empty group scores 0, and no group scores less than a part of it does.
-pub type Table { rows: List<Row>, line_count: LineCount }
+pub type Table { rows: List<Row>, pub readonly line_count: LineCount }
+  claim @rows.size == ((1 << @line_count) - 1) / lanes + 1
+  claim every row in @rows {
+    every score in row { score >= 0 }
+  }
+
+// A group's score.
+pub spec fn Table.at(self, group: Mask) -> Int { entry(@rows, group) }
+
+spec fn entry(rows: [Row], group: Mask) -> Int {
+  if group / lanes < rows.size { rows[group / lanes][group % lanes] } else { 0 }
+}
+
+pub spec fn Table.all(self) -> Mask { (1 << @line_count) - 1 }
+
+// No group scores less than a part of it does, or more than a Score can.
+pub spec fn Table.is_rising(self) -> Bool {
+  every group: Mask {
+    if group <= @all() {
+      @at(group) <= 1 << 56 and every part: Mask {
+        if is_within(part, group) { @at(part) <= @at(group) }
+      }
+    }
+  }
+}
+
+// What a group scores if this part of it goes to `gains`, and the rest stays with this table.
+pub spec fn Table.split(self, gains: Table, group: Mask, part: Mask) -> Int {
+  @at(group ^ part) + gains.at(part)
+}
 
 pub fn all_lines(line_count: LineCount) -> Mask { (1 << line_count) - 1 }
 
 pub fn Table.zeros(line_count: LineCount) -> Table {
+  claim result.line_count == line_count and every group: Mask { result.at(group) == 0 }
+
   Table { rows: List.filled(all_lines(line_count) / lanes + 1, [0; lanes]), line_count }
 }
 
 // Raises each group's score to `score(group)`, if that's higher.
 pub inline fn Table.raise(edit self, score: fn(Mask) -> Score) {
-  // A cart of under three lines still has a whole row, which repeats its groups.
-  cart = all_lines(@line_count)
-  for i in 0..@rows.size {
-    edit row = @rows[i]
+  claim @line_count == old @line_count
+  claim if rises(score) {
+    every group: Mask {
+      if group <= @all() { @at(group) == max((old self).at(group), score(group)) }
+    }
+  }
 
-    // Most rows are below a minimum or beyond a cap, and then their two ends settle the rest.
-    lowest = score(i * lanes)
-    if lowest == score((i * lanes + lanes - 1) & cart) {
-      for lane in 0..lanes { row[lane] = max(row[lane], lowest) }
-    } else {
-      for lane in 0..lanes { row[lane] = max(row[lane], score((i * lanes + lane) & cart)) }
+  for i in 0..@rows.size {
+    invariant @rows.size == (old @rows).size and @line_count == old @line_count
+    invariant every row in @rows {
+      every each in row { each >= 0 }
+    }
+
+    invariant every later in i..@rows.size { @rows[later] == (old @rows)[later] }
+    invariant if rises(score) {
+      every group: Mask {
+        if group < 1 << @line_count and group / lanes < i {
+          entry(@rows, group) == max(entry(old @rows, group), score(group))
+        }
+      }
+    }
+
+    raise_row(edit @rows[i], i * lanes, @line_count, score)
+  }
+}
+
+inline fn raise_row(edit row: Row, first: Mask, line_count: LineCount, score: fn(Mask) -> Score) {
+  require first % lanes == 0
+  claim every lane in 0..lanes { row[lane] >= (old row)[lane] }
+  claim if rises(score) {
+    every lane in 0..lanes {
+      if first + lane < 1 << line_count { row[lane] == max((old row)[lane], score(first + lane)) }
+    }
+  }
+
+  // A cart of under three lines still has a whole row, which repeats its groups.
+  cart = all_lines(line_count)
+  proof row_lies_between_its_ends(line_count, first)
+
+  // Most rows are below a minimum or beyond a cap, and then their two ends settle the rest.
+  lowest = score(first)
+  if lowest == score((first + lanes - 1) & cart) {
+    for lane in 0..lanes { row[lane] = max(row[lane], lowest) }
+  } else {
+    for lane in 0..lanes { row[lane] = max(row[lane], score((first + lane) & cart)) }
+  }
+}
+
+// No group scores less than a part of it does.
+pub spec fn rises(score: fn(Mask) -> Score) -> Bool {
+  every group: Mask {
+    every part: Mask {
+      if is_within(part, group) { score(part) <= score(group) }
     }
   }
 }
 
-pub inline fn Table.get(self, group: Mask) -> Int { @rows[group / lanes][group % lanes] }
+pub inline fn Table.get(self, group: Mask) -> Int {
+  claim result == @at(group)
+
+  @rows[group / lanes][group % lanes]
+}
 
 // Returns a table with each group's best score when some of its lines go to `gains`, and the rest
 // stay with this table.
 pub simd fn Table.combine(self, gains: Table) -> Table {
-  require gains.rows.size == @rows.size
+  require gains.line_count == @line_count
+  proved require @is_rising() and gains.is_rising() and gains.at(0) == 0
+  claim result.line_count == @line_count
+  claim every group: Mask {
+    every part: Mask {
+      if group <= @all() and is_within(part, group) {
+        @split(gains, group, part) <= result.at(group)
+      }
+    }
+  }
+
+  claim every group: Mask {
+    if group <= @all() { is_some_split(self, gains, group, result.at(group)) }
+  }
 
   var best = copy @rows
+  prove every group: Mask {
+    if group <= @all() { @split(gains, group, 0) == entry(best, group) }
+  }
+
   for given in 0..best.size {
-    if has_idle_line(gains.rows, given) { continue }
+    invariant holds_splits(self, gains, best)
+    invariant has_tried(self, gains, best, given, max_mask)
+
+    if has_idle_line(gains.rows, given) {
+      proof idle_row_adds_nothing(self, gains, best, given)
+      continue
+    }
+
     gain_by_kept_lane = spread(gains.rows[given])
     others = (best.size - 1) ^ given
     var kept = others
+    proof no_submask_is_above(self, gains, best, given)
     loop {
+      invariant 0 <= kept <= others and kept & others == kept
+      invariant holds_splits(self, gains, best)
+      invariant has_tried(self, gains, best, given, kept)
+      decreases kept
+
+      spec before = best
       improve(edit best[kept | given], @rows[kept], gain_by_kept_lane)
+      proof step_tries_its_row(self, gains, before, best, given, kept, gain_by_kept_lane)
       if kept == 0 { break }
       kept = (kept - 1) & others
     }
@@ -142,12 +252,19 @@ pub simd fn Table.combine(self, gains: Table) -> Table {
 // then does at least as well, so this one can be skipped. That's most rows for most vouchers, since
 // it covers lines that aren't eligible and lines beyond a cap.
 inline fn has_idle_line(rows: [Row], row: Size) -> Bool {
+  require row < min(rows.size, 1 << max_lines)
+  claim if result {
+    any less in 0..row { less & row == less and rows[less] == rows[row] }
+  }
+
   var untried = row
   while untried != 0 {
+    invariant 0 <= untried <= row and untried & row == untried
     decreases untried
 
     rest = untried & (untried - 1)
     line = untried - rest
+    prove 0 < line <= row and (row - line) & row == row - line
     if rows[row] == rows[row - line] { return true }
     untried = rest
   }
@@ -158,9 +275,28 @@ inline fn has_idle_line(rows: [Row], row: Size) -> Bool {
 // Lays out a row of gains so that result[kept][lane] is the gain from the lines of `lane` that
 // aren't in `kept`. If `lane` doesn't have all of `kept`, it's so low that it's never chosen.
 inline fn spread(gains: Row) -> [[Int; lanes]; lanes] {
+  claim is_spread(result, gains)
+
   var spread_out = [[Int.min_value(); lanes]; lanes]
   for kept in 0..lanes {
+    invariant every k in 0..lanes {
+      every l in 0..lanes {
+        spread_out[k][l] == if k < kept and l & k == k { gains[l ^ k] } else { Int.min_value() }
+      }
+    }
+
     for lane in 0..lanes {
+      invariant every k in 0..lanes {
+        every l in 0..lanes {
+          spread_out[k][l]
+            == if (k < kept or (k == kept and l < lane)) and l & k == k {
+              gains[l ^ k]
+            } else {
+              Int.min_value()
+            }
+        }
+      }
+
       if lane & kept == kept { spread_out[kept][lane] = gains[lane ^ kept] }
     }
   }
@@ -169,9 +305,21 @@ inline fn spread(gains: Row) -> [[Int; lanes]; lanes] {
 }
 
 inline fn improve(edit best: Row, kept_scores: Row, gain_by_kept_lane: [[Int; lanes]; lanes]) {
+  claim every lane in 0..lanes {
+    best[lane] == improved((old best)[lane], kept_scores, gain_by_kept_lane, lanes, lane)
+  }
+
   var scores = best
   for kept in 0..lanes {
+    invariant every l in 0..lanes {
+      scores[l] == improved(best[l], kept_scores, gain_by_kept_lane, kept, l)
+    }
+
     for lane in 0..lanes {
+      invariant every l in 0..lanes {
+        scores[l] == improved(best[l], kept_scores, gain_by_kept_lane, kept + Int(l < lane), l)
+      }
+
       // Score's range keeps this from wrapping, and a test here would take half as long again.
       scores[lane] = max(scores[lane], kept_scores[kept] +% gain_by_kept_lane[kept][lane])
     }
@@ -183,8 +331,23 @@ inline fn improve(edit best: Row, kept_scores: Row, gain_by_kept_lane: [[Int; la
 // Returns the part of `group` that goes to `gains` in the best split that `combine` finds. Of parts
 // that tie, it's the lowest mask, so it has no line that it could do without.
 pub fn Table.best_part(self, gains: Table, group: Mask) -> Mask {
+  proved require @at(0) == 0
+  claim is_within(result, group)
+  claim every part: Mask {
+    if is_within(part, group) { @split(gains, group, part) <= @split(gains, group, result) }
+  }
+
   var best = group, best_score = gains.get(group), part = group
   while part != 0 {
+    invariant is_within(part, group) and is_within(best, group)
+    invariant best_score == @split(gains, group, best)
+    invariant every tried: Mask {
+      if is_within(tried, group) and tried >= part { @split(gains, group, tried) <= best_score }
+    }
+
+    decreases part
+
+    proof skips_no_submask(part, group)
     part = (part - 1) & group
     score = @get(group ^ part) + gains.get(part)
     if score >= best_score { (best, best_score) = (part, score) }

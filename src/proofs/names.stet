@@ -4,7 +4,6 @@ part of names
 // Each name is in one bucket, with no empty one between that and the bucket that it hashes to.
 spec fn is_table(entries: [Entry], buckets: [u32], shift: Shift, places: [Int]) -> Bool {
   buckets.size == 1 << (64 - shift)
-    and shift > 1
     and places.size == entries.size
     and (every held in buckets { held <= entries.size })
     and (every b, entry in entries {

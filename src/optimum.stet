@@ -1,0 +1,216 @@
+// What it means for a division among slots to be the best, for the claims on both ways of finding
+// one. A slot is a list of offers here. None of this is compiled.
+import ./groups { has_line, is_within, sum_of_none, sum_of_part }
+import ./offer_set { OfferSet }
+import ./offers { Cart, Offer, more_lines_score_no_less, no_lines_score_nothing, points_per_rupiah }
+import ./submasks { LineIndex, Mask }
+import ./terms { max_lines }
+
+pub type Slot = List<Offer>
+
+// The most that any one of a slot's offers scores on a group.
+pub spec fn gain(cart: Cart, slot: [Offer], group: Mask) -> Int {
+  opaque
+
+  claim 0 <= result <= points_per_rupiah * cart.spend(group)
+  claim every offer in slot { cart.worth(offer, group) <= result }
+  claim result == 0 or any offer in slot { cart.worth(offer, group) == result }
+
+  offer = slot.last() else return 0
+  proof sum_of_part(cart.prices, group & offer.eligible, group)
+  max(gain(cart, slot[..slot.size - 1], group), cart.worth(offer, group))
+}
+
+// Each slot has a group of these lines, and no line is in two groups.
+pub spec fn is_division(groups: [Mask], lines: Mask) -> Bool {
+  every j, group in groups {
+    is_within(group, lines) and every i in 0..j { groups[i] & group == 0 }
+  }
+}
+
+// What the slots score if each has its own of these groups.
+pub spec fn total(cart: Cart, slots: [Slot], groups: [Mask]) -> Int {
+  opaque
+
+  range_list(0, slots.size).sum(i => gain(cart, slots.get(i) else [], groups.get(i) else 0))
+}
+
+// The most that the slots can score on these lines.
+pub spec fn most(cart: Cart, slots: [Slot], lines: Mask) -> Int {
+  opaque
+
+  decreases (slots.size, 1 << (max_lines + 1))
+
+  if slots.size == 0 {
+    0
+  } else {
+    split(cart, slots, lines, lowest_best(cart, slots, lines, lines))
+  }
+}
+
+// The most that they can score if the last slot has this part of the lines.
+pub spec fn split(cart: Cart, slots: [Slot], lines: Mask, part: Mask) -> Int {
+  require slots.size > 0
+  decreases (slots.size, 0)
+
+  most(cart, slots[..slots.size - 1], lines ^ part) + gain(cart, slots[slots.size - 1], part)
+}
+
+// Of the parts up to `limit`, the lowest that's best for the last slot to have.
+spec fn lowest_best(cart: Cart, slots: [Slot], lines: Mask, limit: Mask) -> Mask {
+  opaque
+
+  require slots.size > 0
+  decreases (slots.size, limit + 1)
+
+  if limit == 0 { return 0 }
+  lower = lowest_best(cart, slots, lines, limit - 1)
+  is_better =
+    is_within(limit, lines) and split(cart, slots, lines, limit) > split(cart, slots, lines, lower)
+  if is_better { limit } else { lower }
+}
+
+proof fn lowest_best_is_best(cart: Cart, slots: [Slot], lines: Mask, limit: Mask) {
+  require slots.size > 0
+
+  spec best = lowest_best(cart, slots, lines, limit)
+  claim is_within(best, lines) and best <= limit
+  claim every part: Mask {
+    if is_within(part, lines) and part <= limit {
+      split(cart, slots, lines, part) + Int(part < best) <= split(cart, slots, lines, best)
+    }
+  }
+
+  unfold lowest_best(cart, slots, lines, limit)
+  if limit > 0 { lowest_best_is_best(cart, slots, lines, limit - 1) }
+}
+
+// The part of the lines that the last slot has in a best division.
+pub spec fn best_part(cart: Cart, slots: [Slot], lines: Mask) -> Mask {
+  opaque
+
+  require slots.size > 0
+  claim is_within(result, lines) and split(cart, slots, lines, result) == most(cart, slots, lines)
+  claim every part: Mask {
+    if is_within(part, lines) {
+      split(cart, slots, lines, part) + Int(part < result) <= most(cart, slots, lines)
+    }
+  }
+
+  proof lowest_best_is_best(cart, slots, lines, lines)
+  proof unfold most(cart, slots, lines)
+
+  lowest_best(cart, slots, lines, lines)
+}
+
+pub proof fn no_split_is_better(cart: Cart, slots: [Slot], lines: Mask, part: Mask) {
+  require slots.size > 0, is_within(part, lines)
+  claim split(cart, slots, lines, part) <= most(cart, slots, lines)
+
+  prove is_within(best_part(cart, slots, lines), lines)
+}
+
+pub proof fn gain_rises(cart: Cart, slot: [Offer], part: Mask, group: Mask) {
+  require is_within(part, group)
+  claim gain(cart, slot, part) <= gain(cart, slot, group)
+
+  prove every offer in slot { cart.worth(offer, part) <= cart.worth(offer, group) } by {
+    more_lines_score_no_less(cart, offer, part, group)
+  }
+}
+
+pub proof fn most_rises(cart: Cart, slots: [Slot], fewer: Mask, lines: Mask) {
+  require is_within(fewer, lines)
+  claim most(cart, slots, fewer) <= most(cart, slots, lines)
+
+  if slots.size > 0 {
+    part = best_part(cart, slots, fewer)
+    most_rises(cart, slots[..slots.size - 1], fewer ^ part, lines ^ part)
+    no_split_is_better(cart, slots, lines, part)
+  }
+}
+
+pub proof fn most_is_within_spend(cart: Cart, slots: [Slot], lines: Mask) {
+  claim 0 <= most(cart, slots, lines) <= points_per_rupiah * cart.spend(lines)
+
+  if slots.size > 0 {
+    part = best_part(cart, slots, lines)
+    most_is_within_spend(cart, slots[..slots.size - 1], lines ^ part)
+    sum_of_part(cart.prices, part, lines)
+  }
+}
+
+pub proof fn total_by_last(cart: Cart, slots: [Slot], groups: [Mask]) {
+  require slots.size > 0, groups.size == slots.size
+
+  spec last = slots.size - 1
+  claim total(cart, slots, groups)
+    == total(cart, slots[..last], groups[..last]) + gain(cart, slots[last], groups[last])
+
+  unfold total(cart, slots, groups)
+  unfold total(cart, slots[..last], groups[..last])
+}
+
+pub proof fn no_division_is_better(cart: Cart, slots: [Slot], groups: [Mask], lines: Mask) {
+  require groups.size == slots.size, is_division(groups, lines)
+  claim total(cart, slots, groups) <= most(cart, slots, lines)
+
+  if slots.size > 0 {
+    last = slots.size - 1
+    prove every i in 0..last { is_within(groups[i], lines ^ groups[last]) }
+    no_division_is_better(cart, slots[..last], groups[..last], lines ^ groups[last])
+    no_split_is_better(cart, slots, lines, groups[last])
+    total_by_last(cart, slots, groups)
+  }
+}
+
+// The offers that a set has.
+pub spec fn members(offers: [Offer], set: OfferSet) -> Slot {
+  opaque
+
+  claim every i, offer in offers {
+    if set.holds(i) { result.has(offer) }
+  }
+
+  claim every member in result {
+    any i, offer in offers { set.holds(i) and offer == member }
+  }
+
+  offer = offers.last() else return []
+  earlier = members(offers[..offers.size - 1], set)
+  if set.holds(offers.size - 1) { earlier + [offer] } else { earlier }
+}
+
+pub spec fn slots_of(offers: [Offer], sets: [OfferSet]) -> [Slot] {
+  opaque
+
+  claim result.size == sets.size and every i, slot in result { slot == members(offers, sets[i]) }
+
+  sets.map(set => members(offers, set))
+}
+
+pub proof fn same_sets_have_same_members(offers: [Offer], a: OfferSet, b: OfferSet) {
+  require every n: Size { a.holds(n) == b.holds(n) }
+  require offers.size <= 1 << 56
+  claim members(offers, a) == members(offers, b)
+
+  if offers.size > 0 { same_sets_have_same_members(offers[..offers.size - 1], a, b) }
+}
+
+pub proof fn total_with(cart: Cart, slots: [Slot], groups: [Mask], slot: Int, group: Mask) {
+  require groups.size == slots.size, 0 <= slot < slots.size
+  claim total(cart, slots, groups.with_item_at(slot, group))
+    == total(cart, slots, groups)
+      - gain(cart, slots[slot], groups[slot])
+      + gain(cart, slots[slot], group)
+
+  changed = groups.with_item_at(slot, group)
+  unfold total(cart, slots, groups)
+  unfold total(cart, slots, changed)
+  sum_differs_at(
+    range_list(0, slots.size),
+    slot,
+    i => gain(cart, slots.get(i) else [], groups.get(i) else 0),
+    i => gain(cart, slots.get(i) else [], changed.get(i) else 0),
+  )
+}
