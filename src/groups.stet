@@ -74,3 +74,15 @@ pub proof fn skips_no_submask(part: Mask, group: Mask) {
     if is_within(lower, group) and lower < part { lower <= (part - 1) & group }
   }
 }
+
+pub proof fn sum_without_line(numbers: [Addend; lanes_for_lines], group: Mask, line: LineIndex) {
+  claim if has_line(group, line) {
+    is_within(group ^ (1 << line), group)
+      and sum_over(numbers, group ^ (1 << line)) == sum_over(numbers, group) - numbers[line]
+  }
+
+  if has_line(group, line) {
+    sum_of_part(numbers, 1 << line, group)
+    sum_of_one(numbers, line)
+  }
+}

@@ -214,3 +214,51 @@ pub proof fn total_with(cart: Cart, slots: [Slot], groups: [Mask], slot: Int, gr
     i => gain(cart, slots.get(i) else [], changed.get(i) else 0),
   )
 }
+
+// The first offer does at least as well as the second on every group.
+pub spec fn outdoes(a: Offer, b: Offer) -> Bool {
+  is_within(b.eligible, a.eligible)
+    and a.minimum <= b.minimum
+    and a.cap >= b.cap
+    and (a.rate >= b.rate or b.minimum * a.rate >= b.cap * offers.whole_rate)
+}
+
+// Each of the other slot's offers is outdone by one of this slot's.
+pub spec fn is_as_good(slot: [Offer], other: [Offer]) -> Bool {
+  every b in other {
+    any a in slot { outdoes(a, b) }
+  }
+}
+
+proof fn outdoing_scores_no_less(cart: Cart, a: Offer, b: Offer, group: Mask) {
+  require outdoes(a, b)
+  claim cart.worth(a, group) >= cart.worth(b, group)
+
+  (less, more) = (group & b.eligible, group & a.eligible)
+  sum_of_part(cart.prices, less, more)
+  prove a.saves(cart.spend(less)) >= b.saves(cart.spend(less))
+  offers.more_spend_scores_no_less(a, cart.spend(less), cart.spend(more))
+}
+
+pub proof fn as_good_gains_no_less(cart: Cart, slot: [Offer], other: [Offer], group: Mask) {
+  require is_as_good(slot, other)
+  claim gain(cart, slot, group) >= gain(cart, other, group)
+
+  prove every b in other { cart.worth(b, group) <= gain(cart, slot, group) } by {
+    if slot.first_where(a => outdoes(a, b)) is some(a) {
+      outdoing_scores_no_less(cart, a, b, group)
+    }
+  }
+}
+
+pub proof fn as_good_scores_no_less(cart: Cart, slots: [Slot], others: [Slot], lines: Mask) {
+  require slots.size == others.size, every i, slot in slots { is_as_good(slot, others[i]) }
+  claim most(cart, slots, lines) >= most(cart, others, lines)
+
+  if slots.size > 0 {
+    (last, part) = (slots.size - 1, best_part(cart, others, lines))
+    as_good_scores_no_less(cart, slots[..last], others[..last], lines ^ part)
+    as_good_gains_no_less(cart, slots[last], others[last], part)
+    no_split_is_better(cart, slots, lines, part)
+  }
+}
