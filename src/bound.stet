@@ -1,10 +1,12 @@
 // An upper bound on what a lineup can score. The auction's tolls are only estimates, so each slot's
 // best surplus is worked out again here in whole numbers, which makes the bound certain.
 import ./auction { Auction }
+import ./groups { is_within, sum_of_part }
 import ./lineup { Lineup }
-import ./offers { Cart }
-import ./submasks { all_lines }
-import ./tolls { Tangent, Tolls }
+import ./offers { Cart, Offer }
+import ./optimum { Slot, gain, most }
+import ./submasks { Mask, all_lines }
+import ./tolls { Tangent, Tolls, is_lean, lean_groups_are_best, tangent_bounds }
 
 pub data Bound {
   tolls: Tolls,
@@ -14,6 +16,28 @@ pub data Bound {
   surpluses: List<Int>,
   // All the tolls and all the surpluses.
   score: Int,
+}
+
+// What the comments on the fields say is true of this lineup.
+pub spec fn Bound.is_for(self, cart: Cart, lineup: Lineup) -> Bool {
+  @tangents.size == lineup.contenders.size
+    and (every i, contender in lineup.contenders {
+      @tangents[i].is_for(@tolls, cart, contender.offer)
+    })
+    and are_surpluses(@surpluses, @tolls, cart, lineup.slots())
+    and @score == @tolls.on(cart.all()) + @surpluses.sum()
+}
+
+pub spec fn are_surpluses(surpluses: [Int], tolls: Tolls, cart: Cart, slots: [Slot]) -> Bool {
+  surpluses.size == slots.size and every i, surplus in surpluses {
+    surplus >= 0 and every offer in slots[i] { never_exceeds(tolls, cart, offer, surplus) }
+  }
+}
+
+pub spec fn never_exceeds(tolls: Tolls, cart: Cart, offer: Offer, surplus: Int) -> Bool {
+  every group: Mask {
+    if is_within(group, cart.all()) { tolls.surplus(cart, offer, group) <= surplus }
+  }
 }
 
 // A gap that's wide enough to cover what rounding has added to the bound.
@@ -27,12 +51,18 @@ const near_enough = 256
 
 // It stops improving the bound once that's no higher than `to_beat`.
 pub fn Bound.new(cart: Cart, lineup: Lineup, to_beat: Int) -> Bound {
+  claim result.is_for(cart, lineup)
+
+  // No division scores more than the bound, whatever the auction does.
+  claim lineup.best(cart) <= result.score
+
   var auction = Auction.new(cart, lineup), auctions = 0
   loop {
     auction.run()
     auctions += 1
     (bound, missed) = audit(cart, lineup, edit auction)
     if bound.score <= to_beat or missed <= bound.score / 1_024 or auctions == max_auctions {
+      proof tolls_bound_any_division(bound.tolls, cart, lineup.slots(), bound.surpluses, cart.all())
       return bound
     }
   }
@@ -41,6 +71,8 @@ pub fn Bound.new(cart: Cart, lineup: Lineup, to_beat: Int) -> Bound {
 // Returns the bound at the auction's tolls, and how much surplus its bids missed. It's told of the
 // groups that have that surplus.
 fn audit(cart: Cart, lineup: Lineup, edit auction: Auction) -> (Bound, Int) {
+  claim result.0.is_for(cart, lineup)
+
   tolls = auction.current_tolls()
   tangents = lineup.contenders.map(contender => tolls.tangent(cart, contender.offer))
   var surpluses = List.filled_by(lineup.slot_count(), slot => {
@@ -50,21 +82,70 @@ fn audit(cart: Cart, lineup: Lineup, edit auction: Auction) -> (Bound, Int) {
 
   known = surpluses.sum()
   for i, contender in lineup.contenders {
-    var best = surpluses[contender.slot]
-    passed = if tangents[i].ceiling < best + near_enough {
-      tangents[i].ceiling
-    } else {
-      tolls.walk(cart, contender.offer, tangents[i], best + near_enough, (group, surplus) => {
-        auction.suggest(i, group, surplus + tolls.of_group(group))
-        best = surplus
-        surplus + near_enough
-      })
+    invariant surpluses.size == lineup.slots().size and every surplus in surpluses { surplus >= 0 }
+    invariant every done in lineup.contenders[..i] {
+      never_exceeds(tolls, cart, done.offer, surpluses[done.slot])
     }
 
-    surpluses[contender.slot] = max(best, passed)
+    offer = contender.offer
+    var best = surpluses[contender.slot]
+    if tangents[i].ceiling < best + near_enough {
+      best = max(best, tangents[i].ceiling)
+      prove every group: Mask {
+        if is_lean(cart, offer, group) { tolls.surplus(cart, offer, group) <= best }
+      } by {
+        tangent_bounds(tangents[i], tolls, cart, offer, group)
+      }
+    } else {
+      var walk = tolls.walk(cart, offer, tangents[i])
+      spec terms = walk.terms
+      loop {
+        invariant walk.terms == terms and best >= surpluses[contender.slot]
+        invariant every group: Mask {
+          if is_lean(cart, offer, group) {
+            walk.accounts_for(group) or tolls.surplus(cart, offer, group) <= best
+          }
+        }
+
+        (group, surplus) = walk.next(best + near_enough) else break
+        auction.suggest(i, group, surplus + tolls.of_group(group))
+        best = surplus
+      }
+
+      best = max(best, walk.passed)
+    }
+
+    prove every group: Mask {
+      if is_within(group, cart.all()) { tolls.surplus(cart, offer, group) <= best }
+    } by {
+      lean_groups_are_best(tolls, cart, offer, best, group)
+    }
+
+    surpluses[contender.slot] = best
   }
 
   total = surpluses.sum()
   score = tolls.of_group(all_lines(cart.line_count)) + total
   (Bound { tolls, tangents, surpluses, score }, total - known)
+}
+
+// A division uses each line at most once, so it can't score more than the lines' tolls and the
+// slots' surpluses.
+proof fn tolls_bound_any_division(
+  tolls: Tolls,
+  cart: Cart,
+  slots: [Slot],
+  surpluses: [Int],
+  lines: Mask,
+) {
+  require are_surpluses(surpluses, tolls, cart, slots), is_within(lines, cart.all())
+  claim most(cart, slots, lines) <= tolls.on(lines) + surpluses.sum()
+
+  if slots.size > 0 {
+    (last, part) = (slots.size - 1, optimum.best_part(cart, slots, lines))
+    tolls_bound_any_division(tolls, cart, slots[..last], surpluses[..last], lines ^ part)
+    sum_of_part(tolls.by_line, part, lines)
+    prove is_within(part, cart.all())
+    prove gain(cart, slots[last], part) <= tolls.on(part) + surpluses[last]
+  }
 }

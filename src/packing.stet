@@ -55,6 +55,8 @@ pub fn best_packing(
   to_beat: Int,
   edit patience: Patience,
 ) -> Verdict {
+  proved require bound.is_for(cart, lineup)
+
   widest_gap = bound.score - to_beat - 1
   if widest_gap < 0 { return :nothing_better }
 

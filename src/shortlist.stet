@@ -48,6 +48,8 @@ pub fn Shortlist.within(
   lineup: Lineup,
   bound: Bound,
 ) -> Shortlist? {
+  proved require bound.is_for(cart, lineup)
+
   if gap > max_gap { return none }
   last = widest_slot(gap, cart, lineup, bound)
   var options = List<Option>(), levels = List<Level>(), fixed_regret = 0
@@ -59,16 +61,11 @@ pub fn Shortlist.within(
     floor = best - gap
     for i in lineup.first_member(slot)..lineup.first_member(slot + 1) {
       if bound.tangents[i].ceiling < floor { continue }
-      _ = bound.tolls.walk(
-        cart,
-        lineup.contenders[i].offer,
-        bound.tangents[i],
-        floor,
-        (group, surplus) => {
-          options.push(option(group, best - surplus))
-          if options.size > room { Int.max_value() } else { floor }
-        },
-      )
+      var walk = bound.tolls.walk(cart, lineup.contenders[i].offer, bound.tangents[i])
+      while walk.next(floor) is some((group, surplus)) {
+        options.push(option(group, best - surplus))
+        if options.size > room { break }
+      }
 
       if options.size > room { return none }
     }

@@ -37,19 +37,19 @@ fn expect_complete_walks(edit rng: random.Rng, lines: [Line], vouchers: [Voucher
     tangent = tolls.tangent(cart, offer)
     floor = tangent.ceiling - rng.below(offer.cap * points_per_rupiah)
     var visited = List<Mask>()
-    passed = tolls.walk(cart, offer, tangent, floor, (group, surplus) => {
+    var walk = tolls.walk(cart, offer, tangent)
+    while walk.next(floor) is some((group, surplus)) {
       expect floor <= surplus and surplus == cart.score(offer, group) - tolls.of_group(group)
       expect group & offer.eligible == group and not visited.has(group)
       visited.push(group)
-      floor
-    })
+    }
 
-    expect passed < floor
+    expect walk.passed < floor
     for group in 1..1 << lines.size {
       if not has_no_spare_line(cart, offer, group) { continue }
       surplus = cart.score(offer, group) - tolls.of_group(group)
       expect surplus <= tangent.ceiling and tolls.of_group(group) >= tangent.least_toll(offer)
-      expect visited.has(group) or surplus <= passed
+      expect visited.has(group) or surplus <= walk.passed
     }
   }
 }
