@@ -247,3 +247,11 @@ pub proof fn no_lines_score_nothing(cart: Cart, offer: Offer) {
 
   sum_of_none(cart.prices)
 }
+
+pub proof fn only_eligible_lines_score(cart: Cart, offer: Offer, group: Mask) {
+  claim is_within(group & offer.eligible, group)
+    and is_within(group & offer.eligible, offer.eligible)
+  claim cart.worth(offer, group & offer.eligible) == cart.worth(offer, group)
+
+  prove (group & offer.eligible) & offer.eligible == group & offer.eligible
+}

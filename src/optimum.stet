@@ -262,3 +262,45 @@ pub proof fn as_good_scores_no_less(cart: Cart, slots: [Slot], others: [Slot], l
     no_split_is_better(cart, slots, lines, part)
   }
 }
+
+// A best division of the lines, in which no slot has a line that it could do without.
+pub spec fn ideal(cart: Cart, slots: [Slot], lines: Mask) -> [Mask] {
+  opaque
+
+  claim result.size == slots.size
+
+  if slots.size == 0 { return [] }
+  part = best_part(cart, slots, lines)
+  ideal(cart, slots[..slots.size - 1], lines ^ part) + [part]
+}
+
+pub spec fn needs_every_line(cart: Cart, slot: [Offer], group: Mask) -> Bool {
+  opaque
+
+  every part: Mask {
+    if is_within(part, group) and part != group { gain(cart, slot, part) < gain(cart, slot, group) }
+  }
+}
+
+pub proof fn ideal_is_best(cart: Cart, slots: [Slot], lines: Mask) {
+  spec groups = ideal(cart, slots, lines)
+  claim is_division(groups, lines) and total(cart, slots, groups) == most(cart, slots, lines)
+  claim every i, group in groups { needs_every_line(cart, slots[i], group) }
+
+  if slots.size == 0 { return }
+  (last, best) = (slots.size - 1, best_part(cart, slots, lines))
+  others = ideal(cart, slots[..last], lines ^ best)
+  prove groups == others + [best] and groups[..last] == others
+  ideal_is_best(cart, slots[..last], lines ^ best)
+  total_by_last(cart, slots, groups)
+  prove every group in others { is_within(group, lines) and group & best == 0 }
+  prove every part: Mask {
+    if is_within(part, best) and part != best {
+      gain(cart, slots[last], part) < gain(cart, slots[last], best)
+    }
+  } by {
+    prove part < best and is_within(part, lines)
+    most_rises(cart, slots[..last], lines ^ best, lines ^ part)
+    prove split(cart, slots, lines, part) < most(cart, slots, lines)
+  }
+}
