@@ -191,7 +191,7 @@ simd fn Packer.search(edit self, allowance: Int, challenge: Challenge?) -> Int? 
     if not @has_outlook
         and @patience.steps_left <= steps_when_long
         and @frames.size <= outlook.max_depth {
-      @outlook.prepare(@shortlist, @unsettled, most, @lineup, @bound)
+      @outlook.prepare(@shortlist, @unsettled, most, @cart, @lineup, @bound)
       @has_outlook = true
     }
 
@@ -266,7 +266,11 @@ inline fn Packer.advance(edit self, depth: Size, most: Int) -> (Mask, Int)? {
       purse = @bound.tolls.of_group(left)
       regret = frame.regret + regret_of(candidate) + @bound.tolls.of_group(rest) - purse
       if @has_outlook {
-        if regret + @outlook.forecast(depth + 1, purse) > most { continue }
+        if regret + @outlook.forecast(depth + 1, purse, @shortlist.trail, proof_only(@bound.tolls))
+            > most {
+          continue
+        }
+
         if not @outlook.is_news(depth + 1, left, regret) { continue }
       } else if regret > most {
         continue

@@ -485,3 +485,40 @@ proof fn last_slot_is_kept(
     }
   }
 }
+
+// What the trail's option at one depth is like.
+pub proof fn Shortlist.step_facts(self, cart: Cart, lineup: Lineup, bound: Bound, depth: Int) {
+  require @has_trail(cart, lineup, bound), 0 <= depth < @levels.size
+
+  spec (trail, tolls) = (@trail, bound.tolls)
+
+  decreases depth
+
+  claim @has_step(tolls, depth)
+    and depth < trail.picks.size
+    and depth + 1 < min(trail.needs.size, trail.dues.size)
+  claim @levels[depth].start
+    <= trail.picks[depth]
+    < @levels[depth].end
+    <= min(@options.size, @groups.size)
+  claim {
+    (group, regret) =
+      (group_of(@options[trail.picks[depth]]), regret_of(@options[trail.picks[depth]]))
+    is_within(trail.needs[depth], cart.all())
+      and is_within(group, cart.all())
+      and 0 <= regret <= trail.regret - @fixed_regret
+      and regret <= trail.regret
+      and tolls.on(trail.needs[depth]) == tolls.on(group) + tolls.on(trail.needs[depth + 1])
+      and trail.dues[depth] == regret - tolls.on(group) + trail.dues[depth + 1]
+  }
+
+  unfold @has_trail(cart, lineup, bound)
+  unfold @has_step(tolls, depth)
+  if depth > 0 {
+    @step_facts(cart, lineup, bound, depth - 1)
+    unfold @has_step(tolls, depth - 1)
+    prove is_within(trail.needs[depth], trail.needs[depth - 1])
+  }
+
+  sum_of_union(tolls.by_line, group_of(@options[trail.picks[depth]]), trail.needs[depth + 1])
+}
