@@ -2,13 +2,19 @@
 // slot after another. The shortlist starts very short, and is widened until it holds a division.
 import masks
 import ./bound { Bound }
+import ./groups { is_within, sum_of_part }
 import ./lineup { Lineup }
 import ./offers { Cart }
 import ./optimum { Slot, is_division }
-import ./outlook { Outlook }
-import ./shortlist { Option, Shortlist, group_of, option, regret_of, window_size }
+import ./outlook { Outlook, can_follow }
+import ./shortlist {
+  Level, Option, Shortlist, Trail, group_of, max_gap, option, regret_of, window_size,
+}
 import ./submasks { Mask, all_lines }
 import ./terms { max_lines }
+import ./tolls { Tolls }
+
+part proofs/packing
 
 // groups[i] is what slot i takes. Of the best divisions, it's the one in which the last slot has
 // the lowest mask, then the slot before it, and so on.
@@ -35,6 +41,15 @@ fn has_lower_masks(groups: [Mask], others: [Mask]) -> Bool {
 
 pub type Verdict = found(Packing) | nothing_better | gave_up
 
+// No division scores more than the verdict allows, given that only a score above `to_beat` counts.
+pub spec fn is_upper_limit(verdict: Verdict, best: Int, to_beat: Int) -> Bool {
+  match verdict {
+    :found(packing) => packing.score >= best and packing.score > to_beat
+    :nothing_better => best <= to_beat
+    :gave_up => true
+  }
+}
+
 // A step is a try of one option that fits, or a look at a window of them.
 pub data Patience {
   steps_left: Int,
@@ -55,7 +70,8 @@ pub fn best_packing(
   to_beat: Int,
   edit patience: Patience,
 ) -> Verdict {
-  proved require bound.is_for(cart, lineup)
+  proved require bound.is_for(cart, lineup), lineup.best(cart) <= bound.score
+  claim is_upper_limit(result, lineup.best(cart), to_beat)
 
   widest_gap = bound.score - to_beat - 1
   if widest_gap < 0 { return :nothing_better }
@@ -63,6 +79,8 @@ pub fn best_packing(
   // About half of all lineups meet their bound, but for rounding.
   var gap = min(bound.rounding(), widest_gap)
   loop {
+    invariant gap <= widest_gap
+
     room = patience.steps_left / steps_per_option
     shortlist = Shortlist.within(gap, room, cart, lineup, bound) else {
       patience.steps_left = -1
@@ -72,9 +90,13 @@ pub fn best_packing(
     patience.steps_left -= shortlist.options.size * steps_per_option
     var packer = Packer.new(cart, lineup, bound, shortlist, patience)
     regret = packer.search(gap, none)
-    if regret is some(least) and packer.ties_left == 0 { packer.break_ties(least) }
+    was_cut_short = packer.patience.steps_left < 0
+    if regret is some(least) and packer.ties_left == 0 and not was_cut_short {
+      packer.break_ties(least)
+    }
+
     patience = packer.patience
-    if patience.steps_left < 0 { return :gave_up }
+    if was_cut_short or patience.steps_left < 0 { return :gave_up }
     if regret is some(least) {
       return :found(Packing { score: bound.score - least, groups: take packer.best })
     }
@@ -180,14 +202,42 @@ inline fn Packer.regret_on(self, slot: Size, group: Mask) -> Int {
 // Looks for a division whose regret is at most `allowance`, puts it in `best` and returns its
 // regret. With a challenge it stops at the first, and without one it finds the least.
 simd fn Packer.search(edit self, allowance: Int, challenge: Challenge?) -> Int? {
+  spec trail = old @shortlist.trail
+  spec tolls = old @bound.tolls
+  spec is_on_trail = challenge is none and (old self).can_find_best(allowance)
+  claim if result is some(regret) { regret <= allowance }
+
+  // Unless it runs out of steps, it does as well as the best division that's on the shortlist.
+  claim if is_on_trail and @patience.steps_left >= 0 { is_as_low(result, trail.regret) }
+
+  proof if is_on_trail { trail_starts(@shortlist, @cart, @lineup, @bound) }
   if @shortlist.fixed_regret > allowance { return none }
   wanted = @lay_out_frames(allowance, challenge)
-  var most = allowance, found: Int? = none, depth = 0, left = @unsettled & wanted
+  var most = allowance, found: Int? = none, depth: Size = 0, left = @unsettled & wanted
   var regret = @shortlist.fixed_regret + @bound.tolls.of_group(@unsettled ^ left)
+  proof if is_on_trail {
+    starts_on_track(@shortlist, @cart, @lineup, @bound, wanted, left, regret)
+  }
+
   if regret > most { return none }
   @has_outlook = false
   steps_when_long = @patience.steps_left - @patience.long_search
+
+  // The deepest that the search has been on track.
+  spec var reached: Size = 0
   loop {
+    invariant is_allowance(most, found, allowance) and regret <= most
+    invariant if is_on_trail and not is_as_low(found, trail.regret) {
+      @is_ready(reached)
+        and reached <= depth <= @frames.size
+        and if reached == depth {
+          is_on_track(trail, tolls, depth, left, regret)
+        } else {
+          is_pending(@frames[reached], trail, tolls, reached)
+        }
+    }
+
+    spec is_seeking = is_on_trail and not is_as_low(found, trail.regret)
     if not @has_outlook
         and @patience.steps_left <= steps_when_long
         and @frames.size <= outlook.max_depth {
@@ -195,10 +245,9 @@ simd fn Packer.search(edit self, allowance: Int, challenge: Challenge?) -> Int? 
       @has_outlook = true
     }
 
+    prove if is_seeking { @is_ready(reached) }
     if depth < @frames.size {
-      edit frame = @frames[depth]
-      (frame.window, frame.left, frame.regret) = (frame.start, left, regret)
-      frame.fits = frame.fitting(@shortlist.groups)
+      @enter(depth, left, regret, proof_only(allowance))
       depth += 1
     } else if @finish(left, regret, most, challenge) is some(total) {
       if challenge is not none {
@@ -214,9 +263,16 @@ simd fn Packer.search(edit self, allowance: Int, challenge: Challenge?) -> Int? 
 
     // Moves on to the next option that fits, at the deepest level that has one.
     loop {
+      invariant if is_on_trail and not is_as_low(found, trail.regret) {
+        @is_ready(reached)
+          and reached < depth <= @frames.size
+          and is_pending(@frames[reached], trail, tolls, reached)
+      }
+
       if depth == 0 or @patience.steps_left < 0 { return found }
       if @advance(depth - 1, most) is some(state) {
         (left, regret) = state
+        spec reached = if is_on_track(trail, tolls, depth, left, regret) { depth } else { reached }
         break
       }
 
@@ -227,11 +283,26 @@ simd fn Packer.search(edit self, allowance: Int, challenge: Challenge?) -> Int? 
 
 // Returns the lines that anything could use.
 fn Packer.lay_out_frames(edit self, allowance: Int, challenge: Challenge?) -> Mask {
+  spec trail = old @shortlist.trail
+  spec is_on_trail = challenge is none and (old self).can_find_best(allowance)
+  claim @frames.size == @shortlist.levels.size
+  claim if is_on_trail {
+    are_laid_out(@frames, @shortlist.levels, trail, 0)
+      and is_within(trail.needs.get(0) else 0, result)
+  }
+
   var wanted: Mask = @shortlist.last?.eligible else 0
   @frames.clear()
   @frames.grow_to(@shortlist.levels.size, Frame { start: 0, end: 0, limit: 0, wanted_later: 0 })
   too_much = option(0, allowance - @shortlist.fixed_regret + 1)
+  proof if is_on_trail { trail_starts(@shortlist, @cart, @lineup, @bound) }
   for depth, level in reverse @shortlist.levels {
+    invariant @frames.size == @shortlist.levels.size
+    invariant if is_on_trail {
+      are_laid_out(@frames, @shortlist.levels, trail, depth)
+        and is_within(trail.needs.get(depth) else 0, wanted)
+    }
+
     limit = if challenge is some(asked) and asked.slot == level.slot {
       u16(asked.group)
     } else {
@@ -239,34 +310,118 @@ fn Packer.lay_out_frames(edit self, allowance: Int, challenge: Challenge?) -> Ma
     }
 
     @frames[depth] = Frame { start: level.start, end: level.end, limit, wanted_later: wanted }
-    for candidate in @shortlist.options[level.start..level.end] {
+    spec pick = trail.picks.get(depth) else 0
+    spec later = trail.needs.get(depth + 1) else 0
+    spec needed = group_of(@shortlist.options.get(pick) else 0)
+    proof if is_on_trail {
+      option_is_in_reach(@shortlist, @cart, @lineup, @bound, depth, too_much)
+    }
+
+    for k, candidate in @shortlist.options[level.start..level.end] {
+      invariant if is_on_trail {
+        is_within(later, wanted) and (level.start + k <= pick or is_within(needed, wanted))
+      }
+
       if candidate >= too_much { break }
       group = group_of(candidate)
       wanted |= if (group & ~@unsettled == 0) & (group < limit) { group } else { 0 }
     }
+
+    prove if is_on_trail { is_within(needed | later, wanted) }
   }
 
   wanted
 }
 
+// Starts on a level's options.
+inline fn Packer.enter(edit self, depth: Size, left: Mask, regret: Int, allowance: ProofOnly<Int>) {
+  spec trail = old @shortlist.trail
+  claim are_alike_but_for(@frames, old @frames, depth)
+  claim if (old self).can_find_best(allowance)
+      and are_laid_out(old @frames, @shortlist.levels, trail, 0)
+      and is_on_track(trail, @bound.tolls, depth, left, regret) {
+    is_pending(@frames[depth], trail, @bound.tolls, depth)
+  }
+
+  proof if @can_find_best(allowance)
+      and depth < @shortlist.levels.size
+      and is_on_track(trail, @bound.tolls, depth, left, regret) {
+    option_fits(@shortlist, @cart, @lineup, @bound, depth, left, regret)
+  }
+
+  edit frame = @frames[depth]
+  (frame.window, frame.left, frame.regret) = (frame.start, left, regret)
+  frame.fits = frame.fitting(@shortlist.groups)
+}
+
 // Takes a level's next option that could keep the regret within `most`. Returns the lines that are
 // then left, and the regret so far.
 inline fn Packer.advance(edit self, depth: Size, most: Int) -> (Mask, Int)? {
+  spec trail = old @shortlist.trail
+  spec tolls = old @bound.tolls
+  spec is_due = (old self).can_find_best(most)
+    and (old self).is_ready(depth)
+    and depth < (old @frames).size
+    and is_pending((old @frames)[depth], trail, tolls, depth)
+  claim are_alike_but_for(@frames, old @frames, depth)
+  claim @outlook.is_right_about(trail, tolls) == (old @outlook).is_right_about(trail, tolls)
+
+  claim if result is some((_, regret)) { regret <= most }
+
+  // The trail's option is never passed over.
+  claim if is_due {
+    result is some((left, regret))
+      and (is_on_track(trail, tolls, depth + 1, left, regret)
+        or is_pending(@frames[depth], trail, tolls, depth))
+  }
+
+  claim every other in 1..=outlook.max_depth {
+    if most <= max_gap
+        and depth < outlook.max_depth
+        and is_unvisited(old @outlook, trail, tolls, other) {
+      is_unvisited(@outlook, trail, tolls, other)
+        or (other == depth + 1
+          and result is some((left, regret))
+          and is_on_track(trail, tolls, other, left, regret))
+    }
+  }
+
   edit frame = @frames[depth]
+  spec start = frame
+  spec pick = trail.picks.get(depth) else 0
+  proof if is_due {
+    option_fits(@shortlist, @cart, @lineup, @bound, depth, start.left, start.regret)
+    option_stays_on_track(@shortlist, @cart, @lineup, @bound, depth, start)
+  }
+
   too_much = option(0, most - frame.regret + 1)
   var fits = frame.fits
   loop {
+    invariant @outlook == old @outlook and frame == Frame { ..start, window: frame.window }
+    invariant if is_due { is_untried(frame.start, frame.window, fits, pick) }
+
     while fits != 0 {
-      candidate = @shortlist.options[frame.window + fits.trailing_zeros()]
+      invariant @outlook == old @outlook
+      invariant if is_due { is_untried(frame.start, frame.window, fits, pick) }
+
+      at = frame.window + fits.trailing_zeros()
+      candidate = @shortlist.options[at]
+      proof tries_in_order(fits, pick - frame.window)
+      prove if is_due { frame.start <= at <= pick and candidate < too_much }
       if candidate >= too_much { return none }
       fits &= fits - 1
+      prove if is_due and at != pick { is_untried(frame.start, frame.window, fits, pick) }
       @patience.steps_left -= 1
       rest = frame.left ^ group_of(candidate)
       left = rest & frame.wanted_later
       purse = @bound.tolls.of_group(left)
       regret = frame.regret + regret_of(candidate) + @bound.tolls.of_group(rest) - purse
+      prove if is_due and at == pick {
+        is_on_track(trail, tolls, depth + 1, left, regret) and regret <= most
+      }
+
       if @has_outlook {
-        if regret + @outlook.forecast(depth + 1, purse, @shortlist.trail, proof_only(@bound.tolls))
+        if regret + @outlook.forecast(depth + 1, purse, @shortlist.trail, proof_only(tolls))
             > most {
           continue
         }
@@ -289,9 +444,20 @@ inline fn Packer.advance(edit self, depth: Size, most: Int) -> (Mask, Int)? {
 
 // Returns a bit for each option in the window that only needs lines that are left.
 inline fn Frame.fitting(self, groups: [u16]) -> u32 {
+  claim every k in 0..window_size {
+    has_bit32(result, k) == (@window + k < @end and fits_in(groups[@window + k], @left, @limit))
+  }
+
   (window, taken) = (groups[@window..][..window_size], ~u16(@left))
   fits = masks.bitmask_x32(k => (window[k] & taken == 0) & (window[k] < @limit))
-  fits & u32.wrap((1 << (@end - @window).clamp(0, window_size)) - 1)
+  fits & first_bits((@end - @window).clamp(0, window_size))
+}
+
+inline fn first_bits(count: Int) -> u32 {
+  require 0 <= count <= window_size
+  claim every k in 0..window_size { has_bit32(result, k) == (k < count) }
+
+  u32.wrap((1 << count) - 1)
 }
 
 // Gives what's left to the last slot. If the division is good enough, it's put in `trial`, and its
@@ -303,10 +469,30 @@ inline fn Packer.finish(
   most: Int,
   challenge: Challenge?,
 ) -> Int? {
+  spec trail = old @shortlist.trail
+  spec tolls = old @bound.tolls
+  spec is_due = challenge is none
+    and (old self).can_find_best(most)
+    and is_on_track(trail, tolls, (old @shortlist).levels.size, left, regret)
+  claim if result is some(total) and regret <= most { total <= most }
+  claim if is_due { is_as_low(result, trail.regret) }
+  claim @outlook.is_right_about(trail, tolls) == (old @outlook).is_right_about(trail, tolls)
+  claim every other in 1..=outlook.max_depth {
+    if is_unvisited(old @outlook, trail, tolls, other) {
+      is_unvisited(@outlook, trail, tolls, other)
+    }
+  }
+
   var total = regret
+  proof if is_due { trail_ends(@shortlist, @cart, @lineup, @bound, left) }
   if @shortlist.last is some(last) {
     var score = 0
-    for offer in last.offers { score = max(score, @cart.score(offer, left)) }
+    for k, offer in last.offers {
+      invariant score >= 0 and every done in last.offers[..k] { @cart.worth(done, left) <= score }
+
+      score = max(score, @cart.score(offer, left))
+    }
+
     total += @bound.surpluses[last.slot] + @bound.tolls.of_group(left) - score
     if total > most { return none }
     group = @lineup.lowest_part(@cart, last.slot, left)
@@ -315,6 +501,13 @@ inline fn Packer.finish(
   }
 
   for depth, frame in @frames {
+    invariant @outlook.is_right_about(trail, tolls) == (old @outlook).is_right_about(trail, tolls)
+    invariant every other in 1..=outlook.max_depth {
+      if is_unvisited(old @outlook, trail, tolls, other) {
+        is_unvisited(@outlook, trail, tolls, other)
+      }
+    }
+
     @trial[@shortlist.levels[depth].slot] = frame.group
 
     // Another way to the same place would lead to a tie, which mustn't be missed.
