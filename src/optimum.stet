@@ -304,3 +304,18 @@ pub proof fn ideal_is_best(cart: Cart, slots: [Slot], lines: Mask) {
     prove split(cart, slots, lines, part) < most(cart, slots, lines)
   }
 }
+
+// Other slots score at least as much, if each does on its group of a best division.
+pub proof fn matching_the_ideal(cart: Cart, slots: [Slot], others: [Slot], lines: Mask) {
+  spec groups = ideal(cart, slots, lines)
+
+  require others.size == slots.size
+  require every i, group in groups { gain(cart, slots[i], group) <= gain(cart, others[i], group) }
+
+  claim most(cart, slots, lines) <= most(cart, others, lines)
+
+  ideal_is_best(cart, slots, lines)
+  no_division_is_better(cart, others, groups, lines)
+  unfold total(cart, slots, groups)
+  unfold total(cart, others, groups)
+}

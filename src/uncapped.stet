@@ -5,9 +5,14 @@
 // of its lines, since that one would save as much on them, with one voucher fewer. So the best
 // division either does without the uncapped offer, or does without all that it outclasses.
 import ./bound { Bound }
+import ./groups { is_within }
 import ./lineup { Contender, Lineup }
-import ./offers { Cart, whole_rate }
-import ./packing { Packing, Patience, Verdict }
+import ./offers { Cart, Offer, whole_rate }
+import ./optimum { gain, total }
+import ./packing { Packing, Patience, Verdict, is_upper_limit }
+import ./submasks { Mask }
+
+part proofs/uncapped
 
 // A search that takes longer than this would cost more than two fresh bounds.
 pub const quick_search = 4_000
@@ -20,9 +25,17 @@ pub fn best_packing(
   patience: Patience,
   quick_steps: Int = quick_search,
 ) -> Verdict {
+  spec goal = (old lineup).best(cart)
+  claim is_upper_limit(result, goal, to_beat)
+
   var best: Packing? = none, pending = List<Lineup>(), next = lineup
   var steps_left = patience.steps_left
   loop {
+    invariant best is not some(found) or found.score > to_beat
+    invariant goal <= (best?.score else to_beat)
+      or goal <= next.best(cart)
+      or any part in pending { goal <= part.best(cart) }
+
     // A tie with the best so far may still win on its masks.
     floor = if best is some(found) { found.score - 1 } else { to_beat }
     bound = Bound.new(cart, next, floor)
@@ -38,10 +51,14 @@ pub fn best_packing(
         index = leader else return :gave_up
         if steps_left < 0 { return :gave_up }
         chosen = next.contenders[index]
-        pending.push(next.keeping((i, _) => i != index))
-        pending.push(next.keeping((i, other) => {
+        without_leader = next.keeping((i, _) => i != index)
+        with_leader = next.keeping((i, other) => {
           i == index or not (other.slot == chosen.slot or outclasses(chosen, other))
-        }))
+        })
+
+        proof split_keeps_the_best(cart, next, index, without_leader, with_leader)
+        pending.push(without_leader)
+        pending.push(with_leader)
       }
     }
 
@@ -55,8 +72,12 @@ pub fn best_packing(
 // the most, if it outclasses another. Splitting on one that's out of the running would gain
 // nothing.
 fn find_leader(cart: Cart, lineup: Lineup, bound: Bound) -> Size? {
+  claim if result is some(i) { has_no_cap(cart, lineup.contenders.get(i)?.offer) }
+
   var leader: Size? = none, most = 0
   for i, contender in lineup.contenders {
+    invariant if leader is some(k) { has_no_cap(cart, lineup.contenders.get(k)?.offer) }
+
     offer = contender.offer
     is_uncapped = offer.cap == cart.spends.of_group(offer.eligible) * offer.rate / whole_rate
     is_favored = bound.tangents[i].ceiling >= bound.surpluses[contender.slot] - bound.rounding()
@@ -70,6 +91,8 @@ fn find_leader(cart: Cart, lineup: Lineup, bound: Bound) -> Size? {
 }
 
 fn outclasses(leader: Contender, other: Contender) -> Bool {
+  claim result == pays_as_much(leader.offer, other.offer)
+
   (a, b) = (leader.offer, other.offer)
   b.eligible & ~a.eligible == 0 and (b.rate <= a.rate or b.cap <= b.minimum * a.rate / whole_rate)
 }
