@@ -319,3 +319,10 @@ pub proof fn matching_the_ideal(cart: Cart, slots: [Slot], others: [Slot], lines
   unfold total(cart, slots, groups)
   unfold total(cart, others, groups)
 }
+
+pub proof fn one_slot_takes_all(cart: Cart, slots: [Slot], lines: Mask) {
+  require slots.size == 1
+  claim most(cart, slots, lines) <= gain(cart, slots[0], lines)
+
+  gain_rises(cart, slots[0], best_part(cart, slots, lines), lines)
+}

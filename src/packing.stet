@@ -27,6 +27,31 @@ pub spec fn Packing.is_for(self, cart: Cart, slots: [Slot]) -> Bool {
     and optimum.total(cart, slots, @groups) == @score
 }
 
+// The search is proved to leave no higher score untried, but not to have kept the right groups for
+// the one that it reports. This says whether it has.
+pub fn Packing.holds_up(self, cart: Cart, lineup: Lineup) -> Bool {
+  claim if result { @is_for(cart, lineup.slots()) }
+
+  if @groups.size != lineup.slot_count() { return false }
+  var left = all_lines(cart.line_count), score = 0
+  proof groups.sum_of_none(cart.prices)
+  for slot, group in @groups {
+    invariant is_within(left, cart.all()) and is_division(@groups[..slot], cart.all() ^ left)
+    invariant score == optimum.total(cart, lineup.slots()[..slot], @groups[..slot])
+
+    proof optimum.total_by_last(cart, lineup.slots()[..slot + 1], @groups[..slot + 1])
+    if group & left != group { return false }
+    prove every earlier in @groups[..slot] {
+      earlier & group == 0 and is_within(earlier, cart.all() ^ (left ^ group))
+    }
+
+    left ^= group
+    if group != 0 { score += lineup.score(cart, slot, group) }
+  }
+
+  score == @score
+}
+
 pub fn Packing.beats(self, other: Packing) -> Bool {
   if @score != other.score { @score > other.score } else { has_lower_masks(@groups, other.groups) }
 }

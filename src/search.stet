@@ -5,16 +5,20 @@
 // that's the answer. Otherwise two offers from different slots may clash, and the score is only an
 // upper bound. The pool is then split in two, one for each side of the clash, and both are
 // searched, unless their bound is no better than a division that's already been found.
+import ./groups { has_line, is_within }
 import ./layers { Layers }
 import ./lineup { Lineup }
-import ./offer_set { OfferSet }
-import ./offers { Cart, Offer, appraise, points_per_rupiah }
+import ./offer_set { OfferSet, are_apart, is_in_any }
+import ./offers { Cart, Offer, appraise, only_eligible_lines_score, points_per_rupiah }
+import ./optimum { gain, is_division, most, slots_of, total }
 import ./packing { Packing, Patience }
 import ./reasons { Reason }
 import ./rivals { Rivals }
 import ./submasks { Mask, all_lines }
 import ./terms { Line, Voucher, max_lines }
 import ./uncapped
+
+part proofs/search
 
 // An offer, by its index, and the lines that it gets.
 data Pick { offer: Size, group: Mask }
@@ -54,15 +58,56 @@ pub fn assign_lines(lines: [Line], vouchers: [Voucher]) -> Assignment {
 }
 
 fn best_picks(cart: Cart, offers: [Offer], vouchers: [Voucher], rivals: Rivals) -> List<Pick> {
+  proved require rivals.are_of(offers, vouchers)
+  claim is_allowed(result, cart, offers, rivals)
+  claim every other: List<Pick> {
+    if is_allowed(other, cart, offers, rivals) {
+      points(other, cart, offers) <= points(result, cart, offers)
+    }
+  }
+
   var layers = Layers.new(cart, offers), slots = List<OfferSet>()
   var best = List<Pick>(), best_score = 0
 
   // The newest branch is always taken first, so the slots that a branch builds on are still there.
   var branches = first_branches(offers, vouchers)
-  while branches.pop() is some(branch) {
+  prove every other: List<Pick> {
+    if is_allowed(other, cart, offers, rivals) {
+      is_ahead(other, points(other, cart, offers), branches, slots)
+    }
+  } by {
+    first_branches_have_all(other, cart, offers, vouchers, rivals, branches)
+  }
+
+  loop {
+    invariant layers.cart == cart and layers.offers == offers
+    invariant is_allowed(best, cart, offers, rivals)
+      and best_score == points(best, cart, offers)
+      and best_score >= 0
+    invariant are_slots(slots, rivals, offers.size) and build_on(branches, slots, offers.size)
+    invariant every other: List<Pick> {
+      if is_allowed(other, cart, offers, rivals) and points(other, cart, offers) > best_score {
+        is_ahead(other, points(other, cart, offers), branches, slots)
+      }
+    }
+
+    spec stacked = slots
+    spec waiting = branches
+    branch = branches.pop() else break
     if branch.bound <= best_score { continue }
     slots.truncate(branch.depth)
     (open_pool, depth) = stack_pool(edit slots, rivals, branch.pool)
+    proof restacking(waiting, stacked, slots, open_pool, depth, offers.size)
+    spec limit = most(cart, slots_of(offers, slots), cart.all())
+    prove every other: List<Pick> {
+      if is_allowed(other, cart, offers, rivals)
+          and is_drawn_from(other, slots[..depth], open_pool) {
+        points(other, cart, offers) <= limit
+      }
+    } by {
+      slots_bound_their_picks(other, cart, offers, rivals, slots, cart.all())
+    }
+
     best_packing = pack(cart, offers, slots, best_score, edit layers) else continue
     score = best_packing.score
     picks = picks_of(best_packing, cart, offers, slots)
@@ -70,6 +115,14 @@ fn best_picks(cart: Cart, offers: [Offer], vouchers: [Voucher], rivals: Rivals) 
       none => (best, best_score) = (picks, score)
       some(disputed) => {
         (without_opponents, with_opponents) = rivals.split(open_pool, disputed)
+        prove every other: List<Pick> {
+          if is_allowed(other, cart, offers, rivals)
+              and is_drawn_from(other, slots[..depth], open_pool) {
+            is_drawn_from(other, slots[..depth], without_opponents)
+              or is_drawn_from(other, slots[..depth], with_opponents)
+          }
+        }
+
         branches.push(Branch { pool: with_opponents, depth, bound: score })
         branches.push(Branch { pool: without_opponents, depth, bound: score })
       }
@@ -90,12 +143,28 @@ fn pack(
   to_beat: Int,
   edit layers: Layers,
 ) -> Packing? {
+  proved require layers.cart == cart, layers.offers == offers, to_beat >= 0
+  spec model = slots_of(offers, slots)
+  claim layers.cart == cart and layers.offers == offers
+  claim match result {
+    some(best) => best.is_for(cart, model)
+      and best.score >= most(cart, model, cart.all())
+      and best.score > to_beat
+    none => most(cart, model, cart.all()) <= to_beat
+  }
+
   if slots.is_empty() { return none }
   if slots.size == 1 {
     (lineup, everything) = (Lineup.new(offers, slots), all_lines(cart.line_count))
     score = lineup.score(cart, 0, everything)
+    proof lineup_stands_for_slots(cart, lineup, model)
+    proof optimum.one_slot_takes_all(cart, lineup.slots(), everything)
     if score <= to_beat { return none }
-    return Packing { score, groups: [lineup.lowest_part(cart, 0, everything)] }
+    best = Packing { score, groups: [lineup.lowest_part(cart, 0, everything)] }
+    proof optimum.gain_rises(cart, lineup.slots()[0], best.groups[0], everything)
+    proof optimum.total_by_last(cart, lineup.slots(), best.groups)
+    prove best.is_for(cart, lineup.slots())
+    return best
   }
 
   // The bound adds up a score for every slot, which thousands of slots worth trillions could
@@ -106,8 +175,10 @@ fn pack(
     // take, and less once it has failed on this cart.
     full_steps = min(offers.size, 16) << cart.line_count
     patience = Patience { steps_left: if layers.is_unused() { full_steps } else { full_steps / 8 } }
-    match uncapped.best_packing(cart, Lineup.new(offers, slots), to_beat, patience) {
-      :found(best) => return best
+    lineup = Lineup.new(offers, slots)
+    proof lineup_stands_for_slots(cart, lineup, model)
+    match take uncapped.best_packing(cart, lineup, to_beat, patience) {
+      :found(best) => if best.holds_up(cart, lineup) { return best }
       :nothing_better => return none
       :gave_up => {}
     }
@@ -119,26 +190,80 @@ fn pack(
 
 // Each group goes to the first offer in its slot that scores the most on it.
 fn picks_of(chosen: Packing, cart: Cart, offers: [Offer], slots: [OfferSet]) -> List<Pick> {
+  spec model = slots_of(offers, slots)
+  proved require chosen.is_for(cart, model), are_apart(slots)
+  claim is_choice(result, cart, offers, cart.all()) and points(result, cart, offers) == chosen.score
+
   var picks = List<Pick>()
   picks.reserve(max_lines)
+  proof groups.sum_of_none(cart.prices)
   for slot, group in chosen.groups {
-    if group == 0 { continue }
-    var winner = 0, most = 0
-    for member in slots[slot].iter() {
-      score = cart.score(offers[member], group)
-      if score > most { (winner, most) = (member, score) }
+    invariant is_choice(picks, cart, offers, cart.all())
+    invariant points(picks, cart, offers) == total(cart, model[..slot], chosen.groups[..slot])
+    invariant every pick in picks {
+      any done in 0..slot {
+        slots[done].holds(pick.offer) and is_within(pick.group, chosen.groups[done])
+      }
     }
 
-    picks.push(Pick { offer: winner, group })
+    proof optimum.total_by_last(cart, model[..slot + 1], chosen.groups[..slot + 1])
+    if group == 0 { continue }
+    winner = winner_of(slots[slot], cart, offers, group) else continue
+    own = group & offers[winner].eligible
+    proof only_eligible_lines_score(cart, offers[winner], group)
+    prove every pick in picks { pick.offer != winner and pick.group & own == 0 }
+    picks.push(Pick { offer: winner, group: own })
   }
 
   picks
 }
 
+// Returns none if none of the slot's offers scores on the group.
+inline fn winner_of(slot: OfferSet, cart: Cart, offers: [Offer], group: Mask) -> Size? {
+  spec best = gain(cart, optimum.members(offers, slot), group)
+  claim if result is some(winner) {
+    slot.holds(winner)
+      and winner < offers.size
+      and cart.worth(offers[winner], group) == best
+      and best > 0
+  } else {
+    best == 0
+  }
+
+  var winner: Size? = none, highest = 0
+  for member in slot.iter() {
+    invariant every n: Size {
+      if _rest.holds(n) { slot.holds(n) }
+    }
+
+    invariant if winner is some(n) {
+      slot.holds(n) and n < offers.size and cart.worth(offers[n], group) == highest and highest > 0
+    } else {
+      highest == 0
+    }
+
+    invariant every n, offer in offers {
+      if slot.holds(n) and not _rest.holds(n) { cart.worth(offer, group) <= highest }
+    }
+
+    score = cart.score(offers[member], group)
+    if score > highest { (winner, highest) = (member, score) }
+  }
+
+  winner
+}
+
 // The offers that must be alone are searched apart from the rest, where they make a single slot.
 fn first_branches(offers: [Offer], vouchers: [Voucher]) -> List<Branch> {
+  claim are_first(result, offers, vouchers)
+
   var loners = OfferSet.new(), others = OfferSet.new()
   for i, offer in offers {
+    invariant every n: Size {
+      loners.holds(n) == (n < i and is_loner(offers, vouchers, n))
+        and others.holds(n) == (n < i and not is_loner(offers, vouchers, n))
+    }
+
     if vouchers[offer.position].must_be_alone { loners.add(i) } else { others.add(i) }
   }
 
@@ -149,15 +274,39 @@ fn first_branches(offers: [Offer], vouchers: [Voucher]) -> List<Branch> {
 // the same however the pool is split. Returns the offers of the other slots, and the depth at which
 // those begin. The slots' order decides ties.
 fn stack_pool(edit slots: List<OfferSet>, rivals: Rivals, pool: OfferSet) -> (OfferSet, Size) {
-  var fresh = rivals.slots(pool), open_pool = OfferSet.new()
+  spec kept = old slots
+  proved require are_slots(slots, rivals, rivals.count()), can_stack(pool, slots, rivals.count())
+  claim are_slots(slots, rivals, rivals.count())
+  claim is_stacked(slots, kept, pool, result.0, result.1, rivals.count())
+
+  var open_slots = List<OfferSet>(), open_pool = OfferSet.new()
+  fresh = rivals.slots(pool)
   slots.reserve(fresh.size)
-  fresh.retain(slot => {
-    is_open = not rivals.is_self_contained(slot, pool)
-    if is_open { open_pool.add_all(slot) } else { slots.push(slot) }
-    is_open
-  })
+  for k, slot in fresh {
+    invariant kept.size <= slots.size and slots[..kept.size] == kept
+    invariant every each in slots { rivals.is_slot(each) }
+    invariant every each in open_slots { rivals.is_slot(each) }
+    invariant are_apart(slots) and are_apart(open_slots)
+    invariant every n: Size { open_pool.holds(n) == is_in_any(open_slots, n) }
+    invariant every n: Size { not (open_pool.holds(n) and is_in_any(slots, n)) }
+    invariant every n: Size {
+      (open_pool.holds(n) or is_in_any(slots, n))
+        == (is_in_any(kept, n) or is_in_any(fresh[..k], n))
+    }
+
+    prove every n: Size {
+      if slot.holds(n) { not open_pool.holds(n) and not is_in_any(slots, n) }
+    }
+
+    if rivals.is_self_contained(slot, pool) {
+      slots.push(slot)
+    } else {
+      open_pool.add_all(slot)
+      open_slots.push(slot)
+    }
+  }
 
   depth = slots.size
-  slots.append(fresh)
+  slots.append(open_slots)
   (open_pool, depth)
 }

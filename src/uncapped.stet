@@ -20,12 +20,12 @@ pub const quick_search = 4_000
 // Gives the same verdict as `packing.best_packing`, unless one of them gives up.
 pub fn best_packing(
   cart: Cart,
-  take lineup: Lineup,
+  lineup: Lineup,
   to_beat: Int,
   patience: Patience,
   quick_steps: Int = quick_search,
 ) -> Verdict {
-  spec goal = (old lineup).best(cart)
+  spec goal = lineup.best(cart)
   claim is_upper_limit(result, goal, to_beat)
 
   var best: Packing? = none, pending = List<Lineup>(), next = lineup

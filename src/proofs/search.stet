@@ -1,0 +1,255 @@
+// Why the branches between them have every choice of offers that can be used together.
+part of search
+
+// Each pick has an offer and some of these lines to itself, all eligible, and scores on them.
+spec fn is_choice(picks: [Pick], cart: Cart, offers: [Offer], lines: Mask) -> Bool {
+  every j, pick in picks {
+    pick.offer < offers.size
+      and is_within(pick.group, lines)
+      and is_within(pick.group, offers[pick.offer].eligible)
+      and cart.worth(offers[pick.offer], pick.group) > 0
+      and every i in 0..j {
+        picks[i].offer != pick.offer and picks[i].group & pick.group == 0
+      }
+  }
+}
+
+spec fn has_no_rivals(picks: [Pick], rivals: Rivals) -> Bool {
+  every a in picks {
+    every b in picks { not rivals.has_pair(a.offer, b.offer) }
+  }
+}
+
+spec fn is_allowed(picks: [Pick], cart: Cart, offers: [Offer], rivals: Rivals) -> Bool {
+  is_choice(picks, cart, offers, cart.all()) and has_no_rivals(picks, rivals)
+}
+
+spec fn points(picks: [Pick], cart: Cart, offers: [Offer]) -> Int {
+  picks.sum(pick => if offers.get(pick.offer) is some(offer) {
+    cart.worth(offer, pick.group)
+  } else {
+    0
+  })
+}
+
+spec fn is_drawn_from(picks: [Pick], slots: [OfferSet], pool: OfferSet) -> Bool {
+  every pick in picks { pool.holds(pick.offer) or is_in_any(slots, pick.offer) }
+}
+
+// Some branch has these picks, and a bound that allows for their score.
+spec fn is_ahead(picks: [Pick], score: Int, branches: [Branch], slots: [OfferSet]) -> Bool {
+  any branch in branches {
+    score <= branch.bound
+      and branch.depth <= slots.size
+      and is_drawn_from(picks, slots[..branch.depth], branch.pool)
+  }
+}
+
+spec fn are_slots(slots: [OfferSet], rivals: Rivals, count: Int) -> Bool {
+  are_apart(slots) and (every slot in slots { rivals.is_slot(slot) }) and every n: Size {
+    if is_in_any(slots, n) { n < count }
+  }
+}
+
+spec fn can_stack(pool: OfferSet, slots: [OfferSet], count: Int) -> Bool {
+  every n: Size {
+    if pool.holds(n) { n < count and not is_in_any(slots, n) }
+  }
+}
+
+// A newer branch builds on at least as many slots, and no pool has an offer of those below it.
+spec fn build_on(branches: [Branch], slots: [OfferSet], count: Int) -> Bool {
+  every j, branch in branches {
+    branch.depth <= slots.size
+      and can_stack(branch.pool, slots[..branch.depth], count)
+      and every i in 0..j { branches[i].depth <= branch.depth }
+  }
+}
+
+// The slots are those that were kept and then the pool's, and from `depth` on they're
+// `open_pool`'s.
+spec fn is_stacked(
+  slots: [OfferSet],
+  kept: [OfferSet],
+  pool: OfferSet,
+  open_pool: OfferSet,
+  depth: Int,
+  count: Int,
+) -> Bool {
+  kept.size <= depth <= slots.size
+    and slots[..kept.size] == kept
+    and can_stack(open_pool, slots[..depth], count)
+    and (every n: Size {
+      if open_pool.holds(n) { is_in_any(slots, n) }
+    })
+    and every n: Size {
+      if pool.holds(n) or is_in_any(kept, n) { open_pool.holds(n) or is_in_any(slots[..depth], n) }
+    }
+}
+
+// Stacking the newest branch's pool leaves the slots that the others build on.
+proof fn restacking(
+  branches: [Branch],
+  before: [OfferSet],
+  slots: [OfferSet],
+  open_pool: OfferSet,
+  depth: Int,
+  count: Int,
+) {
+  spec (newest, others) = (branches[branches.size - 1], branches[..branches.size - 1])
+
+  require branches.size > 0, build_on(branches, before, count)
+  require is_stacked(slots, before[..newest.depth], newest.pool, open_pool, depth, count)
+
+  claim build_on(others, slots, count) and every branch in others { branch.depth <= depth }
+  claim every picks: List<Pick> {
+    every score: Int {
+      if is_ahead(picks, score, branches, before) {
+        is_ahead(picks, score, others, slots) or is_drawn_from(picks, slots[..depth], open_pool)
+      }
+    }
+  }
+
+  prove every branch in others { slots[..branch.depth] == before[..branch.depth] }
+}
+
+spec fn is_loner(offers: [Offer], vouchers: [Voucher], offer: Int) -> Bool {
+  offers.get(offer) is some(known)
+    and vouchers.get(known.position) is some(voucher)
+    and voucher.must_be_alone
+}
+
+spec fn are_first(branches: [Branch], offers: [Offer], vouchers: [Voucher]) -> Bool {
+  branches.size == 2
+    and (every branch in branches { branch.depth == 0 and branch.bound == Int.max_value() })
+    and every n: Size {
+      branches[0].pool.holds(n) == (n < offers.size and not is_loner(offers, vouchers, n))
+        and branches[1].pool.holds(n) == (n < offers.size and is_loner(offers, vouchers, n))
+    }
+}
+
+proof fn first_branches_have_all(
+  picks: [Pick],
+  cart: Cart,
+  offers: [Offer],
+  vouchers: [Voucher],
+  rivals: Rivals,
+  branches: [Branch],
+) {
+  require rivals.are_of(offers, vouchers),
+    is_allowed(picks, cart, offers, rivals),
+    are_first(branches, offers, vouchers)
+  claim is_ahead(picks, points(picks, cart, offers), branches, [])
+
+  points_are_within_spend(picks, cart, offers, cart.all())
+  if picks.first_where(pick => is_loner(offers, vouchers, pick.offer)) is some(loner) {
+    prove every pick in picks { pick.offer == loner.offer } by {
+      prove not rivals.has_pair(pick.offer, loner.offer)
+    }
+
+    prove is_drawn_from(picks, [], branches[1].pool)
+  } else {
+    prove is_drawn_from(picks, [], branches[0].pool)
+  }
+}
+
+proof fn without_a_pick(picks: [Pick], cart: Cart, offers: [Offer], lines: Mask, at: Int) {
+  require is_choice(picks, cart, offers, lines), 0 <= at < picks.size
+
+  spec (gone, rest) = (picks[at], picks.without(at))
+  claim is_choice(rest, cart, offers, lines ^ gone.group)
+  claim every pick in rest { picks.has(pick) and pick.offer != gone.offer }
+  claim points(picks, cart, offers)
+    == points(rest, cart, offers) + cart.worth(offers[gone.offer], gone.group)
+
+  prove every i, pick in picks {
+    if i != at { is_within(pick.group, lines ^ gone.group) }
+  } by {
+    prove pick.group & gone.group == 0
+  }
+}
+
+proof fn points_are_within_spend(picks: [Pick], cart: Cart, offers: [Offer], lines: Mask) {
+  require is_choice(picks, cart, offers, lines)
+  decreases picks.size
+  claim points(picks, cart, offers) <= points_per_rupiah * cart.spend(lines)
+
+  if picks.size == 0 { return }
+  without_a_pick(picks, cart, offers, lines, 0)
+  points_are_within_spend(picks.without(0), cart, offers, lines ^ picks[0].group)
+  groups.sum_of_part(cart.prices, picks[0].group, lines)
+}
+
+// Offers that can be used together are all in different slots.
+proof fn slots_bound_their_picks(
+  picks: [Pick],
+  cart: Cart,
+  offers: [Offer],
+  rivals: Rivals,
+  slots: [OfferSet],
+  lines: Mask,
+) {
+  require is_choice(picks, cart, offers, lines), has_no_rivals(picks, rivals)
+  require every slot in slots { rivals.is_slot(slot) }
+  require every pick in picks { is_in_any(slots, pick.offer) }
+
+  spec model = slots_of(offers, slots)
+
+  decreases slots.size
+
+  claim points(picks, cart, offers) <= most(cart, model, lines)
+
+  if slots.size == 0 {
+    if picks.size > 0 { prove is_in_any(slots, picks[0].offer) }
+    return
+  }
+
+  last = slots.size - 1
+  prove slots_of(offers, slots[..last]) == model[..last]
+  if picks.find_where(pick => slots[last].holds(pick.offer)) is some(at) {
+    without_a_pick(picks, cart, offers, lines, at)
+    prove every pick in picks.without(at) { not slots[last].holds(pick.offer) }
+    slots_bound_their_picks(
+      picks.without(at),
+      cart,
+      offers,
+      rivals,
+      slots[..last],
+      lines ^ picks[at].group,
+    )
+    optimum.no_split_is_better(cart, model, lines, picks[at].group)
+    prove model[last].has(offers[picks[at].offer])
+  } else {
+    slots_bound_their_picks(picks, cart, offers, rivals, slots[..last], lines)
+    optimum.no_split_is_better(cart, model, lines, 0)
+  }
+}
+
+proof fn lineup_stands_for_slots(cart: Cart, lineup: Lineup, slots: [optimum.Slot]) {
+  require lineup.slots().size == slots.size
+  require every i, slot in slots {
+    optimum.is_as_good(lineup.slots()[i], slot) and optimum.is_as_good(slot, lineup.slots()[i])
+  }
+
+  claim most(cart, slots, cart.all()) <= lineup.best(cart)
+  claim every chosen: Packing {
+    if chosen.is_for(cart, lineup.slots()) { chosen.is_for(cart, slots) }
+  }
+
+  optimum.as_good_scores_no_less(cart, lineup.slots(), slots, cart.all())
+  prove every i, slot in slots {
+    every group: Mask {
+      gain(cart, slot, group) == gain(cart, lineup.slots()[i], group)
+    }
+  } by {
+    optimum.as_good_gains_no_less(cart, lineup.slots()[i], slot, group)
+    optimum.as_good_gains_no_less(cart, slot, lineup.slots()[i], group)
+  }
+
+  prove every chosen: Packing {
+    total(cart, slots, chosen.groups) == total(cart, lineup.slots(), chosen.groups)
+  } by {
+    unfold total(cart, slots, chosen.groups)
+    unfold total(cart, lineup.slots(), chosen.groups)
+  }
+}
