@@ -4,6 +4,7 @@ pub module
 
 import ./src/reasons
 import ./src/receipt
+import ./src/rules
 import ./src/search
 import ./src/terms
 
@@ -38,10 +39,16 @@ pub fn divide(lines: [Line], vouchers: [Voucher]) -> Division fails TooManyLines
   claim fails == (lines.size > 14)
   claim if succeeds {
     owners = result.shares.map(share => share.voucher)
-    receipt.keeps_terms(lines, vouchers, owners)
-      and receipt.reports_each_voucher(lines, vouchers, owners, result.outcomes)
-      and receipt.adds_up(lines, result)
-      and receipt.shares_by_price(lines, result)
+    rules.keeps_terms(lines, vouchers, owners)
+      and rules.reports_each_voucher(lines, vouchers, owners, result.outcomes)
+      and rules.adds_up(lines, result)
+      and rules.shares_by_price(lines, result)
+  }
+
+  claim if succeeds {
+    owners = result.shares.map(share => share.voucher)
+    result.saving == rules.saving_of(lines, vouchers, owners)
+      and rules.is_best(lines, vouchers, owners)
   }
 
   if lines.size > max_lines { fail TooManyLines { count: lines.size } }

@@ -86,3 +86,17 @@ pub proof fn sum_without_line(numbers: [Addend; lanes_for_lines], group: Mask, l
     sum_of_one(numbers, line)
   }
 }
+
+pub proof fn lines_of_cart(count: LineCount) {
+  claim every line in 0..max_lines { has_line((1 << count) - 1, line) == (line < count) }
+}
+
+pub proof fn lines_of_part(part: Mask, group: Mask) {
+  claim is_within(part, group) == every line in 0..max_lines {
+    if has_line(part, line) { has_line(group, line) }
+  }
+}
+
+pub proof fn lines_apart(a: Mask, b: Mask) {
+  claim (a & b == 0) == every line in 0..max_lines { not (has_line(a, line) and has_line(b, line)) }
+}

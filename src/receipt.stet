@@ -2,6 +2,10 @@
 // vouchers' terms, so a slip in the search can't give a discount that they don't allow.
 import decimal
 import ./reasons { Reason }
+import ./rules {
+  adds_up, is_shared_by_price, keeps_terms, own_price, own_shares, own_spend, reports_each_voucher,
+  saved_by, shares_by_price,
+}
 import ./terms { Line, Spend, Voucher, can_combine, earned, is_eligible, max_lines }
 
 pub data Division {
@@ -28,6 +32,7 @@ pub fn settle(lines: [Line], vouchers: [Voucher], owners: [Size?], reasons: [Rea
   claim result.shares.map(share => share.voucher) == owners
   claim keeps_terms(lines, vouchers, owners)
   claim reports_each_voucher(lines, vouchers, owners, result.outcomes)
+  claim result.saving == rules.saving_of(lines, vouchers, owners)
   claim adds_up(lines, result)
   claim shares_by_price(lines, result)
 
@@ -65,6 +70,10 @@ pub fn settle(lines: [Line], vouchers: [Voucher], owners: [Size?], reasons: [Rea
 
     outcomes[position] = :used(amount)
     saving += amount
+  }
+
+  prove every position, outcome in outcomes {
+    saved_by(outcome) == rules.own_saving(lines, vouchers, owners, position)
   }
 
   Division { saving, total: lines.sum(line => line.price) - saving, shares, outcomes }
@@ -203,106 +212,4 @@ inline fn spend_of(lines: [Line], owners: [Size?], position: Size) -> Spend {
   var spend = 0
   for i, line in lines { spend += line.price * Int(owners[i] == position) }
   spend
-}
-
-// The claims are written in terms of these definitions, which are never compiled.
-
-// Every voucher that has a line covers it, meets its minimum from its own lines, and clashes with
-// no other voucher that has one.
-pub spec fn keeps_terms(lines: [Line], vouchers: [Voucher], owners: [Size?]) -> Bool {
-  owners.size == lines.size and every i, owner in owners {
-    if owner is some(position) {
-      position < vouchers.size
-        and is_eligible(vouchers[position], lines[i])
-        and own_spend(lines, owners, position) >= vouchers[position].minimum
-        and has_no_rival(vouchers, owners, position)
-    }
-  }
-}
-
-// A voucher is reported as used exactly when it has a line, and with what its own lines earn.
-pub spec fn reports_each_voucher(
-  lines: [Line],
-  vouchers: [Voucher],
-  owners: [Size?],
-  outcomes: [Outcome],
-) -> Bool {
-  outcomes.size == vouchers.size and every position, outcome in outcomes {
-    spend = own_spend(lines, owners, position)
-    match outcome {
-      :used(amount) => owners.has(position) and amount == earned(vouchers[position], spend)
-      :unused(_) => not owners.has(position)
-    }
-  }
-}
-
-// The lines and the vouchers each account for the whole saving. No line costs less than nothing or
-// more than its price, and only a line with a voucher costs less than its price.
-pub spec fn adds_up(lines: [Line], division: Division) -> Bool {
-  division.shares.size == lines.size
-    and division.shares.sum(share => share.saving) == division.saving
-    and division.outcomes.sum(outcome => saved_by(outcome)) == division.saving
-    and division.total == lines.sum(line => line.price) - division.saving
-    and every i, share in division.shares {
-      0 <= share.saving <= lines[i].price and (share.saving == 0 or share.voucher is not none)
-    }
-}
-
-// Each voucher's saving goes to its own lines, in proportion to their prices.
-pub spec fn shares_by_price(lines: [Line], division: Division) -> Bool {
-  owners = division.shares.map(share => share.voucher)
-  every position, outcome in division.outcomes {
-    if outcome is :used(amount) {
-      is_shared_by_price(lines, owners, division.shares, position, amount)
-    }
-  }
-}
-
-// The shares of the voucher's lines add up to the amount, and each is under a rupiah away from its
-// exact proportion.
-spec fn is_shared_by_price(
-  lines: [Line],
-  owners: [Size?],
-  shares: [Share],
-  position: Int,
-  amount: Int,
-) -> Bool {
-  spend = own_spend(lines, owners, position)
-  shares.size == lines.size
-    and owners.size == lines.size
-    and own_shares(owners, shares, position) == amount
-    and every i, share in shares {
-      if owners[i] == position {
-        -spend < share.saving * spend - amount * lines[i].price < spend
-      }
-    }
-}
-
-spec fn own_shares(owners: [Size?], shares: [Share], position: Int) -> Int {
-  range_list(0, owners.size).sum(i => {
-    if 0 <= i < min(shares.size, owners.size) and owners[i] == position {
-      shares[i].saving
-    } else {
-      0
-    }
-  })
-}
-
-// What the lines that have this voucher cost.
-spec fn own_spend(lines: [Line], owners: [Size?], position: Int) -> Int {
-  range_list(0, lines.size).sum(i => own_price(lines, owners, position, i))
-}
-
-spec fn own_price(lines: [Line], owners: [Size?], position: Int, i: Int) -> Int {
-  if 0 <= i < min(lines.size, owners.size) and owners[i] == position { lines[i].price } else { 0 }
-}
-
-spec fn has_no_rival(vouchers: [Voucher], owners: [Size?], position: Size) -> Bool {
-  position < vouchers.size and every other, voucher in vouchers {
-    if other != position and owners.has(other) { can_combine(voucher, vouchers[position]) }
-  }
-}
-
-spec fn saved_by(outcome: Outcome) -> Int {
-  if outcome is :used(amount) { amount } else { 0 }
 }

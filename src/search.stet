@@ -9,16 +9,20 @@ import ./groups { has_line, is_within }
 import ./layers { Layers }
 import ./lineup { Lineup }
 import ./offer_set { OfferSet, are_apart, is_in_any }
-import ./offers { Cart, Offer, appraise, only_eligible_lines_score, points_per_rupiah }
+import ./offers {
+  Cart, Offer, appraise, are_offers_of, no_lines_score_nothing, only_eligible_lines_score,
+  points_per_rupiah, spend_is_of_lines,
+}
 import ./optimum { gain, is_division, most, slots_of, total }
 import ./packing { Packing, Patience }
 import ./reasons { Reason }
 import ./rivals { Rivals }
+import ./rules { is_best, keeps_terms, own_saving, own_spend, wastes_none }
 import ./submasks { Mask, all_lines }
-import ./terms { Line, Voucher, max_lines }
+import ./terms { Line, Voucher, can_combine, earned, is_eligible, max_lines }
 import ./uncapped
 
-part proofs/search
+part proofs/search, proofs/owners
 
 // An offer, by its index, and the lines that it gets.
 data Pick { offer: Size, group: Mask }
@@ -35,18 +39,25 @@ pub data Assignment {
 
 pub fn assign_lines(lines: [Line], vouchers: [Voucher]) -> Assignment {
   require lines.size <= max_lines
+  claim keeps_terms(lines, vouchers, result.owners) and wastes_none(lines, vouchers, result.owners)
+  claim is_best(lines, vouchers, result.owners)
+  claim result.reasons.size == vouchers.size
 
   cart = Cart.new(lines)
   var appraisal = appraise(cart, lines, vouchers)
   offers = take appraisal.offers
   rivals = Rivals.new(offers, vouchers)
-  var owners = List<Size?>.filled(lines.size, none), reasons = take appraisal.reasons
-  for pick in best_picks(cart, offers, vouchers, rivals) {
+  picks = best_picks(cart, offers, vouchers, rivals)
+  owners = owners_of(picks, cart, offers)
+  proof best_picks_are_the_best_owners(
+    Problem { lines, vouchers, cart, offers },
+    rivals,
+    picks,
+    owners,
+  )
+  var reasons = take appraisal.reasons
+  for pick in picks {
     position = offers[pick.offer].position
-    for line in 0..lines.size {
-      if (pick.group >> line) & 1 == 1 { owners[line] = position }
-    }
-
     for rival in rivals.of_offer(pick.offer).iter() {
       edit reason = reasons[offers[rival].position]
       reason =
@@ -55,6 +66,35 @@ pub fn assign_lines(lines: [Line], vouchers: [Voucher]) -> Assignment {
   }
 
   Assignment { owners, reasons }
+}
+
+fn owners_of(picks: [Pick], cart: Cart, offers: [Offer]) -> List<Size?> {
+  proved require is_choice(picks, cart, offers, cart.all())
+  claim result.size == cart.line_count and are_owners_of(result, picks, offers)
+
+  var owners = List<Size?>.filled(cart.line_count, none)
+  for k, pick in picks {
+    invariant owners.size == cart.line_count and are_owners_of(owners, picks[..k], offers)
+
+    position = offers[pick.offer].position
+    spec before = owners
+    for line in 0..cart.line_count {
+      invariant owners.size == cart.line_count
+      invariant every i, owner in owners {
+        owner == if i < line and has_line(pick.group, i) { position } else { before[i] }
+      }
+
+      if (pick.group >> line) & 1 == 1 { owners[line] = position }
+    }
+
+    prove every done in picks[..k] {
+      every i in 0..max_lines { not (has_line(done.group, i) and has_line(pick.group, i)) }
+    } by {
+      prove done.group & pick.group == 0
+    }
+  }
+
+  owners
 }
 
 fn best_picks(cart: Cart, offers: [Offer], vouchers: [Voucher], rivals: Rivals) -> List<Pick> {
