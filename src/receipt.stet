@@ -1,12 +1,11 @@
-// Turns the choice of each line's voucher into money. Every amount is worked out afresh from the
-// vouchers' terms, so a slip in the search can't give a discount that they don't allow.
+// Turns the choice of each line's voucher into money.
 import decimal
 import ./reasons { Reason }
 import ./rules {
   adds_up, is_shared_by_price, keeps_terms, own_price, own_shares, own_spend, reports_each_voucher,
   saved_by, shares_by_price,
 }
-import ./terms { Line, Spend, Voucher, can_combine, earned, is_eligible, max_lines }
+import ./terms { Line, Spend, Voucher, earned, max_lines }
 
 pub data Division {
   // What the vouchers take off the cart, in rupiah.
@@ -26,18 +25,17 @@ pub data Share { voucher: Size?, saving: Int }
 pub type Outcome = used(Int) | unused(Reason)
 
 // owners[i] is the position of line i's voucher, and `reasons` has one for each voucher, in case it
-// has no line. It panics if the owners break a voucher's terms.
+// has no line.
 pub fn settle(lines: [Line], vouchers: [Voucher], owners: [Size?], reasons: [Reason]) -> Division {
   require lines.size <= max_lines, owners.size == lines.size, reasons.size == vouchers.size
+  proved require keeps_terms(lines, vouchers, owners), rules.wastes_none(lines, vouchers, owners)
   claim result.shares.map(share => share.voucher) == owners
-  claim keeps_terms(lines, vouchers, owners)
   claim reports_each_voucher(lines, vouchers, owners, result.outcomes)
   claim result.saving == rules.saving_of(lines, vouchers, owners)
   claim adds_up(lines, result)
   claim shares_by_price(lines, result)
 
   used = in_use(owners)
-  if not is_allowed(lines, vouchers, owners, used) { panic("the search broke a voucher's terms") }
   var shares = owners.map(owner => Share { voucher: owner, saving: 0 })
   var outcomes = reasons.map(reason => Outcome.unused(reason)), saving = 0
   for done, position in used {
@@ -167,41 +165,6 @@ proof fn own_shares_change(owners: [Size?], before: [Share], after: [Share], pos
 
   claim own_shares(owners, after, position)
     == after.sum(share => share.saving) - before.sum(share => share.saving)
-}
-
-// `used` has the position of each voucher that has a line.
-fn is_allowed(lines: [Line], vouchers: [Voucher], owners: [Size?], used: [Size]) -> Bool {
-  require lines.size <= max_lines, owners.size == lines.size
-  proved require every owner in owners {
-    if owner is some(position) { used.has(position) }
-  }
-
-  claim if result { keeps_terms(lines, vouchers, owners) }
-  claim if result {
-    every a in used {
-      a < vouchers.size and earned(vouchers[a], own_spend(lines, owners, a)) > 0
-    }
-  }
-
-  for k, position in used {
-    invariant every a in used[..k] {
-      a < vouchers.size and earned(vouchers[a], own_spend(lines, owners, a)) > 0
-    }
-
-    invariant every a in used[..k] {
-      every b in used[..k] { a == b or can_combine(vouchers[a], vouchers[b]) }
-    }
-
-    voucher = vouchers.get(position) else return false
-    if voucher.saving_on(spend_of(lines, owners, position)) == 0 { return false }
-    if used[..k].any(other => voucher.clashes_with(vouchers[other])) { return false }
-  }
-
-  for i, owner in owners {
-    if owner is some(position) and not vouchers[position].covers(lines[i]) { return false }
-  }
-
-  true
 }
 
 // Returns what the lines that have this voucher cost.

@@ -4,10 +4,6 @@ fn settled(lines: [Line], vouchers: [Voucher], owners: [Size?]) -> Division {
   settle(lines, vouchers, owners, List<Reason>.filled(vouchers.size, :outbid))
 }
 
-fn allows(lines: [Line], vouchers: [Voucher], owners: [Size?]) -> Bool {
-  is_allowed(lines, vouchers, owners, in_use(owners))
-}
-
 fn savings(division: Division) -> List<Int> { division.shares.map(share => share.saving) }
 
 test "a voucher's saving is shared among its own lines by price" {
@@ -30,24 +26,24 @@ test "an odd rupiah goes to the line that rounding cost most, or else the earlie
   expect savings(settled(lines_of([100, 200]), vouchers, [0, 0])) == [33, 67]
 }
 
-test "the check refuses a missed minimum, a line that isn't eligible and an unknown voucher" {
+test "the terms rule out a missed minimum, a line that isn't eligible and an unknown voucher" {
   lines = [Line { price: 60_000 }, Line { price: 40_000 }, Line { price: 90_000, tags: ["gold"] }]
   vouchers = [
     Voucher { code: "A", discount: :amount(5_000), minimum: 100_000, excluded_tags: ["gold"] },
   ]
 
-  expect allows(lines, vouchers, [0, 0, none])
-  expect not allows(lines, vouchers, [0, none, none])
-  expect not allows(lines, vouchers, [0, 0, 0])
-  expect not allows(lines, vouchers, [0, 0, 1])
+  claim keeps_terms(lines, vouchers, [0, 0, none])
+  claim not keeps_terms(lines, vouchers, [0, none, none])
+  claim not keeps_terms(lines, vouchers, [0, 0, 0])
+  claim not keeps_terms(lines, vouchers, [0, 0, 1])
 }
 
-test "the check refuses two vouchers that clash" {
+test "the terms rule out two vouchers that clash" {
   vouchers = [
     Voucher { code: "A", discount: :amount(5_000), excluded_codes: ["B"] },
     Voucher { code: "B", discount: :amount(5_000) },
   ]
 
-  expect allows(lines_of([9_000, 9_000]), vouchers, [0, 0])
-  expect not allows(lines_of([9_000, 9_000]), vouchers, [0, 1])
+  claim keeps_terms(lines_of([9_000, 9_000]), vouchers, [0, 0])
+  claim not keeps_terms(lines_of([9_000, 9_000]), vouchers, [0, 1])
 }
