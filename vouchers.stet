@@ -41,6 +41,7 @@ pub fn divide(lines: [Line], vouchers: [Voucher]) -> Division fails TooManyLines
     owners = result.shares.map(share => share.voucher)
     rules.keeps_terms(lines, vouchers, owners)
       and rules.reports_each_voucher(lines, vouchers, owners, result.outcomes)
+      and rules.gives_true_reasons(lines, vouchers, owners, result.outcomes)
       and rules.adds_up(lines, result)
       and rules.shares_by_price(lines, result)
   }

@@ -32,6 +32,10 @@ pub fn settle(lines: [Line], vouchers: [Voucher], owners: [Size?], reasons: [Rea
   claim result.shares.map(share => share.voucher) == owners
   claim reports_each_voucher(lines, vouchers, owners, result.outcomes)
   claim result.saving == rules.saving_of(lines, vouchers, owners)
+  claim every position, outcome in result.outcomes {
+    if outcome is :unused(reason) { reason == reasons[position] }
+  }
+
   claim adds_up(lines, result)
   claim shares_by_price(lines, result)
 
@@ -53,7 +57,7 @@ pub fn settle(lines: [Line], vouchers: [Voucher], owners: [Size?], reasons: [Rea
         :used(amount) => used[..done].has(other)
           and amount == earned(vouchers[other], own_spend(lines, owners, other))
           and is_shared_by_price(lines, owners, shares, other, amount)
-        :unused(_) => not used[..done].has(other)
+        :unused(reason) => reason == reasons[other] and not used[..done].has(other)
       }
     }
 

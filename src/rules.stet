@@ -77,6 +77,59 @@ pub spec fn reports_each_voucher(
   }
 }
 
+pub spec fn gives_true_reasons(
+  lines: [Line],
+  vouchers: [Voucher],
+  owners: [Size?],
+  outcomes: [Outcome],
+) -> Bool {
+  every position, outcome in outcomes {
+    if outcome is :unused(reason) { is_true_reason(lines, vouchers, owners, position, reason) }
+  }
+}
+
+// No two of these can be true at once, so this also says which reason is given.
+pub spec fn is_true_reason(
+  lines: [Line],
+  vouchers: [Voucher],
+  owners: [Size?],
+  position: Int,
+  reason: Reason,
+) -> Bool {
+  voucher = vouchers.get(position) else return false
+  would_save = earned(voucher, eligible_spend(lines, voucher)) > 0
+  match reason {
+    :excluded_by(rival) => would_save
+      and is_rival_in_use(vouchers, owners, voucher, rival)
+      and every other in 0..rival { not is_rival_in_use(vouchers, owners, voucher, other) }
+    :outbid => would_save
+      and (every other in 0..vouchers.size {
+        not is_rival_in_use(vouchers, owners, voucher, other)
+      })
+      and earned(voucher, unclaimed_spend(lines, owners, voucher)) == 0
+    else => is_reason_alone(lines, voucher, reason)
+  }
+}
+
+pub spec fn is_rival_in_use(
+  vouchers: [Voucher],
+  owners: [Size?],
+  voucher: Voucher,
+  other: Int,
+) -> Bool {
+  is_used(owners, other) and vouchers.get(other) is some(rival) and not can_combine(voucher, rival)
+}
+
+// What the voucher's eligible lines cost, of those that have no voucher.
+pub spec fn unclaimed_spend(lines: [Line], owners: [Size?], voucher: Voucher) -> Int {
+  range_list(0, lines.size)
+    .sum(i => if is_unclaimed(lines, owners, voucher, i) { lines.get(i)?.price else 0 } else { 0 })
+}
+
+pub spec fn is_unclaimed(lines: [Line], owners: [Size?], voucher: Voucher, i: Int) -> Bool {
+  0 <= i < min(lines.size, owners.size) and owners[i] is none and is_eligible(voucher, lines[i])
+}
+
 // The lines and the vouchers each account for the whole saving. No line costs less than nothing or
 // more than its price, and only a line with a voucher costs less than its price.
 pub spec fn adds_up(lines: [Line], division: Division) -> Bool {

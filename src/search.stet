@@ -15,14 +15,14 @@ import ./offers {
 }
 import ./optimum { gain, is_division, most, slots_of, total }
 import ./packing { Packing, Patience }
-import ./reasons { Reason }
+import ./reasons { Reason, eligible_spend, is_reason_alone }
 import ./rivals { Rivals }
 import ./rules { is_best, keeps_terms, own_saving, own_spend, wastes_none }
 import ./submasks { Mask, all_lines }
 import ./terms { Line, Voucher, can_combine, earned, is_eligible, max_lines }
 import ./uncapped
 
-part proofs/search, proofs/owners
+part proofs/search, proofs/owners, proofs/blame
 
 // An offer, by its index, and the lines that it gets.
 data Pick { offer: Size, group: Mask }
@@ -42,6 +42,10 @@ pub fn assign_lines(lines: [Line], vouchers: [Voucher]) -> Assignment {
   claim keeps_terms(lines, vouchers, result.owners) and wastes_none(lines, vouchers, result.owners)
   claim is_best(lines, vouchers, result.owners)
   claim result.reasons.size == vouchers.size
+  claim every position, reason in result.reasons {
+    rules.is_used(result.owners, position)
+      or rules.is_true_reason(lines, vouchers, result.owners, position, reason)
+  }
 
   cart = Cart.new(lines)
   var appraisal = appraise(cart, lines, vouchers)
@@ -49,23 +53,63 @@ pub fn assign_lines(lines: [Line], vouchers: [Voucher]) -> Assignment {
   rivals = Rivals.new(offers, vouchers)
   picks = best_picks(cart, offers, vouchers, rivals)
   owners = owners_of(picks, cart, offers)
-  proof best_picks_are_the_best_owners(
-    Problem { lines, vouchers, cart, offers },
-    rivals,
-    picks,
-    owners,
-  )
+  spec problem = Problem { lines, vouchers, cart, offers }
+  proof best_picks_are_the_best_owners(problem, rivals, picks, owners)
   var reasons = take appraisal.reasons
-  for pick in picks {
+  spec alone = reasons
+  blame_rivals(edit reasons, picks, offers, rivals)
+  prove every position, reason in reasons {
+    rules.is_used(owners, position)
+      or rules.is_true_reason(lines, vouchers, owners, position, reason)
+  } by {
+    blame_is_true(problem, rivals, picks, owners, alone, reasons, position)
+  }
+
+  Assignment { owners, reasons }
+}
+
+// Each voucher that clashes with some of the picks is excluded by the first of them in the wallet.
+fn blame_rivals(edit reasons: [Reason], picks: [Pick], offers: [Offer], rivals: Rivals) {
+  proved require every reason in reasons { reason is not :excluded_by(_) }
+  claim is_blamed(reasons, old reasons, picks, offers, rivals)
+  claim every pick in picks {
+    every rival: Size {
+      if rivals.has_pair(pick.offer, rival) { is_excluded(reasons, offers, rival, pick) }
+    }
+  }
+
+  for k, pick in picks {
+    invariant is_blamed(reasons, old reasons, picks, offers, rivals)
+    invariant every done in picks[..k] {
+      every rival: Size {
+        if rivals.has_pair(done.offer, rival) { is_excluded(reasons, offers, rival, done) }
+      }
+    }
+
     position = offers[pick.offer].position
     for rival in rivals.of_offer(pick.offer).iter() {
+      invariant is_blamed(reasons, old reasons, picks, offers, rivals)
+      invariant every done in picks[..k] {
+        every other: Size {
+          if rivals.has_pair(done.offer, other) { is_excluded(reasons, offers, other, done) }
+        }
+      }
+
+      invariant every other: Size {
+        if _rest.holds(other) { rivals.has_pair(pick.offer, other) }
+      }
+
+      invariant every other: Size {
+        if rivals.has_pair(pick.offer, other) and not _rest.holds(other) {
+          is_excluded(reasons, offers, other, pick)
+        }
+      }
+
       edit reason = reasons[offers[rival].position]
       reason =
         :excluded_by(if reason is :excluded_by(other) { min(other, position) } else { position })
     }
   }
-
-  Assignment { owners, reasons }
 }
 
 fn owners_of(picks: [Pick], cart: Cart, offers: [Offer]) -> List<Size?> {
