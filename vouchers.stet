@@ -53,6 +53,15 @@ pub fn divide(lines: [Line], vouchers: [Voucher]) -> Division fails TooManyLines
   }
 
   if lines.size > max_lines { fail TooManyLines { count: lines.size } }
+  ensure_room(lines, vouchers)
   assignment = search.assign_lines(lines, vouchers)
   receipt.settle(lines, vouchers, assignment.owners, assignment.reasons)
+}
+
+fn ensure_room(lines: [Line], vouchers: [Voucher]) {
+  claim vouchers.size <= terms.max_count and terms.tag_count(lines) <= terms.max_count
+
+  if max(vouchers.size, lines.sum(line => line.tags.size)) > terms.max_count {
+    panic("there are over two billion vouchers or tags")
+  }
 }

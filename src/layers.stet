@@ -30,6 +30,8 @@ pub fn Layers.new(cart: Cart, offers: [Offer]) -> Layers {
 pub fn Layers.is_unused(self) -> Bool { @tables.is_empty() }
 
 pub fn Layers.best_packing(edit self, slots: [OfferSet]) -> Packing {
+  proved require every slot in slots { slot.is_below(@offers.size) }
+  claim never panics
   claim @cart == old @cart and @offers == old @offers
   claim result.is_for(@cart, slots_of(@offers, slots))
   claim result.score == most(@cart, slots_of(@offers, slots), @cart.all())
@@ -53,6 +55,7 @@ pub fn Layers.best_packing(edit self, slots: [OfferSet]) -> Packing {
 
     scores = @scores(slot)
     proof layer_is_rising(@tables[i], @cart, model[..i])
+    proof gains_are_rising(scores, @cart, model[i])
     groups[i] = @tables[i].best_part(scores, left)
     proof splits_are_the_same(@tables[i], scores, @cart, model[..i + 1], left)
     prove is_within(optimum.best_part(@cart, model[..i + 1], left), left)
@@ -65,6 +68,8 @@ pub fn Layers.best_packing(edit self, slots: [OfferSet]) -> Packing {
 
 // Keeps the tables of the lowest slots, as far as those are the same as last time.
 fn Layers.stack(edit self, slots: [OfferSet]) {
+  proved require every slot in slots { slot.is_below(@offers.size) }
+  claim never panics
   claim @cart == old @cart and @offers == old @offers and @tables.size == slots.size + 1
   claim slots_of(@offers, @slots) == slots_of(@offers, slots)
 
@@ -109,6 +114,8 @@ fn Layers.stack(edit self, slots: [OfferSet]) {
 
 // Returns the most that any one of the slot's offers scores on each group.
 fn Layers.scores(self, slot: OfferSet) -> Table {
+  proved require slot.is_below(@offers.size)
+  claim never panics
   claim has_gains(result, @cart, members(@offers, slot))
 
   var scores = Table.zeros(@cart.line_count)

@@ -37,6 +37,8 @@ pub spec fn Lineup.slots(self) -> [Slot] {
 pub spec fn Lineup.best(self, cart: Cart) -> Int { optimum.most(cart, @slots(), cart.all()) }
 
 pub fn Lineup.new(offers: [Offer], slots: [OfferSet]) -> Lineup {
+  proved require every slot in slots { slot.is_below(offers.size) }
+  claim never panics
   claim result.slots().size == slots.size
   claim every i, slot in slots_of(offers, slots) {
     is_as_good(result.slots()[i], slot) and is_as_good(slot, result.slots()[i])
@@ -165,6 +167,7 @@ pub fn Lineup.lowest_part(self, cart: Cart, slot: Size, group: Mask) -> Mask {
 
 // Returns the same slots with only some of the contenders, which are given with their indexes.
 pub fn Lineup.keeping(self, is_kept: fn(Size, Contender) -> Bool) -> Lineup {
+  claim never panics
   claim result.slots().size == @slots().size
   claim every i, contender in @contenders {
     if is_kept(i, contender) { result.contenders.has(contender) }

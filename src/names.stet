@@ -1,5 +1,6 @@
 // Numbers the different tags or codes in a call. A wallet names the same few hundreds of times, and
 // this table finds a short one in two multiplications, with no loop over its bytes.
+import ./terms { max_count }
 
 part proofs/names
 
@@ -36,6 +37,8 @@ pub spec fn Names.all(self) -> [Str] {
 pub spec fn Names.room(self) -> Int { @buckets.size / 8 }
 
 pub fn Names.with_room_for(count: Size) -> Names {
+  proved require count <= max_count
+  claim never panics
   claim result.all().size == 0 and result.room() >= count
 
   bits = count.bit_width() + 3
@@ -48,6 +51,8 @@ pub fn Names.with_room_for(count: Size) -> Names {
 pub inline fn Names.add(edit self, name: Str) -> Size {
   from name
   require @entries.size < @buckets.size / 8
+  proved require @all().size < max_count
+  claim never panics
   claim result < @all().size and @all()[result] == name
   claim @all() == (old self).all() or @all() == (old self).all() + [name]
   claim @room() == (old self).room()
@@ -64,6 +69,7 @@ pub inline fn Names.add(edit self, name: Str) -> Size {
 }
 
 pub inline fn Names.find(self, name: Str) -> Size? {
+  claim never panics
   claim if result is some(number) {
     number < @all().size and @all()[number] == name
   } else {
@@ -119,6 +125,8 @@ inline fn mix(a: u64, b: u64) -> u64 {
 }
 
 inline fn digest_of(bytes: [u8]) -> Digest {
+  claim never panics
+
   size = bytes.size
   if size < 4 or size > exact_size { return unusual_digest_of(bytes) }
 

@@ -132,6 +132,12 @@ pub inline fn OfferSet.has_any(self, other: OfferSet) -> Bool {
 
 pub fn OfferSet.is_empty(self) -> Bool { @low | @high == 0 and @far.is_empty() }
 
+pub spec fn OfferSet.is_below(self, count: Int) -> Bool {
+  every n: Size {
+    if @holds(n) { n < count }
+  }
+}
+
 pub spec fn is_in_any(sets: [OfferSet], offer: Size) -> Bool {
   any set in sets { set.holds(offer) }
 }

@@ -37,6 +37,7 @@ pub spec fn Cart.spend(self, group: Mask) -> Int {
 
 pub fn Cart.new(lines: [Line]) -> Cart {
   require lines.size <= max_lines
+  claim never panics
   claim result.is_of(lines)
 
   var prices: [Addend; lanes_for_lines] = [0; lanes_for_lines]
@@ -127,6 +128,8 @@ pub data Appraisal {
 pub fn appraise(cart: Cart, lines: [Line], vouchers: [Voucher]) -> Appraisal {
   require lines.size <= max_lines
   proved require cart.is_of(lines)
+  proved require terms.tag_count(lines) <= terms.max_count
+  claim never panics
   claim are_offers_of(result.offers, vouchers, cart, lines)
   claim result.reasons.size == vouchers.size
   claim every position, reason in result.reasons {
@@ -179,6 +182,7 @@ pub inline fn Offer.saving_on(self, spend: Spend) -> Spend {
 }
 
 pub inline fn Offer.least_spend_for(self, saving: Spend) -> Spend {
+  proved require saving <= @cap
   claim is_least_spend(@minimum, @rate, saving, result)
 
   least_spend(@minimum, @rate, saving)

@@ -29,6 +29,7 @@ pub type Outcome = used(Int) | unused(Reason)
 pub fn settle(lines: [Line], vouchers: [Voucher], owners: [Size?], reasons: [Reason]) -> Division {
   require lines.size <= max_lines, owners.size == lines.size, reasons.size == vouchers.size
   proved require keeps_terms(lines, vouchers, owners), rules.wastes_none(lines, vouchers, owners)
+  claim never panics
   claim result.shares.map(share => share.voucher) == owners
   claim reports_each_voucher(lines, vouchers, owners, result.outcomes)
   claim result.saving == rules.saving_of(lines, vouchers, owners)
@@ -70,6 +71,7 @@ pub fn settle(lines: [Line], vouchers: [Voucher], owners: [Size?], reasons: [Rea
       }
     }
 
+    prove shares.sum(share => share.saving) <= max_lines * terms.max_rupiah
     outcomes[position] = :used(amount)
     saving += amount
   }
@@ -98,11 +100,13 @@ fn in_use(owners: [Size?]) -> List<Size> {
 // Spreads an amount over a voucher's lines in proportion to their prices, by the largest remainder
 // method.
 fn add_by_price(edit shares: [Share], amount: Int, lines: [Line], owners: [Size?], position: Size) {
-  require shares.size == lines.size, owners.size == lines.size
+  require lines.size <= max_lines, shares.size == lines.size, owners.size == lines.size
   proved require 0 < amount <= own_spend(lines, owners, position)
   proved require every i, share in shares {
     if owners[i] == position { share.saving == 0 }
   }
+
+  claim never panics
 
   claim is_shared_by_price(lines, owners, shares, position, amount)
   claim shares.sum(share => share.saving) == (old shares).sum(share => share.saving) + amount

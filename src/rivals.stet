@@ -38,13 +38,17 @@ pub spec fn Rivals.is_slot(self, slot: OfferSet) -> Bool {
 
 pub fn Rivals.new(offers: [Offer], vouchers: [Voucher]) -> Rivals {
   proved require every offer in offers { offer.position < vouchers.size }
+  proved require vouchers.size <= terms.max_count
+  claim never panics
   claim result.are_of(offers, vouchers)
 
   // Even the codes that no offer has are numbered, since a lookup is quickest if it always
   // succeeds.
   var codes = Names.with_room_for(vouchers.size), numbers = List<Size>.filled(vouchers.size, 0)
   for position, voucher in vouchers {
-    invariant numbers.size == vouchers.size and codes.all().size <= position
+    invariant numbers.size == vouchers.size
+      and codes.all().size <= position
+      and codes.room() >= vouchers.size
     invariant every done in 0..position {
       numbers[done] < codes.all().size and codes.all()[numbers[done]] == vouchers[done].code
     }
@@ -161,6 +165,8 @@ pub inline fn Rivals.of_offer(self, offer: Size) -> read OfferSet {
 // Sorts a pool into slots, so that all the offers in a slot clash with one another. A cart can
 // then use at most one offer from each slot.
 pub fn Rivals.slots(self, pool: OfferSet) -> List<OfferSet> {
+  proved require pool.is_below(@count())
+  claim never panics
   claim every slot in result { @is_slot(slot) }
   claim are_apart(result)
   claim every n: Size { is_in_any(result, n) == pool.holds(n) }
@@ -188,13 +194,26 @@ pub fn Rivals.slots(self, pool: OfferSet) -> List<OfferSet> {
 
 // Says whether a slot's offers clash with nothing in the pool but each other.
 pub fn Rivals.is_self_contained(self, slot: OfferSet, pool: OfferSet) -> Bool {
+  proved require slot.is_below(@count())
+  claim never panics
+
   var outsiders = copy pool
   outsiders.remove_all(slot)
-  not slot.iter().any(offer => @by_offer[offer].has_any(outsiders))
+  for offer in slot.iter() {
+    invariant every n: Size {
+      if _rest.holds(n) { slot.holds(n) }
+    }
+
+    if @by_offer[offer].has_any(outsiders) { return false }
+  }
+
+  true
 }
 
 // Returns one of these offers that clashes with another of them, if any does.
 pub fn Rivals.find_disputed(self, used: OfferSet) -> Size? {
+  proved require used.is_below(@count())
+  claim never panics
   claim if result is some(offer) {
     used.holds(offer)
   } else {
@@ -225,6 +244,8 @@ pub fn Rivals.find_disputed(self, used: OfferSet) -> Size? {
 // Returns two smaller pools, neither of which has both the disputed offer and a rival of it. Any
 // offers from the pool that can be used together are all in the first, or all in the second.
 pub fn Rivals.split(self, pool: OfferSet, disputed: Size) -> (OfferSet, OfferSet) {
+  proved require pool.is_below(@count()), disputed < @count()
+  claim never panics
   claim every n: Size {
     if result.0.holds(n) or result.1.holds(n) { pool.holds(n) }
   }
@@ -246,6 +267,10 @@ pub fn Rivals.split(self, pool: OfferSet, disputed: Size) -> (OfferSet, OfferSet
   // offer, it can drop any other that clashes with them all.
   var with_opponents = copy pool
   for offer in pool.iter() {
+    invariant every n: Size {
+      if _rest.holds(n) { pool.holds(n) }
+    }
+
     invariant every b: Size {
       if with_opponents.holds(b) { pool.holds(b) }
     }

@@ -39,6 +39,7 @@ pub data Assignment {
 
 pub fn assign_lines(lines: [Line], vouchers: [Voucher]) -> Assignment {
   require lines.size <= max_lines
+  proved require vouchers.size <= terms.max_count, terms.tag_count(lines) <= terms.max_count
   claim keeps_terms(lines, vouchers, result.owners) and wastes_none(lines, vouchers, result.owners)
   claim is_best(lines, vouchers, result.owners)
   claim result.reasons.size == vouchers.size
@@ -229,6 +230,7 @@ fn pack(
 ) -> Packing? {
   proved require layers.cart == cart, layers.offers == offers, to_beat >= 0
   spec model = slots_of(offers, slots)
+  proved require every slot in slots { slot.is_below(offers.size) }
   claim layers.cart == cart and layers.offers == offers
   claim match result {
     some(best) => best.is_for(cart, model)

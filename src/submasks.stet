@@ -200,6 +200,7 @@ pub inline fn Table.get(self, group: Mask) -> Int {
 pub simd fn Table.combine(self, gains: Table) -> Table {
   require gains.line_count == @line_count
   proved require @is_rising() and gains.is_rising() and gains.at(0) == 0
+  claim never panics
   claim result.line_count == @line_count
   claim every group: Mask {
     every part: Mask {
@@ -332,6 +333,8 @@ inline fn improve(edit best: Row, kept_scores: Row, gain_by_kept_lane: [[Int; la
 // that tie, it's the lowest mask, so it has no line that it could do without.
 pub fn Table.best_part(self, gains: Table, group: Mask) -> Mask {
   proved require @at(0) == 0
+  proved require gains.line_count == @line_count, group <= @all(), @is_rising(), gains.is_rising()
+  claim never panics
   claim is_within(result, group)
   claim every part: Mask {
     if is_within(part, group) { @split(gains, group, part) <= @split(gains, group, result) }

@@ -2,7 +2,7 @@
 import ./groups { has_line }
 import ./names { Names }
 import ./submasks { Mask, all_lines }
-import ./terms { Line, Voucher, is_eligible, max_lines }
+import ./terms { Line, Voucher, is_eligible, max_count, max_lines, tag_count }
 
 // groups[i] is the lines that have the tag whose number is i.
 pub type Tags {
@@ -37,16 +37,21 @@ spec fn is_index(names: [Str], groups: [Mask], lines: [Line], line: Int, next: I
 
 pub fn Tags.of(lines: [Line]) -> Tags {
   require lines.size <= max_lines
+  proved require tag_count(lines) <= max_count
+  claim never panics
   claim result.lines == lines
 
   count = lines.sum(line => line.tags.size)
   var names = Names.with_room_for(count), groups = List<Mask>.filled(count, 0)
   for i, line in lines {
     invariant groups.size == count and is_index(names.all(), groups, lines, i, 0)
+    invariant names.all().size <= tag_count(lines[..i]) and names.room() >= count
 
     for k, tag in line.tags {
       invariant groups.size == count and is_index(names.all(), groups, lines, i, k)
+      invariant names.all().size <= tag_count(lines[..i]) + k and names.room() >= count
 
+      prove tag_count(lines[..i]) + line.tags.size <= count
       groups[names.add(tag)] |= 1 << i
     }
   }

@@ -2,6 +2,9 @@
 
 pub const max_lines = 14
 
+// The search numbers vouchers and tags in 32 bits. This many would fill hundreds of gigabytes.
+pub const max_count = 2_000_000_000
+
 // Ten trillion is the largest power of ten at which a percentage of a full cart can be worked out
 // in 64 bits.
 pub const max_rupiah = 10_000_000_000_000
@@ -89,6 +92,8 @@ pub spec fn is_eligible(voucher: Voucher, line: Line) -> Bool {
   (every tag in line.tags { not voucher.excluded_tags.has(tag) })
     and (voucher.goods is not :tagged(wanted) or any tag in line.tags { wanted.has(tag) })
 }
+
+pub spec fn tag_count(lines: [Line]) -> Int { lines.sum(line => line.tags.size) }
 
 pub spec fn can_combine(a: Voucher, b: Voucher) -> Bool { tolerates(a, b) and tolerates(b, a) }
 
