@@ -10,7 +10,7 @@ import masks
 import ./lineup { Lineup }
 import ./offers { Cart, points_per_rupiah, whole_rate }
 import ./submasks { Addend, LineCount, LineIndex, Mask, lanes_for_lines }
-import ./terms { max_lines }
+import ./terms { max_count, max_lines }
 import ./tolls { Tolls, max_toll }
 
 const lanes = lanes_for_lines
@@ -65,9 +65,42 @@ pub type Auction {
   row_score: Floats = [0.0; lanes],
 }
 
+// Whatever rounding does to the floats, every slot that it names exists and every group is a mask.
+pub spec fn Auction.is_for(self, lineup: Lineup) -> Bool {
+  @is_in_range()
+    and @keys.size == lineup.slots().size
+    and @bidders.size * lanes >= lineup.contenders.size
+}
+
+spec fn Auction.is_in_range(self) -> Bool {
+  @pivots_left >= 0
+    and @bidders.size <= max_count
+    and (every key in @keys { is_mask(key.group) })
+    and are_in_range(@row_slot, @row_group, @keys.size)
+    and every block in @bidders { are_in_range(block.slot, block.group, @keys.size) }
+}
+
+spec fn are_in_range(slots: Words, groups: Words, slot_count: Int) -> Bool {
+  every k in 0..lanes { no_slot <= slots[k] < slot_count and is_mask(groups[k]) }
+}
+
+spec fn is_mask(group: i32) -> Bool { 0 <= group < 1 << max_lines }
+
+// The auction is still in range, and has as many slots and bidders as before.
+spec fn Auction.follows(self, before: Auction) -> Bool {
+  @is_in_range() and @keys.size == before.keys.size and @bidders.size == before.bidders.size
+}
+
 pub simd fn Auction.new(cart: Cart, lineup: Lineup) -> Auction {
+  proved require lineup.is_modest()
+  claim never panics
+  claim result.is_for(lineup)
+
   var bidders = List.filled(lineup.contenders.size.ceil_div(lanes), Bidders {}), highest = F32(0)
   for i, contender in lineup.contenders {
+    invariant bidders.size == lineup.contenders.size.ceil_div(lanes)
+    invariant every each in bidders { are_in_range(each.slot, each.group, lineup.slots().size) }
+
     edit block = bidders[i / lanes]
     (lane, offer) = (i % lanes, contender.offer)
     block.slot[lane] = i32(contender.slot)
@@ -116,11 +149,22 @@ const supplies: Floats = [
 
 // Takes bids until none gains anything at the current tolls.
 pub simd fn Auction.run(edit self) {
+  proved require @is_in_range()
+  claim never panics
+  claim @follows(old self)
+
   // In the first run, bids are made at tolls that lag behind the basis's, which swing too widely.
   var asking = copy @tolls, is_lagging = @pivots_left == max_pivots
   loop {
+    invariant @follows(old self)
+
     var pivots = 0
-    while pivots < pivots_per_round and @accept_best_bid() { pivots += 1 }
+    while pivots < pivots_per_round and @accept_best_bid() {
+      invariant @follows(old self)
+
+      pivots += 1
+    }
+
     if pivots == 0 {
       if not is_lagging { return }
       is_lagging = false
@@ -134,6 +178,10 @@ pub simd fn Auction.run(edit self) {
 
 // The bids of `run` are greedy. This lets a contender, by its index, make one that they missed.
 pub fn Auction.suggest(edit self, contender: Size, group: Mask, score: Int) {
+  claim every lineup: Lineup {
+    if (old self).is_for(lineup) { @is_for(lineup) }
+  }
+
   edit block = @bidders[contender / lanes]
   block.group[contender % lanes] = i32(group)
   block.score[contender % lanes] = F32(score)
@@ -143,6 +191,8 @@ pub fn Auction.suggest(edit self, contender: Size, group: Mask, score: Int) {
 pub fn Auction.key(self, slot: Size) -> Mask { Int(@keys[slot].group) }
 
 pub simd fn Auction.current_tolls(self) -> Tolls {
+  claim never panics
+
   var by_line: [Addend; lanes] = [0; lanes]
   for line, toll in @tolls[..@line_count] {
     if toll > @tolerance { by_line[line] = (toll + 0.5).to_int_clamped(0, max_toll) }
@@ -180,13 +230,21 @@ inline fn lane_of(tag: i32) -> Int { Int(tag & (lanes - 1)) }
 // Each contender goes through the lines by value. It keeps those that leave it short of enough, and
 // bids for the best group that it sees on the way, which may also be one line by itself.
 simd fn Auction.take_bids(edit self, asking: Floats) {
+  proved require @is_in_range()
+  claim never panics
+  claim @follows(old self)
+
   order = @best_value_first(asking)
   for edit block in @bidders {
     var held: Words = [0; lanes], spend: Floats = [0.0; lanes], paid: Floats = [0.0; lanes]
     var group: Words = [0; lanes], score: Floats = [0.0; lanes], surplus: Floats = [0.0; lanes]
     for line in order[..@line_count] {
+      invariant every lane in 0..lanes { is_mask(held[lane]) and is_mask(group[lane]) }
+
       (bit, price, toll) = (i32(1) << line, @prices[line], asking[line])
       for k in 0..lanes {
+        invariant every lane in 0..lanes { is_mask(held[lane]) and is_mask(group[lane]) }
+
         is_eligible = block.eligible[k] & bit != 0
         new_spend = spend[k] + price
         new_paid = paid[k] + toll
@@ -223,6 +281,10 @@ inline fn lesser(a: F32, b: F32) -> F32 {
 
 // Returns false if no bid would gain anything.
 simd fn Auction.accept_best_bid(edit self) -> Bool {
+  proved require @is_in_range()
+  claim never panics
+  claim @follows(old self)
+
   if @pivots_left == 0 { return false }
   @pivots_left -= 1
   (bid, key_group, gain) = @best_bid() else return false
@@ -231,6 +293,10 @@ simd fn Auction.accept_best_bid(edit self) -> Bool {
 
 // Returns the bid, its slot's key and its gain.
 inline fn Auction.best_bid(self) -> (Bid, i32, F32)? {
+  proved require @is_in_range()
+  claim never panics
+  claim if result is some((bid, _, _)) { no_slot <= bid.slot < @keys.size and is_mask(bid.group) }
+
   // A line whose toll is negative is better left unsold.
   if masks.bitmask_x16(k => @tolls[k] < -@tolerance) != 0 {
     var lowest: i32 = 0
@@ -245,8 +311,14 @@ inline fn Auction.best_bid(self) -> (Bid, i32, F32)? {
   // Each lane keeps the best bid that it has seen, and the best lane is found once.
   var priority: Floats = [0.0; lanes], gain: Floats = [0.0; lanes], source: Words = [0; lanes]
   for i, block in @bidders {
+    invariant every k in 0..lanes {
+      if i == 0 { source[k] == 0 and identical(priority[k], 0.0) } else { 0 <= source[k] < i }
+    }
+
     (gains, index) = (@gains(block), i32(i))
     for k in 0..lanes {
+      invariant every lane in 0..lanes { 0 <= source[lane] <= i }
+
       scaled = gains[k] * block.priority[k]
       is_better = (gains[k] > @tolerance) & (scaled > priority[k])
       priority[k] = if is_better { scaled } else { priority[k] }
@@ -299,6 +371,10 @@ inline fn Auction.gains(self, block: Bidders) -> Floats {
 
 // Takes as much of the bid as there's room for. Returns false if rounding has spoiled the basis.
 inline fn Auction.pivot(edit self, bid: Bid, key_group: i32, gain: F32) -> Bool {
+  proved require @is_in_range(), no_slot <= bid.slot < @keys.size, is_mask(bid.group)
+  claim never panics
+  claim @follows(old self)
+
   // Each unit of the bid takes `drain` from each row, and `key_drain` from the key of its slot.
   var wanted: Floats = [0.0; lanes], drains: Parts = [[0.0; lanes]; 4]
   for k in 0..lanes {
@@ -332,6 +408,10 @@ inline fn Auction.pivot(edit self, bid: Bid, key_group: i32, gain: F32) -> Bool 
   key_drain = total(key_drains)
   var row_limits: Words = [0; lanes], tightest = unlimited
   for k in 0..lanes {
+    invariant tightest == unlimited
+      or (lane_of(tightest) < k
+        and (row_limits[lane_of(tightest)] == tightest or slots[lane_of(tightest)] != no_slot))
+
     row_limits[k] = limit(@row_amount[k], drain[k], true, k)
     key_limit = limit(key_amount[k], key_drain[k], slots[k] != no_slot, k)
     tightest = min(tightest, min(row_limits[k], key_limit))
@@ -389,11 +469,17 @@ const unlimited = i32.max_value()
 
 // Returns how many units can be taken before `amount` runs out, tagged with its lane.
 inline fn limit(amount: F32, drain: F32, counts: Bool, lane: Int) -> i32 {
+  require 0 <= lane < lanes
+  claim result == unlimited or (counts and lane_of(result) == lane)
+
   units = (if amount > 0.0 { amount } else { 0.0 }) / drain
   if counts & (drain > 0.001) { tagged(units, lane) } else { unlimited }
 }
 
 inline fn Auction.set_key(edit self, key: Bid) {
+  proved require @is_in_range(), 0 <= key.slot < @keys.size, is_mask(key.group)
+  claim @follows(old self)
+
   @keys[Int(key.slot)] = key
   for edit block in @bidders {
     for k in 0..lanes {

@@ -2,8 +2,8 @@
 // best surplus is worked out again here in whole numbers, which makes the bound certain.
 import ./auction { Auction }
 import ./groups { is_within, sum_of_part }
-import ./lineup { Lineup }
-import ./offers { Cart, Offer }
+import ./lineup { Lineup, most_per_slot }
+import ./offers { Cart, Offer, points_per_rupiah }
 import ./optimum { Slot, gain, most }
 import ./submasks { Mask, all_lines }
 import ./tolls { Tangent, Tolls, is_lean, lean_groups_are_best, tangent_bounds }
@@ -26,18 +26,18 @@ pub spec fn Bound.is_for(self, cart: Cart, lineup: Lineup) -> Bool {
     })
     and are_surpluses(@surpluses, @tolls, cart, lineup.slots())
     and @score == @tolls.on(cart.all()) + @surpluses.sum()
+    and 0 <= @surpluses.sum() <= 1 << 62
 }
 
 pub spec fn are_surpluses(surpluses: [Int], tolls: Tolls, cart: Cart, slots: [Slot]) -> Bool {
   surpluses.size == slots.size and every i, surplus in surpluses {
-    surplus >= 0 and every offer in slots[i] { never_exceeds(tolls, cart, offer, surplus) }
+    0 <= surplus <= 1 << 52
+      and every offer in slots[i] { never_exceeds(tolls, cart, offer, surplus) }
   }
 }
 
 pub spec fn never_exceeds(tolls: Tolls, cart: Cart, offer: Offer, surplus: Int) -> Bool {
-  every group: Mask {
-    if is_within(group, cart.all()) { tolls.surplus(cart, offer, group) <= surplus }
-  }
+  every group: Mask { tolls.surplus(cart, offer, group) <= surplus }
 }
 
 // A gap that's wide enough to cover what rounding has added to the bound.
@@ -51,6 +51,8 @@ const near_enough = 256
 
 // It stops improving the bound once that's no higher than `to_beat`.
 pub fn Bound.new(cart: Cart, lineup: Lineup, to_beat: Int) -> Bound {
+  proved require lineup.is_modest()
+  claim never panics
   claim result.is_for(cart, lineup)
 
   // No division scores more than the bound, whatever the auction does.
@@ -58,6 +60,8 @@ pub fn Bound.new(cart: Cart, lineup: Lineup, to_beat: Int) -> Bound {
 
   var auction = Auction.new(cart, lineup), auctions = 0
   loop {
+    invariant auction.is_for(lineup) and 0 <= auctions < max_auctions
+
     auction.run()
     auctions += 1
     (bound, missed) = audit(cart, lineup, edit auction)
@@ -71,7 +75,9 @@ pub fn Bound.new(cart: Cart, lineup: Lineup, to_beat: Int) -> Bound {
 // Returns the bound at the auction's tolls, and how much surplus its bids missed. It's told of the
 // groups that have that surplus.
 fn audit(cart: Cart, lineup: Lineup, edit auction: Auction) -> (Bound, Int) {
-  claim result.0.is_for(cart, lineup)
+  proved require lineup.is_modest(), auction.is_for(lineup)
+  claim never panics
+  claim result.0.is_for(cart, lineup) and auction.is_for(lineup)
 
   tolls = auction.current_tolls()
   tangents = lineup.contenders.map(contender => tolls.tangent(cart, contender.offer))
@@ -80,9 +86,14 @@ fn audit(cart: Cart, lineup: Lineup, edit auction: Auction) -> (Bound, Int) {
     max(0, lineup.score(cart, slot, key) - tolls.of_group(key))
   })
 
+  spec limit = min(most_per_slot(lineup.slot_count()), 1 << 52)
+  prove every surplus in surpluses { 0 <= surplus <= limit }
+  proof sum_fits(surpluses)
   known = surpluses.sum()
   for i, contender in lineup.contenders {
-    invariant surpluses.size == lineup.slots().size and every surplus in surpluses { surplus >= 0 }
+    invariant surpluses.size == lineup.slots().size
+      and every surplus in surpluses { 0 <= surplus <= limit }
+    invariant auction.is_for(lineup)
     invariant every done in lineup.contenders[..i] {
       never_exceeds(tolls, cart, done.offer, surpluses[done.slot])
     }
@@ -90,7 +101,7 @@ fn audit(cart: Cart, lineup: Lineup, edit auction: Auction) -> (Bound, Int) {
     offer = contender.offer
     var best = surpluses[contender.slot]
     if tangents[i].ceiling < best + near_enough {
-      best = max(best, tangents[i].ceiling)
+      best = max(best, min(tangents[i].ceiling, offer.cap * points_per_rupiah))
       prove every group: Mask {
         if is_lean(cart, offer, group) { tolls.surplus(cart, offer, group) <= best }
       } by {
@@ -100,7 +111,8 @@ fn audit(cart: Cart, lineup: Lineup, edit auction: Auction) -> (Bound, Int) {
       var walk = tolls.walk(cart, offer, tangents[i])
       spec terms = walk.terms
       loop {
-        invariant walk.terms == terms and best >= surpluses[contender.slot]
+        invariant walk.terms == terms and surpluses[contender.slot] <= best <= limit
+        invariant auction.is_for(lineup) and walk.passed <= limit
         invariant every group: Mask {
           if is_lean(cart, offer, group) {
             walk.accounts_for(group) or tolls.surplus(cart, offer, group) <= best
@@ -115,15 +127,14 @@ fn audit(cart: Cart, lineup: Lineup, edit auction: Auction) -> (Bound, Int) {
       best = max(best, walk.passed)
     }
 
-    prove every group: Mask {
-      if is_within(group, cart.all()) { tolls.surplus(cart, offer, group) <= best }
-    } by {
+    prove every group: Mask { tolls.surplus(cart, offer, group) <= best } by {
       lean_groups_are_best(tolls, cart, offer, best, group)
     }
 
     surpluses[contender.slot] = best
   }
 
+  proof sum_fits(surpluses)
   total = surpluses.sum()
   score = tolls.of_group(all_lines(cart.line_count)) + total
   (Bound { tolls, tangents, surpluses, score }, total - known)
@@ -138,14 +149,21 @@ proof fn tolls_bound_any_division(
   surpluses: [Int],
   lines: Mask,
 ) {
-  require are_surpluses(surpluses, tolls, cart, slots), is_within(lines, cart.all())
+  require are_surpluses(surpluses, tolls, cart, slots)
   claim most(cart, slots, lines) <= tolls.on(lines) + surpluses.sum()
 
   if slots.size > 0 {
     (last, part) = (slots.size - 1, optimum.best_part(cart, slots, lines))
     tolls_bound_any_division(tolls, cart, slots[..last], surpluses[..last], lines ^ part)
     sum_of_part(tolls.by_line, part, lines)
-    prove is_within(part, cart.all())
     prove gain(cart, slots[last], part) <= tolls.on(part) + surpluses[last]
   }
+}
+
+proof fn sum_fits(surpluses: [Int]) {
+  require surpluses.size <= 1 << 48,
+    every surplus in surpluses { 0 <= surplus <= most_per_slot(surpluses.size) }
+  claim 0 <= surpluses.sum() <= 1 << 62
+
+  prove surpluses.sum() <= surpluses.size * most_per_slot(surpluses.size)
 }

@@ -1,9 +1,10 @@
 // Slots of offers, from each of which a division may use at most one.
 import ./groups { is_within }
 import ./offer_set { OfferSet }
-import ./offers { Cart, Offer }
+import ./offers { Cart, Offer, points_per_rupiah }
 import ./optimum { Slot, gain, is_as_good, slots_of }
 import ./submasks { Mask }
+import ./terms { max_count }
 
 part proofs/lineup
 
@@ -35,6 +36,24 @@ pub spec fn Lineup.slots(self) -> [Slot] {
 
 // The most that the lineup can score.
 pub spec fn Lineup.best(self, cart: Cart) -> Int { optimum.most(cart, @slots(), cart.all()) }
+
+// A bound adds up a score for every slot, which thousands of slots worth trillions could overflow.
+pub fn Lineup.fits_a_bound(self) -> Bool {
+  claim never panics
+  claim result == @is_modest()
+
+  most = most_per_slot(@slot_count()) / points_per_rupiah
+  max(@slot_count(), @contenders.size) <= max_count
+    and @contenders.all(each => each.offer.cap <= most)
+}
+
+pub spec fn Lineup.is_modest(self) -> Bool {
+  max(@slots().size, @contenders.size) <= max_count and every contender in @contenders {
+    contender.offer.cap * points_per_rupiah <= most_per_slot(@starts.size - 1)
+  }
+}
+
+pub inline fn most_per_slot(slot_count: Size) -> Int { (1 << 62) / max(slot_count, 1) }
 
 pub fn Lineup.new(offers: [Offer], slots: [OfferSet]) -> Lineup {
   proved require every slot in slots { slot.is_below(offers.size) }
@@ -169,12 +188,15 @@ pub fn Lineup.lowest_part(self, cart: Cart, slot: Size, group: Mask) -> Mask {
 pub fn Lineup.keeping(self, is_kept: fn(Size, Contender) -> Bool) -> Lineup {
   claim never panics
   claim result.slots().size == @slots().size
+  claim if @is_modest() { result.is_modest() }
   claim every i, contender in @contenders {
     if is_kept(i, contender) { result.contenders.has(contender) }
   }
 
   var contenders = List<Contender>(), starts: List<Size> = [0]
   for slot in 0..@slot_count() {
+    invariant contenders.size <= @starts[slot]
+      and every kept in contenders { @contenders.has(kept) }
     invariant starts.size == slot + 1 and starts[slot] == contenders.size
     invariant is_laid_out(contenders, starts)
     invariant every done in 0..@starts[slot] {
@@ -182,6 +204,7 @@ pub fn Lineup.keeping(self, is_kept: fn(Size, Contender) -> Bool) -> Lineup {
     }
 
     for i in @starts[slot]..@starts[slot + 1] {
+      invariant contenders.size <= i and every kept in contenders { @contenders.has(kept) }
       invariant is_laid_out(contenders, starts)
       invariant every done in 0..i {
         if is_kept(done, @contenders[done]) { contenders.has(@contenders[done]) }

@@ -73,8 +73,10 @@ pub fn Cart.new(lines: [Line]) -> Cart {
 
 // Returns the same lines as a mask in which bit i stands for cheapest_first[i].
 pub inline fn Cart.by_price(self, group: Mask) -> Mask {
+  claim never panics
   claim result == @ranked(group)
 
+  proof ranked_has_same_lines(self, group)
   @ranks.of_group(group)
 }
 

@@ -240,10 +240,15 @@ fn pack(
   }
 
   if slots.is_empty() { return none }
+  if slots.size > 1 and cart.line_count <= short_cart {
+    return by_tables(slots, to_beat, edit layers)
+  }
+
+  lineup = Lineup.new(offers, slots)
+  proof lineup_stands_for_slots(cart, lineup, model)
   if slots.size == 1 {
-    (lineup, everything) = (Lineup.new(offers, slots), all_lines(cart.line_count))
+    everything = all_lines(cart.line_count)
     score = lineup.score(cart, 0, everything)
-    proof lineup_stands_for_slots(cart, lineup, model)
     proof optimum.one_slot_takes_all(cart, lineup.slots(), everything)
     if score <= to_beat { return none }
     best = Packing { score, groups: [lineup.lowest_part(cart, 0, everything)] }
@@ -253,22 +258,23 @@ fn pack(
     return best
   }
 
-  // The bound adds up a score for every slot, which thousands of slots worth trillions could
-  // overflow. The first offer is the strongest.
-  bound_fits = slots.size <= (1 << 62) / (offers[0].cap * points_per_rupiah)
-  if cart.line_count > short_cart and bound_fits {
+  if lineup.fits_a_bound() {
     // The bound nearly always leaves little to try. If not, it gets about as long as a few tables
     // take, and less once it has failed on this cart.
     full_steps = min(offers.size, 16) << cart.line_count
     patience = Patience { steps_left: if layers.is_unused() { full_steps } else { full_steps / 8 } }
-    lineup = Lineup.new(offers, slots)
-    proof lineup_stands_for_slots(cart, lineup, model)
     match take uncapped.best_packing(cart, lineup, to_beat, patience) {
       :found(best) => if best.holds_up(cart, lineup) { return best }
       :nothing_better => return none
       :gave_up => {}
     }
   }
+
+  by_tables(slots, to_beat, edit layers)
+}
+
+inline fn by_tables(slots: [OfferSet], to_beat: Int, edit layers: Layers) -> Packing? {
+  proved require every slot in slots { slot.is_below(layers.offers.size) }
 
   best = layers.best_packing(slots)
   if best.score > to_beat { best } else { none }

@@ -55,11 +55,18 @@ pub data Tangent {
 pub spec fn Tangent.is_for(self, tolls: Tolls, cart: Cart, offer: Offer) -> Bool {
   opaque
 
-  is_above_score(offer, @base, @slope) and every group: Mask {
-    if is_within(group, offer.eligible) {
-      excess(tolls, cart, @slope, group) <= per_point * (@ceiling - @base)
-    }
+  claim if result {
+    -(1 << 52) <= @base <= 1 << 52 and @base <= @ceiling <= 1 << 57
   }
+
+  -(1 << 52) <= @base <= 1 << 52
+    and @base <= @ceiling <= 1 << 57
+    and is_above_score(offer, @base, @slope)
+    and every group: Mask {
+      if is_within(group, offer.eligible) {
+        excess(tolls, cart, @slope, group) <= per_point * (@ceiling - @base)
+      }
+    }
 }
 
 type Slope = Int where 0 <= it <= whole_rate
@@ -76,6 +83,7 @@ inline fn points_at_least(spend: Spend, slope: Slope) -> Int {
 // Any slope would be right. The lowest ceiling comes from the toll per rupiah of the last line that
 // the offer would buy, if it took the best value first and could buy part of a line.
 pub fn Tolls.tangent(self, cart: Cart, offer: Offer) -> Tangent {
+  claim never panics
   claim result.is_for(self, cart, offer)
 
   var spend = 0, last: LineIndex = 0, is_beyond_minimum = false
@@ -101,12 +109,14 @@ pub fn Tolls.tangent(self, cart: Cart, offer: Offer) -> Tangent {
   proof excess_of_none(self, cart, slope)
   while lines != 0 {
     invariant is_within(lines, offer.eligible)
+    invariant base <= ceiling <= base + ((max_lines - lines.count_ones()) << 52)
     invariant is_most_excess(self, cart, slope, offer.eligible ^ lines, ceiling - base)
 
     line = lines.trailing_zeros()
     margin = points_at_least(cart.prices[line], slope) - @by_line[line]
     prove offer.eligible ^ (lines & (lines - 1)) == (offer.eligible ^ lines) | (1 << line)
     proof excess_with_line(self, cart, slope, offer.eligible ^ lines, ceiling - base, line, margin)
+    prove margin <= 1 << 52 and (lines & (lines - 1)).count_ones() == lines.count_ones() - 1
     ceiling += max(0, margin)
     lines &= lines - 1
   }
@@ -116,7 +126,8 @@ pub fn Tolls.tangent(self, cart: Cart, offer: Offer) -> Tangent {
 
 // The score leads the slope by most at the minimum, or else just where it reaches the cap.
 inline fn base_for(offer: Offer, slope: Slope) -> Int {
-  claim is_above_score(offer, result, slope)
+  claim never panics
+  claim is_above_score(offer, result, slope) and -(1 << 52) <= result <= 1 << 52
 
   top = offer.cap * points_per_rupiah
   base = if slope >= offer.rate {
@@ -211,6 +222,7 @@ pub inline fn Tolls.walk(self, cart: Cart, offer: Offer, tangent: Tangent) -> Wa
   from offer
   proved require tangent.is_for(self, cart, offer)
   claim result.terms == WalkTerms { tolls: self, cart, offer, tangent }
+  claim never panics
   claim result.passed == Int.min_value()
   claim every group: Mask {
     if is_lean(cart, offer, group) { result.accounts_for(group) }
@@ -223,7 +235,8 @@ pub inline fn Tolls.walk(self, cart: Cart, offer: Offer, tangent: Tangent) -> Wa
   proof excess_of_none(self, cart, tangent.slope)
   while lines != 0 {
     invariant lines == cart.ranked(rest) and is_within(rest, offer.eligible)
-    invariant 0 <= first <= max_lines and are_steps(terms, steps, first)
+    invariant 0 <= margin_left <= (max_lines - first) << 52
+    invariant lines.count_ones() <= first <= max_lines and are_steps(terms, steps, first)
     invariant steps[first].lines_left == offer.eligible ^ rest
     invariant price_left == steps[first].price_left and margin_left == steps[first].margin_left
 
@@ -268,8 +281,9 @@ pub inline fn Walk.next(edit self, floor: Int) -> (Mask, Int)? {
   spec tolls = (old @terms).tolls
   spec cart = (old @terms).cart
   spec offer = (old @terms).offer
+  claim never panics
   claim @terms == old @terms
-  claim @passed == old @passed or old @passed < @passed < floor
+  claim @passed == old @passed or old @passed < @passed < min(floor, offer.cap * points_per_rupiah)
   claim if result is some((group, surplus)) {
     surplus == tolls.surplus(cart, offer, group) and surplus >= floor
   }
@@ -288,7 +302,8 @@ pub inline fn Walk.next(edit self, floor: Int) -> (Mask, Int)? {
   loop {
     invariant @terms == old @terms and @offer == offer and @steps == old @steps
     invariant found is none and is_under_way(@terms, @steps, stem, @stems, depth)
-    invariant passed == old @passed or old @passed < passed < floor
+    invariant passed == old @passed
+      or old @passed < passed < min(floor, offer.cap * points_per_rupiah)
     invariant every lean: Mask {
       if is_lean(cart, offer, lean) and (old self).accounts_for(lean) {
         is_ahead(@steps, stem, @stems, depth, lean) or tolls.surplus(cart, offer, lean) <= passed

@@ -26,11 +26,13 @@ pub fn best_packing(
   quick_steps: Int = quick_search,
 ) -> Verdict {
   spec goal = lineup.best(cart)
+  proved require lineup.is_modest()
   claim is_upper_limit(result, goal, to_beat)
 
   var best: Packing? = none, pending = List<Lineup>(), next = lineup
   var steps_left = patience.steps_left
   loop {
+    invariant next.is_modest() and every part in pending { part.is_modest() }
     invariant best is not some(found) or found.score > to_beat
     invariant goal <= (best?.score else to_beat)
       or goal <= next.best(cart)

@@ -141,3 +141,15 @@ proof fn spend_of_eligible(cart: Cart, lines: [Line], voucher: Voucher, eligible
   spend_is_of_lines(cart, eligible)
   if eligible != 0 { prove has_line(eligible, eligible.trailing_zeros()) }
 }
+
+pub proof fn only_the_cart_costs(cart: Cart, group: Mask) {
+  claim cart.spend(group & cart.all()) == cart.spend(group)
+
+  groups.lines_of_cart(cart.line_count)
+  prove every i in 0..max_lines {
+    has_line(group & cart.all(), i) == (has_line(group, i) and has_line(cart.all(), i))
+  }
+
+  spend_is_of_lines(cart, group)
+  spend_is_of_lines(cart, group & cart.all())
+}

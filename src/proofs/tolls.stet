@@ -90,7 +90,7 @@ pub proof fn tangent_bounds(tangent: Tangent, tolls: Tolls, cart: Cart, offer: O
 
 // Any other group has a lean part that's as good, or else scores nothing.
 pub proof fn lean_groups_are_best(tolls: Tolls, cart: Cart, offer: Offer, limit: Int, group: Mask) {
-  require limit >= 0, is_within(group, cart.all())
+  require limit >= 0
   require every lean: Mask {
     if is_lean(cart, offer, lean) { tolls.surplus(cart, offer, lean) <= limit }
   }
@@ -99,9 +99,12 @@ pub proof fn lean_groups_are_best(tolls: Tolls, cart: Cart, offer: Offer, limit:
   claim tolls.surplus(cart, offer, group) <= limit
 
   if cart.worth(offer, group) == 0 or is_lean(cart, offer, group) { return }
-  if not is_within(group, offer.eligible) {
-    sum_of_part(tolls.by_line, group & offer.eligible, group)
-    lean_groups_are_best(tolls, cart, offer, limit, group & offer.eligible)
+  if not is_within(group, offer.eligible & cart.all()) {
+    usable = group & (offer.eligible & cart.all())
+    offers.only_the_cart_costs(cart, group & offer.eligible)
+    prove usable & offer.eligible == (group & offer.eligible) & cart.all()
+    sum_of_part(tolls.by_line, usable, group)
+    lean_groups_are_best(tolls, cart, offer, limit, usable)
     return
   }
 
@@ -134,6 +137,7 @@ spec fn is_step(terms: WalkTerms, step: Step, later: Mask) -> Bool {
     and is_within(step.lines_left, offer.eligible)
     and step.price == cart.spend(step.line)
     and step.toll == tolls.on(step.line)
+    and step.margin.abs() <= 1 << 52
     and excess(tolls, cart, tangent.slope, step.line) <= per_point * step.margin
     and step.price_left == cart.spend(step.lines_left)
     and is_most_excess(tolls, cart, tangent.slope, step.lines_left, step.margin_left)
@@ -149,6 +153,7 @@ proof fn adds_a_step(terms: WalkTerms, before: Steps, steps: Steps, first: Int, 
     is_within(step.lines_left, terms.offer.eligible)
   require step.price == terms.cart.prices[line], step.toll == terms.tolls.by_line[line]
   require step.price * terms.tangent.slope <= per_point * (step.margin + step.toll)
+  require step.margin.abs() <= 1 << 52
   require step.price_left == later.price_left + step.price
   require step.margin_left == later.margin_left + max(step.margin, 0)
 
@@ -177,6 +182,7 @@ spec fn is_stem(terms: WalkTerms, steps: Steps, stem: Stem) -> Bool {
     and is_within(stem.group, offer.eligible)
     and stem.spend == cart.spend(stem.group)
     and stem.toll == tolls.on(stem.group)
+    and stem.reach.abs() <= (stem.next + 1) << 52
     and excess(tolls, cart, tangent.slope, stem.group) <= per_point * (stem.reach - tangent.base)
 }
 
@@ -250,6 +256,7 @@ proof fn forks(terms: WalkTerms, steps: Steps, stem: Stem, without: Stem) {
   require without == Stem { ..stem, next: stem.next + 1 }
 
   claim is_stem(terms, steps, without)
+  claim spend == cart.spend(with_line) and (stem.reach + step.margin).abs() <= 1 << 56
   claim cart.worth(offer, with_line) == offer.points(spend)
     and tolls.on(with_line) == stem.toll + step.toll
   claim every grown: Stem {
