@@ -54,6 +54,15 @@ pub spec fn Outlook.remembers(self, depth: Size, left: Mask, regret: Int) -> Boo
   is_in_memory(@memory, depth, left, regret)
 }
 
+// It has a forecast for each of this many levels and the last slot, with any purse up to this.
+pub spec fn Outlook.covers(self, level_count: Int, purse: Int) -> Bool {
+  level_count <= max_depth
+    and level_count < @least_regrets.size
+    and @memory.size == 1 << memory_bits
+    and purse >> @scale.purse_shift < purses
+    and @scale.regret_shift <= regret_room
+}
+
 // Prepares for a search of these lines that allows no more regret than this.
 pub simd fn Outlook.prepare(
   edit self,
@@ -65,7 +74,10 @@ pub simd fn Outlook.prepare(
   bound: Bound,
 ) {
   require 0 <= allowance <= max_gap, shortlist.levels.size <= max_depth
+  proved require bound.is_for(cart, lineup), shortlist.is_in_range(lineup)
   spec is_on_trail = can_follow(shortlist, lines, allowance, cart, lineup, bound)
+  claim never panics
+  claim @covers(shortlist.levels.size, bound.tolls.on(lines))
   claim if is_on_trail { @is_right_about(shortlist.trail, bound.tolls) }
   claim every depth in 1..=max_depth {
     every left: Mask {
@@ -81,6 +93,8 @@ pub simd fn Outlook.prepare(
   }
 
   @scale = scale
+  proof keeping_top_bits(bound.tolls.on(lines), purse_bits, scale.purse_shift)
+  proof keeping_top_bits(allowance, regret_bits - 1, scale.regret_shift)
   end = shortlist.levels.size
   @least_regrets.grow_to(end + 1, [0; purses])
   @least_regrets[end] = scale.last_regrets(shortlist, allowance, cart, lineup, bound)
@@ -91,7 +105,7 @@ pub simd fn Outlook.prepare(
   var after = [u16(hopeless); 2 * purses]
   for depth in reverse 0..end {
     invariant @scale == scale and @least_regrets.size > end
-    invariant every entry in @memory { entry == 0 }
+    invariant @memory.size == 1 << memory_bits and every entry in @memory { entry == 0 }
     invariant if is_on_trail {
       is_right_from(@least_regrets, scale, shortlist.trail, bound.tolls, depth)
     }
@@ -126,11 +140,15 @@ inline fn Scale.level_regrets(
   later: Regrets,
   after: After,
 ) -> Regrets {
+  proved require any lineup: Lineup { shortlist.is_in_range(lineup) }
+  proved require depth < shortlist.levels.size
+  proved require tolls.on(lines) >> @purse_shift < purses, allowance >> @regret_shift <= hopeless
   spec pick = shortlist.trail.picks.get(depth) else 0
   spec taken = shortlist.options.get(pick) else 0
   spec is_open = shortlist.has_step(tolls, depth)
     and regret_of(taken) <= allowance
     and is_within(group_of(taken), lines)
+  claim never panics
   claim if is_open { allows_for(result, self, taken, tolls, later, after) }
 
   level = shortlist.levels[depth]
@@ -154,6 +172,7 @@ inline fn Scale.level_regrets(
     prove if is_open and level.start + k <= pick { regret_of(option) <= regret_of(taken) }
     if regret_of(option) > allowance { break }
     if group_of(option) & ~lines != 0 { continue }
+    proof shifting_keeps_order(regret_of(option), allowance, @regret_shift)
     regret = u16(regret_of(option) >> @regret_shift)
     proof shifting_keeps_order(regret_of(option), regret_of(taken), @regret_shift)
     toll = tolls.of_group(group_of(option))
@@ -164,6 +183,8 @@ inline fn Scale.level_regrets(
     }
 
     // Options are in order of regret, so only the first at each cost matters.
+    proof groups.sum_of_part(tolls.by_line, group_of(option), lines)
+    proof shifting_keeps_order(toll, tolls.on(lines), @purse_shift)
     cost = Int(u8(toll >> @purse_shift))
     prove if is_taken { cost == tolls.on(group_of(taken)) >> @purse_shift }
     if not is_covered[cost] {
@@ -194,12 +215,14 @@ inline fn Scale.last_regrets(
   lineup: Lineup,
   bound: Bound,
 ) -> Regrets {
+  proved require bound.is_for(cart, lineup), shortlist.is_in_range(lineup)
+  proved require @purse_shift <= 48
   spec need = shortlist.trail.needs.get(shortlist.levels.size) else 0
   spec due = shortlist.trail.dues.get(shortlist.levels.size) else 0
   spec toll = bound.tolls.on(need)
-  spec is_open = bound.is_for(cart, lineup)
-    and 0 <= due + toll <= allowance
-    and is_last_share(shortlist.last, need, due, cart, lineup, bound)
+  spec is_open =
+    0 <= due + toll <= allowance and is_last_share(shortlist.last, need, due, cart, lineup, bound)
+  claim never panics
   claim if is_open { foresees(result, self, toll, due) }
 
   proof unfold is_last_share(shortlist.last, need, due, cart, lineup, bound)
@@ -244,6 +267,8 @@ inline fn Scale.last_regrets(
 // From the first purse on, allows for a regret of `start` plus the purse, but at least `floor`.
 inline fn Scale.lower(self, edit least: Regrets, first_purse: Int, floor: Int, start: Int) {
   proved require first_purse >= 0, every each in least { each <= hopeless }
+  proved require floor >= 0, start.abs() <= 1 << 52, @purse_shift <= 48
+  claim never panics
   claim every purse in 0..purses { least[purse] <= (old least)[purse] }
   claim every purse in first_purse..purses { least[purse] <= @lowered(purse, floor, start) }
 
@@ -273,11 +298,19 @@ pub inline fn Outlook.forecast(
   trail: ProofOnly<Trail>,
   tolls: ProofOnly<Tolls>,
 ) -> Int {
-  claim result >= 0
+  proved require any most: Int { 0 <= purse <= most and @covers(depth, most) }
+  claim never panics
+  claim 0 <= result <= 1 << 53
   claim if @is_right_about(trail, tolls)
       and depth < trail.needs.size
       and purse >= tolls.on(trail.needs[depth]) {
     result <= purse + trail.dues[depth]
+  }
+
+  prove every most: Int {
+    if purse <= most { purse >> @scale.purse_shift <= most >> @scale.purse_shift }
+  } by {
+    shifting_keeps_order(purse, most, @scale.purse_shift)
   }
 
   least = Int(@least_regrets[depth][purse >> @scale.purse_shift])

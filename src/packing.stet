@@ -14,7 +14,7 @@ import ./submasks { Mask, all_lines }
 import ./terms { max_lines }
 import ./tolls { Tolls }
 
-part proofs/packing
+part proofs/packing, proofs/packing_ranges
 
 // groups[i] is what slot i takes. Of the best divisions, it's the one in which the last slot has
 // the lowest mask, then the slot before it, and so on.
@@ -30,6 +30,7 @@ pub spec fn Packing.is_for(self, cart: Cart, slots: [Slot]) -> Bool {
 // The search is proved to leave no higher score untried, but not to have kept the right groups for
 // the one that it reports. This says whether it has.
 pub fn Packing.holds_up(self, cart: Cart, lineup: Lineup) -> Bool {
+  claim never panics
   claim if result { @is_for(cart, lineup.slots()) }
 
   if @groups.size != lineup.slot_count() { return false }
@@ -46,6 +47,13 @@ pub fn Packing.holds_up(self, cart: Cart, lineup: Lineup) -> Bool {
     }
 
     left ^= group
+    proof optimum.no_division_is_better(
+      cart,
+      lineup.slots()[..slot + 1],
+      @groups[..slot + 1],
+      cart.all(),
+    )
+    proof optimum.most_is_within_spend(cart, lineup.slots()[..slot + 1], cart.all())
     if group != 0 { score += lineup.score(cart, slot, group) }
   }
 
@@ -84,6 +92,10 @@ pub data Patience {
   ties: Size = 8,
 }
 
+pub spec fn Patience.is_in_range(self) -> Bool {
+  0 <= @long_search <= 1 << 60 and -(1 << 52) <= @steps_left <= 1 << 60
+}
+
 // Listing and sorting an option takes about this long.
 const steps_per_option = 4
 
@@ -96,6 +108,11 @@ pub fn best_packing(
   edit patience: Patience,
 ) -> Verdict {
   proved require bound.is_for(cart, lineup), lineup.best(cart) <= bound.score
+  proved require to_beat >= 0, patience.is_in_range(), patience.steps_left >= 0
+  claim never panics
+  claim patience.is_in_range() and patience.steps_left <= old patience.steps_left
+  claim result is :gave_up or patience.steps_left >= 0
+  claim if result is :found(best) { best.groups.size == lineup.slots().size }
   claim is_upper_limit(result, lineup.best(cart), to_beat)
 
   widest_gap = bound.score - to_beat - 1
@@ -104,7 +121,8 @@ pub fn best_packing(
   // About half of all lineups meet their bound, but for rounding.
   var gap = min(bound.rounding(), widest_gap)
   loop {
-    invariant gap <= widest_gap
+    invariant 0 <= gap <= widest_gap
+    invariant patience.is_in_range() and 0 <= patience.steps_left <= old patience.steps_left
 
     room = patience.steps_left / steps_per_option
     shortlist = Shortlist.within(gap, room, cart, lineup, bound) else {
@@ -193,11 +211,22 @@ fn Packer.new(
 
 // Lowers each slot's mask as far as it goes without more regret, and then settles it.
 fn Packer.break_ties(edit self, regret: Int) {
+  proved require @is_in_range(), 0 <= regret <= max_gap
+  claim never panics
+  claim @follows(old self)
+
   for slot in reverse 0..@best.size {
+    invariant @follows(old self)
+
+    // Only wrong groups could have more regret than this, and `holds_up` would refuse them.
+    if @shortlist.fixed_regret > regret { return }
     level = @shortlist.levels.find_where(level => level.slot == slot)
     is_last = slot == @shortlist.last?.slot
     if level is none and not is_last { continue }
     while @best[slot] != 0 and (is_last or @has_lower_option(level else 0, regret)) {
+      invariant @follows(old self) and @shortlist.fixed_regret <= regret
+      invariant level is not some(i) or i < @shortlist.levels.size
+
       if @search(regret, Challenge { slot, group: @best[slot] }) is none { break }
     }
 
@@ -210,6 +239,9 @@ fn Packer.break_ties(edit self, regret: Int) {
 }
 
 fn Packer.has_lower_option(self, index: Size, allowance: Int) -> Bool {
+  proved require @is_in_range(), index < @shortlist.levels.size, allowance >= 0
+  claim never panics
+
   level = @shortlist.levels[index]
   group = @best[level.slot]
   for candidate in @shortlist.options[level.start..level.end] {
@@ -221,16 +253,23 @@ fn Packer.has_lower_option(self, index: Size, allowance: Int) -> Bool {
 }
 
 inline fn Packer.regret_on(self, slot: Size, group: Mask) -> Int {
+  proved require @is_in_range(), slot < @best.size
+  claim never panics
+  claim 0 <= result <= 1 << 57
+
   @bound.surpluses[slot] + @bound.tolls.of_group(group) - @lineup.score(@cart, slot, group)
 }
 
 // Looks for a division whose regret is at most `allowance`, puts it in `best` and returns its
 // regret. With a challenge it stops at the first, and without one it finds the least.
 simd fn Packer.search(edit self, allowance: Int, challenge: Challenge?) -> Int? {
+  proved require @is_in_range(), 0 <= allowance <= max_gap
   spec trail = old @shortlist.trail
   spec tolls = old @bound.tolls
   spec is_on_trail = challenge is none and (old self).can_find_best(allowance)
-  claim if result is some(regret) { regret <= allowance }
+  claim never panics
+  claim @follows(old self)
+  claim if result is some(regret) { 0 <= regret <= allowance }
 
   // Unless it runs out of steps, it does as well as the best division that's on the shortlist.
   claim if is_on_trail and @patience.steps_left >= 0 { is_as_low(result, trail.regret) }
@@ -251,7 +290,11 @@ simd fn Packer.search(edit self, allowance: Int, challenge: Challenge?) -> Int? 
   // The deepest that the search has been on track.
   spec var reached: Size = 0
   loop {
-    invariant is_allowance(most, found, allowance) and regret <= most
+    invariant @follows(old self) and @has_frames_in_range(depth)
+    invariant is_allowance(most, found, allowance)
+      and 0 <= regret <= most
+      and is_within(left, @unsettled)
+    invariant found is not some(least) or (least >= 0 and (most < least or @ties_left > 0))
     invariant if is_on_trail and not is_as_low(found, trail.regret) {
       @is_ready(reached)
         and reached <= depth <= @frames.size
@@ -288,6 +331,7 @@ simd fn Packer.search(edit self, allowance: Int, challenge: Challenge?) -> Int? 
 
     // Moves on to the next option that fits, at the deepest level that has one.
     loop {
+      invariant @follows(old self) and @has_frames_in_range(depth)
       invariant if is_on_trail and not is_as_low(found, trail.regret) {
         @is_ready(reached)
           and reached < depth <= @frames.size
@@ -308,9 +352,12 @@ simd fn Packer.search(edit self, allowance: Int, challenge: Challenge?) -> Int? 
 
 // Returns the lines that anything could use.
 fn Packer.lay_out_frames(edit self, allowance: Int, challenge: Challenge?) -> Mask {
+  proved require @is_in_range(), @shortlist.fixed_regret <= allowance <= max_gap
   spec trail = old @shortlist.trail
   spec is_on_trail = challenge is none and (old self).can_find_best(allowance)
+  claim never panics
   claim @frames.size == @shortlist.levels.size
+    and every frame in @frames { frame.start <= frame.end <= @shortlist.options.size }
   claim if is_on_trail {
     are_laid_out(@frames, @shortlist.levels, trail, 0)
       and is_within(trail.needs.get(0) else 0, result)
@@ -323,6 +370,7 @@ fn Packer.lay_out_frames(edit self, allowance: Int, challenge: Challenge?) -> Ma
   proof if is_on_trail { trail_starts(@shortlist, @cart, @lineup, @bound) }
   for depth, level in reverse @shortlist.levels {
     invariant @frames.size == @shortlist.levels.size
+      and every frame in @frames { frame.start <= frame.end <= @shortlist.options.size }
     invariant if is_on_trail {
       are_laid_out(@frames, @shortlist.levels, trail, depth)
         and is_within(trail.needs.get(depth) else 0, wanted)
@@ -360,7 +408,11 @@ fn Packer.lay_out_frames(edit self, allowance: Int, challenge: Challenge?) -> Ma
 
 // Starts on a level's options.
 inline fn Packer.enter(edit self, depth: Size, left: Mask, regret: Int, allowance: ProofOnly<Int>) {
+  proved require @is_in_range(), @has_frames_in_range(depth), depth < @frames.size
+  proved require is_within(left, @unsettled), 0 <= regret <= max_gap
   spec trail = old @shortlist.trail
+  claim never panics
+  claim @has_frames_in_range(depth + 1)
   claim are_alike_but_for(@frames, old @frames, depth)
   claim if (old self).can_find_best(allowance)
       and are_laid_out(old @frames, @shortlist.levels, trail, 0)
@@ -382,6 +434,8 @@ inline fn Packer.enter(edit self, depth: Size, left: Mask, regret: Int, allowanc
 // Takes a level's next option that could keep the regret within `most`. Returns the lines that are
 // then left, and the regret so far.
 inline fn Packer.advance(edit self, depth: Size, most: Int) -> (Mask, Int)? {
+  proved require @is_in_range(), @has_frames_in_range(depth + 1), 0 <= most <= max_gap
+  proved require @patience.steps_left >= 0
   spec trail = old @shortlist.trail
   spec tolls = old @bound.tolls
   spec is_due = (old self).can_find_best(most)
@@ -390,8 +444,9 @@ inline fn Packer.advance(edit self, depth: Size, most: Int) -> (Mask, Int)? {
     and is_pending((old @frames)[depth], trail, tolls, depth)
   claim are_alike_but_for(@frames, old @frames, depth)
   claim @outlook.is_right_about(trail, tolls) == (old @outlook).is_right_about(trail, tolls)
-
-  claim if result is some((_, regret)) { regret <= most }
+  claim never panics
+  claim @follows(old self) and @has_frames_in_range(depth + Int(result is not none))
+  claim if result is some((left, regret)) { is_within(left, @unsettled) and 0 <= regret <= most }
 
   // The trail's option is never passed over.
   claim if is_due {
@@ -423,12 +478,16 @@ inline fn Packer.advance(edit self, depth: Size, most: Int) -> (Mask, Int)? {
   var fits = frame.fits
   loop {
     invariant @outlook == old @outlook and frame == Frame { ..start, window: frame.window }
+    invariant frame.window <= frame.end and all_fit(frame, fits, @shortlist.groups)
+    invariant has_steps_for(@patience, old @patience, frame, fits)
     invariant if is_due { is_untried(frame.start, frame.window, fits, pick) }
 
     while fits != 0 {
-      invariant @outlook == old @outlook
+      invariant @outlook == old @outlook and all_fit(frame, fits, @shortlist.groups)
+      invariant has_steps_for(@patience, old @patience, frame, fits)
       invariant if is_due { is_untried(frame.start, frame.window, fits, pick) }
 
+      proof takes_the_lowest_bit(fits)
       at = frame.window + fits.trailing_zeros()
       candidate = @shortlist.options[at]
       proof tries_in_order(fits, pick - frame.window)
@@ -439,6 +498,10 @@ inline fn Packer.advance(edit self, depth: Size, most: Int) -> (Mask, Int)? {
       @patience.steps_left -= 1
       rest = frame.left ^ group_of(candidate)
       left = rest & frame.wanted_later
+      prove is_within(group_of(candidate), frame.left)
+      prove is_within(left, @unsettled)
+      proof sum_of_part(tolls.by_line, left, rest)
+      proof sum_of_part(tolls.by_line, left, @unsettled)
       purse = @bound.tolls.of_group(left)
       regret = frame.regret + regret_of(candidate) + @bound.tolls.of_group(rest) - purse
       prove if is_due and at == pick {
@@ -494,12 +557,15 @@ inline fn Packer.finish(
   most: Int,
   challenge: Challenge?,
 ) -> Int? {
+  proved require @is_in_range(), @has_frames_in_range(@frames.size), 0 <= regret <= most <= max_gap
   spec trail = old @shortlist.trail
   spec tolls = old @bound.tolls
   spec is_due = challenge is none
     and (old self).can_find_best(most)
     and is_on_track(trail, tolls, (old @shortlist).levels.size, left, regret)
-  claim if result is some(total) and regret <= most { total <= most }
+  claim never panics
+  claim @follows(old self) and @has_frames_in_range(@frames.size)
+  claim if result is some(total) { 0 <= total <= most }
   claim if is_due { is_as_low(result, trail.regret) }
   claim @outlook.is_right_about(trail, tolls) == (old @outlook).is_right_about(trail, tolls)
   claim every other in 1..=outlook.max_depth {
@@ -513,6 +579,7 @@ inline fn Packer.finish(
   if @shortlist.last is some(last) {
     var score = 0
     for k, offer in last.offers {
+      invariant score <= @bound.surpluses[last.slot] + tolls.on(left)
       invariant score >= 0 and every done in last.offers[..k] { @cart.worth(done, left) <= score }
 
       score = max(score, @cart.score(offer, left))
@@ -526,6 +593,7 @@ inline fn Packer.finish(
   }
 
   for depth, frame in @frames {
+    invariant @follows(old self) and @has_frames_in_range(@frames.size)
     invariant @outlook.is_right_about(trail, tolls) == (old @outlook).is_right_about(trail, tolls)
     invariant every other in 1..=outlook.max_depth {
       if is_unvisited(old @outlook, trail, tolls, other) {

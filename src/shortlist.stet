@@ -52,6 +52,23 @@ pub data Shortlist {
   trail: ProofOnly<Trail>,
 }
 
+// Every index in it is in range, and no option's regret is negative or too wide.
+pub spec fn Shortlist.is_in_range(self, lineup: Lineup) -> Bool {
+  @groups.size == @options.size + window_size
+    and (every i, listed in @options { is_option(listed) and @groups[i] == group_of(listed) })
+    and (every level in @levels {
+      level.slot < lineup.slots().size and level.start <= level.end <= @options.size
+    })
+    and (@last is not some(last) or last.is_in(lineup))
+    and 0 <= @fixed_regret <= 1 << 62
+}
+
+pub spec fn LastSlot.is_in(self, lineup: Lineup) -> Bool {
+  @slot < lineup.slots().size and every offer in @offers { lineup.slots()[@slot].has(offer) }
+}
+
+spec fn is_option(option: Int) -> Bool { 0 <= option < (max_gap + 1) << max_lines }
+
 // Returns none if it would have more options than there's room for.
 pub fn Shortlist.within(
   gap: Int,
@@ -61,11 +78,14 @@ pub fn Shortlist.within(
   bound: Bound,
 ) -> Shortlist? {
   proved require bound.is_for(cart, lineup)
+  proved require gap >= 0
   spec least = bound.score - lineup.best(cart)
+  claim never panics
+  claim if result is some(listed) { gap <= max_gap and listed.is_in_range(lineup) }
 
   // The gap is all that can keep a best division off the shortlist.
   claim if result is some(listed) and least <= gap {
-    gap <= max_gap and listed.trail.regret == least and listed.has_trail(cart, lineup, bound)
+    listed.trail.regret == least and listed.has_trail(cart, lineup, bound)
   }
 
   if gap > max_gap { return none }
@@ -76,7 +96,9 @@ pub fn Shortlist.within(
   spec ideal = ideal_of(cart, lineup, bound)
   proof ideal_is_sound(cart, lineup, bound)
   for slot, best in bound.surpluses {
-    invariant fixed_regret >= 0 and are_levels(levels, options, slot, last?.slot)
+    invariant every listed in options { is_option(listed) }
+    invariant 0 <= fixed_regret <= bound.surpluses[..slot].sum()
+      and are_levels(levels, options, slot, last?.slot)
     invariant if least <= gap {
       fixed_regret + debt_of_levels(ideal, levels) + debt_before(ideal, last?.slot, slot)
           == ideal.debts[..slot].sum()
@@ -90,6 +112,7 @@ pub fn Shortlist.within(
     proof slot_is_listed(cart, lineup, bound, ideal, slot, gap, options[start..])
     if options.size == start {
       prove options == earlier
+      prove bound.surpluses[..slot + 1].sum() <= bound.surpluses.sum()
       fixed_regret += best
       continue
     }
@@ -138,9 +161,11 @@ inline fn list_slot(
   lineup: Lineup,
   bound: Bound,
 ) -> Bool {
-  proved require bound.is_for(cart, lineup), slot < bound.surpluses.size
+  proved require bound.is_for(cart, lineup), slot < bound.surpluses.size, 0 <= gap <= max_gap
   spec start = (old options).size
+  claim never panics
   claim start <= options.size and options[..start] == old options
+  claim every listed in options[start..] { is_option(listed) }
   claim if result {
     every contender in lineup.contenders {
       if contender.slot == slot { has_options(options[start..], contender, gap, cart, bound) }
@@ -151,6 +176,7 @@ inline fn list_slot(
   floor = best - gap
   for i in lineup.first_member(slot)..lineup.first_member(slot + 1) {
     invariant start <= options.size and options[..start] == old options
+    invariant every listed in options[start..] { is_option(listed) }
     invariant every j, done in lineup.contenders {
       if j < i and done.slot == slot { has_options(options[start..], done, gap, cart, bound) }
     }
@@ -172,6 +198,7 @@ inline fn list_slot(
     loop {
       invariant walk.terms == terms and (walk.passed < floor or walk.passed == Int.min_value())
       invariant before.size <= options.size and options[..before.size] == before
+      invariant every listed in options[start..] { is_option(listed) }
       invariant every lean: Mask {
         if is_lean(cart, offer, lean) {
           walk.accounts_for(lean)
@@ -180,6 +207,7 @@ inline fn list_slot(
       }
 
       (group, surplus) = walk.next(floor) else break
+      prove surplus <= best
       options.push(option(group, best - surplus))
       if options.size > room { return false }
     }
@@ -192,13 +220,16 @@ inline fn list_slot(
 }
 
 fn widest_slot(gap: Int, cart: Cart, lineup: Lineup, bound: Bound) -> LastSlot? {
-  proved require bound.is_for(cart, lineup)
+  proved require bound.is_for(cart, lineup), 0 <= gap <= max_gap
+  claim never panics
   claim if result is some(last) {
-    last.keeps_all_within(gap, lineup, bound, lineup.contenders.size)
+    last.is_in(lineup) and last.keeps_all_within(gap, lineup, bound, lineup.contenders.size)
   }
 
   var widest: Size? = none, most = -1.0
   for i, contender in lineup.contenders {
+    invariant widest is not some(known) or known < bound.surpluses.size
+
     if bound.tangents[i].ceiling < bound.surpluses[contender.slot] - gap { continue }
     width = width_of(cart, contender.offer)
     if width > most { (widest, most) = (contender.slot, width) }
@@ -207,7 +238,9 @@ fn widest_slot(gap: Int, cart: Cart, lineup: Lineup, bound: Bound) -> LastSlot? 
   slot = try widest
   var last = LastSlot { slot, offers: [], eligible: 0 }
   for i in lineup.first_member(slot)..lineup.first_member(slot + 1) {
-    invariant last.slot == slot and last.keeps_all_within(gap, lineup, bound, i)
+    invariant last.slot == slot
+      and last.is_in(lineup)
+      and last.keeps_all_within(gap, lineup, bound, i)
 
     if bound.tangents[i].ceiling < bound.surpluses[slot] - gap { continue }
     last.offers.push(lineup.contenders[i].offer)

@@ -26,13 +26,17 @@ pub fn best_packing(
   quick_steps: Int = quick_search,
 ) -> Verdict {
   spec goal = lineup.best(cart)
-  proved require lineup.is_modest()
+  proved require lineup.is_modest(), to_beat >= 0, quick_steps >= 0
+  proved require patience.is_in_range(), patience.steps_left >= 0
+  claim never panics
   claim is_upper_limit(result, goal, to_beat)
 
   var best: Packing? = none, pending = List<Lineup>(), next = lineup
   var steps_left = patience.steps_left
   loop {
-    invariant next.is_modest() and every part in pending { part.is_modest() }
+    invariant 0 <= steps_left <= patience.steps_left
+    invariant is_part_of(next, lineup) and every part in pending { is_part_of(part, lineup) }
+    invariant best is not some(found) or found.groups.size == lineup.slots().size
     invariant best is not some(found) or found.score > to_beat
     invariant goal <= (best?.score else to_beat)
       or goal <= next.best(cart)
@@ -74,6 +78,8 @@ pub fn best_packing(
 // the most, if it outclasses another. Splitting on one that's out of the running would gain
 // nothing.
 fn find_leader(cart: Cart, lineup: Lineup, bound: Bound) -> Size? {
+  proved require bound.is_for(cart, lineup)
+  claim never panics
   claim if result is some(i) { has_no_cap(cart, lineup.contenders.get(i)?.offer) }
 
   var leader: Size? = none, most = 0

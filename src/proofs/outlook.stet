@@ -197,3 +197,8 @@ proof fn entry_has_both(place: Int, regret: Int) {
   spec entry = (place << regret_room) | regret
   claim if regret < 0 { entry < 0 } else { entry == (place << regret_room) + regret }
 }
+
+proof fn keeping_top_bits(number: Int, bits: Int, shift: Shift) {
+  require 0 <= number < 1 << 56, 0 < bits <= regret_bits, shift == max(0, number.bit_width() - bits)
+  claim number >> shift < 1 << bits and shift <= 56 - bits by { cases shift }
+}

@@ -152,3 +152,7 @@ proof fn split_keeps_the_best(
     keeping_the_takers(cart, whole, without)
   }
 }
+
+spec fn is_part_of(part: Lineup, whole: Lineup) -> Bool {
+  part.is_modest() and part.slots().size == whole.slots().size
+}
