@@ -37,6 +37,7 @@ TooManyLines is Shown {
 // the divisions that do that, it returns one with the fewest vouchers.
 pub fn divide(lines: [Line], vouchers: [Voucher]) -> Division fails TooManyLines {
   claim fails == (lines.size > 14)
+  claim never panics except [ensure_room]
   claim if succeeds {
     owners = result.shares.map(share => share.voucher)
     rules.keeps_terms(lines, vouchers, owners)

@@ -40,6 +40,7 @@ pub data Assignment {
 pub fn assign_lines(lines: [Line], vouchers: [Voucher]) -> Assignment {
   require lines.size <= max_lines
   proved require vouchers.size <= terms.max_count, terms.tag_count(lines) <= terms.max_count
+  claim never panics
   claim keeps_terms(lines, vouchers, result.owners) and wastes_none(lines, vouchers, result.owners)
   claim is_best(lines, vouchers, result.owners)
   claim result.reasons.size == vouchers.size
@@ -72,6 +73,16 @@ pub fn assign_lines(lines: [Line], vouchers: [Voucher]) -> Assignment {
 // Each voucher that clashes with some of the picks is excluded by the first of them in the wallet.
 fn blame_rivals(edit reasons: [Reason], picks: [Pick], offers: [Offer], rivals: Rivals) {
   proved require every reason in reasons { reason is not :excluded_by(_) }
+  proved require rivals.count() == offers.size,
+    every offer in offers { offer.position < reasons.size }
+  proved require every pick in picks { pick.offer < offers.size }
+  proved require every a: Size {
+    every b: Size {
+      if rivals.has_pair(a, b) { b < offers.size }
+    }
+  }
+
+  claim never panics
   claim is_blamed(reasons, old reasons, picks, offers, rivals)
   claim every pick in picks {
     every rival: Size {
@@ -115,6 +126,7 @@ fn blame_rivals(edit reasons: [Reason], picks: [Pick], offers: [Offer], rivals: 
 
 fn owners_of(picks: [Pick], cart: Cart, offers: [Offer]) -> List<Size?> {
   proved require is_choice(picks, cart, offers, cart.all())
+  claim never panics
   claim result.size == cart.line_count and are_owners_of(result, picks, offers)
 
   var owners = List<Size?>.filled(cart.line_count, none)
@@ -144,6 +156,7 @@ fn owners_of(picks: [Pick], cart: Cart, offers: [Offer]) -> List<Size?> {
 
 fn best_picks(cart: Cart, offers: [Offer], vouchers: [Voucher], rivals: Rivals) -> List<Pick> {
   proved require rivals.are_of(offers, vouchers)
+  claim never panics
   claim is_allowed(result, cart, offers, rivals)
   claim every other: List<Pick> {
     if is_allowed(other, cart, offers, rivals) {
@@ -231,6 +244,7 @@ fn pack(
   proved require layers.cart == cart, layers.offers == offers, to_beat >= 0
   spec model = slots_of(offers, slots)
   proved require every slot in slots { slot.is_below(offers.size) }
+  claim never panics
   claim layers.cart == cart and layers.offers == offers
   claim match result {
     some(best) => best.is_for(cart, model)
@@ -284,6 +298,8 @@ inline fn by_tables(slots: [OfferSet], to_beat: Int, edit layers: Layers) -> Pac
 fn picks_of(chosen: Packing, cart: Cart, offers: [Offer], slots: [OfferSet]) -> List<Pick> {
   spec model = slots_of(offers, slots)
   proved require chosen.is_for(cart, model), are_apart(slots)
+  proved require every slot in slots { slot.is_below(offers.size) }
+  claim never panics
   claim is_choice(result, cart, offers, cart.all()) and points(result, cart, offers) == chosen.score
 
   var picks = List<Pick>()
@@ -313,6 +329,8 @@ fn picks_of(chosen: Packing, cart: Cart, offers: [Offer], slots: [OfferSet]) -> 
 // Returns none if none of the slot's offers scores on the group.
 inline fn winner_of(slot: OfferSet, cart: Cart, offers: [Offer], group: Mask) -> Size? {
   spec best = gain(cart, optimum.members(offers, slot), group)
+  proved require slot.is_below(offers.size)
+  claim never panics
   claim if result is some(winner) {
     slot.holds(winner)
       and winner < offers.size
@@ -368,6 +386,7 @@ fn first_branches(offers: [Offer], vouchers: [Voucher]) -> List<Branch> {
 fn stack_pool(edit slots: List<OfferSet>, rivals: Rivals, pool: OfferSet) -> (OfferSet, Size) {
   spec kept = old slots
   proved require are_slots(slots, rivals, rivals.count()), can_stack(pool, slots, rivals.count())
+  claim never panics
   claim are_slots(slots, rivals, rivals.count())
   claim is_stacked(slots, kept, pool, result.0, result.1, rivals.count())
 
