@@ -86,9 +86,12 @@ spec fn are_in_range(slots: Words, groups: Words, slot_count: Int) -> Bool {
 
 spec fn is_mask(group: i32) -> Bool { 0 <= group < 1 << max_lines }
 
-// The auction is still in range, and has as many slots and bidders as before.
+// The auction is still in range, and has as many slots and bidders as before, and no more pivots.
 spec fn Auction.follows(self, before: Auction) -> Bool {
-  @is_in_range() and @keys.size == before.keys.size and @bidders.size == before.bidders.size
+  @is_in_range()
+    and @pivots_left <= before.pivots_left
+    and @keys.size == before.keys.size
+    and @bidders.size == before.bidders.size
 }
 
 pub simd fn Auction.new(cart: Cart, lineup: Lineup) -> Auction {
@@ -151,16 +154,19 @@ const supplies: Floats = [
 pub simd fn Auction.run(edit self) {
   proved require @is_in_range()
   claim never panics
+  claim terminates
   claim @follows(old self)
 
   // In the first run, bids are made at tolls that lag behind the basis's, which swing too widely.
   var asking = copy @tolls, is_lagging = @pivots_left == max_pivots
   loop {
     invariant @follows(old self)
+    decreases (@pivots_left, Int(is_lagging))
 
+    spec allowed = @pivots_left
     var pivots = 0
     while pivots < pivots_per_round and @accept_best_bid() {
-      invariant @follows(old self)
+      invariant @follows(old self) and @pivots_left + pivots <= allowed
 
       pivots += 1
     }
@@ -283,7 +289,9 @@ inline fn lesser(a: F32, b: F32) -> F32 {
 simd fn Auction.accept_best_bid(edit self) -> Bool {
   proved require @is_in_range()
   claim never panics
+  claim terminates
   claim @follows(old self)
+  claim not result or @pivots_left < old @pivots_left
 
   if @pivots_left == 0 { return false }
   @pivots_left -= 1
@@ -373,6 +381,7 @@ inline fn Auction.gains(self, block: Bidders) -> Floats {
 inline fn Auction.pivot(edit self, bid: Bid, key_group: i32, gain: F32) -> Bool {
   proved require @is_in_range(), no_slot <= bid.slot < @keys.size, is_mask(bid.group)
   claim never panics
+  claim terminates
   claim @follows(old self)
 
   // Each unit of the bid takes `drain` from each row, and `key_drain` from the key of its slot.

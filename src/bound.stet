@@ -53,6 +53,7 @@ const near_enough = 256
 pub fn Bound.new(cart: Cart, lineup: Lineup, to_beat: Int) -> Bound {
   proved require lineup.is_modest()
   claim never panics
+  claim terminates
   claim result.is_for(cart, lineup)
 
   // No division scores more than the bound, whatever the auction does.
@@ -77,6 +78,7 @@ pub fn Bound.new(cart: Cart, lineup: Lineup, to_beat: Int) -> Bound {
 fn audit(cart: Cart, lineup: Lineup, edit auction: Auction) -> (Bound, Int) {
   proved require lineup.is_modest(), auction.is_for(lineup)
   claim never panics
+  claim terminates
   claim result.0.is_for(cart, lineup) and auction.is_for(lineup)
 
   tolls = auction.current_tolls()
@@ -111,6 +113,7 @@ fn audit(cart: Cart, lineup: Lineup, edit auction: Auction) -> (Bound, Int) {
       var walk = tolls.walk(cart, offer, tangents[i])
       spec terms = walk.terms
       loop {
+        decreases walk.to_go()
         invariant walk.terms == terms and surpluses[contender.slot] <= best <= limit
         invariant auction.is_for(lineup) and walk.passed <= limit
         invariant every group: Mask {

@@ -32,6 +32,7 @@ pub fn Layers.is_unused(self) -> Bool { @tables.is_empty() }
 pub fn Layers.best_packing(edit self, slots: [OfferSet]) -> Packing {
   proved require every slot in slots { slot.is_below(@offers.size) }
   claim never panics
+  claim terminates
   claim @cart == old @cart and @offers == old @offers
   claim result.is_for(@cart, slots_of(@offers, slots))
   claim result.score == most(@cart, slots_of(@offers, slots), @cart.all())
@@ -120,6 +121,7 @@ fn Layers.scores(self, slot: OfferSet) -> Table {
 
   var scores = Table.zeros(@cart.line_count)
   for member in slot.iter() {
+    decreases _rest.to_go()
     invariant scores.line_count == @cart.line_count
     invariant every n: Size {
       if _rest.holds(n) { slot.holds(n) }

@@ -58,6 +58,7 @@ pub inline fn most_per_slot(slot_count: Size) -> Int { (1 << 62) / max(slot_coun
 pub fn Lineup.new(offers: [Offer], slots: [OfferSet]) -> Lineup {
   proved require every slot in slots { slot.is_below(offers.size) }
   claim never panics
+  claim terminates
   claim result.slots().size == slots.size
   claim every i, slot in slots_of(offers, slots) {
     is_as_good(result.slots()[i], slot) and is_as_good(slot, result.slots()[i])
@@ -78,6 +79,7 @@ pub fn Lineup.new(offers: [Offer], slots: [OfferSet]) -> Lineup {
     start = contenders.size
     starts.push(start)
     for member in members.iter() {
+      decreases _rest.to_go()
       invariant start <= contenders.size and is_laid_out(contenders, starts)
       invariant are_drawn_from(contenders, offers, slots, slot + 1)
       invariant every n: Size {

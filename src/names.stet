@@ -82,6 +82,7 @@ pub inline fn Names.find(self, name: Str) -> Size? {
 // Returns the bucket that has the name, or else the empty one where it belongs.
 inline fn Names.bucket_of(self, name: Str, digest: Digest) -> Size {
   proved require digest == digest_of(name.bytes)
+  claim terminates
   claim result < @buckets.size and is_unbroken(@buckets, home_of(digest, @shift), result)
   claim if @buckets[result] == 0 {
     every entry in @entries { entry.name != name }
@@ -91,6 +92,8 @@ inline fn Names.bucket_of(self, name: Str, digest: Digest) -> Size {
 
   var bucket = home_of(digest, @shift)
   spec home = bucket
+  spec empty = @buckets.find_where(held => held == 0) else 0
+  prove 0 <= empty < @buckets.size and @buckets[empty] == 0
   while @buckets[bucket] != 0 {
     invariant 0 <= bucket < @buckets.size
     invariant every passed in 0..@buckets.size {
@@ -98,6 +101,8 @@ inline fn Names.bucket_of(self, name: Str, digest: Digest) -> Size {
         @buckets[passed] != 0 and @entries[@buckets[passed] - 1].name != name
       }
     }
+
+    decreases if bucket <= empty { empty - bucket } else { empty + @buckets.size - bucket }
 
     entry = @entries[@buckets[bucket] - 1]
     is_alike = (entry.digest.front == digest.front)

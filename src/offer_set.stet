@@ -164,6 +164,13 @@ pub spec fn Members.holds(self, offer: Int) -> Bool {
   if offer < end { has_bit(@word, offer - @first) } else { @set.holds(offer) }
 }
 
+// This falls with each member that's met, so a loop over them ends.
+pub spec fn Members.to_go(self) -> Int {
+  claim result >= 0
+
+  ((1 << 56) - @first) * 65 + @word.count_ones()
+}
+
 pub inline fn OfferSet.iter(self) -> Members {
   claim every n: Size { result.holds(n) == @holds(n) }
 
@@ -172,6 +179,7 @@ pub inline fn OfferSet.iter(self) -> Members {
 
 pub Members is Iterator {
   inline fn next(edit self) -> Size? {
+    claim result is none or @to_go() < (old self).to_go()
     claim every n: Size { (old self).holds(n) == (@holds(n) or result == n) }
     claim if result is some(offer) {
       not @holds(offer)

@@ -132,6 +132,7 @@ pub fn appraise(cart: Cart, lines: [Line], vouchers: [Voucher]) -> Appraisal {
   proved require cart.is_of(lines)
   proved require terms.tag_count(lines) <= terms.max_count
   claim never panics
+  claim terminates
   claim are_offers_of(result.offers, vouchers, cart, lines)
   claim result.reasons.size == vouchers.size
   claim every position, reason in result.reasons {

@@ -110,8 +110,9 @@ pub fn best_packing(
   proved require bound.is_for(cart, lineup), lineup.best(cart) <= bound.score
   proved require to_beat >= 0, patience.is_in_range(), patience.steps_left >= 0
   claim never panics
+  claim terminates
   claim patience.is_in_range() and patience.steps_left <= old patience.steps_left
-  claim result is :gave_up or patience.steps_left >= 0
+  claim (result is :gave_up) == (patience.steps_left < 0)
   claim if result is :found(best) { best.groups.size == lineup.slots().size }
   claim is_upper_limit(result, lineup.best(cart), to_beat)
 
@@ -121,6 +122,7 @@ pub fn best_packing(
   // About half of all lineups meet their bound, but for rounding.
   var gap = min(bound.rounding(), widest_gap)
   loop {
+    decreases widest_gap - gap
     invariant 0 <= gap <= widest_gap
     invariant patience.is_in_range() and 0 <= patience.steps_left <= old patience.steps_left
 
@@ -213,6 +215,7 @@ fn Packer.new(
 fn Packer.break_ties(edit self, regret: Int) {
   proved require @is_in_range(), 0 <= regret <= max_gap
   claim never panics
+  claim terminates
   claim @follows(old self)
 
   for slot in reverse 0..@best.size {
@@ -225,6 +228,7 @@ fn Packer.break_ties(edit self, regret: Int) {
     if level is none and not is_last { continue }
     while @best[slot] != 0 and (is_last or @has_lower_option(level else 0, regret)) {
       invariant @follows(old self) and @shortlist.fixed_regret <= regret
+      decreases (@patience.steps_left + (1 << 52), @best[slot])
       invariant level is not some(i) or i < @shortlist.levels.size
 
       if @search(regret, Challenge { slot, group: @best[slot] }) is none { break }
@@ -268,8 +272,16 @@ simd fn Packer.search(edit self, allowance: Int, challenge: Challenge?) -> Int? 
   spec tolls = old @bound.tolls
   spec is_on_trail = challenge is none and (old self).can_find_best(allowance)
   claim never panics
+  claim terminates
   claim @follows(old self)
   claim if result is some(regret) { 0 <= regret <= allowance }
+  claim if result is not none and challenge is some(asked) {
+    if @shortlist.levels.size > 0 {
+      @patience.steps_left < old @patience.steps_left
+    } else {
+      @shortlist.last?.slot != asked.slot or @best[asked.slot] < asked.group
+    }
+  }
 
   // Unless it runs out of steps, it does as well as the best division that's on the shortlist.
   claim if is_on_trail and @patience.steps_left >= 0 { is_as_low(result, trail.regret) }
@@ -291,6 +303,9 @@ simd fn Packer.search(edit self, allowance: Int, challenge: Challenge?) -> Int? 
   spec var reached: Size = 0
   loop {
     invariant @follows(old self) and @has_frames_in_range(depth)
+    decreases @patience.steps_left + (1 << 52)
+    invariant (depth == 0 or @patience.steps_left < old @patience.steps_left)
+      and (challenge is none or found is none)
     invariant is_allowance(most, found, allowance)
       and 0 <= regret <= most
       and is_within(left, @unsettled)
@@ -330,7 +345,10 @@ simd fn Packer.search(edit self, allowance: Int, challenge: Challenge?) -> Int? 
     }
 
     // Moves on to the next option that fits, at the deepest level that has one.
+    spec steps = @patience.steps_left
     loop {
+      decreases depth
+      invariant @patience.steps_left <= steps
       invariant @follows(old self) and @has_frames_in_range(depth)
       invariant if is_on_trail and not is_as_low(found, trail.regret) {
         @is_ready(reached)
@@ -445,6 +463,8 @@ inline fn Packer.advance(edit self, depth: Size, most: Int) -> (Mask, Int)? {
   claim are_alike_but_for(@frames, old @frames, depth)
   claim @outlook.is_right_about(trail, tolls) == (old @outlook).is_right_about(trail, tolls)
   claim never panics
+  claim terminates
+  claim result is none or @patience.steps_left < old @patience.steps_left
   claim @follows(old self) and @has_frames_in_range(depth + Int(result is not none))
   claim if result is some((left, regret)) { is_within(left, @unsettled) and 0 <= regret <= most }
 
@@ -478,6 +498,7 @@ inline fn Packer.advance(edit self, depth: Size, most: Int) -> (Mask, Int)? {
   var fits = frame.fits
   loop {
     invariant @outlook == old @outlook and frame == Frame { ..start, window: frame.window }
+    decreases frame.end - frame.window
     invariant frame.window <= frame.end and all_fit(frame, fits, @shortlist.groups)
     invariant has_steps_for(@patience, old @patience, frame, fits)
     invariant if is_due { is_untried(frame.start, frame.window, fits, pick) }
@@ -566,6 +587,10 @@ inline fn Packer.finish(
   claim never panics
   claim @follows(old self) and @has_frames_in_range(@frames.size)
   claim if result is some(total) { 0 <= total <= most }
+  claim if result is not none and challenge is some(asked) and @frames.size == 0 {
+    @shortlist.last?.slot != asked.slot or @trial[asked.slot] < asked.group
+  }
+
   claim if is_due { is_as_low(result, trail.regret) }
   claim @outlook.is_right_about(trail, tolls) == (old @outlook).is_right_about(trail, tolls)
   claim every other in 1..=outlook.max_depth {

@@ -40,6 +40,7 @@ pub fn Rivals.new(offers: [Offer], vouchers: [Voucher]) -> Rivals {
   proved require every offer in offers { offer.position < vouchers.size }
   proved require vouchers.size <= terms.max_count
   claim never panics
+  claim terminates
   claim result.are_of(offers, vouchers)
 
   // Even the codes that no offer has are numbered, since a lookup is quickest if it always
@@ -141,6 +142,7 @@ fn make_mutual(edit sets: [OfferSet]) {
     named = copy sets[a]
     spec before = sets
     for b in named.iter() {
+      decreases _rest.to_go()
       invariant every y: Size {
         if _rest.holds(y) { named.holds(y) }
       }
@@ -167,6 +169,7 @@ pub inline fn Rivals.of_offer(self, offer: Size) -> read OfferSet {
 pub fn Rivals.slots(self, pool: OfferSet) -> List<OfferSet> {
   proved require pool.is_below(@count())
   claim never panics
+  claim terminates
   claim every slot in result { @is_slot(slot) }
   claim are_apart(result)
   claim every n: Size { is_in_any(result, n) == pool.holds(n) }
@@ -174,6 +177,7 @@ pub fn Rivals.slots(self, pool: OfferSet) -> List<OfferSet> {
   var slots = List<OfferSet>()
   slots.reserve(@by_offer.size)
   for offer in pool.iter() {
+    decreases _rest.to_go()
     invariant every slot in slots { @is_slot(slot) }
     invariant are_apart(slots)
     invariant every n: Size {
@@ -196,10 +200,12 @@ pub fn Rivals.slots(self, pool: OfferSet) -> List<OfferSet> {
 pub fn Rivals.is_self_contained(self, slot: OfferSet, pool: OfferSet) -> Bool {
   proved require slot.is_below(@count())
   claim never panics
+  claim terminates
 
   var outsiders = copy pool
   outsiders.remove_all(slot)
   for offer in slot.iter() {
+    decreases _rest.to_go()
     invariant every n: Size {
       if _rest.holds(n) { slot.holds(n) }
     }
@@ -214,6 +220,7 @@ pub fn Rivals.is_self_contained(self, slot: OfferSet, pool: OfferSet) -> Bool {
 pub fn Rivals.find_disputed(self, used: OfferSet) -> Size? {
   proved require used.is_below(@count())
   claim never panics
+  claim terminates
   claim if result is some(offer) {
     used.holds(offer)
   } else {
@@ -225,6 +232,7 @@ pub fn Rivals.find_disputed(self, used: OfferSet) -> Size? {
   }
 
   for offer in used.iter() {
+    decreases _rest.to_go()
     invariant every a: Size {
       if _rest.holds(a) { used.holds(a) }
     }
@@ -246,6 +254,7 @@ pub fn Rivals.find_disputed(self, used: OfferSet) -> Size? {
 pub fn Rivals.split(self, pool: OfferSet, disputed: Size) -> (OfferSet, OfferSet) {
   proved require pool.is_below(@count()), disputed < @count()
   claim never panics
+  claim terminates
   claim every n: Size {
     if result.0.holds(n) or result.1.holds(n) { pool.holds(n) }
   }
@@ -267,6 +276,7 @@ pub fn Rivals.split(self, pool: OfferSet, disputed: Size) -> (OfferSet, OfferSet
   // offer, it can drop any other that clashes with them all.
   var with_opponents = copy pool
   for offer in pool.iter() {
+    decreases _rest.to_go()
     invariant every n: Size {
       if _rest.holds(n) { pool.holds(n) }
     }

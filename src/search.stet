@@ -83,6 +83,7 @@ fn blame_rivals(edit reasons: [Reason], picks: [Pick], offers: [Offer], rivals: 
   }
 
   claim never panics
+  claim terminates
   claim is_blamed(reasons, old reasons, picks, offers, rivals)
   claim every pick in picks {
     every rival: Size {
@@ -100,6 +101,7 @@ fn blame_rivals(edit reasons: [Reason], picks: [Pick], offers: [Offer], rivals: 
 
     position = offers[pick.offer].position
     for rival in rivals.of_offer(pick.offer).iter() {
+      decreases _rest.to_go()
       invariant is_blamed(reasons, old reasons, picks, offers, rivals)
       invariant every done in picks[..k] {
         every other: Size {
@@ -245,6 +247,7 @@ fn pack(
   spec model = slots_of(offers, slots)
   proved require every slot in slots { slot.is_below(offers.size) }
   claim never panics
+  claim terminates
   claim layers.cart == cart and layers.offers == offers
   claim match result {
     some(best) => best.is_for(cart, model)
@@ -300,6 +303,7 @@ fn picks_of(chosen: Packing, cart: Cart, offers: [Offer], slots: [OfferSet]) -> 
   proved require chosen.is_for(cart, model), are_apart(slots)
   proved require every slot in slots { slot.is_below(offers.size) }
   claim never panics
+  claim terminates
   claim is_choice(result, cart, offers, cart.all()) and points(result, cart, offers) == chosen.score
 
   var picks = List<Pick>()
@@ -342,6 +346,7 @@ inline fn winner_of(slot: OfferSet, cart: Cart, offers: [Offer], group: Mask) ->
 
   var winner: Size? = none, highest = 0
   for member in slot.iter() {
+    decreases _rest.to_go()
     invariant every n: Size {
       if _rest.holds(n) { slot.holds(n) }
     }

@@ -81,6 +81,7 @@ pub fn Shortlist.within(
   proved require gap >= 0
   spec least = bound.score - lineup.best(cart)
   claim never panics
+  claim terminates
   claim if result is some(listed) { gap <= max_gap and listed.is_in_range(lineup) }
 
   // The gap is all that can keep a best division off the shortlist.
@@ -164,6 +165,7 @@ inline fn list_slot(
   proved require bound.is_for(cart, lineup), slot < bound.surpluses.size, 0 <= gap <= max_gap
   spec start = (old options).size
   claim never panics
+  claim terminates
   claim start <= options.size and options[..start] == old options
   claim every listed in options[start..] { is_option(listed) }
   claim if result {
@@ -196,6 +198,7 @@ inline fn list_slot(
     spec terms = walk.terms
     spec before = options
     loop {
+      decreases walk.to_go()
       invariant walk.terms == terms and (walk.passed < floor or walk.passed == Int.min_value())
       invariant before.size <= options.size and options[..before.size] == before
       invariant every listed in options[start..] { is_option(listed) }

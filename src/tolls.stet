@@ -84,6 +84,7 @@ inline fn points_at_least(spend: Spend, slope: Slope) -> Int {
 // the offer would buy, if it took the best value first and could buy part of a line.
 pub fn Tolls.tangent(self, cart: Cart, offer: Offer) -> Tangent {
   claim never panics
+  claim terminates
   claim result.is_for(self, cart, offer)
 
   var spend = 0, last: LineIndex = 0, is_beyond_minimum = false
@@ -218,11 +219,19 @@ pub spec fn Walk.accounts_for(self, group: Mask) -> Bool {
     or @terms.tolls.surplus(@terms.cart, @offer, group) <= @passed
 }
 
+// This falls with each group that's found, so a loop over them ends.
+pub spec fn Walk.to_go(self) -> Int {
+  claim result >= 0
+
+  branches(@stem) + branches_of(@stems[..@depth])
+}
+
 pub inline fn Tolls.walk(self, cart: Cart, offer: Offer, tangent: Tangent) -> Walk {
   from offer
   proved require tangent.is_for(self, cart, offer)
   claim result.terms == WalkTerms { tolls: self, cart, offer, tangent }
   claim never panics
+  claim terminates
   claim result.passed == Int.min_value()
   claim every group: Mask {
     if is_lean(cart, offer, group) { result.accounts_for(group) }
@@ -282,6 +291,8 @@ pub inline fn Walk.next(edit self, floor: Int) -> (Mask, Int)? {
   spec cart = (old @terms).cart
   spec offer = (old @terms).offer
   claim never panics
+  claim terminates
+  claim result is none or @to_go() < (old self).to_go()
   claim @terms == old @terms
   claim @passed == old @passed or old @passed < @passed < min(floor, offer.cap * points_per_rupiah)
   claim if result is some((group, surplus)) {
@@ -301,6 +312,8 @@ pub inline fn Walk.next(edit self, floor: Int) -> (Mask, Int)? {
   var stem = @stem, depth = @depth, passed = @passed, found: (Mask, Int)? = none
   loop {
     invariant @terms == old @terms and @offer == offer and @steps == old @steps
+    decreases branches(stem) + branches_of(@stems[..depth])
+    invariant branches(stem) + branches_of(@stems[..depth]) <= (old self).to_go()
     invariant found is none and is_under_way(@terms, @steps, stem, @stems, depth)
     invariant passed == old @passed
       or old @passed < passed < min(floor, offer.cap * points_per_rupiah)

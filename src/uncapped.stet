@@ -29,11 +29,13 @@ pub fn best_packing(
   proved require lineup.is_modest(), to_beat >= 0, quick_steps >= 0
   proved require patience.is_in_range(), patience.steps_left >= 0
   claim never panics
+  claim terminates
   claim is_upper_limit(result, goal, to_beat)
 
   var best: Packing? = none, pending = List<Lineup>(), next = lineup
   var steps_left = patience.steps_left
   loop {
+    decreases (steps_left, pending.size)
     invariant 0 <= steps_left <= patience.steps_left
     invariant is_part_of(next, lineup) and every part in pending { is_part_of(part, lineup) }
     invariant best is not some(found) or found.groups.size == lineup.slots().size

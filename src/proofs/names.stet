@@ -5,6 +5,8 @@ part of names
 spec fn is_table(entries: [Entry], buckets: [u32], shift: Shift, places: [Int]) -> Bool {
   buckets.size == 1 << (64 - shift)
     and places.size == entries.size
+    and buckets.count(held => held != 0) == entries.size
+    and entries.size < buckets.size
     and (every held in buckets { held <= entries.size })
     and (every b, entry in entries {
       every a in 0..b { entries[a].name != entry.name }

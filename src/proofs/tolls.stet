@@ -298,3 +298,16 @@ proof fn has_the_line_or_not(stem: Mask, line: Mask, later: Mask, group: Mask) {
     group & ~later == stem or (group & ~later == stem | line and is_within(stem | line, group))
   }
 }
+
+// The size of the whole tree of choices from a stem.
+spec fn branches(stem: Stem) -> Int {
+  claim result >= 1
+
+  (2 << (max_lines - stem.next)) - 1
+}
+
+spec fn branches_of(stems: [Stem]) -> Int {
+  claim result >= 0
+
+  stems.sum(stem => branches(stem))
+}
