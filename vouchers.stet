@@ -38,6 +38,7 @@ TooManyLines is Shown {
 pub fn divide(lines: [Line], vouchers: [Voucher]) -> Division fails TooManyLines {
   claim fails == (lines.size > 14)
   claim never panics except [ensure_room]
+  claim terminates
   claim if succeeds {
     owners = result.shares.map(share => share.voucher)
     rules.keeps_terms(lines, vouchers, owners)

@@ -36,6 +36,21 @@ pub spec fn Rivals.is_slot(self, slot: OfferSet) -> Bool {
   }
 }
 
+// The slot's offers have no rivals in the pool but each other.
+pub spec fn Rivals.stays_within(self, slot: OfferSet, pool: OfferSet) -> Bool {
+  every a: Size {
+    every b: Size {
+      if slot.holds(a) and pool.holds(b) and @has_pair(a, b) { slot.holds(b) }
+    }
+  }
+}
+
+pub spec fn Rivals.are_mutual(self) -> Bool {
+  every a: Size {
+    every b: Size { @has_pair(a, b) == @has_pair(b, a) }
+  }
+}
+
 pub fn Rivals.new(offers: [Offer], vouchers: [Voucher]) -> Rivals {
   proved require every offer in offers { offer.position < vouchers.size }
   proved require vouchers.size <= terms.max_count
@@ -201,10 +216,17 @@ pub fn Rivals.is_self_contained(self, slot: OfferSet, pool: OfferSet) -> Bool {
   proved require slot.is_below(@count())
   claim never panics
   claim terminates
+  claim if result { @stays_within(slot, pool) }
 
   var outsiders = copy pool
   outsiders.remove_all(slot)
   for offer in slot.iter() {
+    invariant every a: Size {
+      every b: Size {
+        if slot.holds(a) and not _rest.holds(a) and outsiders.holds(b) { not @has_pair(a, b) }
+      }
+    }
+
     decreases _rest.to_go()
     invariant every n: Size {
       if _rest.holds(n) { slot.holds(n) }
@@ -222,7 +244,7 @@ pub fn Rivals.find_disputed(self, used: OfferSet) -> Size? {
   claim never panics
   claim terminates
   claim if result is some(offer) {
-    used.holds(offer)
+    used.holds(offer) and any other: Size { used.holds(other) and @has_pair(offer, other) }
   } else {
     every a: Size {
       every b: Size {
@@ -267,6 +289,9 @@ pub fn Rivals.split(self, pool: OfferSet, disputed: Size) -> (OfferSet, OfferSet
     }
   }
 
+  claim not result.1.holds(disputed)
+    and every n: Size { not (result.0.holds(n) and @has_pair(disputed, n)) }
+
   var opponents = copy @by_offer[disputed]
   opponents.retain_all(pool)
   var without_opponents = copy pool
@@ -276,6 +301,7 @@ pub fn Rivals.split(self, pool: OfferSet, disputed: Size) -> (OfferSet, OfferSet
   // offer, it can drop any other that clashes with them all.
   var with_opponents = copy pool
   for offer in pool.iter() {
+    invariant _rest.holds(disputed) or not with_opponents.holds(disputed)
     decreases _rest.to_go()
     invariant every n: Size {
       if _rest.holds(n) { pool.holds(n) }

@@ -41,6 +41,7 @@ pub fn assign_lines(lines: [Line], vouchers: [Voucher]) -> Assignment {
   require lines.size <= max_lines
   proved require vouchers.size <= terms.max_count, terms.tag_count(lines) <= terms.max_count
   claim never panics
+  claim terminates
   claim keeps_terms(lines, vouchers, result.owners) and wastes_none(lines, vouchers, result.owners)
   claim is_best(lines, vouchers, result.owners)
   claim result.reasons.size == vouchers.size
@@ -159,6 +160,7 @@ fn owners_of(picks: [Pick], cart: Cart, offers: [Offer]) -> List<Size?> {
 fn best_picks(cart: Cart, offers: [Offer], vouchers: [Voucher], rivals: Rivals) -> List<Pick> {
   proved require rivals.are_of(offers, vouchers)
   claim never panics
+  claim terminates
   claim is_allowed(result, cart, offers, rivals)
   claim every other: List<Pick> {
     if is_allowed(other, cart, offers, rivals) {
@@ -180,11 +182,13 @@ fn best_picks(cart: Cart, offers: [Offer], vouchers: [Voucher], rivals: Rivals) 
   }
 
   loop {
+    decreases work_of(branches, offers.size)
+    invariant are_slots(slots, rivals, offers.size) and build_on(branches, slots, offers.size)
+    invariant every each in branches { are_settled(slots[..each.depth], each.pool, rivals) }
     invariant layers.cart == cart and layers.offers == offers
     invariant is_allowed(best, cart, offers, rivals)
       and best_score == points(best, cart, offers)
       and best_score >= 0
-    invariant are_slots(slots, rivals, offers.size) and build_on(branches, slots, offers.size)
     invariant every other: List<Pick> {
       if is_allowed(other, cart, offers, rivals) and points(other, cart, offers) > best_score {
         is_ahead(other, points(other, cart, offers), branches, slots)
@@ -198,6 +202,7 @@ fn best_picks(cart: Cart, offers: [Offer], vouchers: [Voucher], rivals: Rivals) 
     slots.truncate(branch.depth)
     (open_pool, depth) = stack_pool(edit slots, rivals, branch.pool)
     proof restacking(waiting, stacked, slots, open_pool, depth, offers.size)
+    prove every each in branches { slots[..each.depth] == stacked[..each.depth] }
     spec limit = most(cart, slots_of(offers, slots), cart.all())
     prove every other: List<Pick> {
       if is_allowed(other, cart, offers, rivals)
@@ -223,6 +228,8 @@ fn best_picks(cart: Cart, offers: [Offer], vouchers: [Voucher], rivals: Rivals) 
           }
         }
 
+        proof disputes_are_open(picks, slots, depth, open_pool, rivals)
+        proof halves_are_less_work(branch.pool, without_opponents, with_opponents, offers.size)
         branches.push(Branch { pool: with_opponents, depth, bound: score })
         branches.push(Branch { pool: without_opponents, depth, bound: score })
       }
@@ -305,12 +312,13 @@ fn picks_of(chosen: Packing, cart: Cart, offers: [Offer], slots: [OfferSet]) -> 
   claim never panics
   claim terminates
   claim is_choice(result, cart, offers, cart.all()) and points(result, cart, offers) == chosen.score
+  claim are_one_to_a_slot(result, slots)
 
   var picks = List<Pick>()
   picks.reserve(max_lines)
   proof groups.sum_of_none(cart.prices)
   for slot, group in chosen.groups {
-    invariant is_choice(picks, cart, offers, cart.all())
+    invariant is_choice(picks, cart, offers, cart.all()) and are_one_to_a_slot(picks, slots)
     invariant points(picks, cart, offers) == total(cart, model[..slot], chosen.groups[..slot])
     invariant every pick in picks {
       any done in 0..slot {
@@ -390,10 +398,20 @@ fn first_branches(offers: [Offer], vouchers: [Voucher]) -> List<Branch> {
 // those begin. The slots' order decides ties.
 fn stack_pool(edit slots: List<OfferSet>, rivals: Rivals, pool: OfferSet) -> (OfferSet, Size) {
   spec kept = old slots
+  proved require rivals.are_mutual(), are_settled(slots, pool, rivals)
   proved require are_slots(slots, rivals, rivals.count()), can_stack(pool, slots, rivals.count())
   claim never panics
+  claim terminates
   claim are_slots(slots, rivals, rivals.count())
   claim is_stacked(slots, kept, pool, result.0, result.1, rivals.count())
+  claim are_settled(slots[..result.1], result.0, rivals)
+  claim every n: Size {
+    if result.0.holds(n) { pool.holds(n) }
+  }
+
+  claim every n: Size {
+    if is_in_any(slots, n) { result.0.holds(n) or is_in_any(slots[..result.1], n) }
+  }
 
   var open_slots = List<OfferSet>(), open_pool = OfferSet.new()
   fresh = rivals.slots(pool)
@@ -402,6 +420,7 @@ fn stack_pool(edit slots: List<OfferSet>, rivals: Rivals, pool: OfferSet) -> (Of
     invariant kept.size <= slots.size and slots[..kept.size] == kept
     invariant every each in slots { rivals.is_slot(each) }
     invariant every each in open_slots { rivals.is_slot(each) }
+    invariant are_settled(slots, pool, rivals)
     invariant are_apart(slots) and are_apart(open_slots)
     invariant every n: Size { open_pool.holds(n) == is_in_any(open_slots, n) }
     invariant every n: Size { not (open_pool.holds(n) and is_in_any(slots, n)) }

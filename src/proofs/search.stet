@@ -253,3 +253,83 @@ proof fn lineup_stands_for_slots(cart: Cart, lineup: Lineup, slots: [optimum.Slo
     unfold total(cart, lineup.slots(), chosen.groups)
   }
 }
+
+// No offer in one of these slots has a rival in another of them, or in the pool.
+spec fn are_settled(slots: [OfferSet], pool: OfferSet, rivals: Rivals) -> Bool {
+  every slot in slots {
+    every a: Size {
+      every b: Size {
+        if slot.holds(a) and rivals.has_pair(a, b) and (pool.holds(b) or is_in_any(slots, b)) {
+          slot.holds(b)
+        }
+      }
+    }
+  }
+}
+
+spec fn are_one_to_a_slot(picks: [Pick], slots: [OfferSet]) -> Bool {
+  every a in picks {
+    is_in_any(slots, a.offer) and every b in picks {
+      every slot in slots {
+        if slot.holds(a.offer) and slot.holds(b.offer) { a.offer == b.offer }
+      }
+    }
+  }
+}
+
+// Two picks that clash are both in the open pool, so splitting that takes one out of each half.
+proof fn disputes_are_open(
+  picks: [Pick],
+  slots: [OfferSet],
+  depth: Int,
+  open_pool: OfferSet,
+  rivals: Rivals,
+) {
+  require 0 <= depth <= slots.size, are_one_to_a_slot(picks, slots), rivals.are_mutual()
+  require are_settled(slots[..depth], open_pool, rivals)
+  require every n: Size {
+    if is_in_any(slots, n) { open_pool.holds(n) or is_in_any(slots[..depth], n) }
+  }
+
+  claim every a in picks {
+    every b in picks {
+      if a.offer != b.offer and rivals.has_pair(a.offer, b.offer) {
+        open_pool.holds(a.offer) and open_pool.holds(b.offer)
+      }
+    }
+  }
+}
+
+spec fn size_of(pool: OfferSet, count: Int) -> Int {
+  range_list(0, count).count(n => pool.holds(n))
+}
+
+spec fn work_in(pool: OfferSet, count: Int) -> Int {
+  opaque
+
+  claim result > 0
+
+  3.power(size_of(pool, count))
+}
+
+spec fn work_of(branches: [Branch], count: Int) -> Int {
+  claim result >= 0
+
+  branches.sum(branch => work_in(branch.pool, count))
+}
+
+spec fn is_smaller(part: OfferSet, pool: OfferSet, count: Int) -> Bool {
+  (every n: Size {
+    if part.holds(n) { pool.holds(n) }
+  }) and any n: Size { n < count and pool.holds(n) and not part.holds(n) }
+}
+
+proof fn halves_are_less_work(pool: OfferSet, first: OfferSet, second: OfferSet, count: Size) {
+  require is_smaller(first, pool, count), is_smaller(second, pool, count)
+  claim work_in(first, count) + work_in(second, count) < work_in(pool, count)
+
+  prove size_of(first, count) < size_of(pool, count)
+    and size_of(second, count) < size_of(pool, count)
+  prove 3 * 3.power(size_of(first, count)) <= 3.power(size_of(pool, count))
+  prove 3 * 3.power(size_of(second, count)) <= 3.power(size_of(pool, count))
+}
