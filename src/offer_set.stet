@@ -187,10 +187,13 @@ pub Members is Iterator {
       every n: Size { not @holds(n) }
     }
 
-    if @word == 0 and @first == 0 { (@first, @word) = (64, @set.high) }
     if @word == 0 {
-      far = try @set.far.first_from(@first + 1 - near_count)
-      (@first, @word) = (near_count + far, 1)
+      if @first == 0 and @set.high != 0 {
+        (@first, @word) = (64, @set.high)
+      } else {
+        far = try @set.far.first_from(@first + 1 - near_count)
+        (@first, @word) = (near_count + far, 1)
+      }
     }
 
     offer = @first + @word.trailing_zeros()

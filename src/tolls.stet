@@ -183,7 +183,13 @@ data Step {
 type Steps = [Step; max_lines + 1]
 
 // A group that could grow, from step `next` on. `reach` is the tangent's base plus its margins.
-data Stem { next: LineCount, group: Mask, spend: Spend, toll: Points, reach: Points }
+data Stem {
+  next: LineCount = 0,
+  group: Mask = 0,
+  spend: Spend = 0,
+  toll: Points = 0,
+  reach: Points = 0,
+}
 
 // A walk over the submasks of an offer's eligible lines. Lines are added dearest first, so a group
 // that has enough needs all of its lines.
@@ -272,7 +278,7 @@ pub inline fn Tolls.walk(self, cart: Cart, offer: Offer, tangent: Tangent) -> Wa
     lines &= lines - 1
   }
 
-  stem = Stem { next: first, group: 0, spend: 0, toll: 0, reach: tangent.base }
+  stem = Stem { next: first, reach: tangent.base }
   proof offers.walks_by_price(cart, rest)
   prove every group: Mask {
     if is_lean(cart, offer, group) { grows_into(steps, stem, group) }
@@ -281,7 +287,7 @@ pub inline fn Tolls.walk(self, cart: Cart, offer: Offer, tangent: Tangent) -> Wa
     prove group != 0 and is_within(group, offer.eligible & cart.all())
   }
 
-  Walk { terms: proof_only(terms), offer, steps, stem, stems: [stem; max_lines] }
+  Walk { terms: proof_only(terms), offer, steps, stem, stems: [Stem {}; max_lines] }
 }
 
 // Returns the next group whose surplus is at least `floor`, and that surplus. It misses no lean
