@@ -10,6 +10,8 @@ test "a set does what a list of its offers would" (
   expect a.iter().list() == sorted_once(xs) and a.is_empty() == xs.is_empty()
   expect ys.all(y => a.has(y) == xs.has(y))
   expect a.has_all(b) == ys.all(y => xs.has(y)) and a.has_any(b) == ys.any(y => xs.has(y))
+  expect a.is_same_as(b) == (sorted_once(xs) == sorted_once(ys))
+  expect a.is_same_as(OfferSet.of(xs.reversed()))
 
   var union = copy a, common = copy a, rest = copy a, plucked = copy a
   union.add_all(b)

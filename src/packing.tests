@@ -19,6 +19,9 @@ fn expect_same_as_tables(edit rng: random.Rng, lines: [Line], vouchers: [Voucher
   best = layers.best_packing(slots)
   if best.score == 0 { return }
 
+  // If this refused a right answer, the tables would take over, and it would only be slow.
+  expect best.holds_up(cart, lineup)
+
   // Only a gap of billions of rupiah is too wide for a shortlist.
   may_give_up = cart.spends.of_group(all_lines(lines.size)) > 1_000_000_000
   for to_beat in [0, rng.below(best.score), best.score - 1, best.score] {
@@ -68,4 +71,28 @@ test "it agrees with them on extreme prices and terms" (
 ) {
   var rng = random.new(seed)
   expect_same_as_tables(edit rng, lines, vouchers)
+}
+
+test "a packing doesn't hold up with a wrong score, a line used twice or one that isn't there" {
+  lines = [Line { price: 10_000 }, Line { price: 20_000 }]
+  vouchers = ["A", "B"].map(code => Voucher { code, discount: :amount(1_000) })
+  cart = Cart.new(lines)
+  offers = appraise(cart, lines, vouchers).offers
+  lineup = Lineup.new(offers, [OfferSet.of([0]), OfferSet.of([1])])
+  score = 2 * cart.score(offers[0], 0b01)
+  expect Packing { score, groups: [0b01, 0b10] }.holds_up(cart, lineup)
+  expect not Packing { score: score + 1, groups: [0b01, 0b10] }.holds_up(cart, lineup)
+  expect not Packing { score, groups: [0b01, 0b11] }.holds_up(cart, lineup)
+  expect not Packing { score, groups: [0b01, 0b110] }.holds_up(cart, lineup)
+  expect not Packing { score, groups: [0b11] }.holds_up(cart, lineup)
+}
+
+// A lineup that's wrongly turned away would only be slow, so no test of answers would notice.
+test "a bound is used unless thousands of slots are each worth trillions" {
+  lines = List.filled(max_lines, Line { price: 10_000_000_000_000 })
+  for (count, fits) in [(2_000, true), (2_100, false)] {
+    vouchers = List.filled_by(count, i => Voucher { code: "V{i}", discount: :percent(100) })
+    offers = appraise(Cart.new(lines), lines, vouchers).offers
+    expect Lineup.new(offers, List.filled_by(count, i => OfferSet.of([i]))).fits_a_bound() == fits
+  }
 }

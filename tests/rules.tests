@@ -35,10 +35,37 @@ fn expect_sound(lines: [Line], offered: [Voucher], division: Division) {
           error = i128(division.shares[i].saving) * spend - i128(saving) * lines[i].price
           expect error.abs() < spend
         }
+
+        expect_odd_rupiah_by_loss(
+          own.map(i => lines[i].price),
+          own.map(i => division.shares[i].saving),
+        )
+
+        // The voucher would save less without any one of its lines.
+        for i in own {
+          less = spend - lines[i].price
+          expect less < offered[position].minimum
+            or plain.discount_on(offered[position], less) < saving
+        }
       }
       :unused(reason) => {
         expect own.is_empty()
         expect_true_reason(lines, offered, division, position, reason)
+      }
+    }
+  }
+}
+
+// A line is only rounded up before another if rounding down would cost it more, or as much and it's
+// earlier.
+fn expect_odd_rupiah_by_loss(prices: [Int], shares: [Int]) {
+  (spend, saving) = (prices.sum(), i128(shares.sum()))
+  losses = prices.map(price => saving * price % spend)
+  is_rounded_up = List.filled_by(prices.size, i => shares[i] > saving * prices[i] / spend)
+  for up in 0..prices.size {
+    for down in 0..prices.size {
+      if is_rounded_up[up] and not is_rounded_up[down] {
+        expect (losses[up], down) > (losses[down], up)
       }
     }
   }
