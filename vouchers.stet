@@ -36,34 +36,31 @@ TooManyLines is Shown {
 // Gives each line at most one voucher, so that the cart costs as little as the vouchers allow. Of
 // the divisions that do that, it returns one with the fewest vouchers.
 pub fn divide(lines: [Line], vouchers: [Voucher]) -> Division fails TooManyLines {
+  spec size = max(vouchers.size, terms.tag_count(lines))
+
+  // Every cart of up to fourteen lines gets an answer, unless it's too large to number.
   claim fails == (lines.size > 14)
-  claim never panics except [ensure_room]
   claim terminates
+  claim never panics except [too_large]
+  claim before too_large() { size > 2_000_000_000 }
+
+  // src/rules.stet says what each of these means.
   claim if succeeds {
     owners = result.shares.map(share => share.voucher)
     rules.keeps_terms(lines, vouchers, owners)
+      and rules.is_best(lines, vouchers, owners)
+      and rules.wastes_none(lines, vouchers, owners)
+      and result.saving == rules.saving_of(lines, vouchers, owners)
       and rules.reports_each_voucher(lines, vouchers, owners, result.outcomes)
       and rules.gives_true_reasons(lines, vouchers, owners, result.outcomes)
       and rules.adds_up(lines, result)
       and rules.shares_by_price(lines, result)
   }
 
-  claim if succeeds {
-    owners = result.shares.map(share => share.voucher)
-    result.saving == rules.saving_of(lines, vouchers, owners)
-      and rules.is_best(lines, vouchers, owners)
-  }
-
   if lines.size > max_lines { fail TooManyLines { count: lines.size } }
-  ensure_room(lines, vouchers)
+  if max(vouchers.size, lines.sum(line => line.tags.size)) > terms.max_count { too_large() }
   assignment = search.assign_lines(lines, vouchers)
   receipt.settle(lines, vouchers, assignment.owners, assignment.reasons)
 }
 
-fn ensure_room(lines: [Line], vouchers: [Voucher]) {
-  claim vouchers.size <= terms.max_count and terms.tag_count(lines) <= terms.max_count
-
-  if max(vouchers.size, lines.sum(line => line.tags.size)) > terms.max_count {
-    panic("there are over two billion vouchers or tags")
-  }
-}
+fn too_large() -> never { panic("there are over two billion vouchers or tags") }
