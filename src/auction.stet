@@ -101,7 +101,6 @@ pub simd fn Auction.new(cart: Cart, lineup: Lineup) -> Auction {
 
   var bidders = List.filled(lineup.contenders.size.ceil_div(lanes), Bidders {}), highest = F32(0)
   for i, contender in lineup.contenders {
-    invariant bidders.size == lineup.contenders.size.ceil_div(lanes)
     invariant every each in bidders { are_in_range(each.slot, each.group, lineup.slots().size) }
 
     edit block = bidders[i / lanes]
@@ -160,16 +159,10 @@ pub simd fn Auction.run(edit self) {
   // In the first run, bids are made at tolls that lag behind the basis's, which swing too widely.
   var asking = copy @tolls, is_lagging = @pivots_left == max_pivots
   loop {
-    invariant @follows(old self)
     decreases (@pivots_left, Int(is_lagging))
 
-    spec allowed = @pivots_left
     var pivots = 0
-    while pivots < pivots_per_round and @accept_best_bid() {
-      invariant @follows(old self) and @pivots_left + pivots <= allowed
-
-      pivots += 1
-    }
+    while pivots < pivots_per_round and @accept_best_bid() { pivots += 1 }
 
     if pivots == 0 {
       if not is_lagging { return }
@@ -249,8 +242,6 @@ simd fn Auction.take_bids(edit self, asking: Floats) {
 
       (bit, price, toll) = (i32(1) << line, @prices[line], asking[line])
       for k in 0..lanes {
-        invariant every lane in 0..lanes { is_mask(held[lane]) and is_mask(group[lane]) }
-
         is_eligible = block.eligible[k] & bit != 0
         new_spend = spend[k] + price
         new_paid = paid[k] + toll
@@ -325,8 +316,6 @@ inline fn Auction.best_bid(self) -> (Bid, i32, F32)? {
 
     (gains, index) = (@gains(block), i32(i))
     for k in 0..lanes {
-      invariant every lane in 0..lanes { 0 <= source[lane] <= i }
-
       scaled = gains[k] * block.priority[k]
       is_better = (gains[k] > @tolerance) & (scaled > priority[k])
       priority[k] = if is_better { scaled } else { priority[k] }

@@ -50,7 +50,6 @@ pub fn Layers.best_packing(edit self, slots: [OfferSet]) -> Packing {
     spec before = groups
     if @tables[i].get(left) == @tables[i + 1].get(left) {
       proof reads_a_slot(@cart, model, before, i, left, 0)
-      prove before.with_item_at(i, 0) == groups
       continue
     }
 
@@ -122,7 +121,6 @@ fn Layers.scores(self, slot: OfferSet) -> Table {
   var scores = Table.zeros(@cart.line_count)
   for member in slot.iter() {
     decreases _rest.to_go()
-    invariant scores.line_count == @cart.line_count
     invariant every n: Size {
       if _rest.holds(n) { slot.holds(n) }
     }

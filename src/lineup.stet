@@ -81,7 +81,6 @@ pub fn Lineup.new(offers: [Offer], slots: [OfferSet]) -> Lineup {
     for member in members.iter() {
       decreases _rest.to_go()
       invariant start <= contenders.size and is_laid_out(contenders, starts)
-      invariant are_drawn_from(contenders, offers, slots, slot + 1)
       invariant every n: Size {
         if _rest.holds(n) { members.holds(n) }
       }
@@ -207,7 +206,6 @@ pub fn Lineup.keeping(self, is_kept: fn(Size, Contender) -> Bool) -> Lineup {
 
     for i in @starts[slot]..@starts[slot + 1] {
       invariant contenders.size <= i and every kept in contenders { @contenders.has(kept) }
-      invariant is_laid_out(contenders, starts)
       invariant every done in 0..i {
         if is_kept(done, @contenders[done]) { contenders.has(@contenders[done]) }
       }

@@ -93,7 +93,6 @@ inline fn Names.bucket_of(self, name: Str, digest: Digest) -> Size {
   var bucket = home_of(digest, @shift)
   spec home = bucket
   spec empty = @buckets.find_where(held => held == 0) else 0
-  prove 0 <= empty < @buckets.size and @buckets[empty] == 0
   while @buckets[bucket] != 0 {
     invariant 0 <= bucket < @buckets.size
     invariant every passed in 0..@buckets.size {

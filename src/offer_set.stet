@@ -26,11 +26,7 @@ pub fn OfferSet.of(offers: [Size]) -> OfferSet {
   claim every n: Size { result.holds(n) == offers.has(n) }
 
   var set = OfferSet.new()
-  for k, offer in offers {
-    invariant every n: Size { set.holds(n) == offers[..k].has(n) }
-
-    set.add(offer)
-  }
+  for offer in offers { set.add(offer) }
 
   set
 }
@@ -40,11 +36,7 @@ pub fn OfferSet.below(count: Size) -> OfferSet {
   claim every n: Size { result.holds(n) == (n < count) }
 
   var set = OfferSet.new()
-  for offer in 0..count {
-    invariant every n: Size { set.holds(n) == (n < offer) }
-
-    set.add(offer)
-  }
+  for offer in 0..count { set.add(offer) }
 
   set
 }

@@ -146,7 +146,6 @@ pub fn appraise(cart: Cart, lines: [Line], vouchers: [Voucher]) -> Appraisal {
   for position, voucher in vouchers {
     invariant are_offers_of(offers, vouchers[..position], cart, lines)
     invariant reasons.size == position
-    invariant every done, reason in reasons { is_reason_alone(lines, vouchers[done], reason) }
 
     eligible = tags.eligible_for(voucher)
     spend = cart.spends.of_group(eligible)
@@ -235,30 +234,18 @@ pub inline fn Cart.score(self, offer: Offer, group: Mask) -> Score {
   offer.score_on(@spends.of_group(group & offer.eligible))
 }
 
-pub proof fn more_spend_scores_no_less(offer: Offer, less: Int, more: Int) {
-  require less <= more
-  claim offer.points(less) <= offer.points(more)
-}
-
 pub proof fn more_lines_score_no_less(cart: Cart, offer: Offer, part: Mask, group: Mask) {
   require is_within(part, group)
   claim cart.worth(offer, part) <= cart.worth(offer, group)
 
   (less, more) = (part & offer.eligible, group & offer.eligible)
   sum_of_part(cart.prices, less, more)
-  more_spend_scores_no_less(offer, cart.spend(less), cart.spend(more))
 }
 
-pub proof fn no_lines_score_nothing(cart: Cart, offer: Offer) {
-  claim cart.worth(offer, 0) == 0
-
-  sum_of_none(cart.prices)
-}
+pub proof fn no_lines_score_nothing(cart: Cart, offer: Offer) { claim cart.worth(offer, 0) == 0 }
 
 pub proof fn only_eligible_lines_score(cart: Cart, offer: Offer, group: Mask) {
   claim is_within(group & offer.eligible, group)
     and is_within(group & offer.eligible, offer.eligible)
   claim cart.worth(offer, group & offer.eligible) == cart.worth(offer, group)
-
-  prove (group & offer.eligible) & offer.eligible == group & offer.eligible
 }

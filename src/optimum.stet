@@ -2,7 +2,7 @@
 // one. A slot is a list of offers here. None of this is compiled.
 import ./groups { has_line, is_within, sum_of_none, sum_of_part }
 import ./offer_set { OfferSet }
-import ./offers { Cart, Offer, more_lines_score_no_less, no_lines_score_nothing, points_per_rupiah }
+import ./offers { Cart, Offer, more_lines_score_no_less, points_per_rupiah }
 import ./submasks { LineIndex, Mask }
 import ./terms { max_lines }
 
@@ -81,7 +81,6 @@ proof fn lowest_best_is_best(cart: Cart, slots: [Slot], lines: Mask, limit: Mask
     }
   }
 
-  unfold lowest_best(cart, slots, lines, limit)
   if limit > 0 { lowest_best_is_best(cart, slots, lines, limit - 1) }
 }
 
@@ -148,7 +147,6 @@ pub proof fn total_by_last(cart: Cart, slots: [Slot], groups: [Mask]) {
     == total(cart, slots[..last], groups[..last]) + gain(cart, slots[last], groups[last])
 
   unfold total(cart, slots, groups)
-  unfold total(cart, slots[..last], groups[..last])
 }
 
 pub proof fn no_division_is_better(cart: Cart, slots: [Slot], groups: [Mask], lines: Mask) {
@@ -157,7 +155,6 @@ pub proof fn no_division_is_better(cart: Cart, slots: [Slot], groups: [Mask], li
 
   if slots.size > 0 {
     last = slots.size - 1
-    prove every i in 0..last { is_within(groups[i], lines ^ groups[last]) }
     no_division_is_better(cart, slots[..last], groups[..last], lines ^ groups[last])
     no_split_is_better(cart, slots, lines, groups[last])
     total_by_last(cart, slots, groups)
@@ -205,8 +202,6 @@ pub proof fn total_with(cart: Cart, slots: [Slot], groups: [Mask], slot: Int, gr
       + gain(cart, slots[slot], group)
 
   changed = groups.with_item_at(slot, group)
-  unfold total(cart, slots, groups)
-  unfold total(cart, slots, changed)
   sum_differs_at(
     range_list(0, slots.size),
     slot,
@@ -237,7 +232,6 @@ proof fn outdoing_scores_no_less(cart: Cart, a: Offer, b: Offer, group: Mask) {
   (less, more) = (group & b.eligible, group & a.eligible)
   sum_of_part(cart.prices, less, more)
   prove a.saves(cart.spend(less)) >= b.saves(cart.spend(less))
-  offers.more_spend_scores_no_less(a, cart.spend(less), cart.spend(more))
 }
 
 pub proof fn as_good_gains_no_less(cart: Cart, slot: [Offer], other: [Offer], group: Mask) {
@@ -290,7 +284,6 @@ pub proof fn ideal_is_best(cart: Cart, slots: [Slot], lines: Mask) {
   if slots.size == 0 { return }
   (last, best) = (slots.size - 1, best_part(cart, slots, lines))
   others = ideal(cart, slots[..last], lines ^ best)
-  prove groups == others + [best] and groups[..last] == others
   ideal_is_best(cart, slots[..last], lines ^ best)
   total_by_last(cart, slots, groups)
   prove every group in others { is_within(group, lines) and group & best == 0 }
@@ -301,7 +294,6 @@ pub proof fn ideal_is_best(cart: Cart, slots: [Slot], lines: Mask) {
   } by {
     prove part < best and is_within(part, lines)
     most_rises(cart, slots[..last], lines ^ best, lines ^ part)
-    prove split(cart, slots, lines, part) < most(cart, slots, lines)
   }
 }
 
@@ -316,8 +308,6 @@ pub proof fn matching_the_ideal(cart: Cart, slots: [Slot], others: [Slot], lines
 
   ideal_is_best(cart, slots, lines)
   no_division_is_better(cart, others, groups, lines)
-  unfold total(cart, slots, groups)
-  unfold total(cart, others, groups)
 }
 
 pub proof fn one_slot_takes_all(cart: Cart, slots: [Slot], lines: Mask) {

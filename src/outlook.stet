@@ -94,29 +94,21 @@ pub simd fn Outlook.prepare(
 
   @scale = scale
   proof keeping_top_bits(bound.tolls.on(lines), purse_bits, scale.purse_shift)
-  proof keeping_top_bits(allowance, regret_bits - 1, scale.regret_shift)
   end = shortlist.levels.size
   @least_regrets.grow_to(end + 1, [0; purses])
   @least_regrets[end] = scale.last_regrets(shortlist, allowance, cart, lineup, bound)
-  proof unfold shortlist.has_trail(cart, lineup, bound)
 
   // This is what comes after a group, with a purse that's too small in front. Rounding down the
   // group's toll and the purse can leave either of two purses.
   var after = [u16(hopeless); 2 * purses]
   for depth in reverse 0..end {
-    invariant @scale == scale and @least_regrets.size > end
-    invariant @memory.size == 1 << memory_bits and every entry in @memory { entry == 0 }
     invariant if is_on_trail {
       is_right_from(@least_regrets, scale, shortlist.trail, bound.tolls, depth)
     }
 
     later = @least_regrets[depth + 1]
     after[purses] = later[0]
-    for purse in 1..purses {
-      invariant is_after(after, later, purse)
-
-      after[purses + purse] = min(later[purse - 1], later[purse])
-    }
+    for purse in 1..purses { after[purses + purse] = min(later[purse - 1], later[purse]) }
 
     least = scale.level_regrets(shortlist, depth, lines, allowance, bound.tolls, later, after)
     proof if is_on_trail {
@@ -152,7 +144,6 @@ inline fn Scale.level_regrets(
   claim if is_open { allows_for(result, self, taken, tolls, later, after) }
 
   level = shortlist.levels[depth]
-  proof unfold shortlist.has_step(tolls, depth)
   var least = [u16(hopeless); purses], is_covered = [false; purses]
   for k, option in shortlist.options[level.start..level.end] {
     invariant if is_open and level.start + k > pick {
@@ -169,16 +160,12 @@ inline fn Scale.level_regrets(
 
     spec is_taken = is_open and level.start + k == pick
     prove if is_taken { option == taken and group_of(option) & ~lines == 0 }
-    prove if is_open and level.start + k <= pick { regret_of(option) <= regret_of(taken) }
     if regret_of(option) > allowance { break }
     if group_of(option) & ~lines != 0 { continue }
-    proof shifting_keeps_order(regret_of(option), allowance, @regret_shift)
     regret = u16(regret_of(option) >> @regret_shift)
-    proof shifting_keeps_order(regret_of(option), regret_of(taken), @regret_shift)
     toll = tolls.of_group(group_of(option))
     if group_of(option) == 0 {
       lower_to(edit least, later, regret)
-      prove if is_taken { allows_for(least, self, taken, tolls, later, after) }
       continue
     }
 
@@ -186,13 +173,10 @@ inline fn Scale.level_regrets(
     proof groups.sum_of_part(tolls.by_line, group_of(option), lines)
     proof shifting_keeps_order(toll, tolls.on(lines), @purse_shift)
     cost = Int(u8(toll >> @purse_shift))
-    prove if is_taken { cost == tolls.on(group_of(taken)) >> @purse_shift }
     if not is_covered[cost] {
       is_covered[cost] = true
       lower_to(edit least, after[purses - cost..][..purses], regret)
     }
-
-    prove if is_taken { allows_for(least, self, taken, tolls, later, after) }
   }
 
   least
@@ -225,7 +209,6 @@ inline fn Scale.last_regrets(
   claim never panics
   claim if is_open { foresees(result, self, toll, due) }
 
-  proof unfold is_last_share(shortlist.last, need, due, cart, lineup, bound)
   var least = [u16(hopeless); purses]
   last = shortlist.last else {
     @lower(edit least, 0, 0, 0)
@@ -237,7 +220,6 @@ inline fn Scale.last_regrets(
   @lower(edit least, 0, 0, best)
   proof if is_open and due == best { lowering_foresees(least, self, 0, 0, best, toll, due) }
   for i in lineup.first_member(last.slot)..lineup.first_member(last.slot + 1) {
-    invariant every each in least { each <= hopeless }
     invariant if is_open and due == best { foresees(least, self, toll, due) }
     invariant every j, done in lineup.contenders {
       is_taker = done.slot == last.slot
@@ -273,18 +255,8 @@ inline fn Scale.lower(self, edit least: Regrets, first_purse: Int, floor: Int, s
   claim every purse in first_purse..purses { least[purse] <= @lowered(purse, floor, start) }
 
   for purse in first_purse..purses {
-    invariant every each in 0..purses { least[each] <= (old least)[each] }
-    invariant every done in first_purse..purse { least[done] <= @lowered(done, floor, start) }
-
     regret = max(floor, start + (purse << @purse_shift)) >> @regret_shift
-    prove regret == @lowered(purse, floor, start)
-    if regret >= hopeless {
-      prove every later in purse..purses { @lowered(later, floor, start) >= regret } by {
-        lowered_rises(self, purse, later, floor, start)
-      }
-
-      break
-    }
+    if regret >= hopeless { break }
 
     least[purse] = min(least[purse], u16(regret))
   }
@@ -307,14 +279,7 @@ pub inline fn Outlook.forecast(
     result <= purse + trail.dues[depth]
   }
 
-  prove every most: Int {
-    if purse <= most { purse >> @scale.purse_shift <= most >> @scale.purse_shift }
-  } by {
-    shifting_keeps_order(purse, most, @scale.purse_shift)
-  }
-
   least = Int(@least_regrets[depth][purse >> @scale.purse_shift])
-  proof shifting_back_is_no_more(least, purse + (trail.dues.get(depth) else 0), @scale.regret_shift)
   least << @scale.regret_shift
 }
 

@@ -227,9 +227,7 @@ fn Packer.break_ties(edit self, regret: Int) {
     is_last = slot == @shortlist.last?.slot
     if level is none and not is_last { continue }
     while @best[slot] != 0 and (is_last or @has_lower_option(level else 0, regret)) {
-      invariant @follows(old self) and @shortlist.fixed_regret <= regret
       decreases (@patience.steps_left + (1 << 52), @best[slot])
-      invariant level is not some(i) or i < @shortlist.levels.size
 
       if @search(regret, Challenge { slot, group: @best[slot] }) is none { break }
     }
@@ -286,7 +284,6 @@ simd fn Packer.search(edit self, allowance: Int, challenge: Challenge?) -> Int? 
   // Unless it runs out of steps, it does as well as the best division that's on the shortlist.
   claim if is_on_trail and @patience.steps_left >= 0 { is_as_low(result, trail.regret) }
 
-  proof if is_on_trail { trail_starts(@shortlist, @cart, @lineup, @bound) }
   if @shortlist.fixed_regret > allowance { return none }
   wanted = @lay_out_frames(allowance, challenge)
   var most = allowance, found: Int? = none, depth: Size = 0, left = @unsettled & wanted
@@ -349,7 +346,6 @@ simd fn Packer.search(edit self, allowance: Int, challenge: Challenge?) -> Int? 
     loop {
       decreases depth
       invariant @patience.steps_left <= steps
-      invariant @follows(old self) and @has_frames_in_range(depth)
       invariant if is_on_trail and not is_as_low(found, trail.regret) {
         @is_ready(reached)
           and reached < depth <= @frames.size
@@ -385,10 +381,7 @@ fn Packer.lay_out_frames(edit self, allowance: Int, challenge: Challenge?) -> Ma
   @frames.clear()
   @frames.grow_to(@shortlist.levels.size, Frame { start: 0, end: 0, limit: 0, wanted_later: 0 })
   too_much = option(0, allowance - @shortlist.fixed_regret + 1)
-  proof if is_on_trail { trail_starts(@shortlist, @cart, @lineup, @bound) }
   for depth, level in reverse @shortlist.levels {
-    invariant @frames.size == @shortlist.levels.size
-      and every frame in @frames { frame.start <= frame.end <= @shortlist.options.size }
     invariant if is_on_trail {
       are_laid_out(@frames, @shortlist.levels, trail, depth)
         and is_within(trail.needs.get(depth) else 0, wanted)

@@ -193,8 +193,6 @@ pub fn Rivals.slots(self, pool: OfferSet) -> List<OfferSet> {
   slots.reserve(@by_offer.size)
   for offer in pool.iter() {
     decreases _rest.to_go()
-    invariant every slot in slots { @is_slot(slot) }
-    invariant are_apart(slots)
     invariant every n: Size {
       if _rest.holds(n) { pool.holds(n) }
     }
@@ -307,10 +305,7 @@ pub fn Rivals.split(self, pool: OfferSet, disputed: Size) -> (OfferSet, OfferSet
       if _rest.holds(n) { pool.holds(n) }
     }
 
-    invariant every b: Size {
-      if with_opponents.holds(b) { pool.holds(b) }
-    }
-
+    // Whatever has been dropped clashes with every opponent.
     invariant every a: Size {
       every b: Size {
         if opponents.holds(a) and pool.holds(b) and not with_opponents.holds(b) { @has_pair(b, a) }

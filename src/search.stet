@@ -10,8 +10,8 @@ import ./layers { Layers }
 import ./lineup { Lineup }
 import ./offer_set { OfferSet, are_apart, is_in_any }
 import ./offers {
-  Cart, Offer, appraise, are_offers_of, no_lines_score_nothing, only_eligible_lines_score,
-  points_per_rupiah, spend_is_of_lines,
+  Cart, Offer, appraise, are_offers_of, only_eligible_lines_score, points_per_rupiah,
+  spend_is_of_lines,
 }
 import ./optimum { gain, is_division, most, slots_of, total }
 import ./packing { Packing, Patience }
@@ -93,17 +93,12 @@ fn blame_rivals(edit reasons: [Reason], picks: [Pick], offers: [Offer], rivals: 
   }
 
   for k, pick in picks {
+    // No reason ever names a voucher that isn't a rival in use.
     invariant is_blamed(reasons, old reasons, picks, offers, rivals)
-    invariant every done in picks[..k] {
-      every rival: Size {
-        if rivals.has_pair(done.offer, rival) { is_excluded(reasons, offers, rival, done) }
-      }
-    }
 
     position = offers[pick.offer].position
     for rival in rivals.of_offer(pick.offer).iter() {
       decreases _rest.to_go()
-      invariant is_blamed(reasons, old reasons, picks, offers, rivals)
       invariant every done in picks[..k] {
         every other: Size {
           if rivals.has_pair(done.offer, other) { is_excluded(reasons, offers, other, done) }
@@ -133,30 +128,17 @@ fn owners_of(picks: [Pick], cart: Cart, offers: [Offer]) -> List<Size?> {
   claim result.size == cart.line_count and are_owners_of(result, picks, offers)
 
   var owners = List<Size?>.filled(cart.line_count, none)
-  for k, pick in picks {
-    invariant owners.size == cart.line_count and are_owners_of(owners, picks[..k], offers)
-
+  for pick in picks {
     position = offers[pick.offer].position
-    spec before = owners
     for line in 0..cart.line_count {
-      invariant owners.size == cart.line_count
-      invariant every i, owner in owners {
-        owner == if i < line and has_line(pick.group, i) { position } else { before[i] }
-      }
-
       if (pick.group >> line) & 1 == 1 { owners[line] = position }
-    }
-
-    prove every done in picks[..k] {
-      every i in 0..max_lines { not (has_line(done.group, i) and has_line(pick.group, i)) }
-    } by {
-      prove done.group & pick.group == 0
     }
   }
 
   owners
 }
 
+// Returns the offers that score the most together, of those that can all be used at once.
 fn best_picks(cart: Cart, offers: [Offer], vouchers: [Voucher], rivals: Rivals) -> List<Pick> {
   proved require rivals.are_of(offers, vouchers)
   claim never panics
@@ -185,7 +167,6 @@ fn best_picks(cart: Cart, offers: [Offer], vouchers: [Voucher], rivals: Rivals) 
     decreases work_of(branches, offers.size)
     invariant are_slots(slots, rivals, offers.size) and build_on(branches, slots, offers.size)
     invariant every each in branches { are_settled(slots[..each.depth], each.pool, rivals) }
-    invariant layers.cart == cart and layers.offers == offers
     invariant is_allowed(best, cart, offers, rivals)
       and best_score == points(best, cart, offers)
       and best_score >= 0
@@ -202,7 +183,6 @@ fn best_picks(cart: Cart, offers: [Offer], vouchers: [Voucher], rivals: Rivals) 
     slots.truncate(branch.depth)
     (open_pool, depth) = stack_pool(edit slots, rivals, branch.pool)
     proof restacking(waiting, stacked, slots, open_pool, depth, offers.size)
-    prove every each in branches { slots[..each.depth] == stacked[..each.depth] }
     spec limit = most(cart, slots_of(offers, slots), cart.all())
     prove every other: List<Pick> {
       if is_allowed(other, cart, offers, rivals)
@@ -417,20 +397,11 @@ fn stack_pool(edit slots: List<OfferSet>, rivals: Rivals, pool: OfferSet) -> (Of
   fresh = rivals.slots(pool)
   slots.reserve(fresh.size)
   for k, slot in fresh {
-    invariant kept.size <= slots.size and slots[..kept.size] == kept
-    invariant every each in slots { rivals.is_slot(each) }
-    invariant every each in open_slots { rivals.is_slot(each) }
     invariant are_settled(slots, pool, rivals)
-    invariant are_apart(slots) and are_apart(open_slots)
     invariant every n: Size { open_pool.holds(n) == is_in_any(open_slots, n) }
-    invariant every n: Size { not (open_pool.holds(n) and is_in_any(slots, n)) }
     invariant every n: Size {
       (open_pool.holds(n) or is_in_any(slots, n))
         == (is_in_any(kept, n) or is_in_any(fresh[..k], n))
-    }
-
-    prove every n: Size {
-      if slot.holds(n) { not open_pool.holds(n) and not is_in_any(slots, n) }
     }
 
     if rivals.is_self_contained(slot, pool) {

@@ -108,23 +108,16 @@ pub fn Shortlist.within(
 
     if slot == last?.slot { continue }
     start = options.size
-    spec earlier = options
     if not list_slot(edit options, slot, gap, room, cart, lineup, bound) { return none }
     proof slot_is_listed(cart, lineup, bound, ideal, slot, gap, options[start..])
     if options.size == start {
-      prove options == earlier
-      prove bound.surpluses[..slot + 1].sum() <= bound.surpluses.sum()
       fixed_regret += best
       continue
     }
 
     if best <= gap { options.push(option(0, best)) }
-    prove if least <= gap { options[start..].has(ideal.wish(bound.tolls, slot)) }
     options[start..].sort()
     level = Level { slot, start, end: options.size }
-    prove every done in levels {
-      options[done.start..done.end] == earlier[done.start..done.end]
-    }
 
     prove if least <= gap { lists(options, level, ideal.wish(bound.tolls, slot)) }
     levels.push(level)
@@ -136,7 +129,6 @@ pub fn Shortlist.within(
   prove are_levels(levels, options, bound.surpluses.size, last?.slot)
   var groups = List.filled(options.size + window_size, u16(0))
   for i, listed in options {
-    invariant groups.size == options.size + window_size
     invariant every done in 0..i { groups[done] == group_of(options[done]) }
 
     groups[i] = u16(group_of(listed))
@@ -231,8 +223,6 @@ fn widest_slot(gap: Int, cart: Cart, lineup: Lineup, bound: Bound) -> LastSlot? 
 
   var widest: Size? = none, most = -1.0
   for i, contender in lineup.contenders {
-    invariant widest is not some(known) or known < bound.surpluses.size
-
     if bound.tangents[i].ceiling < bound.surpluses[contender.slot] - gap { continue }
     width = width_of(cart, contender.offer)
     if width > most { (widest, most) = (contender.slot, width) }

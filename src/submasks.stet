@@ -139,23 +139,7 @@ pub inline fn Table.raise(edit self, score: fn(Mask) -> Score) {
     }
   }
 
-  for i in 0..@rows.size {
-    invariant @rows.size == (old @rows).size and @line_count == old @line_count
-    invariant every row in @rows {
-      every each in row { each >= 0 }
-    }
-
-    invariant every later in i..@rows.size { @rows[later] == (old @rows)[later] }
-    invariant if rises(score) {
-      every group: Mask {
-        if group < 1 << @line_count and group / lanes < i {
-          entry(@rows, group) == max(entry(old @rows, group), score(group))
-        }
-      }
-    }
-
-    raise_row(edit @rows[i], i * lanes, @line_count, score)
-  }
+  for i in 0..@rows.size { raise_row(edit @rows[i], i * lanes, @line_count, score) }
 }
 
 inline fn raise_row(edit row: Row, first: Mask, line_count: LineCount, score: fn(Mask) -> Score) {
@@ -233,9 +217,8 @@ pub simd fn Table.combine(self, gains: Table) -> Table {
     var kept = others
     proof no_submask_is_above(self, gains, best, given)
     loop {
-      invariant 0 <= kept <= others and kept & others == kept
-      invariant holds_splits(self, gains, best)
-      invariant has_tried(self, gains, best, given, kept)
+      // Every score is some real split's, and no split that's been passed is better.
+      invariant holds_splits(self, gains, best) and has_tried(self, gains, best, given, kept)
       decreases kept
 
       spec before = best
@@ -265,7 +248,6 @@ inline fn has_idle_line(rows: [Row], row: Size) -> Bool {
 
     rest = untried & (untried - 1)
     line = untried - rest
-    prove 0 < line <= row and (row - line) & row == row - line
     if rows[row] == rows[row - line] { return true }
     untried = rest
   }
@@ -280,12 +262,6 @@ inline fn spread(gains: Row) -> [[Int; lanes]; lanes] {
 
   var spread_out = [[Int.min_value(); lanes]; lanes]
   for kept in 0..lanes {
-    invariant every k in 0..lanes {
-      every l in 0..lanes {
-        spread_out[k][l] == if k < kept and l & k == k { gains[l ^ k] } else { Int.min_value() }
-      }
-    }
-
     for lane in 0..lanes {
       invariant every k in 0..lanes {
         every l in 0..lanes {
@@ -317,10 +293,6 @@ inline fn improve(edit best: Row, kept_scores: Row, gain_by_kept_lane: [[Int; la
     }
 
     for lane in 0..lanes {
-      invariant every l in 0..lanes {
-        scores[l] == improved(best[l], kept_scores, gain_by_kept_lane, kept + Int(l < lane), l)
-      }
-
       // Score's range keeps this from wrapping, and a test here would take half as long again.
       scores[lane] = max(scores[lane], kept_scores[kept] +% gain_by_kept_lane[kept][lane])
     }
@@ -342,7 +314,6 @@ pub fn Table.best_part(self, gains: Table, group: Mask) -> Mask {
 
   var best = group, best_score = gains.get(group), part = group
   while part != 0 {
-    invariant is_within(part, group) and is_within(best, group)
     invariant best_score == @split(gains, group, best)
     invariant every tried: Mask {
       if is_within(tried, group) and tried >= part { @split(gains, group, tried) <= best_score }

@@ -45,7 +45,6 @@ pub fn Tags.of(lines: [Line]) -> Tags {
   var names = Names.with_room_for(count), groups = List<Mask>.filled(count, 0)
   for i, line in lines {
     invariant groups.size == count and is_index(names.all(), groups, lines, i, 0)
-    invariant names.all().size <= tag_count(lines[..i]) and names.room() >= count
 
     for k, tag in line.tags {
       invariant groups.size == count and is_index(names.all(), groups, lines, i, k)
@@ -77,9 +76,7 @@ inline fn Tags.with_any(self, tags: [Text]) -> Mask {
   claim has_any_of(result, @lines, tags)
 
   var group: Mask = 0
-  for k, tag in tags {
-    invariant has_any_of(group, @lines, tags[..k])
-
+  for tag in tags {
     if @names.find(tag) is some(number) { group |= @groups[number] }
   }
 

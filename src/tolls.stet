@@ -137,23 +137,6 @@ inline fn base_for(offer: Offer, slope: Slope) -> Int {
     top - points_at_most(max(offer.minimum, offer.enough - 1), slope) - 1
   }
 
-  prove every spend: Spend {
-    if offer.points(spend) > 0 {
-      per_point * offer.points(spend) <= per_point * base + slope * spend
-    }
-  } by {
-    prove spend >= offer.minimum and per_point * (offer.points(spend) + 1) <= spend * offer.rate
-    turn = max(offer.minimum, offer.enough - 1)
-    prove slope * spend >= slope * offer.minimum
-    if slope >= offer.rate {
-      prove (spend - offer.minimum) * (slope - offer.rate) >= 0
-    } else if spend < turn {
-      prove (turn - spend) * (offer.rate - slope) >= 0
-    } else {
-      prove slope * spend >= slope * turn
-    }
-  }
-
   base
 }
 

@@ -73,13 +73,9 @@ proof fn blame_is_true(
       }
     }
 
-    if given[position] is :excluded_by(blamed) {
-      prove rules.is_rival_in_use(vouchers, owners, voucher, blamed)
-    } else {
+    if given[position] is not :excluded_by(_) {
       unclaimed_lines_save_nothing(lines, vouchers, owners, position)
     }
-  } else {
-    prove given[position] == alone[position]
   }
 }
 

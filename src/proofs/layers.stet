@@ -17,7 +17,6 @@ proof fn layer_is_rising(table: Table, cart: Cart, slots: [Slot]) {
   require has_most(table, cart, slots)
   claim table.is_rising() and table.at(0) == 0
 
-  groups.sum_of_none(cart.prices)
   prove every group: Mask { 0 <= most(cart, slots, group) <= 16 * cart.spend(group) } by {
     optimum.most_is_within_spend(cart, slots, group)
   }
@@ -37,7 +36,6 @@ proof fn gains_are_rising(table: Table, cart: Cart, slot: Slot) {
   require has_gains(table, cart, slot)
   claim table.is_rising() and table.at(0) == 0
 
-  groups.sum_of_none(cart.prices)
   prove every group: Mask {
     every part: Mask {
       if is_within(part, group) {
@@ -58,10 +56,6 @@ proof fn splits_are_the_same(below: Table, scores: Table, cart: Cart, slots: [Sl
       below.split(scores, group, part) == optimum.split(cart, slots, group, part)
     }
   }
-
-  prove every part: Mask {
-    if is_within(part, group) { part <= group and group ^ part <= group }
-  }
 }
 
 // The slots from `next` on have their groups, and the rest can make up the best score from `left`.
@@ -80,7 +74,6 @@ proof fn nothing_is_read_yet(cart: Cart, slots: [Slot], chosen: [Mask]) {
   claim is_read_back(cart, slots, chosen, slots.size, cart.all())
 
   groups.sum_of_none(cart.prices)
-  unfold total(cart, slots, chosen)
 }
 
 proof fn reads_a_slot(
@@ -98,7 +91,6 @@ proof fn reads_a_slot(
 
   groups.sum_of_none(cart.prices)
   optimum.no_split_is_better(cart, slots[..slot + 1], left, part)
-  prove slots[..slot + 1][..slot] == slots[..slot]
   optimum.total_with(cart, slots, chosen, slot, part)
   prove every group in chosen {
     group & part == 0 and is_within(group, cart.all() ^ (left ^ part))

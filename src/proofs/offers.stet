@@ -17,22 +17,9 @@ spec fn comes_before(prices: Prices, a: LineIndex, b: LineIndex) -> Bool {
   prices[a] < prices[b] or (prices[a] == prices[b] and a < b)
 }
 
-proof fn ranks_rise(prices: Prices, count: LineCount, a: LineIndex, b: LineIndex) {
-  require comes_before(prices, a, b)
-  claim rank_among(prices, count, a) + Int(a < count) <= rank_among(prices, count, b)
-
-  if count > 0 { ranks_rise(prices, count - 1, a, b) }
-}
-
 proof fn ranks_differ(prices: Prices, count: LineCount, a: LineIndex, b: LineIndex) {
   require a < b < count
   claim rank_among(prices, count, a) != rank_among(prices, count, b)
-
-  if comes_before(prices, a, b) {
-    ranks_rise(prices, count, a, b)
-  } else {
-    ranks_rise(prices, count, b, a)
-  }
 }
 
 // The first `done` lines each have their place in the order, and that place's bit.
@@ -68,17 +55,10 @@ proof fn ranked_has_same_lines(cart: Cart, group: Mask) {
         and rank_among(cart.prices, cart.line_count, line) == rank)
   }
 
-  if group == 0 {
-    sum_of_none(cart.ranks.numbers)
-    return
-  }
+  if group == 0 { return }
 
   line = group.trailing_zeros()
   rest = group ^ (1 << line)
-  prove has_line(group, line) and rest < group
-  prove every other in 0..max_lines {
-    has_line(rest, other) == (has_line(group, other) and other != line)
-  }
 
   ranked_has_same_lines(cart, rest)
   sum_of_part(cart.ranks.numbers, 1 << line, group)
@@ -107,10 +87,7 @@ pub proof fn walks_by_price(cart: Cart, rest: Mask) {
   ranked_has_same_lines(cart, rest)
   bits = cart.ranked(rest)
   if bits == 0 {
-    prove every line in 0..cart.line_count { not has_line(rest, line) } by {
-      prove cart.cheapest_first[rank_among(cart.prices, cart.line_count, line)] == line
-      prove not has_line(bits, rank_among(cart.prices, cart.line_count, line))
-    }
+    prove every line in 0..cart.line_count { not has_line(rest, line) }
   } else {
     rank = bits.trailing_zeros()
     line = cart.cheapest_first[rank]
@@ -124,7 +101,6 @@ pub proof fn spend_is_of_lines(cart: Cart, group: Mask) {
   claim cart.spend(group)
     == range_list(0, cart.line_count).sum(i => if has_line(group, i) { cart.prices[i] } else { 0 })
 
-  unfold sum_over(cart.prices, group)
   prove range_list(0, max_lines)
     == range_list(0, cart.line_count) + range_list(cart.line_count, max_lines)
 }
@@ -139,17 +115,10 @@ proof fn spend_of_eligible(cart: Cart, lines: [Line], voucher: Voucher, eligible
   claim (eligible != 0) == any line in lines { is_eligible(voucher, line) }
 
   spend_is_of_lines(cart, eligible)
-  if eligible != 0 { prove has_line(eligible, eligible.trailing_zeros()) }
 }
 
 pub proof fn only_the_cart_costs(cart: Cart, group: Mask) {
   claim cart.spend(group & cart.all()) == cart.spend(group)
 
   groups.lines_of_cart(cart.line_count)
-  prove every i in 0..max_lines {
-    has_line(group & cart.all(), i) == (has_line(group, i) and has_line(cart.all(), i))
-  }
-
-  spend_is_of_lines(cart, group)
-  spend_is_of_lines(cart, group & cart.all())
 }

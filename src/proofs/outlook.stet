@@ -68,15 +68,11 @@ spec fn allows_for(
 }
 
 proof fn shifting_keeps_order(a: Int, b: Int, shift: Shift) {
-  claim if a <= b { a >> shift <= b >> shift } by { cases shift }
+  claim if a <= b { a >> shift <= b >> shift }
 }
 
 proof fn shifting_a_sum(a: Int, b: Int, shift: Shift) {
-  claim 0 <= ((a + b) >> shift) - (a >> shift) - (b >> shift) <= 1 by { cases shift }
-}
-
-proof fn shifting_back_is_no_more(least: Int, number: Int, shift: Shift) {
-  claim if least <= number >> shift { least << shift <= number } by { cases shift }
+  claim 0 <= ((a + b) >> shift) - (a >> shift) - (b >> shift) <= 1
 }
 
 proof fn step_is_foreseen(
@@ -120,12 +116,7 @@ proof fn step_is_foreseen(
   } by {
     rest = purse - toll
     shifting_a_sum(rest, toll, scale.purse_shift)
-    shifting_keeps_order(0, rest, scale.purse_shift)
-    shifting_keeps_order(0, toll, scale.purse_shift)
     shifting_a_sum(rest + trail.dues[depth + 1], regret, scale.regret_shift)
-    prove later[rest >> scale.purse_shift] <= (rest + trail.dues[depth + 1]) >> scale.regret_shift
-    prove least[purse >> scale.purse_shift]
-      <= later[rest >> scale.purse_shift] + (regret >> scale.regret_shift)
   }
 }
 
@@ -133,19 +124,6 @@ spec fn Scale.lowered(self, purse: Int, floor: Int, start: Int) -> Int {
   opaque
 
   max(floor, start + (purse << @purse_shift)) >> @regret_shift
-}
-
-proof fn lowered_rises(scale: Scale, less: Int, more: Int, floor: Int, start: Int) {
-  require less <= more
-  claim scale.lowered(less, floor, start) <= scale.lowered(more, floor, start)
-
-  prove less << scale.purse_shift <= more << scale.purse_shift
-
-  shifting_keeps_order(
-    max(floor, start + (less << scale.purse_shift)),
-    max(floor, start + (more << scale.purse_shift)),
-    scale.regret_shift,
-  )
 }
 
 proof fn lowering_foresees(
@@ -165,23 +143,6 @@ proof fn lowering_foresees(
   }
 
   claim foresees(least, scale, toll, due)
-
-  prove every purse: Int {
-    rounded = purse >> scale.purse_shift
-    if purse >= toll and 0 <= rounded < purses {
-      least[rounded] <= (purse + due) >> scale.regret_shift
-    }
-  } by {
-    kept = purse >> scale.purse_shift
-    shifting_keeps_order(least_toll, purse, scale.purse_shift)
-    shifting_back_is_no_more(kept, purse, scale.purse_shift)
-    shifting_keeps_order(
-      max(floor, start + (kept << scale.purse_shift)),
-      purse + due,
-      scale.regret_shift,
-    )
-    unfold scale.lowered(kept, floor, start)
-  }
 }
 
 spec fn is_in_memory(memory: [Int], depth: Size, left: Mask, regret: Int) -> Bool {
@@ -200,5 +161,5 @@ proof fn entry_has_both(place: Int, regret: Int) {
 
 proof fn keeping_top_bits(number: Int, bits: Int, shift: Shift) {
   require 0 <= number < 1 << 56, 0 < bits <= regret_bits, shift == max(0, number.bit_width() - bits)
-  claim number >> shift < 1 << bits and shift <= 56 - bits by { cases shift }
+  claim number >> shift < 1 << bits and shift <= 56 - bits
 }

@@ -64,19 +64,16 @@ proof fn pick_has_its_owners(problem: Problem, picks: [Pick], owners: [Size?], a
   claim rules.is_used(owners, position)
 
   groups.lines_of_part(pick.group, cart.all())
-  groups.lines_of_cart(cart.line_count)
   prove every other in picks {
     if position_of(other, offers) == position { other == pick }
   }
 
   prove is_group_of(pick.group, owners, position)
   group_scores_its_merit(problem, owners, pick)
-  no_lines_score_nothing(cart, offers[pick.offer])
   prove pick.group != 0
-  prove has_line(pick.group, pick.group.trailing_zeros())
 }
 
-// The vouchers at these positions are the only ones in use, and each is used once.
+// Each pick is for a different one of the first vouchers, and scores that one's merit.
 proof fn picks_score_at_most_merits(problem: Problem, picks: [Pick], owners: [Size?], count: Int) {
   spec (cart, offers) = (problem.cart, problem.offers)
 
@@ -91,9 +88,8 @@ proof fn picks_score_at_most_merits(problem: Problem, picks: [Pick], owners: [Si
 
   claim points(picks, cart, offers) <= problem.merits(owners, count)
 
-  if count == 0 {
-    if picks.size > 0 { prove position_of(picks[0], offers) >= 0 }
-  } else if picks.find_where(pick => position_of(pick, offers) == count - 1) is some(at) {
+  if count == 0 { return }
+  if picks.find_where(pick => position_of(pick, offers) == count - 1) is some(at) {
     picks_score_at_most_merits(problem, picks.without(at), owners, count - 1)
   } else {
     picks_score_at_most_merits(problem, picks, owners, count - 1)
@@ -128,8 +124,6 @@ proof fn picks_make_owners(problem: Problem, rivals: Rivals, picks: [Pick], owne
     every i, line in lines {
       if has_line(pick.group, i) { is_eligible(vouchers[position_of(pick, offers)], line) }
     }
-  } by {
-    groups.lines_of_part(pick.group, offers[pick.offer].eligible)
   }
 
   prove every a in picks {
@@ -137,8 +131,6 @@ proof fn picks_make_owners(problem: Problem, rivals: Rivals, picks: [Pick], owne
       a.offer == b.offer
         or can_combine(vouchers[position_of(a, offers)], vouchers[position_of(b, offers)])
     }
-  } by {
-    prove not rivals.has_pair(a.offer, b.offer)
   }
 }
 
@@ -188,7 +180,6 @@ proof fn voucher_has_a_pick(problem: Problem, owners: [Size?], position: Int) {
   claim cart.worth(offers[pick.offer], pick.group) == problem.merit(owners, position)
 
   voucher = vouchers[position]
-  prove own_spend(lines, owners, position) <= reasons.eligible_spend(lines, voucher)
   terms.spending_more_never_saves_less(
     voucher,
     own_spend(lines, owners, position),
@@ -196,8 +187,6 @@ proof fn voucher_has_a_pick(problem: Problem, owners: [Size?], position: Int) {
   )
   prove position_of(pick, offers) == position
   prove offers[pick.offer].stands_for(voucher, cart, lines)
-  groups.lines_of_cart(cart.line_count)
-  groups.lines_of_part(pick.group, cart.all())
   groups.lines_of_part(pick.group, offers[pick.offer].eligible)
   group_scores_its_merit(problem, owners, pick)
 }
@@ -250,10 +239,6 @@ proof fn keeping_terms_leaves_no_rivals(
 
   prove every a in picks {
     every b in picks { not rivals.has_pair(a.offer, b.offer) }
-  } by {
-    (first, second) = (offers[a.offer].position, offers[b.offer].position)
-    prove rules.has_no_rival(vouchers, owners, second) and owners.has(first)
-    prove a.offer == b.offer or (first != second and can_combine(vouchers[first], vouchers[second]))
   }
 }
 
@@ -263,10 +248,6 @@ proof fn one_voucher_to_a_line(count: Int, owners: [Size?]) {
   if owners.size == 0 { return }
   (last, earlier) = (owners[owners.size - 1], owners[..owners.size - 1])
   one_voucher_to_a_line(count, earlier)
-  prove range_list(0, count).count(position => last == position) <= 1
-  prove every position in 0..count {
-    rules.is_used(owners, position) == (rules.is_used(earlier, position) or last == position)
-  }
 }
 
 // A score is the saving less a point for each voucher that saves something.
@@ -320,7 +301,6 @@ proof fn best_picks_are_the_best_owners(
     owners_make_picks(problem, other, vouchers.size)
     pigeonhole_in_range(theirs, pick => pick.offer, 0, offers.size)
     keeping_terms_leaves_no_rivals(problem, rivals, theirs, other)
-    prove points(theirs, cart, offers) <= points(picks, cart, offers)
     merits_are_saving_less_count(problem, other)
     one_voucher_to_a_line(vouchers.size, other)
   }

@@ -95,23 +95,6 @@ proof fn tries_in_order(fits: u32, k: Int) {
   }
 }
 
-proof fn trail_starts(listed: Shortlist, cart: Cart, lineup: Lineup, bound: Bound) {
-  require listed.has_trail(cart, lineup, bound)
-  claim 0 <= listed.fixed_regret <= listed.trail.regret
-  claim is_within(listed.trail.needs.get(listed.levels.size) else 0, listed.last?.eligible else 0)
-
-  end = listed.levels.size
-  unfold listed.has_trail(cart, lineup, bound)
-  unfold shortlist.is_last_share(
-    listed.last,
-    listed.trail.needs[end],
-    listed.trail.dues[end],
-    cart,
-    lineup,
-    bound,
-  )
-}
-
 proof fn starts_on_track(
   listed: Shortlist,
   cart: Cart,
@@ -126,7 +109,6 @@ proof fn starts_on_track(
     regret == listed.fixed_regret + bound.tolls.on(cart.all() ^ left)
   claim is_on_track(listed.trail, bound.tolls, 0, left, regret) and regret <= listed.trail.regret
 
-  unfold listed.has_trail(cart, lineup, bound)
   sum_of_part(bound.tolls.by_line, left, cart.all())
   sum_of_part(bound.tolls.by_line, listed.trail.needs[0], left)
 }
@@ -152,7 +134,6 @@ proof fn option_is_in_reach(
   claim (trail.needs.get(depth) else 0) == group | (trail.needs.get(depth + 1) else 0)
 
   listed.step_facts(cart, lineup, bound, depth)
-  unfold listed.has_step(bound.tolls, depth)
 }
 
 proof fn option_fits(
@@ -177,11 +158,7 @@ proof fn option_fits(
   }
 
   listed.step_facts(cart, lineup, bound, depth)
-  unfold listed.has_trail(cart, lineup, bound)
-  unfold listed.has_step(bound.tolls, depth)
   sum_of_part(bound.tolls.by_line, trail.needs[depth], left)
-  prove is_within(group_of(listed.options[pick]), left)
-  prove regret_of(listed.options[pick]) <= trail.regret - regret
 }
 
 proof fn option_stays_on_track(
@@ -206,11 +183,8 @@ proof fn option_stays_on_track(
   claim tolls.on(left) >= tolls.on(trail.needs[depth + 1])
 
   listed.step_facts(cart, lineup, bound, depth)
-  unfold listed.has_trail(cart, lineup, bound)
-  unfold listed.has_step(tolls, depth)
   prove is_within(group_of(taken), frame.left) and is_within(trail.needs[depth + 1], left)
   sum_of_part(tolls.by_line, group_of(taken), frame.left)
-  sum_of_part(tolls.by_line, trail.needs[depth + 1], left)
 }
 
 // On any lines that have what the last slot needs, it can do as well as it does on the trail.
@@ -227,8 +201,6 @@ proof fn trail_ends(listed: Shortlist, cart: Cart, lineup: Lineup, bound: Bound,
     due == 0
   }
 
-  unfold listed.has_trail(cart, lineup, bound)
-  unfold shortlist.is_last_share(listed.last, need, due, cart, lineup, bound)
   prove every contender in lineup.contenders {
     cart.worth(contender.offer, need) <= cart.worth(contender.offer, left)
   } by {

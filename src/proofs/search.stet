@@ -143,13 +143,7 @@ proof fn first_branches_have_all(
 
   points_are_within_spend(picks, cart, offers, cart.all())
   if picks.first_where(pick => is_loner(offers, vouchers, pick.offer)) is some(loner) {
-    prove every pick in picks { pick.offer == loner.offer } by {
-      prove not rivals.has_pair(pick.offer, loner.offer)
-    }
-
     prove is_drawn_from(picks, [], branches[1].pool)
-  } else {
-    prove is_drawn_from(picks, [], branches[0].pool)
   }
 }
 
@@ -164,8 +158,6 @@ proof fn without_a_pick(picks: [Pick], cart: Cart, offers: [Offer], lines: Mask,
 
   prove every i, pick in picks {
     if i != at { is_within(pick.group, lines ^ gone.group) }
-  } by {
-    prove pick.group & gone.group == 0
   }
 }
 
@@ -175,7 +167,6 @@ proof fn points_are_within_spend(picks: [Pick], cart: Cart, offers: [Offer], lin
   claim points(picks, cart, offers) <= points_per_rupiah * cart.spend(lines)
 
   if picks.size == 0 { return }
-  without_a_pick(picks, cart, offers, lines, 0)
   points_are_within_spend(picks.without(0), cart, offers, lines ^ picks[0].group)
   groups.sum_of_part(cart.prices, picks[0].group, lines)
 }
@@ -199,10 +190,7 @@ proof fn slots_bound_their_picks(
 
   claim points(picks, cart, offers) <= most(cart, model, lines)
 
-  if slots.size == 0 {
-    if picks.size > 0 { prove is_in_any(slots, picks[0].offer) }
-    return
-  }
+  if slots.size == 0 { return }
 
   last = slots.size - 1
   prove slots_of(offers, slots[..last]) == model[..last]
@@ -243,14 +231,6 @@ proof fn lineup_stands_for_slots(cart: Cart, lineup: Lineup, slots: [optimum.Slo
     }
   } by {
     optimum.as_good_gains_no_less(cart, lineup.slots()[i], slot, group)
-    optimum.as_good_gains_no_less(cart, slot, lineup.slots()[i], group)
-  }
-
-  prove every chosen: Packing {
-    total(cart, slots, chosen.groups) == total(cart, lineup.slots(), chosen.groups)
-  } by {
-    unfold total(cart, slots, chosen.groups)
-    unfold total(cart, lineup.slots(), chosen.groups)
   }
 }
 

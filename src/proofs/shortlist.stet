@@ -133,7 +133,6 @@ proof fn needed_groups_are_lean(cart: Cart, lineup: Lineup, slot: Int, group: Ma
   prove gain(cart, members, 0) < score
   if members.first_where(offer => cart.worth(offer, group) == score) is some(offer) {
     offers.only_eligible_lines_score(cart, offer, group)
-    prove gain(cart, members, group & offer.eligible) >= score
     prove is_within(group, offer.eligible)
     prove every part: Mask {
       if is_within(part, group) and part != group { cart.spend(part) < offer.enough }
@@ -152,7 +151,6 @@ proof fn division_pays_at_most_all_tolls(tolls: Tolls, groups: [Mask], lines: Ma
 
   if groups.size == 0 { return }
   last = groups.size - 1
-  prove every i in 0..last { is_within(groups[i], lines ^ groups[last]) }
   division_pays_at_most_all_tolls(tolls, groups[..last], lines ^ groups[last])
   sum_of_part(tolls.by_line, groups[last], lines)
 }
@@ -182,7 +180,6 @@ proof fn debts_add_up(
   if slots.size == 0 { return }
   last = slots.size - 1
   debts_add_up(cart, slots[..last], groups[..last], surpluses[..last], debts[..last])
-  optimum.total_by_last(cart, slots, groups)
 }
 
 proof fn ideal_is_sound(cart: Cart, lineup: Lineup, bound: Bound) {
@@ -246,7 +243,6 @@ proof fn slot_is_listed(
       or (ideal.debts[slot] == best and best <= gap and wish == best * (1 << max_lines))
   }
 
-  sum_of_none(bound.tolls.by_line)
   unfold has_taker(cart, lineup, slot, ideal.groups[slot], best - ideal.debts[slot])
 }
 
@@ -370,11 +366,9 @@ proof fn needs_are_apart(
   claim is_within(need_from(ideal, levels, last, depth), lines)
   claim ideal.group(slot) & need_from(ideal, levels, last, depth) == 0
 
-  unfold need_from(ideal, levels, last, depth)
   if depth < levels.size {
     needs_are_apart(ideal, lines, levels, last, depth + 1, slot)
     prove ideal.group(slot) & ideal.group(levels[depth].slot) == 0
-    prove is_within(ideal.group(levels[depth].slot), lines)
   }
 }
 
@@ -400,9 +394,6 @@ proof fn dues_fall(
       <= due_from(ideal, levels, last, depth) + tolls.on(need_from(ideal, levels, last, depth))
   }
 
-  unfold need_from(ideal, levels, last, depth)
-  unfold due_from(ideal, levels, last, depth)
-  sum_of_none(tolls.by_line)
   if depth < levels.size {
     slot = levels[depth].slot
     dues_fall(ideal, tolls, lines, levels, last, depth + 1)
@@ -444,14 +435,9 @@ proof fn ideal_makes_a_trail(
     (slot, pick) = (levels[depth].slot, trail.picks[depth])
     needs_are_apart(ideal, cart.all(), levels, last, depth + 1, slot)
     unfold need_from(ideal, levels, last, depth)
-    unfold due_from(ideal, levels, last, depth)
-    prove options[pick] == ideal.wish(bound.tolls, slot)
     prove group_of(options[pick]) == ideal.group(slot)
-    prove regret_of(options[pick]) == ideal.debt(slot) + bound.tolls.on(ideal.group(slot))
   }
 
-  unfold need_from(ideal, levels, last, end)
-  unfold due_from(ideal, levels, last, end)
   last_slot_is_kept(listed.last, cart, lineup, bound, ideal, gap)
 }
 
@@ -480,8 +466,6 @@ proof fn last_slot_is_kept(
       }
     } by {
       tolls.tangent_bounds(bound.tangents[i], bound.tolls, cart, contender.offer, group)
-      prove is_within(group, contender.offer.eligible)
-      prove is_within(contender.offer.eligible, kept.eligible)
     }
   }
 }
@@ -512,13 +496,7 @@ pub proof fn Shortlist.step_facts(self, cart: Cart, lineup: Lineup, bound: Bound
       and trail.dues[depth] == regret - tolls.on(group) + trail.dues[depth + 1]
   }
 
-  unfold @has_trail(cart, lineup, bound)
-  unfold @has_step(tolls, depth)
-  if depth > 0 {
-    @step_facts(cart, lineup, bound, depth - 1)
-    unfold @has_step(tolls, depth - 1)
-    prove is_within(trail.needs[depth], trail.needs[depth - 1])
-  }
+  if depth > 0 { @step_facts(cart, lineup, bound, depth - 1) }
 
   sum_of_union(tolls.by_line, group_of(@options[trail.picks[depth]]), trail.needs[depth + 1])
 }

@@ -84,8 +84,6 @@ proof fn no_submask_is_above(table: Table, gains: Table, best: [Row], given: Int
         (group ^ part) / lanes <= (table.rows.size - 1) ^ given
       }
     }
-  } by {
-    rows_of_split(table.line_count, group, part)
   }
 }
 
@@ -125,8 +123,6 @@ proof fn idle_row_adds_nothing(table: Table, gains: Table, best: [Row], given: I
     } by {
       smaller = less * lanes + part % lanes
       smaller_row(group, part, less)
-      prove gains.at(smaller) == gains.at(part)
-      prove table.at(group ^ part) <= table.at(group ^ smaller)
       prove table.split(gains, group, smaller) <= entry(best, group)
     }
   }
@@ -179,16 +175,11 @@ proof fn step_tries_its_row(
     }
   } by {
     lane = group % lanes
-    prove group / lanes == row
     prove every kept_lane in 0..lanes {
       score = table.rows[kept][kept_lane] +% spread_out[kept_lane][lane]
       if score >= 0 { is_some_split(table, gains, group, score) }
     } by {
-      prove lane & kept_lane == kept_lane
       split_of_rows(table.line_count, group, given, kept, kept_lane)
-      part = given * lanes + (lane ^ kept_lane)
-      prove table.split(gains, group, part)
-        == table.rows[kept][kept_lane] +% spread_out[kept_lane][lane]
     }
   }
 

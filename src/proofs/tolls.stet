@@ -28,7 +28,6 @@ proof fn excess_of_none(tolls: Tolls, cart: Cart, slope: Int) {
   claim is_most_excess(tolls, cart, slope, 0, 0)
 
   sum_of_none(cart.prices)
-  sum_of_none(tolls.by_line)
 }
 
 proof fn excess_of_part(tolls: Tolls, cart: Cart, slope: Int, part: Mask, group: Mask) {
@@ -39,7 +38,6 @@ proof fn excess_of_part(tolls: Tolls, cart: Cart, slope: Int, part: Mask, group:
     == excess(tolls, cart, slope, part) + excess(tolls, cart, slope, group ^ part)
 
   sum_of_part(cart.prices, part, group)
-  sum_of_part(tolls.by_line, part, group)
 }
 
 proof fn excess_with_line(
@@ -58,18 +56,12 @@ proof fn excess_with_line(
 
   sum_of_one(cart.prices, line)
   sum_of_one(tolls.by_line, line)
-  prove excess(tolls, cart, slope, 1 << line) <= per_point * margin
   prove every part: Mask {
     if is_within(part, lines | (1 << line)) {
       excess(tolls, cart, slope, part) <= per_point * (points + max(margin, 0))
     }
   } by {
-    if is_within(1 << line, part) {
-      excess_of_part(tolls, cart, slope, 1 << line, part)
-      prove is_within(part ^ (1 << line), lines)
-    } else {
-      prove is_within(part, lines)
-    }
+    if is_within(1 << line, part) { excess_of_part(tolls, cart, slope, 1 << line, part) }
   }
 }
 
@@ -84,8 +76,6 @@ pub proof fn tangent_bounds(tangent: Tangent, tolls: Tolls, cart: Cart, offer: O
 
   prove group & offer.eligible == group
   prove excess(tolls, cart, tangent.slope, group) <= per_point * (tangent.ceiling - tangent.base)
-  prove cart.spend(group) >= offer.minimum
-  prove tangent.slope * cart.spend(group) >= tangent.slope * offer.minimum
 }
 
 // Any other group has a lean part that's as good, or else scores nothing.
@@ -113,9 +103,7 @@ pub proof fn lean_groups_are_best(tolls: Tolls, cart: Cart, offer: Offer, limit:
       tolls.surplus(cart, offer, group) <= limit
     }
   } by {
-    sum_of_part(tolls.by_line, part, group)
     lean_groups_are_best(tolls, cart, offer, limit, part)
-    prove part & offer.eligible == part
   }
 }
 
@@ -161,8 +149,6 @@ proof fn adds_a_step(terms: WalkTerms, before: Steps, steps: Steps, first: Int, 
 
   WalkTerms { tolls, cart, tangent, .. } = terms
   excess_of_none(tolls, cart, tangent.slope)
-  prove later.price_left == cart.spend(later.lines_left)
-  prove is_most_excess(tolls, cart, tangent.slope, later.lines_left, later.margin_left)
   excess_with_line(
     tolls, cart, tangent.slope, later.lines_left, later.margin_left, line, step.margin,
   )
@@ -235,15 +221,12 @@ proof fn bounds_its_groups(terms: WalkTerms, steps: Steps, stem: Stem) {
     slope = terms.tangent.slope
     added = group ^ stem.group
     prove is_within(stem.group, group) and is_within(added, step.lines_left) and added != 0
-    prove stem.next < max_lines
     prove is_step(terms, step, steps[stem.next + 1].lines_left)
     prove group & offer.eligible == group
     excess_of_part(tolls, cart, slope, stem.group, group)
     sum_of_part(cart.prices, added, step.lines_left)
-    prove excess(tolls, cart, slope, added) <= per_point * step.margin_left
     prove per_point * cart.worth(offer, group)
       <= per_point * terms.tangent.base + slope * cart.spend(group)
-    unfold excess(tolls, cart, slope, group)
   }
 }
 

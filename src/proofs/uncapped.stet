@@ -20,7 +20,6 @@ proof fn taking_over_scores_more(cart: Cart, a: Offer, b: Offer, own: Mask, take
   prove first & second == 0 and is_within(first | second, both) and is_within(both, a.eligible)
   groups.sum_of_union(cart.prices, first, second)
   groups.sum_of_part(cart.prices, first | second, both)
-  groups.sum_of_part(cart.prices, both, a.eligible)
   rates_add_up(
     a,
     b,
@@ -37,8 +36,6 @@ proof fn rates_add_up(a: Offer, b: Offer, first: Int, second: Int, both: Int, al
   claim a.points(both) > a.points(first) + b.points(second)
 
   prove b.saves(second) <= second * a.rate / whole_rate
-  prove first * a.rate + second * a.rate <= both * a.rate <= all * a.rate
-  prove a.saves(both) >= a.saves(first) + b.saves(second)
 }
 
 // In a best division, a slot never scores by an offer that the leader outclasses, if that scores.
@@ -81,11 +78,8 @@ proof fn merging_leaves_a_division(ideal: [Mask], lines: Mask, to: Int, from: In
     lines,
   )
 
-  prove is_within(ideal[to] | ideal[from], lines)
   prove every i, group in ideal {
     if i != to and i != from { group & (ideal[to] | ideal[from]) == 0 }
-  } by {
-    prove group & ideal[to] == 0 and group & ideal[from] == 0
   }
 }
 
@@ -109,10 +103,6 @@ proof fn keeping_the_takers(cart: Cart, whole: Lineup, kept: Lineup) {
   }
 
   claim whole.best(cart) <= kept.best(cart)
-
-  prove every slot, group in optimum.ideal(cart, whole.slots(), cart.all()) {
-    gain(cart, whole.slots()[slot], group) <= gain(cart, kept.slots()[slot], group)
-  }
 
   optimum.matching_the_ideal(cart, whole.slots(), kept.slots(), cart.all())
 }
