@@ -75,7 +75,7 @@ inline fn OfferSet.is_near(self) -> Bool {
     every n: Int { not @far.has(n) }
   }
 
-  @far.first_from(0) is none
+  @far.key().is_empty()
 }
 
 pub inline fn OfferSet.add_all(edit self, other: OfferSet) {
@@ -143,30 +143,32 @@ pub spec fn are_apart(sets: [OfferSet]) -> Bool {
   }
 }
 
-// Goes through a set in ascending order. `word` has a bit for each member that's still to come, out
-// of the 64 from `first` on. A far member gets a word to itself.
-pub type Members { word: u64, first: Size, set: read OfferSet }
-  claim @first == 0 or @first == 64 or (@first >= near_count and @word <= 1)
+// Goes through a set in ascending order. It holds the members that are still to come, and
+// `far` has none below `least`.
+pub type Members { low: u64, high: u64, far: bitset.Iter, least: ProofOnly<Size> = proof_only(0) }
+  claim every n: Int {
+    if @far.has(n) { n >= @least }
+  }
 
 // Says whether an offer is still to come.
 pub spec fn Members.holds(self, offer: Int) -> Bool {
   opaque
 
-  end = @first + if @first < near_count { 64 } else { 1 }
-  if offer < end { has_bit(@word, offer - @first) } else { @set.holds(offer) }
+  if offer >= near_count { return @far.has(offer - near_count) }
+  if offer >= 64 { has_bit(@high, offer - 64) } else { has_bit(@low, offer) }
 }
 
 // This falls with each member that's met, so a loop over them ends.
 pub spec fn Members.to_go(self) -> Int {
   claim result >= 0
 
-  ((1 << 56) - @first) * 65 + @word.count_ones()
+  @low.count_ones() + @high.count_ones() + (1 << 56) - @least
 }
 
 pub inline fn OfferSet.iter(self) -> Members {
   claim every n: Size { result.holds(n) == @holds(n) }
 
-  Members { word: @low, first: 0, set: self }
+  Members { low: @low, high: @high, far: @far.iter() }
 }
 
 pub Members is Iterator {
@@ -179,17 +181,20 @@ pub Members is Iterator {
       every n: Size { not @holds(n) }
     }
 
-    if @word == 0 {
-      if @first == 0 and @set.high != 0 {
-        (@first, @word) = (64, @set.high)
-      } else {
-        far = try @set.far.first_from(@first + 1 - near_count)
-        (@first, @word) = (near_count + far, 1)
-      }
-    }
-
-    offer = @first + @word.trailing_zeros()
-    @word &= @word - 1
-    offer
+    if @low != 0 { return take_lowest(edit @low) }
+    if @high != 0 { return 64 + take_lowest(edit @high) }
+    far = try @far.next()
+    @least = proof_only(far + 1)
+    near_count + far
   }
+}
+
+inline fn take_lowest(edit word: u64) -> Size {
+  require word != 0
+  claim result < 64 and has_bit(old word, result) and word.count_ones() < (old word).count_ones()
+  claim every k in 0..64 { has_bit(word, k) == (has_bit(old word, k) and k != result) }
+
+  lowest = word.trailing_zeros()
+  word &= word - 1
+  lowest
 }
