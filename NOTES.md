@@ -4,7 +4,7 @@
 - **What is an "exclusion"?** It could be goods that a voucher leaves out, or vouchers that it can't
   be used with. Both are supported.
 - **Does "up to fourteen" limit the vouchers too?** It's read as limiting only the cart's lines, so
-  any number of vouchers may be offered.
+  any number of vouchers may be offered, up to the two billion that the search can number.
 - **What if the same code is offered twice?** It's redeemed at most once, and the other copy is
   reported as excluded. Two copies that may both be used need different codes.
 - **May a line of several units be split between vouchers?** No. "No line receives two vouchers" is
@@ -19,6 +19,8 @@
 2. Every voucher that I use meets its minimum from its own lines, which are all eligible for it, and
    stays within its cap.
 3. I never use two vouchers that exclude each other.
-4. The lines' shares add up to my saving in whole rupiah, and no line costs less than nothing.
+4. The lines' shares add up to my saving in whole rupiah, and no line costs less than nothing. Each
+   voucher's saving goes to its own lines, by price.
 5. No other division of my cart saves more, so offering another voucher never makes my total higher.
 6. The reason that I'm given for an unused voucher is true.
+7. A cart of up to fourteen lines always gets an answer.

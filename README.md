@@ -34,7 +34,7 @@ demo/main.stet prints a whole checkout page. Try it with
 ## What you pass in
 A `Line` has a `price` for the whole line, whatever its quantity, and any `tags` that vouchers
 choose goods by, such as a category, a shop or a product's id. A fifteenth line makes `divide` fail
-with `TooManyLines`. There may be any number of vouchers.
+with `TooManyLines`. There may be any number of vouchers, up to two billion.
 
 | A `Voucher`'s field | What it means | Default |
 |-|-|-|
@@ -104,23 +104,46 @@ no time limit, and exclusions are exponential at worst: dozens of vouchers of ne
 with exclusions that follow no pattern, can take seconds or more.
 
 ## What's proved
-For every call of `divide` that returns:
-- It fails exactly when the cart has more than fourteen lines.
-- The lines' shares add up to the saving, and so do the used vouchers' savings. The total is the
-  cart's price less the saving.
-- No line's share is negative or more than its price, and a line with no voucher has a share of 0.
-- A voucher is reported as used exactly when it has a line. Its saving is worked out from its own
-  lines, and is never more than its cap or than they cost.
+These hold for every cart and every wallet, through the hash table, the bound and the vector code.
+The claims are on `divide` in vouchers.stet, and in proved.stet. Their terms are defined apart from
+the code, in src/rules.stet, src/terms.stet and src/reasons.stet.
+
+- **You get an answer.** `divide` always comes to an end, and fails exactly when the cart has more
+  than fourteen lines. It never panics, unless there are over two billion vouchers, or over two
+  billion tags on the cart's lines.
+- **The terms are kept.** Each voucher in use meets its minimum from its own lines, all of those are
+  eligible for it, and no two vouchers in use exclude each other.
+- **No division saves more,** of all those that keep the terms, and none saves as much with fewer
+  vouchers.
+- **Offering another voucher never makes the total higher,** wherever it goes in the list.
+- **Each saving is exact.** A voucher is reported as used exactly when it has a line. It then saves
+  at least a rupiah, and every whole rupiah that its rate or amount, its cap and its own lines'
+  prices allow.
+- **The shares add up.** The shares of a voucher's own lines add up to its saving, and each is under
+  a rupiah from its exact proportion by price. All the shares add up to the `saving`, and the
+  `total` is the cart's price less that. No share is negative or more than its line's price, and a
+  line with no voucher has a share of 0.
+- **The reasons are true,** and each is the first in the table that applies. `:excluded_by` names
+  the first such voucher in your list. An `:outbid` voucher would save something by itself, but
+  nothing on the lines that no other voucher has.
 
 No line can receive two vouchers, since a `Share` has room for only one.
 
-**Checked on every call:** each voucher in use meets its minimum from its own lines, all of those
-are eligible, and no two vouchers in use exclude each other. It's proved that no answer skips this
-check. If the search ever broke one of these rules, `divide` would panic.
+**Where the proofs stop.** They say nothing about time or memory, and suppose that neither runs out.
+They take the claims of Stet's own libraries as given. Of the linear program, they only show that it
+ends without a panic, since the bound holds whatever tolls it chooses.
 
-**Only tested:** that no division saves more, and so that another voucher never makes the total
-higher; how ties are broken; the reasons; that shares follow prices; a discount's exact amount; and
-how tags and exclusions are matched. Random small carts are compared with a plain version that
-tries every division (tests/plain.stet), and with a plain search that says who wins each tie
-(tests/ties.stet). Full carts are compared with plain submask walks (test/full_carts.stet), and the
-sale's answers with those that tables alone gave (test/holiday_sale.stet).
+**Checked as it runs:** the search in step 3 is proved to miss no better division, but not to have
+kept the right groups for the score that it reports. Those are checked each time. If they were
+wrong, the tables of step 4 would give the answer instead, so it would only be slower.
+
+**Only tested:** which of several equally good divisions you get, that a voucher has no line to
+spare, which lines get the odd rupiah, and that the bound is tight enough to be useful. Random small
+carts are compared with a plain version that tries every division (tests/plain.stet), and with a
+plain search that says who wins each tie (tests/ties.stet). In a built program, full carts are
+compared with plain submask walks (test/full_carts.stet), and the sale's answers with those that
+tables alone gave (test/holiday_sale.stet).
+
+To follow the proof of the search, start with src/optimum.stet, which says what's best for a list of
+slots. The larger modules keep their lemmas in src/proofs/. With an empty cache,
+`stet prove --thorough` takes about five minutes on four cores.
