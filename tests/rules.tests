@@ -215,3 +215,24 @@ test "thousands of vouchers that are each worth the dearest cart don't overflow"
   division = divide(lines, offered)
   expect division.total == 0 and division.shares.all(share => share.voucher == 0)
 }
+
+test "fourteen shops in thirteen campaigns get an answer, with one voucher for each campaign" {
+  set_time_limit(30s)
+  lines = List.filled_by(14, shop => Line { price: 100_000, tags: ["toko-{shop}"] })
+  var offered = List<Voucher>()
+  for shop in 0..14 {
+    for campaign in 0..13 {
+      offered.push(Voucher {
+        code: "{shop}-{campaign}",
+        discount: :amount(10_000),
+        goods: :tagged(["toko-{shop}"]),
+        excluded_codes: List.filled_by(13, other => "{shop}-{other}")
+          + List.filled_by(14, other => "{other}-{campaign}"),
+      })
+    }
+  }
+
+  division = divide(lines, offered)
+  expect_sound(lines, offered, division)
+  expect division.saving == 130_000
+}
