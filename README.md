@@ -72,7 +72,8 @@ saving is shared among its lines by price, and odd rupiah go to the lines that r
 A group of lines is a bit mask, and the search walks submasks to choose each voucher's group. Most
 of the work goes into ruling submasks out:
 1. Vouchers that all exclude each other share a slot, and any other exclusions are settled by branch
-   and bound (src/search.stet).
+   and bound (src/search.stet). A long search first drops any branch whose vouchers couldn't win
+   even if each had the cart to itself (src/teams.stet).
 2. A small linear program puts a toll on each line (src/auction.stet). The tolls give a bound on the
    saving, which is then worked out in whole numbers (src/bound.stet).
 3. A walk over each voucher's submasks lists the few that could come near the bound

@@ -122,6 +122,8 @@ pub inline fn OfferSet.has_any(self, other: OfferSet) -> Bool {
   (other.low & @low) | (other.high & @high) != 0 or (not @is_near() and @far.has_any(other.far))
 }
 
+pub fn OfferSet.count(self) -> Int { @low.count_ones() + @high.count_ones() + @far.count() }
+
 pub fn OfferSet.is_empty(self) -> Bool { @low | @high == 0 and @far.is_empty() }
 
 pub spec fn OfferSet.is_below(self, count: Int) -> Bool {

@@ -8,6 +8,7 @@ test "a set does what a list of its offers would" (
   (xs, ys) = (widened(firsts, scale), widened(seconds, scale))
   (a, b) = (OfferSet.of(xs), OfferSet.of(ys))
   expect a.iter().list() == sorted_once(xs) and a.is_empty() == xs.is_empty()
+  expect a.count() == sorted_once(xs).size
   expect ys.all(y => a.has(y) == xs.has(y))
   expect a.has_all(b) == ys.all(y => xs.has(y)) and a.has_any(b) == ys.any(y => xs.has(y))
   expect a.is_same_as(b) == (sorted_once(xs) == sorted_once(ys))

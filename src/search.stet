@@ -4,7 +4,8 @@
 // takes at most one offer from each slot. With no exclusions, or only ones such as "one per shop",
 // that's the answer. Otherwise two offers from different slots may clash, and the score is only an
 // upper bound. The pool is then split in two, one for each side of the clash, and both are
-// searched, unless their bound is no better than a division that's already been found.
+// searched, unless their bound is no better than a division that's already been found. If that goes
+// on for long, src/teams.stet is asked first whether a pool's exclusions alone rule it out.
 import ./groups { has_line, is_within }
 import ./layers { Layers }
 import ./lineup { Lineup }
@@ -19,6 +20,7 @@ import ./reasons { Reason, eligible_spend, is_reason_alone }
 import ./rivals { Rivals }
 import ./rules { is_best, keeps_terms, own_saving, own_spend, wastes_none }
 import ./submasks { Mask, all_lines }
+import ./teams
 import ./terms { Line, Voucher, can_combine, earned, is_eligible, max_lines }
 import ./uncapped
 
@@ -138,6 +140,9 @@ fn owners_of(picks: [Pick], cart: Cart, offers: [Offer]) -> List<Size?> {
   owners
 }
 
+// Most searches end within this many branches, and would only be slowed by trying teams first.
+const plain_branches = 16
+
 // Returns the offers that score the most together, of those that can all be used at once.
 fn best_picks(cart: Cart, offers: [Offer], vouchers: [Voucher], rivals: Rivals) -> List<Pick> {
   proved require rivals.are_of(offers, vouchers)
@@ -151,7 +156,7 @@ fn best_picks(cart: Cart, offers: [Offer], vouchers: [Voucher], rivals: Rivals) 
   }
 
   var layers = Layers.new(cart, offers), slots = List<OfferSet>()
-  var best = List<Pick>(), best_score = 0
+  var best = List<Pick>(), best_score = 0, plain_branches_left = plain_branches
 
   // The newest branch is always taken first, so the slots that a branch builds on are still there.
   var branches = first_branches(offers, vouchers)
@@ -191,6 +196,21 @@ fn best_picks(cart: Cart, offers: [Offer], vouchers: [Voucher], rivals: Rivals) 
       }
     } by {
       slots_bound_their_picks(other, cart, offers, rivals, slots, cart.all())
+    }
+
+    if plain_branches_left > 0 {
+      plain_branches_left -= 1
+    } else if not teams.might_beat(best_score, slots, offers, rivals) {
+      prove every other: List<Pick> {
+        if is_allowed(other, cart, offers, rivals)
+            and is_drawn_from(other, slots[..depth], open_pool) {
+          points(other, cart, offers) <= best_score
+        }
+      } by {
+        picks_are_a_team(other, cart, offers, rivals)
+      }
+
+      continue
     }
 
     best_packing = pack(cart, offers, slots, best_score, edit layers) else continue

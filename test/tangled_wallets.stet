@@ -8,7 +8,7 @@ import ../bench/tangles
 const wallet_count = 100
 
 // This is over ten times what the slowest takes.
-const limits = tasks.Limits { cpu: :total(8s) }
+const limits = tasks.Limits { cpu: :total(3s) }
 
 fn main() -> u8 {
   var slowest = 0s, failures = 0

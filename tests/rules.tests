@@ -2,6 +2,7 @@
 import random
 import vouchers { Division, Line, Reason, Voucher, divide }
 import ../bench/sale
+import ../bench/tangles
 import ./plain
 import ./samples
 import ./ties
@@ -170,6 +171,12 @@ test "a tie goes to the same lines and vouchers as in the plain search" (seed: u
 test "a sale's checkout is divided as the plain search would" (seed: u32) {
   var rng = random.new(seed)
   checkout = sale.checkout_of(edit rng, rng.between(5, 9), rng.between(15, 40))
+  expect_plain_owners(checkout.lines, checkout.wallet)
+}
+
+test "so is a wallet whose exclusions overlap" (seed: u32) {
+  var rng = random.new(seed)
+  checkout = tangles.checkout(edit rng, rng.between(6, 7), 45)
   expect_plain_owners(checkout.lines, checkout.wallet)
 }
 

@@ -213,6 +213,13 @@ proof fn slots_bound_their_picks(
   }
 }
 
+proof fn picks_are_a_team(picks: [Pick], cart: Cart, offers: [Offer], rivals: Rivals) {
+  require is_allowed(picks, cart, offers, rivals)
+
+  spec team = picks.map(pick => pick.offer)
+  claim teams.is_team(team, rivals) and points(picks, cart, offers) <= teams.worth(team, offers)
+}
+
 proof fn lineup_stands_for_slots(cart: Cart, lineup: Lineup, slots: [optimum.Slot]) {
   require lineup.slots().size == slots.size
   require every i, slot in slots {

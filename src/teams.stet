@@ -1,0 +1,192 @@
+// Rules out a pool by its exclusions alone. A team is some offers that can be used together, and it
+// can't score more than it would if each of them had the cart to itself.
+//
+// Slots hide the clashes between one slot and another, so where those are many, the search would
+// divide the cart again and again for offers that can't be combined. Trying a team here is
+// thousands of times cheaper than that.
+import ./offer_set { OfferSet, is_in_any }
+import ./offers { Offer, points_per_rupiah }
+import ./rivals { Rivals }
+import ./terms { max_lines }
+
+part proofs/teams
+
+// This many tries take about as long as filling in a full cart's tables.
+const max_tries = 20_000
+
+// Asks whether some team from the pool scores more than `to_beat`.
+data Question { pool: OfferSet, to_beat: Int }
+
+// Returns false only if no team from these slots scores more than `to_beat`.
+pub fn might_beat(to_beat: Int, slots: [OfferSet], offers: [Offer], rivals: Rivals) -> Bool {
+  proved require to_beat >= 0, rivals.count() == offers.size
+  proved require every slot in slots { slot.is_below(offers.size) }
+  claim never panics
+  claim terminates
+  claim result or every team: List<Size> {
+    if is_team(team, rivals) and (every n in team { is_in_any(slots, n) }) {
+      worth(team, offers) <= to_beat
+    }
+  }
+
+  var pool = OfferSet.new()
+  for k, slot in slots {
+    invariant every n: Size { pool.holds(n) == is_in_any(slots[..k], n) }
+
+    pool.add_all(slot)
+  }
+
+  families = families_of(pool, rivals)
+  spec root = Question { pool, to_beat }
+  var questions: List<Question> = [Question { pool, to_beat }]
+  for _ in 0..max_tries {
+    invariant every each in questions { each.to_beat >= 0 and is_covered(each.pool, families) }
+    invariant if root.has_winner(offers, rivals) {
+      any each in questions { each.has_winner(offers, rivals) }
+    }
+
+    var without = questions.pop() else {
+      proof no_winner_means(root, offers, rivals)
+      return false
+    }
+
+    spec asked = without
+    decisive = without.decisive_offer(families, offers, rivals) else continue
+    still_to_beat = without.to_beat - top_score(offers[decisive])
+    if still_to_beat < 0 { return true }
+
+    without.pool.remove(decisive)
+    var partners = copy without.pool
+    partners.remove_all(rivals.of_offer(decisive))
+    with_it = Question { pool: partners, to_beat: still_to_beat }
+    proof winner_is_with_or_without(asked, decisive, with_it, without, offers, rivals)
+    questions.push(without)
+    questions.push(with_it)
+  }
+
+  true
+}
+
+// Adds up each family's strongest offer in the pool, and returns the one that takes the sum over
+// `to_beat`. If none does, no team can.
+fn Question.decisive_offer(self, families: [OfferSet], offers: [Offer], rivals: Rivals) -> Size? {
+  proved require @to_beat >= 0, is_covered(@pool, families)
+  proved require every family in families {
+    rivals.is_slot(family) and family.is_below(offers.size)
+  }
+
+  claim never panics
+  claim terminates
+  claim if result is some(offer) { offer < offers.size } else { not @has_winner(offers, rivals) }
+
+  var short_by = @to_beat
+  spec var tops = List<Int>()
+  for k, family in families {
+    invariant 0 <= short_by and short_by + tops.sum() == @to_beat
+    invariant are_tops(tops, families[..k], @pool, offers)
+
+    var members = copy family
+    members.retain_all(@pool)
+    (strongest, top) = strongest_of(members, offers)
+    if top > short_by { return strongest }
+    short_by -= top
+    spec tops = tops + [top]
+  }
+
+  proof tops_leave_no_winner(self, tops, families, offers, rivals)
+  none
+}
+
+// Returns the offer with the highest top score, and that score, which is 0 if the set is empty.
+inline fn strongest_of(members: OfferSet, offers: [Offer]) -> (Size, Int) {
+  proved require members.is_below(offers.size)
+  claim never panics
+  claim result.1 >= 0 and (result.1 == 0 or result.0 < offers.size)
+  claim every n: Size {
+    if members.holds(n) { worth_of(n, offers) <= result.1 }
+  }
+
+  var strongest: Size = 0, top = 0
+  for member in members.iter() {
+    decreases _rest.to_go()
+    invariant top >= 0 and (top == 0 or strongest < offers.size)
+    invariant every n: Size {
+      if _rest.holds(n) {
+        members.holds(n)
+      } else {
+        not members.holds(n) or worth_of(n, offers) <= top
+      }
+    }
+
+    score = top_score(offers[member])
+    if score > top { (strongest, top) = (member, score) }
+  }
+
+  (strongest, top)
+}
+
+inline fn top_score(offer: Offer) -> Int { offer.cap * points_per_rupiah - 1 }
+
+// Sorts the pool into families whose offers all clash with one another, as slots do. The largest
+// are taken first, since that tends to leave the fewest: with fourteen shops in five campaigns,
+// it finds the five campaigns. That's slow, so it stops at as many as a cart could use.
+fn families_of(pool: OfferSet, rivals: Rivals) -> List<OfferSet> {
+  proved require pool.is_below(rivals.count())
+  claim never panics
+  claim terminates
+  claim is_covered(pool, result)
+  claim every family in result { rivals.is_slot(family) and family.is_below(rivals.count()) }
+
+  var families = List<OfferSet>(), left = copy pool
+  for _ in 0..max_lines {
+    invariant every family in families {
+      rivals.is_slot(family) and family.is_below(rivals.count())
+    }
+
+    invariant left.is_below(rivals.count()) and every n: Size {
+      if pool.holds(n) { left.holds(n) or is_in_any(families, n) }
+    }
+
+    if left.is_empty() { break }
+    family = large_family(left, rivals)
+    left.remove_all(family)
+    families.push(family)
+  }
+
+  families + rivals.slots(left)
+}
+
+// Grows a family from each offer in the pool, and returns the largest.
+fn large_family(pool: OfferSet, rivals: Rivals) -> OfferSet {
+  proved require pool.is_below(rivals.count())
+  claim never panics
+  claim terminates
+  claim rivals.is_slot(result) and result.is_below(rivals.count())
+
+  var largest = OfferSet.new(), most = 0
+  for founder in pool.iter() {
+    decreases _rest.to_go()
+    invariant rivals.is_slot(largest) and largest.is_below(rivals.count())
+    invariant every n: Size {
+      if _rest.holds(n) { pool.holds(n) }
+    }
+
+    var candidates = copy pool, family = OfferSet.new()
+    candidates.retain_all(rivals.of_offer(founder))
+    family.add(founder)
+    for candidate in candidates.iter() {
+      decreases _rest.to_go()
+      invariant rivals.is_slot(family) and family.is_below(rivals.count())
+      invariant every n: Size {
+        if _rest.holds(n) { pool.holds(n) }
+      }
+
+      if rivals.of_offer(candidate).has_all(family) { family.add(candidate) }
+    }
+
+    size = family.count()
+    if size > most { (largest, most) = (family, size) }
+  }
+
+  largest
+}
