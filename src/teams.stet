@@ -82,8 +82,9 @@ fn Question.decisive_offer(self, families: [OfferSet], offers: [Offer], rivals: 
   var short_by = @to_beat
   spec var tops = List<Int>()
   for k, family in families {
-    invariant 0 <= short_by and short_by + tops.sum() == @to_beat
+    // `tops` has the score of the strongest offer in each family so far.
     invariant are_tops(tops, families[..k], @pool, offers)
+    invariant 0 <= short_by and short_by + tops.sum() == @to_beat
 
     var members = copy family
     members.retain_all(@pool)
@@ -109,7 +110,6 @@ inline fn strongest_of(members: OfferSet, offers: [Offer]) -> (Size, Int) {
   var strongest: Size = 0, top = 0
   for member in members.iter() {
     decreases _rest.to_go()
-    invariant top >= 0 and (top == 0 or strongest < offers.size)
     invariant every n: Size {
       if _rest.holds(n) {
         members.holds(n)
@@ -139,10 +139,6 @@ fn families_of(pool: OfferSet, rivals: Rivals) -> List<OfferSet> {
 
   var families = List<OfferSet>(), left = copy pool
   for _ in 0..max_lines {
-    invariant every family in families {
-      rivals.is_slot(family) and family.is_below(rivals.count())
-    }
-
     invariant left.is_below(rivals.count()) and every n: Size {
       if pool.holds(n) { left.holds(n) or is_in_any(families, n) }
     }
@@ -176,7 +172,6 @@ fn large_family(pool: OfferSet, rivals: Rivals) -> OfferSet {
     family.add(founder)
     for candidate in candidates.iter() {
       decreases _rest.to_go()
-      invariant rivals.is_slot(family) and family.is_below(rivals.count())
       invariant every n: Size {
         if _rest.holds(n) { pool.holds(n) }
       }

@@ -32,9 +32,7 @@ spec fn Question.has_winner(self, offers: [Offer], rivals: Rivals) -> Bool {
 
 proof fn no_winner_means(question: Question, offers: [Offer], rivals: Rivals) {
   claim question.has_winner(offers, rivals)
-      or every team: List<Size> { not question.is_won_by(team, offers, rivals) } by {
-    unfold question.has_winner(offers, rivals)
-  }
+    or every team: List<Size> { not question.is_won_by(team, offers, rivals) }
 }
 
 proof fn without_a_member(team: [Size], at: Int, offers: [Offer], rivals: Rivals) {
@@ -65,23 +63,14 @@ proof fn winner_is_with_or_without(
 
   claim if asked.has_winner(offers, rivals) {
     with_it.has_winner(offers, rivals) or without.has_winner(offers, rivals)
-  } by {
-    unfold asked.has_winner(offers, rivals)
   }
 
-  no_winner_means(with_it, offers, rivals)
-  no_winner_means(without, offers, rivals)
   prove every team: List<Size> {
     if asked.is_won_by(team, offers, rivals) {
       with_it.has_winner(offers, rivals) or without.has_winner(offers, rivals)
     }
   } by {
-    if team.find(offer) is some(at) {
-      without_a_member(team, at, offers, rivals)
-      prove with_it.is_won_by(team.without(at), offers, rivals)
-    } else {
-      prove without.is_won_by(team, offers, rivals)
-    }
+    if team.find(offer) is some(at) { without_a_member(team, at, offers, rivals) }
   }
 }
 
@@ -113,8 +102,6 @@ proof fn tops_bound_a_team(
 
   last = families.size - 1
   if team.find_where(n => families[last].holds(n)) is some(at) {
-    without_a_member(team, at, offers, rivals)
-    prove every n in team.without(at) { not families[last].holds(n) }
     tops_bound_a_team(team.without(at), tops[..last], families[..last], pool, offers, rivals)
   } else {
     tops_bound_a_team(team, tops[..last], families[..last], pool, offers, rivals)
@@ -130,7 +117,7 @@ proof fn tops_leave_no_winner(
 ) {
   require are_tops(tops, families, question.pool, offers), tops.sum() <= question.to_beat
   require is_covered(question.pool, families), every family in families { rivals.is_slot(family) }
-  claim not question.has_winner(offers, rivals) by { unfold question.has_winner(offers, rivals) }
+  claim not question.has_winner(offers, rivals)
 
   prove every team: List<Size> {
     if is_team(team, rivals) and (every n in team { question.pool.holds(n) }) {
