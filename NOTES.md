@@ -1,10 +1,16 @@
 # Notes
 
 ## Open questions
+- **When the greatest saving can't be found quickly, which gives way?** The spec asks for both, and
+  no known method has both for every set of exclusions. Today the saving is always the greatest, so
+  a rare wallet takes seconds or minutes (README.md, "Where it's slow"). With a limit on the work,
+  `divide` could instead fail, which breaks rule 7, or return the best so far, which breaks rule 5.
 - **What is an "exclusion"?** It could be goods that a voucher leaves out, or vouchers that it can't
   be used with. Both are supported.
 - **Does "up to fourteen" limit the vouchers too?** It's read as limiting only the cart's lines, so
-  any number of vouchers may be offered, up to the two billion that the search can number.
+  any number of vouchers may be offered, up to the two billion that the search can number. Memory
+  runs out long before that, at up to 128 KB a voucher. The alternative is to refuse a wallet above
+  some size, which the owner would have to choose.
 - **What if the same code is offered twice?** It's redeemed at most once, and the other copy is
   reported as excluded. Two copies that may both be used need different codes.
 - **May a line of several units be split between vouchers?** No. "No line receives two vouchers" is

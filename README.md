@@ -34,7 +34,8 @@ demo/main.stet prints a whole checkout page. Try it with
 ## What you pass in
 A `Line` has a `price` for the whole line, whatever its quantity, and any `tags` that vouchers
 choose goods by, such as a category, a shop or a product's id. A fifteenth line makes `divide` fail
-with `TooManyLines`. There may be any number of vouchers, up to two billion.
+with `TooManyLines`. The number of vouchers isn't limited, short of two billion, but over a hundred
+can be slow, and thousands can take gigabytes. See "Where it's slow" below.
 
 | A `Voucher`'s field | What it means | Default |
 |-|-|-|
@@ -100,9 +101,22 @@ These are median times for a cart of 14 lines, from
 | The same, but only one from each of five kinds may be used | 2 ms | 8 ms | 10 ms |
 
 Many vouchers that are the same or nearly so can defeat the bound, as in the last row. The tables
-then take 128 KB for each slot during the call, after a few milliseconds spent on the bound. There's
-no time limit, and exclusions are exponential at worst: dozens of vouchers of nearly equal worth,
-with exclusions that follow no pattern, can take seconds or more.
+then take 128 KB for each slot during the call, after a few milliseconds spent on the bound.
+
+### Where it's slow
+`divide` has no limit on time or memory, and two kinds of wallet take a lot.
+
+**Vouchers of about the same worth, whose exclusions overlap.** That may be "one per shop" together
+with "one per campaign", or pairs that follow no pattern. The time is exponential at worst. Of 300
+such wallets of a hundred vouchers (bench/tangles.stet), the median took 11 ms, one in ten took over
+0.15 s, and the slowest took 3 s. With 200 vouchers, two in a hundred took 7 to 9 s. Fourteen shops
+in thirteen campaigns, each voucher 10% with one of five caps, can take over a minute.
+
+**Thousands of vouchers that all apply to the cart.** A thousand identical ones take 0.15 s and
+130 MB. Of ordinary ones, 4,000 can take 1.6 s and 0.5 GB, and 16,000 can take 16 s and 2 GB.
+
+If you can't rule those out, call `divide` inside `tasks.isolated` with a limit, as
+test/tangled_wallets.stet does.
 
 ## What's proved
 These hold for every cart and every wallet, through the hash table, the bound and the vector code.
@@ -143,7 +157,8 @@ spare, which lines get the odd rupiah, and that the bound is tight enough to be 
 carts are compared with a plain version that tries every division (tests/plain.stet), and with a
 plain search that says who wins each tie (tests/ties.stet). In a built program, full carts are
 compared with plain submask walks (test/full_carts.stet), and the sale's answers with those that
-tables alone gave (test/holiday_sale.stet).
+tables alone gave (test/holiday_sale.stet). A hundred wallets whose exclusions overlap each have to
+be divided within a time limit (test/tangled_wallets.stet).
 
 To follow the proof of the search, start with src/optimum.stet, which says what's best for a list of
 slots. The larger modules keep their lemmas in src/proofs/. With an empty cache,
