@@ -22,6 +22,16 @@ test "a cart is divided between a capped rate and a fixed amount" {
   }
 }
 
+test "with no parcels, a delivery voucher has no eligible lines and excludes nothing" {
+  vouchers = [
+    Voucher { code: "ONGKIR", discount: :percent(100), must_be_alone: true, is_for_delivery: true },
+    Voucher { code: "HEMAT", discount: :amount(20_000) },
+  ]
+
+  expect divide([Line { price: 250_000 }], vouchers).outcomes
+    == [:unused(:no_eligible_lines), :used(20_000)]
+}
+
 test "an empty cart costs nothing" {
   expect divide([], []) == Division { saving: 0, total: 0, shares: [], outcomes: [] }
 }

@@ -147,7 +147,7 @@ pub fn appraise(cart: Cart, lines: [Line], vouchers: [Voucher]) -> Appraisal {
     invariant are_offers_of(offers, vouchers[..position], cart, lines)
     invariant reasons.size == position
 
-    eligible = tags.eligible_for(voucher)
+    eligible = if voucher.is_for_delivery { 0 } else { tags.covered_by(voucher) }
     spend = cart.spends.of_group(eligible)
     proof spend_of_eligible(cart, lines, voucher, eligible)
     reason = why_unused(voucher, if eligible == 0 { none } else { spend })

@@ -4,7 +4,8 @@ test "an offer scores what its voucher saves on every group" (lines: [Line; 4], 
   for group in 0..16 {
     var spend = 0
     for i, line in lines {
-      if (group >> i) & 1 == 1 and voucher.covers(line) { spend += line.price }
+      is_eligible = voucher.covers(line) and not voucher.is_for_delivery
+      if (group >> i) & 1 == 1 and is_eligible { spend += line.price }
     }
 
     score = if offers is [offer] { cart.score(offer, group) } else { 0 }

@@ -2,7 +2,7 @@
 import ./groups { has_line }
 import ./names { Names }
 import ./submasks { Mask, all_lines }
-import ./terms { Line, Voucher, is_eligible, max_count, max_lines, tag_count }
+import ./terms { Line, Voucher, is_covered, max_count, max_lines, tag_count }
 
 // groups[i] is the lines that have the tag whose number is i.
 pub type Tags {
@@ -59,9 +59,9 @@ pub fn Tags.of(lines: [Line]) -> Tags {
 }
 
 // Returns the lines that the voucher covers.
-pub inline fn Tags.eligible_for(self, voucher: Voucher) -> Mask {
+pub inline fn Tags.covered_by(self, voucher: Voucher) -> Mask {
   claim every i in 0..max_lines {
-    has_line(result, i) == (i < @lines.size and is_eligible(voucher, @lines[i]))
+    has_line(result, i) == (i < @lines.size and is_covered(voucher, @lines[i]))
   }
 
   goods = match voucher.goods {

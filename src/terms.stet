@@ -42,10 +42,13 @@ pub data Voucher {
   excluded_codes: List<Text> = [],
   // It isn't used together with any other voucher.
   must_be_alone: Bool = false,
+  // It's given parcels and never lines, and its discount comes off their fees. Its minimum is met
+  // by the lines in them that it covers.
+  is_for_delivery: Bool = false,
 }
 
 pub fn Voucher.covers(self, line: Line) -> Bool {
-  claim result == is_eligible(self, line)
+  claim result == is_covered(self, line)
 
   is_among_goods = match @goods {
     :everything => true
@@ -86,9 +89,14 @@ pub inline fn Voucher.saving_on(self, spend: Spend) -> Spend {
 
 // The claims are written in terms of these definitions, which are never compiled.
 
-// A line is eligible if none of its tags is excluded, and the voucher is for everything or for one
-// of its tags.
+// The voucher may be given the line.
 pub spec fn is_eligible(voucher: Voucher, line: Line) -> Bool {
+  not voucher.is_for_delivery and is_covered(voucher, line)
+}
+
+// A line is covered if none of its tags is excluded, and the voucher is for everything or for one
+// of its tags.
+pub spec fn is_covered(voucher: Voucher, line: Line) -> Bool {
   (every tag in line.tags { not voucher.excluded_tags.has(tag) })
     and (voucher.goods is not :tagged(wanted) or any tag in line.tags { wanted.has(tag) })
 }

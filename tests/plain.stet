@@ -96,7 +96,12 @@ fn tolerates(voucher: Voucher, other: Voucher) -> Bool {
     and (voucher.excluded_codes + [voucher.code]).all(code => code != other.code)
 }
 
+// A delivery voucher is never given a line.
 pub fn is_eligible(voucher: Voucher, line: Line) -> Bool {
+  not voucher.is_for_delivery and covers(voucher, line)
+}
+
+pub fn covers(voucher: Voucher, line: Line) -> Bool {
   var is_wanted = voucher.goods is :everything
   for tag in line.tags {
     if voucher.excluded_tags.has(tag) { return false }
