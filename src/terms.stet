@@ -78,7 +78,11 @@ pub inline fn Voucher.saving_on(self, spend: Spend) -> Spend {
   // The shop never pays anyone to take its goods.
   claim result <= spend
 
-  if spend < @minimum { return 0 }
+  if spend < @minimum { 0 } else { @discount_on(spend) }
+}
+
+// Returns what it takes off goods or fees that cost `spend`, supposing that its minimum is met.
+pub inline fn Voucher.discount_on(self, spend: Spend) -> Spend {
   uncapped = match @discount {
     :percent(rate) => spend * rate.units / 10_000
     :amount(amount) => min(amount, spend)
