@@ -6,6 +6,10 @@
 // upper bound. The pool is then split in two, one for each side of the clash, and both are
 // searched, unless their bound is no better than a division that's already been found. If that goes
 // on for long, src/teams.stet is asked first whether a pool's exclusions alone rule it out.
+import ./choices {
+  Pick, are_one_to_a_slot, has_no_rivals, is_allowed, is_choice, points, points_are_within_spend,
+  without_a_pick,
+}
 import ./groups { has_line, is_within }
 import ./layers { Layers }
 import ./lineup { Lineup }
@@ -25,9 +29,6 @@ import ./terms { Line, Voucher, can_combine, earned, is_eligible, max_lines }
 import ./uncapped
 
 part proofs/search, proofs/owners, proofs/blame
-
-// An offer, by its index, and the lines that it gets.
-data Pick { offer: Size, group: Mask }
 
 // A pool that's still to be searched, on top of the first `depth` slots. It can't beat `bound`.
 type Branch { pool: OfferSet, depth: Size, bound: Int }

@@ -1,37 +1,6 @@
 // Why the branches between them have every choice of offers that can be used together.
 part of search
 
-// Each pick has an offer and some of these lines to itself, all eligible, and scores on them.
-spec fn is_choice(picks: [Pick], cart: Cart, offers: [Offer], lines: Mask) -> Bool {
-  every j, pick in picks {
-    pick.offer < offers.size
-      and is_within(pick.group, lines)
-      and is_within(pick.group, offers[pick.offer].eligible)
-      and cart.worth(offers[pick.offer], pick.group) > 0
-      and every i in 0..j {
-        picks[i].offer != pick.offer and picks[i].group & pick.group == 0
-      }
-  }
-}
-
-spec fn has_no_rivals(picks: [Pick], rivals: Rivals) -> Bool {
-  every a in picks {
-    every b in picks { not rivals.has_pair(a.offer, b.offer) }
-  }
-}
-
-spec fn is_allowed(picks: [Pick], cart: Cart, offers: [Offer], rivals: Rivals) -> Bool {
-  is_choice(picks, cart, offers, cart.all()) and has_no_rivals(picks, rivals)
-}
-
-spec fn points(picks: [Pick], cart: Cart, offers: [Offer]) -> Int {
-  picks.sum(pick => if offers.get(pick.offer) is some(offer) {
-    cart.worth(offer, pick.group)
-  } else {
-    0
-  })
-}
-
 spec fn is_drawn_from(picks: [Pick], slots: [OfferSet], pool: OfferSet) -> Bool {
   every pick in picks { pool.holds(pick.offer) or is_in_any(slots, pick.offer) }
 }
@@ -147,30 +116,6 @@ proof fn first_branches_have_all(
   }
 }
 
-proof fn without_a_pick(picks: [Pick], cart: Cart, offers: [Offer], lines: Mask, at: Int) {
-  require is_choice(picks, cart, offers, lines), 0 <= at < picks.size
-
-  spec (gone, rest) = (picks[at], picks.without(at))
-  claim is_choice(rest, cart, offers, lines ^ gone.group)
-  claim every pick in rest { picks.has(pick) and pick.offer != gone.offer }
-  claim points(picks, cart, offers)
-    == points(rest, cart, offers) + cart.worth(offers[gone.offer], gone.group)
-
-  prove every i, pick in picks {
-    if i != at { is_within(pick.group, lines ^ gone.group) }
-  }
-}
-
-proof fn points_are_within_spend(picks: [Pick], cart: Cart, offers: [Offer], lines: Mask) {
-  require is_choice(picks, cart, offers, lines)
-  decreases picks.size
-  claim points(picks, cart, offers) <= points_per_rupiah * cart.spend(lines)
-
-  if picks.size == 0 { return }
-  points_are_within_spend(picks.without(0), cart, offers, lines ^ picks[0].group)
-  groups.sum_of_part(cart.prices, picks[0].group, lines)
-}
-
 // Offers that can be used together are all in different slots.
 proof fn slots_bound_their_picks(
   picks: [Pick],
@@ -249,16 +194,6 @@ spec fn are_settled(slots: [OfferSet], pool: OfferSet, rivals: Rivals) -> Bool {
         if slot.holds(a) and rivals.has_pair(a, b) and (pool.holds(b) or is_in_any(slots, b)) {
           slot.holds(b)
         }
-      }
-    }
-  }
-}
-
-spec fn are_one_to_a_slot(picks: [Pick], slots: [OfferSet]) -> Bool {
-  every a in picks {
-    is_in_any(slots, a.offer) and every b in picks {
-      every slot in slots {
-        if slot.holds(a.offer) and slot.holds(b.offer) { a.offer == b.offer }
       }
     }
   }
