@@ -8,6 +8,8 @@ import ./submasks { Mask }
 // An offer, by its index, and the lines that it gets.
 pub data Pick { offer: Size, group: Mask }
 
+pub data Choice { picks: List<Pick> = [], score: Int = 0 }
+
 // Each pick has an offer and some of these lines to itself, all eligible, and scores on them.
 pub spec fn is_choice(picks: [Pick], cart: Cart, offers: [Offer], lines: Mask) -> Bool {
   every j, pick in picks {

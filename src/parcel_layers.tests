@@ -1,0 +1,44 @@
+import ./delivery { Delivery }
+import ./offers { appraise }
+import ./parcels { Parcel, contents_of }
+import ./terms { Line, Voucher }
+
+// Each line is in a parcel of its own. The vouchers are in order of strength, as their offers are.
+fn three_parcels() -> Delivery {
+  lines = [60_000, 50_000, 120_000].map(price => Line { price })
+  parcels = List.filled_by(3, i => Parcel { fee: [10_000, 12_000, 30_000][i], lines: [i] })
+  free = Voucher { code: "A", discount: :percent(100), is_for_delivery: true }
+  Delivery.new(lines, parcels, contents_of(parcels, 3), [
+    Voucher { ..free, minimum: 100_000, cap: 40_000 },
+    Voucher { ..free, code: "B", discount: :amount(25_000), minimum: 100_000 },
+    Voucher { ..free, code: "C", discount: :amount(11_000) },
+  ])
+}
+
+// Returns each offer's group after asking for each list of slots in turn.
+fn groups_after(requests: [List<List<Size>>]) -> List<Int> {
+  delivery = three_parcels()
+  cart = Cart.new(delivery.fees)
+  offers = appraise(cart, delivery.fees, delivery.vouchers).offers
+  var layers = ParcelLayers.new(cart, offers, delivery.gates), picks = List<Pick>()
+  for slots in requests {
+    picks = layers.best_choice(slots.map(slot => OfferSet.of(slot))).picks
+  }
+
+  List.filled_by(3, offer => picks.first_where(pick => pick.offer == offer)?.group else 0)
+}
+
+test "parcels are grouped so that each voucher's goods meet its minimum" {
+  expect groups_after([[[0], [1], [2]]]) == [0b100, 0b011, 0]
+}
+
+test "one offer is used from each slot, and gets no parcel that it can do without" {
+  expect groups_after([[[0, 1], [2]]]) == [0b101, 0, 0b010]
+  expect groups_after([[[1]]]) == [0, 0b100, 0]
+  expect groups_after([[]]) == [0, 0, 0]
+}
+
+test "the tables that are kept from earlier slots don't change the answer" {
+  expect groups_after([[[2], [1], [0]], [[0], [2]]]) == [0b101, 0, 0b010]
+  expect groups_after([[[0, 1]], [[1]], [[0], [1], [2]]]) == [0b100, 0b011, 0]
+}
