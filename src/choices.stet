@@ -1,4 +1,5 @@
 // A choice of offers, each with a group of lines, and what the claims say about one.
+import ./delivery { Gate }
 import ./groups { is_within }
 import ./offer_set { OfferSet, is_in_any }
 import ./offers { Cart, Offer, points_per_rupiah }
@@ -31,6 +32,14 @@ pub spec fn has_no_rivals(picks: [Pick], rivals: Rivals) -> Bool {
 
 pub spec fn is_allowed(picks: [Pick], cart: Cart, offers: [Offer], rivals: Rivals) -> Bool {
   is_choice(picks, cart, offers, cart.all()) and has_no_rivals(picks, rivals)
+}
+
+pub spec fn pass_gates(picks: [Pick], offers: [Offer], gates: [Gate]) -> Bool {
+  every pick in picks {
+    if offers.get(pick.offer) is some(offer) and gates.get(offer.position) is some(gate) {
+      gate.admits(pick.group)
+    }
+  }
 }
 
 pub spec fn points(picks: [Pick], cart: Cart, offers: [Offer]) -> Int {

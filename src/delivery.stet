@@ -1,6 +1,7 @@
 // A cart's delivery in the form that the search needs. The fees make a second cart, with a line for
 // each parcel, and each voucher is rewritten for that cart. That leaves out which parcels it may
 // have, and its minimum, since those depend on the goods. Its gate has them.
+import ./groups { is_within, sum_over }
 import ./offers { Cart }
 import ./parcels { Parcel }
 import ./reasons { Reason }
@@ -14,6 +15,10 @@ pub data Gate {
   // What the lines that the voucher covers cost, in each parcel.
   goods: [Addend; lanes_for_lines],
   minimum: Rupiah,
+}
+
+pub spec fn Gate.admits(self, group: Mask) -> Bool {
+  is_within(group, @parcels) and sum_over(@goods, group) >= @minimum
 }
 
 // All but `fees` have one item for each voucher, of either kind.

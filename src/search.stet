@@ -7,9 +7,10 @@
 // searched, unless their bound is no better than a division that's already been found. If that goes
 // on for long, src/teams.stet is asked first whether a pool's exclusions alone rule it out.
 import ./choices {
-  Pick, are_one_to_a_slot, has_no_rivals, is_allowed, is_choice, points, points_are_within_spend,
-  without_a_pick,
+  Choice, Pick, are_one_to_a_slot, has_no_rivals, is_allowed, is_choice, pass_gates, points,
+  points_are_within_spend, without_a_pick,
 }
+import ./delivery { Gate }
 import ./groups { has_line, is_within }
 import ./layers { Layers }
 import ./lineup { Lineup }
@@ -20,6 +21,7 @@ import ./offers {
 }
 import ./optimum { gain, is_division, most, slots_of, total }
 import ./packing { Packing, Patience }
+import ./parcel_layers { ParcelLayers }
 import ./reasons { Reason, eligible_spend, is_reason_alone }
 import ./rivals { Rivals }
 import ./rules { is_best, keeps_terms, own_saving, own_spend, wastes_none }
@@ -32,6 +34,9 @@ part proofs/search, proofs/owners, proofs/blame
 
 // A pool that's still to be searched, on top of the first `depth` slots. It can't beat `bound`.
 type Branch { pool: OfferSet, depth: Size, bound: Int }
+
+// Which cart is being divided, the goods or the fees, with the tables that are kept for it.
+pub type Tables = for_lines(Layers) | for_parcels(ParcelLayers)
 
 pub data Assignment {
   // The position of each line's voucher, or none for a line that gets no voucher.
@@ -57,7 +62,9 @@ pub fn assign_lines(lines: [Line], vouchers: [Voucher]) -> Assignment {
   var appraisal = appraise(cart, lines, vouchers)
   offers = take appraisal.offers
   rivals = Rivals.new(offers, vouchers)
-  picks = best_picks(cart, offers, vouchers, rivals)
+  var tables = Tables.for_lines(Layers.new(cart, offers))
+  pool = OfferSet.below(offers.size)
+  picks = best_choice(cart, offers, vouchers, rivals, pool, 0, edit tables).picks
   owners = owners_of(picks, cart, offers)
   spec problem = Problem { lines, vouchers, cart, offers }
   proof best_picks_are_the_best_owners(problem, rivals, picks, owners)
@@ -144,44 +151,58 @@ fn owners_of(picks: [Pick], cart: Cart, offers: [Offer]) -> List<Size?> {
 // Most searches end within this many branches, and would only be slowed by trying teams first.
 const plain_branches = 16
 
-// Returns the offers that score the most together, of those that can all be used at once.
-fn best_picks(cart: Cart, offers: [Offer], vouchers: [Voucher], rivals: Rivals) -> List<Pick> {
-  proved require rivals.are_of(offers, vouchers)
+// Returns the offers from the pool that score the most together, of those that can all be used at
+// once. If that's no more than `to_beat`, it returns no picks.
+pub fn best_choice(
+  cart: Cart,
+  offers: [Offer],
+  vouchers: [Voucher],
+  rivals: Rivals,
+  pool: OfferSet,
+  to_beat: Int,
+  edit tables: Tables,
+) -> Choice {
+  spec gates = (old tables).gates()
+  proved require rivals.are_of(offers, vouchers), tables.are_for(cart, offers), to_beat >= 0
   claim never panics
   claim terminates
-  claim is_allowed(result, cart, offers, rivals)
+  claim tables.are_for(cart, offers) and tables.gates() == gates
+  claim is_option(result.picks, cart, offers, rivals, gates, pool)
+  claim result.score == points(result.picks, cart, offers)
   claim every other: List<Pick> {
-    if is_allowed(other, cart, offers, rivals) {
-      points(other, cart, offers) <= points(result, cart, offers)
+    if is_option(other, cart, offers, rivals, gates, pool) {
+      points(other, cart, offers) <= max(result.score, to_beat)
     }
   }
 
-  var layers = Layers.new(cart, offers), slots = List<OfferSet>()
-  var best = List<Pick>(), best_score = 0, plain_branches_left = plain_branches
+  var slots = List<OfferSet>(), best = Choice {}, plain_branches_left = plain_branches
 
   // The newest branch is always taken first, so the slots that a branch builds on are still there.
-  var branches = first_branches(offers, vouchers)
+  var branches = first_branches(offers, vouchers, pool)
   prove every other: List<Pick> {
-    if is_allowed(other, cart, offers, rivals) {
+    if is_option(other, cart, offers, rivals, gates, pool) {
       is_ahead(other, points(other, cart, offers), branches, slots)
     }
   } by {
-    first_branches_have_all(other, cart, offers, vouchers, rivals, branches)
+    first_branches_have_all(other, cart, offers, vouchers, rivals, pool, branches)
   }
 
   loop {
     decreases work_of(branches, offers.size)
+    invariant tables.are_for(cart, offers) and tables.gates() == gates
     invariant are_slots(slots, rivals, offers.size) and build_on(branches, slots, offers.size)
     invariant every each in branches { are_settled(slots[..each.depth], each.pool, rivals) }
-    invariant is_allowed(best, cart, offers, rivals)
-      and best_score == points(best, cart, offers)
-      and best_score >= 0
+    invariant are_within(branches, slots, pool)
+    invariant is_option(best.picks, cart, offers, rivals, gates, pool)
+      and best.score == points(best.picks, cart, offers)
     invariant every other: List<Pick> {
-      if is_allowed(other, cart, offers, rivals) and points(other, cart, offers) > best_score {
+      if is_option(other, cart, offers, rivals, gates, pool)
+          and points(other, cart, offers) > max(best.score, to_beat) {
         is_ahead(other, points(other, cart, offers), branches, slots)
       }
     }
 
+    best_score = max(best.score, to_beat)
     spec stacked = slots
     spec waiting = branches
     branch = branches.pop() else break
@@ -189,16 +210,6 @@ fn best_picks(cart: Cart, offers: [Offer], vouchers: [Voucher], rivals: Rivals) 
     slots.truncate(branch.depth)
     (open_pool, depth) = stack_pool(edit slots, rivals, branch.pool)
     proof restacking(waiting, stacked, slots, open_pool, depth, offers.size)
-    spec limit = most(cart, slots_of(offers, slots), cart.all())
-    prove every other: List<Pick> {
-      if is_allowed(other, cart, offers, rivals)
-          and is_drawn_from(other, slots[..depth], open_pool) {
-        points(other, cart, offers) <= limit
-      }
-    } by {
-      slots_bound_their_picks(other, cart, offers, rivals, slots, cart.all())
-    }
-
     if plain_branches_left > 0 {
       plain_branches_left -= 1
     } else if not teams.might_beat(best_score, slots, offers, rivals) {
@@ -214,11 +225,9 @@ fn best_picks(cart: Cart, offers: [Offer], vouchers: [Voucher], rivals: Rivals) 
       continue
     }
 
-    best_packing = pack(cart, offers, slots, best_score, edit layers) else continue
-    score = best_packing.score
-    picks = picks_of(best_packing, cart, offers, slots)
-    match rivals.find_disputed(OfferSet.of(picks.map(pick => pick.offer))) {
-      none => (best, best_score) = (picks, score)
+    choice = tables.best_choice(cart, offers, slots, best_score) else continue
+    match rivals.find_disputed(OfferSet.of(choice.picks.map(pick => pick.offer))) {
+      none => best = choice
       some(disputed) => {
         (without_opponents, with_opponents) = rivals.split(open_pool, disputed)
         prove every other: List<Pick> {
@@ -229,15 +238,35 @@ fn best_picks(cart: Cart, offers: [Offer], vouchers: [Voucher], rivals: Rivals) 
           }
         }
 
-        proof disputes_are_open(picks, slots, depth, open_pool, rivals)
+        proof disputes_are_open(choice.picks, slots, depth, open_pool, rivals)
         proof halves_are_less_work(branch.pool, without_opponents, with_opponents, offers.size)
-        branches.push(Branch { pool: with_opponents, depth, bound: score })
-        branches.push(Branch { pool: without_opponents, depth, bound: score })
+        branches.push(Branch { pool: with_opponents, depth, bound: choice.score })
+        branches.push(Branch { pool: without_opponents, depth, bound: choice.score })
       }
     }
   }
 
   best
+}
+
+// Returns the best choice that takes at most one offer from each slot, if that beats `to_beat`.
+fn Tables.best_choice(
+  edit self,
+  cart: Cart,
+  offers: [Offer],
+  slots: [OfferSet],
+  to_beat: Int,
+) -> Choice? {
+  match edit self {
+    :for_lines(layers) => {
+      best = try pack(cart, offers, slots, to_beat, edit layers)
+      Choice { picks: picks_of(best, cart, offers, slots), score: best.score }
+    }
+    :for_parcels(layers) => {
+      best = layers.best_choice(slots)
+      if best.score > to_beat { best } else { none }
+    }
+  }
 }
 
 // Up to this many lines, filling in whole tables is quicker than working out a bound.
@@ -378,8 +407,8 @@ inline fn winner_of(slot: OfferSet, cart: Cart, offers: [Offer], group: Mask) ->
 }
 
 // The offers that must be alone are searched apart from the rest, where they make a single slot.
-fn first_branches(offers: [Offer], vouchers: [Voucher]) -> List<Branch> {
-  claim are_first(result, offers, vouchers)
+fn first_branches(offers: [Offer], vouchers: [Voucher], pool: OfferSet) -> List<Branch> {
+  claim are_first(result, offers, vouchers, pool)
 
   var loners = OfferSet.new(), others = OfferSet.new()
   for i, offer in offers {
@@ -391,7 +420,9 @@ fn first_branches(offers: [Offer], vouchers: [Voucher]) -> List<Branch> {
     if vouchers[offer.position].must_be_alone { loners.add(i) } else { others.add(i) }
   }
 
-  [others, loners].map(pool => Branch { pool, depth: 0, bound: Int.max_value() })
+  loners.retain_all(pool)
+  others.retain_all(pool)
+  [others, loners].map(part => Branch { pool: part, depth: 0, bound: Int.max_value() })
 }
 
 // Adds the pool's slots to the stack. Those that clash with no other slot go first, since they're

@@ -84,3 +84,21 @@ test "a voucher's own code, or one that isn't offered, excludes nothing" {
   owners = owners_for(lines_of([50_000; 2]), [voucher, fixed("B", 8_000, 0)])
   expect owners.has(0) and owners.has(1)
 }
+
+// Returns the offers that are picked for three lines of 50,000, in order.
+fn picked_from(vouchers: [Voucher], pool: [Size], to_beat: Int) -> List<Size> {
+  lines = lines_of([50_000; 3])
+  cart = Cart.new(lines)
+  offers = appraise(cart, lines, vouchers).offers
+  rivals = Rivals.new(offers, vouchers)
+  var tables = Tables.for_lines(Layers.new(cart, offers))
+  best = best_choice(cart, offers, vouchers, rivals, OfferSet.of(pool), to_beat, edit tables)
+  best.picks.map(pick => pick.offer).sorted()
+}
+
+test "a search keeps to its pool, and picks nothing that doesn't beat the score that it's given" {
+  vouchers = [fixed("A", 9_000, 0), fixed("B", 8_000, 0), fixed("C", 7_000, 0)]
+  score = 16_000 * points_per_rupiah - 2
+  expect picked_from(vouchers, [0, 2], score - 1) == [0, 2]
+  expect picked_from(vouchers, [0, 2], score).is_empty()
+}

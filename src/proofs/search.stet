@@ -1,6 +1,38 @@
 // Why the branches between them have every choice of offers that can be used together.
 part of search
 
+// A cart of goods has no gates.
+pub spec fn Tables.gates(self) -> [Gate] {
+  if self is :for_parcels(layers) { layers.gates } else { [] }
+}
+
+pub spec fn Tables.are_for(self, cart: Cart, offers: [Offer]) -> Bool {
+  match self {
+    :for_lines(layers) => layers.cart == cart and layers.offers == offers
+    :for_parcels(layers) => layers.cart == cart and layers.offers == offers
+  }
+}
+
+// The search of this pool could return these picks.
+pub spec fn is_option(
+  picks: [Pick],
+  cart: Cart,
+  offers: [Offer],
+  rivals: Rivals,
+  gates: [Gate],
+  pool: OfferSet,
+) -> Bool {
+  is_allowed(picks, cart, offers, rivals)
+    and pass_gates(picks, offers, gates)
+    and every pick in picks { pool.holds(pick.offer) }
+}
+
+spec fn are_within(branches: [Branch], slots: [OfferSet], pool: OfferSet) -> Bool {
+  every n: Size {
+    if is_in_any(slots, n) or (any branch in branches { branch.pool.holds(n) }) { pool.holds(n) }
+  }
+}
+
 spec fn is_drawn_from(picks: [Pick], slots: [OfferSet], pool: OfferSet) -> Bool {
   every pick in picks { pool.holds(pick.offer) or is_in_any(slots, pick.offer) }
 }
@@ -88,12 +120,19 @@ spec fn is_loner(offers: [Offer], vouchers: [Voucher], offer: Int) -> Bool {
     and voucher.must_be_alone
 }
 
-spec fn are_first(branches: [Branch], offers: [Offer], vouchers: [Voucher]) -> Bool {
+spec fn are_first(
+  branches: [Branch],
+  offers: [Offer],
+  vouchers: [Voucher],
+  pool: OfferSet,
+) -> Bool {
   branches.size == 2
     and (every branch in branches { branch.depth == 0 and branch.bound == Int.max_value() })
     and every n: Size {
-      branches[0].pool.holds(n) == (n < offers.size and not is_loner(offers, vouchers, n))
-        and branches[1].pool.holds(n) == (n < offers.size and is_loner(offers, vouchers, n))
+      branches[0].pool.holds(n)
+          == (n < offers.size and pool.holds(n) and not is_loner(offers, vouchers, n))
+        and branches[1].pool.holds(n)
+          == (n < offers.size and pool.holds(n) and is_loner(offers, vouchers, n))
     }
 }
 
@@ -103,11 +142,13 @@ proof fn first_branches_have_all(
   offers: [Offer],
   vouchers: [Voucher],
   rivals: Rivals,
+  pool: OfferSet,
   branches: [Branch],
 ) {
   require rivals.are_of(offers, vouchers),
     is_allowed(picks, cart, offers, rivals),
-    are_first(branches, offers, vouchers)
+    are_first(branches, offers, vouchers, pool)
+  require every pick in picks { pool.holds(pick.offer) }
   claim is_ahead(picks, points(picks, cart, offers), branches, [])
 
   points_are_within_spend(picks, cart, offers, cart.all())
