@@ -82,7 +82,7 @@ pub fn assign_lines(lines: [Line], vouchers: [Voucher]) -> Assignment {
 }
 
 // Each voucher that clashes with some of the picks is excluded by the first of them in the wallet.
-fn blame_rivals(edit reasons: [Reason], picks: [Pick], offers: [Offer], rivals: Rivals) {
+pub fn blame_rivals(edit reasons: [Reason], picks: [Pick], offers: [Offer], rivals: Rivals) {
   proved require every reason in reasons { reason is not :excluded_by(_) }
   proved require rivals.count() == offers.size,
     every offer in offers { offer.position < reasons.size }
@@ -132,7 +132,7 @@ fn blame_rivals(edit reasons: [Reason], picks: [Pick], offers: [Offer], rivals: 
   }
 }
 
-fn owners_of(picks: [Pick], cart: Cart, offers: [Offer]) -> List<Size?> {
+pub fn owners_of(picks: [Pick], cart: Cart, offers: [Offer]) -> List<Size?> {
   proved require is_choice(picks, cart, offers, cart.all())
   claim never panics
   claim result.size == cart.line_count and are_owners_of(result, picks, offers)

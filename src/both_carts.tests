@@ -1,0 +1,53 @@
+import ./parcels { Parcel, contents_of }
+
+// Each line costs 100,000, and is in a parcel of its own with a fee of 10,000.
+fn assigned(line_count: Size, vouchers: [Voucher]) -> Assignment {
+  lines = List.filled(line_count, Line { price: 100_000 })
+  parcels = List.filled_by(line_count, i => Parcel { fee: 10_000, lines: [i] })
+  assign(lines, vouchers, Delivery.new(lines, parcels, contents_of(parcels, line_count), vouchers))
+}
+
+fn off_goods(code: Str, amount: Int) -> Voucher { Voucher { code, discount: :amount(amount) } }
+
+fn off_fees(code: Str, amount: Int) -> Voucher {
+  Voucher { code, discount: :amount(amount), is_for_delivery: true }
+}
+
+test "a line and its parcel may each have a voucher" {
+  both = assigned(1, [off_fees("A", 4_000), off_goods("B", 9_000)])
+  expect both.owners == [1] and both.parcel_owners == [0]
+}
+
+test "a code that's offered for both kinds is redeemed once" {
+  once = assigned(1, [off_fees("A", 4_000), off_goods("A", 9_000)])
+  expect once.owners == [1] and once.parcel_owners == [none] and once.reasons[0] == :excluded_by(1)
+}
+
+test "a voucher is excluded by the first of its rivals in use, of either kind" {
+  weak = Voucher { ..off_goods("C", 100), excluded_codes: ["A", "B"] }
+  (a, b) = (off_fees("A", 4_000), off_goods("B", 9_000))
+  expect assigned(2, [a, b, weak]).reasons[2] == :excluded_by(0)
+  expect assigned(2, [b, a, weak]).reasons[2] == :excluded_by(0)
+}
+
+test "one more rupiah is worth twenty-seven more vouchers, and a tie is worth none" {
+  small =
+    List.filled_by(14, i => off_goods("G{i}", 10)) + List.filled_by(14, i => off_fees("D{i}", 10))
+  loner = Voucher {
+    ..off_goods("ALONE", 279),
+    must_be_alone: true,
+    is_for_delivery: each(true, false),
+  }
+
+  many = assigned(14, small + [loner])
+  expect every position in 0..28 { (many.owners + many.parcel_owners).has(position) }
+  one = assigned(14, small + [Voucher { ..loner, discount: :amount(280) }])
+  expect (one.owners + one.parcel_owners).filter_map(owner => owner) == [28]
+}
+
+test "the top score within a rank is the last one that doesn't pass it" {
+  for rank in 0..200 {
+    score = top_score_within(rank)
+    expect rank_of(score) <= rank < rank_of(score + 1)
+  }
+}
