@@ -2,13 +2,16 @@
 
 pub module
 
+import ./src/both_carts
+import ./src/delivery { Delivery }
+import ./src/parcels as shipping
 import ./src/reasons
 import ./src/receipt
 import ./src/rules
 import ./src/search
 import ./src/terms
 
-// What a caller passes in. src/terms.stet describes each field.
+// What a caller passes in. src/terms.stet and src/parcels.stet describe each field.
 pub type Rupiah = terms.Rupiah
 pub type Spend = terms.Spend
 pub type Percent = terms.Percent
@@ -16,12 +19,16 @@ pub type Line = terms.Line
 pub type Discount = terms.Discount
 pub type Goods = terms.Goods
 pub type Voucher = terms.Voucher
+pub type Parcel = shipping.Parcel
 
 // What it gets back. src/receipt.stet and src/reasons.stet describe each field and case.
 pub type Division = receipt.Division
+pub type DivisionWithParcels = receipt.DivisionWithParcels
 pub type Share = receipt.Share
 pub type Outcome = receipt.Outcome
 pub type Reason = reasons.Reason
+pub type BadParcel = shipping.BadParcel
+pub type ParcelFault = shipping.ParcelFault
 
 pub const max_lines = terms.max_lines
 
@@ -34,7 +41,8 @@ TooManyLines is Shown {
 }
 
 // Gives each line at most one voucher, so that the cart costs as little as the vouchers allow. Of
-// the divisions that do that, it returns one with the fewest vouchers.
+// the divisions that do that, it returns one with the fewest vouchers. There are no parcels here,
+// so a delivery voucher has no eligible lines.
 pub fn divide(lines: [Line], vouchers: [Voucher]) -> Division fails TooManyLines {
   spec size = max(vouchers.size, terms.tag_count(lines))
 
@@ -61,6 +69,23 @@ pub fn divide(lines: [Line], vouchers: [Voucher]) -> Division fails TooManyLines
   if max(vouchers.size, lines.sum(line => line.tags.size)) > terms.max_count { too_large() }
   assignment = search.assign_lines(lines, vouchers)
   receipt.settle(lines, vouchers, assignment.owners, assignment.reasons)
+}
+
+// Also gives each parcel at most one delivery voucher, so that the goods and the fees together cost
+// as little as the vouchers allow, and then with the fewest vouchers.
+pub fn divide_with_parcels(
+  lines: [Line],
+  parcels: [Parcel],
+  vouchers: [Voucher],
+) -> DivisionWithParcels fails TooManyLines | BadParcel {
+  if lines.size > max_lines { fail TooManyLines { count: lines.size } }
+  contents = shipping.contents_of(parcels, lines.size)
+  if max(vouchers.size, lines.sum(line => line.tags.size)) > terms.max_count { too_large() }
+  delivery = Delivery.new(lines, parcels, contents, vouchers)
+  chosen = both_carts.assign(lines, vouchers, delivery)
+  goods = receipt.settle(lines, vouchers, chosen.owners, chosen.reasons)
+  fees = receipt.settle(delivery.fees, delivery.vouchers, chosen.parcel_owners, chosen.reasons)
+  receipt.join(goods, fees, vouchers)
 }
 
 fn too_large() -> never { panic("there are over two billion vouchers or tags") }

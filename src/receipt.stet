@@ -18,7 +18,24 @@ pub data Division {
   outcomes: List<Outcome>,
 }
 
-// The position of a line's voucher among those offered, and how much comes off the line's price.
+// It's a type of its own, so that a Division stays as programs without parcels know it.
+pub data DivisionWithParcels {
+  // What the vouchers take off the goods and the fees together, in rupiah.
+  saving: Int,
+  // The part of that which comes off the fees.
+  delivery_saving: Int,
+  // What's left to pay, with the fees.
+  total: Int,
+  // One for each line, in the cart's order. They hold only savings on goods.
+  shares: List<Share>,
+  // One for each parcel, in the order in which they were given.
+  parcel_shares: List<Share>,
+  // One for each voucher, in the order in which they were offered.
+  outcomes: List<Outcome>,
+}
+
+// The position of a line's or a parcel's voucher among those offered, and how much comes off its
+// price or fee.
 pub data Share { voucher: Size?, saving: Int }
 
 // A voucher that's used comes with what it saved.
@@ -81,6 +98,22 @@ pub fn settle(lines: [Line], vouchers: [Voucher], owners: [Size?], reasons: [Rea
   }
 
   Division { saving, total: lines.sum(line => line.price) - saving, shares, outcomes }
+}
+
+// Joins the receipts for a cart's goods and for its fees.
+pub fn join(take goods: Division, take fees: Division, vouchers: [Voucher]) -> DivisionWithParcels {
+  outcomes = List.filled_by(vouchers.size, i => {
+    if vouchers[i].is_for_delivery { fees.outcomes[i] } else { goods.outcomes[i] }
+  })
+
+  DivisionWithParcels {
+    saving: goods.saving + fees.saving,
+    delivery_saving: fees.saving,
+    total: goods.total + fees.total,
+    shares: take goods.shares,
+    parcel_shares: take fees.shares,
+    outcomes,
+  }
 }
 
 // Returns the position of each voucher that has a line, once.
