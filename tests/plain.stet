@@ -42,7 +42,11 @@ fn best_with_more(lines: [Line], savings: [Int], offered: [Voucher]) -> Int {
 }
 
 fn add_voucher(lines: [Line], savings: [Int], voucher: Voucher) -> List<Int> {
-  gains = List.filled_by(savings.size, group => saving_on_group(lines, voucher, group))
+  add_gains(savings, List.filled_by(savings.size, group => saving_on_group(lines, voucher, group)))
+}
+
+// Returns the most that each group saves if any part of it may go to `gains`.
+pub fn add_gains(savings: [Int], gains: [Int]) -> List<Int> {
   List.filled_by(savings.size, group => {
     var most = savings[group], part = group
     while part > 0 {
@@ -54,7 +58,7 @@ fn add_voucher(lines: [Line], savings: [Int], voucher: Voucher) -> List<Int> {
   })
 }
 
-fn saving_on_group(lines: [Line], voucher: Voucher, group: Int) -> Int {
+pub fn saving_on_group(lines: [Line], voucher: Voucher, group: Int) -> Int {
   var spend = 0
   for i, line in lines {
     if (group >> i) & 1 == 0 { continue }

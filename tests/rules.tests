@@ -4,6 +4,7 @@ import vouchers { Division, Line, Reason, Voucher, divide }
 import ../bench/sale
 import ../bench/tangles
 import ./plain
+import ./rounding { expect_odd_rupiah_by_loss }
 import ./samples
 import ./ties
 
@@ -52,21 +53,6 @@ fn expect_sound(lines: [Line], offered: [Voucher], division: Division) {
       :unused(reason) => {
         expect own.is_empty()
         expect_true_reason(lines, offered, division, position, reason)
-      }
-    }
-  }
-}
-
-// A line is only rounded up before another if rounding down would cost it more, or as much and it's
-// earlier.
-fn expect_odd_rupiah_by_loss(prices: [Int], shares: [Int]) {
-  (spend, saving) = (prices.sum(), i128(shares.sum()))
-  losses = prices.map(price => saving * price % spend)
-  is_rounded_up = List.filled_by(prices.size, i => shares[i] > saving * prices[i] / spend)
-  for up in 0..prices.size {
-    for down in 0..prices.size {
-      if is_rounded_up[up] and not is_rounded_up[down] {
-        expect (losses[up], down) > (losses[down], up)
       }
     }
   }

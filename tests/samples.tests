@@ -1,7 +1,7 @@
 // Random carts and vouchers. They draw on few values, so that ties, exact minimums and contested
 // lines are common.
 import random { Rng }
-import vouchers { Line, Percent, Voucher }
+import vouchers { Line, Parcel, Percent, Voucher }
 
 const tags: List<Text> = ["fashion", "grocery", "gold"]
 
@@ -22,6 +22,26 @@ pub fn offers(edit rng: Rng, count: Size) -> List<Voucher> {
     excluded_codes: some_of(edit rng, codes, exclusion_chance),
     must_be_alone: rng.chance(0.08),
   })
+}
+
+// About half are for delivery.
+pub fn mixed_offers(edit rng: Rng, count: Size) -> List<Voucher> {
+  var offered = offers(edit rng, count)
+  for edit voucher in offered { voucher.is_for_delivery = rng.chance(0.5) }
+  offered
+}
+
+// Each parcel has a line, and each other line is in any one of them or in none.
+pub fn parcels(edit rng: Rng, count: Size, line_count: Size) -> List<Parcel> {
+  var positions = List.filled_by(line_count, i => i)
+  rng.shuffle(edit positions)
+  var packed = List.filled_by(count, i => Parcel { fee: money(edit rng, 3), lines: [positions[i]] })
+  for line in positions[count..] {
+    parcel = rng.below(count + 1)
+    if parcel < count { packed[parcel].lines.push(line) }
+  }
+
+  packed
 }
 
 // Returns up to that many ten thousands, and now and then a few odd rupiah more.
