@@ -12,7 +12,8 @@ import ./offers { Cart, Offer, appraise, points_per_rupiah }
 import ./parcel_layers { ParcelLayers }
 import ./reasons { Reason }
 import ./rivals { Rivals }
-import ./search { Tables, blame_rivals, owners_of }
+import ./search { Tables, blame_rivals, owners_of, plain_branches }
+import ./teams
 import ./terms { Line, Voucher }
 
 pub data Assignment {
@@ -81,11 +82,19 @@ fn best_plan(edit goods: Side, edit fees: Side, offers: [Offer], rivals: Rivals)
   everything = OfferSet.below(offers.size)
   apart = Plan { goods: goods.best_choice(everything, 0), fees: fees.best_choice(everything, 0) }
   var best = Plan {}, branches: List<Branch> = [Branch { pool: everything, plan: apart }]
+  worths = offers.map(offer => rank_of(offer.top_score()))
+  var plain_branches_left = plain_branches
   loop {
     Branch { pool, plan: parent } = branches.pop() else break
     var plan = parent
     to_beat = best.rank()
     if plan.rank() <= to_beat { continue }
+    if plain_branches_left > 0 {
+      plain_branches_left -= 1
+    } else if not teams.might_beat(to_beat, [pool], worths, rivals) {
+      continue
+    }
+
     if not goods.has_all(pool, plan.goods) {
       plan.goods = goods.best_choice(pool, top_score_within(to_beat - rank_of(plan.fees.score)))
       if plan.rank() <= to_beat { continue }

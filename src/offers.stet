@@ -223,6 +223,9 @@ pub inline fn Offer.score_on(self, spend: Spend) -> Score {
   max(@saving_on(spend) * points_per_rupiah - 1, 0)
 }
 
+// What it scores with the cart to itself.
+pub inline fn Offer.top_score(self) -> Int { @cap * points_per_rupiah - 1 }
+
 // What an offer scores on those of a group's lines that are eligible for it.
 pub spec fn Cart.worth(self, offer: Offer, group: Mask) -> Int {
   offer.points(@spend(group & offer.eligible))

@@ -149,7 +149,7 @@ pub fn owners_of(picks: [Pick], cart: Cart, offers: [Offer]) -> List<Size?> {
 }
 
 // Most searches end within this many branches, and would only be slowed by trying teams first.
-const plain_branches = 16
+pub const plain_branches = 16
 
 // Returns the offers from the pool that score the most together, of those that can all be used at
 // once. If that's no more than `to_beat`, it returns no picks.
@@ -212,7 +212,12 @@ pub fn best_choice(
     proof restacking(waiting, stacked, slots, open_pool, depth, offers.size)
     if plain_branches_left > 0 {
       plain_branches_left -= 1
-    } else if not teams.might_beat(best_score, slots, offers, rivals) {
+    } else if not teams.might_beat(
+      best_score,
+      slots,
+      offers.map(offer => offer.top_score()),
+      rivals,
+    ) {
       prove every other: List<Pick> {
         if is_allowed(other, cart, offers, rivals)
             and is_drawn_from(other, slots[..depth], open_pool) {

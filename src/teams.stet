@@ -5,7 +5,6 @@
 // divide the cart again and again for offers that can't be combined. Trying a team here is
 // thousands of times cheaper than that.
 import ./offer_set { OfferSet, is_in_any }
-import ./offers { Offer, points_per_rupiah }
 import ./rivals { Rivals }
 import ./terms { max_lines }
 
@@ -17,15 +16,16 @@ const max_tries = 20_000
 // Asks whether some team from the pool scores more than `to_beat`.
 data Question { pool: OfferSet, to_beat: Int }
 
-// Returns false only if no team from these slots scores more than `to_beat`.
-pub fn might_beat(to_beat: Int, slots: [OfferSet], offers: [Offer], rivals: Rivals) -> Bool {
-  proved require to_beat >= 0, rivals.count() == offers.size
-  proved require every slot in slots { slot.is_below(offers.size) }
+// Returns false only if no team from these slots is worth more than `to_beat`. `worths` has the
+// most that each offer could score.
+pub fn might_beat(to_beat: Int, slots: [OfferSet], worths: [Int], rivals: Rivals) -> Bool {
+  proved require to_beat >= 0, rivals.count() == worths.size
+  proved require every slot in slots { slot.is_below(worths.size) }
   claim never panics
   claim terminates
   claim result or every team: List<Size> {
     if is_team(team, rivals) and (every n in team { is_in_any(slots, n) }) {
-      worth(team, offers) <= to_beat
+      worth(team, worths) <= to_beat
     }
   }
 
@@ -41,25 +41,25 @@ pub fn might_beat(to_beat: Int, slots: [OfferSet], offers: [Offer], rivals: Riva
   var questions: List<Question> = [Question { pool, to_beat }]
   for _ in 0..max_tries {
     invariant every each in questions { each.to_beat >= 0 and is_covered(each.pool, families) }
-    invariant if root.has_winner(offers, rivals) {
-      any each in questions { each.has_winner(offers, rivals) }
+    invariant if root.has_winner(worths, rivals) {
+      any each in questions { each.has_winner(worths, rivals) }
     }
 
     var without = questions.pop() else {
-      proof no_winner_means(root, offers, rivals)
+      proof no_winner_means(root, worths, rivals)
       return false
     }
 
     spec asked = without
-    decisive = without.decisive_offer(families, offers, rivals) else continue
-    still_to_beat = without.to_beat - top_score(offers[decisive])
+    decisive = without.decisive_offer(families, worths, rivals) else continue
+    still_to_beat = without.to_beat - worths[decisive]
     if still_to_beat < 0 { return true }
 
     without.pool.remove(decisive)
     var partners = copy without.pool
     partners.remove_all(rivals.of_offer(decisive))
     with_it = Question { pool: partners, to_beat: still_to_beat }
-    proof winner_is_with_or_without(asked, decisive, with_it, without, offers, rivals)
+    proof winner_is_with_or_without(asked, decisive, with_it, without, worths, rivals)
     questions.push(without)
     questions.push(with_it)
   }
@@ -69,42 +69,42 @@ pub fn might_beat(to_beat: Int, slots: [OfferSet], offers: [Offer], rivals: Riva
 
 // Adds up each family's strongest offer in the pool, and returns the one that takes the sum over
 // `to_beat`. If none does, no team can.
-fn Question.decisive_offer(self, families: [OfferSet], offers: [Offer], rivals: Rivals) -> Size? {
+fn Question.decisive_offer(self, families: [OfferSet], worths: [Int], rivals: Rivals) -> Size? {
   proved require @to_beat >= 0, is_covered(@pool, families)
   proved require every family in families {
-    rivals.is_slot(family) and family.is_below(offers.size)
+    rivals.is_slot(family) and family.is_below(worths.size)
   }
 
   claim never panics
   claim terminates
-  claim if result is some(offer) { offer < offers.size } else { not @has_winner(offers, rivals) }
+  claim if result is some(offer) { offer < worths.size } else { not @has_winner(worths, rivals) }
 
   var short_by = @to_beat
   spec var tops = List<Int>()
   for k, family in families {
     // `tops` has the score of the strongest offer in each family so far.
-    invariant are_tops(tops, families[..k], @pool, offers)
+    invariant are_tops(tops, families[..k], @pool, worths)
     invariant 0 <= short_by and short_by + tops.sum() == @to_beat
 
     var members = copy family
     members.retain_all(@pool)
-    (strongest, top) = strongest_of(members, offers)
+    (strongest, top) = strongest_of(members, worths)
     if top > short_by { return strongest }
     short_by -= top
     spec tops = tops + [top]
   }
 
-  proof tops_leave_no_winner(self, tops, families, offers, rivals)
+  proof tops_leave_no_winner(self, tops, families, worths, rivals)
   none
 }
 
-// Returns the offer with the highest top score, and that score, which is 0 if the set is empty.
-inline fn strongest_of(members: OfferSet, offers: [Offer]) -> (Size, Int) {
-  proved require members.is_below(offers.size)
+// Returns the offer with the highest worth, and that worth, which is 0 if the set is empty.
+inline fn strongest_of(members: OfferSet, worths: [Int]) -> (Size, Int) {
+  proved require members.is_below(worths.size)
   claim never panics
-  claim result.1 >= 0 and (result.1 == 0 or result.0 < offers.size)
+  claim result.1 >= 0 and (result.1 == 0 or result.0 < worths.size)
   claim every n: Size {
-    if members.holds(n) { worth_of(n, offers) <= result.1 }
+    if members.holds(n) { worth_of(n, worths) <= result.1 }
   }
 
   var strongest: Size = 0, top = 0
@@ -114,18 +114,16 @@ inline fn strongest_of(members: OfferSet, offers: [Offer]) -> (Size, Int) {
       if _rest.holds(n) {
         members.holds(n)
       } else {
-        not members.holds(n) or worth_of(n, offers) <= top
+        not members.holds(n) or worth_of(n, worths) <= top
       }
     }
 
-    score = top_score(offers[member])
+    score = worths[member]
     if score > top { (strongest, top) = (member, score) }
   }
 
   (strongest, top)
 }
-
-inline fn top_score(offer: Offer) -> Int { offer.cap * points_per_rupiah - 1 }
 
 // Sorts the pool into families whose offers all clash with one another, as slots do. The largest
 // are taken first, since that tends to leave the fewest: with fourteen shops in five campaigns,

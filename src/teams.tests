@@ -1,5 +1,5 @@
 import random
-import ./offers { Cart, appraise }
+import ./offers { Cart, Offer, appraise, points_per_rupiah }
 import ./terms { Voucher }
 import ../tests/plain
 import ../tests/samples
@@ -30,6 +30,7 @@ test "a small pool might beat a score exactly when some team of it does" (seed: 
   rivals = Rivals.new(offers, vouchers)
   slots = rivals.slots(OfferSet.below(offers.size))
   best = best_team_score(offers, vouchers)
-  expect not might_beat(best, slots, offers, rivals)
-  expect best == 0 or might_beat(best - 1, slots, offers, rivals)
+  worths = offers.map(offer => offer.top_score())
+  expect not might_beat(best, slots, worths, rivals)
+  expect best == 0 or might_beat(best - 1, slots, worths, rivals)
 }

@@ -203,7 +203,8 @@ proof fn picks_are_a_team(picks: [Pick], cart: Cart, offers: [Offer], rivals: Ri
   require is_allowed(picks, cart, offers, rivals)
 
   spec team = picks.map(pick => pick.offer)
-  claim teams.is_team(team, rivals) and points(picks, cart, offers) <= teams.worth(team, offers)
+  claim teams.is_team(team, rivals)
+    and points(picks, cart, offers) <= teams.worth(team, offers.map(offer => offer.top_score()))
 }
 
 proof fn lineup_stands_for_slots(cart: Cart, lineup: Lineup, slots: [optimum.Slot]) {

@@ -8,11 +8,9 @@ pub spec fn is_team(team: [Size], rivals: Rivals) -> Bool {
   }
 }
 
-pub spec fn worth(team: [Size], offers: [Offer]) -> Int { team.sum(n => worth_of(n, offers)) }
+pub spec fn worth(team: [Size], worths: [Int]) -> Int { team.sum(n => worth_of(n, worths)) }
 
-pub spec fn worth_of(n: Size, offers: [Offer]) -> Int {
-  if offers.get(n) is some(offer) { offer.cap * points_per_rupiah - 1 } else { 0 }
-}
+pub spec fn worth_of(n: Size, worths: [Int]) -> Int { worths.get(n) else 0 }
 
 spec fn is_covered(pool: OfferSet, families: [OfferSet]) -> Bool {
   every n: Size {
@@ -20,27 +18,27 @@ spec fn is_covered(pool: OfferSet, families: [OfferSet]) -> Bool {
   }
 }
 
-spec fn Question.is_won_by(self, team: [Size], offers: [Offer], rivals: Rivals) -> Bool {
-  is_team(team, rivals) and (every n in team { @pool.holds(n) }) and worth(team, offers) > @to_beat
+spec fn Question.is_won_by(self, team: [Size], worths: [Int], rivals: Rivals) -> Bool {
+  is_team(team, rivals) and (every n in team { @pool.holds(n) }) and worth(team, worths) > @to_beat
 }
 
-spec fn Question.has_winner(self, offers: [Offer], rivals: Rivals) -> Bool {
+spec fn Question.has_winner(self, worths: [Int], rivals: Rivals) -> Bool {
   opaque
 
-  any team: List<Size> { @is_won_by(team, offers, rivals) }
+  any team: List<Size> { @is_won_by(team, worths, rivals) }
 }
 
-proof fn no_winner_means(question: Question, offers: [Offer], rivals: Rivals) {
-  claim question.has_winner(offers, rivals)
-    or every team: List<Size> { not question.is_won_by(team, offers, rivals) }
+proof fn no_winner_means(question: Question, worths: [Int], rivals: Rivals) {
+  claim question.has_winner(worths, rivals)
+    or every team: List<Size> { not question.is_won_by(team, worths, rivals) }
 }
 
-proof fn without_a_member(team: [Size], at: Int, offers: [Offer], rivals: Rivals) {
+proof fn without_a_member(team: [Size], at: Int, worths: [Int], rivals: Rivals) {
   require is_team(team, rivals), 0 <= at < team.size
 
   spec (gone, rest) = (team[at], team.without(at))
   claim is_team(rest, rivals)
-    and worth(team, offers) == worth(rest, offers) + worth_of(gone, offers)
+    and worth(team, worths) == worth(rest, worths) + worth_of(gone, worths)
   claim every n in rest {
     team.has(n) and n != gone and not rivals.has_pair(gone, n) and not rivals.has_pair(n, gone)
   }
@@ -51,34 +49,34 @@ proof fn winner_is_with_or_without(
   offer: Size,
   with_it: Question,
   without: Question,
-  offers: [Offer],
+  worths: [Int],
   rivals: Rivals,
 ) {
   require without.to_beat == asked.to_beat,
-    with_it.to_beat == asked.to_beat - worth_of(offer, offers)
+    with_it.to_beat == asked.to_beat - worth_of(offer, worths)
   require every n: Size {
     without.pool.holds(n) == (asked.pool.holds(n) and n != offer)
       and with_it.pool.holds(n) == (without.pool.holds(n) and not rivals.has_pair(offer, n))
   }
 
-  claim if asked.has_winner(offers, rivals) {
-    with_it.has_winner(offers, rivals) or without.has_winner(offers, rivals)
+  claim if asked.has_winner(worths, rivals) {
+    with_it.has_winner(worths, rivals) or without.has_winner(worths, rivals)
   }
 
   prove every team: List<Size> {
-    if asked.is_won_by(team, offers, rivals) {
-      with_it.has_winner(offers, rivals) or without.has_winner(offers, rivals)
+    if asked.is_won_by(team, worths, rivals) {
+      with_it.has_winner(worths, rivals) or without.has_winner(worths, rivals)
     }
   } by {
-    if team.find(offer) is some(at) { without_a_member(team, at, offers, rivals) }
+    if team.find(offer) is some(at) { without_a_member(team, at, worths, rivals) }
   }
 }
 
 // tops[k] is at least the worth of every offer that's in both family k and the pool.
-spec fn are_tops(tops: [Int], families: [OfferSet], pool: OfferSet, offers: [Offer]) -> Bool {
+spec fn are_tops(tops: [Int], families: [OfferSet], pool: OfferSet, worths: [Int]) -> Bool {
   tops.size == families.size and every k, family in families {
     tops[k] >= 0 and every n: Size {
-      if family.holds(n) and pool.holds(n) { worth_of(n, offers) <= tops[k] }
+      if family.holds(n) and pool.holds(n) { worth_of(n, worths) <= tops[k] }
     }
   }
 }
@@ -89,22 +87,22 @@ proof fn tops_bound_a_team(
   tops: [Int],
   families: [OfferSet],
   pool: OfferSet,
-  offers: [Offer],
+  worths: [Int],
   rivals: Rivals,
 ) {
-  require are_tops(tops, families, pool, offers),
+  require are_tops(tops, families, pool, worths),
     every family in families { rivals.is_slot(family) }
   require is_team(team, rivals), every n in team { pool.holds(n) and is_in_any(families, n) }
   decreases families.size
-  claim worth(team, offers) <= tops.sum()
+  claim worth(team, worths) <= tops.sum()
 
   if families.size == 0 { return }
 
   last = families.size - 1
   if team.find_where(n => families[last].holds(n)) is some(at) {
-    tops_bound_a_team(team.without(at), tops[..last], families[..last], pool, offers, rivals)
+    tops_bound_a_team(team.without(at), tops[..last], families[..last], pool, worths, rivals)
   } else {
-    tops_bound_a_team(team, tops[..last], families[..last], pool, offers, rivals)
+    tops_bound_a_team(team, tops[..last], families[..last], pool, worths, rivals)
   }
 }
 
@@ -112,18 +110,18 @@ proof fn tops_leave_no_winner(
   question: Question,
   tops: [Int],
   families: [OfferSet],
-  offers: [Offer],
+  worths: [Int],
   rivals: Rivals,
 ) {
-  require are_tops(tops, families, question.pool, offers), tops.sum() <= question.to_beat
+  require are_tops(tops, families, question.pool, worths), tops.sum() <= question.to_beat
   require is_covered(question.pool, families), every family in families { rivals.is_slot(family) }
-  claim not question.has_winner(offers, rivals)
+  claim not question.has_winner(worths, rivals)
 
   prove every team: List<Size> {
     if is_team(team, rivals) and (every n in team { question.pool.holds(n) }) {
-      worth(team, offers) <= tops.sum()
+      worth(team, worths) <= tops.sum()
     }
   } by {
-    tops_bound_a_team(team, tops, families, question.pool, offers, rivals)
+    tops_bound_a_team(team, tops, families, question.pool, worths, rivals)
   }
 }
