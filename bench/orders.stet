@@ -12,11 +12,13 @@ pub table Mix   | title: Str {
   all_exclusive | "all exclude goods vouchers"
   all_contested | "all want every line"
   tangled       | "a tenth of pairs clash"
+  one_per_shop  | "one per shop, of either kind"
   overlapping   | "exclusions overlap"
 }
 
 pub fn Mix.order(self, edit rng: Rng, parcel_count: Size, voucher_count: Size) -> Order {
   parcels = parcels_of(edit rng, parcel_count)
+  if self is :one_per_shop { return by_shop(edit rng, parcels, voucher_count) }
   if self is :overlapping {
     var checkout = tangles.checkout(edit rng, max_lines, voucher_count)
     for edit voucher in checkout.wallet { voucher.is_for_delivery = rng.chance(0.2) }
@@ -47,6 +49,37 @@ pub fn Mix.order(self, edit rng: Rng, parcel_count: Size, voucher_count: Size) -
   }
 
   Order { lines: checkout.lines, parcels, wallet: checkout.wallet }
+}
+
+// Each parcel comes from a shop of its own. Two thirds of the vouchers of each kind are the shops',
+// and all of one shop's exclude each other.
+fn by_shop(edit rng: Rng, parcels: [Parcel], voucher_count: Size) -> Order {
+  shops = List.filled_by(parcels.size, i => "toko-{i}")
+  var lines = List.filled_by(max_lines, _ => Line { price: 100 * rng.between(100, 6_000) })
+  for i, parcel in parcels {
+    for line in parcel.lines { lines[line].tags.push(shops[i]) }
+  }
+
+  var wallet = List<Voucher>()
+  for number in 0..voucher_count {
+    var voucher = if number % 5 == 0 {
+      delivery_voucher(edit rng, number, lines)
+    } else {
+      sale.voucher(edit rng, "PROMO-{number}", :everything)
+    }
+
+    voucher.goods = :everything
+    if number < voucher_count * 2 / 3 {
+      voucher.goods = :tagged([shops[number % shops.size]])
+      voucher.minimum = 10_000 * rng.below(6)
+      voucher.excluded_codes =
+        wallet.filter(other => other.goods == voucher.goods).map(other => other.code)
+    }
+
+    wallet.push(voucher)
+  }
+
+  Order { lines, parcels, wallet }
 }
 
 fn parcels_of(edit rng: Rng, count: Size) -> List<Parcel> {

@@ -70,7 +70,7 @@ fn wallet(edit rng: Rng, shops: [Text], count: Size) -> List<Voucher> {
   offered
 }
 
-fn voucher(edit rng: Rng, take code: Text, take goods: Goods) -> Voucher {
+pub fn voucher(edit rng: Rng, take code: Text, take goods: Goods) -> Voucher {
   is_fixed = rng.chance(0.5)
   Voucher {
     code,
