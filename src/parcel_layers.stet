@@ -23,9 +23,20 @@ pub fn ParcelLayers.new(cart: Cart, offers: [Offer], gates: [Gate]) -> ParcelLay
 
 // Returns the best choice that has at most one offer from each slot.
 pub fn ParcelLayers.best_choice(edit self, slots: [OfferSet]) -> Choice {
-  @stack(slots)
+  // Every search has a branch for the offers that must be alone, which make one slot or none.
+  // Stacking that here would knock down all the tables that the next search could have kept.
+  if slots.size <= 1 {
+    var scratch = ParcelLayers.new(@cart, @offers, @gates)
+    scratch.stack(slots)
+    return scratch.read_back()
+  }
 
-  // The choices are read back from the top table down.
+  @stack(slots)
+  @read_back()
+}
+
+// Goes from the top table down.
+fn ParcelLayers.read_back(self) -> Choice {
   var picks = List<Pick>(), left = all_lines(@cart.line_count)
   score = @tables[@slots.size].get(left)
   for i, slot in reverse @slots {

@@ -40,5 +40,5 @@ test "one offer is used from each slot, and gets no parcel that it can do withou
 
 test "the tables that are kept from earlier slots don't change the answer" {
   expect groups_after([[[2], [1], [0]], [[0], [2]]]) == [0b101, 0, 0b010]
-  expect groups_after([[[0, 1]], [[1]], [[0], [1], [2]]]) == [0b100, 0b011, 0]
+  expect groups_after([[[0], [1, 2]], [[1]], [[0], [1], [2]]]) == [0b100, 0b011, 0]
 }
