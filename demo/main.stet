@@ -1,5 +1,5 @@
 // Prints the checkout page for a cart during a holiday sale.
-import vouchers { Line, Reason, Voucher }
+import vouchers { Line, Parcel, Reason, Share, Voucher }
 
 data Item { name: Text, line: Line }
 
@@ -9,6 +9,12 @@ const cart: List<Item> = [
   Item { name: "Rice, 5 kg", line: Line { price: 78_000, tags: ["grocery"] } },
   Item { name: "Gayo coffee", line: Line { price: 65_000, tags: ["grocery"] } },
   Item { name: "Phone credit", line: Line { price: 100_000, tags: ["pulsa"] } },
+]
+
+// Phone credit isn't delivered, so it's in no parcel.
+const parcels: List<Parcel> = [
+  Parcel { fee: 18_000, lines: [0, 1] },
+  Parcel { fee: 24_000, lines: [2, 3] },
 ]
 
 const wallet: List<Voucher> = [
@@ -29,21 +35,37 @@ const wallet: List<Voucher> = [
   },
   Voucher { code: "SULTAN", discount: :amount(100_000), minimum: 750_000 },
   Voucher { code: "BACA", discount: :percent(25), goods: :tagged(["books"]) },
+  Voucher {
+    code: "ONGKIR",
+    discount: :percent(100),
+    minimum: 120_000,
+    cap: 20_000,
+    is_for_delivery: true,
+  },
+  Voucher { code: "KIRIM50", discount: :percent(50), minimum: 200_000, is_for_delivery: true },
+  Voucher {
+    code: "XTRA",
+    discount: :percent(100),
+    excluded_codes: ["HEMAT30"],
+    is_for_delivery: true,
+  },
 ]
 
 fn main() {
-  division = vouchers.divide(cart.map(item => item.line), wallet)
+  division = vouchers.divide_with_parcels(cart.map(item => item.line), parcels, wallet)
   for i, item in cart {
-    share = division.shares[i]
-    discount = match share.voucher {
-      some(position) => "  {wallet[position].code} takes off {rupiah(share.saving)}"
-      none => ""
-    }
-
-    print_row(item.name, item.line.price, discount)
+    print_row(item.name, item.line.price, describe(division.shares[i]))
   }
 
-  print_row("You save", division.saving)
+  for i, parcel in parcels {
+    print_row("Delivery {i + 1}", parcel.fee, describe(division.parcel_shares[i]))
+  }
+
+  print_row(
+    "You save",
+    division.saving,
+    "  of which {rupiah(division.delivery_saving)} on delivery",
+  )
   print_row("To pay", division.total)
   Console.print("")
   for position, outcome in division.outcomes {
@@ -51,13 +73,18 @@ fn main() {
   }
 }
 
+fn describe(share: Share) -> Text {
+  position = share.voucher else return ""
+  "  {wallet[position].code} takes off {rupiah(share.saving)}"
+}
+
 fn explain(reason: Reason) -> Text {
   match reason {
     :no_eligible_lines => "nothing in your cart is eligible"
     :below_minimum(shortfall) => "spend {rupiah(shortfall)} more to reach its minimum"
-    :saves_nothing => "it takes nothing off these goods"
+    :saves_nothing => "it takes nothing off this order"
     :excluded_by(position) => "it can't be combined with {wallet[position].code}"
-    :outbid => "its goods save as much or more with your other vouchers"
+    :outbid => "you save as much or more with your other vouchers"
   }
 }
 

@@ -1,6 +1,6 @@
 import system { FakeLog, FakeStdout }
 
-test "the page shows each line's share, and why the other vouchers went unused" {
+test "the page shows each line's and each parcel's share, and why the other vouchers went unused" {
   var stdout = FakeStdout.new()
   code = with Console = edit stdout, Log = FakeLog.new() { main() }
   expect code == 0
@@ -10,13 +10,16 @@ test "the page shows each line's share, and why the other vouchers went unused" 
     Rice, 5 kg     Rp78.000  DAPUR15 takes off Rp11.700
     Gayo coffee    Rp65.000  HEMAT30 takes off Rp12.581
     Phone credit  Rp100.000
-    You save       Rp91.700
-    To pay        Rp491.300
+    Delivery 1     Rp18.000  KIRIM50 takes off Rp9.000
+    Delivery 2     Rp24.000  ONGKIR takes off Rp20.000
+    You save      Rp120.700  of which Rp29.000 on delivery
+    To pay        Rp504.300
 
     HARBOLNAS: it can't be combined with GAYA20
-    MODIS10: its goods save as much or more with your other vouchers
+    MODIS10: you save as much or more with your other vouchers
     SULTAN: spend Rp167.000 more to reach its minimum
     BACA: nothing in your cart is eligible
+    XTRA: it can't be combined with HEMAT30
 
     """
 }
