@@ -83,3 +83,33 @@ pub proof fn points_are_within_spend(picks: [Pick], cart: Cart, offers: [Offer],
   points_are_within_spend(picks.without(0), cart, offers, lines ^ picks[0].group)
   groups.sum_of_part(cart.prices, picks[0].group, lines)
 }
+
+// The picks pass their gates, and have at most one offer from each slot.
+pub spec fn is_from_slots(
+  picks: [Pick],
+  cart: Cart,
+  offers: [Offer],
+  gates: [Gate],
+  slots: [OfferSet],
+) -> Bool {
+  is_choice(picks, cart, offers, cart.all())
+    and pass_gates(picks, offers, gates)
+    and are_one_to_a_slot(picks, slots)
+}
+
+// No other picks from the slots score more.
+pub spec fn is_best_for(
+  best: Choice,
+  cart: Cart,
+  offers: [Offer],
+  gates: [Gate],
+  slots: [OfferSet],
+) -> Bool {
+  is_from_slots(best.picks, cart, offers, gates, slots)
+    and best.score == points(best.picks, cart, offers)
+    and every other: List<Pick> {
+      if is_from_slots(other, cart, offers, gates, slots) {
+        points(other, cart, offers) <= best.score
+      }
+    }
+}

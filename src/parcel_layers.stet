@@ -1,11 +1,17 @@
 // Finds the best division of the parcels for some slots, by filling in a table for each as
 // src/layers.stet does for lines. An offer scores only on the groups that pass its gate, which the
 // bound on a cart's lines can't allow for.
-import ./choices { Choice, Pick }
+import ./choices {
+  Choice, Pick, are_one_to_a_slot, is_best_for, is_choice, is_from_slots, pass_gates, points,
+  without_a_pick,
+}
 import ./delivery { Gate }
-import ./offer_set { OfferSet }
-import ./offers { Cart, Offer }
+import ./groups { is_within, sum_of_part, sum_over }
+import ./offer_set { OfferSet, are_apart }
+import ./offers { Cart, Offer, more_lines_score_no_less, points_per_rupiah }
 import ./submasks { Mask, Score, Sums, Table, all_lines }
+
+part proofs/parcel_layers
 
 // The cart has a line for each parcel, and `gates` has one for each voucher in the wallet.
 // tables[i] is the result of the first i slots, so tables[0] is all zeros.
@@ -16,34 +22,75 @@ pub type ParcelLayers {
   slots: List<OfferSet>,
   tables: List<Table>,
 }
+  claim every offer in @offers { offer.position < @gates.size }
+  claim are_apart(@slots) and every slot in @slots { slot.is_below(@offers.size) }
+  claim are_layers(@tables, @fees(), @slots)
 
 pub fn ParcelLayers.new(cart: Cart, offers: [Offer], gates: [Gate]) -> ParcelLayers {
+  proved require every offer in offers { offer.position < gates.size }
+  claim never panics
+  claim result.cart == cart and result.offers == offers and result.gates == gates
+
   ParcelLayers { cart, offers, gates, slots: [], tables: [Table.zeros(cart.line_count)] }
 }
 
 // Returns the best choice that has at most one offer from each slot.
 pub fn ParcelLayers.best_choice(edit self, slots: [OfferSet]) -> Choice {
+  proved require are_apart(slots), every slot in slots { slot.is_below(@offers.size) }
+  claim never panics
+  claim terminates
+  claim @cart == old @cart and @offers == old @offers and @gates == old @gates
+  claim is_best_for(result, @cart, @offers, @gates, slots)
+
   // Every search has a branch for the offers that must be alone, which make one slot or none.
   // Stacking that here would knock down all the tables that the next search could have kept.
   if slots.size <= 1 {
     var scratch = ParcelLayers.new(@cart, @offers, @gates)
     scratch.stack(slots)
-    return scratch.read_back()
+    best = scratch.read_back()
+    proof same_slots_have_the_same_best(best, @fees(), scratch.slots, slots)
+    return best
   }
 
   @stack(slots)
-  @read_back()
+  best = @read_back()
+  proof same_slots_have_the_same_best(best, @fees(), @slots, slots)
+  best
 }
 
 // Goes from the top table down.
 fn ParcelLayers.read_back(self) -> Choice {
+  claim never panics
+  claim terminates
+  claim is_best_for(result, @cart, @offers, @gates, @slots)
+
   var picks = List<Pick>(), left = all_lines(@cart.line_count)
   score = @tables[@slots.size].get(left)
   for i, slot in reverse @slots {
+    invariant is_read_back(picks, @fees(), @slots, i, left)
+    invariant points(picks, @cart, @offers) + @tables[i].at(left) == score
+
+    spec before = picks
+    proof reads_a_slot(before, @fees(), @slots, i, left, 0, none)
     if @tables[i].get(left) == @tables[i + 1].get(left) { continue }
-    group = @tables[i].best_part(@scores(slot), left)
-    if @best_pick(slot, group) is some(pick) { picks.push(pick) }
+    scores = @scores(slot)
+    prove is_sound(@tables[i], @cart) and is_layer(@tables[i + 1], @tables[i], @fees(), slot)
+    group = @tables[i].best_part(scores, left)
+    proof splits_are_the_same(@tables[i], scores, @fees(), slot, left)
+    prove is_best_split(@tables[i + 1].at(left), @tables[i], @fees(), slot, left)
+    prove split(@tables[i], @fees(), slot, left, group) == @tables[i + 1].at(left)
+    winner = @best_pick(slot, group)
+    proof reads_a_slot(before, @fees(), @slots, i, left, group, winner)
+    if winner is some(pick) { picks.push(pick) }
     left ^= group
+  }
+
+  prove every other: List<Pick> {
+    if is_from_slots(other, @cart, @offers, @gates, @slots) {
+      points(other, @cart, @offers) <= score
+    }
+  } by {
+    tables_bound_their_picks(other, @tables, @fees(), @slots, @slots.size, @cart.all())
   }
 
   Choice { picks, score }
@@ -52,41 +99,132 @@ fn ParcelLayers.read_back(self) -> Choice {
 // Keeps the lowest tables, as far as their slots are still wanted, and stacks the other slots on
 // those. So the slots that come and go rise to the top, where a change costs the fewest tables.
 fn ParcelLayers.stack(edit self, slots: [OfferSet]) {
+  proved require are_apart(slots), every slot in slots { slot.is_below(@offers.size) }
+  claim never panics
+  claim terminates
+  claim @cart == old @cart and @offers == old @offers and @gates == old @gates
+  claim are_among(@slots, slots) and are_among(slots, @slots)
+
+  spec fees = @fees()
   kept = @slots.find_where(slot => not has_slot(slots, slot)) else @slots.size
   @slots.truncate(kept)
   @tables.truncate(kept + 1)
-  for slot in slots {
+  for k, slot in slots {
+    invariant @cart == old @cart and @offers == old @offers and @gates == old @gates
+    invariant are_apart(@slots) and every each in @slots { each.is_below(@offers.size) }
+    invariant are_layers(@tables, fees, @slots)
+    invariant are_among(@slots, slots) and are_among(slots[..k], @slots)
+
     if has_slot(@slots, slot) { continue }
-    @tables.push(@tables[@slots.size].combine(@scores(slot)))
+    proof new_slot_is_apart(@slots, slots, k)
+    table = @layer_for(slot)
+    @tables.push(table)
     @slots.push(slot)
   }
 }
 
-fn has_slot(slots: [OfferSet], slot: OfferSet) -> Bool { slots.any(each => each.is_same_as(slot)) }
+fn has_slot(slots: [OfferSet], slot: OfferSet) -> Bool {
+  claim result == any other in slots { are_same(slot, other) }
+
+  slots.any(each => each.is_same_as(slot))
+}
+
+// Returns the table that the slot would have on top of the others.
+fn ParcelLayers.layer_for(self, slot: OfferSet) -> Table {
+  proved require slot.is_below(@offers.size)
+  claim never panics
+  claim terminates
+  claim is_layer(result, @tables[@slots.size], @fees(), slot) and is_sound(result, @cart)
+
+  (below, scores) = (@tables[@slots.size], @scores(slot))
+  prove is_sound(below, @cart)
+  table = below.combine(scores)
+  prove every group: Mask {
+    if group <= @cart.all() { is_best_split(table.at(group), below, @fees(), slot, group) }
+  } by {
+    splits_are_the_same(below, scores, @fees(), slot, group)
+  }
+
+  proof layer_is_sound(table, below, @fees(), slot)
+  table
+}
 
 // Returns the most that any one of the slot's offers scores on each group.
 fn ParcelLayers.scores(self, slot: OfferSet) -> Table {
+  proved require slot.is_below(@offers.size)
+  claim never panics
+  claim terminates
+  claim has_gains(result, @fees(), slot) and is_sound(result, @cart)
+
   var scores = Table.zeros(@cart.line_count)
   for member in slot.iter() {
+    decreases _rest.to_go()
+    invariant scores.line_count == @cart.line_count
+    invariant every n: Size {
+      if _rest.holds(n) { slot.holds(n) }
+    }
+
+    invariant every group: Mask {
+      if group <= @cart.all() {
+        0 <= scores.at(group) <= @fees().gain(slot, group) and every n in 0..@offers.size {
+          if slot.holds(n) and not _rest.holds(n) { @fees().worth(n, group) <= scores.at(group) }
+        }
+      }
+    }
+
     offer = @offers[member]
     gate = @gates[offer.position]
     goods = Sums.of(gate.goods)
+    prove every group: Mask {
+      every part: Mask {
+        if is_within(part, group) {
+          gated_worth(@cart, offer, gate, part) <= gated_worth(@cart, offer, gate, group)
+        }
+      }
+    } by {
+      more_parcels_score_no_less(@cart, offer, gate, part, group)
+    }
+
+    prove every group: Mask {
+      gated_worth(@cart, offer, gate, group) == @fees().worth(member, group)
+        and gated_worth(@cart, offer, gate, group) <= @fees().gain(slot, group)
+    }
+
     scores.raise(group => gated_score(@cart, offer, gate, goods, group))
   }
 
+  proof gains_are_sound(scores, @fees(), slot)
   scores
 }
 
 // The group goes to the first offer in the slot that scores the most on it, if any scores.
 fn ParcelLayers.best_pick(self, slot: OfferSet, group: Mask) -> Pick? {
+  proved require slot.is_below(@offers.size)
+  claim never panics
+  claim terminates
+  claim is_winner(result, @fees(), slot, group, @fees().gain(slot, group))
+
   var best: Pick? = none, highest = 0
   for member in slot.iter() {
+    decreases _rest.to_go()
+    invariant every n: Size {
+      if _rest.holds(n) { slot.holds(n) }
+    }
+
+    invariant is_winner(best, @fees(), slot, group, highest)
+    invariant 0 <= highest <= @fees().gain(slot, group)
+    invariant every n in 0..@offers.size {
+      if slot.holds(n) and not _rest.holds(n) { @fees().worth(n, group) <= highest }
+    }
+
     offer = @offers[member]
     gate = @gates[offer.position]
     score = gated_score(@cart, offer, gate, Sums.of(gate.goods), group)
+    prove score == @fees().worth(member, group)
+    own = group & gate.parcels & offer.eligible
+    prove is_within(own, group) and is_within(own, gate.parcels) and is_within(own, offer.eligible)
     if score > highest {
-      (best, highest) =
-        (Pick { offer: member, group: group & gate.parcels & offer.eligible }, score)
+      (best, highest) = (Pick { offer: member, group: own }, score)
     }
   }
 
@@ -95,6 +233,9 @@ fn ParcelLayers.best_pick(self, slot: OfferSet, group: Mask) -> Pick? {
 
 // What an offer scores on those of a group's parcels that it may have.
 inline fn gated_score(cart: Cart, offer: Offer, gate: Gate, goods: Sums, group: Mask) -> Score {
+  proved require goods.numbers == gate.goods
+  claim result == gated_worth(cart, offer, gate, group)
+
   own = group & gate.parcels & offer.eligible
   if goods.of_group(own) < gate.minimum { 0 } else { cart.score(offer, own) }
 }

@@ -7,8 +7,8 @@
 // searched, unless their bound is no better than a division that's already been found. If that goes
 // on for long, src/teams.stet is asked first whether a pool's exclusions alone rule it out.
 import ./choices {
-  Choice, Pick, are_one_to_a_slot, has_no_rivals, is_allowed, is_choice, pass_gates, points,
-  points_are_within_spend, without_a_pick,
+  Choice, Pick, are_one_to_a_slot, has_no_rivals, is_allowed, is_choice, is_from_slots, pass_gates,
+  points, points_are_within_spend, without_a_pick,
 }
 import ./delivery { Gate }
 import ./groups { has_line, is_within }
@@ -210,6 +210,23 @@ pub fn best_choice(
     slots.truncate(branch.depth)
     (open_pool, depth) = stack_pool(edit slots, rivals, branch.pool)
     proof restacking(waiting, stacked, slots, open_pool, depth, offers.size)
+    prove every n: Size {
+      if branch.pool.holds(n) or is_in_any(stacked[..branch.depth], n) { pool.holds(n) }
+    }
+
+    prove every n: Size {
+      if is_in_any(slots, n) { pool.holds(n) }
+    }
+
+    prove every other: List<Pick> {
+      if is_option(other, cart, offers, rivals, gates, pool)
+          and is_drawn_from(other, slots[..depth], open_pool) {
+        is_from_slots(other, cart, offers, gates, slots)
+      }
+    } by {
+      allowed_picks_are_one_to_a_slot(other, rivals, slots)
+    }
+
     if plain_branches_left > 0 {
       plain_branches_left -= 1
     } else if not teams.might_beat(
@@ -262,8 +279,34 @@ fn Tables.best_choice(
   slots: [OfferSet],
   to_beat: Int,
 ) -> Choice? {
+  spec gates = (old self).gates()
+  proved require @are_for(cart, offers), to_beat >= 0
+  proved require are_apart(slots), every slot in slots { slot.is_below(offers.size) }
+  claim never panics
+  claim terminates
+  claim @are_for(cart, offers) and @gates() == gates
+  claim if result is some(best) {
+    is_from_slots(best.picks, cart, offers, gates, slots)
+      and best.score == points(best.picks, cart, offers)
+      and best.score > to_beat
+  }
+
+  claim every other: List<Pick> {
+    if is_from_slots(other, cart, offers, gates, slots) {
+      points(other, cart, offers) <= (result?.score else to_beat)
+    }
+  }
+
   match edit self {
     :for_lines(layers) => {
+      prove every other: List<Pick> {
+        if is_from_slots(other, cart, offers, gates, slots) {
+          points(other, cart, offers) <= most(cart, slots_of(offers, slots), cart.all())
+        }
+      } by {
+        slots_bound_their_picks(other, cart, offers, slots, cart.all())
+      }
+
       best = try pack(cart, offers, slots, to_beat, edit layers)
       Choice { picks: picks_of(best, cart, offers, slots), score: best.score }
     }
@@ -413,6 +456,8 @@ inline fn winner_of(slot: OfferSet, cart: Cart, offers: [Offer], group: Mask) ->
 
 // The offers that must be alone are searched apart from the rest, where they make a single slot.
 fn first_branches(offers: [Offer], vouchers: [Voucher], pool: OfferSet) -> List<Branch> {
+  proved require every offer in offers { offer.position < vouchers.size }
+  claim never panics
   claim are_first(result, offers, vouchers, pool)
 
   var loners = OfferSet.new(), others = OfferSet.new()
@@ -448,6 +493,10 @@ fn stack_pool(edit slots: List<OfferSet>, rivals: Rivals, pool: OfferSet) -> (Of
 
   claim every n: Size {
     if is_in_any(slots, n) { result.0.holds(n) or is_in_any(slots[..result.1], n) }
+  }
+
+  claim every n: Size {
+    if is_in_any(slots, n) { pool.holds(n) or is_in_any(kept, n) }
   }
 
   var open_slots = List<OfferSet>(), open_pool = OfferSet.new()

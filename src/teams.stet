@@ -19,7 +19,7 @@ data Question { pool: OfferSet, to_beat: Int }
 // Returns false only if no team from these slots is worth more than `to_beat`. `worths` has the
 // most that each offer could score.
 pub fn might_beat(to_beat: Int, slots: [OfferSet], worths: [Int], rivals: Rivals) -> Bool {
-  proved require to_beat >= 0, rivals.count() == worths.size
+  proved require to_beat >= 0, rivals.count() == worths.size, every each in worths { each >= 0 }
   proved require every slot in slots { slot.is_below(worths.size) }
   claim never panics
   claim terminates

@@ -28,9 +28,14 @@ pub spec fn is_option(
 }
 
 spec fn are_within(branches: [Branch], slots: [OfferSet], pool: OfferSet) -> Bool {
-  every n: Size {
-    if is_in_any(slots, n) or (any branch in branches { branch.pool.holds(n) }) { pool.holds(n) }
-  }
+  (every n: Size {
+    if is_in_any(slots, n) { pool.holds(n) }
+  })
+    and every branch in branches {
+      every n: Size {
+        if branch.pool.holds(n) { pool.holds(n) }
+      }
+    }
 }
 
 spec fn is_drawn_from(picks: [Pick], slots: [OfferSet], pool: OfferSet) -> Bool {
@@ -158,17 +163,20 @@ proof fn first_branches_have_all(
 }
 
 // Offers that can be used together are all in different slots.
+proof fn allowed_picks_are_one_to_a_slot(picks: [Pick], rivals: Rivals, slots: [OfferSet]) {
+  require has_no_rivals(picks, rivals), every slot in slots { rivals.is_slot(slot) }
+  require every pick in picks { is_in_any(slots, pick.offer) }
+  claim are_one_to_a_slot(picks, slots)
+}
+
 proof fn slots_bound_their_picks(
   picks: [Pick],
   cart: Cart,
   offers: [Offer],
-  rivals: Rivals,
   slots: [OfferSet],
   lines: Mask,
 ) {
-  require is_choice(picks, cart, offers, lines), has_no_rivals(picks, rivals)
-  require every slot in slots { rivals.is_slot(slot) }
-  require every pick in picks { is_in_any(slots, pick.offer) }
+  require is_choice(picks, cart, offers, lines), are_one_to_a_slot(picks, slots)
 
   spec model = slots_of(offers, slots)
 
@@ -183,18 +191,11 @@ proof fn slots_bound_their_picks(
   if picks.find_where(pick => slots[last].holds(pick.offer)) is some(at) {
     without_a_pick(picks, cart, offers, lines, at)
     prove every pick in picks.without(at) { not slots[last].holds(pick.offer) }
-    slots_bound_their_picks(
-      picks.without(at),
-      cart,
-      offers,
-      rivals,
-      slots[..last],
-      lines ^ picks[at].group,
-    )
+    slots_bound_their_picks(picks.without(at), cart, offers, slots[..last], lines ^ picks[at].group)
     optimum.no_split_is_better(cart, model, lines, picks[at].group)
     prove model[last].has(offers[picks[at].offer])
   } else {
-    slots_bound_their_picks(picks, cart, offers, rivals, slots[..last], lines)
+    slots_bound_their_picks(picks, cart, offers, slots[..last], lines)
     optimum.no_split_is_better(cart, model, lines, 0)
   }
 }
