@@ -1,13 +1,19 @@
 // A cart's delivery in the form that the search needs. The fees make a second cart, with a line for
 // each parcel, and each voucher is rewritten for that cart. That leaves out which parcels it may
 // have, and its minimum, since those depend on the goods. Its gate has them.
-import ./groups { is_within, sum_over }
-import ./offers { Cart }
-import ./parcels { Parcel }
-import ./reasons { Reason }
+import ./delivery_rules { Order, off_fees }
+import ./groups { has_line, is_within, sum_over }
+import ./offers { Cart, spend_is_of_lines }
+import ./parcels { Parcel, are_contents_of, holds }
+import ./reasons { Reason, eligible_spend }
+import ./rules { keeps_terms, own_saving, own_spend, saving_of }
 import ./submasks { Addend, Mask, Sums, lanes_for_lines }
 import ./tags { Tags }
-import ./terms { Line, Rupiah, Spend, Voucher, max_lines }
+import ./terms {
+  Line, Rupiah, Spend, Voucher, can_combine, earned, is_covered, is_eligible, max_lines,
+}
+
+part proofs/delivery
 
 // A group passes if it has only these parcels, and their goods meet the minimum.
 pub data Gate {
@@ -37,12 +43,39 @@ pub fn Delivery.new(
   contents: [Mask],
   offered: [Voucher],
 ) -> Delivery {
+  spec order = Order { lines, parcels, vouchers: offered }
+  require lines.size <= max_lines
+  proved require are_contents_of(contents, parcels), terms.tag_count(lines) <= terms.max_count
+  claim never panics
+  claim terminates
+  claim result.is_for(order)
+
   fees = parcels.map(parcel => Line { price: parcel.fee })
   (cart, fee_cart, tags) = (Cart.new(lines), Cart.new(fees), Tags.of(lines))
   var vouchers = List<Voucher>(), gates = List<Gate>(), reasons = List<Reason>()
-  for voucher in offered {
+  prove fees == order.fees() by { unfold order.fees() }
+  for position, voucher in offered {
+    invariant vouchers.size == position and gates.size == position and reasons.size == position
+    invariant every done in 0..position {
+      is_entry(order, offered[done], vouchers[done], gates[done], reasons[done])
+    }
+
     covered = if voucher.is_for_delivery { tags.covered_by(voucher) } else { 0 }
     gate = Gate.new(cart, contents, covered, voucher.minimum)
+    prove every k, held in contents {
+      (held & covered != 0) == order.may_have(voucher, k)
+        and cart.spend(held & covered)
+          == if voucher.is_for_delivery { order.goods_in(voucher, k) } else { 0 }
+    } by {
+      parcel_has_its_goods(order, cart, voucher, k, held, covered)
+    }
+
+    prove every k in parcels.size..max_lines { order.goods_in(voucher, k) == 0 } by {
+      unfold order.goods_in(voucher, k)
+    }
+
+    prove gate.is_for(order, voucher)
+    proof gate_has_all_that_is_open(order, fee_cart, voucher, gate)
     goods = Sums.of(gate.goods).of_group(gate.parcels)
     most = if goods < voucher.minimum {
       0
@@ -50,8 +83,11 @@ pub fn Delivery.new(
       voucher.discount_on(fee_cart.spends.of_group(gate.parcels))
     }
 
-    reasons.push(why_unused(gate, goods, most))
-    vouchers.push(for_fees(voucher, most))
+    prove most == order.open_saving([], voucher)
+    (reason, rewritten) = (why_unused(gate, goods, most), for_fees(voucher, most))
+    prove is_entry(order, voucher, rewritten, gate, reason)
+    reasons.push(reason)
+    vouchers.push(rewritten)
     gates.push(gate)
   }
 
@@ -59,6 +95,17 @@ pub fn Delivery.new(
 }
 
 fn Gate.new(cart: Cart, contents: [Mask], covered: Mask, minimum: Rupiah) -> Gate {
+  require contents.size <= max_lines
+  claim never panics
+  claim result.minimum == minimum and every k in 0..max_lines {
+    if k < contents.size {
+      has_line(result.parcels, k) == (contents[k] & covered != 0)
+        and result.goods[k] == cart.spend(contents[k] & covered)
+    } else {
+      not has_line(result.parcels, k) and result.goods[k] == 0
+    }
+  }
+
   var gate = Gate { parcels: 0, goods: [0; lanes_for_lines], minimum }
   for parcel, group in contents {
     if group & covered != 0 { gate.parcels |= 1 << parcel }
@@ -78,6 +125,8 @@ fn why_unused(gate: Gate, goods: Int, most: Int) -> Reason {
 // Capping it at the most that it can save changes nothing on a group that passes its gate, and
 // keeps the search from hoping for more. Above the range of a cap, it has its own.
 fn for_fees(voucher: Voucher, most: Spend) -> Voucher {
+  claim is_rewritten(result, voucher, most)
+
   Voucher {
     ..voucher,
     minimum: 0,

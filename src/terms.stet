@@ -83,6 +83,8 @@ pub inline fn Voucher.saving_on(self, spend: Spend) -> Spend {
 
 // Returns what it takes off goods or fees that cost `spend`, supposing that its minimum is met.
 pub inline fn Voucher.discount_on(self, spend: Spend) -> Spend {
+  claim result == earned(Voucher { ..self, minimum: 0 }, spend)
+
   uncapped = match @discount {
     :percent(rate) => spend * rate.units / 10_000
     :amount(amount) => min(amount, spend)
