@@ -4,17 +4,24 @@
 // divided by itself, and if the two choices can be used together, that's the answer. Otherwise the
 // pool is split on the clash, as in src/search.stet. A branch keeps its parent's choice for a cart
 // as long as it has all of that choice's offers.
-import ./choices { Choice, Pick }
-import ./delivery { Delivery }
+import ./choices {
+  Choice, Pick, is_allowed, is_choice, pass_gates, points, points_are_within_spend,
+}
+import ./delivery { Delivery, Gate }
 import ./layers { Layers }
 import ./offer_set { OfferSet }
 import ./offers { Cart, Offer, appraise, points_per_rupiah }
 import ./parcel_layers { ParcelLayers }
 import ./reasons { Reason }
 import ./rivals { Rivals }
-import ./search { Tables, blame_rivals, owners_of, plain_branches }
+import ./search {
+  Tables, blame_rivals, halves_are_less_work, is_option, owners_of, plain_branches, work_in,
+}
+import ./submasks { Score }
 import ./teams
 import ./terms { Line, Voucher }
+
+part proofs/both_carts
 
 pub data Assignment {
   // The position of each line's voucher, and of each parcel's.
@@ -79,36 +86,87 @@ pub fn assign(lines: [Line], vouchers: [Voucher], delivery: Delivery) -> Assignm
 
 // `offers` and `rivals` are those of both sides.
 fn best_plan(edit goods: Side, edit fees: Side, offers: [Offer], rivals: Rivals) -> Plan {
+  spec markets = Markets { goods: (old goods).market(), fees: (old fees).market(), rivals }
+  proved require goods.is_ready(), fees.is_ready(), markets.are_of(offers)
+  claim never panics
+  claim terminates
+  claim markets.allow(result)
+  claim every other: Plan {
+    if markets.allow(other) { other.ranking() <= result.ranking() }
+  }
+
+  first_fee = fees.first
   everything = OfferSet.below(offers.size)
   apart = Plan { goods: goods.best_choice(everything, 0), fees: fees.best_choice(everything, 0) }
+  prove every other: Plan {
+    if markets.allow(other) { other.is_under(apart, first_fee, everything) }
+  }
+
   var best = Plan {}, branches: List<Branch> = [Branch { pool: everything, plan: apart }]
   worths = offers.map(offer => rank_of(offer.top_score()))
   var plain_branches_left = plain_branches
   loop {
-    Branch { pool, plan: parent } = branches.pop() else break
-    var plan = parent
+    decreases work_of(branches, offers.size)
+    invariant goods.is_ready() and identical(goods.market(), markets.goods)
+    invariant fees.is_ready() and identical(fees.market(), markets.fees)
+    invariant markets.allow(best)
+    invariant every each in branches {
+      markets.allow_each(each.plan) and each.pool.is_below(offers.size)
+    }
+
+    invariant every other: Plan {
+      if markets.allow(other) and other.ranking() > best.ranking() {
+        is_ahead(other, first_fee, branches)
+      }
+    }
+
+    branch = branches.pop() else break
+    spec parent = branch.plan
+    pool = take branch.pool
+    var plan = take branch.plan
+    prove every other: Plan {
+      if markets.allow(other) and other.ranking() > best.ranking() {
+        is_ahead(other, first_fee, branches) or other.is_under(parent, first_fee, pool)
+      }
+    }
+
     to_beat = best.rank()
     if plan.rank() <= to_beat { continue }
     if plain_branches_left > 0 {
       plain_branches_left -= 1
     } else if not teams.might_beat(to_beat, [pool], worths, rivals) {
+      prove every other: Plan {
+        if markets.allow(other) and other.is_in(first_fee, pool) { other.ranking() <= to_beat }
+      } by {
+        plan_is_a_team(markets, other, pool, offers, worths)
+      }
+
       continue
     }
 
-    if not goods.has_all(pool, plan.goods) {
-      plan.goods = goods.best_choice(pool, top_score_within(to_beat - rank_of(plan.fees.score)))
-      if plan.rank() <= to_beat { continue }
-    }
-
-    if not fees.has_all(pool, plan.fees) {
-      plan.fees = fees.best_choice(pool, top_score_within(to_beat - rank_of(plan.goods.score)))
-      if plan.rank() <= to_beat { continue }
-    }
-
-    match rivals.find_disputed(OfferSet.of(plan.picks(fees.first).map(pick => pick.offer))) {
+    plan.goods = goods.best_after(plan.goods, pool, to_beat - rank_of(plan.fees.score))
+    prove markets.are_limited_by(plan, to_beat, parent, pool)
+    if plan.rank() <= to_beat { continue }
+    plan.fees = fees.best_after(plan.fees, pool, to_beat - rank_of(plan.goods.score))
+    prove markets.are_limited_by(plan, to_beat, parent, pool)
+    if plan.rank() <= to_beat { continue }
+    used = OfferSet.of(plan.picks(first_fee).map(pick => pick.offer))
+    prove every n: Size { used.holds(n) == plan.has(first_fee, n) }
+    proof has_only_what_is_in(plan, first_fee, pool)
+    match rivals.find_disputed(used) {
       none => best = plan
       some(disputed) => {
         (without_opponents, with_opponents) = rivals.split(pool, disputed)
+        prove every other: Plan {
+          if markets.allow(other) and other.is_under(plan, first_fee, pool) {
+            other.is_under(plan, first_fee, without_opponents)
+              or other.is_under(plan, first_fee, with_opponents)
+          }
+        } by {
+          plan_is_in_a_half(markets, other, pool, without_opponents, with_opponents)
+        }
+
+        proof halves_are_less_work(pool, without_opponents, with_opponents, offers.size)
         branches.push(Branch { pool: with_opponents, plan })
         branches.push(Branch { pool: without_opponents, plan })
       }
@@ -118,21 +176,65 @@ fn best_plan(edit goods: Side, edit fees: Side, offers: [Offer], rivals: Rivals)
   best
 }
 
+// Keeps the choice that was best in a larger pool, if this one has all of its offers. Otherwise it
+// looks for the best that ranks above `to_beat`.
+fn Side.best_after(edit self, earlier: Choice, pool: OfferSet, to_beat: Int) -> Choice {
+  spec market = (old self).market()
+  proved require @is_ready(), market.allows(earlier), to_beat <= 1 << 56
+  claim never panics
+  claim terminates
+  claim @is_ready() and identical(@market(), market)
+  claim market.allows(result) and is_in_pool(result, market.first, pool)
+  claim every other: Choice {
+    is_contender = other.score <= earlier.score and ranking(other.score) > to_beat
+    if market.allows(other) and is_in_pool(other, market.first, pool) and is_contender {
+      other.score <= result.score
+    }
+  }
+
+  if earlier.picks.all(pick => pool.has(@first + pick.offer)) { return earlier }
+  @best_choice(pool, top_score_within(to_beat))
+}
+
 fn Side.best_choice(edit self, pool: OfferSet, to_beat: Int) -> Choice {
+  spec market = (old self).market()
+  proved require @is_ready(), to_beat >= 0
+  claim never panics
+  claim terminates
+  claim @is_ready() and identical(@market(), market)
+  claim market.allows(result) and is_in_pool(result, market.first, pool)
+  claim every other: Choice {
+    if market.allows(other) and is_in_pool(other, market.first, pool) {
+      other.score <= max(result.score, to_beat)
+    }
+  }
+
   var own = OfferSet.new()
   for offer in 0..@offers.size {
+    invariant every n: Size { own.holds(n) == (n < offer and pool.holds(@first + n)) }
+
     if pool.has(@first + offer) { own.add(offer) }
   }
 
-  search.best_choice(@cart, @offers, @vouchers, @rivals, own, to_beat, edit @tables)
-}
+  best = search.best_choice(@cart, @offers, @vouchers, @rivals, own, to_beat, edit @tables)
+  proof points_are_within_spend(best.picks, @cart, @offers, @cart.all())
+  prove every other: Choice {
+    if market.allows(other) and is_in_pool(other, market.first, pool) {
+      is_option(other.picks, @cart, @offers, @rivals, market.gates, own)
+    }
+  }
 
-fn Side.has_all(self, pool: OfferSet, choice: Choice) -> Bool {
-  choice.picks.all(pick => pool.has(@first + pick.offer))
+  best
 }
 
 // Returns the picks for both carts, with the offers numbered as in a pool.
 fn Plan.picks(self, first_fee: Size) -> List<Pick> {
+  proved require every pick in @fees.picks { first_fee + pick.offer <= 1 << 56 }
+  claim never panics
+  claim every n: Size {
+    @has(first_fee, n) == any pick in result { pick.offer == n }
+  }
+
   @goods.picks + @fees.picks.map(pick => Pick { ..pick, offer: first_fee + pick.offer })
 }
 
@@ -140,10 +242,16 @@ fn Plan.rank(self) -> Int { rank_of(@goods.score) + rank_of(@fees.score) }
 
 // Two carts can use 28 vouchers, whose charges would outweigh a rupiah if their scores were just
 // added. A rank has the same charges, and twice the points for a rupiah.
-fn rank_of(score: Int) -> Int { score + score.round_up(points_per_rupiah) }
+fn rank_of(score: Score) -> Int {
+  claim result == ranking(score)
+
+  score + score.round_up(points_per_rupiah)
+}
 
 // Returns the highest score whose rank is at most this, or 0 if there's none.
 fn top_score_within(rank: Int) -> Int {
+  claim result == 0 or (result > 0 and ranking(result) <= rank)
+
   if rank <= 0 { return 0 }
   saving = rank.ceil_div(2 * points_per_rupiah)
   max(rank - saving * points_per_rupiah, (saving - 1) * points_per_rupiah)

@@ -269,7 +269,7 @@ spec fn size_of(pool: OfferSet, count: Int) -> Int {
   range_list(0, count).count(n => pool.holds(n))
 }
 
-spec fn work_in(pool: OfferSet, count: Int) -> Int {
+pub spec fn work_in(pool: OfferSet, count: Int) -> Int {
   opaque
 
   claim result > 0
@@ -289,7 +289,7 @@ spec fn is_smaller(part: OfferSet, pool: OfferSet, count: Int) -> Bool {
   }) and any n: Size { n < count and pool.holds(n) and not part.holds(n) }
 }
 
-proof fn halves_are_less_work(pool: OfferSet, first: OfferSet, second: OfferSet, count: Size) {
+pub proof fn halves_are_less_work(pool: OfferSet, first: OfferSet, second: OfferSet, count: Size) {
   require is_smaller(first, pool, count), is_smaller(second, pool, count)
   claim work_in(first, count) + work_in(second, count) < work_in(pool, count)
 
