@@ -7,21 +7,29 @@
 import ./choices {
   Choice, Pick, is_allowed, is_choice, pass_gates, points, points_are_within_spend,
 }
-import ./delivery { Delivery, Gate }
+import ./delivery {
+  Delivery, Gate, fees_have_the_same_terms, fees_save_the_same, gate_admits_what_qualifies,
+  qualifies, rewriting_keeps_hope,
+}
+import ./delivery_rules { Order }
 import ./layers { Layers }
 import ./offer_set { OfferSet }
 import ./offers { Cart, Offer, appraise, points_per_rupiah }
 import ./parcel_layers { ParcelLayers }
-import ./reasons { Reason }
+import ./reasons { Reason, eligible_spend }
 import ./rivals { Rivals }
+import ./rules { is_used, wastes_none }
 import ./search {
-  Tables, blame_rivals, halves_are_less_work, is_option, owners_of, plain_branches, work_in,
+  Problem, Tables, are_owners_of, blame_rivals, halves_are_less_work, is_group_of, is_option,
+  keeping_terms_leaves_no_rivals, merits_are_saving_less_count, one_voucher_to_a_line,
+  owners_make_picks, owners_of, pick_has_its_owners, picks_make_owners, plain_branches, position_of,
+  work_in,
 }
 import ./submasks { Score }
 import ./teams
-import ./terms { Line, Voucher }
+import ./terms { Line, Voucher, can_combine, max_lines }
 
-part proofs/both_carts
+part proofs/both_carts, proofs/both_owners
 
 pub data Assignment {
   // The position of each line's voucher, and of each parcel's.
@@ -48,9 +56,24 @@ data Plan { goods: Choice = Choice {}, fees: Choice = Choice {} }
 type Branch { pool: OfferSet, plan: Plan }
 
 pub fn assign(lines: [Line], vouchers: [Voucher], delivery: Delivery) -> Assignment {
+  spec order = Order { lines, parcels: delivery.parcels, vouchers }
+  require lines.size <= max_lines
+  proved require delivery.is_for(order)
+  proved require vouchers.size <= terms.max_count, terms.tag_count(lines) <= terms.max_count
+  claim never panics
+  claim terminates
+  claim order.keeps_terms(result.owners, result.parcel_owners)
+  claim order.is_best(result.owners, result.parcel_owners)
+  claim wastes_none(lines, vouchers, result.owners)
+  claim wastes_none(delivery.fees, delivery.vouchers, result.parcel_owners)
+  claim result.reasons.size == vouchers.size
+
+  prove terms.tag_count(delivery.fees) == 0
   (cart, fee_cart) = (Cart.new(lines), Cart.new(delivery.fees))
   appraisal = appraise(cart, lines, vouchers)
   fee_offers = appraise(fee_cart, delivery.fees, delivery.vouchers).offers
+  proof pigeonhole_in_range(appraisal.offers, offer => offer.position, 0, vouchers.size)
+  proof pigeonhole_in_range(fee_offers, offer => offer.position, 0, vouchers.size)
   var goods = Side {
     cart,
     offers: appraisal.offers,
@@ -71,17 +94,26 @@ pub fn assign(lines: [Line], vouchers: [Voucher], delivery: Delivery) -> Assignm
 
   offers = appraisal.offers + fee_offers
   rivals = Rivals.new(offers, vouchers)
+  spec markets = Markets { goods: goods.market(), fees: fees.market(), rivals }
+  spec setting = Setting { order, delivery, markets, offers }
+  prove setting.is_appraised()
   plan = best_plan(edit goods, edit fees, offers, rivals)
+  owners = owners_of(plan.goods.picks, cart, appraisal.offers)
+  parcel_owners = owners_of(plan.fees.picks, fee_cart, fee_offers)
+  proof plan_makes_owners(setting, plan, owners, parcel_owners)
+  proof best_rank_is_best(setting, owners, parcel_owners, plan.ranking())
   var reasons = List.filled_by(vouchers.size, i => {
     if vouchers[i].is_for_delivery { delivery.reasons[i] } else { appraisal.reasons[i] }
   })
 
-  blame_rivals(edit reasons, plan.picks(fees.first), offers, rivals)
-  Assignment {
-    owners: owners_of(plan.goods.picks, cart, appraisal.offers),
-    parcel_owners: owners_of(plan.fees.picks, fee_cart, fee_offers),
-    reasons,
+  spec alone = reasons
+  prove every position, reason in reasons { order.is_reason_alone(vouchers[position], reason) } by {
+    rewriting_keeps_hope(delivery, order, position)
   }
+
+  picks = plan.picks(appraisal.offers.size)
+  blame_rivals(edit reasons, picks, offers, rivals)
+  Assignment { owners, parcel_owners, reasons }
 }
 
 // `offers` and `rivals` are those of both sides.

@@ -27,9 +27,10 @@ pub spec fn Gate.admits(self, group: Mask) -> Bool {
   is_within(group, @parcels) and sum_over(@goods, group) >= @minimum
 }
 
-// All but `fees` have one item for each voucher, of either kind.
 pub data Delivery {
+  parcels: ProofOnly<List<Parcel>>,
   fees: List<Line>,
+  // These three have an item for each voucher, of either kind.
   vouchers: List<Voucher>,
   gates: List<Gate>,
   // Why it would have no parcel, if it had no rival in use.
@@ -48,7 +49,7 @@ pub fn Delivery.new(
   proved require are_contents_of(contents, parcels), terms.tag_count(lines) <= terms.max_count
   claim never panics
   claim terminates
-  claim result.is_for(order)
+  claim result.is_for(order) and result.parcels == parcels
 
   fees = parcels.map(parcel => Line { price: parcel.fee })
   (cart, fee_cart, tags) = (Cart.new(lines), Cart.new(fees), Tags.of(lines))
@@ -91,7 +92,7 @@ pub fn Delivery.new(
     gates.push(gate)
   }
 
-  Delivery { fees, vouchers, gates, reasons }
+  Delivery { parcels: proof_only(parcels), fees, vouchers, gates, reasons }
 }
 
 fn Gate.new(cart: Cart, contents: [Mask], covered: Mask, minimum: Rupiah) -> Gate {

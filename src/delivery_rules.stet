@@ -70,7 +70,8 @@ pub spec fn Order.own_goods(self, parcel_owners: [Size?], position: Int, voucher
 pub spec fn Order.fees(self) -> [Line] {
   opaque
 
-  claim result.size == @parcels.size and every k, line in result { line.price == @parcels[k].fee }
+  claim result.size == @parcels.size
+    and every k, line in result { line.price == @parcels[k].fee and line.tags.size == 0 }
 
   @parcels.map(parcel => Line { price: parcel.fee })
 }

@@ -2,9 +2,14 @@
 // the terms come from some allowed picks, and the other way round, and the two score the same.
 part of search
 
-spec data Problem { lines: List<Line>, vouchers: List<Voucher>, cart: Cart, offers: List<Offer> }
+pub spec data Problem {
+  lines: List<Line>,
+  vouchers: List<Voucher>,
+  cart: Cart,
+  offers: List<Offer>,
+}
 
-spec fn Problem.is_appraised(self) -> Bool {
+pub spec fn Problem.is_appraised(self) -> Bool {
   @cart.is_of(@lines) and are_offers_of(@offers, @vouchers, @cart, @lines)
 }
 
@@ -14,13 +19,15 @@ spec fn Problem.merit(self, owners: [Size?], position: Int) -> Int {
 }
 
 // What the first vouchers score.
-spec fn Problem.merits(self, owners: [Size?], count: Int) -> Int {
+pub spec fn Problem.merits(self, owners: [Size?], count: Int) -> Int {
   range_list(0, count).sum(position => @merit(owners, position))
 }
 
-spec fn position_of(pick: Pick, offers: [Offer]) -> Int { offers.get(pick.offer)?.position else -1 }
+pub spec fn position_of(pick: Pick, offers: [Offer]) -> Int {
+  offers.get(pick.offer)?.position else -1
+}
 
-spec fn are_owners_of(owners: [Size?], picks: [Pick], offers: [Offer]) -> Bool {
+pub spec fn are_owners_of(owners: [Size?], picks: [Pick], offers: [Offer]) -> Bool {
   every i, owner in owners {
     (every pick in picks {
       if has_line(pick.group, i) { owner == position_of(pick, offers) }
@@ -29,7 +36,7 @@ spec fn are_owners_of(owners: [Size?], picks: [Pick], offers: [Offer]) -> Bool {
 }
 
 // The group is the lines that have this voucher.
-spec fn is_group_of(group: Mask, owners: [Size?], position: Int) -> Bool {
+pub spec fn is_group_of(group: Mask, owners: [Size?], position: Int) -> Bool {
   every i in 0..max_lines {
     has_line(group, i) == (i < owners.size and owners[i] == position)
   }
@@ -53,7 +60,7 @@ proof fn group_scores_its_merit(problem: Problem, owners: [Size?], pick: Pick) {
   unfold offer.points(cart.spend(pick.group))
 }
 
-proof fn pick_has_its_owners(problem: Problem, picks: [Pick], owners: [Size?], at: Int) {
+pub proof fn pick_has_its_owners(problem: Problem, picks: [Pick], owners: [Size?], at: Int) {
   spec (cart, offers) = (problem.cart, problem.offers)
 
   require problem.is_appraised(), is_choice(picks, cart, offers, cart.all()), 0 <= at < picks.size
@@ -61,7 +68,7 @@ proof fn pick_has_its_owners(problem: Problem, picks: [Pick], owners: [Size?], a
 
   spec (pick, position) = (picks[at], position_of(picks[at], offers))
   claim cart.worth(offers[pick.offer], pick.group) == problem.merit(owners, position)
-  claim rules.is_used(owners, position)
+  claim rules.is_used(owners, position) and is_group_of(pick.group, owners, position)
 
   groups.lines_of_part(pick.group, cart.all())
   prove every other in picks {
@@ -96,7 +103,7 @@ proof fn picks_score_at_most_merits(problem: Problem, picks: [Pick], owners: [Si
   }
 }
 
-proof fn picks_make_owners(problem: Problem, rivals: Rivals, picks: [Pick], owners: [Size?]) {
+pub proof fn picks_make_owners(problem: Problem, rivals: Rivals, picks: [Pick], owners: [Size?]) {
   spec (lines, vouchers, cart, offers) =
     (problem.lines, problem.vouchers, problem.cart, problem.offers)
 
@@ -159,7 +166,7 @@ spec fn Problem.pick_for(self, owners: [Size?], position: Int) -> Pick {
 }
 
 // A pick for each of the first vouchers that saves something.
-spec fn Problem.picks_for(self, owners: [Size?], count: Int) -> [Pick] {
+pub spec fn Problem.picks_for(self, owners: [Size?], count: Int) -> [Pick] {
   opaque
 
   if count <= 0 { return [] }
@@ -191,7 +198,7 @@ proof fn voucher_has_a_pick(problem: Problem, owners: [Size?], position: Int) {
   group_scores_its_merit(problem, owners, pick)
 }
 
-proof fn owners_make_picks(problem: Problem, owners: [Size?], count: Int) {
+pub proof fn owners_make_picks(problem: Problem, owners: [Size?], count: Int) {
   spec (lines, vouchers, cart, offers) =
     (problem.lines, problem.vouchers, problem.cart, problem.offers)
   spec picks = problem.picks_for(owners, count)
@@ -220,7 +227,7 @@ proof fn owners_make_picks(problem: Problem, owners: [Size?], count: Int) {
   }
 }
 
-proof fn keeping_terms_leaves_no_rivals(
+pub proof fn keeping_terms_leaves_no_rivals(
   problem: Problem,
   rivals: Rivals,
   picks: [Pick],
@@ -242,7 +249,7 @@ proof fn keeping_terms_leaves_no_rivals(
   }
 }
 
-proof fn one_voucher_to_a_line(count: Int, owners: [Size?]) {
+pub proof fn one_voucher_to_a_line(count: Int, owners: [Size?]) {
   claim rules.used_count(count, owners) <= owners.size
 
   if owners.size == 0 { return }
@@ -251,7 +258,7 @@ proof fn one_voucher_to_a_line(count: Int, owners: [Size?]) {
 }
 
 // A score is the saving less a point for each voucher that saves something.
-proof fn merits_are_saving_less_count(problem: Problem, owners: [Size?]) {
+pub proof fn merits_are_saving_less_count(problem: Problem, owners: [Size?]) {
   spec (lines, vouchers) = (problem.lines, problem.vouchers)
   spec (full, used) = (
     rules.saving_of(lines, vouchers, owners) * points_per_rupiah,
