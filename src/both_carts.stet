@@ -18,18 +18,18 @@ import ./offers { Cart, Offer, appraise, points_per_rupiah }
 import ./parcel_layers { ParcelLayers }
 import ./reasons { Reason, eligible_spend }
 import ./rivals { Rivals }
-import ./rules { is_used, wastes_none }
+import ./rules { is_used, own_spend, wastes_none }
 import ./search {
-  Problem, Tables, are_owners_of, blame_rivals, halves_are_less_work, is_group_of, is_option,
-  keeping_terms_leaves_no_rivals, merits_are_saving_less_count, one_voucher_to_a_line,
-  owners_make_picks, owners_of, pick_has_its_owners, picks_make_owners, plain_branches, position_of,
-  work_in,
+  Problem, Tables, are_owners_of, blame_rivals, halves_are_less_work, is_blamed, is_excluded,
+  is_group_of, is_option, keeping_terms_leaves_no_rivals, merits_are_saving_less_count,
+  one_voucher_to_a_line, owners_make_picks, owners_of, pick_has_its_owners, picks_make_owners,
+  plain_branches, position_of, unclaimed_lines_save_more, with_unclaimed, work_in,
 }
 import ./submasks { Score }
 import ./teams
-import ./terms { Line, Voucher, can_combine, max_lines }
+import ./terms { Line, Voucher, can_combine, earned, max_lines }
 
-part proofs/both_carts, proofs/both_owners
+part proofs/both_carts, proofs/both_owners, proofs/both_blame
 
 pub data Assignment {
   // The position of each line's voucher, and of each parcel's.
@@ -67,6 +67,11 @@ pub fn assign(lines: [Line], vouchers: [Voucher], delivery: Delivery) -> Assignm
   claim wastes_none(lines, vouchers, result.owners)
   claim wastes_none(delivery.fees, delivery.vouchers, result.parcel_owners)
   claim result.reasons.size == vouchers.size
+  claim every position, reason in result.reasons {
+    is_used(result.owners, position)
+      or is_used(result.parcel_owners, position)
+      or order.is_true_reason(result.owners, result.parcel_owners, position, reason)
+  }
 
   prove terms.tag_count(delivery.fees) == 0
   (cart, fee_cart) = (Cart.new(lines), Cart.new(delivery.fees))
@@ -113,6 +118,18 @@ pub fn assign(lines: [Line], vouchers: [Voucher], delivery: Delivery) -> Assignm
 
   picks = plan.picks(appraisal.offers.size)
   blame_rivals(edit reasons, picks, offers, rivals)
+  prove every position: Size {
+    setting.uses(plan, position) == any pick in picks { position_of(pick, offers) == position }
+  }
+
+  prove every position, reason in reasons {
+    if not is_used(owners, position) and not is_used(parcel_owners, position) {
+      order.is_true_reason(owners, parcel_owners, position, reason)
+    }
+  } by {
+    blame_is_true(setting, picks, owners, parcel_owners, alone, reasons, position)
+  }
+
   Assignment { owners, parcel_owners, reasons }
 }
 

@@ -2,7 +2,7 @@
 part of search
 
 // A reason is as it was, or else it names a pick that clashes with the voucher's offer.
-spec fn is_blamed(
+pub spec fn is_blamed(
   reasons: [Reason],
   before: [Reason],
   picks: [Pick],
@@ -23,7 +23,7 @@ spec fn is_blamed(
 }
 
 // The offer's reason names this pick, or an earlier voucher.
-spec fn is_excluded(reasons: [Reason], offers: [Offer], offer: Size, pick: Pick) -> Bool {
+pub spec fn is_excluded(reasons: [Reason], offers: [Offer], offer: Size, pick: Pick) -> Bool {
   offers.get(offer) is some(known)
     and reasons.get(known.position) is some(:excluded_by(blamed))
     and blamed <= position_of(pick, offers)
@@ -98,24 +98,64 @@ proof fn unclaimed_lines_save_nothing(
 
   claim earned(voucher, rules.unclaimed_spend(lines, owners, voucher)) == 0
 
-  spend = rules.unclaimed_spend(lines, owners, voucher)
-  if earned(voucher, spend) == 0 { return }
-  better: List<Size?> = range_list(0, lines.size).map(i => {
-    if rules.is_unclaimed(lines, owners, voucher, i) { position } else { owners.get(i) else none }
+  if earned(voucher, rules.unclaimed_spend(lines, owners, voucher)) == 0 { return }
+  unclaimed_lines_save_more(lines, vouchers, owners, position)
+  prove not rules.is_as_good(
+    lines,
+    vouchers,
+    owners,
+    with_unclaimed(lines, vouchers, owners, position),
+  )
+}
+
+// The same owners, once the voucher has been given its eligible lines that had none.
+pub spec fn with_unclaimed(
+  lines: [Line],
+  vouchers: [Voucher],
+  owners: [Size?],
+  position: Size,
+) -> List<Size?> {
+  require position < vouchers.size
+
+  range_list(0, lines.size).map(i => {
+    if rules.is_unclaimed(lines, owners, vouchers[position], i) {
+      position
+    } else {
+      owners.get(i) else none
+    }
   })
+}
+
+pub proof fn unclaimed_lines_save_more(
+  lines: [Line],
+  vouchers: [Voucher],
+  owners: [Size?],
+  position: Size,
+) {
+  spec (voucher, better) = (vouchers[position], with_unclaimed(lines, vouchers, owners, position))
+  spec spend = rules.unclaimed_spend(lines, owners, voucher)
+
+  require position < vouchers.size, lines.size <= max_lines, earned(voucher, spend) > 0
+  require keeps_terms(lines, vouchers, owners), not rules.is_used(owners, position)
+  require every other in 0..vouchers.size {
+    not rules.is_rival_in_use(vouchers, owners, voucher, other)
+  }
+
+  claim keeps_terms(lines, vouchers, better)
+  claim rules.saving_of(lines, vouchers, better) > rules.saving_of(lines, vouchers, owners)
+  claim every other in 0..vouchers.size {
+    if rules.is_used(better, other) { other == position or rules.is_used(owners, other) }
+  }
 
   prove own_spend(lines, better, position) == spend and own_spend(lines, owners, position) == 0
   prove every other in 0..vouchers.size {
     other == position or own_spend(lines, better, other) == own_spend(lines, owners, other)
   }
 
-  prove keeps_terms(lines, vouchers, better)
   sum_differs_at(
     range_list(0, vouchers.size),
     position,
     each => own_saving(lines, vouchers, owners, each),
     each => own_saving(lines, vouchers, better, each),
   )
-
-  prove not rules.is_as_good(lines, vouchers, owners, better)
 }
