@@ -4,6 +4,7 @@ pub module
 
 import ./src/both_carts
 import ./src/delivery { Delivery }
+import ./src/delivery_rules { Order, owners_in }
 import ./src/parcels as shipping
 import ./src/reasons
 import ./src/receipt
@@ -78,14 +79,37 @@ pub fn divide_with_parcels(
   parcels: [Parcel],
   vouchers: [Voucher],
 ) -> DivisionWithParcels fails TooManyLines | BadParcel {
+  spec size = max(vouchers.size, terms.tag_count(lines))
+  spec order = Order { lines, parcels, vouchers }
+
+  // Every cart of up to fourteen lines with sound parcels gets an answer, unless it's too large to
+  // number. src/parcels.stet says what's sound.
+  claim (fails TooManyLines) == (lines.size > 14)
+  claim succeeds == (lines.size <= 14 and shipping.are_sound(parcels, parcels.size, lines.size))
+  claim if fails BadParcel(bad) { shipping.is_true_refusal(bad, parcels, lines.size) }
+  claim terminates
+  claim never panics except [too_large]
+  claim before too_large() { size > 2_000_000_000 }
+
+  // src/delivery_rules.stet says what each of these means.
+  claim if succeeds {
+    (owners, parcel_owners) = (owners_in(result.shares), owners_in(result.parcel_shares))
+    order.keeps_terms(owners, parcel_owners)
+      and order.is_best(owners, parcel_owners)
+      and result.saving == order.saving(owners, parcel_owners)
+      and result.delivery_saving == order.delivery_saving(parcel_owners)
+      and order.reports_each_voucher(result)
+      and order.adds_up(result)
+  }
+
   if lines.size > max_lines { fail TooManyLines { count: lines.size } }
   contents = shipping.contents_of(parcels, lines.size)
   if max(vouchers.size, lines.sum(line => line.tags.size)) > terms.max_count { too_large() }
   delivery = Delivery.new(lines, parcels, contents, vouchers)
   chosen = both_carts.assign(lines, vouchers, delivery)
-  goods = receipt.settle(lines, vouchers, chosen.owners, chosen.reasons)
-  fees = receipt.settle(delivery.fees, delivery.vouchers, chosen.parcel_owners, chosen.reasons)
-  receipt.join(goods, fees, vouchers)
+  receipt.settle_both(
+    lines, vouchers, delivery, chosen.owners, chosen.parcel_owners, chosen.reasons,
+  )
 }
 
 fn too_large() -> never { panic("there are over two billion vouchers or tags") }

@@ -234,6 +234,7 @@ fn ParcelLayers.best_pick(self, slot: OfferSet, group: Mask) -> Pick? {
 // What an offer scores on those of a group's parcels that it may have.
 inline fn gated_score(cart: Cart, offer: Offer, gate: Gate, goods: Sums, group: Mask) -> Score {
   proved require goods.numbers == gate.goods
+  claim never panics
   claim result == gated_worth(cart, offer, gate, group)
 
   own = group & gate.parcels & offer.eligible

@@ -1,5 +1,7 @@
 // Turns the choice of each line's voucher into money.
 import decimal
+import ./delivery { Delivery, fees_have_the_same_terms, fees_save_the_same }
+import ./delivery_rules { Order, owners_in }
 import ./reasons { Reason }
 import ./rules {
   adds_up, is_shared_by_price, keeps_terms, own_price, own_shares, own_spend, reports_each_voucher,
@@ -56,6 +58,8 @@ pub fn settle(lines: [Line], vouchers: [Voucher], owners: [Size?], reasons: [Rea
 
   claim adds_up(lines, result)
   claim shares_by_price(lines, result)
+  claim 0 <= result.saving and 0 <= result.total
+  claim result.saving + result.total <= max_lines * terms.max_rupiah
 
   used = in_use(owners)
   var shares = owners.map(owner => Share { voucher: owner, saving: 0 })
@@ -100,18 +104,58 @@ pub fn settle(lines: [Line], vouchers: [Voucher], owners: [Size?], reasons: [Rea
   Division { saving, total: lines.sum(line => line.price) - saving, shares, outcomes }
 }
 
-// Joins the receipts for a cart's goods and for its fees.
-pub fn join(take goods: Division, take fees: Division, vouchers: [Voucher]) -> DivisionWithParcels {
+// Settles the goods and the fees as two carts, and joins their receipts. parcel_owners[k] is the
+// position of parcel k's voucher.
+pub fn settle_both(
+  lines: [Line],
+  vouchers: [Voucher],
+  delivery: Delivery,
+  owners: [Size?],
+  parcel_owners: [Size?],
+  reasons: [Reason],
+) -> DivisionWithParcels {
+  spec order = Order { lines, parcels: delivery.parcels, vouchers }
+  require lines.size <= max_lines, reasons.size == vouchers.size
+  proved require delivery.is_for(order), order.keeps_terms(owners, parcel_owners)
+  proved require rules.wastes_none(lines, vouchers, owners)
+  proved require rules.wastes_none(delivery.fees, delivery.vouchers, parcel_owners)
+  proved require every position, reason in reasons {
+    rules.is_used(owners, position)
+      or rules.is_used(parcel_owners, position)
+      or order.is_true_reason(owners, parcel_owners, position, reason)
+  }
+
+  claim never panics
+  claim owners_in(result.shares) == owners and owners_in(result.parcel_shares) == parcel_owners
+  claim result.saving == order.saving(owners, parcel_owners)
+  claim result.delivery_saving == order.delivery_saving(parcel_owners)
+  claim order.reports_each_voucher(result)
+  claim order.adds_up(result)
+
+  proof fees_have_the_same_terms(delivery, order, parcel_owners)
+  proof fees_save_the_same(delivery, order, parcel_owners)
+  goods = settle(lines, vouchers, owners, reasons)
+  fees = settle(delivery.fees, delivery.vouchers, parcel_owners, reasons)
   outcomes = List.filled_by(vouchers.size, i => {
     if vouchers[i].is_for_delivery { fees.outcomes[i] } else { goods.outcomes[i] }
   })
 
+  prove every position, voucher in vouchers {
+    not rules.is_used(if voucher.is_for_delivery { owners } else { parcel_owners }, position)
+  }
+
+  prove every position, outcome in outcomes {
+    saved_by(outcome) == saved_by(goods.outcomes[position]) + saved_by(fees.outcomes[position])
+  }
+
+  prove outcomes.sum(outcome => saved_by(outcome)) == goods.saving + fees.saving
+  prove delivery.fees.sum(line => line.price) == order.parcels.sum(parcel => parcel.fee)
   DivisionWithParcels {
     saving: goods.saving + fees.saving,
     delivery_saving: fees.saving,
     total: goods.total + fees.total,
-    shares: take goods.shares,
-    parcel_shares: take fees.shares,
+    shares: goods.shares,
+    parcel_shares: fees.shares,
     outcomes,
   }
 }
