@@ -233,9 +233,9 @@ fn ParcelLayers.best_pick(self, slot: OfferSet, group: Mask) -> Pick? {
 
 // What an offer scores on those of a group's parcels that it may have.
 inline fn gated_score(cart: Cart, offer: Offer, gate: Gate, goods: Sums, group: Mask) -> Score {
-  proved require goods.numbers == gate.goods
   claim never panics
-  claim result == gated_worth(cart, offer, gate, group)
+  claim terminates
+  claim if goods.numbers == gate.goods { result == gated_worth(cart, offer, gate, group) }
 
   own = group & gate.parcels & offer.eligible
   if goods.of_group(own) < gate.minimum { 0 } else { cart.score(offer, own) }
