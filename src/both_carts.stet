@@ -4,9 +4,7 @@
 // divided by itself, and if the two choices can be used together, that's the answer. Otherwise the
 // pool is split on the clash, as in src/search.stet. A branch keeps its parent's choice for a cart
 // as long as it has all of that choice's offers.
-import ./choices {
-  Choice, Pick, is_allowed, is_choice, pass_gates, points, points_are_within_spend,
-}
+import ./choices { Choice, Pick, is_allowed, pass_gates, points, points_are_within_spend }
 import ./delivery {
   Delivery, Gate, fees_have_the_same_terms, fees_save_the_same, gate_admits_what_qualifies,
   qualifies, rewriting_keeps_hope,
@@ -21,9 +19,9 @@ import ./rivals { Rivals }
 import ./rules { is_used, own_spend, wastes_none }
 import ./search {
   Problem, Tables, are_owners_of, blame_rivals, halves_are_less_work, is_blamed, is_excluded,
-  is_group_of, is_option, keeping_terms_leaves_no_rivals, merits_are_saving_less_count,
-  one_voucher_to_a_line, owners_make_picks, owners_of, pick_has_its_owners, picks_make_owners,
-  plain_branches, position_of, unclaimed_lines_save_more, with_unclaimed, work_in,
+  is_group_of, keeping_terms_leaves_no_rivals, merits_are_saving_less_count, one_voucher_to_a_line,
+  owners_make_picks, owners_of, pick_has_its_owners, picks_make_owners, plain_branches, position_of,
+  unclaimed_lines_save_more, with_unclaimed, work_in,
 }
 import ./submasks { Score }
 import ./teams
@@ -73,12 +71,9 @@ pub fn assign(lines: [Line], vouchers: [Voucher], delivery: Delivery) -> Assignm
       or order.is_true_reason(result.owners, result.parcel_owners, position, reason)
   }
 
-  prove terms.tag_count(delivery.fees) == 0
   (cart, fee_cart) = (Cart.new(lines), Cart.new(delivery.fees))
   appraisal = appraise(cart, lines, vouchers)
   fee_offers = appraise(fee_cart, delivery.fees, delivery.vouchers).offers
-  proof pigeonhole_in_range(appraisal.offers, offer => offer.position, 0, vouchers.size)
-  proof pigeonhole_in_range(fee_offers, offer => offer.position, 0, vouchers.size)
   var goods = Side {
     cart,
     offers: appraisal.offers,
@@ -101,7 +96,6 @@ pub fn assign(lines: [Line], vouchers: [Voucher], delivery: Delivery) -> Assignm
   rivals = Rivals.new(offers, vouchers)
   spec markets = Markets { goods: goods.market(), fees: fees.market(), rivals }
   spec setting = Setting { order, delivery, markets, offers }
-  prove setting.is_appraised()
   plan = best_plan(edit goods, edit fees, offers, rivals)
   owners = owners_of(plan.goods.picks, cart, appraisal.offers)
   parcel_owners = owners_of(plan.fees.picks, fee_cart, fee_offers)
@@ -147,9 +141,6 @@ fn best_plan(edit goods: Side, edit fees: Side, offers: [Offer], rivals: Rivals)
   first_fee = fees.first
   everything = OfferSet.below(offers.size)
   apart = Plan { goods: goods.best_choice(everything, 0), fees: fees.best_choice(everything, 0) }
-  prove every other: Plan {
-    if markets.allow(other) { other.is_under(apart, first_fee, everything) }
-  }
 
   var best = Plan {}, branches: List<Branch> = [Branch { pool: everything, plan: apart }]
   worths = offers.map(offer => rank_of(offer.top_score()))
@@ -267,11 +258,6 @@ fn Side.best_choice(edit self, pool: OfferSet, to_beat: Int) -> Choice {
 
   best = search.best_choice(@cart, @offers, @vouchers, @rivals, own, to_beat, edit @tables)
   proof points_are_within_spend(best.picks, @cart, @offers, @cart.all())
-  prove every other: Choice {
-    if market.allows(other) and is_in_pool(other, market.first, pool) {
-      is_option(other.picks, @cart, @offers, @rivals, market.gates, own)
-    }
-  }
 
   best
 }

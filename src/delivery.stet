@@ -9,9 +9,7 @@ import ./reasons { Reason, eligible_spend }
 import ./rules { keeps_terms, own_saving, own_spend, saving_of }
 import ./submasks { Addend, Mask, Sums, lanes_for_lines }
 import ./tags { Tags }
-import ./terms {
-  Line, Rupiah, Spend, Voucher, can_combine, earned, is_covered, is_eligible, max_lines,
-}
+import ./terms { Line, Rupiah, Spend, Voucher, earned, is_covered, max_lines }
 
 part proofs/delivery
 
@@ -54,7 +52,6 @@ pub fn Delivery.new(
   fees = parcels.map(parcel => Line { price: parcel.fee })
   (cart, fee_cart, tags) = (Cart.new(lines), Cart.new(fees), Tags.of(lines))
   var vouchers = List<Voucher>(), gates = List<Gate>(), reasons = List<Reason>()
-  prove fees == order.fees() by { unfold order.fees() }
   for position, voucher in offered {
     invariant vouchers.size == position and gates.size == position and reasons.size == position
     invariant every done in 0..position {
@@ -75,7 +72,6 @@ pub fn Delivery.new(
       unfold order.goods_in(voucher, k)
     }
 
-    prove gate.is_for(order, voucher)
     proof gate_has_all_that_is_open(order, fee_cart, voucher, gate)
     goods = Sums.of(gate.goods).of_group(gate.parcels)
     most = if goods < voucher.minimum {
@@ -84,11 +80,8 @@ pub fn Delivery.new(
       voucher.discount_on(fee_cart.spends.of_group(gate.parcels))
     }
 
-    prove most == order.open_saving([], voucher)
-    (reason, rewritten) = (why_unused(gate, goods, most), for_fees(voucher, most))
-    prove is_entry(order, voucher, rewritten, gate, reason)
-    reasons.push(reason)
-    vouchers.push(rewritten)
+    reasons.push(why_unused(gate, goods, most))
+    vouchers.push(for_fees(voucher, most))
     gates.push(gate)
   }
 

@@ -2,8 +2,8 @@
 // back. None of this is compiled. owners[i] is the position of line i's voucher, and
 // parcel_owners[k] is that of parcel k's. src/rules.stet has the rules for goods.
 import ./parcels { Parcel }
-import ./reasons { Reason, eligible_spend, is_reason_alone }
-import ./receipt { DivisionWithParcels, Outcome, Share }
+import ./reasons { Reason, is_reason_alone }
+import ./receipt { DivisionWithParcels, Share }
 import ./rules { has_no_rival, is_shared_by_price, is_used, own_spend, used_count }
 import ./terms { Line, Voucher, can_combine, earned, is_covered }
 

@@ -54,7 +54,6 @@ pub fn ParcelLayers.best_choice(edit self, slots: [OfferSet]) -> Choice {
 
   @stack(slots)
   best = @read_back()
-  proof same_slots_have_the_same_best(best, @fees(), @slots, slots)
   best
 }
 
@@ -105,18 +104,13 @@ fn ParcelLayers.stack(edit self, slots: [OfferSet]) {
   claim @cart == old @cart and @offers == old @offers and @gates == old @gates
   claim are_among(@slots, slots) and are_among(slots, @slots)
 
-  spec fees = @fees()
   kept = @slots.find_where(slot => not has_slot(slots, slot)) else @slots.size
   @slots.truncate(kept)
   @tables.truncate(kept + 1)
   for k, slot in slots {
-    invariant @cart == old @cart and @offers == old @offers and @gates == old @gates
-    invariant are_apart(@slots) and every each in @slots { each.is_below(@offers.size) }
-    invariant are_layers(@tables, fees, @slots)
     invariant are_among(@slots, slots) and are_among(slots[..k], @slots)
 
     if has_slot(@slots, slot) { continue }
-    proof new_slot_is_apart(@slots, slots, k)
     table = @layer_for(slot)
     @tables.push(table)
     @slots.push(slot)
@@ -137,7 +131,6 @@ fn ParcelLayers.layer_for(self, slot: OfferSet) -> Table {
   claim is_layer(result, @tables[@slots.size], @fees(), slot) and is_sound(result, @cart)
 
   (below, scores) = (@tables[@slots.size], @scores(slot))
-  prove is_sound(below, @cart)
   table = below.combine(scores)
   prove every group: Mask {
     if group <= @cart.all() { is_best_split(table.at(group), below, @fees(), slot, group) }
@@ -159,7 +152,6 @@ fn ParcelLayers.scores(self, slot: OfferSet) -> Table {
   var scores = Table.zeros(@cart.line_count)
   for member in slot.iter() {
     decreases _rest.to_go()
-    invariant scores.line_count == @cart.line_count
     invariant every n: Size {
       if _rest.holds(n) { slot.holds(n) }
     }
@@ -183,11 +175,6 @@ fn ParcelLayers.scores(self, slot: OfferSet) -> Table {
       }
     } by {
       more_parcels_score_no_less(@cart, offer, gate, part, group)
-    }
-
-    prove every group: Mask {
-      gated_worth(@cart, offer, gate, group) == @fees().worth(member, group)
-        and gated_worth(@cart, offer, gate, group) <= @fees().gain(slot, group)
     }
 
     scores.raise(group => gated_score(@cart, offer, gate, goods, group))
@@ -220,9 +207,7 @@ fn ParcelLayers.best_pick(self, slot: OfferSet, group: Mask) -> Pick? {
     offer = @offers[member]
     gate = @gates[offer.position]
     score = gated_score(@cart, offer, gate, Sums.of(gate.goods), group)
-    prove score == @fees().worth(member, group)
     own = group & gate.parcels & offer.eligible
-    prove is_within(own, group) and is_within(own, gate.parcels) and is_within(own, offer.eligible)
     if score > highest {
       (best, highest) = (Pick { offer: member, group: own }, score)
     }

@@ -34,7 +34,6 @@ pub fn contents_of(parcels: [Parcel], line_count: LineCount) -> List<Mask> fails
   for at, parcel in parcels {
     invariant are_sound(parcels, at, line_count) and are_contents_of(contents, parcels[..at])
     invariant at <= named.count_ones()
-    invariant every line in 0..max_lines { has_line(named, line) == is_named(parcels, at, 0, line) }
 
     if parcel.lines.is_empty() { fail BadParcel { parcel: at, fault: :empty } }
     if parcel.lines.first_where(line => not 0 <= line < line_count) is some(line) {

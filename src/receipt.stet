@@ -149,7 +149,6 @@ pub fn settle_both(
   }
 
   prove outcomes.sum(outcome => saved_by(outcome)) == goods.saving + fees.saving
-  prove delivery.fees.sum(line => line.price) == order.parcels.sum(parcel => parcel.fee)
   DivisionWithParcels {
     saving: goods.saving + fees.saving,
     delivery_saving: fees.saving,

@@ -100,12 +100,10 @@ proof fn unclaimed_lines_save_nothing(
 
   if earned(voucher, rules.unclaimed_spend(lines, owners, voucher)) == 0 { return }
   unclaimed_lines_save_more(lines, vouchers, owners, position)
-  prove not rules.is_as_good(
-    lines,
-    vouchers,
-    owners,
-    with_unclaimed(lines, vouchers, owners, position),
-  )
+
+  // This is the contradiction.
+  better = with_unclaimed(lines, vouchers, owners, position)
+  prove not rules.is_as_good(lines, vouchers, owners, better)
 }
 
 // The same owners, once the voucher has been given its eligible lines that had none.

@@ -48,15 +48,12 @@ proof fn blame_is_true(
       }
     }
 
-    if given[position] is :excluded_by(blamed) {
-      prove order.is_rival_in_use(owners, parcel_owners, voucher, blamed)
-    } else if voucher.is_for_delivery {
+    if given[position] is :excluded_by(_) { return }
+    if voucher.is_for_delivery {
       open_parcels_save_nothing(order, owners, parcel_owners, position)
     } else {
       unclaimed_lines_save_nothing(order, owners, parcel_owners, position)
     }
-  } else {
-    prove given[position] == alone[position]
   }
 }
 

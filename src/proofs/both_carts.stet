@@ -119,8 +119,6 @@ proof fn plan_is_in_a_half(
   claim plan.is_in(first_fee, one) or plan.is_in(first_fee, other)
 
   has_only_what_is_in(plan, first_fee, pool)
-  has_only_what_is_in(plan, first_fee, one)
-  has_only_what_is_in(plan, first_fee, other)
 }
 
 proof fn has_only_what_is_in(plan: Plan, first_fee: Size, pool: OfferSet) {
@@ -128,9 +126,6 @@ proof fn has_only_what_is_in(plan: Plan, first_fee: Size, pool: OfferSet) {
   claim plan.is_in(first_fee, pool) == every n: Size {
     if plan.has(first_fee, n) { pool.holds(n) }
   }
-
-  prove every pick in plan.goods.picks { plan.has(first_fee, pick.offer) }
-  prove every pick in plan.fees.picks { plan.has(first_fee, first_fee + pick.offer) }
 }
 
 // A choice ranks no higher than its offers would if each had its cart to itself.
@@ -150,11 +145,7 @@ proof fn tops_bound_a_choice(
     <= picks.sum(pick => worths.get(first + pick.offer) else 0)
 
   if picks.size == 0 { return }
-  (last, earlier) = (picks[picks.size - 1], picks[..picks.size - 1])
-  tops_bound_a_choice(earlier, cart, offers, first, worths)
-  prove points(picks, cart, offers)
-    == points(earlier, cart, offers) + cart.worth(offers[last.offer], last.group)
-  prove 0 <= cart.worth(offers[last.offer], last.group) <= offers[last.offer].top_score()
+  tops_bound_a_choice(picks[..picks.size - 1], cart, offers, first, worths)
 }
 
 spec fn team_of(choice: Choice, first: Size) -> [Size] {
@@ -179,8 +170,6 @@ proof fn plan_is_a_team(
   claim every n in team { pool.holds(n) }
   claim plan.ranking() <= teams.worth(team, worths)
 
-  prove is_choice(plan.goods.picks, goods.cart, goods.offers, goods.cart.all())
-  prove is_choice(plan.fees.picks, fees.cart, fees.offers, fees.cart.all())
   pigeonhole_in_range(plan.goods.picks, pick => pick.offer, 0, goods.offers.size)
   pigeonhole_in_range(plan.fees.picks, pick => pick.offer, 0, fees.offers.size)
   prove every n in team { plan.has(fees.first, n) }

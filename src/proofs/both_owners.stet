@@ -99,7 +99,6 @@ proof fn picks_keep_delivery_terms(setting: Setting, choice: Choice, parcel_owne
 
   claim order.keeps_delivery_terms(parcel_owners)
 
-  prove is_allowed(choice.picks, market.cart, market.offers, market.rivals)
   prove pass_gates(choice.picks, market.offers, market.gates)
   picks_make_owners(setting.fees(), market.rivals, choice.picks, parcel_owners)
   prove every at, pick in choice.picks {
@@ -128,7 +127,6 @@ proof fn merits_rank_by_saving(problem: Problem, owners: [Size?]) {
 
   merits_are_saving_less_count(problem, owners)
   one_voucher_to_a_line(vouchers.size, owners)
-  prove problem.merits(owners, vouchers.size) >= 0 and rules.used_count(vouchers.size, owners) >= 0
 }
 
 proof fn plan_makes_owners(setting: Setting, plan: Plan, owners: [Size?], parcel_owners: [Size?]) {
@@ -248,29 +246,7 @@ proof fn plan_of_owners_has_no_rivals(
         not markets.rivals.has_pair(a, b)
       }
     }
-  } by {
-    used_vouchers_combine(
-      order,
-      owners,
-      parcel_owners,
-      setting.offers[a].position,
-      setting.offers[b].position,
-    )
   }
-}
-
-proof fn used_vouchers_combine(
-  order: Order,
-  owners: [Size?],
-  parcel_owners: [Size?],
-  a: Size,
-  b: Size,
-) {
-  require order.keeps_terms(owners, parcel_owners)
-  require is_used(owners, a) or is_used(parcel_owners, a),
-    is_used(owners, b) or is_used(parcel_owners, b)
-  claim a < order.vouchers.size and b < order.vouchers.size
-  claim a == b or can_combine(order.vouchers[a], order.vouchers[b])
 }
 
 proof fn each_voucher_has_one_offer(setting: Setting) {
@@ -314,11 +290,9 @@ proof fn owners_make_a_plan(setting: Setting, owners: [Size?], parcel_owners: [S
     )
   }
 
-  prove markets.goods.allows(plan.goods)
   prove markets.fees.allows(plan.fees)
   each_voucher_has_one_offer(setting)
   plan_of_owners_has_no_rivals(setting, plan, owners, parcel_owners)
-  prove plan.ranking() <= limit
   fees_save_the_same(delivery, order, parcel_owners)
   merits_rank_by_saving(goods, owners)
   merits_rank_by_saving(fees, parcel_owners)
@@ -335,7 +309,6 @@ proof fn best_rank_is_best(setting: Setting, owners: [Size?], parcel_owners: [Si
 
   claim order.is_best(owners, parcel_owners)
 
-  prove order.used_count(owners, parcel_owners) >= 0
   prove every others: List<Size?> {
     every parcel_others: List<Size?> {
       if order.keeps_terms(others, parcel_others) {
@@ -345,6 +318,5 @@ proof fn best_rank_is_best(setting: Setting, owners: [Size?], parcel_owners: [Si
   } by {
     owners_make_a_plan(setting, others, parcel_others, limit)
     one_voucher_to_a_line(order.vouchers.size, others)
-    one_voucher_to_a_line(order.vouchers.size, parcel_others)
   }
 }

@@ -79,16 +79,10 @@ proof fn parcel_has_its_goods(
     == if voucher.is_for_delivery { order.goods_in(voucher, k) } else { 0 }
 
   prove every i in 0..max_lines {
-    has_line(held & covered, i) == (has_line(held, i) and has_line(covered, i))
-  }
-
-  prove every i in 0..max_lines {
     has_line(held & covered, i) == (voucher.is_for_delivery and order.counts(voucher, k, i))
   }
 
-  groups.lines_apart(held, covered)
   spend_is_of_lines(cart, held & covered)
-  unfold order.goods_in(voucher, k)
 }
 
 proof fn gate_has_all_that_is_open(order: Order, fee_cart: Cart, voucher: Voucher, gate: Gate) {
@@ -100,25 +94,6 @@ proof fn gate_has_all_that_is_open(order: Order, fee_cart: Cart, voucher: Vouche
 
   sum_over_first(gate.goods, gate.parcels, order.parcels.size)
   spend_is_of_lines(fee_cart, gate.parcels)
-  groups.lines_apart(gate.parcels, gate.parcels)
-}
-
-// A rewritten voucher is for any line, and clashes with the same others.
-pub proof fn rewriting_keeps_clashes(delivery: Delivery, order: Order) {
-  require delivery.is_for(order)
-  claim every rewritten in delivery.vouchers {
-    rewritten.minimum == 0 and every line in delivery.fees { is_eligible(rewritten, line) }
-  }
-
-  claim every a, first in order.vouchers {
-    every b, second in order.vouchers {
-      can_combine(first, second) == can_combine(delivery.vouchers[a], delivery.vouchers[b])
-    }
-  }
-
-  prove every position, voucher in order.vouchers {
-    is_rewritten(delivery.vouchers[position], voucher, order.open_saving([], voucher))
-  }
 }
 
 proof fn tighter_cap_changes_nothing(
@@ -129,12 +104,6 @@ proof fn tighter_cap_changes_nothing(
 ) {
   require is_rewritten(rewritten, voucher, off_fees(voucher, all)), 0 <= some_fees <= all
   claim earned(rewritten, some_fees) == off_fees(voucher, some_fees)
-
-  plain = Voucher { ..voucher, minimum: 0 }
-  terms.spending_more_never_saves_less(plain, some_fees, all)
-  unfold earned(plain, all)
-  unfold earned(plain, some_fees)
-  unfold earned(rewritten, some_fees)
 }
 
 // A rewritten voucher would save on the cart of fees exactly when it's a delivery voucher that
@@ -150,14 +119,7 @@ pub proof fn rewriting_keeps_hope(delivery: Delivery, order: Order, position: In
   claim not voucher.is_for_delivery or order.is_reason_alone(voucher, delivery.reasons[position])
 
   prove is_rewritten(rewritten, voucher, order.open_saving([], voucher))
-  (open, all) = (order.open_fees([], voucher), eligible_spend(delivery.fees, rewritten))
-  prove every line in delivery.fees { is_eligible(rewritten, line) }
-  prove 0 <= open <= all
-  prove voucher.is_for_delivery or open == 0
-  if order.open_saving([], voucher) > 0 {
-    tighter_cap_changes_nothing(rewritten, voucher, open, open)
-    terms.spending_more_never_saves_less(rewritten, open, all)
-  }
+  prove voucher.is_for_delivery or order.open_fees([], voucher) == 0
 }
 
 // The voucher's own parcels are ones that it may have, and their goods meet its minimum.
@@ -188,12 +150,8 @@ pub proof fn gate_admits_what_qualifies(
   prove gate.is_for(order, voucher)
   groups.lines_of_part(group, gate.parcels)
   sum_over_first(gate.goods, group, order.parcels.size)
-  prove is_within(group, gate.parcels) == every k, owner in parcel_owners {
-    if owner == position { order.may_have(voucher, k) }
-  }
 
   if is_within(group, gate.parcels) {
-    prove voucher.is_for_delivery
     prove sum_over(gate.goods, group) == order.own_goods(parcel_owners, position, voucher)
   }
 }
@@ -218,8 +176,6 @@ proof fn voucher_saves_the_same(
 
   prove is_rewritten(rewritten, voucher, order.open_saving([], voucher))
   prove qualifies(order, parcel_owners, position)
-  prove order.own_goods(parcel_owners, position, voucher) <= order.open_goods([], voucher)
-  prove 0 <= own <= order.open_fees([], voucher)
   tighter_cap_changes_nothing(rewritten, voucher, order.open_fees([], voucher), own)
 }
 
@@ -243,12 +199,4 @@ pub proof fn fees_have_the_same_terms(delivery: Delivery, order: Order, parcel_o
       and every owner in parcel_owners {
         if owner is some(position) { qualifies(order, parcel_owners, position) }
       })
-
-  rewriting_keeps_clashes(delivery, order)
-  prove every position: Size {
-    rules.has_no_rival(order.vouchers, parcel_owners, position)
-      == rules.has_no_rival(delivery.vouchers, parcel_owners, position)
-  }
-
-  prove every position: Size { own_spend(delivery.fees, parcel_owners, position) >= 0 }
 }

@@ -15,7 +15,6 @@ proof fn more_parcels_score_no_less(cart: Cart, offer: Offer, gate: Gate, part: 
   claim gated_worth(cart, offer, gate, group) <= points_per_rupiah * cart.spend(group)
 
   (less, more) = (part & gate.parcels & offer.eligible, group & gate.parcels & offer.eligible)
-  sum_of_part(gate.goods, less, more)
   more_lines_score_no_less(cart, offer, less, more)
   sum_of_part(cart.prices, more & offer.eligible, group)
 }
@@ -104,8 +103,6 @@ proof fn gains_are_sound(table: Table, fees: Fees, slot: OfferSet) {
   } by {
     gain_rises(fees, slot, group, group)
   }
-
-  groups.sum_of_none(fees.cart.prices)
 }
 
 // Each group's score in `above` is that of its best split between `below` and the slot.
@@ -152,9 +149,7 @@ proof fn layer_rises(
   claim above.at(less) <= above.at(more)
   claim above.at(less) <= points_per_rupiah * fees.cart.spend(less)
 
-  prove less <= more
   prove is_best_split(above.at(less), below, fees, slot, less)
-  prove is_best_split(above.at(more), below, fees, slot, more)
   prove every part: Mask {
     if is_within(part, less) {
       split(below, fees, slot, less, part) <= above.at(more)
@@ -163,8 +158,6 @@ proof fn layer_rises(
   } by {
     prove is_within(part, more) and is_within(less ^ part, more ^ part)
     prove less ^ part <= more and more ^ part <= more
-    prove below.at(less ^ part) <= below.at(more ^ part)
-    prove split(below, fees, slot, more, part) <= above.at(more)
     gain_rises(fees, slot, part, part)
     sum_of_part(fees.cart.prices, part, less)
   }
@@ -189,8 +182,6 @@ proof fn layer_is_sound(above: Table, below: Table, fees: Fees, slot: OfferSet) 
   } by {
     layer_rises(above, below, fees, slot, part, group)
   }
-
-  groups.sum_of_none(fees.cart.prices)
 }
 
 spec fn are_layers(tables: [Table], fees: Fees, slots: [OfferSet]) -> Bool {
@@ -243,15 +234,10 @@ proof fn tables_bound_their_picks(
     without_a_pick(picks, cart, offers, lines, at)
     prove every other in rest { not slot.holds(other.offer) }
     prove are_one_to_a_slot(rest, slots[..last])
-    prove lines ^ pick.group <= lines
     tables_bound_their_picks(rest, tables, fees, slots, last, lines ^ pick.group)
-    gate = fees.gates[offers[pick.offer].position]
-    prove gate.admits(pick.group)
-    prove pick.group & gate.parcels & offers[pick.offer].eligible == pick.group
     prove fees.worth(pick.offer, pick.group) == cart.worth(offers[pick.offer], pick.group)
     prove split(tables[last], fees, slot, lines, pick.group) <= tables[count].at(lines)
   } else {
-    prove are_one_to_a_slot(picks, slots[..last])
     tables_bound_their_picks(picks, tables, fees, slots, last, lines)
     prove split(tables[last], fees, slot, lines, 0) <= tables[count].at(lines)
   }
@@ -268,19 +254,6 @@ proof fn same_slots_have_the_same_best(
   claim is_best_for(best, fees.cart, fees.offers, fees.gates, others)
 
   same_slots_allow_the_same(best.picks, slots, others)
-  prove every picks: List<Pick> {
-    if are_one_to_a_slot(picks, others) { are_one_to_a_slot(picks, slots) }
-  } by {
-    same_slots_allow_the_same(picks, others, slots)
-  }
-}
-
-proof fn new_slot_is_apart(stacked: [OfferSet], slots: [OfferSet], at: Int) {
-  require 0 <= at < slots.size, are_apart(slots), are_among(stacked, slots)
-  require every other in stacked { not are_same(slots[at], other) }
-  claim every other in stacked {
-    every n: Size { not (other.holds(n) and slots[at].holds(n)) }
-  }
 }
 
 // The pick is from the slot and makes this score within the group, or there's none and that's 0.
@@ -327,13 +300,8 @@ proof fn reads_a_slot(
   prove is_within(left ^ group, fees.cart.all()) and left ^ group <= left
   prove every pick in picks { pick.group & (left ^ group) == 0 }
   if winner is some(newest) {
-    prove is_within(newest.group, fees.cart.all()) and newest.group & (left ^ group) == 0
     prove every pick in picks {
       pick.group & newest.group == 0 and pick.offer != newest.offer
     }
-
-    prove every i, slot in slots { i == at or not slot.holds(newest.offer) }
-    prove is_choice(more, fees.cart, fees.offers, fees.cart.all())
-    prove are_one_to_a_slot(more, slots)
   }
 }
