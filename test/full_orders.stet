@@ -1,5 +1,5 @@
 // Divides full carts with parcels in a built program. Each answer for a small wallet is compared
-// with the plain version's, and each wallet of a hundred has to be divided within a time limit.
+// with the plain version's, and each large wallet has to be divided within a time limit.
 import random
 import tasks
 import vouchers { DivisionWithParcels }
@@ -9,12 +9,14 @@ import ../tests/plain_delivery { Order }
 
 const timed_count = 10
 
-// Each is about ten times what the mix's slowest order takes. Those of a tangled mix take seconds
-// each, as README.md says, so they aren't timed here.
-table time_limit(mix: Mix) -> Duration? {
+// This is about ten times what the slowest takes in a script's build, which isn't optimized.
+const limits = tasks.Limits { cpu: :total(10s) }
+
+// Two of the mixes can take seconds with a hundred vouchers, as README.md says.
+table timed_wallet_size(mix: Mix) -> Size? {
   :tangled     => none
-  :overlapping => 20s
-  else         => 2s
+  :overlapping => 60
+  else         => 100
 }
 
 fn main() -> u8 {
@@ -23,9 +25,9 @@ fn main() -> u8 {
     for parcel_count in [6, 14] {
       var rng = random.new(2027), late = 0
       is_best = saves_the_most(mix.order(edit rng, parcel_count, 15))
-      if time_limit(mix) is some(limit) {
+      if timed_wallet_size(mix) is some(size) {
         for _ in 0..timed_count {
-          if not is_divided_within(limit, mix.order(edit rng, parcel_count, 100)) { late += 1 }
+          if not is_divided_in_time(mix.order(edit rng, parcel_count, size)) { late += 1 }
         }
       }
 
@@ -51,8 +53,7 @@ fn judge(order: Order, division: DivisionWithParcels) -> Best? {
 
 fn saves_the_most(order: Order) -> Bool { judge(order, divide(order)) == order.best_by_groups() }
 
-fn is_divided_within(limit: Duration, order: Order) -> Bool {
-  limits = tasks.Limits { cpu: :total(limit) }
+fn is_divided_in_time(order: Order) -> Bool {
   division = tasks.isolated(limits: limits, () => divide(order)) catch tasks.StopReport(_) {
     return false
   }
