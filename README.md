@@ -1,7 +1,8 @@
 # vouchers
 A Stet package that divides a cart of up to fourteen lines among competing vouchers, for the
 greatest saving. It returns the saving, each line's share in whole rupiah, and why the other
-vouchers went unused.
+vouchers went unused. Given the cart's parcels, it chooses free-delivery vouchers along with the
+rest.
 
 Add it to your project with `stet add PATH/TO/THIS/FOLDER shop/vouchers`, and call `divide`:
 
@@ -28,7 +29,7 @@ fn main() {
 }
 ```
 
-demo/main.stet prints a whole checkout page. Try it with
+demo/main.stet prints a whole checkout page, with delivery. Try it with
 `stet build demo/main.stet -o tmp/demo && tmp/demo`.
 
 ## What you pass in
@@ -47,6 +48,7 @@ can be slow, and thousands can take gigabytes. See "Where it's slow" below.
 | `excluded_tags` | Lines with any of these tags aren't eligible | `[]` |
 | `excluded_codes` | Vouchers that it can't be used with. Either one may name the other. For "one per shop", give all of a shop's vouchers the list of their codes. | `[]` |
 | `must_be_alone` | It can't be used with any other voucher | false |
+| `is_for_delivery` | It's given parcels and never lines. See "Delivery" below. | false |
 
 Tags and codes have to match exactly. An amount is a `Rupiah`, from 0 to ten trillion, and a rate is
 a `Percent`, from 0 to 100 with two decimal places. Check a number from outside with `Rupiah.of(n)`,
@@ -68,6 +70,48 @@ has `:used(saving)` or `:unused(reason)` for each voucher, with the first reason
 Of the divisions that save the most, you get one with the fewest vouchers, so the shopper keeps the
 rest. A voucher gets only lines that it needs, so an eligible line may be left with no voucher. Its
 saving is shared among its lines by price, and odd rupiah go to the lines that rounding cost most.
+
+## Delivery
+To use delivery vouchers (gratis ongkir), call `divide_with_parcels`. `divide` has no parcels, so it
+reports them all as `:no_eligible_lines`. With the lines above, and `Parcel` imported too:
+
+```stet
+parcels = [Parcel { fee: 18_000, lines: [0, 1] }, Parcel { fee: 9_000, lines: [2] }]
+offered = [
+  Voucher { code: "GAYA", discount: :percent(20), cap: 50_000, goods: :tagged(["fashion"]) },
+  Voucher {
+    code: "ONGKIR",
+    discount: :percent(100),
+    minimum: 100_000,
+    cap: 20_000,
+    is_for_delivery: true,
+  },
+]
+
+division = divide_with_parcels(lines, parcels, offered)
+Console.print("{division.saving} off, {division.delivery_saving} on delivery")  // 70000 and 20000
+Console.print("{division.parcel_shares.map(share => share.saving)}")  // [13333, 6667]
+```
+
+A `Parcel` has a `fee`, which is a `Rupiah`, and the positions of its `lines`. A line may be in no
+parcel, and parcels don't count toward the fourteen lines. Too many lines are reported first, and
+then the first bad parcel, as a `BadParcel` with the position of the `parcel` and its `fault`:
+`:empty`, `:outside_cart(line)` or `:named_twice(line)`.
+
+A delivery voucher has all the usual terms:
+- It's given whole parcels, each with at least one line that's eligible for it, and only those that
+  it needs.
+- It meets its minimum from the eligible lines in its own parcels, priced before any discount. Those
+  lines may also have a voucher for goods. Fees count toward no minimum.
+- Its discount comes off the sum of its parcels' fees, and is shared among them by fee.
+- Excluded codes, repeated codes and `must_be_alone` hold across both kinds.
+- If it's unused, only lines that are in parcels count for its reason. It `:saves_nothing` if it
+  would take nothing off with every parcel that it may have.
+
+You get the greatest saving on goods and delivery together, and then the fewest vouchers. A
+`DivisionWithParcels` has the fields of a `Division`, whose `saving` and `total` include delivery
+and whose `shares` hold only savings on goods. It also has the `delivery_saving` by itself, and
+`parcel_shares`, with each parcel's `voucher` and `saving` in the order that you gave.
 
 ## How it works, and how fast
 A group of lines is a bit mask, and the search walks submasks to choose each voucher's group. Most
@@ -103,8 +147,27 @@ These are median times for a cart of 14 lines, from
 Many vouchers that are the same or nearly so can defeat the bound, as in the last row. The tables
 then take 128 KB for each slot during the call, after a few milliseconds spent on the bound.
 
+### With parcels
+The fees make a second cart, with a line for each parcel (src/delivery.stet), which is always
+divided by tables (src/parcel_layers.stet). Each cart is divided by itself, and clashes between the
+two are settled by a second branch and bound (src/both_carts.stet).
+
+These are times for 14 lines and 100 vouchers, a fifth of them for delivery, on one core of a
+2.7 GHz Xeon with AVX-512. Each is the median of 100 carts, and then the slowest. In the first row,
+a third of the delivery vouchers each exclude a tenth of the goods vouchers.
+`stet build bench/delivery.stet -o tmp/delivery && tmp/delivery 100` takes about six minutes, nearly
+all for two more mixes, which are under "Where it's slow".
+
+| The wallet | 6 parcels | Slowest | 14 parcels | Slowest |
+|-|-:|-:|-:|-:|
+| A holiday sale's mix | 0.17 ms | 0.5 ms | 5.6 ms | 18 ms |
+| The same, but only one delivery voucher may be used | 0.11 ms | 0.4 ms | 1.7 ms | 6 ms |
+| The first, but every delivery voucher excludes some for goods | 0.19 ms | 1.6 ms | 14 ms | 220 ms |
+| The first, but every goods voucher wants every line | 0.31 ms | 70 ms | 8.3 ms | 780 ms |
+| A shop for each parcel, and one voucher per shop, of either kind | 0.22 ms | 8 ms | 5.0 ms | 260 ms |
+
 ### Where it's slow
-`divide` has no limit on time or memory, and two kinds of wallet take a lot.
+There's no limit on time or memory, and three kinds of wallet take a lot.
 
 **Vouchers of about the same worth, whose exclusions overlap.** That may be "one per shop" together
 with "one per campaign", or pairs that follow no pattern. The time is exponential at worst. Of 300
@@ -112,10 +175,16 @@ such wallets of a hundred vouchers (bench/tangles.stet), the median took 11 ms, 
 0.15 s, and the slowest took 3 s. With 200 vouchers, two in a hundred took 7 to 9 s. Fourteen shops
 in thirteen campaigns, each voucher 10% with one of five caps, can take over a minute.
 
-**Thousands of vouchers that all apply to the cart.** A thousand identical ones take 0.15 s and
-130 MB. Of ordinary ones, 4,000 can take 1.6 s and 0.5 GB, and 16,000 can take 16 s and 2 GB.
+**Many exclusions between the two kinds, on top of many within each.** With a fifth of those hundred
+vouchers for delivery, the median is 9 ms in six parcels and 29 ms in fourteen, but two or three in
+a hundred take over 10 s. If a random tenth of all pairs exclude each other, six parcels take 29 ms
+and up to 3.5 s. Fourteen then take 0.7 s, and one in twenty takes over 10 s.
 
-If you can't rule those out, call `divide` inside `tasks.isolated` with a limit, as
+**Thousands of vouchers that all apply to the cart.** A thousand identical ones take 0.15 s and
+130 MB. Of ordinary ones, 4,000 can take 1.6 s and 0.5 GB, and 16,000 can take 16 s and 2 GB. In
+fourteen parcels, a thousand delivery vouchers take 0.3 s and 130 MB, and 16,000 take 30 s and 2 GB.
+
+If you can't rule those out, make the call inside `tasks.isolated` with a limit, as
 test/tangled_wallets.stet does.
 
 ## What's proved
@@ -142,7 +211,27 @@ the code, in src/rules.stet, src/terms.stet and src/reasons.stet.
   the first such voucher in your list. An `:outbid` voucher would save something by itself, but
   nothing on the lines that no other voucher has.
 
-No line can receive two vouchers, since a `Share` has room for only one.
+These hold for `divide_with_parcels`, whose terms are defined in src/delivery_rules.stet and at the
+end of src/parcels.stet.
+
+- **You get an answer,** unless the cart has over fourteen lines, which is reported first, or a
+  parcel is bad. The parcel that's reported is the first bad one, and has the fault that's given.
+  The call always comes to an end, and can panic only where `divide` can.
+- **The terms are kept.** Goods vouchers keep theirs as above, and a delivery voucher has no line.
+  Each parcel's voucher is for delivery, covers one of its lines, and meets its minimum from the
+  eligible goods in its own parcels. No two vouchers in use exclude each other, of either kind.
+- **No division saves more on goods and delivery together,** and none saves as much with fewer
+  vouchers. **Offering another voucher of either kind never makes the total higher.**
+- **Each saving is exact.** A delivery voucher that's used saves at least a rupiah, and every whole
+  rupiah that its rate or amount, its cap and its own parcels' fees allow, so never more than those.
+- **The shares add up.** A voucher's shares add up to its saving, and each is under a rupiah from
+  its proportion by price or by fee. The parcels' shares add up to the `delivery_saving`, and with
+  the lines' to the `saving`. The `total` is the prices and the fees less that. No share is negative
+  or more than its price or fee.
+- **The reasons are true,** as above, and count rivals of both kinds. An `:outbid` delivery voucher
+  would save nothing on the parcels that no other voucher has.
+
+No line or parcel can receive two vouchers, since a `Share` has room for only one.
 
 **Where the proofs stop.** They say nothing about time or memory, and suppose that neither runs out.
 They take the claims of Stet's own libraries as given. Of the linear program, they only show that it
@@ -152,13 +241,15 @@ ends without a panic, since the bound holds whatever tolls it chooses.
 kept the right groups for the score that it reports. Those are checked each time. If they were
 wrong, the tables of step 4 would give the answer instead, so it would only be slower.
 
-**Only tested:** which of several equally good divisions you get, that a voucher has no line to
-spare, which lines get the odd rupiah, and that the bound is tight enough to be useful. Random small
-carts are compared with a plain version that tries every division (tests/plain.stet), and with a
-plain search that says who wins each tie (tests/ties.stet). In a built program, full carts are
-compared with plain submask walks (test/full_carts.stet), and the sale's answers with those that
-tables alone gave (test/holiday_sale.stet). A hundred wallets whose exclusions overlap each have to
-be divided within a time limit (test/tangled_wallets.stet).
+**Only tested:** which of several equally good divisions you get, that a voucher has no line or
+parcel to spare, which lines and parcels get the odd rupiah, which position a refusal names if
+several have the same fault, and that the bound is tight enough to be useful. Random small carts are
+compared with a plain version that tries every division (tests/plain.stet), and with a plain search
+that says who wins each tie (tests/ties.stet). In a built program, full carts are compared with
+plain submask walks (test/full_carts.stet), and the sale's answers with those that tables alone gave
+(test/holiday_sale.stet). A hundred wallets whose exclusions overlap each have to be divided within
+a time limit (test/tangled_wallets.stet). Carts with parcels are compared with a plain version of
+their own (tests/plain_delivery.stet), and full ones are also timed (test/full_orders.stet).
 
 To follow the proof of the search, start with src/optimum.stet, which says what's best for a list of
 slots. The larger modules keep their lemmas in src/proofs/. With an empty cache,
