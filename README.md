@@ -65,7 +65,7 @@ has `:used(saving)` or `:unused(reason)` for each voucher, with the first reason
 | `:below_minimum(shortfall)` | All of its eligible lines together are that many rupiah short |
 | `:saves_nothing` | It would take nothing off even with all of them |
 | `:excluded_by(position)` | It can't be combined with that voucher, which is in use |
-| `:outbid` | Other vouchers have lines that it needs, and giving it those wouldn't save any more |
+| `:outbid` | Other vouchers have lines or parcels that it needs, and giving it those wouldn't save any more |
 
 Of the divisions that save the most, you get one with the fewest vouchers, so the shopper keeps the
 rest. A voucher gets only lines that it needs, so an eligible line may be left with no voucher. Its
@@ -177,8 +177,8 @@ in thirteen campaigns, each voucher 10% with one of five caps, can take over a m
 
 **Many exclusions between the two kinds, on top of many within each.** With a fifth of those hundred
 vouchers for delivery, the median is 9 ms in six parcels and 29 ms in fourteen, but two or three in
-a hundred take over 10 s. If a random tenth of all pairs exclude each other, six parcels take 29 ms
-and up to 3.5 s. Fourteen then take 0.7 s, and one in twenty takes over 10 s.
+a hundred take over 10 s. If a random tenth of all pairs exclude each other, the median is 29 ms in
+six parcels, and the slowest 3.5 s. In fourteen it's 0.7 s, and one in twenty takes over 10 s.
 
 **Thousands of vouchers that all apply to the cart.** A thousand identical ones take 0.15 s and
 130 MB. Of ordinary ones, 4,000 can take 1.6 s and 0.5 GB, and 16,000 can take 16 s and 2 GB. In

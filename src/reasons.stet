@@ -10,7 +10,7 @@ pub type Reason =
   | saves_nothing
   // It can't be combined with the voucher at this position, which is the first such one in use.
   | excluded_by(Size)
-  // Other vouchers have lines that it needs, and giving it those wouldn't save any more.
+  // Other vouchers have lines or parcels that it needs, and giving it those wouldn't save any more.
   | outbid
 
 // Returns why a voucher would go unused if it had no rival in use. `spend` is what all of its
