@@ -1,9 +1,12 @@
 # Notes
 
 ## Open questions
-- **Which fault is reported for a parcel that has two?** The ticket doesn't say. A position outside
-  the cart is reported before a line that's named twice, as the ticket lists them, wherever each
-  comes in the parcel.
+- **What should round shares be where the nearest hundreds break rule 5?** They often don't add up:
+  10,000 off three equal lines would be 3,300 three times, and a saving of 12,345 can't be made of
+  hundreds at all. One can also exceed its price, as 200 off a line of 150 would. The ticket doesn't
+  name rule 5, so the rule is kept, and just that voucher's shares are adjusted, as "Other rules"
+  says. Is that the adjustment that's wanted? The shares could only always be round if the saving
+  were rounded too, which rule 9 forbids.
 
 ## Rules that must always hold
 1. No line of my cart receives two vouchers, and no parcel does.
@@ -21,9 +24,20 @@
 7. The reason that I'm given for an unused voucher is true.
 8. A cart of up to fourteen lines always gets an answer, unless one of its parcels is empty, names a
    position outside the cart or names a line again. There's no limit on time or on a wallet's size.
+9. Asking for round shares never changes which vouchers I use, or what I pay. Only the shares'
+   amounts differ.
+10. If I don't ask for round shares, each of mine is under a rupiah from its exact proportion, just
+    as it was before there were round ones.
 
 ## Other rules
 - A line of several units is never split between vouchers.
 - A percentage is rounded down once, on the sum of the voucher's lines or fees.
 - "Walking submasks" is how groups are chosen, and the walk may skip those that a bound rules out.
   The answers are those that the full walk gives.
+- For a parcel with both faults, a position outside the cart is reported before a line that's named
+  twice, wherever each comes in the parcel.
+- A round share is its exact proportion taken to the nearest hundred, and halfway goes up, whenever
+  those add up to the voucher's saving and none is over its price or fee.
+- Otherwise each of that voucher's shares is rounded down, and what's left goes back a hundred at a
+  time to those that lost most, the earliest first on a tie. The next in turn takes any odd rupiah.
+  A line or parcel without room for a whole hundred comes last, and takes no more than makes it free.
