@@ -12,7 +12,7 @@ import ./src/rules
 import ./src/search
 import ./src/terms
 
-// What a caller passes in. src/terms.stet and src/parcels.stet describe each field.
+// What a caller passes in. src/terms.stet, src/parcels.stet and src/receipt.stet describe each.
 pub type Rupiah = terms.Rupiah
 pub type Spend = terms.Spend
 pub type Percent = terms.Percent
@@ -21,6 +21,7 @@ pub type Discount = terms.Discount
 pub type Goods = terms.Goods
 pub type Voucher = terms.Voucher
 pub type Parcel = shipping.Parcel
+pub type Rounding = receipt.Rounding
 
 // What it gets back. src/receipt.stet and src/reasons.stet describe each field and case.
 pub type Division = receipt.Division
@@ -43,8 +44,9 @@ TooManyLines is Shown {
 
 // Gives each line at most one voucher, so that the cart costs as little as the vouchers allow. Of
 // the divisions that do that, it returns one with the fewest vouchers. There are no parcels here,
-// so a delivery voucher has no eligible lines.
-pub fn divide(lines: [Line], vouchers: [Voucher]) -> Division fails TooManyLines {
+// so a delivery voucher has no eligible lines. `rounding` affects only the amounts of the shares.
+pub fn divide(lines: [Line], vouchers: [Voucher], rounding: Rounding = :rupiah) -> Division
+    fails TooManyLines {
   spec size = max(vouchers.size, terms.tag_count(lines))
 
   // Every cart of up to fourteen lines gets an answer, unless it's too large to number.
@@ -63,13 +65,13 @@ pub fn divide(lines: [Line], vouchers: [Voucher]) -> Division fails TooManyLines
       and rules.reports_each_voucher(lines, vouchers, owners, result.outcomes)
       and rules.gives_true_reasons(lines, vouchers, owners, result.outcomes)
       and rules.adds_up(lines, result)
-      and rules.shares_by_price(lines, result)
+      and rules.shares_by_price(lines, result, rounding)
   }
 
   if lines.size > max_lines { fail TooManyLines { count: lines.size } }
   if max(vouchers.size, lines.sum(line => line.tags.size)) > terms.max_count { too_large() }
   assignment = search.assign_lines(lines, vouchers)
-  receipt.settle(lines, vouchers, assignment.owners, assignment.reasons)
+  receipt.settle(lines, vouchers, assignment.owners, assignment.reasons, rounding)
 }
 
 // Also gives each parcel at most one delivery voucher, so that the goods and the fees together cost
@@ -78,6 +80,7 @@ pub fn divide_with_parcels(
   lines: [Line],
   parcels: [Parcel],
   vouchers: [Voucher],
+  rounding: Rounding = :rupiah,
 ) -> DivisionWithParcels fails TooManyLines | BadParcel {
   spec size = max(vouchers.size, terms.tag_count(lines))
   spec order = Order { lines, parcels, vouchers }
@@ -98,7 +101,7 @@ pub fn divide_with_parcels(
       and order.is_best(owners, parcel_owners)
       and result.saving == order.saving(owners, parcel_owners)
       and result.delivery_saving == order.delivery_saving(parcel_owners)
-      and order.reports_each_voucher(result)
+      and order.reports_each_voucher(result, rounding)
       and order.adds_up(result)
   }
 
@@ -108,7 +111,7 @@ pub fn divide_with_parcels(
   delivery = Delivery.new(lines, parcels, contents, vouchers)
   chosen = both_carts.assign(lines, vouchers, delivery)
   receipt.settle_both(
-    lines, vouchers, delivery, chosen.owners, chosen.parcel_owners, chosen.reasons,
+    lines, vouchers, delivery, chosen.owners, chosen.parcel_owners, chosen.reasons, rounding,
   )
 }
 

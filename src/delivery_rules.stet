@@ -3,7 +3,7 @@
 // parcel_owners[k] is that of parcel k's. src/rules.stet has the rules for goods.
 import ./parcels { Parcel }
 import ./reasons { Reason, is_reason_alone }
-import ./receipt { DivisionWithParcels, Share }
+import ./receipt { DivisionWithParcels, Rounding, Share }
 import ./rules { has_no_rival, is_shared_by_price, is_used, own_spend, used_count }
 import ./terms { Line, Voucher, can_combine, earned, is_covered }
 
@@ -124,7 +124,11 @@ pub spec fn Order.is_as_good(
 
 // A voucher is reported as used exactly when it has a line or a parcel. It then saves what those
 // earn, which is at least a rupiah, and that's shared among them by price or by fee.
-pub spec fn Order.reports_each_voucher(self, division: DivisionWithParcels) -> Bool {
+pub spec fn Order.reports_each_voucher(
+  self,
+  division: DivisionWithParcels,
+  rounding: Rounding,
+) -> Bool {
   (owners, parcel_owners) = (owners_in(division.shares), owners_in(division.parcel_shares))
   division.outcomes.size == @vouchers.size and every position, outcome in division.outcomes {
     match outcome {
@@ -132,11 +136,18 @@ pub spec fn Order.reports_each_voucher(self, division: DivisionWithParcels) -> B
         and if @vouchers[position].is_for_delivery {
           is_used(parcel_owners, position)
             and amount == @own_delivery_saving(parcel_owners, position)
-            and is_shared_by_price(@fees(), parcel_owners, division.parcel_shares, position, amount)
+            and is_shared_by_price(
+              @fees(),
+              parcel_owners,
+              division.parcel_shares,
+              position,
+              amount,
+              rounding,
+            )
         } else {
           is_used(owners, position)
             and amount == rules.own_saving(@lines, @vouchers, owners, position)
-            and is_shared_by_price(@lines, owners, division.shares, position, amount)
+            and is_shared_by_price(@lines, owners, division.shares, position, amount, rounding)
         }
       :unused(reason) => not is_used(owners, position)
         and not is_used(parcel_owners, position)

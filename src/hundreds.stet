@@ -1,10 +1,11 @@
 // Shares a voucher's saving in round hundreds, as far as the shares can be round and still add up.
-import ./terms { Rupiah, Spend, max_lines }
+import ./terms { Rupiah, Spend, max_lines, max_rupiah }
 
 // Gives each price its proportion of the amount, to the nearest hundred. If those don't add up to
 // the amount, or one is over its price, some are moved, and stay under a hundred from exact.
-pub fn split(amount: Spend, prices: [Rupiah]) -> List<Int> {
-  require prices.size <= max_lines, 0 < amount <= prices.sum()
+pub fn split(amount: Spend, prices: [Int]) -> List<Int> {
+  require prices.size <= max_lines, prices.all(price => 0 <= price <= max_rupiah)
+  require 0 < amount <= prices.sum()
 
   spend = prices.sum()
   var parts = prices.map(price => nearest_within(price, amount, spend))
@@ -39,7 +40,7 @@ fn nearest_within(price: Rupiah, amount: Spend, spend: Spend) -> Int {
 
 // Chooses the part that lost most, or the earliest of those. One without room for a whole hundred
 // wouldn't stay round, so it comes after the others that lost anything.
-fn next_to_raise(losses: [i128], parts: [Int], prices: [Rupiah]) -> Size {
+fn next_to_raise(losses: [i128], parts: [Int], prices: [Int]) -> Size {
   require losses.size == parts.size, parts.size == prices.size, parts.size > 0
 
   ranks = List.filled_by(parts.size, i => (losses[i] > 0, parts[i] <= prices[i] - 100, losses[i]))

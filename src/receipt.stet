@@ -2,6 +2,7 @@
 import decimal
 import ./delivery { Delivery, fees_have_the_same_terms, fees_save_the_same }
 import ./delivery_rules { Order, owners_in }
+import ./hundreds
 import ./reasons { Reason }
 import ./rules {
   adds_up, is_shared_by_price, keeps_terms, own_price, own_shares, own_spend, reports_each_voucher,
@@ -43,9 +44,18 @@ pub data Share { voucher: Size?, saving: Int }
 // A voucher that's used comes with what it saved.
 pub type Outcome = used(Int) | unused(Reason)
 
+// Whether shares are in whole rupiah, or in hundreds as far as they can be and still add up.
+pub type Rounding = rupiah | hundreds
+
 // owners[i] is the position of line i's voucher, and `reasons` has one for each voucher, in case it
 // has no line.
-pub fn settle(lines: [Line], vouchers: [Voucher], owners: [Size?], reasons: [Reason]) -> Division {
+pub fn settle(
+  lines: [Line],
+  vouchers: [Voucher],
+  owners: [Size?],
+  reasons: [Reason],
+  rounding: Rounding,
+) -> Division {
   require lines.size <= max_lines, owners.size == lines.size, reasons.size == vouchers.size
   proved require keeps_terms(lines, vouchers, owners), rules.wastes_none(lines, vouchers, owners)
   claim never panics
@@ -57,7 +67,7 @@ pub fn settle(lines: [Line], vouchers: [Voucher], owners: [Size?], reasons: [Rea
   }
 
   claim adds_up(lines, result)
-  claim shares_by_price(lines, result)
+  claim shares_by_price(lines, result, rounding)
   claim 0 <= result.saving and 0 <= result.total
   claim result.saving + result.total <= max_lines * terms.max_rupiah
 
@@ -78,14 +88,14 @@ pub fn settle(lines: [Line], vouchers: [Voucher], owners: [Size?], reasons: [Rea
       match outcome {
         :used(amount) => used[..done].has(other)
           and amount == earned(vouchers[other], own_spend(lines, owners, other))
-          and is_shared_by_price(lines, owners, shares, other, amount)
+          and is_shared_by_price(lines, owners, shares, other, amount, rounding)
         :unused(reason) => reason == reasons[other] and not used[..done].has(other)
       }
     }
 
     amount = vouchers[position].saving_on(spend_of(lines, owners, position))
     spec before = shares
-    add_by_price(edit shares, amount, lines, owners, position)
+    add_by_price(edit shares, amount, lines, owners, position, rounding)
     prove every other in 0..vouchers.size {
       if other != position {
         own_shares(owners, shares, other) == own_shares(owners, before, other)
@@ -113,6 +123,7 @@ pub fn settle_both(
   owners: [Size?],
   parcel_owners: [Size?],
   reasons: [Reason],
+  rounding: Rounding,
 ) -> DivisionWithParcels {
   spec order = Order { lines, parcels: delivery.parcels, vouchers }
   require lines.size <= max_lines, reasons.size == vouchers.size
@@ -129,13 +140,13 @@ pub fn settle_both(
   claim owners_in(result.shares) == owners and owners_in(result.parcel_shares) == parcel_owners
   claim result.saving == order.saving(owners, parcel_owners)
   claim result.delivery_saving == order.delivery_saving(parcel_owners)
-  claim order.reports_each_voucher(result)
+  claim order.reports_each_voucher(result, rounding)
   claim order.adds_up(result)
 
   proof fees_have_the_same_terms(delivery, order, parcel_owners)
   proof fees_save_the_same(delivery, order, parcel_owners)
-  goods = settle(lines, vouchers, owners, reasons)
-  fees = settle(delivery.fees, delivery.vouchers, parcel_owners, reasons)
+  goods = settle(lines, vouchers, owners, reasons, rounding)
+  fees = settle(delivery.fees, delivery.vouchers, parcel_owners, reasons, rounding)
   outcomes = List.filled_by(vouchers.size, i => {
     if vouchers[i].is_for_delivery { fees.outcomes[i] } else { goods.outcomes[i] }
   })
@@ -173,9 +184,16 @@ fn in_use(owners: [Size?]) -> List<Size> {
   used
 }
 
-// Spreads an amount over a voucher's lines in proportion to their prices, by the largest remainder
-// method.
-fn add_by_price(edit shares: [Share], amount: Int, lines: [Line], owners: [Size?], position: Size) {
+// Spreads an amount over a voucher's lines in proportion to their prices. Whole rupiah go by the
+// largest remainder method.
+fn add_by_price(
+  edit shares: [Share],
+  amount: Int,
+  lines: [Line],
+  owners: [Size?],
+  position: Size,
+  rounding: Rounding,
+) {
   require lines.size <= max_lines, shares.size == lines.size, owners.size == lines.size
   proved require 0 < amount <= own_spend(lines, owners, position)
   proved require every i, share in shares {
@@ -184,7 +202,7 @@ fn add_by_price(edit shares: [Share], amount: Int, lines: [Line], owners: [Size?
 
   claim never panics
 
-  claim is_shared_by_price(lines, owners, shares, position, amount)
+  claim is_shared_by_price(lines, owners, shares, position, amount, rounding)
   claim shares.sum(share => share.saving) == (old shares).sum(share => share.saving) + amount
   claim every i, share in shares {
     share.voucher == (old shares)[i].voucher
@@ -222,8 +240,12 @@ fn add_by_price(edit shares: [Share], amount: Int, lines: [Line], owners: [Size?
     return
   }
 
-  parts =
-    decimal.split_by_weights(amount, prices[..count]) else panic("a used voucher has a paid line")
+  parts = match rounding {
+    :rupiah =>
+      decimal.split_by_weights(amount, prices[..count]) else panic("a used voucher has a paid line")
+    :hundreds => hundreds.split(amount, prices[..count])
+  }
+
   prove every k, part in parts { 0 <= part <= prices[k] }
   for k, part in parts {
     invariant shares.sum(share => share.saving)

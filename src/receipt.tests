@@ -1,7 +1,7 @@
 fn lines_of(prices: [Int]) -> List<Line> { prices.map(price => Line { price }) }
 
 fn settled(lines: [Line], vouchers: [Voucher], owners: [Size?]) -> Division {
-  settle(lines, vouchers, owners, List<Reason>.filled(vouchers.size, :outbid))
+  settle(lines, vouchers, owners, List<Reason>.filled(vouchers.size, :outbid), :rupiah)
 }
 
 fn savings(division: Division) -> List<Int> { division.shares.map(share => share.saving) }

@@ -1,7 +1,7 @@
 // The rules that `divide` claims to keep, in terms of what a caller passes in and gets back. None
 // of this is compiled. owners[i] is the position of line i's voucher.
 import ./reasons { Reason, eligible_spend, is_reason_alone }
-import ./receipt { Division, Outcome, Share }
+import ./receipt { Division, Outcome, Rounding, Share }
 import ./terms { Line, Voucher, can_combine, earned, is_eligible }
 
 // Every voucher that has a line covers it, meets its minimum from its own lines, and clashes with
@@ -143,31 +143,33 @@ pub spec fn adds_up(lines: [Line], division: Division) -> Bool {
 }
 
 // Each voucher's saving goes to its own lines, in proportion to their prices.
-pub spec fn shares_by_price(lines: [Line], division: Division) -> Bool {
+pub spec fn shares_by_price(lines: [Line], division: Division, rounding: Rounding) -> Bool {
   owners = division.shares.map(share => share.voucher)
   every position, outcome in division.outcomes {
     if outcome is :used(amount) {
-      is_shared_by_price(lines, owners, division.shares, position, amount)
+      is_shared_by_price(lines, owners, division.shares, position, amount, rounding)
     }
   }
 }
 
 // The shares of the voucher's lines add up to the amount, and each is under a rupiah away from its
-// exact proportion.
+// exact proportion, or under a hundred if round shares were asked for.
 pub spec fn is_shared_by_price(
   lines: [Line],
   owners: [Size?],
   shares: [Share],
   position: Int,
   amount: Int,
+  rounding: Rounding,
 ) -> Bool {
   spend = own_spend(lines, owners, position)
+  limit = if rounding is :hundreds { 100 * spend } else { spend }
   shares.size == lines.size
     and owners.size == lines.size
     and own_shares(owners, shares, position) == amount
     and every i, share in shares {
       if owners[i] == position {
-        -spend < share.saving * spend - amount * lines[i].price < spend
+        -limit < share.saving * spend - amount * lines[i].price < limit
       }
     }
 }
