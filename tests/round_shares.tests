@@ -1,8 +1,11 @@
 // Checkouts that ask for round shares, as a user of the package sees them.
+import random
 import vouchers {
-  BadParcel, Division, DivisionWithParcels, Line, Parcel, Share, TooManyLines, Voucher, divide,
-  divide_with_parcels,
+  BadParcel, Division, DivisionWithParcels, Line, Outcome, Parcel, Rupiah, Share, TooManyLines,
+  Voucher, divide, divide_with_parcels,
 }
+import ./rounding { plain_hundreds }
+import ./samples
 
 const unshared = Share { voucher: none, saving: 0 }
 
@@ -127,4 +130,66 @@ test "a saving that isn't round is shared in full, and no fee is overpaid" {
   division = divide_with_parcels(lines_of([47_000, 76_450]), parcels, offered, rounding: :hundreds)
   expect savings(division.shares) == [4_700, 7_645]
   expect savings(division.parcel_shares) == [9_950, 8_050] and division.total == 111_105
+}
+
+// Compares the answers with and without asking, for the cart by itself and then in its parcels.
+fn expect_only_shares_rounded(lines: [Line], parcels: [Parcel], offered: [Voucher]) {
+  (prices, fees) = (lines.map(line => Int(line.price)), parcels.map(parcel => Int(parcel.fee)))
+  goods = divide(lines, offered)
+  expect divide(lines, offered, rounding: :hundreds)
+    == Division { ..goods, shares: rounded(goods.shares, prices, goods.outcomes) }
+
+  both = divide_with_parcels(lines, parcels, offered)
+  expect divide_with_parcels(lines, parcels, offered, rounding: :hundreds) == DivisionWithParcels {
+    ..both,
+    shares: rounded(both.shares, prices, both.outcomes),
+    parcel_shares: rounded(both.parcel_shares, fees, both.outcomes),
+  }
+}
+
+fn rounded(exact: [Share], prices: [Int], outcomes: [Outcome]) -> List<Share> {
+  var shares = copy exact
+  for position, outcome in outcomes {
+    :used(saving) = outcome else continue
+    own = List.filled_by(exact.size, i => i).filter(i => exact[i].voucher == position)
+    if own.is_empty() { continue }
+    parts = plain_hundreds(saving, own.map(i => prices[i]))
+    expect parts.sum() == saving
+    for k, i in own {
+      expect 0 <= parts[k] <= prices[i]
+      shares[i].saving = parts[k]
+    }
+  }
+
+  shares
+}
+
+test "asking changes only the shares, and those as the plain version would" (seed: u32) {
+  var rng = random.new(seed)
+  lines = samples.lines(edit rng, 8)
+  parcels = samples.parcels(edit rng, rng.below(7), lines.size)
+  expect_only_shares_rounded(lines, parcels, samples.mixed_offers(edit rng, 10))
+}
+
+test "so it does for prices of a few coins, where ties and shares over a price are common" (
+  seed: u32,
+) {
+  var rng = random.new(seed)
+  for unit in [1, 10, 50, 100] {
+    lines = List.filled_by(rng.between(2, 6), _ => Line { price: unit * rng.below(400 / unit + 1) })
+    spend = lines.sum(line => line.price)
+    amount = unit * rng.below(spend / unit + 1)
+    voucher = Voucher { code: "A", discount: :amount(amount), minimum: spend }
+    expect_only_shares_rounded(lines, [], [voucher])
+  }
+}
+
+// These values are generated from the types, so they reach the ends of each range.
+test "and for extreme prices, fees and terms" (
+  lines: [Line; 4],
+  fees: [Rupiah; 4],
+  offered: [Voucher; 4],
+) {
+  parcels = List.filled_by(4, i => Parcel { fee: fees[i], lines: [i] })
+  expect_only_shares_rounded(lines, parcels, offered)
 }

@@ -12,3 +12,21 @@ pub fn expect_odd_rupiah_by_loss(prices: [Int], shares: [Int]) {
     }
   }
 }
+
+// The round shares of one voucher, as the ticket and then NOTES.md describe them.
+pub fn plain_hundreds(saving: Int, prices: [Int]) -> List<Int> {
+  hundred = i128(prices.sum()) * 100
+  losses = prices.map(price => i128(saving) * price % hundred)
+  var shares = prices.map(price => Int(i128(saving) * price / hundred) * 100)
+  positions = List.filled_by(prices.size, i => i)
+  nearest = positions.map(i => shares[i] + if 2 * losses[i] >= hundred { 100 } else { 0 })
+  if nearest.sum() == saving and positions.all(i => nearest[i] <= prices[i]) { return nearest }
+
+  turns =
+    positions.filter(i => losses[i] > 0).sorted_by(i => (shares[i] + 100 > prices[i], -losses[i]))
+  for i in turns {
+    shares[i] += min(saving - shares.sum(), min(100, prices[i] - shares[i]))
+  }
+
+  shares
+}
