@@ -52,7 +52,8 @@ const wallet: List<Voucher> = [
 ]
 
 fn main() {
-  division = vouchers.divide_with_parcels(cart.map(item => item.line), parcels, wallet)
+  lines = cart.map(item => item.line)
+  division = vouchers.divide_with_parcels(lines, parcels, wallet, rounding: :hundreds)
   for i, item in cart {
     print_row(item.name, item.line.price, describe(division.shares[i]))
   }

@@ -6,9 +6,9 @@ test "the page shows each line's and each parcel's share, and why the other vouc
   expect code == 0
   expect stdout.out.utf8_lossy() == """
     Batik shirt   Rp250.000  GAYA20 takes off Rp50.000
-    Sandals        Rp90.000  HEMAT30 takes off Rp17.419
+    Sandals        Rp90.000  HEMAT30 takes off Rp17.400
     Rice, 5 kg     Rp78.000  DAPUR15 takes off Rp11.700
-    Gayo coffee    Rp65.000  HEMAT30 takes off Rp12.581
+    Gayo coffee    Rp65.000  HEMAT30 takes off Rp12.600
     Phone credit  Rp100.000
     Delivery 1     Rp18.000  KIRIM50 takes off Rp9.000
     Delivery 2     Rp24.000  ONGKIR takes off Rp20.000
