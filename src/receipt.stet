@@ -5,8 +5,8 @@ import ./delivery_rules { Order, owners_in }
 import ./hundreds
 import ./reasons { Reason }
 import ./rules {
-  adds_up, is_shared_by_price, keeps_terms, own_price, own_shares, own_spend, reports_each_voucher,
-  saved_by, shares_by_price,
+  adds_up, is_shared_by_price, keeps_terms, nearest_hundred, own_price, own_shares, own_spend,
+  reports_each_voucher, saved_by, shares_by_price,
 }
 import ./terms { Line, Spend, Voucher, earned, max_lines }
 
@@ -209,11 +209,14 @@ fn add_by_price(
       and 0 <= share.saving - (old shares)[i].saving <= own_price(lines, owners, position, i)
   }
 
+  spec spend = own_spend(lines, owners, position)
   var own = [0; max_lines], prices = [0; max_lines], count = 0
   for i, owner in owners {
     invariant 0 <= count <= i
     invariant prices[..count].sum()
       == range_list(0, i).sum(j => own_price(lines, owners, position, j))
+    invariant prices[..count].sum(price => nearest_hundred(amount, price, spend))
+      == rules.nearest_sum(lines, owners, position, amount, i)
     invariant every k in 0..count {
       0 <= own[k] < i and owners[own[k]] == position and prices[k] == lines[own[k]].price
     }
@@ -261,6 +264,56 @@ fn add_by_price(
   }
 
   proof own_shares_change(owners, old shares, shares, position)
+  proof parts_become_shares(
+    lines,
+    owners,
+    shares,
+    position,
+    amount,
+    rounding,
+    own[..count],
+    prices[..count],
+    parts,
+  )
+}
+
+// What holds of the parts holds of the voucher's shares. own[k] is the line that got parts[k].
+proof fn parts_become_shares(
+  lines: [Line],
+  owners: [Size?],
+  shares: [Share],
+  position: Int,
+  amount: Int,
+  rounding: Rounding,
+  own: [Int],
+  prices: [Int],
+  parts: [Int],
+) {
+  spec spend = own_spend(lines, owners, position)
+  spec limit = if rounding is :hundreds { 100 * spend } else { spend }
+
+  require shares.size == lines.size, owners.size == lines.size
+  require prices.size == own.size, parts.size == own.size
+  require every k, i in own {
+    0 <= i < lines.size
+      and owners[i] == position
+      and prices[k] == lines[i].price
+      and parts[k] == shares[i].saving
+  }
+
+  require every i, owner in owners {
+    if owner == position {
+      any k in 0..own.size { own[k] == i }
+    }
+  }
+
+  require own_shares(owners, shares, position) == amount, prices.sum() == spend
+  require prices.sum(price => nearest_hundred(amount, price, spend))
+    == rules.nearest_sum(lines, owners, position, amount, lines.size)
+  require every k, part in parts { -limit < part * spend - amount * prices[k] < limit }
+  require rounding is :rupiah or hundreds.are_round(parts, amount, prices)
+
+  claim is_shared_by_price(lines, owners, shares, position, amount, rounding)
 }
 
 proof fn own_shares_change(owners: [Size?], before: [Share], after: [Share], position: Int) {

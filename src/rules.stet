@@ -153,7 +153,7 @@ pub spec fn shares_by_price(lines: [Line], division: Division, rounding: Roundin
 }
 
 // The shares of the voucher's lines add up to the amount, and each is under a rupiah away from its
-// exact proportion, or under a hundred if round shares were asked for.
+// exact proportion, or round and under a hundred away if that was asked for.
 pub spec fn is_shared_by_price(
   lines: [Line],
   owners: [Size?],
@@ -167,12 +167,70 @@ pub spec fn is_shared_by_price(
   shares.size == lines.size
     and owners.size == lines.size
     and own_shares(owners, shares, position) == amount
+    and (rounding is :rupiah or is_in_hundreds(lines, owners, shares, position, amount))
     and every i, share in shares {
       if owners[i] == position {
         -limit < share.saving * spend - amount * lines[i].price < limit
       }
     }
 }
+
+// The voucher's shares are the nearest hundreds, if those add up to the amount and none is over its
+// price. In any case, at most one of them is odd.
+pub spec fn is_in_hundreds(
+  lines: [Line],
+  owners: [Size?],
+  shares: [Share],
+  position: Int,
+  amount: Int,
+) -> Bool {
+  if shares.size != lines.size or owners.size != lines.size { return false }
+  spend = own_spend(lines, owners, position)
+  nearest_fit = nearest_sum(lines, owners, position, amount, lines.size) == amount
+    and every i, line in lines {
+      if owners[i] == position { nearest_hundred(amount, line.price, spend) <= line.price }
+    }
+
+  every i, share in shares {
+    if owners[i] == position {
+      (not nearest_fit or share.saving == nearest_hundred(amount, lines[i].price, spend))
+        and every j in 0..i {
+          owners[j] != position
+            or not is_odd(share.saving, lines[i].price)
+            or not is_odd(shares[j].saving, lines[j].price)
+        }
+    }
+  }
+}
+
+// What the nearest hundreds come to, for the voucher's lines among the first `count`.
+pub spec fn nearest_sum(
+  lines: [Line],
+  owners: [Size?],
+  position: Int,
+  amount: Int,
+  count: Int,
+) -> Int {
+  spend = own_spend(lines, owners, position)
+  range_list(0, count)
+    .sum(i => nearest_hundred(amount, own_price(lines, owners, position, i), spend))
+}
+
+// A price's exact proportion of the amount, to the nearest hundred. Halfway goes up.
+pub spec fn nearest_hundred(amount: Int, price: Int, spend: Int) -> Int {
+  opaque
+
+  claim if spend > 0 {
+    result % 100 == 0 and -50 * spend < result * spend - amount * price <= 50 * spend
+  }
+
+  claim if price == 0 { result == 0 }
+
+  if spend > 0 { 100 * (amount * price + 50 * spend).floor_div(100 * spend) } else { 0 }
+}
+
+// The share isn't round, and doesn't make its line free.
+pub spec fn is_odd(share: Int, price: Int) -> Bool { share % 100 != 0 and share != price }
 
 pub spec fn own_shares(owners: [Size?], shares: [Share], position: Int) -> Int {
   range_list(0, owners.size).sum(i => {
