@@ -36,6 +36,33 @@ pub proof fn another_voucher_never_costs_more_with_parcels(
   }
 }
 
+// Asking for round shares changes nothing but the shares' amounts.
+pub proof fn rounding_changes_only_shares(lines: [Line], wallet: [Voucher]) {
+  claim if divide(lines, wallet) returns exact and divide(lines, wallet, :hundreds) returns round {
+    owners_in(round.shares) == owners_in(exact.shares)
+      and round.outcomes == exact.outcomes
+      and round.saving == exact.saving
+      and round.total == exact.total
+  }
+}
+
+// Nor does it with parcels.
+pub proof fn rounding_changes_only_shares_with_parcels(
+  lines: [Line],
+  parcels: [Parcel],
+  wallet: [Voucher],
+) {
+  claim if divide_with_parcels(lines, parcels, wallet) returns exact
+      and divide_with_parcels(lines, parcels, wallet, :hundreds) returns round {
+    owners_in(round.shares) == owners_in(exact.shares)
+      and owners_in(round.parcel_shares) == owners_in(exact.parcel_shares)
+      and round.outcomes == exact.outcomes
+      and round.saving == exact.saving
+      and round.delivery_saving == exact.delivery_saving
+      and round.total == exact.total
+  }
+}
+
 // The same owners, at their positions in the wallet that has one more voucher.
 spec fn moved_up(owners: [Size?], added: Size) -> List<Size?> {
   opaque

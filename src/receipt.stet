@@ -140,6 +140,10 @@ pub fn settle_both(
   claim owners_in(result.shares) == owners and owners_in(result.parcel_shares) == parcel_owners
   claim result.saving == order.saving(owners, parcel_owners)
   claim result.delivery_saving == order.delivery_saving(parcel_owners)
+  claim every position, outcome in result.outcomes {
+    if outcome is :unused(reason) { reason == reasons[position] }
+  }
+
   claim order.reports_each_voucher(result, rounding)
   claim order.adds_up(result)
 
