@@ -40,4 +40,4 @@
   those add up to the voucher's saving and none is over its price or fee.
 - Otherwise each of that voucher's shares is rounded down, and what's left goes back a hundred at a
   time to those that lost most, the earliest first on a tie. The next in turn takes any odd rupiah.
-  A line or parcel without room for a whole hundred comes last, and takes no more than makes it free.
+  A line or parcel with no room for a hundred comes last, and takes at most what makes it free.

@@ -1,8 +1,8 @@
 # vouchers
 A Stet package that divides a cart of up to fourteen lines among competing vouchers, for the
-greatest saving. It returns the saving, each line's share in whole rupiah, and why the other
-vouchers went unused. Given the cart's parcels, it chooses free-delivery vouchers along with the
-rest.
+greatest saving. It returns the saving, each line's share in whole rupiah or round hundreds, and why
+the other vouchers went unused. Given the cart's parcels, it chooses free-delivery vouchers along
+with the rest.
 
 Add it to your project with `stet add PATH/TO/THIS/FOLDER shop/vouchers`, and call `divide`:
 
@@ -29,7 +29,7 @@ fn main() {
 }
 ```
 
-demo/main.stet prints a whole checkout page, with delivery. Try it with
+demo/main.stet prints a whole checkout page, with delivery and round shares. Try it with
 `stet build demo/main.stet -o tmp/demo && tmp/demo`.
 
 ## What you pass in
@@ -112,6 +112,32 @@ You get the greatest saving on goods and delivery together, and then the fewest 
 `DivisionWithParcels` has the fields of a `Division`, whose `saving` and `total` include delivery
 and whose `shares` hold only savings on goods. It also has the `delivery_saving` by itself, and
 `parcel_shares`, with each parcel's `voucher` and `saving` in the order that you gave.
+
+## Round shares
+Pass `rounding: :hundreds` to `divide` or `divide_with_parcels`. The default is `:rupiah`.
+
+```stet
+lines = [Line { price: 90_000 }, Line { price: 65_000 }]
+offered = [Voucher { code: "HEMAT30", discount: :amount(30_000), minimum: 150_000 }]
+
+division = divide(lines, offered, rounding: :hundreds)
+Console.print("{division.shares.map(share => share.saving)}")  // [17400, 12600], not [17419, 12581]
+```
+
+Each line's or parcel's share is then its exact proportion of its voucher's saving, taken to the
+nearest hundred, and halfway goes up. It keeps its voucher even if that comes to 0. Nothing else in
+the answer changes.
+
+A voucher's shares always add up to its saving, and none is over its price or fee. Where the nearest
+hundreds would break that, the voucher's shares are adjusted, and each stays under a hundred from
+its exact proportion. **So a share isn't always round,** most often because a percentage saves an
+odd amount. NOTES.md says which shares move.
+
+| Prices | Saving | Nearest hundreds | Shares |
+|-|-|-|-|
+| 50,000 three times | 10,000 | 3,300 three times, which is 100 short | 3,400, 3,300 and 3,300 |
+| 47,000 and 76,450 | 12,345 | 4,700 and 7,600, which is 45 short | 4,700 and 7,645 |
+| 9,950 and 8,050 | 18,000 | 10,000 and 8,100, which are over the prices | 9,950 and 8,050 |
 
 ## How it works, and how fast
 A group of lines is a bit mask, and the search walks submasks to choose each voucher's group. Most
@@ -204,9 +230,9 @@ the code, in src/rules.stet, src/terms.stet and src/reasons.stet.
   at least a rupiah, and every whole rupiah that its rate or amount, its cap and its own lines'
   prices allow.
 - **The shares add up.** The shares of a voucher's own lines add up to its saving, and each is under
-  a rupiah from its exact proportion by price. All the shares add up to the `saving`, and the
-  `total` is the cart's price less that. No share is negative or more than its line's price, and a
-  line with no voucher has a share of 0.
+  a rupiah from its exact proportion by price, or under a hundred if you ask for round shares. All
+  the shares add up to the `saving`, and the `total` is the cart's price less that. No share is
+  negative or more than its line's price, and a line with no voucher has a share of 0.
 - **The reasons are true,** and each is the first in the table that applies. `:excluded_by` names
   the first such voucher in your list. An `:outbid` voucher would save something by itself, but
   nothing on the lines that no other voucher has.
@@ -225,11 +251,19 @@ end of src/parcels.stet.
 - **Each saving is exact.** A delivery voucher that's used saves at least a rupiah, and every whole
   rupiah that its rate or amount, its cap and its own parcels' fees allow, so never more than those.
 - **The shares add up.** A voucher's shares add up to its saving, and each is under a rupiah from
-  its proportion by price or by fee. The parcels' shares add up to the `delivery_saving`, and with
-  the lines' to the `saving`. The `total` is the prices and the fees less that. No share is negative
-  or more than its price or fee.
+  its proportion by price or by fee, or under a hundred if you ask for round shares. The parcels'
+  shares add up to the `delivery_saving`, and with the lines' to the `saving`. The `total` is the
+  prices and the fees less that. No share is negative or more than its price or fee.
 - **The reasons are true,** as above, and count rivals of both kinds. An `:outbid` delivery voucher
   would save nothing on the parcels that no other voucher has.
+
+These hold for round shares, in both calls.
+
+- **Asking changes only the shares' amounts.** Each line's and parcel's voucher, each voucher's
+  saving or reason, the savings and the total are the same. So is whether a cart is refused.
+- **A voucher's shares are the nearest hundreds,** with halfway going up, whenever those add up to
+  its saving and none is over its price or fee.
+- **At most one of a voucher's shares isn't round,** apart from any that make a line or parcel free.
 
 No line or parcel can receive two vouchers, since a `Share` has room for only one.
 
@@ -242,14 +276,16 @@ kept the right groups for the score that it reports. Those are checked each time
 wrong, the tables of step 4 would give the answer instead, so it would only be slower.
 
 **Only tested:** which of several equally good divisions you get, that a voucher has no line or
-parcel to spare, which lines and parcels get the odd rupiah, which position a refusal names if
-several have the same fault, and that the bound is tight enough to be useful. Random small carts are
-compared with a plain version that tries every division (tests/plain.stet), and with a plain search
-that says who wins each tie (tests/ties.stet). In a built program, full carts are compared with
-plain submask walks (test/full_carts.stet), and the sale's answers with those that tables alone gave
-(test/holiday_sale.stet). A hundred wallets whose exclusions overlap each have to be divided within
-a time limit (test/tangled_wallets.stet). Carts with parcels are compared with a plain version of
-their own (tests/plain_delivery.stet), and full ones are also timed (test/full_orders.stet).
+parcel to spare, which lines and parcels get the odd rupiah, which round shares are adjusted, which
+position a refusal names if several have the same fault, and that the bound is tight enough to be
+useful. Random small carts are compared with a plain version that tries every division
+(tests/plain.stet), and with a plain search that says who wins each tie (tests/ties.stet). In a
+built program, full carts are compared with plain submask walks (test/full_carts.stet), and the
+sale's answers with those that tables alone gave (test/holiday_sale.stet). A hundred wallets whose
+exclusions overlap each have to be divided within a time limit (test/tangled_wallets.stet). Carts
+with parcels are compared with a plain version of their own (tests/plain_delivery.stet), and full
+ones are also timed (test/full_orders.stet). Round shares have a plain version too
+(tests/rounding.tests).
 
 To follow the proof of the search, start with src/optimum.stet, which says what's best for a list of
 slots. The larger modules keep their lemmas in src/proofs/. With an empty cache,

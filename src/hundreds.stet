@@ -122,8 +122,8 @@ pub spec fn are_round(parts: [Int], amount: Int, prices: [Int]) -> Bool {
   }
 }
 
-// So while some of the amount is left, a part is below its proportion, and while too much is given,
-// one is above.
+// The losses add up to what's left of the amount. So while some is left, a part is below its
+// proportion, and while too much has been given, one is above.
 proof fn losses_add_up(losses: [i128], parts: [Int], prices: [Int], amount: Int) {
   spec spend = prices.sum()
 

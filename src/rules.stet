@@ -153,7 +153,7 @@ pub spec fn shares_by_price(lines: [Line], division: Division, rounding: Roundin
 }
 
 // The shares of the voucher's lines add up to the amount, and each is under a rupiah away from its
-// exact proportion, or round and under a hundred away if that was asked for.
+// exact proportion, or under a hundred if round shares were asked for.
 pub spec fn is_shared_by_price(
   lines: [Line],
   owners: [Size?],
