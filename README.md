@@ -214,9 +214,9 @@ If you can't rule those out, make the call inside `tasks.isolated` with a limit,
 test/tangled_wallets.stet does.
 
 ## What's proved
-These hold for every cart and every wallet, through the hash table, the bound and the vector code.
-The claims are on `divide` in vouchers.stet, and in proved.stet. Their terms are defined apart from
-the code, in src/rules.stet, src/terms.stet and src/reasons.stet.
+These hold for `divide`, with every cart and every wallet. The claims are in vouchers.stet and
+proved.stet, and the words that they use are defined in src/rules.stet, src/terms.stet and
+src/reasons.stet.
 
 - **You get an answer.** `divide` always comes to an end, and fails exactly when the cart has more
   than fourteen lines. It never panics, unless there are over two billion vouchers, or over two
@@ -237,7 +237,7 @@ the code, in src/rules.stet, src/terms.stet and src/reasons.stet.
   the first such voucher in your list. An `:outbid` voucher would save something by itself, but
   nothing on the lines that no other voucher has.
 
-These hold for `divide_with_parcels`, whose terms are defined in src/delivery_rules.stet and at the
+These hold for `divide_with_parcels`, whose words are defined in src/delivery_rules.stet and at the
 end of src/parcels.stet.
 
 - **You get an answer,** unless the cart has over fourteen lines, which is reported first, or a
@@ -268,24 +268,27 @@ These hold for round shares, in both calls.
 No line or parcel can receive two vouchers, since a `Share` has room for only one.
 
 **Where the proofs stop.** They say nothing about time or memory, and suppose that neither runs out.
-They take the claims of Stet's own libraries as given. Of the linear program, they only show that it
-ends without a panic, since the bound holds whatever tolls it chooses.
+So "you get an answer" doesn't mean that you get it soon: a wallet of about sixty vouchers can take
+minutes, as REVIEWS.md shows. They also take the claims of Stet's own libraries as given.
 
-**Checked as it runs:** the search in step 3 is proved to miss no better division, but not to have
-kept the right groups for the score that it reports. Those are checked each time. If they were
-wrong, the tables of step 4 would give the answer instead, so it would only be slower.
+**Checked as it runs:** the fast search (step 3 above) is proved to miss no better division. That
+the lines it picks really save what it says is checked each time. If they didn't, the tables of
+step 4 would give the answer instead, so the call would only be slower.
 
-**Only tested:** which of several equally good divisions you get, that a voucher has no line or
-parcel to spare, which lines and parcels get the odd rupiah, which round shares are adjusted, which
-position a refusal names if several have the same fault, and that the bound is tight enough to be
-useful. Random small carts are compared with a plain version that tries every division
-(tests/plain.stet), and with a plain search that says who wins each tie (tests/ties.stet). In a
-built program, full carts are compared with plain submask walks (test/full_carts.stet), and the
-sale's answers with those that tables alone gave (test/holiday_sale.stet). A hundred wallets whose
-exclusions overlap each have to be divided within a time limit (test/tangled_wallets.stet). Carts
-with parcels are compared with a plain version of their own (tests/plain_delivery.stet), and full
-ones are also timed (test/full_orders.stet). Round shares have a plain version too
-(tests/rounding.tests).
+**Only tested:**
+- that you get whole-rupiah shares if you leave `rounding` out
+- which of several equally good divisions you get
+- that a voucher has no line or parcel to spare
+- which lines and parcels get the odd rupiah, and which round shares are adjusted
+- which position a refusal names, if several have the same fault
+- the speed, and only for the kinds of wallet in bench/
+
+Random small carts are compared with plain versions that try every division (tests/plain.stet and
+tests/plain_delivery.stet), say who wins each tie (tests/ties.stet) and round the shares
+(tests/rounding.tests). In a built program, full carts are compared with plain versions too
+(test/full_carts.stet), and the sale's answers with those that tables alone gave
+(test/holiday_sale.stet). Full carts with parcels, and a hundred wallets whose exclusions overlap,
+have to be divided within a time limit (test/full_orders.stet and test/tangled_wallets.stet).
 
 To follow the proof of the search, start with src/optimum.stet, which says what's best for a list of
 slots. The larger modules keep their lemmas in src/proofs/. With an empty cache,
