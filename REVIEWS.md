@@ -70,3 +70,68 @@ The README names both of these, and each behaved as it says.
 - **A round share often can't be refunded in coins.** 15% off 89,900, 45,500 and 129,000 gives
   13,500, 6,800 and 19,360, where the ticket's nearest hundred is 19,400. The money adds up. This is
   the open question in NOTES.md.
+
+## 2027-01-07, a second review, at abf4ef9
+One new bug, which stops a caller from shipping. No wrong answer or panic was found in the package.
+The code hasn't changed since the review above, so its bug and its questions stand.
+
+### What was tried
+- Building, proving and releasing another project that imports the package, and passing it amounts,
+  rates and positions from outside.
+- 30,000 carts of 7 to 14 lines, with minimums and caps on the edge of some lines' sum, and up to 200
+  vouchers. A third had parcels. Each got the very same answer from tables alone, from the code
+  before round shares (ad8417c) and, if it had no parcels, from that before delivery (e0d9f8a).
+  Reversing the lists changed neither the saving nor the number of vouchers used. Round shares
+  followed NOTES.md, and no voucher had a line or parcel to spare.
+- 3,000 of those in a development build, and on four cores at once among 330 calls that ran out of
+  time or memory in `tasks.isolated`. The answers were the same, and a 50 ms limit held to 57 ms.
+- Times for 23,000 wallets in which every shop has the same offers, and 30,000 of a sale's, up to
+  1,000 vouchers. None took 0.2 s. A search for slow wallets of up to 30 vouchers found none that
+  took a second. Nor did 300,000 vouchers for other shops, or 280,000 tags.
+- Shops in campaigns, with platform and delivery vouchers on top. Those can be slow, as below.
+
+### Bug: a program that adds the package and calls it can't be released
+**Input.** With stet 20270105-b000e3838, in an empty folder:
+1. Run `stet new . tool`, and remove the starter's files from src/ and test/.
+2. Run `stet add PATH/TO/THIS/FOLDER shop/vouchers`, as the README says.
+3. Save the README's first example as src/main.stet, and run `stet release`.
+
+**The right answer** is a program in out/. SPEC.md asks for "a package that other programs import",
+and a release is how a Stet program ships. The example has no claim or `must` line of its own.
+
+**What it did.** It built nothing:
+
+```
+The release wasn't built.
+release: FAILED: 4 claims aren't proved (deps/shop.vouchers/src/auction.stet:98, deps/shop.vouchers/src/offers.stet:132, deps/shop.vouchers/src/proofs/search.stet:110 and 1 more).
+```
+
+The fourth is at src/proofs/search.stet:111. `stet prove` fails in the same way, and so does
+`stet release --thorough --fresh`. A program that also calls `divide_with_parcels` is refused too.
+
+In the same project, `stet build` works and the example prints the right answer. `stet prove deps`
+passes with all 630 claims, though the release still fails afterward, and a `main` that doesn't
+import the package is released. In this repository, `stet release` and `stet release demo/main.stet`
+both pass. So it shows only from another project, and the fault may be the toolchain's.
+
+### For the owner to decide
+"Where it's slow" names the first two kinds of wallet, and the owner has accepted that some are slow,
+so they aren't counted as bugs. Each has fourteen lines, in which line i costs 50,000 + 10,000 × i.
+Each shop has a voucher for 25,000 off its goods in every campaign, and only one may be used per shop
+and one per campaign. Three more vouchers give 10% off everything, capped at 50,000, and exclude
+nothing. The times are for an optimized build on an idle machine.
+
+- **Five delivery vouchers can turn 32 ms into 93 s.** Take fourteen shops in five campaigns, with
+  each line in its own parcel at a fee of 15,000. Give each campaign one voucher for free delivery,
+  capped at 20,000, that excludes its vouchers for goods. That's 78 vouchers, and the saving of
+  260,000 is right. A caller that tried all 32 choices of delivery vouchers itself, leaving out the
+  campaigns that they exclude, got the same saving in 0.17 s. The README says only that a few such
+  wallets take "over 10 s". Is a minute and a half acceptable?
+- **The order of the wallet can turn 0.4 ms into 8 s.** Call `divide` with twelve shops in eight
+  campaigns, with line i in shop i % 12. That's 99 vouchers. Listed campaign by campaign they take
+  0.4 ms, and shop by shop 8.4 s, for the same 293,000. The README's slowest for a hundred such
+  vouchers is 3 s, and it doesn't say that the order matters. Should it?
+- **A rate with decimals is awkward to check.** `Percent.of(n)` checks a whole number, but
+  `Percent.read("12.5")` doesn't compile, and nor does `Percent.of` on a caller's own `Decimal(2)`.
+  `Percent.units(1_250)` works, and panics in the caller if it's out of range, even inside
+  `Percent.of`. The README shows only how to check an amount. Should there be a way for rates?
