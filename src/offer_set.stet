@@ -12,6 +12,9 @@ pub spec fn OfferSet.holds(self, offer: Int) -> Bool {
 
   claim if result { offer >= 0 }
 
+  // A proof's numbers have no limit, and `has` is ordinary code. Without this test, each use has to
+  // show that its number fits, and a program that imports the package can't be released.
+  if offer > Int.max_value() { return false }
   if offer >= near_count { return @far.has(offer - near_count) }
   if offer >= 64 { has_bit(@high, offer - 64) } else { has_bit(@low, offer) }
 }
@@ -156,6 +159,7 @@ pub type Members { low: u64, high: u64, far: bitset.Iter, least: ProofOnly<Size>
 pub spec fn Members.holds(self, offer: Int) -> Bool {
   opaque
 
+  if offer > Int.max_value() { return false }
   if offer >= near_count { return @far.has(offer - near_count) }
   if offer >= 64 { has_bit(@high, offer - 64) } else { has_bit(@low, offer) }
 }
