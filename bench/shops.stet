@@ -1,0 +1,92 @@
+// Full carts from many shops, each of which has the same few vouchers and allows only one of them.
+import vouchers { Line, Parcel, Voucher, max_lines }
+import ../tests/plain_delivery { Order }
+
+// The wallet has the shops' vouchers first, shop by shop, and then the platform's.
+pub data Sale { order: Order, shop_count: Size, per_shop: Size }
+
+// Each of fourteen shops has three vouchers for goods and one for delivery.
+pub fn goods_or_delivery(platform: [Voucher]) -> Sale {
+  var wallet = List<Voucher>()
+  for shop in 0..max_lines {
+    codes = List.filled_by(4, tier => code_of(shop, tier))
+    own = Voucher { ..off_shop(shop, codes[0], 10_000), excluded_codes: codes }
+    wallet.push(own)
+    wallet.push(Voucher { ..own, code: codes[1], discount: :amount(15_000), minimum: 30_000 })
+    wallet.push(Voucher { ..own, code: codes[2], discount: :amount(20_000), minimum: 60_000 })
+    wallet.push(Voucher { ..own, code: codes[3], discount: :percent(100), is_for_delivery: true })
+  }
+
+  lines = List.filled_by(max_lines, shop => Line { price: 100_000, tags: [tag_of(shop)] })
+  order = Order { lines, parcels: parcel_for_each_line(), wallet: wallet + platform }
+  Sale { order, shop_count: max_lines, per_shop: 4 }
+}
+
+// Five are for goods, and the last two for delivery.
+pub fn seven_platform_vouchers() -> List<Voucher> {
+  List.filled_by(5, i => tenth_off(i, 20_000 + 10_000 * i))
+    + List.filled_by(2, i => free_delivery(i, 20_000 + 20_000 * i))
+}
+
+pub fn tenth_off(number: Size, cap: Int?) -> Voucher {
+  Voucher { code: "HEMAT-{number}", discount: :percent(10), cap }
+}
+
+// Each shop has a voucher in each campaign, and a campaign too allows only one. There are no
+// parcels.
+pub fn campaigns(shop_count: Size, campaign_count: Size) -> Sale {
+  var wallet = List<Voucher>()
+  for shop in 0..shop_count {
+    for campaign in 0..campaign_count {
+      excluded_codes = List.filled_by(campaign_count, other => code_of(shop, other))
+        + List.filled_by(shop_count, other => code_of(other, campaign))
+      wallet.push(Voucher { ..off_shop(shop, code_of(shop, campaign), 25_000), excluded_codes })
+    }
+  }
+
+  wallet += List.filled_by(3, i => tenth_off(i, 50_000))
+  lines = List.filled_by(max_lines, i => {
+    Line { price: 50_000 + 10_000 * i, tags: [tag_of(i % shop_count)] }
+  })
+
+  Sale { order: Order { lines, parcels: [], wallet }, shop_count, per_shop: campaign_count }
+}
+
+// Fourteen shops are in five campaigns, each of which offers free delivery in place of its
+// discount.
+pub fn campaigns_with_delivery() -> Sale {
+  var sale = campaigns(max_lines, 5)
+  sale.order.parcels = parcel_for_each_line()
+  for campaign in 0..5 {
+    excluded_codes = List.filled_by(max_lines, shop => code_of(shop, campaign))
+    sale.order.wallet.push(Voucher { ..free_delivery(campaign, 20_000), excluded_codes })
+  }
+
+  sale
+}
+
+// Lists every shop's first voucher, then every shop's second, and so on.
+pub fn Sale.by_campaign(self) -> Order {
+  var order = copy @order
+  for i in 0..@shop_count * @per_shop {
+    order.wallet[i] = @order.wallet[i % @shop_count * @per_shop + i / @shop_count]
+  }
+
+  order
+}
+
+fn off_shop(shop: Size, code: Str, amount: Int) -> Voucher {
+  Voucher { code, discount: :amount(amount), goods: :tagged([tag_of(shop)]) }
+}
+
+fn free_delivery(number: Size, cap: Int) -> Voucher {
+  Voucher { code: "ONGKIR-{number}", discount: :percent(100), cap, is_for_delivery: true }
+}
+
+fn parcel_for_each_line() -> List<Parcel> {
+  List.filled_by(max_lines, line => Parcel { fee: 15_000, lines: [line] })
+}
+
+fn tag_of(shop: Size) -> Text { "toko-{shop}" }
+
+fn code_of(shop: Size, campaign: Size) -> Text { "TOKO-{shop}-{campaign}" }

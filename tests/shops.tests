@@ -1,0 +1,57 @@
+// Sales in which many shops each allow one voucher. A search that tried their choices one by one
+// would run past a test's time limit.
+import vouchers { DivisionWithParcels, divide, divide_with_parcels }
+import ../bench/shops { Sale }
+import ./plain { Best }
+
+// Divides the sale listed each way, and checks that the division keeps the vouchers' terms.
+fn divided(sale: Sale, saving: Int, vouchers_used: Int) -> DivisionWithParcels {
+  order = if each(true, false) { sale.order } else { sale.by_campaign() }
+  division = divide_with_parcels(order.lines, order.parcels, order.wallet)
+  owners = division.shares.map(share => share.voucher)
+  parcel_owners = division.parcel_shares.map(share => share.voucher)
+  expect order.judge(owners, parcel_owners) == Best { saving, vouchers_used }
+  expect division.saving == saving
+  division
+}
+
+test "every shop gives free delivery, when a platform voucher can have its goods" {
+  sale = shops.goods_or_delivery([shops.tenth_off(0, none)])
+  division = divided(sale, saving: 350_000, vouchers_used: 15)
+  expect division.delivery_saving == 210_000 and division.total == 1_260_000
+}
+
+test "only the dearer shops do, when prices and fees differ" {
+  var sale = shops.goods_or_delivery([shops.tenth_off(0, none)])
+  for i in 0..14 {
+    sale.order.lines[i].price = 60_000 + 5_000 * i
+    sale.order.parcels[i].fee = 9_000 + 1_000 * i
+  }
+
+  division = divided(sale, saving: 357_500, vouchers_used: 15)
+  expect division.delivery_saving == 175_000 and division.total == 1_154_500
+}
+
+test "three of five capped platform vouchers are enough for the shops' goods" {
+  sale = shops.goods_or_delivery(shops.seven_platform_vouchers()[..5])
+  expect divided(sale, saving: 350_000, vouchers_used: 17).total == 1_260_000
+}
+
+test "the platform's free delivery lets some shops take money off their goods" {
+  sale = shops.goods_or_delivery(shops.seven_platform_vouchers())
+  expect divided(sale, saving: 385_000, vouchers_used: 18).total == 1_225_000
+}
+
+test "three of five campaigns give free delivery in place of their discount" {
+  division = divided(shops.campaigns_with_delivery(), saving: 260_000, vouchers_used: 8)
+  expect division.delivery_saving == 60_000 and division.total == 1_560_000
+}
+
+test "twelve shops in eight campaigns get the same answer, listed either way" {
+  sale = shops.campaigns(12, 8)
+  for order in [sale.order, sale.by_campaign()] {
+    division = divide(order.lines, order.wallet)
+    expect division.saving == 293_000 and division.total == 1_317_000
+    expect division.outcomes.count(outcome => outcome is :used(_)) == 10
+  }
+}
