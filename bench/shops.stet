@@ -1,5 +1,6 @@
 // Full carts from many shops, each of which has the same few vouchers and allows only one of them.
-import vouchers { Line, Parcel, Voucher, max_lines }
+import random { Rng }
+import vouchers { Line, Parcel, Percent, Voucher, max_lines }
 import ../tests/plain_delivery { Order }
 
 // The wallet has the shops' vouchers first, shop by shop, and then the platform's.
@@ -73,6 +74,72 @@ pub fn Sale.by_campaign(self) -> Order {
   }
 
   order
+}
+
+pub table Arrangement     | title: Str {
+  one_platform_voucher    | "goods or delivery, 1 platform voucher"
+  five_platform_vouchers  | "goods or delivery, 5 platform vouchers"
+  seven_platform_vouchers | "goods or delivery, 7 platform vouchers"
+  campaign_delivery       | "14 shops in 5 campaigns, with delivery"
+  eight_campaigns         | "12 shops in 8 campaigns"
+}
+
+pub fn Arrangement.sale(self) -> Sale {
+  match self {
+    :one_platform_voucher => goods_or_delivery([tenth_off(0, none)])
+    :five_platform_vouchers => goods_or_delivery(seven_platform_vouchers()[..5])
+    :seven_platform_vouchers => goods_or_delivery(seven_platform_vouchers())
+    :campaign_delivery => campaigns_with_delivery()
+    :eight_campaigns => campaigns(12, 8)
+  }
+}
+
+// Returns the same arrangement with other prices, fees and terms, in one of three listings. Each
+// kind of number has a spread of its own, which may be none, since ties are what slow a search.
+pub fn Sale.varied(take self, edit rng: Rng) -> Order {
+  var sale = self
+  (prices, fees) = (Spread.new(edit rng), Spread.new(edit rng))
+  for edit line in sale.order.lines { line.price = prices.vary(edit rng, line.price) }
+  for edit parcel in sale.order.parcels { parcel.fee = fees.vary(edit rng, parcel.fee) }
+
+  (shops, campaigns, each_own) = (Spread.new(edit rng), Spread.new(edit rng), Spread.new(edit rng))
+  by_shop = List.filled_by(sale.shop_count, _ => shops.stray(edit rng, 100))
+  by_campaign = List.filled_by(sale.per_shop, _ => campaigns.stray(edit rng, 100))
+  (rates, caps, minimums) = (Spread.new(edit rng), Spread.new(edit rng), Spread.new(edit rng))
+  for i, edit voucher in sale.order.wallet {
+    voucher.discount = match voucher.discount {
+      :amount(amount) => {
+        usual = amount * by_shop[i / sale.per_shop] * by_campaign[i % sale.per_shop] / 10_000
+        :amount(each_own.vary(edit rng, usual))
+      }
+      :percent(rate) => :percent(Percent.units(min(rates.vary(edit rng, rate.units), 10_000)))
+    }
+
+    voucher.minimum = minimums.vary(edit rng, voucher.minimum)
+    if voucher.cap is some(cap) { voucher.cap = caps.vary(edit rng, cap) }
+  }
+
+  listing = rng.below(3)
+  var order = if listing == 0 { sale.by_campaign() } else { sale.order }
+  if listing == 1 { rng.shuffle(edit order.wallet) }
+  order
+}
+
+// All the numbers are scaled by one percentage, and then each strays by up to another.
+data Spread { scale: Int, width: Int }
+
+fn Spread.new(edit rng: Rng) -> Spread {
+  Spread {
+    scale: if rng.chance(0.5) { 100 } else { 10 * rng.between(4, 25) },
+    width: [0, 0, 2, 20, 80][rng.below(5)],
+  }
+}
+
+fn Spread.vary(self, edit rng: Rng, usual: Int) -> Int { @stray(edit rng, usual * @scale / 100) }
+
+fn Spread.stray(self, edit rng: Rng, usual: Int) -> Int {
+  most = usual * @width / 100
+  usual + rng.between(-most, most)
 }
 
 fn off_shop(shop: Size, code: Str, amount: Int) -> Voucher {
