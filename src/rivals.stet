@@ -2,9 +2,12 @@
 import ./names { Names }
 import ./offer_set { OfferSet, are_apart, is_in_any }
 import ./offers { Offer }
+import ./submasks { Mask }
 import ./terms { Voucher, can_combine, tolerates }
 
-pub type Rivals { by_offer: List<OfferSet> }
+// `eligible` has each offer's lines, which only guide the choice of slots.
+pub type Rivals { by_offer: List<OfferSet>, eligible: List<Mask> }
+  claim @eligible.size == @by_offer.size
 
 pub spec fn Rivals.count(self) -> Int { @by_offer.size }
 
@@ -125,7 +128,7 @@ pub fn Rivals.new(offers: [Offer], vouchers: [Voucher]) -> Rivals {
 
   // Only one of two vouchers has to name the other.
   make_mutual(edit by_offer)
-  Rivals { by_offer }
+  Rivals { by_offer, eligible: offers.map(offer => offer.eligible) }
 }
 
 // Puts each offer in the sets of those that its own set has, and takes it out of its own.
@@ -189,24 +192,76 @@ pub fn Rivals.slots(self, pool: OfferSet) -> List<OfferSet> {
   claim are_apart(result)
   claim every n: Size { is_in_any(result, n) == pool.holds(n) }
 
-  var slots = List<OfferSet>()
+  var slots = List<OfferSet>(), left = copy pool
   slots.reserve(@by_offer.size)
-  for offer in pool.iter() {
+  for founder in pool.iter() {
     decreases _rest.to_go()
+    invariant every slot in slots { @is_slot(slot) }
+    invariant are_apart(slots)
     invariant every n: Size {
-      if _rest.holds(n) { pool.holds(n) }
+      if left.holds(n) { _rest.holds(n) and pool.holds(n) }
     }
 
-    invariant every n: Size {
-      is_in_any(slots, n) == (pool.holds(n) and not _rest.holds(n))
-    }
+    invariant every n: Size { is_in_any(slots, n) == (pool.holds(n) and not left.holds(n)) }
 
-    index = slots.find_where(slot => @by_offer[offer].has_all(slot)) else slots.size
-    if index == slots.size { slots.push(OfferSet.new()) }
-    slots[index].add(offer)
+    if not left.has(founder) { continue }
+    slot = @widest_slot(founder, left)
+    left.remove_all(slot)
+    slots.push(slot)
   }
 
   slots
+}
+
+// This allows for an offer's shop, its campaign and one stray exclusion.
+const slots_tried = 3
+
+// An offer may fit in several slots, such as its shop's and its campaign's. This returns the one
+// that rules out the most. A shop with one line could only use one voucher anyway, so its slot
+// would rule out nothing, and leave the search to settle every clash within the campaigns.
+inline fn Rivals.widest_slot(self, founder: Size, pool: OfferSet) -> OfferSet {
+  proved require pool.is_below(@count()), pool.holds(founder)
+  claim never panics
+  claim @is_slot_of(result, founder, pool)
+
+  var untried = copy pool, widest = OfferSet.new(), to_beat = 0
+  untried.retain_all(@by_offer[founder])
+  widest.add(founder)
+  for _ in 0..slots_tried {
+    invariant @is_slot_of(widest, founder, pool) and pool.has_all(untried)
+
+    if untried.is_empty() { break }
+    var slot = OfferSet.new(), lines = @eligible[founder]
+    slot.add(founder)
+    for offer in untried.iter() {
+      decreases _rest.to_go()
+      invariant @is_slot_of(slot, founder, pool)
+      invariant every n: Size {
+        if _rest.holds(n) { pool.holds(n) }
+      }
+
+      if @by_offer[offer].has_all(slot) {
+        slot.add(offer)
+        lines |= @eligible[offer]
+      }
+    }
+
+    untried.remove_all(slot)
+
+    // Up to this many of them could be used together, if they didn't clash.
+    width = min(slot.count(), lines.count_ones())
+
+    // An earlier slot has stronger offers, which is worth more than being wider by one.
+    if width > to_beat { (widest, to_beat) = (slot, width + 1) }
+  }
+
+  widest
+}
+
+spec fn Rivals.is_slot_of(self, slot: OfferSet, founder: Size, pool: OfferSet) -> Bool {
+  @is_slot(slot) and slot.holds(founder) and every n: Size {
+    if slot.holds(n) { pool.holds(n) }
+  }
 }
 
 // Says whether a slot's offers clash with nothing in the pool but each other.

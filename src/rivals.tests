@@ -1,5 +1,6 @@
 import random
 import ./offers { Cart, appraise }
+import ../bench/shops
 import ../tests/samples
 
 const offer_count = 7
@@ -16,7 +17,7 @@ fn random_rivals(edit rng: random.Rng) -> Rivals {
     }
   }
 
-  Rivals { by_offer }
+  Rivals { by_offer, eligible: List.filled_by(offer_count, _ => rng.between(1, 63)) }
 }
 
 fn set_of(bits: Int) -> OfferSet {
@@ -38,6 +39,14 @@ test "each offer is in one slot, and clashes with the rest of it" (seed: u32) {
     expect rivals.is_self_contained(slot, pool)
       == members.all(a => outsiders.all(b => not rivals.clash(a, b)))
   }
+}
+
+test "each campaign gets a slot, however its shops' vouchers are listed" (seed: u32) {
+  var rng = random.new(seed), order = shops.campaigns(12, 8).order
+  rng.shuffle(edit order.wallet)
+  offers = appraise(Cart.new(order.lines), order.lines, order.wallet).offers
+  slots = Rivals.new(offers, order.wallet).slots(OfferSet.below(offers.size))
+  expect slots.map(slot => slot.count()) == [1, 1, 1, 12, 12, 12, 12, 12, 12, 12, 12]
 }
 
 test "a split shrinks the pool, and loses no offers that can be used together" (seed: u32) {

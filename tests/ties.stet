@@ -27,16 +27,8 @@ pub fn owners(lines: [Line], offered: [Voucher]) -> List<Size?> {
 
 // allow(may-not-terminate): the pool shrinks at each level, and only tests call it.
 fn Problem.search(self, settled: [Slot], pool: [Size], edit best: Choice) {
-  var slots = List<Slot>()
-  for position in pool {
-    match slots.find_where(slot => slot.all(member => @clash(member, position))) {
-      some(i) => slots[i].push(position)
-      none => slots.push([position])
-    }
-  }
-
   var closed = copy settled, open = List<Slot>()
-  for slot in slots {
+  for slot in @slots_of(pool) {
     is_open = slot.any(member => pool.any(other => not slot.has(other) and @clash(member, other)))
     if is_open { open.push(slot) } else { closed.push(slot) }
   }
@@ -53,6 +45,34 @@ fn Problem.search(self, settled: [Slot], pool: [Size], edit best: Choice) {
   opponents = rest.filter(other => @clash(disputed, other))
   @search(closed, rest.filter(other => not opponents.has(other)), edit best)
   @search(closed, rest.filter(other => not opponents.all(a => @clash(a, other))), edit best)
+}
+
+// The strongest voucher that's left has up to three slots to choose from. It takes the first,
+// unless a later one is wider by two.
+fn Problem.slots_of(self, pool: [Size]) -> List<Slot> {
+  var slots = List<Slot>()
+  for founder in pool {
+    if slots.any(slot => slot.has(founder)) { continue }
+    var choices = List<Slot>.filled(3, [founder]), chosen = 0
+    for other in pool {
+      if slots.any(slot => slot.has(other)) { continue }
+      fit = choices.find_where(slot => slot.all(member => @clash(member, other))) else continue
+      choices[fit].push(other)
+    }
+
+    for i, choice in choices {
+      if @width(choice) >= @width(choices[chosen]) + 2 { chosen = i }
+    }
+
+    slots.push(choices[chosen])
+  }
+
+  slots
+}
+
+fn Problem.width(self, slot: Slot) -> Int {
+  wanted = @lines.count(line => slot.any(position => plain.is_eligible(@offered[position], line)))
+  min(slot.size, wanted)
 }
 
 // Of the best ways to use at most one voucher from each slot, returns the one in which the last
