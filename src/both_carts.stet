@@ -193,7 +193,7 @@ fn best_plan(edit goods: Side, edit fees: Side, offers: [Offer], rivals: Rivals)
     used = OfferSet.of(plan.picks(first_fee).map(pick => pick.offer))
     prove every n: Size { used.holds(n) == plan.has(first_fee, n) }
     proof has_only_what_is_in(plan, first_fee, pool)
-    match rivals.find_disputed(used) {
+    match offer_to_split_on(used, pool, goods, rivals) {
       none => best = plan
       some(disputed) => {
         (without_opponents, with_opponents) = rivals.split(pool, disputed)
@@ -214,6 +214,45 @@ fn best_plan(edit goods: Side, edit fees: Side, offers: [Offer], rivals: Rivals)
   }
 
   best
+}
+
+// An offer may have this many stand-ins by chance. The strongest is then the better one to split
+// on.
+const few_stand_ins = 4
+
+// Returns an offer in use that clashes with another. That's the strongest for goods, unless it has
+// many stand-ins, which are rivals for goods that clash with the same delivery offer as it does. If
+// free delivery excludes a whole campaign, one split on it settles that, where a split on one of
+// the campaign's offers would only bring on the next.
+fn offer_to_split_on(used: OfferSet, pool: OfferSet, goods: Side, rivals: Rivals) -> Size? {
+  proved require used.is_below(rivals.count()), goods.is_ready()
+  claim never panics
+  claim terminates
+  claim rivals.is_dispute_in(used, result)
+
+  strongest = try rivals.find_disputed(used)
+
+  // One that must be alone clashes with everything, but stands in for nothing.
+  var family = OfferSet.new()
+  for i, offer in goods.offers {
+    if not goods.vouchers[offer.position].must_be_alone { family.add(i) }
+  }
+
+  family.retain_all(pool)
+  family.retain_all(rivals.of_offer(strongest))
+  for offer in used.iter() {
+    decreases _rest.to_go()
+    invariant every n: Size {
+      if _rest.holds(n) { used.holds(n) }
+    }
+
+    if offer < goods.offers.size or not rivals.of_offer(offer).has(strongest) { continue }
+    var stand_ins = copy family
+    stand_ins.retain_all(rivals.of_offer(offer))
+    if stand_ins.count() > few_stand_ins { return offer }
+  }
+
+  strongest
 }
 
 // Keeps the choice that was best in a larger pool, if this one has all of its offers. Otherwise it

@@ -54,6 +54,19 @@ pub spec fn Rivals.are_mutual(self) -> Bool {
   }
 }
 
+// It's one of these offers that clashes with another of them, or else none of them does.
+pub spec fn Rivals.is_dispute_in(self, used: OfferSet, found: Size?) -> Bool {
+  if found is some(offer) {
+    used.holds(offer) and any other: Size { used.holds(other) and @has_pair(offer, other) }
+  } else {
+    every a: Size {
+      every b: Size {
+        if used.holds(a) and used.holds(b) { not @has_pair(a, b) }
+      }
+    }
+  }
+}
+
 pub fn Rivals.new(offers: [Offer], vouchers: [Voucher]) -> Rivals {
   proved require every offer in offers { offer.position < vouchers.size }
   proved require vouchers.size <= terms.max_count
@@ -296,15 +309,7 @@ pub fn Rivals.find_disputed(self, used: OfferSet) -> Size? {
   proved require used.is_below(@count())
   claim never panics
   claim terminates
-  claim if result is some(offer) {
-    used.holds(offer) and any other: Size { used.holds(other) and @has_pair(offer, other) }
-  } else {
-    every a: Size {
-      every b: Size {
-        if used.holds(a) and used.holds(b) { not @has_pair(a, b) }
-      }
-    }
-  }
+  claim @is_dispute_in(used, result)
 
   for offer in used.iter() {
     decreases _rest.to_go()
