@@ -9,12 +9,14 @@ import ./delivery { Gate }
 import ./groups { is_within, sum_of_part, sum_over }
 import ./offer_set { OfferSet, are_apart }
 import ./offers { Cart, Offer, more_lines_score_no_less, points_per_rupiah }
-import ./submasks { Mask, Score, Sums, Table, all_lines }
+import ./submasks { Mask, Score, Sums, Table, all_lines, lanes_for_lines }
+import ./terms { max_lines }
 
 part proofs/parcel_layers
 
-// The cart has a line for each parcel, and `gates` has one for each voucher in the wallet.
-// tables[i] is the result of the first i slots, so tables[0] is all zeros.
+// The cart has a line for each parcel, and `gates` has one for each voucher in the wallet. A cart
+// of goods can use these too, with no gates. tables[i] is the result of the first i slots, so
+// tables[0] is all zeros.
 pub type ParcelLayers {
   pub readonly cart: read Cart,
   pub readonly offers: [Offer],
@@ -22,12 +24,10 @@ pub type ParcelLayers {
   slots: List<OfferSet>,
   tables: List<Table>,
 }
-  claim every offer in @offers { offer.position < @gates.size }
   claim are_apart(@slots) and every slot in @slots { slot.is_below(@offers.size) }
   claim are_layers(@tables, @fees(), @slots)
 
 pub fn ParcelLayers.new(cart: Cart, offers: [Offer], gates: [Gate]) -> ParcelLayers {
-  proved require every offer in offers { offer.position < gates.size }
   claim never panics
   claim result.cart == cart and result.offers == offers and result.gates == gates
 
@@ -47,24 +47,53 @@ pub fn ParcelLayers.best_choice(edit self, slots: [OfferSet]) -> Choice {
   if slots.size <= 1 {
     var scratch = ParcelLayers.new(@cart, @offers, @gates)
     scratch.stack(slots)
-    best = scratch.read_back()
+    best = scratch.best_of_all()
     proof same_slots_have_the_same_best(best, @fees(), scratch.slots, slots)
     return best
   }
 
   @stack(slots)
-  best = @read_back()
+  best = @best_of_all()
   best
 }
 
-// Goes from the top table down.
-fn ParcelLayers.read_back(self) -> Choice {
+fn ParcelLayers.best_of_all(self) -> Choice {
   claim never panics
   claim terminates
   claim is_best_for(result, @cart, @offers, @gates, @slots)
 
-  var picks = List<Pick>(), left = all_lines(@cart.line_count)
-  score = @tables[@slots.size].get(left)
+  best = @read_back(all_lines(@cart.line_count))
+  prove every other: List<Pick> {
+    if is_from_slots(other, @cart, @offers, @gates, @slots) {
+      points(other, @cart, @offers) <= best.score
+    }
+  } by {
+    tables_bound_their_picks(other, @tables, @fees(), @slots, @slots.size, @cart.all())
+  }
+
+  best
+}
+
+// Returns the most that the stacked slots can score on a group.
+pub inline fn ParcelLayers.score_on(self, group: Mask) -> Int {
+  proved require group <= @cart.all()
+  claim never panics
+  claim result == @most(group) and 0 <= result <= 1 << 52
+
+  prove is_sound(@tables[@slots.size], @cart)
+  @tables[@slots.size].get(group)
+}
+
+// Returns picks that make that score, by going from the top table down.
+pub fn ParcelLayers.read_back(self, whole: Mask) -> Choice {
+  proved require whole <= @cart.all()
+  claim never panics
+  claim terminates
+  claim is_from_slots(result.picks, @cart, @offers, @gates, @slots)
+  claim result.score == points(result.picks, @cart, @offers) and result.score == @most(whole)
+
+  var picks = List<Pick>(), left = whole
+  score = @score_on(whole)
   for i, slot in reverse @slots {
     invariant is_read_back(picks, @fees(), @slots, i, left)
     invariant points(picks, @cart, @offers) + @tables[i].at(left) == score
@@ -84,25 +113,17 @@ fn ParcelLayers.read_back(self) -> Choice {
     left ^= group
   }
 
-  prove every other: List<Pick> {
-    if is_from_slots(other, @cart, @offers, @gates, @slots) {
-      points(other, @cart, @offers) <= score
-    }
-  } by {
-    tables_bound_their_picks(other, @tables, @fees(), @slots, @slots.size, @cart.all())
-  }
-
   Choice { picks, score }
 }
 
 // Keeps the lowest tables, as far as their slots are still wanted, and stacks the other slots on
 // those. So the slots that come and go rise to the top, where a change costs the fewest tables.
-fn ParcelLayers.stack(edit self, slots: [OfferSet]) {
+pub fn ParcelLayers.stack(edit self, slots: [OfferSet]) {
   proved require are_apart(slots), every slot in slots { slot.is_below(@offers.size) }
   claim never panics
   claim terminates
   claim @cart == old @cart and @offers == old @offers and @gates == old @gates
-  claim are_among(@slots, slots) and are_among(slots, @slots)
+  claim @has_stacked(slots)
 
   kept = @slots.find_where(slot => not has_slot(slots, slot)) else @slots.size
   @slots.truncate(kept)
@@ -165,7 +186,7 @@ fn ParcelLayers.scores(self, slot: OfferSet) -> Table {
     }
 
     offer = @offers[member]
-    gate = @gates[offer.position]
+    gate = gate_of(offer, @gates)
     goods = Sums.of(gate.goods)
     prove every group: Mask {
       every part: Mask {
@@ -205,7 +226,7 @@ fn ParcelLayers.best_pick(self, slot: OfferSet, group: Mask) -> Pick? {
     }
 
     offer = @offers[member]
-    gate = @gates[offer.position]
+    gate = gate_of(offer, @gates)
     score = gated_score(@cart, offer, gate, Sums.of(gate.goods), group)
     own = group & gate.parcels & offer.eligible
     if score > highest {
@@ -214,6 +235,14 @@ fn ParcelLayers.best_pick(self, slot: OfferSet, group: Mask) -> Pick? {
   }
 
   best
+}
+
+const open_gate = Gate { parcels: all_lines(max_lines), goods: [0; lanes_for_lines], minimum: 0 }
+
+inline fn gate_of(offer: Offer, gates: [Gate]) -> Gate {
+  claim result == gate_for(offer, gates)
+
+  gates.get(offer.position) else open_gate
 }
 
 // What an offer scores on those of a group's parcels that it may have.

@@ -42,3 +42,18 @@ test "the tables that are kept from earlier slots don't change the answer" {
   expect groups_after([[[2], [1], [0]], [[0], [2]]]) == [0b101, 0, 0b010]
   expect groups_after([[[0], [1, 2]], [[1]], [[0], [1], [2]]]) == [0b100, 0b011, 0]
 }
+
+test "any group of a cart of goods can be read back, with no gates" {
+  lines = [60_000, 50_000, 120_000].map(price => Line { price })
+  cart = Cart.new(lines)
+  offers = appraise(cart, lines, [
+    Voucher { code: "A", discount: :amount(30_000), minimum: 100_000 },
+    Voucher { code: "B", discount: :percent(10) },
+  ]).offers
+
+  var layers = ParcelLayers.new(cart, offers, [])
+  layers.stack([OfferSet.of([0]), OfferSet.of([1])])
+  expect layers.read_back(0b001).picks == [Pick { offer: 1, group: 0b001 }]
+  expect layers.read_back(0b011).picks == [Pick { offer: 0, group: 0b011 }]
+  expect layers.score_on(0b110) == 35_000 * points_per_rupiah - 2
+}

@@ -23,10 +23,17 @@ spec data Fees { cart: Cart, offers: List<Offer>, gates: List<Gate> }
 
 spec fn ParcelLayers.fees(self) -> Fees { Fees { cart: @cart, offers: @offers, gates: @gates } }
 
+pub spec fn ParcelLayers.has_stacked(self, slots: [OfferSet]) -> Bool {
+  are_among(@slots, slots) and are_among(slots, @slots)
+}
+
+pub spec fn ParcelLayers.most(self, group: Mask) -> Int { @tables[@slots.size].at(group) }
+
+spec fn gate_for(offer: Offer, gates: [Gate]) -> Gate { gates.get(offer.position) else open_gate }
+
 spec fn Fees.worth(self, n: Int, group: Mask) -> Int {
   offer = @offers.get(n) else return 0
-  gate = @gates.get(offer.position) else return 0
-  gated_worth(@cart, offer, gate, group)
+  gated_worth(@cart, offer, gate_for(offer, @gates), group)
 }
 
 // The most that any one of the slot's offers scores on a group, of those below `count`.
@@ -58,9 +65,7 @@ proof fn gain_rises(fees: Fees, slot: OfferSet, part: Mask, group: Mask) {
   prove every n, offer in fees.offers {
     fees.worth(n, part) <= fees.worth(n, group) <= points_per_rupiah * fees.cart.spend(group)
   } by {
-    if fees.gates.get(offer.position) is some(gate) {
-      more_parcels_score_no_less(fees.cart, offer, gate, part, group)
-    }
+    more_parcels_score_no_less(fees.cart, offer, gate_for(offer, fees.gates), part, group)
   }
 }
 
@@ -219,7 +224,6 @@ proof fn tables_bound_their_picks(
   spec (cart, offers) = (fees.cart, fees.offers)
 
   require are_layers(tables, fees, slots), 0 <= count <= slots.size, lines <= cart.all()
-  require every offer in offers { offer.position < fees.gates.size }
   require is_choice(picks, cart, offers, lines), pass_gates(picks, offers, fees.gates)
   require are_one_to_a_slot(picks, slots[..count])
   decreases count
@@ -263,9 +267,8 @@ spec fn is_winner(winner: Pick?, fees: Fees, slot: OfferSet, group: Mask, score:
     and score > 0
     and is_within(pick.group, group)
     and fees.offers.get(pick.offer) is some(offer)
-    and fees.gates.get(offer.position) is some(gate)
     and is_within(pick.group, offer.eligible)
-    and gate.admits(pick.group)
+    and gate_for(offer, fees.gates).admits(pick.group)
     and fees.cart.worth(offer, pick.group) == score
 }
 
