@@ -1,0 +1,123 @@
+// Chooses a group of lines and a group of parcels, so that none of those parcels holds any of those
+// lines. Throughout, contents[k] is the lines that parcel k holds.
+import ./groups { has_line, is_within }
+import ./submasks { Mask, Score, all_lines }
+import ./terms { max_lines }
+
+pub data Pair { lines: Mask, parcels: Mask, worth: Int }
+
+pub spec fn are_separate(lines: Mask, parcels: Mask, contents: [Mask]) -> Bool {
+  every k, held in contents { not has_line(parcels, k) or held & lines == 0 }
+}
+
+// Returns the pair that's worth the most, given what each group of either kind is worth.
+pub fn best_pair(by_lines: [Score], by_parcels: [Score], contents: [Mask]) -> Pair {
+  require contents.size <= max_lines
+  proved require 0 < by_lines.size <= 1 << max_lines, by_parcels.size == 1 << contents.size
+  claim never panics
+  claim terminates
+  claim result.lines < by_lines.size and result.parcels < by_parcels.size
+  claim every lines in 0..by_lines.size {
+    every parcels in 0..by_parcels.size {
+      if are_separate(lines, parcels, contents) {
+        by_lines[lines] + by_parcels[parcels] <= result.worth
+      }
+    }
+  }
+
+  (best_within, all) = (best_parts(by_parcels), all_lines(contents.size))
+  var best = Pair { lines: 0, parcels: 0, worth: 0 }
+  for lines in 0..by_lines.size {
+    invariant best.lines < by_lines.size and best.parcels < by_parcels.size
+    invariant every done in 0..lines {
+      every other in 0..by_parcels.size {
+        if are_separate(done, other, contents) { by_lines[done] + by_parcels[other] <= best.worth }
+      }
+    }
+
+    taken = parcels_with(lines, contents)
+    open = all & ~taken
+    prove every other in 0..by_parcels.size {
+      if are_separate(lines, other, contents) { is_within(other, open) }
+    } by {
+      prove other & taken == 0
+      prove is_within(other, all)
+    }
+
+    parcels = best_within[open]
+    worth = by_lines[lines] + by_parcels[parcels]
+    if worth > best.worth { best = Pair { lines, parcels, worth } }
+  }
+
+  best
+}
+
+// Returns the parcels that hold any of the lines.
+pub fn parcels_with(lines: Mask, contents: [Mask]) -> Mask {
+  require contents.size <= max_lines
+  claim never panics
+  claim every others: Mask {
+    are_separate(lines, others, contents) == (others & result == 0)
+  }
+
+  var parcels: Mask = 0
+  for parcel, held in contents {
+    invariant every k in 0..max_lines {
+      has_line(parcels, k) == (k < parcel and contents[k] & lines != 0)
+    }
+
+    if held & lines != 0 { parcels |= 1 << parcel }
+  }
+
+  prove every others: Mask {
+    are_separate(lines, others, contents) == (others & parcels == 0)
+  } by {
+    groups.lines_apart(others, parcels)
+  }
+
+  parcels
+}
+
+// For each group, returns the part of it that's worth the most.
+fn best_parts(worths: [Score]) -> List<Mask> {
+  proved require worths.size <= 1 << max_lines
+  claim never panics
+  claim terminates
+  claim result.size == worths.size
+  claim every group, best in result { best <= group and is_best_within(best, group, worths) }
+
+  var parts = List<Mask>()
+  for group in 0..worths.size {
+    invariant parts.size == group
+    invariant every done, part in parts { part <= done and is_best_within(part, done, worths) }
+
+    var best: Mask = group
+    for line in 0..max_lines {
+      invariant best <= group and worths[group] <= worths[best]
+      invariant every part: Mask {
+        if is_within(part, group) and (part ^ group) & ((1 << line) - 1) != 0 {
+          part <= group and worths[part] <= worths[best]
+        }
+      }
+
+      smaller = group & ~(1 << line)
+      prove every part: Mask {
+        if is_within(part, group) and (part ^ group) & ((1 << (line + 1)) - 1) != 0 {
+          (part ^ group) & ((1 << line) - 1) != 0 or (smaller < group and is_within(part, smaller))
+        }
+      }
+
+      if smaller < group and worths[parts[smaller]] > worths[best] { best = parts[smaller] }
+    }
+
+    parts.push(best)
+  }
+
+  parts
+}
+
+spec fn is_best_within(best: Mask, group: Mask, worths: [Score]) -> Bool {
+  best < worths.size and every part: Mask {
+    if is_within(part, group) { part < worths.size and worths[part] <= worths[best] }
+  }
+}
