@@ -3,16 +3,21 @@
 // The goods and the fees are two carts, which affect each other only through exclusions. So each is
 // divided by itself, and if the two choices can be used together, that's the answer. Otherwise the
 // pool is split on the clash, as in src/search.stet. A branch keeps its parent's choice for a cart
-// as long as it has all of that choice's offers.
-import ./choices { Choice, Pick, is_allowed, pass_gates, points, points_are_within_spend }
+// as long as it has all of that choice's offers. If the search goes on for long, and many shops
+// each allow only one of the two kinds, src/dilemmas.stet decides for all of those at once.
+import ./choices {
+  Choice, Pick, has_no_rivals, is_allowed, is_choice, pass_gates, points, points_are_within_spend,
+}
 import ./delivery {
   Delivery, Gate, fees_have_the_same_terms, fees_save_the_same, gate_admits_what_qualifies,
   qualifies, rewriting_keeps_hope,
 }
 import ./delivery_rules { Order }
+import ./groups { has_line, is_within }
 import ./layers { Layers }
-import ./offer_set { OfferSet }
+import ./offer_set { OfferSet, is_in_any }
 import ./offers { Cart, Offer, appraise, points_per_rupiah }
+import ./pairing
 import ./parcel_layers { ParcelLayers }
 import ./reasons { Reason, eligible_spend }
 import ./rivals { Rivals }
@@ -23,11 +28,11 @@ import ./search {
   owners_make_picks, owners_of, pick_has_its_owners, picks_make_owners, plain_branches, position_of,
   unclaimed_lines_save_more, with_unclaimed, work_in,
 }
-import ./submasks { Score }
+import ./submasks { LineCount, LineIndex, Mask, Score, all_lines }
 import ./teams
 import ./terms { Line, Voucher, can_combine, earned, max_lines }
 
-part proofs/both_carts, proofs/both_owners, proofs/both_blame
+part dilemmas, proofs/both_carts, proofs/both_owners, proofs/both_blame, proofs/dilemmas
 
 pub data Assignment {
   // The position of each line's voucher, and of each parcel's.
@@ -42,6 +47,7 @@ type Side {
   cart: read Cart,
   offers: [Offer],
   vouchers: [Voucher],
+  gates: [Gate],
   rivals: Rivals,
   first: Size,
   tables: Tables,
@@ -74,29 +80,13 @@ pub fn assign(lines: [Line], vouchers: [Voucher], delivery: Delivery) -> Assignm
   (cart, fee_cart) = (Cart.new(lines), Cart.new(delivery.fees))
   appraisal = appraise(cart, lines, vouchers)
   fee_offers = appraise(fee_cart, delivery.fees, delivery.vouchers).offers
-  var goods = Side {
-    cart,
-    offers: appraisal.offers,
-    vouchers,
-    rivals: Rivals.new(appraisal.offers, vouchers),
-    first: 0,
-    tables: :for_lines(Layers.new(cart, appraisal.offers)),
-  }
-
-  var fees = Side {
-    cart: fee_cart,
-    offers: fee_offers,
-    vouchers: delivery.vouchers,
-    rivals: Rivals.new(fee_offers, delivery.vouchers),
-    first: appraisal.offers.size,
-    tables: :for_parcels(ParcelLayers.new(fee_cart, fee_offers, delivery.gates)),
-  }
-
+  var goods = Side.for_goods(cart, appraisal.offers, vouchers)
+  var fees = Side.for_fees(fee_cart, fee_offers, delivery, appraisal.offers.size)
   offers = appraisal.offers + fee_offers
   rivals = Rivals.new(offers, vouchers)
   spec markets = Markets { goods: goods.market(), fees: fees.market(), rivals }
   spec setting = Setting { order, delivery, markets, offers }
-  plan = best_plan(edit goods, edit fees, offers, rivals)
+  plan = best_plan(edit goods, edit fees, delivery.contents, offers, rivals)
   owners = owners_of(plan.goods.picks, cart, appraisal.offers)
   parcel_owners = owners_of(plan.fees.picks, fee_cart, fee_offers)
   proof plan_makes_owners(setting, plan, owners, parcel_owners)
@@ -127,10 +117,39 @@ pub fn assign(lines: [Line], vouchers: [Voucher], delivery: Delivery) -> Assignm
   Assignment { owners, parcel_owners, reasons }
 }
 
-// `offers` and `rivals` are those of both sides.
-fn best_plan(edit goods: Side, edit fees: Side, offers: [Offer], rivals: Rivals) -> Plan {
+inline fn Side.for_goods(cart: Cart, offers: [Offer], vouchers: [Voucher]) -> Side {
+  proved require vouchers.size <= terms.max_count,
+    every offer in offers { offer.position < vouchers.size }
+
+  tables = Tables.for_lines(Layers.new(cart, offers))
+  Side { cart, offers, vouchers, gates: [], rivals: Rivals.new(offers, vouchers), first: 0, tables }
+}
+
+inline fn Side.for_fees(cart: Cart, offers: [Offer], delivery: Delivery, first: Size) -> Side {
+  proved require delivery.vouchers.size <= terms.max_count
+  proved require every offer in offers { offer.position < delivery.vouchers.size }
+
+  Side {
+    cart,
+    offers,
+    vouchers: delivery.vouchers,
+    gates: delivery.gates,
+    rivals: Rivals.new(offers, delivery.vouchers),
+    first,
+    tables: :for_parcels(ParcelLayers.new(cart, offers, delivery.gates)),
+  }
+}
+
+// `contents` has each parcel's lines, and `offers` and `rivals` are those of both sides.
+fn best_plan(
+  edit goods: Side,
+  edit fees: Side,
+  contents: [Mask],
+  offers: [Offer],
+  rivals: Rivals,
+) -> Plan {
   spec markets = Markets { goods: (old goods).market(), fees: (old fees).market(), rivals }
-  proved require goods.is_ready(), fees.is_ready(), markets.are_of(offers)
+  proved require are_ready(goods, fees, rivals), markets.are_of(offers), contents.size <= max_lines
   claim never panics
   claim terminates
   claim markets.allow(result)
@@ -140,16 +159,18 @@ fn best_plan(edit goods: Side, edit fees: Side, offers: [Offer], rivals: Rivals)
 
   first_fee = fees.first
   everything = OfferSet.below(offers.size)
-  apart = Plan { goods: goods.best_choice(everything, 0), fees: fees.best_choice(everything, 0) }
+  root = Branch { pool: everything, plan: plan_apart(edit goods, edit fees, everything) }
 
-  var best = Plan {}, branches: List<Branch> = [Branch { pool: everything, plan: apart }]
+  var best = Plan {}, branches: List<Branch> = [root], dilemmas: Dilemmas? = none
   worths = offers.map(offer => rank_of(offer.top_score()))
   var plain_branches_left = plain_branches
+  var branches_to_forecast = branches_per_forecast(fees.cart.line_count)
   loop {
-    decreases work_of(branches, offers.size)
+    decreases (branches_to_forecast, work_of(branches, offers.size))
     invariant goods.is_ready() and identical(goods.market(), markets.goods)
     invariant fees.is_ready() and identical(fees.market(), markets.fees)
     invariant markets.allow(best)
+    invariant dilemmas is not some(known) or known.are_for(markets)
     invariant every each in branches {
       markets.allow_each(each.plan) and each.pool.is_below(offers.size)
     }
@@ -172,6 +193,15 @@ fn best_plan(edit goods: Side, edit fees: Side, offers: [Offer], rivals: Rivals)
 
     to_beat = best.rank()
     if plan.rank() <= to_beat { continue }
+    if branches_to_forecast > 0 {
+      branches_to_forecast -= 1
+      if branches_to_forecast == 0 and find_dilemmas(goods, fees, contents, rivals) is some(shops) {
+        // It starts again, since one forecast may settle all the branches that are waiting.
+        (dilemmas, branches) = (shops, [root])
+        continue
+      }
+    }
+
     if plain_branches_left > 0 {
       plain_branches_left -= 1
     } else if not teams.might_beat(to_beat, [pool], worths, rivals) {
@@ -190,30 +220,56 @@ fn best_plan(edit goods: Side, edit fees: Side, offers: [Offer], rivals: Rivals)
     plan.fees = fees.best_after(plan.fees, pool, to_beat - rank_of(plan.goods.score))
     prove markets.are_limited_by(plan, to_beat, parent, pool)
     if plan.rank() <= to_beat { continue }
-    used = OfferSet.of(plan.picks(first_fee).map(pick => pick.offer))
+    var used = OfferSet.of(plan.picks(first_fee).map(pick => pick.offer))
     prove every n: Size { used.holds(n) == plan.has(first_fee, n) }
     proof has_only_what_is_in(plan, first_fee, pool)
-    match offer_to_split_on(used, pool, goods, rivals) {
-      none => best = plan
-      some(disputed) => {
-        (without_opponents, with_opponents) = rivals.split(pool, disputed)
-        prove every other: Plan {
-          if markets.allow(other) and other.is_under(plan, first_fee, pool) {
-            other.is_under(plan, first_fee, without_opponents)
-              or other.is_under(plan, first_fee, with_opponents)
-          }
-        } by {
-          plan_is_in_a_half(markets, other, pool, without_opponents, with_opponents)
-        }
+    var disputed = rivals.find_disputed(used) else {
+      best = plan
+      continue
+    }
 
-        proof halves_are_less_work(pool, without_opponents, with_opponents, offers.size)
-        branches.push(Branch { pool: with_opponents, plan })
-        branches.push(Branch { pool: without_opponents, plan })
+    if dilemmas is some(shops) {
+      forecast = shops.forecast(goods, fees, proof_only(rivals), pool)
+      if forecast.ceiling <= to_beat { continue }
+      if rivals.find_disputed(forecast.offers) is some(offer) {
+        (disputed, used) = (offer, forecast.offers)
+      } else {
+        // Those offers are only proposed. If they fell short, the pool would be split as usual.
+        found = plan_apart(edit goods, edit fees, forecast.offers)
+        if found.rank() >= forecast.ceiling {
+          best = found
+          continue
+        }
       }
     }
+
+    if plain_branches_left == 0 {
+      disputed = offer_to_split_on(disputed, used, pool, goods, rivals)
+    }
+
+    (without_opponents, with_opponents) = rivals.split(pool, disputed)
+    prove every other: Plan {
+      if markets.allow(other) and other.is_under(plan, first_fee, pool) {
+        other.is_under(plan, first_fee, without_opponents)
+          or other.is_under(plan, first_fee, with_opponents)
+      }
+    } by {
+      plan_is_in_a_half(markets, other, pool, without_opponents, with_opponents)
+    }
+
+    proof halves_are_less_work(pool, without_opponents, with_opponents, offers.size)
+    branches.push(Branch { pool: with_opponents, plan })
+    branches.push(Branch { pool: without_opponents, plan })
   }
 
   best
+}
+
+// Divides each cart by itself.
+inline fn plan_apart(edit goods: Side, edit fees: Side, pool: OfferSet) -> Plan {
+  proved require goods.is_ready(), fees.is_ready()
+
+  Plan { goods: goods.best_choice(pool, 0), fees: fees.best_choice(pool, 0) }
 }
 
 // An offer may have this many stand-ins by chance. The strongest is then the better one to split
@@ -224,13 +280,19 @@ const few_stand_ins = 4
 // many stand-ins, which are rivals for goods that clash with the same delivery offer as it does. If
 // free delivery excludes a whole campaign, one split on it settles that, where a split on one of
 // the campaign's offers would only bring on the next.
-fn offer_to_split_on(used: OfferSet, pool: OfferSet, goods: Side, rivals: Rivals) -> Size? {
-  proved require used.is_below(rivals.count()), goods.is_ready()
+fn offer_to_split_on(
+  strongest: Size,
+  used: OfferSet,
+  pool: OfferSet,
+  goods: Side,
+  rivals: Rivals,
+) -> Size {
+  proved require used.is_below(rivals.count()),
+    rivals.is_dispute_in(used, strongest),
+    goods.is_ready()
   claim never panics
   claim terminates
   claim rivals.is_dispute_in(used, result)
-
-  strongest = try rivals.find_disputed(used)
 
   // One that must be alone clashes with everything, but stands in for nothing.
   var family = OfferSet.new()
@@ -288,6 +350,21 @@ fn Side.best_choice(edit self, pool: OfferSet, to_beat: Int) -> Choice {
     }
   }
 
+  own = @own_part(pool)
+  best = search.best_choice(@cart, @offers, @vouchers, @rivals, own, to_beat, edit @tables)
+  proof points_are_within_spend(best.picks, @cart, @offers, @cart.all())
+
+  best
+}
+
+// Returns this side's offers in the pool, as it numbers them.
+fn Side.own_part(self, pool: OfferSet) -> OfferSet {
+  proved require @is_ready()
+  claim never panics
+  claim every n: Size {
+    result.holds(n) == (n < @offers.size and pool.holds(@first + n))
+  }
+
   var own = OfferSet.new()
   for offer in 0..@offers.size {
     invariant every n: Size { own.holds(n) == (n < offer and pool.holds(@first + n)) }
@@ -295,10 +372,7 @@ fn Side.best_choice(edit self, pool: OfferSet, to_beat: Int) -> Choice {
     if pool.has(@first + offer) { own.add(offer) }
   }
 
-  best = search.best_choice(@cart, @offers, @vouchers, @rivals, own, to_beat, edit @tables)
-  proof points_are_within_spend(best.picks, @cart, @offers, @cart.all())
-
-  best
+  own
 }
 
 // Returns the picks for both carts, with the offers numbered as in a pool.

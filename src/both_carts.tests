@@ -1,4 +1,7 @@
+import random
 import ./parcels { Parcel, contents_of }
+import ../bench/shops { Arrangement }
+import ../tests/plain_delivery
 
 // Each line costs 100,000, and is in a parcel of its own with a fee of 10,000.
 fn assigned(line_count: Size, vouchers: [Voucher]) -> Assignment {
@@ -50,4 +53,45 @@ test "the top score within a rank is the last one that doesn't pass it" {
     score = top_score_within(rank)
     expect rank_of(score) <= rank < rank_of(score + 1)
   }
+}
+
+// Returns the lines that each parcel blocks, and by how much the forecast is over the best plan.
+fn forecast_for(order: plain_delivery.Order) -> (List<Mask>, Int)? {
+  (lines, wallet, contents) =
+    (order.lines, order.wallet, contents_of(order.parcels, order.lines.size))
+  delivery = Delivery.new(lines, order.parcels, contents, wallet)
+  (cart, fee_cart) = (Cart.new(lines), Cart.new(delivery.fees))
+  for_goods = appraise(cart, lines, wallet).offers
+  for_fees = appraise(fee_cart, delivery.fees, delivery.vouchers).offers
+  var goods = Side.for_goods(cart, for_goods, wallet)
+  var fees = Side.for_fees(fee_cart, for_fees, delivery, for_goods.size)
+  offers = for_goods + for_fees
+  rivals = Rivals.new(offers, wallet)
+  dilemmas = try find_dilemmas(goods, fees, contents, rivals)
+  forecast = dilemmas.forecast(goods, fees, proof_only(rivals), OfferSet.below(offers.size))
+  best = best_plan(edit goods, edit fees, contents, offers, rivals)
+  (dilemmas.blocked, forecast.ceiling - best.rank())
+}
+
+fn first_shops(count: Size, take order: plain_delivery.Order) -> plain_delivery.Order {
+  order.lines.truncate(count)
+  order.parcels.truncate(count)
+  order
+}
+
+// A ceiling that was too high would only make the search slow, and would keep the claim.
+test "a forecast is exact where the only clashes are within shops" (seed: u32) {
+  var rng = random.new(seed), order = Arrangement.seven_platform_vouchers.sale().varied(edit rng)
+  for edit voucher in order.wallet { voucher.minimum = 0 }
+  expect forecast_for(first_shops(7, order)) == ([1, 2, 4, 8, 16, 32, 64], 0)
+}
+
+test "free delivery on either of a shop's two parcels blocks all of its lines" {
+  var order = first_shops(8, Arrangement.seven_platform_vouchers.sale().order)
+  order.lines[7].tags = order.lines[0].tags
+  expect forecast_for(order) == ([129, 2, 4, 8, 16, 32, 64, 129], 0)
+}
+
+test "a few shops get no forecast" {
+  expect forecast_for(first_shops(6, Arrangement.one_platform_voucher.sale().order)) is none
 }

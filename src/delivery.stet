@@ -27,6 +27,8 @@ pub spec fn Gate.admits(self, group: Mask) -> Bool {
 
 pub data Delivery {
   parcels: ProofOnly<List<Parcel>>,
+  // The lines that each parcel holds.
+  contents: List<Mask>,
   fees: List<Line>,
   // These three have an item for each voucher, of either kind.
   vouchers: List<Voucher>,
@@ -35,7 +37,6 @@ pub data Delivery {
   reasons: List<Reason>,
 }
 
-// contents[i] is the lines that parcel i holds.
 pub fn Delivery.new(
   lines: [Line],
   parcels: [Parcel],
@@ -85,7 +86,7 @@ pub fn Delivery.new(
     gates.push(gate)
   }
 
-  Delivery { parcels: proof_only(parcels), fees, vouchers, gates, reasons }
+  Delivery { parcels: proof_only(parcels), contents, fees, vouchers, gates, reasons }
 }
 
 fn Gate.new(cart: Cart, contents: [Mask], covered: Mask, minimum: Rupiah) -> Gate {

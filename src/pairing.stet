@@ -1,44 +1,44 @@
-// Chooses a group of lines and a group of parcels, so that none of those parcels holds any of those
-// lines. Throughout, contents[k] is the lines that parcel k holds.
+// Chooses a group of lines and a group of parcels, so that none of those parcels blocks any of
+// those lines. Throughout, blocked[k] is the lines that parcel k blocks, such as those it holds.
 import ./groups { has_line, is_within }
 import ./submasks { Mask, Score, all_lines }
 import ./terms { max_lines }
 
 pub data Pair { lines: Mask, parcels: Mask, worth: Int }
 
-pub spec fn are_separate(lines: Mask, parcels: Mask, contents: [Mask]) -> Bool {
-  every k, held in contents { not has_line(parcels, k) or held & lines == 0 }
+pub spec fn are_separate(lines: Mask, parcels: Mask, blocked: [Mask]) -> Bool {
+  every k, each in blocked { not has_line(parcels, k) or each & lines == 0 }
 }
 
 // Returns the pair that's worth the most, given what each group of either kind is worth.
-pub fn best_pair(by_lines: [Score], by_parcels: [Score], contents: [Mask]) -> Pair {
-  require contents.size <= max_lines
-  proved require 0 < by_lines.size <= 1 << max_lines, by_parcels.size == 1 << contents.size
+pub fn best_pair(by_lines: [Score], by_parcels: [Score], blocked: [Mask]) -> Pair {
+  require blocked.size <= max_lines
+  proved require 0 < by_lines.size <= 1 << max_lines, by_parcels.size == 1 << blocked.size
   claim never panics
   claim terminates
   claim result.lines < by_lines.size and result.parcels < by_parcels.size
   claim every lines in 0..by_lines.size {
     every parcels in 0..by_parcels.size {
-      if are_separate(lines, parcels, contents) {
+      if are_separate(lines, parcels, blocked) {
         by_lines[lines] + by_parcels[parcels] <= result.worth
       }
     }
   }
 
-  (best_within, all) = (best_parts(by_parcels), all_lines(contents.size))
+  (best_within, all) = (best_parts(by_parcels), all_lines(blocked.size))
   var best = Pair { lines: 0, parcels: 0, worth: 0 }
   for lines in 0..by_lines.size {
     invariant best.lines < by_lines.size and best.parcels < by_parcels.size
     invariant every done in 0..lines {
       every other in 0..by_parcels.size {
-        if are_separate(done, other, contents) { by_lines[done] + by_parcels[other] <= best.worth }
+        if are_separate(done, other, blocked) { by_lines[done] + by_parcels[other] <= best.worth }
       }
     }
 
-    taken = parcels_with(lines, contents)
+    taken = parcels_with(lines, blocked)
     open = all & ~taken
     prove every other in 0..by_parcels.size {
-      if are_separate(lines, other, contents) { is_within(other, open) }
+      if are_separate(lines, other, blocked) { is_within(other, open) }
     } by {
       prove other & taken == 0
       prove is_within(other, all)
@@ -52,25 +52,25 @@ pub fn best_pair(by_lines: [Score], by_parcels: [Score], contents: [Mask]) -> Pa
   best
 }
 
-// Returns the parcels that hold any of the lines.
-pub fn parcels_with(lines: Mask, contents: [Mask]) -> Mask {
-  require contents.size <= max_lines
+// Returns the parcels that block any of the lines.
+pub fn parcels_with(lines: Mask, blocked: [Mask]) -> Mask {
+  require blocked.size <= max_lines
   claim never panics
   claim every others: Mask {
-    are_separate(lines, others, contents) == (others & result == 0)
+    are_separate(lines, others, blocked) == (others & result == 0)
   }
 
   var parcels: Mask = 0
-  for parcel, held in contents {
+  for parcel, each in blocked {
     invariant every k in 0..max_lines {
-      has_line(parcels, k) == (k < parcel and contents[k] & lines != 0)
+      has_line(parcels, k) == (k < parcel and blocked[k] & lines != 0)
     }
 
-    if held & lines != 0 { parcels |= 1 << parcel }
+    if each & lines != 0 { parcels |= 1 << parcel }
   }
 
   prove every others: Mask {
-    are_separate(lines, others, contents) == (others & parcels == 0)
+    are_separate(lines, others, blocked) == (others & parcels == 0)
   } by {
     groups.lines_apart(others, parcels)
   }

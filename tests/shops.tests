@@ -1,6 +1,6 @@
 // Sales in which many shops each allow one voucher. A search that tried their choices one by one
 // would run past a test's time limit.
-import vouchers { DivisionWithParcels, divide, divide_with_parcels }
+import vouchers { DivisionWithParcels, Voucher, divide, divide_with_parcels }
 import ../bench/shops { Sale }
 import ./plain { Best }
 
@@ -40,6 +40,16 @@ test "three of five capped platform vouchers are enough for the shops' goods" {
 test "the platform's free delivery lets some shops take money off their goods" {
   sale = shops.goods_or_delivery(shops.seven_platform_vouchers())
   expect divided(sale, saving: 385_000, vouchers_used: 18).total == 1_225_000
+}
+
+test "the shops are still decided together when platform vouchers clash too" {
+  var platform = shops.seven_platform_vouchers()
+  for edit voucher in platform[5..] { voucher.excluded_codes = List.filled_by(5, i => "HEMAT-{i}") }
+
+  // The platform's free delivery now leads to only 340,000, and this one to 336,000.
+  platform.push(Voucher { code: "SENDIRI", discount: :percent(24), must_be_alone: true })
+  division = divided(shops.goods_or_delivery(platform), saving: 350_000, vouchers_used: 17)
+  expect division.delivery_saving == 210_000
 }
 
 test "three of five campaigns give free delivery in place of their discount" {

@@ -9,7 +9,10 @@ spec fn Side.market(self) -> Market {
 }
 
 spec fn Side.is_ready(self) -> Bool {
-  @rivals.are_of(@offers, @vouchers) and @tables.are_for(@cart, @offers) and @first <= 1 << 48
+  @rivals.are_of(@offers, @vouchers)
+    and @tables.are_for(@cart, @offers)
+    and @tables.gates() == @gates
+    and @first <= 1 << 48
 }
 
 spec fn Market.allows(self, choice: Choice) -> Bool {

@@ -42,6 +42,7 @@ spec fn is_entry(
 
 pub spec fn Delivery.is_for(self, order: Order) -> Bool {
   order.parcels.size <= max_lines
+    and @contents.size == order.parcels.size
     and @fees == order.fees()
     and @vouchers.size == order.vouchers.size
     and @gates.size == order.vouchers.size

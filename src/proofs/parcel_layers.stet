@@ -247,6 +247,30 @@ proof fn tables_bound_their_picks(
   }
 }
 
+pub proof fn stack_bounds_its_picks(
+  layers: ParcelLayers,
+  slots: [OfferSet],
+  picks: [Pick],
+  lines: Mask,
+) {
+  spec (cart, offers) = (layers.cart, layers.offers)
+
+  require layers.has_stacked(slots), are_one_to_a_slot(picks, slots), lines <= cart.all()
+  require is_choice(picks, cart, offers, lines), pass_gates(picks, offers, layers.gates)
+
+  claim points(picks, cart, offers) <= layers.most(lines)
+
+  same_slots_allow_the_same(picks, slots, layers.slots)
+  tables_bound_their_picks(
+    picks,
+    layers.tables,
+    layers.fees(),
+    layers.slots,
+    layers.slots.size,
+    lines,
+  )
+}
+
 proof fn same_slots_have_the_same_best(
   best: Choice,
   fees: Fees,

@@ -163,7 +163,7 @@ proof fn first_branches_have_all(
 }
 
 // Offers that can be used together are all in different slots.
-proof fn allowed_picks_are_one_to_a_slot(picks: [Pick], rivals: Rivals, slots: [OfferSet]) {
+pub proof fn allowed_picks_are_one_to_a_slot(picks: [Pick], rivals: Rivals, slots: [OfferSet]) {
   require has_no_rivals(picks, rivals), every slot in slots { rivals.is_slot(slot) }
   require every pick in picks { is_in_any(slots, pick.offer) }
   claim are_one_to_a_slot(picks, slots)

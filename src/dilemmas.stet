@@ -1,0 +1,196 @@
+// Decides for all the shops at once, where each allows a voucher for goods or one for delivery.
+//
+// Each cart by itself takes the best of every shop, so a search that splits on one shop at a time
+// tries most of the 16,384 ways for fourteen to choose. Here such offers are called tied: if one
+// for delivery has a parcel, none for goods has a line in it. So each cart is shared between its
+// tied offers and its free ones, and src/pairing.stet finds the best groups to give the tied ones.
+part of both_carts
+
+// With fewer shops than this, it's quicker to split on each.
+const min_dilemmas = 7
+
+// Up to this many parcels are taken to be one shop's. Few shops with more would fit in a cart.
+const parcels_per_shop = 3
+
+// If a tied offer has parcel k, no tied offer has any of the lines in blocked[k].
+data Dilemmas { tied: OfferSet, blocked: List<Mask> }
+
+// No plan from the pool ranks above `ceiling`. These offers reach it, but may have other clashes.
+data Forecast { ceiling: Int, offers: OfferSet }
+
+// A forecast takes about as long as this many branches, which are quicker with fewer parcels.
+fn branches_per_forecast(parcel_count: LineCount) -> Int { 16 << ((max_lines - parcel_count) / 2) }
+
+// Returns none if too few shops have to choose between the two kinds.
+fn find_dilemmas(goods: Side, fees: Side, contents: [Mask], rivals: Rivals) -> Dilemmas? {
+  proved require are_ready(goods, fees, rivals), contents.size <= max_lines
+  claim never panics
+  claim terminates
+  claim if result is some(found) { found.are_for(markets_of(goods, fees, rivals)) }
+
+  tied = try tied_offers(goods, fees, contents, rivals)
+  blocked = List.filled_by(fees.cart.line_count, k => blocked_lines(k, tied, goods, fees, rivals))
+  Dilemmas { tied, blocked }
+}
+
+// Ties each shop's delivery offers that exclude one for its goods, and the offers for goods that
+// exclude all of those on their own parcels. Any others would give the same answer, but slowly.
+fn tied_offers(goods: Side, fees: Side, contents: [Mask], rivals: Rivals) -> OfferSet? {
+  proved require are_ready(goods, fees, rivals), contents.size <= max_lines
+  claim never panics
+  claim terminates
+
+  homes = goods.offers.map(offer => pairing.parcels_with(offer.eligible, contents))
+  var tied = OfferSet.below(homes.size), shops = Set<Mask>()
+  for i, offer in fees.offers {
+    (parcels, opponents) = (fees.gates[offer.position].parcels, rivals.of_offer(fees.first + i))
+    if parcels.count_ones() > parcels_per_shop { continue }
+    has_dilemma = any n, home in homes { home == parcels and opponents.has(n) }
+    if not has_dilemma { continue }
+    tied.add(fees.first + i)
+    shops.add(parcels)
+    for n, home in homes {
+      if home & parcels != 0 and not opponents.has(n) { tied.remove(n) }
+    }
+  }
+
+  if shops.size < min_dilemmas { none } else { tied }
+}
+
+// A line is blocked unless a tied offer for it can be used along with a tied offer for the parcel.
+fn blocked_lines(
+  parcel: LineIndex,
+  tied: OfferSet,
+  goods: Side,
+  fees: Side,
+  rivals: Rivals,
+) -> Mask {
+  spec markets = markets_of(goods, fees, rivals)
+  proved require are_ready(goods, fees, rivals)
+  claim never panics
+  claim terminates
+  claim markets.blocks(parcel, result, tied, fees.offers.size)
+
+  var blocked = all_lines(goods.cart.line_count)
+  for i, for_parcel in fees.offers {
+    invariant markets.blocks(parcel, blocked, tied, i)
+
+    may_have_it = (fees.gates[for_parcel.position].parcels >> parcel) & 1 == 1
+    if not (may_have_it and tied.has(fees.first + i)) { continue }
+    spec before = blocked
+    for n, offer in goods.offers {
+      invariant is_within(blocked, before) and markets.excludes(fees.first + i, blocked, tied, n)
+
+      if tied.has(n) and not rivals.of_offer(fees.first + i).has(n) { blocked &= ~offer.eligible }
+    }
+  }
+
+  blocked
+}
+
+fn Dilemmas.forecast(
+  self,
+  goods: Side,
+  fees: Side,
+  rivals: ProofOnly<Rivals>,
+  pool: OfferSet,
+) -> Forecast {
+  spec markets = markets_of(goods, fees, rivals)
+  proved require are_ready(goods, fees, rivals), @are_for(markets)
+  claim never panics
+  claim terminates
+  claim every n: Size {
+    if result.offers.holds(n) { pool.holds(n) }
+  }
+
+  claim every plan: Plan {
+    if markets.allow(plan) and plan.is_in(fees.first, pool) { plan.ranking() <= result.ceiling }
+  }
+
+  (for_goods, for_fees) = (Halves.new(goods, @tied, pool), Halves.new(fees, @tied, pool))
+  (by_lines, by_parcels) = (for_goods.ranks(), for_fees.ranks())
+  best = pairing.best_pair(by_lines, by_parcels, @blocked)
+  prove every plan: Plan {
+    if markets.allow(plan) and plan.is_in(fees.first, pool) { plan.ranking() <= best.worth }
+  } by {
+    tied_groups_are_separate(self, markets, plan)
+    prove ranking(plan.goods.score) <= by_lines[tied_group(plan.goods.picks, 0, @tied)]
+    prove ranking(plan.fees.score) <= by_parcels[tied_group(plan.fees.picks, fees.first, @tied)]
+  }
+
+  var offers = for_goods.offers_used(best.lines)
+  offers.add_all(for_fees.offers_used(best.parcels))
+  offers.retain_all(pool)
+  Forecast { ceiling: best.worth, offers }
+}
+
+// One cart's tables for its tied offers, and for the rest. In a pool, its offers begin at `first`.
+type Halves { tied: ParcelLayers, free: ParcelLayers, first: Size }
+  claim @tied.cart == @free.cart and @first <= 1 << 48
+
+fn Halves.new(side: Side, tied: OfferSet, pool: OfferSet) -> Halves {
+  from side
+  proved require side.is_ready()
+  claim never panics
+  claim terminates
+  claim result.tied.cart == side.cart
+  claim every choice: Choice {
+    if side.market().allows(choice) and is_in_pool(choice, side.first, pool) {
+      result.allow_for(choice.score, tied_group(choice.picks, side.first, tied))
+    }
+  }
+
+  var own_tied = side.own_part(tied), own_free = side.own_part(pool)
+  own_tied.retain_all(own_free)
+  own_free.remove_all(own_tied)
+  halves = Halves {
+    tied: side.layers_for(own_tied),
+    free: side.layers_for(own_free),
+    first: side.first,
+  }
+
+  prove every choice: Choice {
+    if side.market().allows(choice) and is_in_pool(choice, side.first, pool) {
+      halves.allow_for(choice.score, tied_group(choice.picks, side.first, tied))
+    }
+  } by {
+    halves_bound_a_choice(halves, side.market(), choice, tied, own_tied, own_free)
+  }
+
+  halves
+}
+
+fn Side.layers_for(self, own: OfferSet) -> ParcelLayers {
+  from self
+  proved require @is_ready(), own.is_below(@offers.size)
+  claim never panics
+  claim terminates
+  claim result.cart == @cart and @market().is_bounded_by(result, own)
+
+  slots = @rivals.slots(own)
+  var layers = ParcelLayers.new(@cart, @offers, @gates)
+  layers.stack(slots)
+  proof stacked_slots_bound_a_market(layers, slots, @market(), own)
+  layers
+}
+
+// For each group, returns the cart's best rank if the tied offers have it, and the others the rest.
+fn Halves.ranks(self) -> List<Score> {
+  claim never panics
+  claim terminates
+  claim result.size == 1 << @tied.cart.line_count
+  claim every group, rank in result { rank == ranking(@most(group)) }
+
+  all = all_lines(@tied.cart.line_count)
+  List.filled_by(all + 1, group => rank_of(@tied.score_on(group) + @free.score_on(all & ~group)))
+}
+
+fn Halves.offers_used(self, group: Mask) -> OfferSet {
+  proved require group <= @tied.cart.all()
+  claim never panics
+  claim terminates
+
+  rest = all_lines(@tied.cart.line_count) & ~group
+  picks = @tied.read_back(group).picks + @free.read_back(rest).picks
+  OfferSet.of(picks.map(pick => @first + pick.offer))
+}

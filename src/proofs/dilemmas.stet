@@ -1,0 +1,199 @@
+// Why no plan ranks above a forecast's ceiling.
+part of both_carts
+
+spec fn markets_of(goods: Side, fees: Side, rivals: Rivals) -> Markets {
+  Markets { goods: goods.market(), fees: fees.market(), rivals }
+}
+
+spec fn are_ready(goods: Side, fees: Side, rivals: Rivals) -> Bool {
+  goods.is_ready()
+    and fees.is_ready()
+    and goods.first == 0
+    and rivals.count() == fees.first + fees.offers.size
+    and every offer in fees.offers { offer.position < fees.gates.size }
+}
+
+spec fn Dilemmas.are_for(self, markets: Markets) -> Bool {
+  opaque
+
+  claim if result { @blocked.size == markets.fees.cart.line_count }
+
+  @blocked.size == markets.fees.cart.line_count
+    and every k, lines in @blocked { markets.blocks(k, lines, @tied, markets.fees.offers.size) }
+}
+
+// Of the first `count` delivery offers, each that's tied and may have the parcel excludes the
+// lines.
+spec fn Markets.blocks(self, parcel: Int, lines: Mask, tied: OfferSet, count: Int) -> Bool {
+  every i, offer in @fees.offers {
+    if i < count
+        and tied.holds(@fees.first + i)
+        and @fees.gates.get(offer.position) is some(gate)
+        and has_line(gate.parcels, parcel) {
+      @excludes(@fees.first + i, lines, tied, @goods.offers.size)
+    }
+  }
+}
+
+// Of the first `count` offers for goods, the rival clashes with each tied one for any of the lines.
+spec fn Markets.excludes(self, rival: Int, lines: Mask, tied: OfferSet, count: Int) -> Bool {
+  0 <= rival <= 1 << 56 and every n: Size {
+    if n < count and tied.holds(n) and @goods.offers.get(n) is some(offer) {
+      offer.eligible & lines == 0 or @rivals.has_pair(rival, n)
+    }
+  }
+}
+
+// The lines or parcels that the tied picks have.
+spec fn tied_group(picks: [Pick], first: Size, tied: OfferSet) -> Mask {
+  opaque
+
+  claim every pick in picks {
+    if tied.holds(first + pick.offer) { is_within(pick.group, result) }
+  }
+
+  claim every other: Mask {
+    result & other == 0
+      or any pick in picks { tied.holds(first + pick.offer) and pick.group & other != 0 }
+  }
+
+  last = picks.last() else return 0
+  earlier = tied_group(picks[..picks.size - 1], first, tied)
+  if tied.holds(first + last.offer) { earlier | last.group } else { earlier }
+}
+
+proof fn tied_groups_are_separate(dilemmas: Dilemmas, markets: Markets, plan: Plan) {
+  spec (tied, goods, fees) = (dilemmas.tied, markets.goods, markets.fees)
+  spec lines = tied_group(plan.goods.picks, 0, tied)
+  spec parcels = tied_group(plan.fees.picks, fees.first, tied)
+
+  require dilemmas.are_for(markets), markets.allow(plan)
+  require every offer in fees.offers { offer.position < fees.gates.size }
+
+  claim pairing.are_separate(lines, parcels, dilemmas.blocked)
+
+  prove every k, blocked in dilemmas.blocked {
+    if has_line(parcels, k) { blocked & lines == 0 }
+  } by {
+    prove markets.blocks(k, blocked, tied, fees.offers.size)
+    prove parcels & (1 << k) != 0
+    prove every pick in plan.fees.picks {
+      if tied.holds(fees.first + pick.offer) and pick.group & (1 << k) != 0 { lines & blocked == 0 }
+    } by {
+      prove has_line(fees.gates[fees.offers[pick.offer].position].parcels, k)
+      prove markets.excludes(fees.first + pick.offer, blocked, tied, goods.offers.size)
+      prove every other in plan.goods.picks {
+        not markets.rivals.has_pair(fees.first + pick.offer, other.offer)
+      }
+
+      prove every other in plan.goods.picks {
+        if tied.holds(other.offer) { other.group & blocked == 0 }
+      } by {
+        prove is_choice(plan.goods.picks, goods.cart, goods.offers, goods.cart.all())
+        prove goods.offers[other.offer].eligible & blocked == 0
+        prove is_within(other.group, goods.offers[other.offer].eligible)
+      }
+    }
+  }
+}
+
+// The picks can be used together, on just these lines and with just these offers.
+spec fn Market.fits(self, picks: [Pick], lines: Mask, own: OfferSet) -> Bool {
+  lines <= @cart.all()
+    and is_choice(picks, @cart, @offers, lines)
+    and has_no_rivals(picks, @rivals)
+    and pass_gates(picks, @offers, @gates)
+    and every pick in picks { own.holds(pick.offer) }
+}
+
+spec fn Market.is_bounded_by(self, layers: ParcelLayers, own: OfferSet) -> Bool {
+  opaque
+
+  every picks: List<Pick> {
+    every lines: Mask {
+      if @fits(picks, lines, own) { points(picks, @cart, @offers) <= layers.most(lines) }
+    }
+  }
+}
+
+proof fn stacked_slots_bound_a_market(
+  layers: ParcelLayers,
+  slots: [OfferSet],
+  market: Market,
+  own: OfferSet,
+) {
+  require layers.cart == market.cart, layers.offers == market.offers, layers.gates == market.gates
+  require layers.has_stacked(slots), every slot in slots { market.rivals.is_slot(slot) }
+  require every n: Size { is_in_any(slots, n) == own.holds(n) }
+  claim market.is_bounded_by(layers, own)
+
+  prove every picks: List<Pick> {
+    every lines: Mask {
+      if market.fits(picks, lines, own) {
+        points(picks, market.cart, market.offers) <= layers.most(lines)
+      }
+    }
+  } by {
+    search.allowed_picks_are_one_to_a_slot(picks, market.rivals, slots)
+    parcel_layers.stack_bounds_its_picks(layers, slots, picks, lines)
+  }
+}
+
+spec fn Halves.most(self, group: Mask) -> Int {
+  @tied.most(group) + @free.most(@tied.cart.all() & ~group)
+}
+
+spec fn Halves.allow_for(self, score: Int, group: Mask) -> Bool {
+  group <= @tied.cart.all() and score <= @most(group)
+}
+
+spec fn half_of(picks: [Pick], first: Size, tied: OfferSet, is_tied: Bool) -> [Pick] {
+  picks.filter(pick => tied.holds(first + pick.offer) == is_tied)
+}
+
+proof fn half_is_a_choice(picks: [Pick], market: Market, tied: OfferSet, is_tied: Bool) {
+  spec (cart, offers) = (market.cart, market.offers)
+
+  require is_choice(picks, cart, offers, cart.all())
+  decreases picks.size
+
+  claim is_choice(half_of(picks, market.first, tied, is_tied), cart, offers, cart.all())
+
+  if picks.size > 0 {
+    half_is_a_choice(picks[..picks.size - 1], market, tied, is_tied)
+  }
+}
+
+proof fn halves_bound_a_choice(
+  halves: Halves,
+  market: Market,
+  choice: Choice,
+  tied: OfferSet,
+  own_tied: OfferSet,
+  own_free: OfferSet,
+) {
+  spec (picks, cart, offers, first) = (choice.picks, market.cart, market.offers, market.first)
+  spec group = tied_group(picks, first, tied)
+
+  require market.allows(choice), halves.tied.cart == cart
+  require market.is_bounded_by(halves.tied, own_tied), market.is_bounded_by(halves.free, own_free)
+  require every pick in picks {
+    if tied.holds(first + pick.offer) {
+      own_tied.holds(pick.offer)
+    } else {
+      own_free.holds(pick.offer)
+    }
+  }
+
+  claim halves.allow_for(choice.score, group)
+
+  (tied_picks, free_picks) = (half_of(picks, first, tied, true), half_of(picks, first, tied, false))
+  prove is_choice(picks, cart, offers, cart.all())
+  half_is_a_choice(picks, market, tied, true)
+  half_is_a_choice(picks, market, tied, false)
+  prove group & (all_lines(max_lines) ^ cart.all()) == 0
+  prove every pick in free_picks { group & pick.group == 0 }
+  prove market.fits(tied_picks, group, own_tied)
+  prove market.fits(free_picks, cart.all() & ~group, own_free)
+  prove choice.score == points(tied_picks, cart, offers) + points(free_picks, cart, offers)
+}
