@@ -23,13 +23,21 @@ fn branches_per_forecast(parcel_count: LineCount) -> Int { 16 << ((max_lines - p
 
 // Returns none if too few shops have to choose between the two kinds.
 fn find_dilemmas(goods: Side, fees: Side, contents: [Mask], rivals: Rivals) -> Dilemmas? {
+  spec markets = markets_of(goods, fees, rivals)
   proved require are_ready(goods, fees, rivals), contents.size <= max_lines
   claim never panics
   claim terminates
-  claim if result is some(found) { found.are_for(markets_of(goods, fees, rivals)) }
+  claim if result is some(found) { found.are_for(markets) }
 
   tied = try tied_offers(goods, fees, contents, rivals)
-  blocked = List.filled_by(fees.cart.line_count, k => blocked_lines(k, tied, goods, fees, rivals))
+  var blocked = List<Mask>()
+  for parcel in 0..fees.cart.line_count {
+    invariant blocked.size == parcel
+      and every k, lines in blocked { markets.blocks(k, lines, tied, fees.offers.size) }
+
+    blocked.push(blocked_lines(parcel, tied, goods, fees, rivals))
+  }
+
   Dilemmas { tied, blocked }
 }
 
