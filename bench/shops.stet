@@ -119,6 +119,13 @@ pub fn Sale.varied(take self, edit rng: Rng) -> Order {
     if voucher.cap is some(cap) { voucher.cap = caps.vary(edit rng, cap) }
   }
 
+  // Now and then, many of the shops' vouchers are out of the cart's reach.
+  if rng.chance(0.2) {
+    for i in 0..rng.below(sale.shop_count) * sale.per_shop {
+      sale.order.wallet[i].minimum = 10_000_000
+    }
+  }
+
   listing = rng.below(3)
   var order = if listing == 0 { sale.by_campaign() } else { sale.order }
   if listing == 1 { rng.shuffle(edit order.wallet) }

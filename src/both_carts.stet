@@ -272,9 +272,8 @@ inline fn plan_apart(edit goods: Side, edit fees: Side, pool: OfferSet) -> Plan 
   Plan { goods: goods.best_choice(pool, 0), fees: fees.best_choice(pool, 0) }
 }
 
-// An offer may have this many stand-ins by chance. The strongest is then the better one to split
-// on.
-const few_stand_ins = 4
+// An offer may have this many stand-ins by chance, and is then still the better one to split on.
+const few_stand_ins = 1
 
 // Returns an offer in use that clashes with another. That's the strongest for goods, unless it has
 // many stand-ins, which are rivals for goods that clash with the same delivery offer as it does. If
