@@ -54,3 +54,16 @@ test "the largest amounts are exact to the rupiah" {
   expect division.total == 13_000_000_000
   expect Rupiah.of(dearest + 1) is none and Rupiah.of(-1) is none
 }
+
+test "a rate is read from text" {
+  expect read_percent("0") == 0 and read_percent("0.01") == 0.01
+  expect read_percent("12.5") == 12.5 and read_percent("100") == 100
+  rate = read_percent("12.5") else panic("that's a rate")
+  voucher = Voucher { code: "A", discount: :percent(rate) }
+  expect divide([Line { price: 80_000 }], [voucher]).saving == 10_000
+}
+
+test "a mistyped rate gives nothing" {
+  expect read_percent(each("100.01", "-1", "12.345", "12,5", "x", "")) is none
+  expect read_percent("9".repeat(30)) is none
+}
