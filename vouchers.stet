@@ -42,6 +42,23 @@ TooManyLines is Shown {
   }
 }
 
+// Reads a rate such as "12.5". Returns none unless the text is a number from 0 to 100 that two
+// decimal places hold exactly.
+pub fn read_percent(text: Str) -> Percent? {
+  claim never panics
+  claim if Hundredths.read(text) is some(number) and 0 <= number.units <= 10_000 {
+    result is some(rate) and rate.units == number.units
+  } else {
+    result is none
+  }
+
+  number = try Hundredths.read(text)
+  if 0 <= number <= 100 { Percent.units(number.units) } else { none }
+}
+
+// A Percent can't be read directly, since it has a range.
+type Hundredths = Decimal(2)
+
 // Gives each line at most one voucher, so that the cart costs as little as the vouchers allow. Of
 // the divisions that do that, it returns one with the fewest vouchers. There are no parcels here,
 // so a delivery voucher has no eligible lines. `rounding` affects only the amounts of the shares.

@@ -67,3 +67,8 @@ test "a mistyped rate gives nothing" {
   expect read_percent(each("100.01", "-1", "12.345", "12,5", "x", "")) is none
   expect read_percent("9".repeat(30)) is none
 }
+
+test "a rate may be spelled in any exact way, but has nothing around it" {
+  expect read_percent(each("12.500", "+012.5", "1.25e1")) == 12.5
+  expect read_percent(each(" 12.5", "12.5%", "12.500000000000000000000001")) is none
+}

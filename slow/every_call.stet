@@ -4,9 +4,10 @@ import vouchers { Line, Parcel, Voucher }
 fn main() {
   lines = [Line { price: 90_000 }, Line { price: 65_000 }]
   parcels = [Parcel { fee: 18_000, lines: [0, 1] }]
+  rate = vouchers.read_percent("100") else panic("that's a rate")
   offered = [
     Voucher { code: "HEMAT30", discount: :amount(30_000), minimum: 150_000 },
-    Voucher { code: "ONGKIR", discount: :percent(100), is_for_delivery: true },
+    Voucher { code: "ONGKIR", discount: :percent(rate), is_for_delivery: true },
   ]
 
   amounts = [
