@@ -121,6 +121,7 @@ fn Dilemmas.forecast(
   prove every plan: Plan {
     if markets.allow(plan) and plan.is_in(fees.first, pool) { plan.ranking() <= best.worth }
   } by {
+    // The plan's tied groups make a pair, and each is worth at least its own cart's rank.
     tied_groups_are_separate(self, markets, plan)
     prove ranking(plan.goods.score) <= by_lines[tied_group(plan.goods.picks, 0, @tied)]
     prove ranking(plan.fees.score) <= by_parcels[tied_group(plan.fees.picks, fees.first, @tied)]

@@ -28,20 +28,15 @@ pub fn best_pair(by_lines: [Score], by_parcels: [Score], blocked: [Mask]) -> Pai
   (best_within, all) = (best_parts(by_parcels), all_lines(blocked.size))
   var best = Pair { lines: 0, parcels: 0, worth: 0 }
   for lines in 0..by_lines.size {
-    invariant best.lines < by_lines.size and best.parcels < by_parcels.size
     invariant every done in 0..lines {
       every other in 0..by_parcels.size {
         if are_separate(done, other, blocked) { by_lines[done] + by_parcels[other] <= best.worth }
       }
     }
 
-    taken = parcels_with(lines, blocked)
-    open = all & ~taken
+    open = all & ~parcels_with(lines, blocked)
     prove every other in 0..by_parcels.size {
       if are_separate(lines, other, blocked) { is_within(other, open) }
-    } by {
-      prove other & taken == 0
-      prove is_within(other, all)
     }
 
     parcels = best_within[open]
@@ -62,17 +57,7 @@ pub fn parcels_with(lines: Mask, blocked: [Mask]) -> Mask {
 
   var parcels: Mask = 0
   for parcel, each in blocked {
-    invariant every k in 0..max_lines {
-      has_line(parcels, k) == (k < parcel and blocked[k] & lines != 0)
-    }
-
     if each & lines != 0 { parcels |= 1 << parcel }
-  }
-
-  prove every others: Mask {
-    are_separate(lines, others, blocked) == (others & parcels == 0)
-  } by {
-    groups.lines_apart(others, parcels)
   }
 
   parcels
@@ -101,12 +86,6 @@ fn best_parts(worths: [Score]) -> List<Mask> {
       }
 
       smaller = group & ~(1 << line)
-      prove every part: Mask {
-        if is_within(part, group) and (part ^ group) & ((1 << (line + 1)) - 1) != 0 {
-          (part ^ group) & ((1 << line) - 1) != 0 or (smaller < group and is_within(part, smaller))
-        }
-      }
-
       if smaller < group and worths[parts[smaller]] > worths[best] { best = parts[smaller] }
     }
 

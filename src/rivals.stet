@@ -209,8 +209,6 @@ pub fn Rivals.slots(self, pool: OfferSet) -> List<OfferSet> {
   slots.reserve(@by_offer.size)
   for founder in pool.iter() {
     decreases _rest.to_go()
-    invariant every slot in slots { @is_slot(slot) }
-    invariant are_apart(slots)
     invariant every n: Size {
       if left.holds(n) { _rest.holds(n) and pool.holds(n) }
     }
@@ -241,8 +239,6 @@ inline fn Rivals.widest_slot(self, founder: Size, pool: OfferSet) -> OfferSet {
   untried.retain_all(@by_offer[founder])
   widest.add(founder)
   for _ in 0..slots_tried {
-    invariant @is_slot_of(widest, founder, pool) and pool.has_all(untried)
-
     if untried.is_empty() { break }
     var slot = OfferSet.new(), lines = @eligible[founder]
     slot.add(founder)

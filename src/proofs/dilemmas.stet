@@ -57,6 +57,10 @@ spec fn tied_group(picks: [Pick], first: Size, tied: OfferSet) -> Mask {
       or any pick in picks { tied.holds(first + pick.offer) and pick.group & other != 0 }
   }
 
+  claim every whole: Mask {
+    is_within(result, whole) or any pick in picks { not is_within(pick.group, whole) }
+  }
+
   last = picks.last() else return 0
   earlier = tied_group(picks[..picks.size - 1], first, tied)
   if tied.holds(first + last.offer) { earlier | last.group } else { earlier }
@@ -75,7 +79,6 @@ proof fn tied_groups_are_separate(dilemmas: Dilemmas, markets: Markets, plan: Pl
   prove every k, blocked in dilemmas.blocked {
     if has_line(parcels, k) { blocked & lines == 0 }
   } by {
-    prove markets.blocks(k, blocked, tied, fees.offers.size)
     prove parcels & (1 << k) != 0
     prove every pick in plan.fees.picks {
       if tied.holds(fees.first + pick.offer) and pick.group & (1 << k) != 0 { lines & blocked == 0 }
@@ -90,8 +93,6 @@ proof fn tied_groups_are_separate(dilemmas: Dilemmas, markets: Markets, plan: Pl
         if tied.holds(other.offer) { other.group & blocked == 0 }
       } by {
         prove is_choice(plan.goods.picks, goods.cart, goods.offers, goods.cart.all())
-        prove goods.offers[other.offer].eligible & blocked == 0
-        prove is_within(other.group, goods.offers[other.offer].eligible)
       }
     }
   }
@@ -151,17 +152,49 @@ spec fn half_of(picks: [Pick], first: Size, tied: OfferSet, is_tied: Bool) -> [P
   picks.filter(pick => tied.holds(first + pick.offer) == is_tied)
 }
 
-proof fn half_is_a_choice(picks: [Pick], market: Market, tied: OfferSet, is_tied: Bool) {
-  spec (cart, offers) = (market.cart, market.offers)
+proof fn half_is_a_choice(
+  picks: [Pick],
+  market: Market,
+  tied: OfferSet,
+  is_tied: Bool,
+  lines: Mask,
+) {
+  spec (cart, offers, first) = (market.cart, market.offers, market.first)
 
   require is_choice(picks, cart, offers, cart.all())
+  require every pick in picks {
+    if tied.holds(first + pick.offer) == is_tied { is_within(pick.group, lines) }
+  }
+
   decreases picks.size
 
-  claim is_choice(half_of(picks, market.first, tied, is_tied), cart, offers, cart.all())
+  claim is_choice(half_of(picks, first, tied, is_tied), cart, offers, lines)
 
   if picks.size > 0 {
-    half_is_a_choice(picks[..picks.size - 1], market, tied, is_tied)
+    half_is_a_choice(picks[..picks.size - 1], market, tied, is_tied, lines)
   }
+}
+
+// The tied picks fit in their group, and the free ones in the rest of the cart.
+proof fn halves_fit(picks: [Pick], market: Market, tied: OfferSet) {
+  spec (cart, offers, first) = (market.cart, market.offers, market.first)
+  spec group = tied_group(picks, first, tied)
+
+  require is_choice(picks, cart, offers, cart.all())
+
+  claim group <= cart.all()
+  claim is_choice(half_of(picks, first, tied, true), cart, offers, group)
+  claim is_choice(half_of(picks, first, tied, false), cart, offers, cart.all() & ~group)
+
+  prove is_within(group, cart.all())
+  prove every pick in picks {
+    if not tied.holds(first + pick.offer) { is_within(pick.group, cart.all() & ~group) }
+  } by {
+    prove group & pick.group == 0
+  }
+
+  half_is_a_choice(picks, market, tied, true, group)
+  half_is_a_choice(picks, market, tied, false, cart.all() & ~group)
 }
 
 proof fn halves_bound_a_choice(
@@ -188,11 +221,7 @@ proof fn halves_bound_a_choice(
   claim halves.allow_for(choice.score, group)
 
   (tied_picks, free_picks) = (half_of(picks, first, tied, true), half_of(picks, first, tied, false))
-  prove is_choice(picks, cart, offers, cart.all())
-  half_is_a_choice(picks, market, tied, true)
-  half_is_a_choice(picks, market, tied, false)
-  prove group & (all_lines(max_lines) ^ cart.all()) == 0
-  prove every pick in free_picks { group & pick.group == 0 }
+  halves_fit(picks, market, tied)
   prove market.fits(tied_picks, group, own_tied)
   prove market.fits(free_picks, cart.all() & ~group, own_free)
   prove choice.score == points(tied_picks, cart, offers) + points(free_picks, cart, offers)

@@ -162,7 +162,6 @@ proof fn layer_rises(
     }
   } by {
     prove is_within(part, more) and is_within(less ^ part, more ^ part)
-    prove less ^ part <= more and more ^ part <= more
     gain_rises(fees, slot, part, part)
     sum_of_part(fees.cart.prices, part, less)
   }
@@ -260,7 +259,6 @@ pub proof fn stack_bounds_its_picks(
 
   claim points(picks, cart, offers) <= layers.most(lines)
 
-  same_slots_allow_the_same(picks, slots, layers.slots)
   tables_bound_their_picks(
     picks,
     layers.tables,
