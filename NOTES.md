@@ -1,12 +1,7 @@
 # Notes
 
 ## Open questions
-- **What should round shares be where the nearest hundreds break rule 5?** They often don't add up:
-  10,000 off three equal lines would be 3,300 three times, and a saving of 12,345 can't be made of
-  hundreds at all. One can also exceed its price, as 200 off a line of 150 would. The ticket doesn't
-  name rule 5, so the rule is kept, and just that voucher's shares are adjusted, as "Other rules"
-  says. Is that the adjustment that's wanted? The shares could only always be round if the saving
-  were rounded too, which rule 9 forbids.
+None.
 
 ## Rules that must always hold
 1. No line of my cart receives two vouchers, and no parcel does.
@@ -19,15 +14,18 @@
 5. The lines' and parcels' shares add up to my saving in whole rupiah, and no line or parcel costs
    less than nothing. Each voucher's saving goes to its own lines by price, or its own parcels by
    fee.
-6. No other division saves more on goods and delivery together, even where finding that is slow. So
-   offering another voucher of either kind never makes my total higher.
+6. No other division saves more on goods and delivery together, or as much with fewer vouchers,
+   however quick or slow my answer is. So offering another voucher of either kind never makes my
+   total higher.
 7. The reason that I'm given for an unused voucher is true.
 8. A cart of up to fourteen lines always gets an answer, unless one of its parcels is empty, names a
-   position outside the cart or names a line again. There's no limit on time or on a wallet's size.
+   position outside the cart or names a line again. There's no limit on time or on a wallet's size,
+   and no second-best division to fall back on.
 9. Asking for round shares never changes which vouchers I use, or what I pay. Only the shares'
    amounts differ.
 10. If I don't ask for round shares, each of mine is under a rupiah from its exact proportion, just
     as it was before there were round ones.
+11. A program that adds the package as README.md says can be proved and released.
 
 ## Other rules
 - A line of several units is never split between vouchers.
@@ -41,3 +39,10 @@
 - Otherwise each of that voucher's shares is rounded down, and what's left goes back a hundred at a
   time to those that lost most, the earliest first on a tie. The next in turn takes any odd rupiah.
   A line or parcel with no room for a hundred comes last, and takes at most what makes it free.
+- A saving is never rounded to make its shares round.
+- The same input always gets the same answer. Listing the wallet in another order may give another
+  of several equally good divisions, which may split the saving differently between goods and fees.
+- Each arrangement of shops in bench/shops.stet takes under a second in an optimized build, whatever
+  its prices, fees, amounts and listing.
+- A rate's text may have a sign, extra zeros or an exponent, as in "+5", "12.500" and "1e1", and
+  ".5" and "5." are numbers too. One with a space or a "%" gives nothing.

@@ -29,6 +29,9 @@ fn main() {
 }
 ```
 
+Your program ships by the usual `stet prove` and `stet release`. The first of those takes a minute
+or so, since it proves some of the package's claims again.
+
 demo/main.stet prints a whole checkout page, with delivery and round shares. Try it with
 `stet build demo/main.stet -o tmp/demo && tmp/demo`.
 
@@ -51,8 +54,20 @@ can be slow, and thousands can take gigabytes. See "Where it's slow" below.
 | `is_for_delivery` | It's given parcels and never lines. See "Delivery" below. | false |
 
 Tags and codes have to match exactly. An amount is a `Rupiah`, from 0 to ten trillion, and a rate is
-a `Percent`, from 0 to 100 with two decimal places. Check a number from outside with `Rupiah.of(n)`,
-which returns none if it's out of range.
+a `Percent`, from 0 to 100 with two decimal places. Check an amount from outside with
+`Rupiah.of(n)`, which returns none if it's out of range. Read a rate from text with `read_percent`,
+which returns none unless it's a number from 0 to 100 that two decimal places hold exactly. The
+decimal mark is a point, and nothing is rounded.
+
+```stet
+import shop/vouchers { Voucher, read_percent }
+
+// "12.5" gives a voucher, and "100.01", "12.345" and "12,5" each give none.
+fn voucher_with(code: Str, typed_rate: Str) -> Voucher? {
+  rate = read_percent(typed_rate) else return none
+  Voucher { code, discount: :percent(rate) }
+}
+```
 
 ## What you get back
 A `Division` has the `saving`, the `total` that's left to pay, and two lists in the order that you
@@ -142,9 +157,10 @@ odd amount. NOTES.md says which shares move.
 ## How it works, and how fast
 A group of lines is a bit mask, and the search walks submasks to choose each voucher's group. Most
 of the work goes into ruling submasks out:
-1. Vouchers that all exclude each other share a slot, and any other exclusions are settled by branch
-   and bound (src/search.stet). A long search first drops any branch whose vouchers couldn't win
-   even if each had the cart to itself (src/teams.stet).
+1. Vouchers that all exclude each other share a slot, and one that fits several takes the slot that
+   rules out the most (src/rivals.stet). Any other exclusions are settled by branch and bound
+   (src/search.stet). A long search first drops any branch whose vouchers couldn't win even if each
+   had the cart to itself (src/teams.stet).
 2. A small linear program puts a toll on each line (src/auction.stet). The tolls give a bound on the
    saving, which is then worked out in whole numbers (src/bound.stet).
 3. A walk over each voucher's submasks lists the few that could come near the bound
@@ -155,20 +171,20 @@ of the work goes into ruling submasks out:
 The answer is always exact, and the same whichever way it's found. The linear program uses floats,
 but they only affect the time.
 
-A holiday sale's 2,000 checkouts, with 6 to 14 lines and 15 to 100 vouchers each, take about 0.12 s
-on one core of a 2 GHz Xeon with AVX-512, and 0.14 s with only AVX2. The median is 0.05 ms, and the
-whole process stays under 1 MB. `stet build bench/holiday.stet -o tmp/holiday && tmp/holiday` times
-them on your machine.
+The times here are for an optimized build, on one core of a 2.6 GHz EPYC with AVX-512. A holiday
+sale's 2,000 checkouts, with 6 to 14 lines and 15 to 100 vouchers each, take about 0.08 s, and the
+median is 0.03 ms. `stet build bench/holiday.stet -o tmp/holiday && tmp/holiday` times them on your
+machine.
 
 These are median times for a cart of 14 lines, from
 `stet build bench/main.stet -o tmp/bench && tmp/bench 14`.
 
 | The wallet | 14 vouchers | 30 | 100 |
 |-|-:|-:|-:|
-| A holiday sale's mix | 0.09 ms | 0.13 ms | 0.17 ms |
-| Every voucher wants every line | 0.15 ms | 0.24 ms | 0.34 ms |
-| The same, and a random tenth of all pairs exclude each other | 1 ms | 2 ms | 5 ms |
-| The same, but only one from each of five kinds may be used | 2 ms | 8 ms | 10 ms |
+| A holiday sale's mix | 0.05 ms | 0.07 ms | 0.11 ms |
+| Every voucher wants every line | 0.09 ms | 0.17 ms | 0.23 ms |
+| The same, and a random tenth of all pairs exclude each other | 0.6 ms | 1.6 ms | 4 ms |
+| The same, but only one from each of five kinds may be used | 0.9 ms | 4 ms | 7 ms |
 
 Many vouchers that are the same or nearly so can defeat the bound, as in the last row. The tables
 then take 128 KB for each slot during the call, after a few milliseconds spent on the bound.
@@ -176,39 +192,59 @@ then take 128 KB for each slot during the call, after a few milliseconds spent o
 ### With parcels
 The fees make a second cart, with a line for each parcel (src/delivery.stet), which is always
 divided by tables (src/parcel_layers.stet). Each cart is divided by itself, and clashes between the
-two are settled by a second branch and bound (src/both_carts.stet).
+two are settled by a second branch and bound (src/both_carts.stet). Where many shops each allow a
+voucher for goods or one for delivery, tables decide for all of them at once (src/dilemmas.stet).
 
-These are times for 14 lines and 100 vouchers, a fifth of them for delivery, on one core of a
-2.7 GHz Xeon with AVX-512. Each is the median of 100 carts, and then the slowest. In the first row,
-a third of the delivery vouchers each exclude a tenth of the goods vouchers.
-`stet build bench/delivery.stet -o tmp/delivery && tmp/delivery 100` takes about six minutes, nearly
-all for two more mixes, which are under "Where it's slow".
+These are times for 14 lines and 100 vouchers, a fifth of them for delivery. Each is the median of
+100 carts, and then the slowest. In the first row, a third of the delivery vouchers each exclude a
+tenth of the goods vouchers. `stet build bench/delivery.stet -o tmp/delivery && tmp/delivery 100`
+takes about three minutes, nearly all for two more mixes, which are under "Where it's slow".
 
 | The wallet | 6 parcels | Slowest | 14 parcels | Slowest |
 |-|-:|-:|-:|-:|
-| A holiday sale's mix | 0.17 ms | 0.5 ms | 5.6 ms | 18 ms |
-| The same, but only one delivery voucher may be used | 0.11 ms | 0.4 ms | 1.7 ms | 6 ms |
-| The first, but every delivery voucher excludes some for goods | 0.19 ms | 1.6 ms | 14 ms | 220 ms |
-| The first, but every goods voucher wants every line | 0.31 ms | 70 ms | 8.3 ms | 780 ms |
-| A shop for each parcel, and one voucher per shop, of either kind | 0.22 ms | 8 ms | 5.0 ms | 260 ms |
+| A holiday sale's mix | 0.09 ms | 0.3 ms | 2.4 ms | 8 ms |
+| The same, but only one delivery voucher may be used | 0.09 ms | 0.3 ms | 1.1 ms | 3 ms |
+| The first, but every delivery voucher excludes some for goods | 0.14 ms | 1.2 ms | 6.5 ms | 120 ms |
+| The first, but every goods voucher wants every line | 0.19 ms | 27 ms | 3.4 ms | 340 ms |
+| A shop for each parcel, and one voucher per shop, of either kind | 0.19 ms | 4 ms | 3.7 ms | 73 ms |
+
+### When every shop has the same vouchers
+Each of these is timed on 1,000 carts of 14 lines, with drawn prices, fees and terms, and listed
+shop by shop, campaign by campaign or at random. Run them with
+`stet build bench/arrangements.stet -o tmp/arrangements && tmp/arrangements 1000`.
+
+| The wallet | Vouchers | Median | Slowest |
+|-|-:|-:|-:|
+| Fourteen shops each allow one voucher, for goods or delivery, and the platform has one | 57 | 7 ms | 10 ms |
+| The same, but the platform has five | 61 | 8 ms | 60 ms |
+| The same, and it has two more for delivery | 63 | 9 ms | 60 ms |
+| Fourteen shops are in five campaigns, which each offer free delivery in place of a discount | 78 | 7 ms | 70 ms |
+| Twelve shops are in eight campaigns | 99 | 0.1 ms | 100 ms |
 
 ### Where it's slow
-There's no limit on time or memory, and three kinds of wallet take a lot.
+There's no limit on time or memory, and three kinds of wallet take a lot. Each "slowest" on this
+page is just that of the carts that were drawn.
 
 **Vouchers of about the same worth, whose exclusions overlap.** That may be "one per shop" together
-with "one per campaign", or pairs that follow no pattern. The time is exponential at worst. Of 300
-such wallets of a hundred vouchers (bench/tangles.stet), the median took 11 ms, one in ten took over
-0.15 s, and the slowest took 3 s. With 200 vouchers, two in a hundred took 7 to 9 s. Fourteen shops
-in thirteen campaigns, each voucher 10% with one of five caps, can take over a minute.
+with "one per campaign", if many of the shops have several lines, or pairs that follow no pattern.
+The time is exponential at worst. Of 300 such wallets of a hundred vouchers (bench/tangles.stet),
+the median took 5 ms, one in ten took over 65 ms, and the slowest took 1.6 s. With 200 vouchers, the
+slowest of a hundred took 3.4 s. For seven shops of two lines each in fourteen campaigns, the median
+is 15 ms, but about one in twelve takes over 10 s.
 
 **Many exclusions between the two kinds, on top of many within each.** With a fifth of those hundred
-vouchers for delivery, the median is 9 ms in six parcels and 29 ms in fourteen, but two or three in
-a hundred take over 10 s. If a random tenth of all pairs exclude each other, the median is 29 ms in
-six parcels, and the slowest 3.5 s. In fourteen it's 0.7 s, and one in twenty takes over 10 s.
+vouchers for delivery, the median is 6 ms in six parcels and 24 ms in fourteen, and the slowest of a
+hundred took 8 s. If a random tenth of all pairs exclude each other, the median is 22 ms in six
+parcels, and the slowest 1 s. In fourteen it's 0.4 s, and the slowest 9 s.
 
-**Thousands of vouchers that all apply to the cart.** A thousand identical ones take 0.15 s and
-130 MB. Of ordinary ones, 4,000 can take 1.6 s and 0.5 GB, and 16,000 can take 16 s and 2 GB. In
-fourteen parcels, a thousand delivery vouchers take 0.3 s and 130 MB, and 16,000 take 30 s and 2 GB.
+**Thousands of vouchers that all apply to the cart.** A thousand take up to 0.25 s, 4,000 take 0.7 s
+and 16,000 take 3 s. In fourteen parcels, a thousand delivery vouchers take 0.35 s, and 16,000 take
+22 s. Each thousand can take 130 MB, or twice that if many shops also allow only goods or delivery.
+
+**The wallet's order** never changes the saving or the number of vouchers used, and the wallets in
+the last table are quick however they're listed. It can change which of several equally good
+divisions you get. It also matters to the time where many vouchers are worth exactly the same and
+their exclusions overlap: one of those 300 wallets took from 13 to 130 ms in six orders.
 
 If you can't rule those out, make the call inside `tasks.isolated` with a limit, as
 test/tangled_wallets.stet does.
@@ -265,15 +301,19 @@ These hold for round shares, in both calls.
   its saving and none is over its price or fee.
 - **At most one of a voucher's shares isn't round,** apart from any that make a line or parcel free.
 
+`read_percent` never panics. It returns a rate exactly when Stet's own reader of two-place decimals
+finds a number from 0 to 100 in the text, and the rate is that number.
+
 No line or parcel can receive two vouchers, since a `Share` has room for only one.
 
 **Where the proofs stop.** They say nothing about time or memory, and suppose that neither runs out.
-So "you get an answer" doesn't mean that you get it soon: a wallet of about sixty vouchers can take
-minutes, as REVIEWS.md shows. They also take the claims of Stet's own libraries as given.
+So "you get an answer" doesn't mean that you get it soon, as "Where it's slow" shows. They also take
+the claims of Stet's own libraries as given.
 
 **Checked as it runs:** the fast search (step 3 above) is proved to miss no better division. That
 the lines it picks really save what it says is checked each time. If they didn't, the tables of
-step 4 would give the answer instead, so the call would only be slower.
+step 4 would give the answer instead, so the call would only be slower. The vouchers that
+src/dilemmas.stet proposes are checked in the same way, and the search goes on if they fall short.
 
 **Only tested:**
 - that you get whole-rupiah shares if you leave `rounding` out
@@ -281,6 +321,8 @@ step 4 would give the answer instead, so the call would only be slower.
 - that a voucher has no line or parcel to spare
 - which lines and parcels get the odd rupiah, and which round shares are adjusted
 - which position a refusal names, if several have the same fault
+- that a program which adds the package can be released (slow/release.sh, which the gate doesn't
+  run, so run it after you change any code or proof)
 - the speed, and only for the kinds of wallet in bench/
 
 Random small carts are compared with plain versions that try every division (tests/plain.stet and
@@ -288,8 +330,9 @@ tests/plain_delivery.stet), say who wins each tie (tests/ties.stet) and round th
 (tests/rounding.tests). In a built program, full carts are compared with plain versions too
 (test/full_carts.stet), and the sale's answers with those that tables alone gave
 (test/holiday_sale.stet). Full carts with parcels, and a hundred wallets whose exclusions overlap,
-have to be divided within a time limit (test/full_orders.stet and test/tangled_wallets.stet).
+have to be divided within a time limit (test/full_orders.stet and test/tangled_wallets.stet), and
+500 in which every shop has the same vouchers within a second each (test/arrangements.sh).
 
 To follow the proof of the search, start with src/optimum.stet, which says what's best for a list of
 slots. The larger modules keep their lemmas in src/proofs/. With an empty cache,
-`stet prove --thorough` takes about five minutes on four cores.
+`stet prove --thorough` takes about three minutes on four cores.
