@@ -22,6 +22,18 @@ test "a cart is divided between a capped rate and a fixed amount" {
   }
 }
 
+test "a repeated code is redeemed once whatever its terms, and one in lower case is another code" {
+  lines = [Line { price: 100_000, tags: ["fashion"] }, Line { price: 100_000, tags: ["grocery"] }]
+  division = divide(lines, [
+    Voucher { code: "A", discount: :amount(20_000), goods: :tagged(["fashion"]) },
+    Voucher { code: "A", discount: :amount(15_000), goods: :tagged(["grocery"]) },
+    Voucher { code: "a", discount: :amount(18_000), goods: :tagged(["fashion"]) },
+  ])
+
+  expect division.outcomes == [:unused(:excluded_by(1)), :used(15_000), :used(18_000)]
+  expect division.saving == 33_000 and division.total == 167_000
+}
+
 test "with no parcels, a delivery voucher has no eligible lines and excludes nothing" {
   vouchers = [
     Voucher { code: "ONGKIR", discount: :percent(100), must_be_alone: true, is_for_delivery: true },
@@ -71,4 +83,11 @@ test "a mistyped rate gives nothing" {
 test "a rate may be spelled in any exact way, but has nothing around it" {
   expect read_percent(each("12.500", "+012.5", "1.25e1")) == 12.5
   expect read_percent(each(" 12.5", "12.5%", "12.500000000000000000000001")) is none
+}
+
+test "a rate's point needs a digit on one side, and its exponent has one to three digits" {
+  expect read_percent(".5") == 0.5 and read_percent("5.") == 5
+  expect read_percent("1e2") == 100 and read_percent("1e-2") == 0.01
+  expect read_percent("1e001") == 10
+  expect read_percent(each(".", "1e", "1e3", "1e-3", "1e0001")) is none
 }

@@ -116,6 +116,43 @@ test "one free delivery covers fourteen parcels, beside a voucher for each line"
   expect division.outcomes[14..].count(outcome => outcome is :unused(:outbid)) == 6
 }
 
+test "a voucher that's below its minimum excludes nothing, and no fee makes up the shortfall" {
+  big = Voucher {
+    code: "BESAR",
+    discount: :amount(50_000),
+    minimum: 100_001,
+    excluded_codes: ["ONGKIR"],
+  }
+
+  offered = [big, Voucher { ..free, discount: :amount(20_000) }]
+  division = divide_with_parcels(lines_of([100_000]), parcels_of([9_000]), offered)
+  expect division.outcomes == [:unused(:below_minimum(1)), :used(9_000)]
+  expect division.shares == [Share { voucher: none, saving: 0 }] and division.total == 100_000
+}
+
+test "what's left over goes to the earliest parcel, whichever lines it holds" {
+  lines = lines_of([50_000; 3])
+  parcels = [2, 1, 0].map(line => Parcel { fee: 10_000, lines: [line] })
+  offered = [Voucher { ..free, discount: :amount(10_000), minimum: 150_000 }]
+  exact = divide_with_parcels(lines, parcels, offered)
+  round = divide_with_parcels(lines, parcels, offered, rounding: :hundreds)
+  expect exact.parcel_shares.map(share => share.saving) == [3_334, 3_333, 3_333]
+  expect round.parcel_shares.map(share => share.saving) == [3_400, 3_300, 3_300]
+  expect exact.total == 170_000 and round.total == 170_000
+}
+
+test "of two rivals that save the same, the one for goods is used, listed either way" {
+  (lines, parcels) = (lines_of([100_000]), parcels_of([10_000]))
+  goods = Voucher { code: "HEMAT", discount: :amount(10_000), excluded_codes: ["ONGKIR"] }
+  goods_first = divide_with_parcels(lines, parcels, [goods, free])
+  goods_last = divide_with_parcels(lines, parcels, [free, goods])
+  expect goods_first.outcomes == [:used(10_000), :unused(:excluded_by(0))]
+  expect goods_last.outcomes == [:unused(:excluded_by(1)), :used(10_000)]
+  for division in [goods_first, goods_last] {
+    expect division.saving == 10_000 and division.total == 100_000
+  }
+}
+
 fn divide_packed(line_count: Size, contents: [List<Int>]) -> DivisionWithParcels {
   parcels = contents.map(lines => Parcel { fee: 9_000, lines })
   divide_with_parcels(List.filled(line_count, Line { price: 1_000 }), parcels, [])
@@ -126,6 +163,7 @@ test "the first bad parcel is refused, unless the cart has too many lines" {
   expect divide_packed(2, [[0], [2]]) fails BadParcel { parcel: 1, fault: :outside_cart(2) }
   expect divide_packed(2, [[0, 1], [1]]) fails BadParcel { parcel: 1, fault: :named_twice(1) }
   expect divide_packed(2, [[0, 0], []]) fails BadParcel { parcel: 0, fault: :named_twice(0) }
+  expect divide_packed(3, [[0, 1], [2, 1, 0]]) fails BadParcel { parcel: 1, fault: :named_twice(1) }
   expect divide_packed(15, [[]]) fails TooManyLines { count: 15 }
 }
 

@@ -1,6 +1,6 @@
 // Sales in which many shops each allow one voucher. A search that tried their choices one by one
 // would run past a test's time limit.
-import vouchers { DivisionWithParcels, Voucher, divide, divide_with_parcels }
+import vouchers { DivisionWithParcels, Parcel, Voucher, divide, divide_with_parcels }
 import ../bench/shops { Sale }
 import ./plain { Best }
 
@@ -30,6 +30,21 @@ test "only the dearer shops do, when prices and fees differ" {
 
   division = divided(sale, saving: 357_500, vouchers_used: 15)
   expect division.delivery_saving == 175_000 and division.total == 1_154_500
+}
+
+test "a shop may have two lines in one parcel, or in two" {
+  var sale = shops.goods_or_delivery([shops.tenth_off(0, none)])
+
+  // The last two shops' lines go to the first two, and line 12 joins line 0 in a cheap parcel.
+  sale.shop_count = 12
+  edit order = sale.order
+  order.wallet.remove_range(12 * 4, 14 * 4)
+  for shop in 0..2 { order.lines[12 + shop].tags = order.lines[shop].tags }
+  order.parcels[0] = Parcel { fee: 5_000, lines: [0, 12] }
+  _ = order.parcels.remove(12)
+
+  division = divided(sale, saving: 330_000, vouchers_used: 13)
+  expect division.delivery_saving == 180_000 and division.total == 1_255_000
 }
 
 test "three of five capped platform vouchers are enough for the shops' goods" {
