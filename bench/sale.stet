@@ -3,14 +3,13 @@ import codec
 import random { Rng }
 import sha256
 import vouchers { Division, Goods, Line, Percent, Voucher, max_lines }
+import ../tests/checkouts { Checkout }
 
 pub const checkout_count = 2_000
 pub const seed = 1212
 
 const categories: List<Text> = ["fashion", "beauty", "grocery", "gadgets", "home"]
 const campaigns: List<Text> = ["HARBOLNAS", "GAJIAN"]
-
-pub data Checkout { lines: List<Line>, wallet: List<Voucher> }
 
 // Adds every field of an answer to a digest of those before it.
 pub fn digest_with(digest: Str, division: Division) -> Text {

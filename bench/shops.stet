@@ -1,10 +1,10 @@
 // Full carts from many shops, each of which has the same few vouchers and allows only one of them.
 import random { Rng }
 import vouchers { Line, Parcel, Percent, Voucher, max_lines }
-import ../tests/plain_delivery { Order }
+import ../tests/checkouts { Checkout }
 
 // The wallet has the shops' vouchers first, shop by shop, and then the platform's.
-pub data Sale { order: Order, shop_count: Size, per_shop: Size }
+pub data Sale { checkout: Checkout, shop_count: Size, per_shop: Size }
 
 // Each of fourteen shops has three vouchers for goods and one for delivery.
 pub fn goods_or_delivery(platform: [Voucher]) -> Sale {
@@ -19,8 +19,8 @@ pub fn goods_or_delivery(platform: [Voucher]) -> Sale {
   }
 
   lines = List.filled_by(max_lines, shop => Line { price: 100_000, tags: [tag_of(shop)] })
-  order = Order { lines, parcels: parcel_for_each_line(), wallet: wallet + platform }
-  Sale { order, shop_count: max_lines, per_shop: 4 }
+  checkout = Checkout { lines, parcels: parcel_for_each_line(), wallet: wallet + platform }
+  Sale { checkout, shop_count: max_lines, per_shop: 4 }
 }
 
 // Five are for goods, and the last two for delivery.
@@ -50,30 +50,30 @@ pub fn campaigns(shop_count: Size, campaign_count: Size) -> Sale {
     Line { price: 50_000 + 10_000 * i, tags: [tag_of(i % shop_count)] }
   })
 
-  Sale { order: Order { lines, parcels: [], wallet }, shop_count, per_shop: campaign_count }
+  Sale { checkout: Checkout { lines, parcels: [], wallet }, shop_count, per_shop: campaign_count }
 }
 
 // Fourteen shops are in five campaigns, each of which offers free delivery in place of its
 // discount.
 pub fn campaigns_with_delivery() -> Sale {
   var sale = campaigns(max_lines, 5)
-  sale.order.parcels = parcel_for_each_line()
+  sale.checkout.parcels = parcel_for_each_line()
   for campaign in 0..5 {
     excluded_codes = List.filled_by(max_lines, shop => code_of(shop, campaign))
-    sale.order.wallet.push(Voucher { ..free_delivery(campaign, 20_000), excluded_codes })
+    sale.checkout.wallet.push(Voucher { ..free_delivery(campaign, 20_000), excluded_codes })
   }
 
   sale
 }
 
 // Lists every shop's first voucher, then every shop's second, and so on.
-pub fn Sale.by_campaign(self) -> Order {
-  var order = copy @order
+pub fn Sale.by_campaign(self) -> Checkout {
+  var checkout = copy @checkout
   for i in 0..@shop_count * @per_shop {
-    order.wallet[i] = @order.wallet[i % @shop_count * @per_shop + i / @shop_count]
+    checkout.wallet[i] = @checkout.wallet[i % @shop_count * @per_shop + i / @shop_count]
   }
 
-  order
+  checkout
 }
 
 pub table Arrangement     | title: Str {
@@ -96,17 +96,17 @@ pub fn Arrangement.sale(self) -> Sale {
 
 // Returns the same arrangement with other prices, fees and terms, in one of three listings. Each
 // kind of number has a spread of its own, which may be none, since ties are what slow a search.
-pub fn Sale.varied(take self, edit rng: Rng) -> Order {
+pub fn Sale.varied(take self, edit rng: Rng) -> Checkout {
   var sale = self
   (prices, fees) = (Spread.new(edit rng), Spread.new(edit rng))
-  for edit line in sale.order.lines { line.price = prices.vary(edit rng, line.price) }
-  for edit parcel in sale.order.parcels { parcel.fee = fees.vary(edit rng, parcel.fee) }
+  for edit line in sale.checkout.lines { line.price = prices.vary(edit rng, line.price) }
+  for edit parcel in sale.checkout.parcels { parcel.fee = fees.vary(edit rng, parcel.fee) }
 
   (shops, campaigns, each_own) = (Spread.new(edit rng), Spread.new(edit rng), Spread.new(edit rng))
   by_shop = List.filled_by(sale.shop_count, _ => shops.stray(edit rng, 100))
   by_campaign = List.filled_by(sale.per_shop, _ => campaigns.stray(edit rng, 100))
   (rates, caps, minimums) = (Spread.new(edit rng), Spread.new(edit rng), Spread.new(edit rng))
-  for i, edit voucher in sale.order.wallet {
+  for i, edit voucher in sale.checkout.wallet {
     voucher.discount = match voucher.discount {
       :amount(amount) => {
         usual = amount * by_shop[i / sale.per_shop] * by_campaign[i % sale.per_shop] / 10_000
@@ -122,14 +122,14 @@ pub fn Sale.varied(take self, edit rng: Rng) -> Order {
   // Now and then, many of the shops' vouchers are out of the cart's reach.
   if rng.chance(0.2) {
     for i in 0..rng.below(sale.shop_count) * sale.per_shop {
-      sale.order.wallet[i].minimum = 10_000_000
+      sale.checkout.wallet[i].minimum = 10_000_000
     }
   }
 
   listing = rng.below(3)
-  var order = if listing == 0 { sale.by_campaign() } else { sale.order }
-  if listing == 1 { rng.shuffle(edit order.wallet) }
-  order
+  var checkout = if listing == 0 { sale.by_campaign() } else { sale.checkout }
+  if listing == 1 { rng.shuffle(edit checkout.wallet) }
+  checkout
 }
 
 // All the numbers are scaled by one percentage, and then each strays by up to another.

@@ -1,7 +1,7 @@
 // Full carts whose vouchers are worth about the same, and whose exclusions overlap.
 import random { Rng }
 import vouchers { Line, Voucher, max_lines }
-import ./sale { Checkout }
+import ../tests/checkouts { Checkout }
 
 // Either only one may be used from each shop and only one from each campaign, or else pairs exclude
 // each other at random.

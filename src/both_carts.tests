@@ -1,7 +1,7 @@
 import random
 import ./parcels { Parcel, contents_of }
 import ../bench/shops { Arrangement }
-import ../tests/plain_delivery
+import ../tests/checkouts { Checkout }
 
 // Each line costs 100,000, and is in a parcel of its own with a fee of 10,000.
 fn assigned(line_count: Size, vouchers: [Voucher]) -> Assignment {
@@ -56,10 +56,10 @@ test "the top score within a rank is the last one that doesn't pass it" {
 }
 
 // Returns the lines that each parcel blocks, and by how much the forecast is over the best plan.
-fn forecast_for(order: plain_delivery.Order) -> (List<Mask>, Int)? {
+fn forecast_for(checkout: Checkout) -> (List<Mask>, Int)? {
   (lines, wallet, contents) =
-    (order.lines, order.wallet, contents_of(order.parcels, order.lines.size))
-  delivery = Delivery.new(lines, order.parcels, contents, wallet)
+    (checkout.lines, checkout.wallet, contents_of(checkout.parcels, checkout.lines.size))
+  delivery = Delivery.new(lines, checkout.parcels, contents, wallet)
   (cart, fee_cart) = (Cart.new(lines), Cart.new(delivery.fees))
   for_goods = appraise(cart, lines, wallet).offers
   for_fees = appraise(fee_cart, delivery.fees, delivery.vouchers).offers
@@ -73,25 +73,25 @@ fn forecast_for(order: plain_delivery.Order) -> (List<Mask>, Int)? {
   (dilemmas.blocked, forecast.ceiling - best.rank())
 }
 
-fn first_shops(count: Size, take order: plain_delivery.Order) -> plain_delivery.Order {
-  order.lines.truncate(count)
-  order.parcels.truncate(count)
-  order
+fn first_shops(count: Size, take checkout: Checkout) -> Checkout {
+  checkout.lines.truncate(count)
+  checkout.parcels.truncate(count)
+  checkout
 }
 
 // A ceiling that was too high would only make the search slow, and would keep the claim.
 test "a forecast is exact where the only clashes are within shops" (seed: u32) {
-  var rng = random.new(seed), order = Arrangement.seven_platform_vouchers.sale().varied(edit rng)
-  for edit voucher in order.wallet { voucher.minimum = 0 }
-  expect forecast_for(first_shops(7, order)) == ([1, 2, 4, 8, 16, 32, 64], 0)
+  var rng = random.new(seed), checkout = Arrangement.seven_platform_vouchers.sale().varied(edit rng)
+  for edit voucher in checkout.wallet { voucher.minimum = 0 }
+  expect forecast_for(first_shops(7, checkout)) == ([1, 2, 4, 8, 16, 32, 64], 0)
 }
 
 test "free delivery on either of a shop's two parcels blocks all of its lines" {
-  var order = first_shops(8, Arrangement.seven_platform_vouchers.sale().order)
-  order.lines[7].tags = order.lines[0].tags
-  expect forecast_for(order) == ([129, 2, 4, 8, 16, 32, 64, 129], 0)
+  var checkout = first_shops(8, Arrangement.seven_platform_vouchers.sale().checkout)
+  checkout.lines[7].tags = checkout.lines[0].tags
+  expect forecast_for(checkout) == ([129, 2, 4, 8, 16, 32, 64, 129], 0)
 }
 
 test "a few shops get no forecast" {
-  expect forecast_for(first_shops(6, Arrangement.one_platform_voucher.sale().order)) is none
+  expect forecast_for(first_shops(6, Arrangement.one_platform_voucher.sale().checkout)) is none
 }

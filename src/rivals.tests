@@ -42,10 +42,10 @@ test "each offer is in one slot, and clashes with the rest of it" (seed: u32) {
 }
 
 test "each campaign gets a slot, however its shops' vouchers are listed" (seed: u32) {
-  var rng = random.new(seed), order = shops.campaigns(12, 8).order
-  rng.shuffle(edit order.wallet)
-  offers = appraise(Cart.new(order.lines), order.lines, order.wallet).offers
-  slots = Rivals.new(offers, order.wallet).slots(OfferSet.below(offers.size))
+  var rng = random.new(seed), checkout = shops.campaigns(12, 8).checkout
+  rng.shuffle(edit checkout.wallet)
+  offers = appraise(Cart.new(checkout.lines), checkout.lines, checkout.wallet).offers
+  slots = Rivals.new(offers, checkout.wallet).slots(OfferSet.below(offers.size))
   expect slots.map(slot => slot.count()) == [1, 1, 1, 12, 12, 12, 12, 12, 12, 12, 12]
 }
 

@@ -3,9 +3,10 @@
 import random
 import tasks
 import vouchers { DivisionWithParcels }
-import ../bench/orders { Mix }
+import ../bench/mixes { Mix }
+import ../tests/checkouts { Checkout }
 import ../tests/plain { Best }
-import ../tests/plain_delivery { Order }
+import ../tests/plain_delivery
 
 const timed_count = 10
 
@@ -24,10 +25,10 @@ fn main() -> u8 {
   for mix in Mix.all {
     for parcel_count in [6, 14] {
       var rng = random.new(2027), late = 0
-      is_best = saves_the_most(mix.order(edit rng, parcel_count, 15))
+      is_best = saves_the_most(mix.checkout(edit rng, parcel_count, 15))
       if timed_wallet_size(mix) is some(size) {
         for _ in 0..timed_count {
-          if not is_divided_in_time(mix.order(edit rng, parcel_count, size)) { late += 1 }
+          if not is_divided_in_time(mix.checkout(edit rng, parcel_count, size)) { late += 1 }
         }
       }
 
@@ -39,24 +40,27 @@ fn main() -> u8 {
   if failures == 0 { 0 } else { 1 }
 }
 
-fn divide(order: Order) -> DivisionWithParcels {
-  vouchers.divide_with_parcels(order.lines, order.parcels, order.wallet) catch _ {
-    panic("a drawn order has nothing to refuse")
+fn divide(checkout: Checkout) -> DivisionWithParcels {
+  vouchers.divide_with_parcels(checkout.lines, checkout.parcels, checkout.wallet) catch _ {
+    panic("a drawn checkout has nothing to refuse")
   }
 }
 
-fn judge(order: Order, division: DivisionWithParcels) -> Best? {
+fn judge(checkout: Checkout, division: DivisionWithParcels) -> Best? {
   owners = division.shares.map(share => share.voucher)
-  found = try order.judge(owners, division.parcel_shares.map(share => share.voucher))
+  found =
+    try plain_delivery.judge(checkout, owners, division.parcel_shares.map(share => share.voucher))
   if found.saving == division.saving { found } else { none }
 }
 
-fn saves_the_most(order: Order) -> Bool { judge(order, divide(order)) == order.best_by_groups() }
+fn saves_the_most(checkout: Checkout) -> Bool {
+  judge(checkout, divide(checkout)) == plain_delivery.best_by_groups(checkout)
+}
 
-fn is_divided_in_time(order: Order) -> Bool {
-  division = tasks.isolated(limits: limits, () => divide(order)) catch tasks.StopReport(_) {
+fn is_divided_in_time(checkout: Checkout) -> Bool {
+  division = tasks.isolated(limits: limits, () => divide(checkout)) catch tasks.StopReport(_) {
     return false
   }
 
-  judge(order, division) is not none
+  judge(checkout, division) is not none
 }

@@ -3,13 +3,19 @@ import random { Rng }
 import vouchers {
   DivisionWithParcels, Line, Parcel, Reason, Rupiah, Share, Voucher, divide, divide_with_parcels,
 }
+import ./checkouts { Checkout }
 import ./plain { Best }
-import ./plain_delivery { Order }
+import ./plain_delivery
 import ./rounding { expect_odd_rupiah_by_loss }
 import ./samples
 
-fn order_of(edit rng: Rng, line_count: Size, parcel_count: Size, voucher_count: Size) -> Order {
-  Order {
+fn checkout_of(
+  edit rng: Rng,
+  line_count: Size,
+  parcel_count: Size,
+  voucher_count: Size,
+) -> Checkout {
+  Checkout {
     lines: samples.lines(edit rng, line_count),
     parcels: samples.parcels(edit rng, parcel_count, line_count),
     wallet: samples.mixed_offers(edit rng, voucher_count),
@@ -18,28 +24,33 @@ fn order_of(edit rng: Rng, line_count: Size, parcel_count: Size, voucher_count: 
 
 fn owners_of(shares: [Share]) -> List<Size?> { shares.map(share => share.voucher) }
 
-// Divides the order, and checks all that can be checked without knowing the best saving.
-fn divide_soundly(order: Order) -> Best {
-  division = divide_with_parcels(order.lines, order.parcels, order.wallet)
+// Divides the checkout, and checks all that can be checked without knowing the best saving.
+fn divide_soundly(checkout: Checkout) -> Best {
+  division = divide_with_parcels(checkout.lines, checkout.parcels, checkout.wallet)
   found = Best {
     saving: division.saving,
     vouchers_used: division.outcomes.count(outcome => outcome is :used(_)),
   }
 
-  expect order.judge(owners_of(division.shares), owners_of(division.parcel_shares)) == found
-  (prices, fees) = (order.lines.map(line => line.price), order.parcels.map(parcel => parcel.fee))
+  expect plain_delivery.judge(
+    checkout,
+    owners_of(division.shares),
+    owners_of(division.parcel_shares),
+  ) == found
+  (prices, fees) =
+    (checkout.lines.map(line => line.price), checkout.parcels.map(parcel => parcel.fee))
   expect division.total == prices.sum() + fees.sum() - division.saving
   expect division.parcel_shares.sum(share => share.saving) == division.delivery_saving
   expect division.shares.sum(share => share.saving) == division.saving - division.delivery_saving
   for position, outcome in division.outcomes {
     match outcome {
-      :used(saving) => if order.wallet[position].is_for_delivery {
+      :used(saving) => if checkout.wallet[position].is_for_delivery {
         expect_shared(saving, position, fees, division.parcel_shares)
-        expect_no_spare_parcel(order, division, position, saving)
+        expect_no_spare_parcel(checkout, division, position, saving)
       } else {
         expect_shared(saving, position, prices, division.shares)
       }
-      :unused(reason) => expect reason == plain_reason(order, division, position)
+      :unused(reason) => expect reason == plain_reason(checkout, division, position)
     }
   }
 
@@ -52,24 +63,35 @@ fn expect_shared(saving: Int, position: Int, prices: [Rupiah], shares: [Share]) 
   expect_odd_rupiah_by_loss(own.map(i => prices[i]), own.map(i => shares[i].saving))
 }
 
-fn expect_no_spare_parcel(order: Order, division: DivisionWithParcels, position: Int, saving: Int) {
-  own = order.parcels_where(i => division.parcel_shares[i].voucher == position)
-  expect order.saving_on(order.wallet[position], own) == saving
+fn expect_no_spare_parcel(
+  checkout: Checkout,
+  division: DivisionWithParcels,
+  position: Int,
+  saving: Int,
+) {
+  own = plain_delivery.parcels_where(checkout, i => division.parcel_shares[i].voucher == position)
+  expect plain_delivery.saving_on(checkout, checkout.wallet[position], own) == saving
   for spare in 0..own.size {
-    expect (order.saving_on(order.wallet[position], own[..spare] + own[spare + 1..]) else 0)
-      < saving
+    expect (plain_delivery.saving_on(
+      checkout,
+      checkout.wallet[position],
+      own[..spare] + own[spare + 1..],
+    ) else 0) < saving
   }
 }
 
-fn plain_reason(order: Order, division: DivisionWithParcels, position: Int) -> Reason {
-  voucher = order.wallet[position]
+fn plain_reason(checkout: Checkout, division: DivisionWithParcels, position: Int) -> Reason {
+  voucher = checkout.wallet[position]
   var count = 0, spend = 0, base = 0
   if voucher.is_for_delivery {
-    allowed = order.parcels.filter(parcel => order.may_have(voucher, parcel))
-    (count, spend, base) =
-      (allowed.size, order.goods_in(allowed, voucher), allowed.sum(parcel => parcel.fee))
+    allowed = checkout.parcels.filter(parcel => plain_delivery.may_have(checkout, voucher, parcel))
+    (count, spend, base) = (
+      allowed.size,
+      plain_delivery.goods_in(checkout, allowed, voucher),
+      allowed.sum(parcel => parcel.fee),
+    )
   } else {
-    eligible = order.lines.filter(line => plain.covers(voucher, line))
+    eligible = checkout.lines.filter(line => plain.covers(voucher, line))
     (count, spend) = (eligible.size, eligible.sum(line => line.price))
     base = spend
   }
@@ -79,33 +101,33 @@ fn plain_reason(order: Order, division: DivisionWithParcels, position: Int) -> R
   if plain.discount_on(voucher, base) == 0 { return :saves_nothing }
   rivals = (division.shares + division.parcel_shares)
     .filter_map(share => share.voucher)
-    .filter(used => not plain.can_combine(voucher, order.wallet[used]))
+    .filter(used => not plain.can_combine(voucher, checkout.wallet[used]))
   if rivals.min() is some(rival) { :excluded_by(rival) } else { :outbid }
 }
 
 test "no other division saves more on both together, or as much with fewer vouchers" (seed: u32) {
   var rng = random.new(seed)
   for (line_count, parcel_count, voucher_count) in [(1, 1, 8), (2, 2, 5), (3, 2, 4), (3, 3, 3)] {
-    order = order_of(edit rng, line_count, parcel_count, voucher_count)
-    best = order.best()
-    expect divide_soundly(order) == best and order.best_by_groups() == best
+    checkout = checkout_of(edit rng, line_count, parcel_count, voucher_count)
+    best = plain_delivery.best(checkout)
+    expect divide_soundly(checkout) == best and plain_delivery.best_by_groups(checkout) == best
   }
 }
 
 test "a wallet with many exclusions saves as much as the best vouchers that combine" (seed: u32) {
   var rng = random.new(seed)
   for (line_count, parcel_count) in [(5, 5), (7, 4)] {
-    order = order_of(edit rng, line_count, parcel_count, 14)
-    expect divide_soundly(order) == order.best_by_groups()
+    checkout = checkout_of(edit rng, line_count, parcel_count, 14)
+    expect divide_soundly(checkout) == plain_delivery.best_by_groups(checkout)
   }
 }
 
 test "offering another voucher of either kind never makes the total higher" (seed: u32) {
   var rng = random.new(seed)
-  var order = order_of(edit rng, 8, rng.below(9), 0), saving = 0
+  var checkout = checkout_of(edit rng, 8, rng.below(9), 0), saving = 0
   for voucher in samples.mixed_offers(edit rng, 14) {
-    order.wallet.insert(rng.below(order.wallet.size + 1), voucher)
-    found = divide_soundly(order)
+    checkout.wallet.insert(rng.below(checkout.wallet.size + 1), voucher)
+    found = divide_soundly(checkout)
     expect found.saving >= saving
     saving = found.saving
   }
@@ -113,9 +135,9 @@ test "offering another voucher of either kind never makes the total higher" (see
 
 test "with no parcels, the answer is the one that `divide` gives" (seed: u32) {
   var rng = random.new(seed)
-  order = order_of(edit rng, rng.below(10), 0, 20)
-  without = divide(order.lines, order.wallet)
-  expect divide_with_parcels(order.lines, [], order.wallet) == DivisionWithParcels {
+  checkout = checkout_of(edit rng, rng.below(10), 0, 20)
+  without = divide(checkout.lines, checkout.wallet)
+  expect divide_with_parcels(checkout.lines, [], checkout.wallet) == DivisionWithParcels {
     saving: without.saving,
     delivery_saving: 0,
     total: without.total,
@@ -133,6 +155,6 @@ test "extreme prices, fees and terms are divided as the plain version would" (
 ) {
   parcels =
     List.filled_by(3, i => Parcel { fee: fees[i], lines: if i == 0 { [3, 0] } else { [i] } })
-  order = Order { lines, parcels, wallet: offered }
-  expect divide_soundly(order) == order.best_by_groups()
+  checkout = Checkout { lines, parcels, wallet: offered }
+  expect divide_soundly(checkout) == plain_delivery.best_by_groups(checkout)
 }

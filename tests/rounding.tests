@@ -13,7 +13,7 @@ pub fn expect_odd_rupiah_by_loss(prices: [Int], shares: [Int]) {
   }
 }
 
-// The round shares of one voucher, as the ticket and then NOTES.md describe them.
+// The round shares of one voucher, as README.md and NOTES.md describe them.
 pub fn plain_hundreds(saving: Int, prices: [Int]) -> List<Int> {
   hundred = i128(prices.sum()) * 100
   losses = prices.map(price => i128(saving) * price % hundred)

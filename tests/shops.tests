@@ -3,14 +3,15 @@
 import vouchers { DivisionWithParcels, Parcel, Voucher, divide, divide_with_parcels }
 import ../bench/shops { Sale }
 import ./plain { Best }
+import ./plain_delivery
 
 // Divides the sale listed each way, and checks that the division keeps the vouchers' terms.
 fn divided(sale: Sale, saving: Int, vouchers_used: Int) -> DivisionWithParcels {
-  order = if each(true, false) { sale.order } else { sale.by_campaign() }
-  division = divide_with_parcels(order.lines, order.parcels, order.wallet)
+  checkout = if each(true, false) { sale.checkout } else { sale.by_campaign() }
+  division = divide_with_parcels(checkout.lines, checkout.parcels, checkout.wallet)
   owners = division.shares.map(share => share.voucher)
   parcel_owners = division.parcel_shares.map(share => share.voucher)
-  expect order.judge(owners, parcel_owners) == Best { saving, vouchers_used }
+  expect plain_delivery.judge(checkout, owners, parcel_owners) == Best { saving, vouchers_used }
   expect division.saving == saving
   division
 }
@@ -24,8 +25,8 @@ test "every shop gives free delivery, when a platform voucher can have its goods
 test "only the dearer shops do, when prices and fees differ" {
   var sale = shops.goods_or_delivery([shops.tenth_off(0, none)])
   for i in 0..14 {
-    sale.order.lines[i].price = 60_000 + 5_000 * i
-    sale.order.parcels[i].fee = 9_000 + 1_000 * i
+    sale.checkout.lines[i].price = 60_000 + 5_000 * i
+    sale.checkout.parcels[i].fee = 9_000 + 1_000 * i
   }
 
   division = divided(sale, saving: 357_500, vouchers_used: 15)
@@ -37,11 +38,11 @@ test "a shop may have two lines in one parcel, or in two" {
 
   // The last two shops' lines go to the first two, and line 12 joins line 0 in a cheap parcel.
   sale.shop_count = 12
-  edit order = sale.order
-  order.wallet.remove_range(12 * 4, 14 * 4)
-  for shop in 0..2 { order.lines[12 + shop].tags = order.lines[shop].tags }
-  order.parcels[0] = Parcel { fee: 5_000, lines: [0, 12] }
-  _ = order.parcels.remove(12)
+  edit checkout = sale.checkout
+  checkout.wallet.remove_range(12 * 4, 14 * 4)
+  for shop in 0..2 { checkout.lines[12 + shop].tags = checkout.lines[shop].tags }
+  checkout.parcels[0] = Parcel { fee: 5_000, lines: [0, 12] }
+  _ = checkout.parcels.remove(12)
 
   division = divided(sale, saving: 330_000, vouchers_used: 13)
   expect division.delivery_saving == 180_000 and division.total == 1_255_000
@@ -74,8 +75,8 @@ test "three of five campaigns give free delivery in place of their discount" {
 
 test "twelve shops in eight campaigns get the same answer, listed either way" {
   sale = shops.campaigns(12, 8)
-  for order in [sale.order, sale.by_campaign()] {
-    division = divide(order.lines, order.wallet)
+  for checkout in [sale.checkout, sale.by_campaign()] {
+    division = divide(checkout.lines, checkout.wallet)
     expect division.saving == 293_000 and division.total == 1_317_000
     expect division.outcomes.count(outcome => outcome is :used(_)) == 10
   }

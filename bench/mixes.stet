@@ -1,7 +1,7 @@
 // Full carts in parcels, with wallets of which a fifth is for delivery.
 import random { Rng }
 import vouchers { Line, Parcel, Voucher, max_lines }
-import ../tests/plain_delivery { Order }
+import ../tests/checkouts { Checkout }
 import ./sale
 import ./tangles
 import ./wallets { Wallet }
@@ -16,13 +16,13 @@ pub table Mix   | title: Str {
   overlapping   | "exclusions overlap"
 }
 
-pub fn Mix.order(self, edit rng: Rng, parcel_count: Size, voucher_count: Size) -> Order {
+pub fn Mix.checkout(self, edit rng: Rng, parcel_count: Size, voucher_count: Size) -> Checkout {
   parcels = parcels_of(edit rng, parcel_count)
   if self is :one_per_shop { return by_shop(edit rng, parcels, voucher_count) }
   if self is :overlapping {
     var checkout = tangles.checkout(edit rng, max_lines, voucher_count)
     for edit voucher in checkout.wallet { voucher.is_for_delivery = rng.chance(0.2) }
-    return Order { lines: checkout.lines, parcels, wallet: checkout.wallet }
+    return Checkout { ..checkout, parcels }
   }
 
   goods_count = voucher_count - voucher_count / 5
@@ -48,12 +48,12 @@ pub fn Mix.order(self, edit rng: Rng, parcel_count: Size, voucher_count: Size) -
     checkout.wallet.push(voucher)
   }
 
-  Order { lines: checkout.lines, parcels, wallet: checkout.wallet }
+  Checkout { ..checkout, parcels }
 }
 
 // Each parcel comes from a shop of its own. Two thirds of the vouchers of each kind are the shops',
 // and all of one shop's exclude each other.
-fn by_shop(edit rng: Rng, parcels: [Parcel], voucher_count: Size) -> Order {
+fn by_shop(edit rng: Rng, parcels: [Parcel], voucher_count: Size) -> Checkout {
   shops = List.filled_by(parcels.size, i => "toko-{i}")
   var lines = List.filled_by(max_lines, _ => Line { price: 100 * rng.between(100, 6_000) })
   for i, parcel in parcels {
@@ -79,7 +79,7 @@ fn by_shop(edit rng: Rng, parcels: [Parcel], voucher_count: Size) -> Order {
     wallet.push(voucher)
   }
 
-  Order { lines, parcels, wallet }
+  Checkout { lines, parcels, wallet }
 }
 
 fn parcels_of(edit rng: Rng, count: Size) -> List<Parcel> {
