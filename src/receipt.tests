@@ -1,4 +1,4 @@
-fn lines_of(prices: [Int]) -> List<Line> { prices.map(price => Line { price }) }
+import ../tests/checkouts { lines_of, owners_of }
 
 fn settled(lines: [Line], vouchers: [Voucher], owners: [Size?]) -> Division {
   settle(lines, vouchers, owners, List<Reason>.filled(vouchers.size, :outbid), :rupiah)
@@ -15,7 +15,7 @@ test "a voucher's saving is shared among its own lines by price" {
 
   division = settled(lines_of([30_000, 45_000, 10_000, 7_000]), vouchers, [0, 2, 0, none])
   expect savings(division) == [7_500, 4_500, 2_500, 0]
-  expect division.shares.map(share => share.voucher) == [0, 2, 0, none]
+  expect owners_of(division.shares) == [0, 2, 0, none]
   expect division.outcomes == [:used(10_000), :unused(:outbid), :used(4_500)]
   expect division.saving == 14_500 and division.total == 77_500
 }

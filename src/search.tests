@@ -1,4 +1,4 @@
-fn lines_of(prices: [Int]) -> List<Line> { prices.map(price => Line { price }) }
+import ../tests/checkouts { lines_of }
 
 fn owners_for(lines: [Line], vouchers: [Voucher]) -> List<Size?> {
   assign_lines(lines, vouchers).owners

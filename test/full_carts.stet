@@ -4,6 +4,7 @@ import random
 import vouchers { Line, Voucher }
 import ../bench/sale
 import ../bench/wallets { Wallet }
+import ../tests/checkouts { owners_of }
 import ../tests/plain
 import ../tests/ties
 
@@ -28,7 +29,7 @@ fn main() -> u8 {
 fn agrees(title: Str, lines: [Line], offered: [Voucher]) -> Bool {
   division = vouchers.divide(lines, offered) catch _ { panic("a full cart isn't too long") }
   expected = plain.best_saving_by_groups(lines, offered)
-  allowed = plain.judge(lines, offered, division.shares.map(share => share.voucher))?.saving
+  allowed = plain.judge(lines, offered, owners_of(division.shares))?.saving
   shared_out = division.shares.sum(share => share.saving)
   Console.print("{title}: saved {division.saving}, shared {shared_out}, expected {expected}")
   division.saving == expected and allowed == expected and shared_out == expected
@@ -36,7 +37,7 @@ fn agrees(title: Str, lines: [Line], offered: [Voucher]) -> Bool {
 
 fn breaks_ties_plainly(lines: [Line], offered: [Voucher]) -> Bool {
   division = vouchers.divide(lines, offered) catch _ { panic("a full cart isn't too long") }
-  is_same = division.shares.map(share => share.voucher) == ties.owners(lines, offered)
+  is_same = owners_of(division.shares) == ties.owners(lines, offered)
   Console.print("a checkout with {offered.size} vouchers: same owners is {is_same}")
   is_same
 }

@@ -4,7 +4,7 @@ import random
 import tasks
 import vouchers { DivisionWithParcels }
 import ../bench/mixes { Mix }
-import ../tests/checkouts { Checkout }
+import ../tests/checkouts { Checkout, owners_of }
 import ../tests/plain { Best }
 import ../tests/plain_delivery
 
@@ -47,9 +47,8 @@ fn divide(checkout: Checkout) -> DivisionWithParcels {
 }
 
 fn judge(checkout: Checkout, division: DivisionWithParcels) -> Best? {
-  owners = division.shares.map(share => share.voucher)
-  found =
-    try plain_delivery.judge(checkout, owners, division.parcel_shares.map(share => share.voucher))
+  owners = owners_of(division.shares)
+  found = try plain_delivery.judge(checkout, owners, owners_of(division.parcel_shares))
   if found.saving == division.saving { found } else { none }
 }
 

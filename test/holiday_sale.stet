@@ -5,6 +5,7 @@ import random
 import sha256
 import vouchers
 import ../bench/sale
+import ../tests/checkouts { used_count }
 
 const digest_by_tables = "3003d683b5e7f67d"
 
@@ -18,7 +19,7 @@ fn main() -> u8 {
     checkout = sale.checkout(edit rng)
     division = vouchers.divide(checkout.lines, checkout.wallet)
     digest = sale.digest_with(digest, division)
-    savings.add("{division.saving} {division.outcomes.count(outcome => outcome is :used(_))}\n")
+    savings.add("{division.saving} {used_count(division.outcomes)}\n")
   }
 
   has_same_answers = is_expected(digest, digest_by_tables)

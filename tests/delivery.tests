@@ -2,10 +2,9 @@
 import vouchers {
   BadParcel, DivisionWithParcels, Line, Parcel, Share, TooManyLines, Voucher, divide_with_parcels,
 }
+import ./checkouts { lines_of, owners_of, used_count }
 
 const free = Voucher { code: "ONGKIR", discount: :percent(100), is_for_delivery: true }
-
-fn lines_of(prices: [Int]) -> List<Line> { prices.map(price => Line { price }) }
 
 // Puts each line in a parcel of its own.
 fn parcels_of(fees: [Int]) -> List<Parcel> {
@@ -62,7 +61,7 @@ test "parcels are grouped so that two delivery vouchers meet their minimums" {
     ],
   )
 
-  expect division.parcel_shares.map(share => share.voucher) == [1, 1, 0]
+  expect owners_of(division.parcel_shares) == [1, 1, 0]
   expect division.outcomes == [:used(30_000), :used(22_000), :unused(:outbid)]
   expect division.total == 230_000
 }
@@ -112,7 +111,7 @@ test "one free delivery covers fourteen parcels, beside a voucher for each line"
   division = divide_with_parcels(lines_of([50_000; 14]), parcels_of([10_000; 14]), offered)
   expect division.saving == 210_000 and division.delivery_saving == 140_000
   expect division.total == 630_000
-  expect division.outcomes.count(outcome => outcome is :used(_)) == 15
+  expect used_count(division.outcomes) == 15
   expect division.outcomes[14..].count(outcome => outcome is :unused(:outbid)) == 6
 }
 

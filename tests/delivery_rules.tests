@@ -3,7 +3,7 @@ import random { Rng }
 import vouchers {
   DivisionWithParcels, Line, Parcel, Reason, Rupiah, Share, Voucher, divide, divide_with_parcels,
 }
-import ./checkouts { Checkout }
+import ./checkouts { Checkout, owners_of, used_count }
 import ./plain { Best }
 import ./plain_delivery
 import ./rounding { expect_odd_rupiah_by_loss }
@@ -22,15 +22,10 @@ fn checkout_of(
   }
 }
 
-fn owners_of(shares: [Share]) -> List<Size?> { shares.map(share => share.voucher) }
-
 // Divides the checkout, and checks all that can be checked without knowing the best saving.
 fn divide_soundly(checkout: Checkout) -> Best {
   division = divide_with_parcels(checkout.lines, checkout.parcels, checkout.wallet)
-  found = Best {
-    saving: division.saving,
-    vouchers_used: division.outcomes.count(outcome => outcome is :used(_)),
-  }
+  found = Best { saving: division.saving, vouchers_used: used_count(division.outcomes) }
 
   expect plain_delivery.judge(
     checkout,

@@ -4,12 +4,11 @@ import vouchers {
   BadParcel, Division, DivisionWithParcels, Line, Outcome, Parcel, Rupiah, Share, TooManyLines,
   Voucher, divide, divide_with_parcels,
 }
+import ./checkouts { lines_of }
 import ./rounding { plain_hundreds }
 import ./samples
 
 const unshared = Share { voucher: none, saving: 0 }
-
-fn lines_of(prices: [Int]) -> List<Line> { prices.map(price => Line { price }) }
 
 fn savings(shares: [Share]) -> List<Int> { shares.map(share => share.saving) }
 

@@ -3,19 +3,18 @@ import random
 import vouchers { Division, Line, Reason, Voucher, divide }
 import ../bench/sale
 import ../bench/tangles
+import ./checkouts { owners_of, used_count }
 import ./plain
 import ./rounding { expect_odd_rupiah_by_loss }
 import ./samples
 import ./ties
 
-fn used_count(division: Division) -> Int { division.outcomes.count(outcome => outcome is :used(_)) }
-
 // Checks all that can be checked without knowing the best saving.
 fn expect_sound(lines: [Line], offered: [Voucher], division: Division) {
-  owners = division.shares.map(share => share.voucher)
+  owners = owners_of(division.shares)
   expect owners.size == lines.size and division.outcomes.size == offered.size
   expect plain.judge(lines, offered, owners)
-    == plain.Best { saving: division.saving, vouchers_used: used_count(division) }
+    == plain.Best { saving: division.saving, vouchers_used: used_count(division.outcomes) }
 
   expect division.shares.sum(share => share.saving) == division.saving
   expect division.total == lines.sum(line => line.price) - division.saving
@@ -102,7 +101,7 @@ test "no other division saves more, or as much with fewer vouchers" (seed: u32) 
     division = divide(lines, offered)
     expect_sound(lines, offered, division)
     expect plain.best(lines, offered)
-      == plain.Best { saving: division.saving, vouchers_used: used_count(division) }
+      == plain.Best { saving: division.saving, vouchers_used: used_count(division.outcomes) }
 
     expect plain.best_saving_by_groups(lines, offered) == division.saving
   }
@@ -146,7 +145,7 @@ test "the order of the lines and the vouchers doesn't change the saving" (seed: 
 fn expect_plain_owners(lines: [Line], offered: [Voucher]) {
   division = divide(lines, offered)
   expect_sound(lines, offered, division)
-  expect division.shares.map(share => share.voucher) == ties.owners(lines, offered)
+  expect owners_of(division.shares) == ties.owners(lines, offered)
 }
 
 test "a tie goes to the same lines and vouchers as in the plain search" (seed: u32) {

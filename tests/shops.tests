@@ -2,6 +2,7 @@
 // would run past a test's time limit.
 import vouchers { DivisionWithParcels, Parcel, Voucher, divide, divide_with_parcels }
 import ../bench/shops { Sale }
+import ./checkouts { owners_of, used_count }
 import ./plain { Best }
 import ./plain_delivery
 
@@ -9,8 +10,8 @@ import ./plain_delivery
 fn divided(sale: Sale, saving: Int, vouchers_used: Int) -> DivisionWithParcels {
   checkout = if each(true, false) { sale.checkout } else { sale.by_campaign() }
   division = divide_with_parcels(checkout.lines, checkout.parcels, checkout.wallet)
-  owners = division.shares.map(share => share.voucher)
-  parcel_owners = division.parcel_shares.map(share => share.voucher)
+  owners = owners_of(division.shares)
+  parcel_owners = owners_of(division.parcel_shares)
   expect plain_delivery.judge(checkout, owners, parcel_owners) == Best { saving, vouchers_used }
   expect division.saving == saving
   division
@@ -78,6 +79,6 @@ test "twelve shops in eight campaigns get the same answer, listed either way" {
   for checkout in [sale.checkout, sale.by_campaign()] {
     division = divide(checkout.lines, checkout.wallet)
     expect division.saving == 293_000 and division.total == 1_317_000
-    expect division.outcomes.count(outcome => outcome is :used(_)) == 10
+    expect used_count(division.outcomes) == 10
   }
 }
