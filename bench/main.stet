@@ -3,12 +3,13 @@
 // Times `divide` on ten full carts for each kind of wallet, with that many vouchers in it.
 import random
 import vouchers
+import ./timing { count_argument }
 import ./wallets { Wallet }
 
 const cart_count = 10
 
 fn main() -> u8 {
-  voucher_count = count_argument() else {
+  voucher_count = count_argument(least: 0) else {
     Log.line("usage: bench VOUCHERS")
     return 2
   }
@@ -30,11 +31,6 @@ fn main() -> u8 {
   }
 
   0
-}
-
-fn count_argument() -> Size? {
-  [argument] = Env.args() else return none
-  Size.of(try argument.to_int())
 }
 
 fn milliseconds(time: Duration) -> Text {

@@ -1,9 +1,9 @@
 // Divides full carts with parcels in a built program. Each answer for a small wallet is compared
 // with the plain version's, and each large wallet has to be divided within a time limit.
 import random
-import tasks
 import vouchers { DivisionWithParcels }
 import ../bench/mixes { Mix }
+import ../bench/timing { Stopwatch }
 import ../tests/checkouts { Checkout, owners_of }
 import ../tests/plain { Best }
 import ../tests/plain_delivery
@@ -11,7 +11,7 @@ import ../tests/plain_delivery
 const timed_count = 10
 
 // This is about ten times what the slowest takes in a script's build, which isn't optimized.
-const limits = tasks.Limits { cpu: :total(10s) }
+const time_limit = 10s
 
 // Two of the mixes can take seconds with a hundred vouchers, as README.md says.
 table timed_wallet_size(mix: Mix) -> Size? {
@@ -57,9 +57,7 @@ fn saves_the_most(checkout: Checkout) -> Bool {
 }
 
 fn is_divided_in_time(checkout: Checkout) -> Bool {
-  division = tasks.isolated(limits: limits, () => divide(checkout)) catch tasks.StopReport(_) {
-    return false
-  }
-
+  var stopwatch = Stopwatch.new(time_limit)
+  division = stopwatch.time(() => divide(checkout)) else return false
   judge(checkout, division) is not none
 }
