@@ -6,8 +6,9 @@ import ./sale
 import ./tangles
 import ./wallets { Wallet }
 
+// The first adds parcels and delivery vouchers to a checkout from sale.stet.
 pub table Mix   | title: Str {
-  holiday_sale  | "a holiday sale"
+  holiday_sale  | "the holiday sale"
   one_per_order | "one delivery voucher at most"
   all_exclusive | "all exclude goods vouchers"
   all_contested | "all want every line"

@@ -5,7 +5,7 @@ import vouchers { Line, Percent, Voucher, max_lines }
 const categories: List<Text> = ["fashion", "beauty", "grocery", "gadgets"]
 
 pub table Wallet | title: Str {
-  holiday_sale   | "a holiday sale"
+  ordinary       | "ordinary vouchers"
   all_contested  | "all want every line"
   one_per_kind   | "one from each of five kinds"
   rival_pairs    | "each has one rival"
@@ -24,9 +24,9 @@ pub fn full_cart(edit rng: Rng) -> List<Line> {
 pub fn Wallet.fill(self, edit rng: Rng, count: Size) -> List<Voucher> {
   var offered = List<Voucher>()
   for i in 0..count {
-    var voucher = if self is :holiday_sale { ordinary(edit rng, i) } else { contested(edit rng, i) }
+    var voucher = if self is :ordinary { ordinary(edit rng, i) } else { contested(edit rng, i) }
     voucher.must_be_alone = match self {
-      :holiday_sale => i % 10 == 9
+      :ordinary => i % 10 == 9
       :half_alone => i % 2 == 0
       else => false
     }
@@ -43,7 +43,7 @@ pub fn Wallet.fill(self, edit rng: Rng, count: Size) -> List<Voucher> {
 
 fn Wallet.has_clash(self, edit rng: Rng, a: Size, b: Size) -> Bool {
   match self {
-    :holiday_sale => (a % 4 == 0 and b % 4 == 0) or rng.chance(0.02)
+    :ordinary => (a % 4 == 0 and b % 4 == 0) or rng.chance(0.02)
     :all_contested | :half_alone => false
     :one_per_kind => a % 5 == b % 5
     :rival_pairs => a / 2 == b / 2
@@ -71,7 +71,7 @@ fn ordinary(edit rng: Rng, number: Size) -> Voucher {
 }
 
 // These all cover the whole cart and are worth about the same, so little can be ruled out early.
-// Every third has no cap, and makes the walk visit every submask.
+// Every third has no cap, so it can always use another line.
 fn contested(edit rng: Rng, number: Size) -> Voucher {
   is_capped = number % 3 != 2
   Voucher {
