@@ -7,7 +7,7 @@ import sha256
 import vouchers
 import ../bench/mixes { Mix }
 import ../bench/shops { Arrangement }
-import ../tests/checkouts { Checkout }
+import ./checkouts { Checkout }
 
 const expected_digest = "cbd8f034bf17165c"
 
