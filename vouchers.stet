@@ -5,11 +5,11 @@ pub module
 import ./src/both_carts
 import ./src/delivery { Delivery }
 import ./src/delivery_rules { Order, owners_in }
+import ./src/one_cart
 import ./src/parcels as shipping
 import ./src/reasons
 import ./src/receipt
 import ./src/rules
-import ./src/search
 import ./src/terms
 
 // What a caller passes in. src/terms.stet, src/parcels.stet and src/receipt.stet describe each.
@@ -87,7 +87,7 @@ pub fn divide(lines: [Line], vouchers: [Voucher], rounding: Rounding = :rupiah) 
 
   if lines.size > max_lines { fail TooManyLines { count: lines.size } }
   if max(vouchers.size, lines.sum(line => line.tags.size)) > terms.max_count { too_large() }
-  assignment = search.assign_lines(lines, vouchers)
+  assignment = one_cart.assign(lines, vouchers)
   receipt.settle(lines, vouchers, assignment.owners, assignment.reasons, rounding)
 }
 

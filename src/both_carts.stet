@@ -5,6 +5,9 @@
 // pool is split on the clash, as in src/search.stet. A branch keeps its parent's choice for a cart
 // as long as it has all of that choice's offers. If the search goes on for long, and many shops
 // each allow only one of the two kinds, src/dilemmas.stet decides for all of those at once.
+import ./assignment {
+  Assignment, Problem, are_owners_of, blame_rivals, is_blamed, is_excluded, owners_of, position_of,
+}
 import ./choices {
   Choice, Pick, has_no_rivals, is_allowed, is_choice, pass_gates, points, points_are_within_spend,
 }
@@ -22,25 +25,12 @@ import ./parcel_layers { ParcelLayers }
 import ./reasons { Reason, eligible_spend }
 import ./rivals { Rivals }
 import ./rules { is_used, own_spend, wastes_none }
-import ./search {
-  Problem, Tables, are_owners_of, blame_rivals, halves_are_less_work, is_blamed, is_excluded,
-  is_group_of, keeping_terms_leaves_no_rivals, merits_are_saving_less_count, one_voucher_to_a_line,
-  owners_make_picks, owners_of, pick_has_its_owners, picks_make_owners, plain_branches, position_of,
-  unclaimed_lines_save_more, with_unclaimed, work_in,
-}
+import ./search { Tables, halves_are_less_work, plain_branches, work_in }
 import ./submasks { LineCount, LineIndex, Mask, Score, all_lines }
 import ./teams
 import ./terms { Line, Voucher, can_combine, earned, max_lines }
 
 part dilemmas, proofs/both_carts, proofs/both_owners, proofs/both_blame, proofs/dilemmas
-
-pub data Assignment {
-  // The position of each line's voucher, and of each parcel's.
-  owners: List<Size?>,
-  parcel_owners: List<Size?>,
-  // For each voucher, why it went unused. That of a voucher in use means nothing.
-  reasons: List<Reason>,
-}
 
 // One of the two carts. A pool has the offers of both, and this one's begin at `first`.
 type Side {

@@ -1,4 +1,4 @@
-import ./search
+import ./one_cart
 import ./terms { Line }
 
 const cart: List<Line> = [
@@ -10,7 +10,7 @@ const cart: List<Line> = [
 const ten_percent = Voucher { code: "A", discount: :percent(10) }
 
 fn reason_for(lines: [Line], voucher: Voucher) -> Reason {
-  search.assign_lines(lines, [voucher]).reasons[0]
+  one_cart.assign(lines, [voucher]).reasons[0]
 }
 
 test "a voucher for other goods has no eligible lines, whatever its minimum" {
@@ -37,5 +37,5 @@ test "a voucher that would have worked alone was outbid" {
 test "a rival is blamed only if the voucher would have worked alone" {
   rival = Voucher { code: "B", discount: :percent(50), must_be_alone: true }
   offered = [ten_percent, Voucher { ..ten_percent, minimum: 85_001 }, ten_percent, rival]
-  expect search.assign_lines(cart, offered).reasons[..2] == [:excluded_by(3), :below_minimum(1)]
+  expect one_cart.assign(cart, offered).reasons[..2] == [:excluded_by(3), :below_minimum(1)]
 }

@@ -1,4 +1,4 @@
-// Decides which voucher gets each line, by branch and bound over the vouchers' exclusions.
+// Finds one cart's best choice from a pool, by branch and bound over the offers' exclusions.
 //
 // A pool of offers is sorted into slots, and a walk over submasks finds the best division that
 // takes at most one offer from each slot. With no exclusions, or only ones such as "one per shop",
@@ -11,142 +11,27 @@ import ./choices {
   points, points_are_within_spend, without_a_pick,
 }
 import ./delivery { Gate }
-import ./groups { has_line, is_within }
+import ./groups { is_within }
 import ./layers { Layers }
 import ./lineup { Lineup }
 import ./offer_set { OfferSet, are_apart, is_in_any }
-import ./offers {
-  Cart, Offer, appraise, are_offers_of, only_eligible_lines_score, points_per_rupiah,
-  spend_is_of_lines,
-}
-import ./optimum { gain, is_division, most, slots_of, total }
+import ./offers { Cart, Offer, only_eligible_lines_score }
+import ./optimum { gain, most, slots_of, total }
 import ./packing { Packing, Patience }
 import ./parcel_layers { ParcelLayers }
-import ./reasons { Reason, eligible_spend, is_reason_alone }
 import ./rivals { Rivals }
-import ./rules { is_best, keeps_terms, own_saving, own_spend, wastes_none }
 import ./submasks { Mask, all_lines }
 import ./teams
-import ./terms { Line, Voucher, can_combine, earned, is_eligible, max_lines }
+import ./terms { Voucher, max_lines }
 import ./uncapped
 
-part proofs/search, proofs/owners, proofs/blame
+part proofs/search
 
 // A pool that's still to be searched, on top of the first `depth` slots. It can't beat `bound`.
 type Branch { pool: OfferSet, depth: Size, bound: Int }
 
 // Which cart is being divided, the goods or the fees, with the tables that are kept for it.
 pub type Tables = for_lines(Layers) | for_parcels(ParcelLayers)
-
-pub data Assignment {
-  // The position of each line's voucher, or none for a line that gets no voucher.
-  owners: List<Size?>,
-  // For each voucher, why it went unused. That of a voucher in use means nothing.
-  reasons: List<Reason>,
-}
-
-pub fn assign_lines(lines: [Line], vouchers: [Voucher]) -> Assignment {
-  require lines.size <= max_lines
-  proved require vouchers.size <= terms.max_count, terms.tag_count(lines) <= terms.max_count
-  claim never panics
-  claim terminates
-  claim keeps_terms(lines, vouchers, result.owners) and wastes_none(lines, vouchers, result.owners)
-  claim is_best(lines, vouchers, result.owners)
-  claim result.reasons.size == vouchers.size
-  claim every position, reason in result.reasons {
-    rules.is_used(result.owners, position)
-      or rules.is_true_reason(lines, vouchers, result.owners, position, reason)
-  }
-
-  cart = Cart.new(lines)
-  var appraisal = appraise(cart, lines, vouchers)
-  offers = take appraisal.offers
-  rivals = Rivals.new(offers, vouchers)
-  var tables = Tables.for_lines(Layers.new(cart, offers))
-  pool = OfferSet.below(offers.size)
-  picks = best_choice(cart, offers, vouchers, rivals, pool, 0, edit tables).picks
-  owners = owners_of(picks, cart, offers)
-  spec problem = Problem { lines, vouchers, cart, offers }
-  proof best_picks_are_the_best_owners(problem, rivals, picks, owners)
-  var reasons = take appraisal.reasons
-  spec alone = reasons
-  blame_rivals(edit reasons, picks, offers, rivals)
-  prove every position, reason in reasons {
-    rules.is_used(owners, position)
-      or rules.is_true_reason(lines, vouchers, owners, position, reason)
-  } by {
-    blame_is_true(problem, rivals, picks, owners, alone, reasons, position)
-  }
-
-  Assignment { owners, reasons }
-}
-
-// Each voucher that clashes with some of the picks is excluded by the first of them in the wallet.
-pub fn blame_rivals(edit reasons: [Reason], picks: [Pick], offers: [Offer], rivals: Rivals) {
-  proved require every reason in reasons { reason is not :excluded_by(_) }
-  proved require rivals.count() == offers.size,
-    every offer in offers { offer.position < reasons.size }
-  proved require every pick in picks { pick.offer < offers.size }
-  proved require every a: Size {
-    every b: Size {
-      if rivals.has_pair(a, b) { b < offers.size }
-    }
-  }
-
-  claim never panics
-  claim terminates
-  claim is_blamed(reasons, old reasons, picks, offers, rivals)
-  claim every pick in picks {
-    every rival: Size {
-      if rivals.has_pair(pick.offer, rival) { is_excluded(reasons, offers, rival, pick) }
-    }
-  }
-
-  for k, pick in picks {
-    // No reason ever names a voucher that isn't a rival in use.
-    invariant is_blamed(reasons, old reasons, picks, offers, rivals)
-
-    position = offers[pick.offer].position
-    for rival in rivals.of_offer(pick.offer).iter() {
-      decreases _rest.to_go()
-      invariant every done in picks[..k] {
-        every other: Size {
-          if rivals.has_pair(done.offer, other) { is_excluded(reasons, offers, other, done) }
-        }
-      }
-
-      invariant every other: Size {
-        if _rest.holds(other) { rivals.has_pair(pick.offer, other) }
-      }
-
-      invariant every other: Size {
-        if rivals.has_pair(pick.offer, other) and not _rest.holds(other) {
-          is_excluded(reasons, offers, other, pick)
-        }
-      }
-
-      edit reason = reasons[offers[rival].position]
-      reason =
-        :excluded_by(if reason is :excluded_by(other) { min(other, position) } else { position })
-    }
-  }
-}
-
-pub fn owners_of(picks: [Pick], cart: Cart, offers: [Offer]) -> List<Size?> {
-  proved require is_choice(picks, cart, offers, cart.all())
-  claim never panics
-  claim result.size == cart.line_count and are_owners_of(result, picks, offers)
-
-  var owners = List<Size?>.filled(cart.line_count, none)
-  for pick in picks {
-    position = offers[pick.offer].position
-    for line in 0..cart.line_count {
-      if (pick.group >> line) & 1 == 1 { owners[line] = position }
-    }
-  }
-
-  owners
-}
 
 // Most searches end within this many branches, and would only be slowed by trying teams first.
 pub const plain_branches = 16

@@ -1,5 +1,5 @@
-// Why the reason for each unused voucher is true.
-part of search
+// What both calls need, to show that an unused voucher's reason is true.
+part of assignment
 
 // A reason is as it was, or else it names a pick that clashes with the voucher's offer.
 pub spec fn is_blamed(
@@ -27,83 +27,6 @@ pub spec fn is_excluded(reasons: [Reason], offers: [Offer], offer: Size, pick: P
   offers.get(offer) is some(known)
     and reasons.get(known.position) is some(:excluded_by(blamed))
     and blamed <= position_of(pick, offers)
-}
-
-proof fn blame_is_true(
-  problem: Problem,
-  rivals: Rivals,
-  picks: [Pick],
-  owners: [Size?],
-  alone: [Reason],
-  given: [Reason],
-  position: Size,
-) {
-  spec (lines, vouchers, offers) = (problem.lines, problem.vouchers, problem.offers)
-
-  require problem.is_appraised(), rivals.are_of(offers, vouchers), offers.size <= 1 << 48
-  require keeps_terms(lines, vouchers, owners),
-    is_best(lines, vouchers, owners),
-    lines.size <= max_lines
-  require every other: Size {
-    rules.is_used(owners, other) == any pick in picks { position_of(pick, offers) == other }
-  }
-
-  require position < vouchers.size, vouchers.size <= 1 << 48, alone.size == vouchers.size
-  require is_reason_alone(lines, vouchers[position], alone[position])
-  require is_blamed(given, alone, picks, offers, rivals)
-  require every pick in picks {
-    every rival: Size {
-      if rivals.has_pair(pick.offer, rival) { is_excluded(given, offers, rival, pick) }
-    }
-  }
-
-  claim rules.is_used(owners, position)
-    or rules.is_true_reason(lines, vouchers, owners, position, given[position])
-
-  voucher = vouchers[position]
-  if rules.is_used(owners, position) { return }
-  if offers.find_where(offer => offer.position == position) is some(own) {
-    prove every other in 0..vouchers.size {
-      if rules.is_rival_in_use(vouchers, owners, voucher, other) {
-        given[position] is :excluded_by(blamed) and blamed <= other
-      }
-    } by {
-      if picks.first_where(pick => position_of(pick, offers) == other) is some(pick) {
-        prove rivals.has_pair(pick.offer, own)
-      }
-    }
-
-    if given[position] is not :excluded_by(_) {
-      unclaimed_lines_save_nothing(lines, vouchers, owners, position)
-    }
-  }
-}
-
-// If they did, the voucher could have them, and the division wouldn't be the best.
-proof fn unclaimed_lines_save_nothing(
-  lines: [Line],
-  vouchers: [Voucher],
-  owners: [Size?],
-  position: Size,
-) {
-  spec voucher = vouchers[position]
-
-  require position < vouchers.size, lines.size <= max_lines
-  require keeps_terms(lines, vouchers, owners),
-    is_best(lines, vouchers, owners),
-    not rules.is_used(owners, position)
-  require every other in 0..vouchers.size {
-    not rules.is_rival_in_use(vouchers, owners, voucher, other)
-  }
-
-  claim earned(voucher, rules.unclaimed_spend(lines, owners, voucher)) == 0
-
-  if earned(voucher, rules.unclaimed_spend(lines, owners, voucher)) == 0 { return }
-  unclaimed_lines_save_more(lines, vouchers, owners, position)
-
-  // This is the contradiction.
-  better = with_unclaimed(lines, vouchers, owners, position)
-  prove not rules.is_as_good(lines, vouchers, owners, better)
 }
 
 // The same owners, once the voucher has been given its eligible lines that had none.

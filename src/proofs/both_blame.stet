@@ -85,8 +85,8 @@ proof fn unclaimed_lines_save_nothing(
   claim earned(voucher, rules.unclaimed_spend(lines, owners, voucher)) == 0
 
   if earned(voucher, rules.unclaimed_spend(lines, owners, voucher)) == 0 { return }
-  better = with_unclaimed(lines, vouchers, owners, position)
-  unclaimed_lines_save_more(lines, vouchers, owners, position)
+  better = assignment.with_unclaimed(lines, vouchers, owners, position)
+  assignment.unclaimed_lines_save_more(lines, vouchers, owners, position)
   prove order.keeps_terms(better, parcel_owners)
   prove not order.is_as_good(owners, parcel_owners, better, parcel_owners)
 }

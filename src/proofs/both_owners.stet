@@ -100,12 +100,12 @@ proof fn picks_keep_delivery_terms(setting: Setting, choice: Choice, parcel_owne
   claim order.keeps_delivery_terms(parcel_owners)
 
   prove pass_gates(choice.picks, market.offers, market.gates)
-  picks_make_owners(setting.fees(), market.rivals, choice.picks, parcel_owners)
+  assignment.picks_make_owners(setting.fees(), market.rivals, choice.picks, parcel_owners)
   prove every at, pick in choice.picks {
     qualifies(order, parcel_owners, position_of(pick, market.offers))
   } by {
     position = position_of(pick, market.offers)
-    pick_has_its_owners(setting.fees(), choice.picks, parcel_owners, at)
+    assignment.pick_has_its_owners(setting.fees(), choice.picks, parcel_owners, at)
     gate_admits_what_qualifies(setting.delivery, order, parcel_owners, position, pick.group)
   }
 
@@ -125,8 +125,8 @@ proof fn merits_rank_by_saving(problem: Problem, owners: [Size?]) {
     ranking(problem.merits(owners, vouchers.size)) <= rank
   }
 
-  merits_are_saving_less_count(problem, owners)
-  one_voucher_to_a_line(vouchers.size, owners)
+  assignment.merits_are_saving_less_count(problem, owners)
+  assignment.one_voucher_to_a_line(vouchers.size, owners)
 }
 
 proof fn plan_makes_owners(setting: Setting, plan: Plan, owners: [Size?], parcel_owners: [Size?]) {
@@ -146,8 +146,8 @@ proof fn plan_makes_owners(setting: Setting, plan: Plan, owners: [Size?], parcel
 
   prove is_allowed(plan.goods.picks, goods.cart, goods.offers, goods.rivals)
   prove is_allowed(plan.fees.picks, fees.cart, fees.offers, fees.rivals)
-  picks_make_owners(setting.goods(), goods.rivals, plan.goods.picks, owners)
-  picks_make_owners(setting.fees(), fees.rivals, plan.fees.picks, parcel_owners)
+  assignment.picks_make_owners(setting.goods(), goods.rivals, plan.goods.picks, owners)
+  assignment.picks_make_owners(setting.fees(), fees.rivals, plan.fees.picks, parcel_owners)
   picks_keep_delivery_terms(setting, plan.fees, parcel_owners)
   picks_keep_their_positions(setting, plan)
   prove every a in plan.goods.picks {
@@ -202,12 +202,12 @@ proof fn owners_make_a_choice(problem: Problem, rivals: Rivals, owners: [Size?])
   claim 0 <= points(picks, cart, offers) <= 1 << 52
   claim every pick in picks {
     is_used(owners, position_of(pick, offers))
-      and is_group_of(pick.group, owners, position_of(pick, offers))
+      and assignment.is_group_of(pick.group, owners, position_of(pick, offers))
   }
 
-  owners_make_picks(problem, owners, problem.vouchers.size)
+  assignment.owners_make_picks(problem, owners, problem.vouchers.size)
   pigeonhole_in_range(picks, pick => pick.offer, 0, offers.size)
-  keeping_terms_leaves_no_rivals(problem, rivals, picks, owners)
+  assignment.keeping_terms_leaves_no_rivals(problem, rivals, picks, owners)
   points_are_within_spend(picks, cart, offers, cart.all())
 }
 
@@ -317,6 +317,6 @@ proof fn best_rank_is_best(setting: Setting, owners: [Size?], parcel_owners: [Si
     }
   } by {
     owners_make_a_plan(setting, others, parcel_others, limit)
-    one_voucher_to_a_line(order.vouchers.size, others)
+    assignment.one_voucher_to_a_line(order.vouchers.size, others)
   }
 }

@@ -1,6 +1,6 @@
-// Why the best picks make the best division, as src/rules.stet defines that. Any owners that keep
-// the terms come from some allowed picks, and the other way round, and the two score the same.
-part of search
+// Why picks can stand for owners. Any owners that keep the terms come from some allowed picks, and
+// the other way round, and the two score the same.
+part of assignment
 
 pub spec data Problem {
   lines: List<Line>,
@@ -271,44 +271,5 @@ pub proof fn merits_are_saving_less_count(problem: Problem, owners: [Size?]) {
 
   prove every position in 0..vouchers.size {
     if not rules.is_used(owners, position) { own_saving(lines, vouchers, owners, position) == 0 }
-  }
-}
-
-proof fn best_picks_are_the_best_owners(
-  problem: Problem,
-  rivals: Rivals,
-  picks: [Pick],
-  owners: [Size?],
-) {
-  spec (lines, vouchers, cart, offers) =
-    (problem.lines, problem.vouchers, problem.cart, problem.offers)
-
-  require problem.is_appraised(), rivals.are_of(offers, vouchers), offers.size <= 1 << 48
-  require is_allowed(picks, cart, offers, rivals),
-    owners.size == lines.size,
-    are_owners_of(owners, picks, offers)
-  require every other: List<Pick> {
-    if is_allowed(other, cart, offers, rivals) {
-      points(other, cart, offers) <= points(picks, cart, offers)
-    }
-  }
-
-  claim keeps_terms(lines, vouchers, owners) and wastes_none(lines, vouchers, owners)
-  claim is_best(lines, vouchers, owners)
-  claim every position: Size {
-    rules.is_used(owners, position) == any pick in picks { position_of(pick, offers) == position }
-  }
-
-  picks_make_owners(problem, rivals, picks, owners)
-  merits_are_saving_less_count(problem, owners)
-  prove every other: List<Size?> {
-    if keeps_terms(lines, vouchers, other) { rules.is_as_good(lines, vouchers, owners, other) }
-  } by {
-    theirs = problem.picks_for(other, vouchers.size)
-    owners_make_picks(problem, other, vouchers.size)
-    pigeonhole_in_range(theirs, pick => pick.offer, 0, offers.size)
-    keeping_terms_leaves_no_rivals(problem, rivals, theirs, other)
-    merits_are_saving_less_count(problem, other)
-    one_voucher_to_a_line(vouchers.size, other)
   }
 }
