@@ -16,6 +16,7 @@ import ./delivery {
   qualifies, rewriting_keeps_hope,
 }
 import ./delivery_rules { Order }
+import ./from_slots { Tables }
 import ./groups { has_line, is_within }
 import ./layers { Layers }
 import ./offer_set { OfferSet, is_in_any }
@@ -23,11 +24,11 @@ import ./offers { Cart, Offer, appraise, points_per_rupiah }
 import ./pairing
 import ./parcel_layers { ParcelLayers }
 import ./reasons { Reason, eligible_spend }
-import ./rivals { Rivals }
+import ./rivals { Rivals, split_is_less_work, work_in }
 import ./rules { is_used, own_spend, wastes_none }
-import ./search { Tables, halves_are_less_work, plain_branches, work_in }
+import ./search
 import ./submasks { LineCount, LineIndex, Mask, Score, all_lines }
-import ./teams
+import ./teams { branches_before_teams }
 import ./terms { Line, Voucher, can_combine, earned, max_lines }
 
 part dilemmas, proofs/both_carts, proofs/both_owners, proofs/both_blame, proofs/dilemmas
@@ -46,8 +47,9 @@ type Side {
 // A choice for each cart.
 data Plan { goods: Choice = Choice {}, fees: Choice = Choice {} }
 
-// A pool that's still to be searched. It can't beat either half of its parent's plan.
-type Branch { pool: OfferSet, plan: Plan }
+// A pool that's still to be searched. It can't beat either half of its parent's plan. Unlike a
+// search of one cart, this one stacks no slots, and keeps the whole plan so as to reuse a half.
+type PlanBranch { pool: OfferSet, plan: Plan }
 
 pub fn assign(lines: [Line], vouchers: [Voucher], delivery: Delivery) -> Assignment {
   spec order = Order { lines, parcels: delivery.parcels, vouchers }
@@ -149,11 +151,11 @@ fn best_plan(
 
   first_fee = fees.first
   everything = OfferSet.below(offers.size)
-  root = Branch { pool: everything, plan: plan_apart(edit goods, edit fees, everything) }
+  root = PlanBranch { pool: everything, plan: plan_apart(edit goods, edit fees, everything) }
 
-  var best = Plan {}, branches: List<Branch> = [root], dilemmas: Dilemmas? = none
+  var best = Plan {}, branches: List<PlanBranch> = [root], dilemmas: Dilemmas? = none
   worths = offers.map(offer => rank_of(offer.top_score()))
-  var plain_branches_left = plain_branches
+  var plain_branches_left = branches_before_teams
   var branches_to_forecast = branches_per_forecast(fees.cart.line_count)
   loop {
     decreases (branches_to_forecast, work_of(branches, offers.size))
@@ -247,9 +249,9 @@ fn best_plan(
       plan_is_in_a_half(markets, other, pool, without_opponents, with_opponents)
     }
 
-    proof halves_are_less_work(pool, without_opponents, with_opponents, offers.size)
-    branches.push(Branch { pool: with_opponents, plan })
-    branches.push(Branch { pool: without_opponents, plan })
+    proof split_is_less_work(pool, without_opponents, with_opponents, offers.size)
+    branches.push(PlanBranch { pool: with_opponents, plan })
+    branches.push(PlanBranch { pool: without_opponents, plan })
   }
 
   best

@@ -60,6 +60,13 @@ pub spec fn are_one_to_a_slot(picks: [Pick], slots: [OfferSet]) -> Bool {
   }
 }
 
+// Offers that can be used together are all in different slots.
+pub proof fn allowed_picks_are_one_to_a_slot(picks: [Pick], rivals: Rivals, slots: [OfferSet]) {
+  require has_no_rivals(picks, rivals), every slot in slots { rivals.is_slot(slot) }
+  require every pick in picks { is_in_any(slots, pick.offer) }
+  claim are_one_to_a_slot(picks, slots)
+}
+
 pub proof fn without_a_pick(picks: [Pick], cart: Cart, offers: [Offer], lines: Mask, at: Int) {
   require is_choice(picks, cart, offers, lines), 0 <= at < picks.size
 

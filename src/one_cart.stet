@@ -3,13 +3,14 @@ import ./assignment {
   Assignment, Problem, are_owners_of, blame_rivals, is_blamed, is_excluded, owners_of, position_of,
 }
 import ./choices { Pick, is_allowed, points }
+import ./from_slots { Tables }
 import ./layers { Layers }
 import ./offer_set { OfferSet }
 import ./offers { Cart, appraise }
 import ./reasons { Reason, is_reason_alone }
 import ./rivals { Rivals }
 import ./rules { is_best, keeps_terms, wastes_none }
-import ./search { Tables }
+import ./search
 import ./terms { Line, Voucher, earned, max_lines }
 
 part proofs/one_cart

@@ -5,6 +5,8 @@ import ./offers { Offer }
 import ./submasks { Mask }
 import ./terms { Voucher, can_combine, tolerates }
 
+part proofs/rivals
+
 // `eligible` has each offer's lines, which only guide the choice of slots.
 pub type Rivals { by_offer: List<OfferSet>, eligible: List<Mask> }
   claim @eligible.size == @by_offer.size

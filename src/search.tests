@@ -1,3 +1,4 @@
+import ./layers { Layers }
 import ./offers { appraise, points_per_rupiah }
 import ../tests/checkouts { lines_of }
 

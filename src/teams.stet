@@ -10,6 +10,9 @@ import ./terms { max_lines }
 
 part proofs/teams
 
+// Most searches end within this many branches, and would only be slowed by trying teams first.
+pub const branches_before_teams = 16
+
 // This many tries take about as long as filling in a full cart's tables.
 const max_tries = 20_000
 

@@ -1,5 +1,5 @@
 // Checks that the sale's 2,000 checkouts get the very answers that they do when the search fills in
-// a whole table for every slot, as it does if `short_cart` in src/search.stet is 14.
+// a whole table for every slot, as it does if `short_cart` in src/from_slots.stet is 14.
 import codec
 import random
 import sha256

@@ -76,7 +76,7 @@ spec fn Plan.is_under(self, limit: Plan, first_fee: Size, pool: OfferSet) -> Boo
   @is_in(first_fee, pool) and @goods.score <= limit.goods.score and @fees.score <= limit.fees.score
 }
 
-spec fn is_ahead(plan: Plan, first_fee: Size, branches: [Branch]) -> Bool {
+spec fn is_ahead(plan: Plan, first_fee: Size, branches: [PlanBranch]) -> Bool {
   any branch in branches { plan.is_under(branch.plan, first_fee, branch.pool) }
 }
 
@@ -95,7 +95,7 @@ spec fn Markets.are_limited_by(
   }
 }
 
-spec fn work_of(branches: [Branch], count: Int) -> Int {
+spec fn work_of(branches: [PlanBranch], count: Int) -> Int {
   claim result >= 0
 
   branches.sum(branch => work_in(branch.pool, count))

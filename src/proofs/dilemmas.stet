@@ -135,7 +135,7 @@ proof fn stacked_slots_bound_a_market(
       }
     }
   } by {
-    search.allowed_picks_are_one_to_a_slot(picks, market.rivals, slots)
+    choices.allowed_picks_are_one_to_a_slot(picks, market.rivals, slots)
     parcel_layers.stack_bounds_its_picks(layers, slots, picks, lines)
   }
 }

@@ -1,18 +1,6 @@
 // Why the branches between them have every choice of offers that can be used together.
 part of search
 
-// A cart of goods has no gates.
-pub spec fn Tables.gates(self) -> [Gate] {
-  if self is :for_parcels(layers) { layers.gates } else { [] }
-}
-
-pub spec fn Tables.are_for(self, cart: Cart, offers: [Offer]) -> Bool {
-  match self {
-    :for_lines(layers) => layers.cart == cart and layers.offers == offers
-    :for_parcels(layers) => layers.cart == cart and layers.offers == offers
-  }
-}
-
 // The search of this pool could return these picks.
 pub spec fn is_option(
   picks: [Pick],
@@ -162,71 +150,12 @@ proof fn first_branches_have_all(
   }
 }
 
-// Offers that can be used together are all in different slots.
-pub proof fn allowed_picks_are_one_to_a_slot(picks: [Pick], rivals: Rivals, slots: [OfferSet]) {
-  require has_no_rivals(picks, rivals), every slot in slots { rivals.is_slot(slot) }
-  require every pick in picks { is_in_any(slots, pick.offer) }
-  claim are_one_to_a_slot(picks, slots)
-}
-
-proof fn slots_bound_their_picks(
-  picks: [Pick],
-  cart: Cart,
-  offers: [Offer],
-  slots: [OfferSet],
-  lines: Mask,
-) {
-  require is_choice(picks, cart, offers, lines), are_one_to_a_slot(picks, slots)
-
-  spec model = slots_of(offers, slots)
-
-  decreases slots.size
-
-  claim points(picks, cart, offers) <= most(cart, model, lines)
-
-  if slots.size == 0 { return }
-
-  last = slots.size - 1
-  prove slots_of(offers, slots[..last]) == model[..last]
-  if picks.find_where(pick => slots[last].holds(pick.offer)) is some(at) {
-    without_a_pick(picks, cart, offers, lines, at)
-    prove every pick in picks.without(at) { not slots[last].holds(pick.offer) }
-    slots_bound_their_picks(picks.without(at), cart, offers, slots[..last], lines ^ picks[at].group)
-    optimum.no_split_is_better(cart, model, lines, picks[at].group)
-    prove model[last].has(offers[picks[at].offer])
-  } else {
-    slots_bound_their_picks(picks, cart, offers, slots[..last], lines)
-    optimum.no_split_is_better(cart, model, lines, 0)
-  }
-}
-
 proof fn picks_are_a_team(picks: [Pick], cart: Cart, offers: [Offer], rivals: Rivals) {
   require is_allowed(picks, cart, offers, rivals)
 
   spec team = picks.map(pick => pick.offer)
   claim teams.is_team(team, rivals)
     and points(picks, cart, offers) <= teams.worth(team, offers.map(offer => offer.top_score()))
-}
-
-proof fn lineup_stands_for_slots(cart: Cart, lineup: Lineup, slots: [optimum.Slot]) {
-  require lineup.slots().size == slots.size
-  require every i, slot in slots {
-    optimum.is_as_good(lineup.slots()[i], slot) and optimum.is_as_good(slot, lineup.slots()[i])
-  }
-
-  claim most(cart, slots, cart.all()) <= lineup.best(cart)
-  claim every chosen: Packing {
-    if chosen.is_for(cart, lineup.slots()) { chosen.is_for(cart, slots) }
-  }
-
-  optimum.as_good_scores_no_less(cart, lineup.slots(), slots, cart.all())
-  prove every i, slot in slots {
-    every group: Mask {
-      gain(cart, slot, group) == gain(cart, lineup.slots()[i], group)
-    }
-  } by {
-    optimum.as_good_gains_no_less(cart, lineup.slots()[i], slot, group)
-  }
 }
 
 // No offer in one of these slots has a rival in another of them, or in the pool.
@@ -265,36 +194,8 @@ proof fn disputes_are_open(
   }
 }
 
-spec fn size_of(pool: OfferSet, count: Int) -> Int {
-  range_list(0, count).count(n => pool.holds(n))
-}
-
-pub spec fn work_in(pool: OfferSet, count: Int) -> Int {
-  opaque
-
-  claim result > 0
-
-  3.power(size_of(pool, count))
-}
-
 spec fn work_of(branches: [Branch], count: Int) -> Int {
   claim result >= 0
 
   branches.sum(branch => work_in(branch.pool, count))
-}
-
-spec fn is_smaller(part: OfferSet, pool: OfferSet, count: Int) -> Bool {
-  (every n: Size {
-    if part.holds(n) { pool.holds(n) }
-  }) and any n: Size { n < count and pool.holds(n) and not part.holds(n) }
-}
-
-pub proof fn halves_are_less_work(pool: OfferSet, first: OfferSet, second: OfferSet, count: Size) {
-  require is_smaller(first, pool, count), is_smaller(second, pool, count)
-  claim work_in(first, count) + work_in(second, count) < work_in(pool, count)
-
-  prove size_of(first, count) < size_of(pool, count)
-    and size_of(second, count) < size_of(pool, count)
-  prove 3 * 3.power(size_of(first, count)) <= 3.power(size_of(pool, count))
-  prove 3 * 3.power(size_of(second, count)) <= 3.power(size_of(pool, count))
 }
