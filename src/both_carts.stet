@@ -16,13 +16,11 @@ import ./delivery {
   qualifies, rewriting_keeps_hope,
 }
 import ./delivery_rules { Order }
-import ./from_slots { Tables }
 import ./groups { has_line, is_within }
-import ./layers { Layers }
+import ./layers { Layers, stack_bounds_its_picks }
 import ./offer_set { OfferSet, is_in_any }
 import ./offers { Cart, Offer, appraise, points_per_rupiah }
 import ./pairing
-import ./parcel_layers { ParcelLayers }
 import ./reasons { Reason, eligible_spend }
 import ./rivals { Rivals, split_is_less_work, work_in }
 import ./rules { is_used, own_spend, wastes_none }
@@ -41,7 +39,7 @@ type Side {
   gates: [Gate],
   rivals: Rivals,
   first: Size,
-  tables: Tables,
+  layers: Layers,
 }
 
 // A choice for each cart.
@@ -113,8 +111,8 @@ inline fn Side.for_goods(cart: Cart, offers: [Offer], vouchers: [Voucher]) -> Si
   proved require vouchers.size <= terms.max_count,
     every offer in offers { offer.position < vouchers.size }
 
-  tables = Tables.for_lines(Layers.new(cart, offers))
-  Side { cart, offers, vouchers, gates: [], rivals: Rivals.new(offers, vouchers), first: 0, tables }
+  layers = Layers.new(cart, offers, gates: [])
+  Side { cart, offers, vouchers, gates: [], rivals: Rivals.new(offers, vouchers), first: 0, layers }
 }
 
 inline fn Side.for_fees(cart: Cart, offers: [Offer], delivery: Delivery, first: Size) -> Side {
@@ -128,7 +126,7 @@ inline fn Side.for_fees(cart: Cart, offers: [Offer], delivery: Delivery, first: 
     gates: delivery.gates,
     rivals: Rivals.new(offers, delivery.vouchers),
     first,
-    tables: :for_parcels(ParcelLayers.new(cart, offers, delivery.gates)),
+    layers: Layers.new(cart, offers, delivery.gates),
   }
 }
 
@@ -342,7 +340,7 @@ fn Side.best_choice(edit self, pool: OfferSet, to_beat: Int) -> Choice {
   }
 
   own = @own_part(pool)
-  best = search.best_choice(@cart, @offers, @vouchers, @rivals, own, to_beat, edit @tables)
+  best = search.best_choice(@cart, @offers, @vouchers, @rivals, own, to_beat, edit @layers)
   proof points_are_within_spend(best.picks, @cart, @offers, @cart.all())
 
   best

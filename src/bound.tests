@@ -12,8 +12,11 @@ fn bound_and_best(lines: [Line], vouchers: [Voucher]) -> (Int, Int) {
   cart = Cart.new(lines)
   offers = appraise(cart, lines, vouchers).offers
   slots = Rivals.new(offers, vouchers).slots(OfferSet.below(offers.size))
-  var layers = Layers.new(cart, offers)
-  (Bound.new(cart, Lineup.new(offers, slots), 0).score, layers.best_packing(slots).score)
+  var layers = Layers.new(cart, offers, gates: [])
+  (
+    Bound.new(cart, Lineup.new(offers, slots), 0).score,
+    layers.best_in_order(slots, 0)?.score else 0,
+  )
 }
 
 test "no division scores more than the bound" (seed: u32) {

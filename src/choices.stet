@@ -104,19 +104,23 @@ pub spec fn is_from_slots(
     and are_one_to_a_slot(picks, slots)
 }
 
-// No other picks from the slots score more.
+// It's a choice from the slots that beats `to_beat`, and no other scores more. Or else it's none,
+// and no choice from them beats `to_beat`.
 pub spec fn is_best_for(
-  best: Choice,
+  found: Choice?,
+  to_beat: Int,
   cart: Cart,
   offers: [Offer],
   gates: [Gate],
   slots: [OfferSet],
 ) -> Bool {
-  is_from_slots(best.picks, cart, offers, gates, slots)
-    and best.score == points(best.picks, cart, offers)
+  (found is not some(best)
+      or (is_from_slots(best.picks, cart, offers, gates, slots)
+        and best.score == points(best.picks, cart, offers)
+        and best.score > to_beat))
     and every other: List<Pick> {
       if is_from_slots(other, cart, offers, gates, slots) {
-        points(other, cart, offers) <= best.score
+        points(other, cart, offers) <= (found?.score else to_beat)
       }
     }
 }

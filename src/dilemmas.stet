@@ -134,8 +134,9 @@ fn Dilemmas.forecast(
 }
 
 // One cart's tables for its tied offers, and for the rest. In a pool, its offers begin at `first`.
-type Halves { tied: ParcelLayers, free: ParcelLayers, first: Size }
+type Halves { tied: Layers, free: Layers, first: Size }
   claim @tied.cart == @free.cart and @first <= 1 << 48
+  claim @tied.has_tables() and @free.has_tables()
 
 fn Halves.new(side: Side, tied: OfferSet, pool: OfferSet) -> Halves {
   from side
@@ -169,15 +170,15 @@ fn Halves.new(side: Side, tied: OfferSet, pool: OfferSet) -> Halves {
   halves
 }
 
-fn Side.layers_for(self, own: OfferSet) -> ParcelLayers {
+fn Side.layers_for(self, own: OfferSet) -> Layers {
   from self
   proved require @is_ready(), own.is_below(@offers.size)
   claim never panics
   claim terminates
-  claim result.cart == @cart and @market().is_bounded_by(result, own)
+  claim result.has_tables() and result.cart == @cart and @market().is_bounded_by(result, own)
 
   slots = @rivals.slots(own)
-  var layers = ParcelLayers.new(@cart, @offers, @gates)
+  var layers = Layers.new(@cart, @offers, @gates)
   layers.stack(slots)
   proof stacked_slots_bound_a_market(layers, slots, @market(), own)
   layers

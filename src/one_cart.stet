@@ -3,7 +3,6 @@ import ./assignment {
   Assignment, Problem, are_owners_of, blame_rivals, is_blamed, is_excluded, owners_of, position_of,
 }
 import ./choices { Pick, is_allowed, points }
-import ./from_slots { Tables }
 import ./layers { Layers }
 import ./offer_set { OfferSet }
 import ./offers { Cart, appraise }
@@ -32,9 +31,9 @@ pub fn assign(lines: [Line], vouchers: [Voucher]) -> Assignment {
   var appraisal = appraise(cart, lines, vouchers)
   offers = take appraisal.offers
   rivals = Rivals.new(offers, vouchers)
-  var tables = Tables.for_lines(Layers.new(cart, offers))
+  var layers = Layers.new(cart, offers, gates: [])
   pool = OfferSet.below(offers.size)
-  picks = search.best_choice(cart, offers, vouchers, rivals, pool, 0, edit tables).picks
+  picks = search.best_choice(cart, offers, vouchers, rivals, pool, 0, edit layers).picks
   owners = owners_of(picks, cart, offers)
   spec problem = Problem { lines, vouchers, cart, offers }
   proof best_picks_are_the_best_owners(problem, rivals, picks, owners)

@@ -186,14 +186,6 @@ pub spec fn slots_of(offers: [Offer], sets: [OfferSet]) -> [Slot] {
   sets.map(set => members(offers, set))
 }
 
-pub proof fn same_sets_have_same_members(offers: [Offer], a: OfferSet, b: OfferSet) {
-  require every n: Size { a.holds(n) == b.holds(n) }
-  require offers.size <= 1 << 56
-  claim members(offers, a) == members(offers, b)
-
-  if offers.size > 0 { same_sets_have_same_members(offers[..offers.size - 1], a, b) }
-}
-
 pub proof fn total_with(cart: Cart, slots: [Slot], groups: [Mask], slot: Int, group: Mask) {
   require groups.size == slots.size, 0 <= slot < slots.size
   claim total(cart, slots, groups.with_item_at(slot, group))

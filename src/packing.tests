@@ -1,7 +1,7 @@
 import random
 import ./layers { Layers }
 import ./offer_set { OfferSet }
-import ./offers { appraise }
+import ./offers { Offer, appraise }
 import ./terms { Line, Voucher }
 import ./uncapped
 import ../bench/sale
@@ -9,15 +9,23 @@ import ../tests/samples
 
 const unlimited = 1 << 60
 
+// Returns none if nothing scores.
+fn packing_by_tables(cart: Cart, offers: [Offer], slots: [OfferSet]) -> Packing? {
+  var layers = Layers.new(cart, offers, gates: [])
+  best = try layers.best_in_order(slots, 0)
+  groups: List<Mask> =
+    slots.map(slot => best.picks.first_where(pick => slot.has(pick.offer))?.group else 0)
+  Packing { score: best.score, groups }
+}
+
 // Deals the offers into slots at random, and compares the search with full tables.
 fn expect_same_as_tables(edit rng: random.Rng, lines: [Line], vouchers: [Voucher]) {
   cart = Cart.new(lines)
   offers = appraise(cart, lines, vouchers).offers
-  var slots = List.filled(rng.between(1, 12), OfferSet.new()), layers = Layers.new(cart, offers)
+  var slots = List.filled(rng.between(1, 12), OfferSet.new())
   for i in 0..offers.size { slots[rng.below(slots.size)].add(i) }
   lineup = Lineup.new(offers, slots)
-  best = layers.best_packing(slots)
-  if best.score == 0 { return }
+  best = packing_by_tables(cart, offers, slots) else return
 
   // If this refused a right answer, the tables would take over, and it would only be slow.
   expect best.holds_up(cart, lineup)

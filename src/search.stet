@@ -11,7 +11,8 @@ import ./choices {
   points_are_within_spend,
 }
 import ./delivery { Gate }
-import ./from_slots { Tables }
+import ./from_slots
+import ./layers { Layers }
 import ./offer_set { OfferSet, are_apart, is_in_any }
 import ./offers { Cart, Offer }
 import ./rivals { Rivals, split_is_less_work, work_in }
@@ -32,13 +33,13 @@ pub fn best_choice(
   rivals: Rivals,
   pool: OfferSet,
   to_beat: Int,
-  edit tables: Tables,
+  edit layers: Layers,
 ) -> Choice {
-  spec gates = (old tables).gates()
-  proved require rivals.are_of(offers, vouchers), tables.are_for(cart, offers), to_beat >= 0
+  spec gates = (old layers).gates
+  proved require rivals.are_of(offers, vouchers), layers.are_for(cart, offers, gates), to_beat >= 0
   claim never panics
   claim terminates
-  claim tables.are_for(cart, offers) and tables.gates() == gates
+  claim layers.are_for(cart, offers, gates)
   claim is_option(result.picks, cart, offers, rivals, gates, pool)
   claim result.score == points(result.picks, cart, offers)
   claim every other: List<Pick> {
@@ -61,7 +62,7 @@ pub fn best_choice(
 
   loop {
     decreases work_of(branches, offers.size)
-    invariant tables.are_for(cart, offers) and tables.gates() == gates
+    invariant layers.are_for(cart, offers, gates)
     invariant are_slots(slots, rivals, offers.size) and build_on(branches, slots, offers.size)
     invariant every each in branches { are_settled(slots[..each.depth], each.pool, rivals) }
     invariant are_within(branches, slots, pool)
@@ -119,7 +120,7 @@ pub fn best_choice(
       continue
     }
 
-    choice = tables.best_choice(cart, offers, slots, best_score) else continue
+    choice = from_slots.best_choice(cart, offers, slots, best_score, edit layers) else continue
     match rivals.find_disputed(OfferSet.of(choice.picks.map(pick => pick.offer))) {
       none => best = choice
       some(disputed) => {

@@ -8,8 +8,8 @@ fn picked_from(vouchers: [Voucher], pool: [Size], to_beat: Int) -> List<Size> {
   cart = Cart.new(lines)
   offers = appraise(cart, lines, vouchers).offers
   rivals = Rivals.new(offers, vouchers)
-  var tables = Tables.for_lines(Layers.new(cart, offers))
-  best = best_choice(cart, offers, vouchers, rivals, OfferSet.of(pool), to_beat, edit tables)
+  var layers = Layers.new(cart, offers, gates: [])
+  best = best_choice(cart, offers, vouchers, rivals, OfferSet.of(pool), to_beat, edit layers)
   best.picks.map(pick => pick.offer).sorted()
 }
 

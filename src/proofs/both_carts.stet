@@ -5,13 +5,12 @@ part of both_carts
 spec data Market { cart: Cart, offers: List<Offer>, rivals: Rivals, gates: List<Gate>, first: Size }
 
 spec fn Side.market(self) -> Market {
-  Market { cart: @cart, offers: @offers, rivals: @rivals, gates: @tables.gates(), first: @first }
+  Market { cart: @cart, offers: @offers, rivals: @rivals, gates: @gates, first: @first }
 }
 
 spec fn Side.is_ready(self) -> Bool {
   @rivals.are_of(@offers, @vouchers)
-    and @tables.are_for(@cart, @offers)
-    and @tables.gates() == @gates
+    and @layers.are_for(@cart, @offers, @gates)
     and @first <= 1 << 48
 }
 

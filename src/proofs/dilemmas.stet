@@ -107,7 +107,7 @@ spec fn Market.fits(self, picks: [Pick], lines: Mask, own: OfferSet) -> Bool {
     and every pick in picks { own.holds(pick.offer) }
 }
 
-spec fn Market.is_bounded_by(self, layers: ParcelLayers, own: OfferSet) -> Bool {
+spec fn Market.is_bounded_by(self, layers: Layers, own: OfferSet) -> Bool {
   opaque
 
   every picks: List<Pick> {
@@ -118,7 +118,7 @@ spec fn Market.is_bounded_by(self, layers: ParcelLayers, own: OfferSet) -> Bool 
 }
 
 proof fn stacked_slots_bound_a_market(
-  layers: ParcelLayers,
+  layers: Layers,
   slots: [OfferSet],
   market: Market,
   own: OfferSet,
@@ -136,7 +136,7 @@ proof fn stacked_slots_bound_a_market(
     }
   } by {
     choices.allowed_picks_are_one_to_a_slot(picks, market.rivals, slots)
-    parcel_layers.stack_bounds_its_picks(layers, slots, picks, lines)
+    stack_bounds_its_picks(layers, slots, picks, lines)
   }
 }
 

@@ -1,18 +1,6 @@
 // Why no picks from some slots beat their best packing.
 part of from_slots
 
-// A cart of goods has no gates.
-pub spec fn Tables.gates(self) -> [Gate] {
-  if self is :for_parcels(layers) { layers.gates } else { [] }
-}
-
-pub spec fn Tables.are_for(self, cart: Cart, offers: [Offer]) -> Bool {
-  match self {
-    :for_lines(layers) => layers.cart == cart and layers.offers == offers
-    :for_parcels(layers) => layers.cart == cart and layers.offers == offers
-  }
-}
-
 proof fn slots_bound_their_picks(
   picks: [Pick],
   cart: Cart,

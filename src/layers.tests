@@ -1,11 +1,12 @@
 import ./delivery { Delivery }
 import ./offers { appraise }
 import ./parcels { Parcel, contents_of }
-import ./terms { Line, Voucher }
+import ./terms { Voucher }
+import ../tests/checkouts { lines_of }
 
 // Each line is in a parcel of its own. The vouchers are in order of strength, as their offers are.
 fn three_parcels() -> Delivery {
-  lines = [60_000, 50_000, 120_000].map(price => Line { price })
+  lines = lines_of([60_000, 50_000, 120_000])
   parcels = List.filled_by(3, i => Parcel { fee: [10_000, 12_000, 30_000][i], lines: [i] })
   free = Voucher { code: "A", discount: :percent(100), is_for_delivery: true }
   Delivery.new(lines, parcels, contents_of(parcels, 3), [
@@ -20,9 +21,9 @@ fn groups_after(requests: [List<List<Size>>]) -> List<Int> {
   delivery = three_parcels()
   cart = Cart.new(delivery.fees)
   offers = appraise(cart, delivery.fees, delivery.vouchers).offers
-  var layers = ParcelLayers.new(cart, offers, delivery.gates), picks = List<Pick>()
+  var layers = Layers.new(cart, offers, delivery.gates), picks = List<Pick>()
   for slots in requests {
-    picks = layers.best_choice(slots.map(slot => OfferSet.of(slot))).picks
+    picks = layers.best_in_any_order(slots.map(slot => OfferSet.of(slot)), 0)?.picks else []
   }
 
   List.filled_by(3, offer => picks.first_where(pick => pick.offer == offer)?.group else 0)
@@ -44,14 +45,14 @@ test "the tables that are kept from earlier slots don't change the answer" {
 }
 
 test "any group of a cart of goods can be read back, with no gates" {
-  lines = [60_000, 50_000, 120_000].map(price => Line { price })
+  lines = lines_of([60_000, 50_000, 120_000])
   cart = Cart.new(lines)
   offers = appraise(cart, lines, [
     Voucher { code: "A", discount: :amount(30_000), minimum: 100_000 },
     Voucher { code: "B", discount: :percent(10) },
   ]).offers
 
-  var layers = ParcelLayers.new(cart, offers, [])
+  var layers = Layers.new(cart, offers, [])
   layers.stack([OfferSet.of([0]), OfferSet.of([1])])
   expect layers.read_back(0b001).picks == [Pick { offer: 1, group: 0b001 }]
   expect layers.read_back(0b011).picks == [Pick { offer: 0, group: 0b011 }]
