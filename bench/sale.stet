@@ -37,28 +37,28 @@ pub fn checkout_of(edit rng: Rng, line_count: Size, voucher_count: Size) -> Chec
 }
 
 fn wallet(edit rng: Rng, shops: [Text], count: Size) -> List<Voucher> {
-  // A family is a shop or a campaign, whose vouchers all exclude each other.
-  var offered = List<Voucher>(), families = List<Text?>()
+  // An issuer is a shop or a campaign, whose vouchers all exclude each other.
+  var offered = List<Voucher>(), issuers = List<Text?>()
   for number in 0..count {
-    var goods: Goods = :everything, family: Text? = none
+    var goods: Goods = :everything, issuer: Text? = none
     if rng.chance(0.5) {
       shop = one_of(edit rng, shops)
-      (goods, family) = (:tagged([shop]), shop)
+      (goods, issuer) = (:tagged([shop]), shop)
     } else {
       if rng.chance(0.5) { goods = :tagged([one_of(edit rng, categories)]) }
 
       // Of the platform's vouchers, a third are in each campaign and a third are in neither.
-      family = campaigns.get(rng.below(3))
+      issuer = campaigns.get(rng.below(3))
     }
 
-    offered.push(voucher(edit rng, "{family else "PROMO"}-{number}", goods))
-    families.push(family)
+    offered.push(voucher(edit rng, "{issuer else "PROMO"}-{number}", goods))
+    issuers.push(issuer)
   }
 
   codes = offered.map(offer => offer.code)
-  for i, family in families {
+  for i, issuer in issuers {
     for other, code in codes {
-      if family is not none and families[other] == family { offered[i].excluded_codes.push(code) }
+      if issuer is not none and issuers[other] == issuer { offered[i].excluded_codes.push(code) }
     }
 
     if count > 1 and rng.chance(0.1) {

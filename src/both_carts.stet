@@ -284,13 +284,13 @@ fn offer_to_split_on(
   claim rivals.is_dispute_in(used, result)
 
   // One that must be alone clashes with everything, but stands in for nothing.
-  var family = OfferSet.new()
+  var goods_rivals = OfferSet.new()
   for i, offer in goods.offers {
-    if not goods.vouchers[offer.position].must_be_alone { family.add(i) }
+    if not goods.vouchers[offer.position].must_be_alone { goods_rivals.add(i) }
   }
 
-  family.retain_all(pool)
-  family.retain_all(rivals.of_offer(strongest))
+  goods_rivals.retain_all(pool)
+  goods_rivals.retain_all(rivals.of_offer(strongest))
   for offer in used.iter() {
     decreases _rest.to_go()
     invariant every n: Size {
@@ -298,7 +298,7 @@ fn offer_to_split_on(
     }
 
     if offer < goods.offers.size or not rivals.of_offer(offer).has(strongest) { continue }
-    var stand_ins = copy family
+    var stand_ins = copy goods_rivals
     stand_ins.retain_all(rivals.of_offer(offer))
     if stand_ins.count() > few_stand_ins { return offer }
   }

@@ -242,21 +242,7 @@ inline fn Rivals.widest_slot(self, founder: Size, pool: OfferSet) -> OfferSet {
   widest.add(founder)
   for _ in 0..slots_tried {
     if untried.is_empty() { break }
-    var slot = OfferSet.new(), lines = @eligible[founder]
-    slot.add(founder)
-    for offer in untried.iter() {
-      decreases _rest.to_go()
-      invariant @is_slot_of(slot, founder, pool)
-      invariant every n: Size {
-        if _rest.holds(n) { pool.holds(n) }
-      }
-
-      if @by_offer[offer].has_all(slot) {
-        slot.add(offer)
-        lines |= @eligible[offer]
-      }
-    }
-
+    (slot, lines) = @grow_slot(founder, untried)
     untried.remove_all(slot)
 
     // Up to this many of them could be used together, if they didn't clash.
@@ -267,6 +253,34 @@ inline fn Rivals.widest_slot(self, founder: Size, pool: OfferSet) -> OfferSet {
   }
 
   widest
+}
+
+// Starts a slot with its founder, and adds each candidate that clashes with all that are in it.
+// Also returns the lines that are eligible for any of them.
+pub inline fn Rivals.grow_slot(self, founder: Size, candidates: OfferSet) -> (OfferSet, Mask) {
+  proved require founder < @count(), candidates.is_below(@count())
+  claim never panics
+  claim @is_slot(result.0) and result.0.holds(founder)
+  claim every n: Size {
+    if result.0.holds(n) { n == founder or candidates.holds(n) }
+  }
+
+  var slot = OfferSet.new(), lines = @eligible[founder]
+  slot.add(founder)
+  for offer in candidates.iter() {
+    decreases _rest.to_go()
+    invariant @is_slot(slot) and slot.holds(founder)
+    invariant every n: Size {
+      if _rest.holds(n) or (slot.holds(n) and n != founder) { candidates.holds(n) }
+    }
+
+    if @by_offer[offer].has_all(slot) {
+      slot.add(offer)
+      lines |= @eligible[offer]
+    }
+  }
+
+  (slot, lines)
 }
 
 spec fn Rivals.is_slot_of(self, slot: OfferSet, founder: Size, pool: OfferSet) -> Bool {

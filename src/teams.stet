@@ -19,31 +19,31 @@ const max_tries = 20_000
 // Asks whether some team from the pool scores more than `to_beat`.
 data Question { pool: OfferSet, to_beat: Int }
 
-// Returns false only if no team from these slots is worth more than `to_beat`. `worths` has the
-// most that each offer could score.
-pub fn might_beat(to_beat: Int, slots: [OfferSet], worths: [Int], rivals: Rivals) -> Bool {
+// Returns false only if no team of these sets' offers is worth more than `to_beat`. `worths` has
+// the most that each offer could score.
+pub fn might_beat(to_beat: Int, sets: [OfferSet], worths: [Int], rivals: Rivals) -> Bool {
   proved require to_beat >= 0, rivals.count() == worths.size, every each in worths { each >= 0 }
-  proved require every slot in slots { slot.is_below(worths.size) }
+  proved require every set in sets { set.is_below(worths.size) }
   claim never panics
   claim terminates
   claim result or every team: List<Size> {
-    if is_team(team, rivals) and (every n in team { is_in_any(slots, n) }) {
+    if is_team(team, rivals) and (every n in team { is_in_any(sets, n) }) {
       worth(team, worths) <= to_beat
     }
   }
 
   var pool = OfferSet.new()
-  for k, slot in slots {
-    invariant every n: Size { pool.holds(n) == is_in_any(slots[..k], n) }
+  for k, set in sets {
+    invariant every n: Size { pool.holds(n) == is_in_any(sets[..k], n) }
 
-    pool.add_all(slot)
+    pool.add_all(set)
   }
 
-  families = families_of(pool, rivals)
+  slots = large_slots(pool, rivals)
   spec root = Question { pool, to_beat }
   var questions: List<Question> = [Question { pool, to_beat }]
   for _ in 0..max_tries {
-    invariant every each in questions { each.to_beat >= 0 and is_covered(each.pool, families) }
+    invariant every each in questions { each.to_beat >= 0 and is_covered(each.pool, slots) }
     invariant if root.has_winner(worths, rivals) {
       any each in questions { each.has_winner(worths, rivals) }
     }
@@ -54,7 +54,7 @@ pub fn might_beat(to_beat: Int, slots: [OfferSet], worths: [Int], rivals: Rivals
     }
 
     spec asked = without
-    decisive = without.decisive_offer(families, worths, rivals) else continue
+    decisive = without.decisive_offer(slots, worths, rivals) else continue
     still_to_beat = without.to_beat - worths[decisive]
     if still_to_beat < 0 { return true }
 
@@ -70,13 +70,11 @@ pub fn might_beat(to_beat: Int, slots: [OfferSet], worths: [Int], rivals: Rivals
   true
 }
 
-// Adds up each family's strongest offer in the pool, and returns the one that takes the sum over
+// Adds up each slot's strongest offer in the pool, and returns the one that takes the sum over
 // `to_beat`. If none does, no team can.
-fn Question.decisive_offer(self, families: [OfferSet], worths: [Int], rivals: Rivals) -> Size? {
-  proved require @to_beat >= 0, is_covered(@pool, families)
-  proved require every family in families {
-    rivals.is_slot(family) and family.is_below(worths.size)
-  }
+fn Question.decisive_offer(self, slots: [OfferSet], worths: [Int], rivals: Rivals) -> Size? {
+  proved require @to_beat >= 0, is_covered(@pool, slots)
+  proved require every slot in slots { rivals.is_slot(slot) and slot.is_below(worths.size) }
 
   claim never panics
   claim terminates
@@ -84,12 +82,12 @@ fn Question.decisive_offer(self, families: [OfferSet], worths: [Int], rivals: Ri
 
   var short_by = @to_beat
   spec var tops = List<Int>()
-  for k, family in families {
-    // `tops` has the score of the strongest offer in each family so far.
-    invariant are_tops(tops, families[..k], @pool, worths)
+  for k, slot in slots {
+    // `tops` has the score of the strongest offer in each slot so far.
+    invariant are_tops(tops, slots[..k], @pool, worths)
     invariant 0 <= short_by and short_by + tops.sum() == @to_beat
 
-    var members = copy family
+    var members = copy slot
     members.retain_all(@pool)
     (strongest, top) = strongest_of(members, worths)
     if top > short_by { return strongest }
@@ -97,7 +95,7 @@ fn Question.decisive_offer(self, families: [OfferSet], worths: [Int], rivals: Ri
     spec tops = tops + [top]
   }
 
-  proof tops_leave_no_winner(self, tops, families, worths, rivals)
+  proof tops_leave_no_winner(self, tops, slots, worths, rivals)
   none
 }
 
@@ -128,33 +126,33 @@ inline fn strongest_of(members: OfferSet, worths: [Int]) -> (Size, Int) {
   (strongest, top)
 }
 
-// Sorts the pool into families whose offers all clash with one another, as slots do. The largest
-// are taken first, since that tends to leave the fewest: with fourteen shops in five campaigns,
-// it finds the five campaigns. That's slow, so it stops at as many as a cart could use.
-fn families_of(pool: OfferSet, rivals: Rivals) -> List<OfferSet> {
+// Sorts the pool into slots. Unlike `Rivals.slots`, this takes the largest first, since that tends
+// to leave the fewest: with fourteen shops in five campaigns, it finds the five campaigns. That's
+// slow, so it stops at as many as a cart could use.
+fn large_slots(pool: OfferSet, rivals: Rivals) -> List<OfferSet> {
   proved require pool.is_below(rivals.count())
   claim never panics
   claim terminates
   claim is_covered(pool, result)
-  claim every family in result { rivals.is_slot(family) and family.is_below(rivals.count()) }
+  claim every slot in result { rivals.is_slot(slot) and slot.is_below(rivals.count()) }
 
-  var families = List<OfferSet>(), left = copy pool
+  var slots = List<OfferSet>(), left = copy pool
   for _ in 0..max_lines {
     invariant left.is_below(rivals.count()) and every n: Size {
-      if pool.holds(n) { left.holds(n) or is_in_any(families, n) }
+      if pool.holds(n) { left.holds(n) or is_in_any(slots, n) }
     }
 
     if left.is_empty() { break }
-    family = large_family(left, rivals)
-    left.remove_all(family)
-    families.push(family)
+    slot = largest_slot(left, rivals)
+    left.remove_all(slot)
+    slots.push(slot)
   }
 
-  families + rivals.slots(left)
+  slots + rivals.slots(left)
 }
 
-// Grows a family from each offer in the pool, and returns the largest.
-fn large_family(pool: OfferSet, rivals: Rivals) -> OfferSet {
+// Grows a slot from each offer in the pool, and returns the largest.
+fn largest_slot(pool: OfferSet, rivals: Rivals) -> OfferSet {
   proved require pool.is_below(rivals.count())
   claim never panics
   claim terminates
@@ -168,20 +166,11 @@ fn large_family(pool: OfferSet, rivals: Rivals) -> OfferSet {
       if _rest.holds(n) { pool.holds(n) }
     }
 
-    var candidates = copy pool, family = OfferSet.new()
+    var candidates = copy pool
     candidates.retain_all(rivals.of_offer(founder))
-    family.add(founder)
-    for candidate in candidates.iter() {
-      decreases _rest.to_go()
-      invariant every n: Size {
-        if _rest.holds(n) { pool.holds(n) }
-      }
-
-      if rivals.of_offer(candidate).has_all(family) { family.add(candidate) }
-    }
-
-    size = family.count()
-    if size > most { (largest, most) = (family, size) }
+    (slot, _) = rivals.grow_slot(founder, candidates)
+    size = slot.count()
+    if size > most { (largest, most) = (slot, size) }
   }
 
   largest

@@ -12,9 +12,9 @@ pub spec fn worth(team: [Size], worths: [Int]) -> Int { team.sum(n => worth_of(n
 
 pub spec fn worth_of(n: Size, worths: [Int]) -> Int { worths.get(n) else 0 }
 
-spec fn is_covered(pool: OfferSet, families: [OfferSet]) -> Bool {
+spec fn is_covered(pool: OfferSet, slots: [OfferSet]) -> Bool {
   every n: Size {
-    if pool.holds(n) { is_in_any(families, n) }
+    if pool.holds(n) { is_in_any(slots, n) }
   }
 }
 
@@ -72,49 +72,48 @@ proof fn winner_is_with_or_without(
   }
 }
 
-// tops[k] is at least the worth of every offer that's in both family k and the pool.
-spec fn are_tops(tops: [Int], families: [OfferSet], pool: OfferSet, worths: [Int]) -> Bool {
-  tops.size == families.size and every k, family in families {
+// tops[k] is at least the worth of every offer that's in both slot k and the pool.
+spec fn are_tops(tops: [Int], slots: [OfferSet], pool: OfferSet, worths: [Int]) -> Bool {
+  tops.size == slots.size and every k, slot in slots {
     tops[k] >= 0 and every n: Size {
-      if family.holds(n) and pool.holds(n) { worth_of(n, worths) <= tops[k] }
+      if slot.holds(n) and pool.holds(n) { worth_of(n, worths) <= tops[k] }
     }
   }
 }
 
-// A team has at most one offer from each family.
+// A team has at most one offer from each slot.
 proof fn tops_bound_a_team(
   team: [Size],
   tops: [Int],
-  families: [OfferSet],
+  slots: [OfferSet],
   pool: OfferSet,
   worths: [Int],
   rivals: Rivals,
 ) {
-  require are_tops(tops, families, pool, worths),
-    every family in families { rivals.is_slot(family) }
-  require is_team(team, rivals), every n in team { pool.holds(n) and is_in_any(families, n) }
-  decreases families.size
+  require are_tops(tops, slots, pool, worths), every slot in slots { rivals.is_slot(slot) }
+  require is_team(team, rivals), every n in team { pool.holds(n) and is_in_any(slots, n) }
+  decreases slots.size
   claim worth(team, worths) <= tops.sum()
 
-  if families.size == 0 { return }
+  if slots.size == 0 { return }
 
-  last = families.size - 1
-  if team.find_where(n => families[last].holds(n)) is some(at) {
-    tops_bound_a_team(team.without(at), tops[..last], families[..last], pool, worths, rivals)
+  last = slots.size - 1
+  if team.find_where(n => slots[last].holds(n)) is some(at) {
+    tops_bound_a_team(team.without(at), tops[..last], slots[..last], pool, worths, rivals)
   } else {
-    tops_bound_a_team(team, tops[..last], families[..last], pool, worths, rivals)
+    tops_bound_a_team(team, tops[..last], slots[..last], pool, worths, rivals)
   }
 }
 
 proof fn tops_leave_no_winner(
   question: Question,
   tops: [Int],
-  families: [OfferSet],
+  slots: [OfferSet],
   worths: [Int],
   rivals: Rivals,
 ) {
-  require are_tops(tops, families, question.pool, worths), tops.sum() <= question.to_beat
-  require is_covered(question.pool, families), every family in families { rivals.is_slot(family) }
+  require are_tops(tops, slots, question.pool, worths), tops.sum() <= question.to_beat
+  require is_covered(question.pool, slots), every slot in slots { rivals.is_slot(slot) }
   claim not question.has_winner(worths, rivals)
 
   prove every team: List<Size> {
@@ -122,6 +121,6 @@ proof fn tops_leave_no_winner(
       worth(team, worths) <= tops.sum()
     }
   } by {
-    tops_bound_a_team(team, tops, families, question.pool, worths, rivals)
+    tops_bound_a_team(team, tops, slots, question.pool, worths, rivals)
   }
 }
