@@ -59,7 +59,7 @@ pub fn assign(lines: [Line], vouchers: [Voucher], delivery: Delivery) -> Assignm
   claim order.keeps_terms(result.owners, result.parcel_owners)
   claim order.is_best(result.owners, result.parcel_owners)
   claim wastes_none(lines, vouchers, result.owners)
-  claim wastes_none(delivery.fees, delivery.vouchers, result.parcel_owners)
+  claim wastes_none(delivery.fees, delivery.rewritten, result.parcel_owners)
   claim result.reasons.size == vouchers.size
   claim every position, reason in result.reasons {
     is_used(result.owners, position)
@@ -69,7 +69,7 @@ pub fn assign(lines: [Line], vouchers: [Voucher], delivery: Delivery) -> Assignm
 
   (cart, fee_cart) = (Cart.new(lines), Cart.new(delivery.fees))
   appraisal = appraise(cart, lines, vouchers)
-  fee_offers = appraise(fee_cart, delivery.fees, delivery.vouchers).offers
+  fee_offers = appraise(fee_cart, delivery.fees, delivery.rewritten).offers
   var goods = Side.for_goods(cart, appraisal.offers, vouchers)
   var fees = Side.for_fees(fee_cart, fee_offers, delivery, appraisal.offers.size)
   offers = appraisal.offers + fee_offers
@@ -116,15 +116,15 @@ inline fn Side.for_goods(cart: Cart, offers: [Offer], vouchers: [Voucher]) -> Si
 }
 
 inline fn Side.for_fees(cart: Cart, offers: [Offer], delivery: Delivery, first: Size) -> Side {
-  proved require delivery.vouchers.size <= terms.max_count
-  proved require every offer in offers { offer.position < delivery.vouchers.size }
+  proved require delivery.rewritten.size <= terms.max_count
+  proved require every offer in offers { offer.position < delivery.rewritten.size }
 
   Side {
     cart,
     offers,
-    vouchers: delivery.vouchers,
+    vouchers: delivery.rewritten,
     gates: delivery.gates,
-    rivals: Rivals.new(offers, delivery.vouchers),
+    rivals: Rivals.new(offers, delivery.rewritten),
     first,
     layers: Layers.new(cart, offers, delivery.gates),
   }

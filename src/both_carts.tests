@@ -62,7 +62,7 @@ fn forecast_for(checkout: Checkout) -> (List<Mask>, Int)? {
   delivery = Delivery.new(lines, checkout.parcels, contents, wallet)
   (cart, fee_cart) = (Cart.new(lines), Cart.new(delivery.fees))
   for_goods = appraise(cart, lines, wallet).offers
-  for_fees = appraise(fee_cart, delivery.fees, delivery.vouchers).offers
+  for_fees = appraise(fee_cart, delivery.fees, delivery.rewritten).offers
   var goods = Side.for_goods(cart, for_goods, wallet)
   var fees = Side.for_fees(fee_cart, for_fees, delivery, for_goods.size)
   offers = for_goods + for_fees

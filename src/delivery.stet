@@ -30,8 +30,8 @@ pub data Delivery {
   // The lines that each parcel holds.
   contents: List<Mask>,
   fees: List<Line>,
-  // These three have an item for each voucher, of either kind.
-  vouchers: List<Voucher>,
+  // These three have an item for each of the caller's vouchers, of either kind.
+  rewritten: List<Voucher>,
   gates: List<Gate>,
   // Why it would have no parcel, if it had no rival in use.
   reasons: List<Reason>,
@@ -41,9 +41,9 @@ pub fn Delivery.new(
   lines: [Line],
   parcels: [Parcel],
   contents: [Mask],
-  offered: [Voucher],
+  vouchers: [Voucher],
 ) -> Delivery {
-  spec order = Order { lines, parcels, vouchers: offered }
+  spec order = Order { lines, parcels, vouchers }
   require lines.size <= max_lines
   proved require are_contents_of(contents, parcels), terms.tag_count(lines) <= terms.max_count
   claim never panics
@@ -52,11 +52,11 @@ pub fn Delivery.new(
 
   fees = parcels.map(parcel => Line { price: parcel.fee })
   (cart, fee_cart, tags) = (Cart.new(lines), Cart.new(fees), Tags.of(lines))
-  var vouchers = List<Voucher>(), gates = List<Gate>(), reasons = List<Reason>()
-  for position, voucher in offered {
-    invariant vouchers.size == position and gates.size == position and reasons.size == position
+  var rewritten = List<Voucher>(), gates = List<Gate>(), reasons = List<Reason>()
+  for position, voucher in vouchers {
+    invariant rewritten.size == position and gates.size == position and reasons.size == position
     invariant every done in 0..position {
-      is_entry(order, offered[done], vouchers[done], gates[done], reasons[done])
+      is_entry(order, vouchers[done], rewritten[done], gates[done], reasons[done])
     }
 
     covered = if voucher.is_for_delivery { tags.covered_by(voucher) } else { 0 }
@@ -82,11 +82,11 @@ pub fn Delivery.new(
     }
 
     reasons.push(why_unused(gate, goods, most))
-    vouchers.push(for_fees(voucher, most))
+    rewritten.push(for_fees(voucher, most))
     gates.push(gate)
   }
 
-  Delivery { parcels: proof_only(parcels), contents, fees, vouchers, gates, reasons }
+  Delivery { parcels: proof_only(parcels), contents, fees, rewritten, gates, reasons }
 }
 
 fn Gate.new(cart: Cart, contents: [Mask], covered: Mask, minimum: Rupiah) -> Gate {

@@ -34,7 +34,7 @@ test "a voucher saves nothing if the parcels that it may have are delivered free
 }
 
 test "only a delivery voucher that can meet its minimum takes anything off the fees" {
-  expect delivery_for(Voucher { ..free, minimum: 100_000 }).vouchers[0].saving_on(9_000) == 9_000
-  expect delivery_for(Voucher { ..free, minimum: 200_000 }).vouchers[0].saving_on(9_000) == 0
-  expect delivery_for(Voucher { ..free, is_for_delivery: false }).vouchers[0].saving_on(9_000) == 0
+  expect delivery_for(Voucher { ..free, minimum: 100_000 }).rewritten[0].saving_on(9_000) == 9_000
+  expect delivery_for(Voucher { ..free, minimum: 200_000 }).rewritten[0].saving_on(9_000) == 0
+  expect delivery_for(Voucher { ..free, is_for_delivery: false }).rewritten[0].saving_on(9_000) == 0
 }

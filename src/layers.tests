@@ -20,7 +20,7 @@ fn three_parcels() -> Delivery {
 fn groups_after(requests: [List<List<Size>>]) -> List<Int> {
   delivery = three_parcels()
   cart = Cart.new(delivery.fees)
-  offers = appraise(cart, delivery.fees, delivery.vouchers).offers
+  offers = appraise(cart, delivery.fees, delivery.rewritten).offers
   var layers = Layers.new(cart, offers, delivery.gates), picks = List<Pick>()
   for slots in requests {
     picks = layers.best_in_any_order(slots.map(slot => OfferSet.of(slot)), 0)?.picks else []

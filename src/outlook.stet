@@ -1,8 +1,8 @@
 // Two more ways to cut a search short, which are only worth setting up once it has proved long.
 //
-// One is a memory of where the search has been. The other is a forecast of the regret that's still
+// One is a memory of where the search has been. The other is a floor on the regret that's still
 // to come. The bound is loose when a slot wants more lines than the others leave it, and so the
-// forecast treats the lines that are left as a purse of tolls, which the later slots have to share.
+// floor treats the lines that are left as a purse of tolls, which the later slots have to share.
 import ./bound { Bound }
 import ./groups { is_within }
 import ./lineup { Lineup }
@@ -14,7 +14,7 @@ import ./tolls { Tolls, is_lean }
 
 part proofs/outlook
 
-// Purses are rounded down to this many sizes, and regrets to 15 bits, so that a forecast is a few
+// Purses are rounded down to this many sizes, and regrets to 15 bits, so that a floor is a few
 // vectors. Two regrets can then be added in a u16.
 const purse_bits = 8
 const purses = 1 << purse_bits
@@ -44,7 +44,7 @@ pub const max_depth = (1 << (63 - max_lines - regret_room)) - 1
 
 pub fn Outlook.new() -> Outlook { Outlook {} }
 
-// No forecast is above the regret that's really to come on the trail.
+// No floor is above the regret that's really to come on the trail.
 pub spec fn Outlook.is_right_about(self, trail: Trail, tolls: Tolls) -> Bool {
   is_right_from(@least_regrets, @scale, trail, tolls, 0)
 }
@@ -54,7 +54,7 @@ pub spec fn Outlook.remembers(self, depth: Size, left: Mask, regret: Int) -> Boo
   is_in_memory(@memory, depth, left, regret)
 }
 
-// It has a forecast for each of this many levels and the last slot, with any purse up to this.
+// It has a floor for each of this many levels and the last slot, with any purse up to this.
 pub spec fn Outlook.covers(self, level_count: Int, purse: Int) -> Bool {
   level_count <= max_depth
     and level_count < @least_regrets.size
@@ -263,7 +263,7 @@ inline fn Scale.lower(self, edit least: Regrets, first_purse: Int, floor: Int, s
 }
 
 // Returns a regret that the levels from `depth` on can't avoid, on lines whose tolls are `purse`.
-pub inline fn Outlook.forecast(
+pub inline fn Outlook.regret_floor(
   self,
   depth: Size,
   purse: Int,

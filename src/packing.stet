@@ -523,7 +523,7 @@ inline fn Packer.advance(edit self, depth: Size, most: Int) -> (Mask, Int)? {
       }
 
       if @has_outlook {
-        if regret + @outlook.forecast(depth + 1, purse, @shortlist.trail, proof_only(tolls))
+        if regret + @outlook.regret_floor(depth + 1, purse, @shortlist.trail, proof_only(tolls))
             > most {
           continue
         }

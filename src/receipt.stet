@@ -129,7 +129,7 @@ pub fn settle_both(
   require lines.size <= max_lines, reasons.size == vouchers.size
   proved require delivery.is_for(order), order.keeps_terms(owners, parcel_owners)
   proved require rules.wastes_none(lines, vouchers, owners)
-  proved require rules.wastes_none(delivery.fees, delivery.vouchers, parcel_owners)
+  proved require rules.wastes_none(delivery.fees, delivery.rewritten, parcel_owners)
   proved require every position, reason in reasons {
     rules.is_used(owners, position)
       or rules.is_used(parcel_owners, position)
@@ -150,7 +150,7 @@ pub fn settle_both(
   proof fees_have_the_same_terms(delivery, order, parcel_owners)
   proof fees_save_the_same(delivery, order, parcel_owners)
   goods = settle(lines, vouchers, owners, reasons, rounding)
-  fees = settle(delivery.fees, delivery.vouchers, parcel_owners, reasons, rounding)
+  fees = settle(delivery.fees, delivery.rewritten, parcel_owners, reasons, rounding)
   outcomes = List.filled_by(vouchers.size, i => {
     if vouchers[i].is_for_delivery { fees.outcomes[i] } else { goods.outcomes[i] }
   })

@@ -90,7 +90,7 @@ pub fn Shortlist.within(
   }
 
   if gap > max_gap { return none }
-  last = widest_slot(gap, cart, lineup, bound)
+  last = choose_last_slot(gap, cart, lineup, bound)
   var options = List<Option>(), levels = List<Level>(), fixed_regret = 0
   options.reserve(128)
   levels.reserve(lineup.slot_count())
@@ -214,21 +214,22 @@ inline fn list_slot(
   true
 }
 
-fn widest_slot(gap: Int, cart: Cart, lineup: Lineup, bound: Bound) -> LastSlot? {
+// Returns the slot of the offer that seems to have the most groups to choose from.
+fn choose_last_slot(gap: Int, cart: Cart, lineup: Lineup, bound: Bound) -> LastSlot? {
   proved require bound.is_for(cart, lineup), 0 <= gap <= max_gap
   claim never panics
   claim if result is some(last) {
     last.is_in(lineup) and last.keeps_all_within(gap, lineup, bound, lineup.contenders.size)
   }
 
-  var widest: Size? = none, most = -1.0
+  var freest: Size? = none, most = -1.0
   for i, contender in lineup.contenders {
     if bound.tangents[i].ceiling < bound.surpluses[contender.slot] - gap { continue }
-    width = width_of(cart, contender.offer)
-    if width > most { (widest, most) = (contender.slot, width) }
+    freedom = freedom_of(cart, contender.offer)
+    if freedom > most { (freest, most) = (contender.slot, freedom) }
   }
 
-  slot = try widest
+  slot = try freest
   var last = LastSlot { slot, offers: [], eligible: 0 }
   for i in lineup.first_member(slot)..lineup.first_member(slot + 1) {
     invariant last.slot == slot
@@ -244,7 +245,7 @@ fn widest_slot(gap: Int, cart: Cart, lineup: Lineup, bound: Bound) -> LastSlot? 
 }
 
 // An offer has more groups the more lines it can choose from, and the more of them it can use.
-inline fn width_of(cart: Cart, offer: Offer) -> F64 {
+inline fn freedom_of(cart: Cart, offer: Offer) -> F64 {
   choices = F64(offer.eligible.count_ones())
   choices * choices * F64(offer.enough) / F64(cart.spends.of_group(offer.eligible))
 }

@@ -19,7 +19,7 @@ spec fn Setting.fees(self) -> Problem {
   market = @markets.fees
   Problem {
     lines: @delivery.fees,
-    vouchers: @delivery.vouchers,
+    vouchers: @delivery.rewritten,
     cart: market.cart,
     offers: market.offers,
   }
@@ -35,7 +35,7 @@ spec fn Setting.is_appraised(self) -> Bool {
     and goods.rivals.are_of(goods.offers, @order.vouchers)
     and goods.gates.size == 0
     and @fees().is_appraised()
-    and fees.rivals.are_of(fees.offers, @delivery.vouchers)
+    and fees.rivals.are_of(fees.offers, @delivery.rewritten)
     and fees.gates == @delivery.gates
 }
 
@@ -138,7 +138,7 @@ proof fn plan_makes_owners(setting: Setting, plan: Plan, owners: [Size?], parcel
 
   claim order.keeps_terms(owners, parcel_owners)
   claim wastes_none(order.lines, order.vouchers, owners)
-  claim wastes_none(delivery.fees, delivery.vouchers, parcel_owners)
+  claim wastes_none(delivery.fees, delivery.rewritten, parcel_owners)
   claim plan.ranking() <= rank_by_rules(order, owners, parcel_owners)
   claim every position: Size {
     (is_used(owners, position) or is_used(parcel_owners, position)) == setting.uses(plan, position)

@@ -44,11 +44,11 @@ pub spec fn Delivery.is_for(self, order: Order) -> Bool {
   order.parcels.size <= max_lines
     and @contents.size == order.parcels.size
     and @fees == order.fees()
-    and @vouchers.size == order.vouchers.size
+    and @rewritten.size == order.vouchers.size
     and @gates.size == order.vouchers.size
     and @reasons.size == order.vouchers.size
     and every position, voucher in order.vouchers {
-      is_entry(order, voucher, @vouchers[position], @gates[position], @reasons[position])
+      is_entry(order, voucher, @rewritten[position], @gates[position], @reasons[position])
     }
 }
 
@@ -110,7 +110,7 @@ proof fn tighter_cap_changes_nothing(
 // A rewritten voucher would save on the cart of fees exactly when it's a delivery voucher that
 // would on its parcels.
 pub proof fn rewriting_keeps_hope(delivery: Delivery, order: Order, position: Int) {
-  spec (voucher, rewritten) = (order.vouchers[position], delivery.vouchers[position])
+  spec (voucher, rewritten) = (order.vouchers[position], delivery.rewritten[position])
 
   require delivery.is_for(order), 0 <= position < order.vouchers.size
 
@@ -165,10 +165,10 @@ proof fn voucher_saves_the_same(
 ) {
   require delivery.is_for(order), 0 <= position < order.vouchers.size
   require order.keeps_delivery_terms(parcel_owners)
-  claim own_saving(delivery.fees, delivery.vouchers, parcel_owners, position)
+  claim own_saving(delivery.fees, delivery.rewritten, parcel_owners, position)
     == order.own_delivery_saving(parcel_owners, position)
 
-  (voucher, rewritten) = (order.vouchers[position], delivery.vouchers[position])
+  (voucher, rewritten) = (order.vouchers[position], delivery.rewritten[position])
   own = own_spend(order.fees(), parcel_owners, position)
   if not rules.is_used(parcel_owners, position) {
     prove own == 0
@@ -183,20 +183,20 @@ proof fn voucher_saves_the_same(
 pub proof fn fees_save_the_same(delivery: Delivery, order: Order, parcel_owners: [Size?]) {
   require delivery.is_for(order), order.keeps_delivery_terms(parcel_owners)
   claim every position in 0..order.vouchers.size {
-    own_saving(delivery.fees, delivery.vouchers, parcel_owners, position)
+    own_saving(delivery.fees, delivery.rewritten, parcel_owners, position)
       == order.own_delivery_saving(parcel_owners, position)
   } by {
     voucher_saves_the_same(delivery, order, parcel_owners, position)
   }
 
-  claim saving_of(delivery.fees, delivery.vouchers, parcel_owners)
+  claim saving_of(delivery.fees, delivery.rewritten, parcel_owners)
     == order.delivery_saving(parcel_owners)
 }
 
 pub proof fn fees_have_the_same_terms(delivery: Delivery, order: Order, parcel_owners: [Size?]) {
   require delivery.is_for(order)
   claim order.keeps_delivery_terms(parcel_owners)
-    == (keeps_terms(delivery.fees, delivery.vouchers, parcel_owners)
+    == (keeps_terms(delivery.fees, delivery.rewritten, parcel_owners)
       and every owner in parcel_owners {
         if owner is some(position) { qualifies(order, parcel_owners, position) }
       })

@@ -19,42 +19,43 @@ spec fn Dilemmas.are_for(self, markets: Markets) -> Bool {
   claim if result { @blocked.size == markets.fees.cart.line_count }
 
   @blocked.size == markets.fees.cart.line_count
-    and every k, lines in @blocked { markets.blocks(k, lines, @tied, markets.fees.offers.size) }
+    and every k, lines in @blocked { markets.blocks(k, lines, @linked, markets.fees.offers.size) }
 }
 
-// Of the first `count` delivery offers, each that's tied and may have the parcel excludes the
+// Of the first `count` delivery offers, each that's linked and may have the parcel excludes the
 // lines.
-spec fn Markets.blocks(self, parcel: Int, lines: Mask, tied: OfferSet, count: Int) -> Bool {
+spec fn Markets.blocks(self, parcel: Int, lines: Mask, linked: OfferSet, count: Int) -> Bool {
   every i, offer in @fees.offers {
     if i < count
-        and tied.holds(@fees.first + i)
+        and linked.holds(@fees.first + i)
         and @fees.gates.get(offer.position) is some(gate)
         and has_line(gate.parcels, parcel) {
-      @excludes(@fees.first + i, lines, tied, @goods.offers.size)
+      @excludes(@fees.first + i, lines, linked, @goods.offers.size)
     }
   }
 }
 
-// Of the first `count` offers for goods, the rival clashes with each tied one for any of the lines.
-spec fn Markets.excludes(self, rival: Int, lines: Mask, tied: OfferSet, count: Int) -> Bool {
+// Of the first `count` offers for goods, the rival clashes with each linked one for any of the
+// lines.
+spec fn Markets.excludes(self, rival: Int, lines: Mask, linked: OfferSet, count: Int) -> Bool {
   0 <= rival <= 1 << 56 and every n: Size {
-    if n < count and tied.holds(n) and @goods.offers.get(n) is some(offer) {
+    if n < count and linked.holds(n) and @goods.offers.get(n) is some(offer) {
       offer.eligible & lines == 0 or @rivals.has_pair(rival, n)
     }
   }
 }
 
-// The lines or parcels that the tied picks have.
-spec fn tied_group(picks: [Pick], first: Size, tied: OfferSet) -> Mask {
+// The lines or parcels that the linked picks have.
+spec fn linked_group(picks: [Pick], first: Size, linked: OfferSet) -> Mask {
   opaque
 
   claim every pick in picks {
-    if tied.holds(first + pick.offer) { is_within(pick.group, result) }
+    if linked.holds(first + pick.offer) { is_within(pick.group, result) }
   }
 
   claim every other: Mask {
     result & other == 0
-      or any pick in picks { tied.holds(first + pick.offer) and pick.group & other != 0 }
+      or any pick in picks { linked.holds(first + pick.offer) and pick.group & other != 0 }
   }
 
   claim every whole: Mask {
@@ -62,14 +63,14 @@ spec fn tied_group(picks: [Pick], first: Size, tied: OfferSet) -> Mask {
   }
 
   last = picks.last() else return 0
-  earlier = tied_group(picks[..picks.size - 1], first, tied)
-  if tied.holds(first + last.offer) { earlier | last.group } else { earlier }
+  earlier = linked_group(picks[..picks.size - 1], first, linked)
+  if linked.holds(first + last.offer) { earlier | last.group } else { earlier }
 }
 
-proof fn tied_groups_are_separate(dilemmas: Dilemmas, markets: Markets, plan: Plan) {
-  spec (tied, goods, fees) = (dilemmas.tied, markets.goods, markets.fees)
-  spec lines = tied_group(plan.goods.picks, 0, tied)
-  spec parcels = tied_group(plan.fees.picks, fees.first, tied)
+proof fn linked_groups_are_separate(dilemmas: Dilemmas, markets: Markets, plan: Plan) {
+  spec (linked, goods, fees) = (dilemmas.linked, markets.goods, markets.fees)
+  spec lines = linked_group(plan.goods.picks, 0, linked)
+  spec parcels = linked_group(plan.fees.picks, fees.first, linked)
 
   require dilemmas.are_for(markets), markets.allow(plan)
   require every offer in fees.offers { offer.position < fees.gates.size }
@@ -81,16 +82,18 @@ proof fn tied_groups_are_separate(dilemmas: Dilemmas, markets: Markets, plan: Pl
   } by {
     prove parcels & (1 << k) != 0
     prove every pick in plan.fees.picks {
-      if tied.holds(fees.first + pick.offer) and pick.group & (1 << k) != 0 { lines & blocked == 0 }
+      if linked.holds(fees.first + pick.offer) and pick.group & (1 << k) != 0 {
+        lines & blocked == 0
+      }
     } by {
       prove has_line(fees.gates[fees.offers[pick.offer].position].parcels, k)
-      prove markets.excludes(fees.first + pick.offer, blocked, tied, goods.offers.size)
+      prove markets.excludes(fees.first + pick.offer, blocked, linked, goods.offers.size)
       prove every other in plan.goods.picks {
         not markets.rivals.has_pair(fees.first + pick.offer, other.offer)
       }
 
       prove every other in plan.goods.picks {
-        if tied.holds(other.offer) { other.group & blocked == 0 }
+        if linked.holds(other.offer) { other.group & blocked == 0 }
       } by {
         prove is_choice(plan.goods.picks, goods.cart, goods.offers, goods.cart.all())
       }
@@ -141,78 +144,79 @@ proof fn stacked_slots_bound_a_market(
 }
 
 spec fn Halves.most(self, group: Mask) -> Int {
-  @tied.most(group) + @free.most(@tied.cart.all() & ~group)
+  @linked.most(group) + @free.most(@linked.cart.all() & ~group)
 }
 
 spec fn Halves.allow_for(self, score: Int, group: Mask) -> Bool {
-  group <= @tied.cart.all() and score <= @most(group)
+  group <= @linked.cart.all() and score <= @most(group)
 }
 
-spec fn half_of(picks: [Pick], first: Size, tied: OfferSet, is_tied: Bool) -> [Pick] {
-  picks.filter(pick => tied.holds(first + pick.offer) == is_tied)
+spec fn half_of(picks: [Pick], first: Size, linked: OfferSet, is_linked: Bool) -> [Pick] {
+  picks.filter(pick => linked.holds(first + pick.offer) == is_linked)
 }
 
 proof fn half_is_a_choice(
   picks: [Pick],
   market: Market,
-  tied: OfferSet,
-  is_tied: Bool,
+  linked: OfferSet,
+  is_linked: Bool,
   lines: Mask,
 ) {
   spec (cart, offers, first) = (market.cart, market.offers, market.first)
 
   require is_choice(picks, cart, offers, cart.all())
   require every pick in picks {
-    if tied.holds(first + pick.offer) == is_tied { is_within(pick.group, lines) }
+    if linked.holds(first + pick.offer) == is_linked { is_within(pick.group, lines) }
   }
 
   decreases picks.size
 
-  claim is_choice(half_of(picks, first, tied, is_tied), cart, offers, lines)
+  claim is_choice(half_of(picks, first, linked, is_linked), cart, offers, lines)
 
   if picks.size > 0 {
-    half_is_a_choice(picks[..picks.size - 1], market, tied, is_tied, lines)
+    half_is_a_choice(picks[..picks.size - 1], market, linked, is_linked, lines)
   }
 }
 
-// The tied picks fit in their group, and the free ones in the rest of the cart.
-proof fn halves_fit(picks: [Pick], market: Market, tied: OfferSet) {
+// The linked picks fit in their group, and the free ones in the rest of the cart.
+proof fn halves_fit(picks: [Pick], market: Market, linked: OfferSet) {
   spec (cart, offers, first) = (market.cart, market.offers, market.first)
-  spec group = tied_group(picks, first, tied)
+  spec group = linked_group(picks, first, linked)
 
   require is_choice(picks, cart, offers, cart.all())
 
   claim group <= cart.all()
-  claim is_choice(half_of(picks, first, tied, true), cart, offers, group)
-  claim is_choice(half_of(picks, first, tied, false), cart, offers, cart.all() & ~group)
+  claim is_choice(half_of(picks, first, linked, true), cart, offers, group)
+  claim is_choice(half_of(picks, first, linked, false), cart, offers, cart.all() & ~group)
 
   prove is_within(group, cart.all())
   prove every pick in picks {
-    if not tied.holds(first + pick.offer) { is_within(pick.group, cart.all() & ~group) }
+    if not linked.holds(first + pick.offer) { is_within(pick.group, cart.all() & ~group) }
   } by {
     prove group & pick.group == 0
   }
 
-  half_is_a_choice(picks, market, tied, true, group)
-  half_is_a_choice(picks, market, tied, false, cart.all() & ~group)
+  half_is_a_choice(picks, market, linked, true, group)
+  half_is_a_choice(picks, market, linked, false, cart.all() & ~group)
 }
 
 proof fn halves_bound_a_choice(
   halves: Halves,
   market: Market,
   choice: Choice,
-  tied: OfferSet,
-  own_tied: OfferSet,
+  linked: OfferSet,
+  own_linked: OfferSet,
   own_free: OfferSet,
 ) {
   spec (picks, cart, offers, first) = (choice.picks, market.cart, market.offers, market.first)
-  spec group = tied_group(picks, first, tied)
+  spec group = linked_group(picks, first, linked)
 
-  require market.allows(choice), halves.tied.cart == cart
-  require market.is_bounded_by(halves.tied, own_tied), market.is_bounded_by(halves.free, own_free)
+  require market.allows(choice), halves.linked.cart == cart
+  require market.is_bounded_by(halves.linked, own_linked),
+    market.is_bounded_by(halves.free, own_free)
   require every pick in picks {
-    if tied.holds(first + pick.offer) {
-      own_tied.holds(pick.offer)
+    if linked.holds(first + pick.offer) {
+      own_linked.holds(pick.offer)
     } else {
       own_free.holds(pick.offer)
     }
@@ -220,9 +224,10 @@ proof fn halves_bound_a_choice(
 
   claim halves.allow_for(choice.score, group)
 
-  (tied_picks, free_picks) = (half_of(picks, first, tied, true), half_of(picks, first, tied, false))
-  halves_fit(picks, market, tied)
-  prove market.fits(tied_picks, group, own_tied)
+  (linked_picks, free_picks) =
+    (half_of(picks, first, linked, true), half_of(picks, first, linked, false))
+  halves_fit(picks, market, linked)
+  prove market.fits(linked_picks, group, own_linked)
   prove market.fits(free_picks, cart.all() & ~group, own_free)
-  prove choice.score == points(tied_picks, cart, offers) + points(free_picks, cart, offers)
+  prove choice.score == points(linked_picks, cart, offers) + points(free_picks, cart, offers)
 }

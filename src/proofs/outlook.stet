@@ -1,4 +1,4 @@
-// Why a forecast never overstates the regret that's to come, for all its rounding.
+// Why a floor never overstates the regret that's to come, for all its rounding.
 part of outlook
 
 pub spec fn can_follow(
@@ -15,7 +15,7 @@ pub spec fn can_follow(
     and shortlist.trail.regret <= allowance
 }
 
-// With any purse that can pay this toll, the forecast is at most the purse and what's due.
+// With any purse that can pay this toll, the floor is at most the purse and what's due.
 spec fn foresees(least: Regrets, scale: Scale, toll: Int, due: Int) -> Bool {
   every purse: Int {
     rounded = purse >> scale.purse_shift
