@@ -201,7 +201,7 @@ pub simd fn Auction.current_tolls(self) -> Tolls {
 }
 
 inline fn Auction.best_value_first(self, tolls: Floats) -> [LineIndex; lanes] {
-  var keys: Words = [0; lanes], ranks: Words = [0; lanes]
+  var keys: Words = [0; lanes], places: Words = [0; lanes]
   for k in 0..lanes {
     value = if tolls[k] > 0.0 { tolls[k] / (@prices[k] + 1.0) } else { 0.0 }
     keys[k] = if k < @line_count { tagged(value, k) } else { i32.max_value() }
@@ -209,12 +209,12 @@ inline fn Auction.best_value_first(self, tolls: Floats) -> [LineIndex; lanes] {
 
   for line in 0..max_lines {
     for k in 0..lanes {
-      ranks[k] += if keys[line] < keys[k] { 1 } else { 0 }
+      places[k] += if keys[line] < keys[k] { 1 } else { 0 }
     }
   }
 
   var order: [LineIndex; lanes] = [0; lanes]
-  for line in 0..max_lines { order[Int(ranks[line])] = line }
+  for line in 0..max_lines { order[Int(places[line])] = line }
   order
 }
 

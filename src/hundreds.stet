@@ -92,8 +92,9 @@ fn next_to_raise(losses: [i128], parts: [Int], prices: [Int]) -> Size {
   claim never panics
   claim result < losses.size and (losses[result] > 0 or every loss in losses { loss <= 0 })
 
-  ranks = List.filled_by(parts.size, i => (losses[i] > 0, parts[i] <= prices[i] - 100, losses[i]))
-  ranks.find_max_by(rank => rank) else panic("there's a part")
+  priorities =
+    List.filled_by(parts.size, i => (losses[i] > 0, parts[i] <= prices[i] - 100, losses[i]))
+  priorities.find_max_by(priority => priority) else panic("there's a part")
 }
 
 // Chooses the part that gained most, or the latest of those.

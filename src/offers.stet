@@ -14,13 +14,13 @@ pub type Cart {
   pub readonly spends: Sums,
   pub readonly cheapest_first: [LineIndex; lanes_for_lines],
   // Each line's bit, when the lines are numbered from the cheapest.
-  ranks: Sums,
+  place_bits: Sums,
 }
   claim @spends.numbers == @prices
   claim every line, price in @prices {
     price <= if line < @line_count { max_rupiah } else { 0 }
   }
-  claim is_ranking(@prices, @line_count, @cheapest_first, @ranks.numbers, @line_count)
+  claim is_price_order(@prices, @line_count, @cheapest_first, @place_bits.numbers, @line_count)
 
 pub spec fn Cart.is_of(self, lines: [Line]) -> Bool {
   @line_count == lines.size and every i, line in lines { @prices[i] == line.price }
@@ -43,23 +43,23 @@ pub fn Cart.new(lines: [Line]) -> Cart {
   var prices: [Addend; lanes_for_lines] = [0; lanes_for_lines]
   for i, line in lines { prices[i] = line.price }
   var cheapest_first: [LineIndex; lanes_for_lines] = [0; lanes_for_lines]
-  var ranks: [Addend; lanes_for_lines] = [0; lanes_for_lines]
+  var place_bits: [Addend; lanes_for_lines] = [0; lanes_for_lines]
   for i, line in lines {
-    invariant is_ranking(prices, lines.size, cheapest_first, ranks, i)
+    invariant is_price_order(prices, lines.size, cheapest_first, place_bits, i)
 
-    var rank = 0
+    var place = 0
     for j, other in lines {
-      invariant rank == rank_among(prices, j, i)
+      invariant place == place_among(prices, j, i)
 
-      rank += Int(other.price < line.price + Int(j < i))
+      place += Int(other.price < line.price + Int(j < i))
     }
 
-    prove every done in 0..i { rank_among(prices, lines.size, done) != rank } by {
-      ranks_differ(prices, lines.size, done, i)
+    prove every done in 0..i { place_among(prices, lines.size, done) != place } by {
+      places_differ(prices, lines.size, done, i)
     }
 
-    cheapest_first[rank] = i
-    ranks[i] = 1 << rank
+    cheapest_first[place] = i
+    place_bits[i] = 1 << place
   }
 
   Cart {
@@ -67,17 +67,17 @@ pub fn Cart.new(lines: [Line]) -> Cart {
     prices,
     spends: Sums.of(prices),
     cheapest_first,
-    ranks: Sums.of(ranks),
+    place_bits: Sums.of(place_bits),
   }
 }
 
 // Returns the same lines as a mask in which bit i stands for cheapest_first[i].
 pub inline fn Cart.by_price(self, group: Mask) -> Mask {
   claim never panics
-  claim result == @ranked(group)
+  claim result == @reordered(group)
 
-  proof ranked_has_same_lines(self, group)
-  @ranks.of_group(group)
+  proof reordering_keeps_the_lines(self, group)
+  @place_bits.of_group(group)
 }
 
 // Rates are in hundredths of a percent.

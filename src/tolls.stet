@@ -232,7 +232,7 @@ pub inline fn Tolls.walk(self, cart: Cart, offer: Offer, tangent: Tangent) -> Wa
   spec var rest: Mask = offer.eligible
   proof excess_of_none(self, cart, tangent.slope)
   while lines != 0 {
-    invariant lines == cart.ranked(rest) and is_within(rest, offer.eligible)
+    invariant lines == cart.reordered(rest) and is_within(rest, offer.eligible)
     invariant 0 <= margin_left <= (max_lines - first) << 52
     invariant lines.count_ones() <= first <= max_lines and are_steps(terms, steps, first)
     invariant steps[first].lines_left == offer.eligible ^ rest

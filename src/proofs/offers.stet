@@ -4,26 +4,26 @@ part of offers
 type Prices = [Addend; lanes_for_lines]
 
 // How many of the first lines are cheaper than this one, or as cheap and before it.
-spec fn rank_among(prices: Prices, count: Int, line: Int) -> Int {
+spec fn place_among(prices: Prices, count: Int, line: Int) -> Int {
   require 0 <= count <= max_lines, 0 <= line < max_lines
   claim 0 <= result <= count - Int(line < count)
 
   if count == 0 { return 0 }
   other = count - 1
-  rank_among(prices, other, line) + Int(comes_before(prices, other, line))
+  place_among(prices, other, line) + Int(comes_before(prices, other, line))
 }
 
 spec fn comes_before(prices: Prices, a: LineIndex, b: LineIndex) -> Bool {
   prices[a] < prices[b] or (prices[a] == prices[b] and a < b)
 }
 
-proof fn ranks_differ(prices: Prices, count: LineCount, a: LineIndex, b: LineIndex) {
+proof fn places_differ(prices: Prices, count: LineCount, a: LineIndex, b: LineIndex) {
   require a < b < count
-  claim rank_among(prices, count, a) != rank_among(prices, count, b)
+  claim place_among(prices, count, a) != place_among(prices, count, b)
 }
 
 // The first `done` lines each have their place in the order, and that place's bit.
-spec fn is_ranking(
+spec fn is_price_order(
   prices: Prices,
   count: LineCount,
   order: [LineIndex; lanes_for_lines],
@@ -33,26 +33,26 @@ spec fn is_ranking(
   opaque
 
   every line in 0..max_lines {
-    rank = rank_among(prices, count, line)
+    place = place_among(prices, count, line)
     if line < min(done, count) {
-      order[rank] == line and bits[line] == 1 << rank
+      order[place] == line and bits[line] == 1 << place
     } else {
       bits[line] == 0
     }
   }
 }
 
-pub spec fn Cart.ranked(self, group: Mask) -> Int { sum_over(@ranks.numbers, group) }
+pub spec fn Cart.reordered(self, group: Mask) -> Int { sum_over(@place_bits.numbers, group) }
 
-proof fn ranked_has_same_lines(cart: Cart, group: Mask) {
+proof fn reordering_keeps_the_lines(cart: Cart, group: Mask) {
   decreases group
-  claim 0 <= cart.ranked(group) < 1 << max_lines
-  claim every rank in 0..max_lines {
-    line = cart.cheapest_first[rank]
-    has_line(cart.ranked(group), rank)
+  claim 0 <= cart.reordered(group) < 1 << max_lines
+  claim every place in 0..max_lines {
+    line = cart.cheapest_first[place]
+    has_line(cart.reordered(group), place)
       == (has_line(group, line)
         and line < cart.line_count
-        and rank_among(cart.prices, cart.line_count, line) == rank)
+        and place_among(cart.prices, cart.line_count, line) == place)
   }
 
   if group == 0 { return }
@@ -60,40 +60,40 @@ proof fn ranked_has_same_lines(cart: Cart, group: Mask) {
   line = group.trailing_zeros()
   rest = group ^ (1 << line)
 
-  ranked_has_same_lines(cart, rest)
-  sum_of_part(cart.ranks.numbers, 1 << line, group)
-  sum_of_one(cart.ranks.numbers, line)
+  reordering_keeps_the_lines(cart, rest)
+  sum_of_part(cart.place_bits.numbers, 1 << line, group)
+  sum_of_one(cart.place_bits.numbers, line)
   if line < cart.line_count {
-    rank = rank_among(cart.prices, cart.line_count, line)
-    prove cart.cheapest_first[rank] == line and cart.ranks.numbers[line] == 1 << rank
-    groups.adding_a_line(cart.ranked(rest), rank)
+    place = place_among(cart.prices, cart.line_count, line)
+    prove cart.cheapest_first[place] == line and cart.place_bits.numbers[line] == 1 << place
+    groups.adding_a_line(cart.reordered(rest), place)
   }
 }
 
 // A walk over the bits of `by_price(group)` meets each of the group's lines once. `rest` is the
 // lines that it hasn't met.
 pub proof fn walks_by_price(cart: Cart, rest: Mask) {
-  claim 0 <= cart.ranked(rest) < 1 << max_lines
-  claim if cart.ranked(rest) == 0 {
+  claim 0 <= cart.reordered(rest) < 1 << max_lines
+  claim if cart.reordered(rest) == 0 {
     rest & cart.all() == 0
   } else {
-    bits = cart.ranked(rest)
+    bits = cart.reordered(rest)
     line = cart.cheapest_first[bits.trailing_zeros()]
     has_line(rest, line)
       and line < cart.line_count
-      and cart.ranked(rest ^ (1 << line)) == bits & (bits - 1)
+      and cart.reordered(rest ^ (1 << line)) == bits & (bits - 1)
   }
 
-  ranked_has_same_lines(cart, rest)
-  bits = cart.ranked(rest)
+  reordering_keeps_the_lines(cart, rest)
+  bits = cart.reordered(rest)
   if bits == 0 {
     prove every line in 0..cart.line_count { not has_line(rest, line) }
   } else {
-    rank = bits.trailing_zeros()
-    line = cart.cheapest_first[rank]
-    prove has_line(bits, rank) and bits & (bits - 1) == bits - (1 << rank)
-    sum_of_part(cart.ranks.numbers, 1 << line, rest)
-    sum_of_one(cart.ranks.numbers, line)
+    place = bits.trailing_zeros()
+    line = cart.cheapest_first[place]
+    prove has_line(bits, place) and bits & (bits - 1) == bits - (1 << place)
+    sum_of_part(cart.place_bits.numbers, 1 << line, rest)
+    sum_of_one(cart.place_bits.numbers, line)
   }
 }
 
