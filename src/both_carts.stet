@@ -3,8 +3,8 @@
 // The goods and the fees are two carts, which affect each other only through exclusions. So each is
 // divided by itself, and if the two choices can be used together, that's the answer. Otherwise the
 // pool is split on the clash, as in src/search.stet. A branch keeps its parent's choice for a cart
-// as long as it has all of that choice's offers. If the search goes on for long, and many shops
-// each allow only one of the two kinds, src/dilemmas.stet decides for all of those at once.
+// as long as it has all of that choice's offers. That's the whole search, though a long one also
+// takes the shortcuts in src/shortcuts.stet.
 import ./assignment {
   Assignment, Problem, are_owners_of, blame_rivals, is_blamed, is_excluded, owners_of, position_of,
 }
@@ -29,7 +29,7 @@ import ./submasks { LineCount, LineIndex, Mask, Score, all_lines }
 import ./teams { branches_before_teams }
 import ./terms { Line, Voucher, can_combine, earned, max_lines }
 
-part dilemmas, proofs/both_carts, proofs/both_owners, proofs/both_blame, proofs/dilemmas
+part shortcuts, dilemmas, proofs/both_carts, proofs/both_owners, proofs/both_blame, proofs/dilemmas
 
 // One of the two carts. A pool has the offers of both, and this one's begin at `first`.
 type Side {
@@ -48,6 +48,13 @@ data Plan { goods: Choice = Choice {}, fees: Choice = Choice {} }
 // A pool that's still to be searched. It can't beat either half of its parent's plan. Unlike a
 // search of one cart, this one stacks no slots, and keeps the whole plan so as to reuse a half.
 type PlanBranch { pool: OfferSet, plan: Plan }
+
+// What examining a branch shows: that it can't beat the best plan so far, that this plan does and
+// is the branch's best, or that it has to be split.
+type Finding = nothing_better | best(Plan) | clash(Clash)
+
+// The disputed offer clashes with another of `offers`. The branch can't beat either half of `plan`.
+data Clash { plan: Plan, offers: OfferSet, disputed: Size }
 
 pub fn assign(lines: [Line], vouchers: [Voucher], delivery: Delivery) -> Assignment {
   spec order = Order { lines, parcels: delivery.parcels, vouchers }
@@ -147,112 +154,85 @@ fn best_plan(
     if markets.allow(other) { other.ranking() <= result.ranking() }
   }
 
-  first_fee = fees.first
   everything = OfferSet.below(offers.size)
   root = PlanBranch { pool: everything, plan: plan_apart(edit goods, edit fees, everything) }
-
-  var best = Plan {}, branches: List<PlanBranch> = [root], dilemmas: Dilemmas? = none
-  worths = offers.map(offer => rank_of(offer.top_score()))
-  var plain_branches_left = branches_before_teams
-  var branches_to_forecast = branches_per_forecast(fees.cart.line_count)
+  var best = Plan {}, branches: List<PlanBranch> = [root]
+  var shortcuts = Shortcuts.new(offers, fees.cart.line_count)
   loop {
-    decreases (branches_to_forecast, work_of(branches, offers.size))
-    invariant goods.is_ready() and identical(goods.market(), markets.goods)
-    invariant fees.is_ready() and identical(fees.market(), markets.fees)
-    invariant markets.allow(best)
-    invariant dilemmas is not some(known) or known.are_for(markets)
-    invariant every each in branches {
-      markets.allow_each(each.plan) and each.pool.is_below(offers.size)
-    }
-
+    decreases (shortcuts.restarts_left(), work_of(branches, offers.size))
+    invariant markets.match_sides(goods, fees) and shortcuts.are_for(markets, offers)
+    invariant markets.allow(best) and every each in branches { markets.can_search(each) }
     invariant every other: Plan {
       if markets.allow(other) and other.ranking() > best.ranking() {
-        is_ahead(other, first_fee, branches)
+        is_ahead(other, markets.fees.first, branches)
       }
     }
 
     branch = branches.pop() else break
-    spec parent = branch.plan
-    pool = take branch.pool
-    var plan = take branch.plan
-    prove every other: Plan {
-      if markets.allow(other) and other.ranking() > best.ranking() {
-        is_ahead(other, first_fee, branches) or other.is_under(parent, first_fee, pool)
-      }
-    }
-
     to_beat = best.rank()
-    if plan.rank() <= to_beat { continue }
-    if branches_to_forecast > 0 {
-      branches_to_forecast -= 1
-      if branches_to_forecast == 0 and find_dilemmas(goods, fees, contents, rivals) is some(shops) {
-        // It starts again, since one forecast may settle all the branches that are waiting.
-        (dilemmas, branches) = (shops, [root])
-        continue
-      }
-    }
-
-    if plain_branches_left > 0 {
-      plain_branches_left -= 1
-    } else if not teams.might_beat(to_beat, [pool], worths, rivals) {
-      prove every other: Plan {
-        if markets.allow(other) and other.is_in(first_fee, pool) { other.ranking() <= to_beat }
-      } by {
-        plan_is_a_team(markets, other, pool, offers, worths)
-      }
-
-      continue
-    }
-
-    plan.goods = goods.best_after(plan.goods, pool, to_beat - rank_of(plan.fees.score))
-    prove markets.are_limited_by(plan, to_beat, parent, pool)
-    if plan.rank() <= to_beat { continue }
-    plan.fees = fees.best_after(plan.fees, pool, to_beat - rank_of(plan.goods.score))
-    prove markets.are_limited_by(plan, to_beat, parent, pool)
-    if plan.rank() <= to_beat { continue }
-    var used = OfferSet.of(plan.picks(first_fee).map(pick => pick.offer))
-    prove every n: Size { used.holds(n) == plan.has(first_fee, n) }
-    proof has_only_what_is_in(plan, first_fee, pool)
-    var disputed = rivals.find_disputed(used) else {
-      best = plan
-      continue
-    }
-
-    if dilemmas is some(shops) {
-      forecast = shops.forecast(goods, fees, proof_only(rivals), pool)
-      if forecast.ceiling <= to_beat { continue }
-      if rivals.find_disputed(forecast.offers) is some(offer) {
-        (disputed, used) = (offer, forecast.offers)
-      } else {
-        // Those offers are only proposed. If they fell short, the pool would be split as usual.
-        found = plan_apart(edit goods, edit fees, forecast.offers)
-        if found.rank() >= forecast.ceiling {
-          best = found
-          continue
-        }
-      }
-    }
-
-    if plain_branches_left == 0 {
-      disputed = offer_to_split_on(disputed, used, pool, goods, rivals)
-    }
-
-    (without_opponents, with_opponents) = rivals.split(pool, disputed)
     prove every other: Plan {
-      if markets.allow(other) and other.is_under(plan, first_fee, pool) {
-        other.is_under(plan, first_fee, without_opponents)
-          or other.is_under(plan, first_fee, with_opponents)
+      if markets.allow(other) and other.ranking() > to_beat {
+        is_ahead(other, markets.fees.first, branches)
+          or other.is_under(branch.plan, markets.fees.first, branch.pool)
       }
-    } by {
-      plan_is_in_a_half(markets, other, pool, without_opponents, with_opponents)
     }
 
-    proof split_is_less_work(pool, without_opponents, with_opponents, offers.size)
-    branches.push(PlanBranch { pool: with_opponents, plan })
-    branches.push(PlanBranch { pool: without_opponents, plan })
+    if branch.plan.rank() <= to_beat { continue }
+    if shortcuts.begin_forecasts_if_due(goods, fees, contents, rivals) {
+      // It starts again, since one forecast may settle all the branches that are waiting.
+      branches = [root]
+      continue
+    }
+
+    finding = shortcuts.examine(edit goods, edit fees, rivals, branch, to_beat)
+    shortcuts.count_branch()
+    match take finding {
+      :nothing_better => {}
+      :best(plan) => best = plan
+      :clash(clash) => {
+        (without_opponents, with_opponents) = rivals.split(branch.pool, clash.disputed)
+        proof split_keeps_every_plan(markets, branch.pool, without_opponents, with_opponents)
+        proof split_is_less_work(branch.pool, without_opponents, with_opponents, offers.size)
+        branches.push(PlanBranch { pool: with_opponents, plan: clash.plan })
+        branches.push(PlanBranch { pool: without_opponents, plan: clash.plan })
+      }
+    }
   }
 
   best
+}
+
+// Divides each cart again if it has lost an offer, and sees whether the two choices clash.
+fn examine_plainly(
+  edit goods: Side,
+  edit fees: Side,
+  rivals: Rivals,
+  branch: PlanBranch,
+  to_beat: Int,
+) -> Finding {
+  spec markets = markets_of(old goods, old fees, rivals)
+  proved require are_ready(goods, fees, rivals), markets.can_search(branch), 0 <= to_beat <= 1 << 56
+  claim never panics
+  claim terminates
+  claim markets.match_sides(goods, fees)
+  claim markets.bear_out(result, branch, to_beat)
+
+  pool = branch.pool
+  parent = branch.plan
+  for_goods = goods.best_after(parent.goods, pool, to_beat - rank_of(parent.fees.score))
+  fees_to_beat = to_beat - rank_of(for_goods.score)
+  prove markets.are_limited_by(Plan { ..parent, goods: for_goods }, to_beat, parent, pool)
+  if rank_of(parent.fees.score) <= fees_to_beat { return :nothing_better }
+
+  plan = Plan { goods: for_goods, fees: fees.best_after(parent.fees, pool, fees_to_beat) }
+  prove markets.are_limited_by(plan, to_beat, parent, pool)
+  if plan.rank() <= to_beat { return :nothing_better }
+
+  offers = OfferSet.of(plan.picks(fees.first).map(pick => pick.offer))
+  prove every n: Size { offers.holds(n) == plan.has(fees.first, n) }
+  proof has_only_what_is_in(plan, fees.first, pool)
+  disputed = rivals.find_disputed(offers) else return :best(plan)
+  :clash(Clash { plan, offers, disputed })
 }
 
 // Divides each cart by itself.
@@ -260,50 +240,6 @@ inline fn plan_apart(edit goods: Side, edit fees: Side, pool: OfferSet) -> Plan 
   proved require goods.is_ready(), fees.is_ready()
 
   Plan { goods: goods.best_choice(pool, 0), fees: fees.best_choice(pool, 0) }
-}
-
-// An offer may have this many stand-ins by chance, and is then still the better one to split on.
-const few_stand_ins = 1
-
-// Returns an offer in use that clashes with another. That's the strongest for goods, unless it has
-// many stand-ins, which are rivals for goods that clash with the same delivery offer as it does. If
-// free delivery excludes a whole campaign, one split on it settles that, where a split on one of
-// the campaign's offers would only bring on the next.
-fn offer_to_split_on(
-  strongest: Size,
-  used: OfferSet,
-  pool: OfferSet,
-  goods: Side,
-  rivals: Rivals,
-) -> Size {
-  proved require used.is_below(rivals.count()),
-    rivals.is_dispute_in(used, strongest),
-    goods.is_ready()
-  claim never panics
-  claim terminates
-  claim rivals.is_dispute_in(used, result)
-
-  // One that must be alone clashes with everything, but stands in for nothing.
-  var goods_rivals = OfferSet.new()
-  for i, offer in goods.offers {
-    if not goods.vouchers[offer.position].must_be_alone { goods_rivals.add(i) }
-  }
-
-  goods_rivals.retain_all(pool)
-  goods_rivals.retain_all(rivals.of_offer(strongest))
-  for offer in used.iter() {
-    decreases _rest.to_go()
-    invariant every n: Size {
-      if _rest.holds(n) { used.holds(n) }
-    }
-
-    if offer < goods.offers.size or not rivals.of_offer(offer).has(strongest) { continue }
-    var stand_ins = copy goods_rivals
-    stand_ins.retain_all(rivals.of_offer(offer))
-    if stand_ins.count() > few_stand_ins { return offer }
-  }
-
-  strongest
 }
 
 // Keeps the choice that was best in a larger pool, if this one has all of its offers. Otherwise it

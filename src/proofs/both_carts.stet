@@ -45,6 +45,26 @@ spec fn Plan.has(self, first_fee: Size, n: Int) -> Bool {
 
 spec data Markets { goods: Market, fees: Market, rivals: Rivals }
 
+spec fn markets_of(goods: Side, fees: Side, rivals: Rivals) -> Markets {
+  Markets { goods: goods.market(), fees: fees.market(), rivals }
+}
+
+spec fn are_ready(goods: Side, fees: Side, rivals: Rivals) -> Bool {
+  goods.is_ready()
+    and fees.is_ready()
+    and goods.first == 0
+    and rivals.count() == fees.first + fees.offers.size
+    and every offer in fees.offers { offer.position < fees.gates.size }
+}
+
+// Searching the two sides has changed only their tables.
+spec fn Markets.match_sides(self, goods: Side, fees: Side) -> Bool {
+  goods.is_ready()
+    and identical(goods.market(), @goods)
+    and fees.is_ready()
+    and identical(fees.market(), @fees)
+}
+
 spec fn Markets.are_of(self, offers: [Offer]) -> Bool {
   @goods.first == 0
     and @fees.first == @goods.offers.size
@@ -94,22 +114,55 @@ spec fn Markets.are_limited_by(
   }
 }
 
+spec fn Markets.can_search(self, branch: PlanBranch) -> Bool {
+  @allow_each(branch.plan) and branch.pool.is_below(@rivals.count())
+}
+
+// No plan in the branch ranks above this.
+spec fn Markets.rank_at_most(self, branch: PlanBranch, rank: Int) -> Bool {
+  every other: Plan {
+    if @allow(other) and other.is_under(branch.plan, @fees.first, branch.pool) {
+      other.ranking() <= rank
+    }
+  }
+}
+
+spec fn Markets.have_clash(self, clash: Clash, branch: PlanBranch, to_beat: Int) -> Bool {
+  @allow_each(clash.plan)
+    and @are_limited_by(clash.plan, to_beat, branch.plan, branch.pool)
+    and @rivals.is_dispute_in(clash.offers, clash.disputed)
+    and every n: Size {
+      if clash.offers.holds(n) { branch.pool.holds(n) }
+    }
+}
+
+// The finding is true of the branch.
+spec fn Markets.bear_out(self, finding: Finding, branch: PlanBranch, to_beat: Int) -> Bool {
+  match finding {
+    :nothing_better => @rank_at_most(branch, to_beat)
+    :best(plan) =>
+      @allow(plan) and plan.ranking() > to_beat and @rank_at_most(branch, plan.ranking())
+    :clash(clash) => @have_clash(clash, branch, to_beat)
+  }
+}
+
+spec fn Shortcuts.are_for(self, markets: Markets, offers: [Offer]) -> Bool {
+  @top_ranks.size == offers.size
+    and (every n, offer in offers { @top_ranks[n] == ranking(offer.top_score()) })
+    and (@dilemmas is not some(known) or known.are_for(markets))
+}
+
+spec fn Shortcuts.restarts_left(self) -> Int { Int(@dilemmas is none) }
+
 spec fn work_of(branches: [PlanBranch], count: Int) -> Int {
   claim result >= 0
 
   branches.sum(branch => work_in(branch.pool, count))
 }
 
-proof fn plan_is_in_a_half(
-  markets: Markets,
-  plan: Plan,
-  pool: OfferSet,
-  one: OfferSet,
-  other: OfferSet,
-) {
+proof fn split_keeps_every_plan(markets: Markets, pool: OfferSet, one: OfferSet, other: OfferSet) {
   spec first_fee = markets.fees.first
 
-  require markets.allow(plan), plan.is_in(first_fee, pool)
   require every a: Size {
     every b: Size {
       if pool.holds(a) and not one.holds(a) and pool.holds(b) and not other.holds(b) {
@@ -118,9 +171,13 @@ proof fn plan_is_in_a_half(
     }
   }
 
-  claim plan.is_in(first_fee, one) or plan.is_in(first_fee, other)
-
-  has_only_what_is_in(plan, first_fee, pool)
+  claim every plan: Plan {
+    if markets.allow(plan) and plan.is_in(first_fee, pool) {
+      plan.is_in(first_fee, one) or plan.is_in(first_fee, other)
+    }
+  } by {
+    has_only_what_is_in(plan, first_fee, pool)
+  }
 }
 
 proof fn has_only_what_is_in(plan: Plan, first_fee: Size, pool: OfferSet) {

@@ -1,18 +1,6 @@
 // Why no plan ranks above a forecast's ceiling.
 part of both_carts
 
-spec fn markets_of(goods: Side, fees: Side, rivals: Rivals) -> Markets {
-  Markets { goods: goods.market(), fees: fees.market(), rivals }
-}
-
-spec fn are_ready(goods: Side, fees: Side, rivals: Rivals) -> Bool {
-  goods.is_ready()
-    and fees.is_ready()
-    and goods.first == 0
-    and rivals.count() == fees.first + fees.offers.size
-    and every offer in fees.offers { offer.position < fees.gates.size }
-}
-
 spec fn Dilemmas.are_for(self, markets: Markets) -> Bool {
   opaque
 
