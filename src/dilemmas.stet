@@ -30,6 +30,9 @@ fn find_dilemmas(goods: Side, fees: Side, contents: [Mask], rivals: Rivals) -> D
   claim if result is some(found) { found.are_for(markets) }
 
   linked = try linked_offers(goods, fees, contents, rivals)
+
+  // This is a loop for the prover's sake. With the call in a closure for `List.filled_by`, it loses
+  // the proof of `another_voucher_never_costs_more_with_parcels` in proved.stet.
   var blocked = List<Mask>()
   for parcel in 0..fees.cart.line_count {
     invariant blocked.size == parcel

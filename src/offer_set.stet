@@ -159,6 +159,7 @@ pub type Members { low: u64, high: u64, far: bitset.Iter, least: ProofOnly<Size>
 pub spec fn Members.holds(self, offer: Int) -> Bool {
   opaque
 
+  // An importer's release needs this test, for the reason that `OfferSet.holds` gives.
   if offer > Int.max_value() { return false }
   if offer >= near_count { return @far.has(offer - near_count) }
   if offer >= 64 { has_bit(@high, offer - 64) } else { has_bit(@low, offer) }

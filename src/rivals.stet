@@ -316,7 +316,9 @@ pub fn Rivals.is_self_contained(self, slot: OfferSet, pool: OfferSet) -> Bool {
   true
 }
 
-// Returns one of these offers that clashes with another of them, if any does.
+// Returns the first of these offers that clashes with another of them, if any does. A cart's offers
+// are numbered from the strongest, and in a pool for both carts those for goods come first. So it's
+// the strongest such offer, and is for goods if any is. `offer_to_split_on` relies on that.
 pub fn Rivals.find_disputed(self, used: OfferSet) -> Size? {
   proved require used.is_below(@count())
   claim never panics

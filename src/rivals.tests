@@ -49,6 +49,15 @@ test "each campaign gets a slot, however its shops' vouchers are listed" (seed: 
   expect slots.map(slot => slot.count()) == [1, 1, 1, 12, 12, 12, 12, 12, 12, 12, 12]
 }
 
+test "the disputed offer is the first that clashes with another" (seed: u32) {
+  var rng = random.new(seed)
+  rivals = random_rivals(edit rng)
+  used = set_of(rng.below(1 << offer_count))
+  members = used.iter().list()
+  expect rivals.find_disputed(used)
+    == members.filter(a => members.any(b => rivals.clash(a, b))).min()
+}
+
 test "a split shrinks the pool, and loses no offers that can be used together" (seed: u32) {
   var rng = random.new(seed)
   rivals = random_rivals(edit rng)

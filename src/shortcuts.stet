@@ -138,6 +138,9 @@ const few_stand_ins = 1
 // many stand-ins, which are rivals for goods that clash with the same delivery offer as it does. If
 // free delivery excludes a whole campaign, one split on it settles that, where a split on one of
 // the campaign's offers would only bring on the next.
+//
+// `strongest` is what `find_disputed` returns. Any other offer with a clash would lead to as good a
+// plan, though perhaps slowly, so the proof doesn't ask which it is.
 fn offer_to_split_on(
   strongest: Size,
   used: OfferSet,

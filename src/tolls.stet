@@ -131,13 +131,11 @@ inline fn base_for(offer: Offer, slope: Slope) -> Int {
   claim is_above_score(offer, result, slope) and -(1 << 52) <= result <= 1 << 52
 
   top = offer.cap * points_per_rupiah
-  base = if slope >= offer.rate {
+  if slope >= offer.rate {
     min(top, points_at_least(offer.minimum, offer.rate)) - points_at_most(offer.minimum, slope) - 1
   } else {
     top - points_at_most(max(offer.minimum, offer.enough - 1), slope) - 1
   }
-
-  base
 }
 
 // No group that meets the offer's minimum has lower tolls than this.

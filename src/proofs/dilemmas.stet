@@ -167,6 +167,9 @@ proof fn half_is_a_choice(
 }
 
 // The linked picks fit in their group, and the free ones in the rest of the cart.
+//
+// Keep this apart from `halves_bound_a_choice`. As one lemma, they passed only with a proof saved
+// in proofs/found, which a program that imports the package doesn't get. See slow/release.sh.
 proof fn halves_fit(picks: [Pick], market: Market, linked: OfferSet) {
   spec (cart, offers, first) = (market.cart, market.offers, market.first)
   spec group = linked_group(picks, first, linked)
