@@ -225,12 +225,13 @@ fn examine_plainly(
   if rank_of(parent.fees.score) <= fees_to_beat { return :nothing_better }
 
   plan = Plan { goods: for_goods, fees: fees.best_after(parent.fees, pool, fees_to_beat) }
+
+  // Any plan in the branch that beats the best so far does no better than this one in either cart.
   prove markets.are_limited_by(plan, to_beat, parent, pool)
   if plan.rank() <= to_beat { return :nothing_better }
 
   offers = OfferSet.of(plan.picks(fees.first).map(pick => pick.offer))
   prove every n: Size { offers.holds(n) == plan.has(fees.first, n) }
-  proof has_only_what_is_in(plan, fees.first, pool)
   disputed = rivals.find_disputed(offers) else return :best(plan)
   :clash(Clash { plan, offers, disputed })
 }

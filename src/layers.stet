@@ -148,7 +148,6 @@ pub fn Layers.stack(edit self, slots: [OfferSet]) {
 
   var kept = 0
   while kept < min(slots.size, @slots.size) and slots[kept].is_same_as(@slots[kept]) {
-    invariant 0 <= kept <= min(slots.size, @slots.size)
     invariant every i in 0..kept { are_same(@slots[i], slots[i]) }
 
     kept += 1

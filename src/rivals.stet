@@ -269,7 +269,6 @@ pub inline fn Rivals.grow_slot(self, founder: Size, candidates: OfferSet) -> (Of
   slot.add(founder)
   for offer in candidates.iter() {
     decreases _rest.to_go()
-    invariant @is_slot(slot) and slot.holds(founder)
     invariant every n: Size {
       if _rest.holds(n) or (slot.holds(n) and n != founder) { candidates.holds(n) }
     }
