@@ -1,6 +1,6 @@
 // A slow and obvious version of `divide_with_parcels`, written from the rules in README.md and
 // NOTES.md. Like tests/plain.stet, it shares only its types with the real one.
-import vouchers { Line, Parcel, Voucher }
+import vouchers { Parcel, Voucher }
 import ./checkouts { Checkout }
 import ./plain { Best }
 
