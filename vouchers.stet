@@ -1,4 +1,6 @@
 // Divides a cart among competing vouchers, for the greatest saving.
+//
+// DESIGN.md says how src/ fits together, and defines offer, pool, slot, pick, score and rank.
 
 pub module
 

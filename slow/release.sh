@@ -1,6 +1,6 @@
 #!/bin/sh
 # Adds the package to a new project, as README.md says, and proves and releases checkouts there.
-# Run it from the project's top. It takes some minutes.
+# Run it from the project's top. It takes about a minute.
 set -eu
 
 package=$PWD
